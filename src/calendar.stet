@@ -1,0 +1,65 @@
+// Puts dates on a line where every calendar month is equally long.
+import time
+
+// The least common multiple of 28, 29, 30 and 31. Any day is a whole number of ticks, so a part of
+// a month is counted with no rounding.
+pub const ticks_per_month = 377_580
+
+// The months of the years 0 to 9999, which are all that a date can name.
+pub const month_count = 120_000
+
+// A point in time, counted from the start of the year 0.
+pub type Tick = Int where 0 <= it <= month_count * ticks_per_month
+
+// The time from `from` up to, but not including, `to`. It's empty unless `from` is earlier.
+pub data Span { from: Tick, to: Tick }
+
+// A date, as exactly as the applicant gave it.
+pub type When = year(time.Year) | month(time.YearMonth) | day(time.Date)
+
+pub When is Shown {
+  fn text(self) -> Text {
+    match self {
+      :year(year) => year.zero_pad(4)
+      :month(month) => "{month}"
+      :day(day) => "{day}"
+    }
+  }
+}
+
+pub When is FromText {
+  misfit = "must be a date such as \"2021-06-30\", \"2021-06\" or \"2021\""
+
+  fn read(text: Str) -> When? {
+    if time.Date.parse(text) is some(day) { return :day(day) }
+    if time.YearMonth.parse(text) is some(month) { return :month(month) }
+    if text.size != 4 { return none }
+    :year(try time.Year.of(try text.parse_digits(10)))
+  }
+}
+
+fn month_span(year: time.Year, month: time.Month) -> Span {
+  from = (year * 12 + month - 1) * ticks_per_month
+  Span { from, to: from + ticks_per_month }
+}
+
+pub fn day_span(date: time.Date) -> Span {
+  month = month_span(date.year, date.month)
+  ticks_per_day = ticks_per_month / time.days_in_month(date.year, date.month)
+  to = month.from + date.day * ticks_per_day
+  Span { from: to - ticks_per_day, to }
+}
+
+// The first month or day that this date could mean. Only a bare year leaves a choice.
+pub fn When.earliest(self) -> Span {
+  match self {
+    :year(year) => month_span(year, 1)
+    :month(month) => month_span(month.year, month.month)
+    :day(day) => day_span(day)
+  }
+}
+
+// The last month or day that this date could mean.
+pub fn When.latest(self) -> Span {
+  if self is :year(year) { month_span(year, 12) } else { @earliest() }
+}
