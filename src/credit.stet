@@ -115,3 +115,112 @@ proof fn steady_work(stints: [Stint], full_time: FullTimeHours, from: Int, to: I
     sum_same(stints, stint => hours_at(stint, from), stint => hours_at(stint, to - 1))
   }
 }
+
+// Whether any of the work falls in this calendar month, counted from January of the year 0.
+spec fn is_worked(stints: [Stint], month: Int) -> Bool {
+  any stint in stints {
+    max(stint.span.from, month * ticks_per_month)
+      < min(stint.span.to, (month + 1) * ticks_per_month)
+  }
+}
+
+spec fn months_worked(stints: [Stint], before: Int) -> Int {
+  decreases before
+
+  if before <= 0 { return 0 }
+  months_worked(stints, before - 1) + if is_worked(stints, before - 1) { 1 } else { 0 }
+}
+
+// Nobody is credited with more months than there are calendar months in which they worked.
+pub proof fn a_month_earns_at_most_one(stints: [Stint], full_time: FullTimeHours) {
+  claim credit(stints, full_time).total.units <= 100 * months_worked(stints, month_count)
+
+  work_fits_months(stints, full_time, month_count)
+}
+
+// Jobs that are held together for some months earn their combined share of full time for each.
+pub proof fn hours_earn_their_share(
+  stints: [Stint],
+  full_time: FullTimeHours,
+  first: Int,
+  end: Int,
+) {
+  require 0 <= first <= end <= month_count
+  require every stint in stints {
+    stint.span.from == first * ticks_per_month and stint.span.to == end * ticks_per_month
+  }
+
+  spec hours = min(full_time.units, stints.sum(stint => stint.hours.units))
+  claim credit(stints, full_time).total.units == 100 * (end - first) * hours / full_time.units
+
+  spec from = first * ticks_per_month
+  spec to = end * ticks_per_month
+  idle_work(stints, full_time, 0, from)
+  steady_work(stints, full_time, from, to)
+  idle_work(stints, full_time, to, end_of_time)
+  if first < end {
+    sum_same(stints, stint => hours_at(stint, from), stint => stint.hours.units)
+  }
+
+  prove work_before(stints, full_time, end_of_time) == (end - first) * ticks_per_month * hours
+}
+
+// Whether `more` has at least as many hours as `fewer` at every moment.
+pub spec fn covers(more: [Stint], fewer: [Stint]) -> Bool {
+  every tick: Tick {
+    fewer.sum(stint => hours_at(stint, tick)) <= more.sum(stint => hours_at(stint, tick))
+  }
+}
+
+pub proof fn more_hours_earn_no_less(more: [Stint], fewer: [Stint], full_time: FullTimeHours) {
+  require covers(more, fewer)
+  claim earned(fewer, full_time) <= earned(more, full_time)
+
+  more_work(more, fewer, full_time, end_of_time)
+}
+
+proof fn more_work(more: [Stint], fewer: [Stint], full_time: FullTimeHours, end: Int) {
+  require covers(more, fewer), end <= end_of_time
+  decreases end
+  claim work_before(fewer, full_time, end) <= work_before(more, full_time, end)
+
+  if end > 0 { more_work(more, fewer, full_time, end - 1) }
+}
+
+proof fn idle_work(stints: [Stint], full_time: FullTimeHours, from: Int, to: Int) {
+  require 0 <= from <= to
+  require every stint in stints { max(stint.span.from, from) >= min(stint.span.to, to) }
+  decreases to
+  claim work_before(stints, full_time, to) == work_before(stints, full_time, from)
+
+  if from < to {
+    idle_work(stints, full_time, from, to - 1)
+    sum_bounds(stints, stint => hours_at(stint, to - 1), 0, 0)
+  }
+}
+
+proof fn work_is_capped(stints: [Stint], full_time: FullTimeHours, from: Int, to: Int) {
+  require 0 <= from <= to
+  decreases to
+  claim work_before(stints, full_time, to)
+    <= work_before(stints, full_time, from) + (to - from) * full_time.units
+
+  if from < to { work_is_capped(stints, full_time, from, to - 1) }
+}
+
+proof fn work_fits_months(stints: [Stint], full_time: FullTimeHours, months: Int) {
+  require months >= 0
+  decreases months
+  claim work_before(stints, full_time, months * ticks_per_month)
+    <= months_worked(stints, months) * ticks_per_month * full_time.units
+
+  if months > 0 {
+    spec from = (months - 1) * ticks_per_month
+    work_fits_months(stints, full_time, months - 1)
+    if is_worked(stints, months - 1) {
+      work_is_capped(stints, full_time, from, from + ticks_per_month)
+    } else {
+      idle_work(stints, full_time, from, from + ticks_per_month)
+    }
+  }
+}
