@@ -50,16 +50,17 @@ pub fn day_span(date: time.Date) -> Span {
   Span { from: to - ticks_per_day, to }
 }
 
-// The first month or day that this date could mean. Only a bare year leaves a choice.
+// The first time that this date could mean. A month is taken whole, as on any application form, so
+// only a bare year leaves a choice.
 pub fn When.earliest(self) -> Span {
   match self {
-    :year(year) => month_span(year, 1)
+    :year(year) => day_span(time.Date { year, month: 1, day: 1 })
     :month(month) => month_span(month.year, month.month)
     :day(day) => day_span(day)
   }
 }
 
-// The last month or day that this date could mean.
+// The last time that this date could mean.
 pub fn When.latest(self) -> Span {
-  if self is :year(year) { month_span(year, 12) } else { @earliest() }
+  if self is :year(year) { day_span(time.Date { year, month: 12, day: 31 }) } else { @earliest() }
 }

@@ -8,9 +8,9 @@ test "anything else isn't a date" {
   expect When.read(each("", "21", "+021", "2021-13", "2021-02-29", "2021-6", "June 2021")) is none
 }
 
-test "a year could mean any of its months" {
-  expect when("2021").earliest() == when("2021-01").earliest()
-  expect when("2021").latest() == when("2021-12").latest()
+test "a year could mean any of its days" {
+  expect when("2021").earliest() == when("2021-01-01").earliest()
+  expect when("2021").latest() == when("2021-12-31").latest()
 }
 
 test "a month's days fill it exactly, in equal shares" (month: time.YearMonth) {
