@@ -4,7 +4,7 @@
 // and not each month's total, keeps two jobs in the same fortnight from passing for a whole month.
 import ./calendar { Span, Tick, month_count, ticks_per_month }
 
-type Hundredths = Decimal(2)
+pub type Hundredths = Decimal(2)
 
 // A week has 168 hours.
 pub type WeeklyHours = Hundredths where 0 <= it <= 168

@@ -1,0 +1,85 @@
+// A job as the applicant gave it, and how much of it counts.
+import time
+import ./calendar { Span, When }
+import ./credit { Stint, WeeklyHours }
+import ./names { Name }
+
+// A fact that's none wasn't given. An empty list of duties says that the job had none to report.
+pub data Job {
+  title: Text,
+  start: When? = none,
+  end: End? = none,
+  hours_per_week: WeeklyHours? = none,
+  duties: List<Name>? = none,
+}
+
+// A job includes the day or the month that it ends in.
+pub type End = present | ended(When)
+
+pub End is Shown {
+  fn text(self) -> Text {
+    if self is :ended(when) { "{when}" } else { "present" }
+  }
+}
+
+pub End is FromText {
+  misfit = "must be \"present\", or a date such as \"2021-06-30\", \"2021-06\" or \"2021\""
+
+  fn read(text: Str) -> End? {
+    if text == "present" { :present } else { :ended(try When.read(text)) }
+  }
+}
+
+// How to read what an application leaves open: as the worst that it could be, or as the best.
+pub type Reading = strict | generous
+
+// The work that counts toward one minimum. A job needs one duty from `field` and one from `duties`,
+// unless that list is empty.
+pub data Scope { as_of: time.Date, field: List<Name>, duties: List<Name> = [] }
+
+const most_hours: WeeklyHours = 168
+
+// A job that's outside the scope becomes a stint with no hours.
+pub fn Job.stint(self, scope: Scope, reading: Reading) -> Stint {
+  is_in_scope = @has_duty(scope.field, reading) and @has_duty(scope.duties, reading)
+  Stint { span: @span(scope.as_of, reading), hours: if is_in_scope { @hours(reading) } else { 0 } }
+}
+
+fn Job.has_duty(self, wanted: [Name], reading: Reading) -> Bool {
+  if wanted.is_empty() { return true }
+  if @duties is some(duties) { return duties.any(duty => names.accepts(wanted, duty)) }
+  reading == :generous
+}
+
+fn Job.hours(self, reading: Reading) -> WeeklyHours {
+  @hours_per_week else if reading == :generous { most_hours } else { 0 }
+}
+
+// Work after `as_of` hasn't been done yet, so the span stops there.
+fn Job.span(self, as_of: time.Date, reading: Reading) -> Span {
+  cutoff = calendar.day_span(as_of).to
+  if @ends_before_start() {
+    return Span { from: 0, to: if reading == :generous { cutoff } else { 0 } }
+  }
+
+  from = match (@start, reading) {
+    (some(start), :strict) => start.latest().from
+    (some(start), :generous) => start.earliest().from
+    (none, :strict) => cutoff
+    (none, :generous) => 0
+  }
+
+  to = match (@end, reading) {
+    (some(:ended(end)), :strict) => end.earliest().to
+    (some(:ended(end)), :generous) => end.latest().to
+    (none, :strict) => 0
+    (none, :generous) | (some(:present), _) => cutoff
+  }
+
+  Span { from, to: min(to, cutoff) }
+}
+
+// Either date may be the mistake, so such a job is read as if it had neither.
+fn Job.ends_before_start(self) -> Bool {
+  @start is some(start) and @end is some(:ended(end)) and end.latest().to <= start.earliest().from
+}

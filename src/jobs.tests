@@ -1,0 +1,60 @@
+import ./credit { Months }
+
+const audits = Scope { as_of: time.Date { year: 2026, month: 6, day: 15 }, field: ["auditing"] }
+
+// A full-time auditing job. A date that's "" wasn't given.
+fn auditor(start: Str, end: Str) -> Job {
+  Job {
+    title: "Auditor",
+    start: When.read(start),
+    end: End.read(end),
+    hours_per_week: 40,
+    duties: ["Auditing"],
+  }
+}
+
+// The least and the most that a job could earn.
+fn bounds(job: Job, scope: Scope = audits) -> (Months, Months) {
+  (
+    credit.credit([job.stint(scope, :strict)], 40).total,
+    credit.credit([job.stint(scope, :generous)], 40).total,
+  )
+}
+
+test "an end reads back as it's written" (end: End) { expect End.read("{end}") == end }
+
+test "the first and the last day or month both count" {
+  expect bounds(auditor("2020-01", "2020-12")) == (12, 12)
+  expect bounds(auditor("2020-03", "2020-03")) == (1, 1)
+  expect bounds(auditor("2021-02-15", "2021-03-31")) == (1.5, 1.5)
+  expect bounds(auditor("2021-01-31", "2021-02-01")) == (0.06, 0.06)
+}
+
+test "work counts up to the posting's date" {
+  expect bounds(auditor("2026-01", each("present", "2026-06", "9999"))) == (5.5, 5.5)
+  expect bounds(auditor("2026-06-16", each("present", "2030-01", ""))) == (0, 0)
+}
+
+test "a job needs a duty in the field, and one from the part" {
+  job = auditor("2020-01", "2020-12")
+  supervising = Scope { ..audits, duties: ["supervising", "managing"] }
+  expect bounds(job, supervising) == (0, 0)
+  expect bounds(Job { ..job, duties: ["managing"] }, supervising) == (0, 0)
+  expect bounds(Job { ..job, duties: ["managing", "auditing"] }, supervising) == (12, 12)
+  expect bounds(Job { ..job, duties: [] }) == (0, 0)
+  expect bounds(Job { ..job, duties: none }, Scope { ..audits, field: [] }) == (12, 12)
+}
+
+test "a missing or vague fact leaves a range" {
+  job = auditor("2020-01", "2020-12")
+  expect bounds(Job { ..job, hours_per_week: none }) == (0, 12)
+  expect bounds(Job { ..job, duties: none }) == (0, 12)
+  expect bounds(auditor("2026-01", "")) == (0, 5.5)
+  expect bounds(auditor("", "2020-12")) == (0, 2021 * 12)
+  expect bounds(auditor("2020", "2022")) == (12.06, 36)
+  expect bounds(auditor("2020", "2020")) == (0, 12)
+}
+
+test "a job that ends before it starts is read as undated" {
+  expect bounds(auditor("2020-02-01", "2020-01-31")) == bounds(auditor("", ""))
+}
