@@ -1,0 +1,49 @@
+// Adds up a history of jobs, and measures it against a number of months.
+import ./credit { FullTimeHours, Months, Stint }
+import ./jobs { Job, Reading, Scope }
+import ./verdicts { Verdict }
+
+// What a history earns in one scope. `credited` and `jobs` rest only on the facts that were given,
+// and `at_most` is what the missing ones could bring it to.
+pub data Tally { credited: Months, at_most: Months, jobs: List<JobCredit> }
+
+// `job` is a position in the applicant's list, from 0.
+pub data JobCredit { job: Size, title: Text, months: Months }
+
+// A tally against one minimum.
+pub data Progress {
+  verdict: Verdict,
+  required: Months,
+  credited: Months,
+  missing: Months,
+  jobs: List<JobCredit>,
+}
+
+pub fn stints(history: [Job], scope: Scope, reading: Reading) -> List<Stint> {
+  history.map(job => job.stint(scope, reading))
+}
+
+pub fn tally(history: [Job], scope: Scope, full_time: FullTimeHours) -> Tally {
+  certain = credit.credit(stints(history, scope, :strict), full_time)
+  possible = credit.credit(stints(history, scope, :generous), full_time)
+
+  var credits = List<JobCredit>()
+  for job, months in certain.shares {
+    if months > 0 {
+      credits.push(JobCredit { job, title: history[job].title, months })
+    }
+  }
+
+  Tally { credited: certain.total, at_most: possible.total, jobs: credits }
+}
+
+pub fn Tally.toward(self, months: Int) -> Progress {
+  required = Months(months)
+  Progress {
+    verdict: verdicts.decide(@credited >= required, @at_most >= required),
+    required,
+    credited: @credited,
+    missing: max(required - @credited, 0),
+    jobs: @jobs,
+  }
+}

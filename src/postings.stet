@@ -1,0 +1,26 @@
+// A job posting's stated minimums.
+import json { Json }
+import time
+import ./calendar { month_count }
+import ./credit { FullTimeHours }
+import ./names { Name }
+
+// No history can hold more months than the calendar does.
+pub type WholeMonths = Int where 0 <= it <= month_count
+
+// `as_of` is the day by which the minimums have to be met, usually the closing date.
+pub data Posting {
+  title: Text,
+  as_of: time.Date,
+  full_time_hours: FullTimeHours = 40,
+  experience: Experience = Experience { months: 0 },
+}
+
+pub Posting is Json
+
+// Full-time months in jobs that had any of `duties`, or in any job if it's empty.
+pub data Experience { months: WholeMonths, duties: List<Name> = [], including: List<Part> = [] }
+  where including.all(part => part.months <= months), "a part is longer than the whole"
+
+// Some of those months, which also have to be in jobs that had any of `duties`.
+pub data Part { months: WholeMonths, duties: List<Name> }
