@@ -35,7 +35,7 @@ pub type Reading = strict | generous
 
 // The work that counts toward one minimum. A job needs one duty from `field` and one from `duties`,
 // unless that list is empty.
-pub data Scope { as_of: time.Date, field: List<Name>, duties: List<Name> = [] }
+pub data Scope { as_of: time.Date, field: [Name], duties: [Name] = [] }
 
 const most_hours: WeeklyHours = 168
 
