@@ -1,0 +1,73 @@
+// Degrees, and which of them goes to which use.
+import time
+import ./jobs { Reading }
+import ./names { Name }
+
+// `rank` puts them in order from lowest to highest.
+pub table Level | rank: Int | words: Str {
+  high_school   | 0         | "high school diploma"
+  associate     | 1         | "associate's degree"
+  bachelor      | 2         | "bachelor's degree"
+  master        | 3         | "master's degree"
+  doctorate     | 4         | "doctorate"
+}
+
+// A degree with no date is taken to be in hand.
+pub data Degree { level: Level, subject: Name? = none, awarded: time.Date? = none }
+
+// Asks for this level or a higher one, in any of `subjects`, or in any subject if it's empty.
+pub data DegreeRule { level: Level, subjects: List<Name> = [] }
+
+// What a route asks for. A rule that's none needs no degree.
+pub data Needs { for_education: DegreeRule? = none, for_experience: DegreeRule? = none }
+
+// The degrees that fill those needs, as positions in the applicant's list, from 0.
+pub data Uses { for_education: Size? = none, for_experience: Size? = none }
+
+pub fn Degree.fits(self, rule: DegreeRule, as_of: time.Date, reading: Reading) -> Bool {
+  if @level.rank < rule.level.rank or (@awarded is some(day) and day > as_of) { return false }
+  if @subject is some(subject) { return names.accepts(rule.subjects, subject) }
+  rule.subjects.is_empty() or reading == :generous
+}
+
+// Entries with the same level and subject are one degree, so that listing it twice gains nothing.
+pub fn Degree.differs_from(self, other: Degree, reading: Reading) -> Bool {
+  if @level != other.level { return true }
+  if @subject is some(a) and other.subject is some(b) { return not names.is_same(a, b) }
+  reading == :generous
+}
+
+// Tries every pairing, since the first degree that fits one need may be the only one for the other.
+pub fn assign(held: [Degree], needs: Needs, as_of: time.Date, reading: Reading) -> Uses? {
+  substitutes = candidates(held, needs.for_experience, as_of, reading)
+  for for_education in candidates(held, needs.for_education, as_of, reading) {
+    for for_experience in substitutes {
+      if are_separate(held, for_education, for_experience, reading) {
+        return Uses { for_education, for_experience }
+      }
+    }
+  }
+
+  none
+}
+
+// The ways to fill one need. If there's no rule, the one way is to use no degree.
+fn candidates(
+  held: [Degree],
+  rule: DegreeRule?,
+  as_of: time.Date,
+  reading: Reading,
+) -> List<Size?> {
+  wanted = rule else return [none]
+  var found = List<Size?>()
+  for at, degree in held {
+    if degree.fits(wanted, as_of, reading) { found.push(at) }
+  }
+
+  found
+}
+
+fn are_separate(held: [Degree], first: Size?, second: Size?, reading: Reading) -> Bool {
+  (some(a), some(b)) = (first, second) else return true
+  a != b and held[a].differs_from(held[b], reading)
+}
