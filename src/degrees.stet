@@ -51,6 +51,15 @@ pub fn assign(held: [Degree], needs: Needs, as_of: time.Date, reading: Reading) 
   none
 }
 
+// How many more degrees the needs would take, even on the generous reading.
+pub fn count_missing(held: [Degree], needs: Needs, as_of: time.Date) -> Int {
+  if assign(held, needs, as_of, :generous) is not none { return 0 }
+
+  rules = [needs.for_education, needs.for_experience].filter_map(rule => rule)
+  has_one = rules.any(rule => held.any(degree => degree.fits(rule, as_of, :generous)))
+  if has_one { rules.size - 1 } else { rules.size }
+}
+
 // The ways to fill one need. If there's no rule, the one way is to use no degree.
 fn candidates(
   held: [Degree],

@@ -26,7 +26,10 @@ test "an assessment is one line of JSON" with scenarios {
     expected = [
       `{"applicant":"Ann","verdict":"unmet","months_missing":3.00,`,
       `"experience":{"verdict":"unmet","required":12.00,"credited":9.00,"missing":3.00,`,
-      `"jobs":[{"job":0,"title":"Typist","months":9.00}]},"including":[]}`,
+      `"jobs":[{"job":0,"title":"Typist","months":9.00}]},"including":[],`,
+      `"closest_route":0,"routes":[{"route":{"needs":{},"added_months":0,"replaced_months":0},`,
+      `"verdict":"unmet","months_missing":3.00,"degrees":"met","degrees_missing":0,`,
+      `"degrees_used":{}}]}`,
     ]
 
     expect run_command("clerk ann") == CommandResult { stdout: expected.join("") + "\n" }
@@ -57,6 +60,18 @@ test "a mistake in a posting is refused, with its place" with scenarios {
     long_part = `12, "including": [{"months": 13, "duties": []}]}`
     expect refusal("bad ann", clerk.replace("12}", long_part))
       == `"experience": a part is longer than the whole`
+  })
+}
+
+test "a trade for what the posting doesn't ask for is refused" with scenarios {
+  with_tool(() => {
+    too_long = `12}, "degree_for_experience": [{"degree": {"level": "master"}, "months": 13}]`
+    expect refusal("bad ann", clerk.replace("12}", too_long))
+      == "a degree replaces more experience than the posting asks for"
+    expect refusal(
+      "bad ann",
+      clerk.replace("12}", `12}, "experience_for_education": [{"months": 6}]`),
+    ) == "experience replaces education, but the posting asks for none"
   })
 }
 

@@ -3,6 +3,7 @@ import json { Json }
 import time
 import ./calendar { month_count }
 import ./credit { FullTimeHours }
+import ./degrees { DegreeRule }
 import ./names { Name }
 
 // No history can hold more months than the calendar does.
@@ -13,8 +14,15 @@ pub data Posting {
   title: Text,
   as_of: time.Date,
   full_time_hours: FullTimeHours = 40,
+  education: DegreeRule? = none,
   experience: Experience = Experience { months: 0 },
+  degree_for_experience: List<DegreeTrade> = [],
+  experience_for_education: List<ExperienceTrade> = [],
 }
+  where degree_for_experience.all(trade => trade.months <= experience.months),
+    "a degree replaces more experience than the posting asks for",
+    education is not none or experience_for_education.is_empty(),
+    "experience replaces education, but the posting asks for none"
 
 pub Posting is Json
 
@@ -24,3 +32,9 @@ pub data Experience { months: WholeMonths, duties: List<Name> = [], including: L
 
 // Some of those months, which also have to be in jobs that had any of `duties`.
 pub data Part { months: WholeMonths, duties: List<Name> }
+
+// A degree that's accepted in place of some of the experience, though not of its parts.
+pub data DegreeTrade { degree: DegreeRule, months: WholeMonths }
+
+// Further months in the field that are accepted in place of the education, along with `degree`.
+pub data ExperienceTrade { months: WholeMonths, degree: DegreeRule? = none }

@@ -1,12 +1,14 @@
 // Checks an applicant against a posting's minimums. This is where a caller starts.
 import json { Json }
 import ./credit { Months }
-import ./experience { Progress }
+import ./degrees { Degree, Uses }
+import ./experience { Progress, Tally }
 import ./jobs { Job, Scope }
 import ./postings { Posting }
+import ./routes { Route }
 import ./verdicts { Verdict }
 
-pub data Applicant { name: Text, jobs: List<Job> = [] }
+pub data Applicant { name: Text, jobs: List<Job> = [], degrees: List<Degree> = [] }
 
 pub Applicant is Json
 
@@ -17,16 +19,30 @@ pub data Assessment {
   // The largest shortfall of `experience` and `including`, since one month can serve them all.
   months_missing: Months,
 
-  experience: Progress,
+  experience: Progress,       // On the closest route.
   including: List<Progress>,  // One for each part of the posting's experience.
+  closest_route: Size,        // A position in `routes`.
+  routes: List<Attempt>,
+}
+
+// How the applicant does on one route. It leaves out the minimums that are the same on all of them.
+pub data Attempt {
+  route: Route,
+  verdict: Verdict,
+  months_missing: Months,
+  degrees: Verdict,
+  degrees_missing: Int,
+  degrees_used: Uses?,  // If `degrees` needs clarification, these are the ones that might do.
 }
 
 pub Assessment is Json
 
 pub fn assess(posting: Posting, applicant: Applicant) -> Assessment {
   field = Scope { as_of: posting.as_of, field: posting.experience.duties }
-  total = experience.tally(applicant.jobs, field, posting.full_time_hours)
-    .toward(posting.experience.months)
+  tally = experience.tally(applicant.jobs, field, posting.full_time_hours)
+  attempts = routes.permitted(posting).map(route => attempt(route, posting, applicant, tally))
+  closest_route = attempts.find_min_by(distance) else panic("there's a route with no trades")
+  total = tally.toward(attempts[closest_route].route.months(posting))
 
   including = posting.experience.including.map(part => {
     scope = Scope { ..field, duties: part.duties }
@@ -38,9 +54,34 @@ pub fn assess(posting: Posting, applicant: Applicant) -> Assessment {
 
   Assessment {
     applicant: applicant.name,
-    verdict: verdicts.worst([total.verdict] + including.map(part => part.verdict)),
+    verdict: verdicts.worst(
+      [attempts[closest_route].verdict] + including.map(part => part.verdict)
+    ),
     months_missing,
     experience: total,
     including,
+    closest_route,
+    routes: attempts,
   }
+}
+
+fn attempt(route: Route, posting: Posting, applicant: Applicant, tally: Tally) -> Attempt {
+  certain = degrees.assign(applicant.degrees, route.needs, posting.as_of, :strict)
+  possible = degrees.assign(applicant.degrees, route.needs, posting.as_of, :generous)
+  has_degrees = verdicts.decide(certain is not none, possible is not none)
+  progress = tally.toward(route.months(posting))
+
+  Attempt {
+    route,
+    verdict: verdicts.worst([has_degrees, progress.verdict]),
+    months_missing: progress.missing,
+    degrees: has_degrees,
+    degrees_missing: degrees.count_missing(applicant.degrees, route.needs, posting.as_of),
+    degrees_used: certain else possible,
+  }
+}
+
+// Degrees come before months, or the months missing would rest on a degree that isn't held.
+fn distance(tried: Attempt) -> (Int, Int, Int, Months) {
+  (-tried.verdict.rank, tried.degrees_missing, -tried.degrees.rank, tried.months_missing)
 }

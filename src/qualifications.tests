@@ -1,4 +1,4 @@
-import ./samples { accountant, job, senior, supervisor }
+import ./samples { accountant, job, senior, senior_with_trades, supervisor }
 
 fn assess_jobs(take history: List<Job>, posting: Posting = senior) -> Assessment {
   assess(posting, Applicant { name: "Ann", jobs: history })
@@ -58,4 +58,74 @@ test "a missing fact needs clarification only if it could decide the answer" {
     == (:needs_clarification, 24)
   expect outcome(assess_jobs([accountant("2020-02", "2022-12"), vague])) == (:unmet, 25)
   expect outcome(assess_jobs([supervisor("2010-01", "2014-12"), vague])) == (:met, 0)
+}
+
+const bachelor = Degree { level: :bachelor, subject: "accounting" }
+const master = Degree { level: :master, subject: "accounting" }
+const doctorate = Degree { level: :doctorate, subject: "history" }
+
+// Assesses someone who has these degrees, and has supervised accountants for some years.
+fn graduate(
+  take held: List<Degree>,
+  years: Int,
+  posting: Posting = senior_with_trades,
+) -> Assessment {
+  history = [supervisor("{2027 - years}-01", "present")]
+  assess(posting, Applicant { name: "Ann", jobs: history, degrees: held })
+}
+
+test "every route is tried, and the one with no trades is preferred" {
+  found = graduate([bachelor, master], 5)
+  expect found.routes.map(tried => tried.route.months(senior_with_trades))
+    == [60, 84, 108, 48, 36, 72, 60, 96, 84]
+  expect found.verdict == :met and found.closest_route == 0
+}
+
+test "a second degree replaces some experience" {
+  found = graduate([master, bachelor], 4)
+  expect outcome(found) == (:met, 0)
+  expect found.experience.required == 48
+  expect found.routes[found.closest_route].degrees_used
+    == Uses { for_education: 1, for_experience: 0 }
+}
+
+test "the degree that meets the education minimum replaces nothing" {
+  expect outcome(graduate([master], 4)) == (:unmet, 12)
+  expect outcome(graduate([master, master], 4)) == (:unmet, 12)
+}
+
+test "with no education minimum, an only degree can be traded" {
+  posting = Posting { ..senior_with_trades, education: none, experience_for_education: [] }
+  expect outcome(graduate([master], 4, posting)) == (:met, 0)
+}
+
+test "the best trade applies, and trades don't add up" {
+  expect outcome(graduate([bachelor, master, doctorate], 3)) == (:met, 0)
+  expect outcome(graduate([bachelor, master, doctorate], 2)) == (:unmet, 12)
+}
+
+test "a degree doesn't replace the supervising" {
+  history = [accountant("2010-01", "2019-12"), supervisor("2020-01", "2020-12")]
+  applicant = Applicant { name: "Ann", jobs: history, degrees: [bachelor, doctorate] }
+  expect outcome(assess(senior_with_trades, applicant)) == (:unmet, 12)
+}
+
+test "months that replace education come on top of the minimum" {
+  expect outcome(graduate([], 8)) == (:unmet, 12)
+  expect outcome(graduate([], 9)) == (:met, 0)
+  expect outcome(graduate([Degree { level: :associate }], 7)) == (:met, 0)
+}
+
+test "the months missing never rest on a degree that isn't held" {
+  posting = Posting { ..senior_with_trades, experience_for_education: [] }
+  expect outcome(graduate([], 3, posting)) == (:unmet, 24)
+
+  found = graduate([doctorate], 3, posting)
+  expect outcome(found) == (:unmet, 0)
+  expect found.routes.map(tried => tried.degrees_missing) == [1, 1, 1]
+}
+
+test "a degree with no subject needs clarification, unless another route is met" {
+  expect outcome(graduate([Degree { level: :bachelor }], 5)) == (:needs_clarification, 0)
+  expect outcome(graduate([Degree { level: :bachelor }], 7)) == (:met, 0)
 }

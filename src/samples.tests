@@ -2,9 +2,10 @@
 import time
 import ./calendar { When }
 import ./credit { WeeklyHours }
+import ./degrees { DegreeRule }
 import ./jobs { End, Job }
 import ./names { Name }
-import ./postings { Experience, Part, Posting }
+import ./postings { DegreeTrade, Experience, ExperienceTrade, Part, Posting }
 
 // Five years of accounting, two of them supervising.
 pub const senior = Posting {
@@ -15,6 +16,21 @@ pub const senior = Posting {
     duties: ["accounting"],
     including: [Part { months: 24, duties: ["supervising"] }],
   },
+}
+
+// The same, with a bachelor's in accounting. An associate's and two more years can replace that, as
+// can four more years. Any master's replaces one year, and any doctorate two.
+pub const senior_with_trades = Posting {
+  ..senior,
+  education: DegreeRule { level: :bachelor, subjects: ["accounting"] },
+  degree_for_experience: [
+    DegreeTrade { degree: DegreeRule { level: :master }, months: 12 },
+    DegreeTrade { degree: DegreeRule { level: :doctorate }, months: 24 },
+  ],
+  experience_for_education: [
+    ExperienceTrade { months: 24, degree: DegreeRule { level: :associate } },
+    ExperienceTrade { months: 48 },
+  ],
 }
 
 // A date that's "" wasn't given.
