@@ -26,7 +26,7 @@ test "an assessment is one line of JSON" with scenarios {
     expected = [
       `{"applicant":"Ann","verdict":"unmet","months_missing":3.00,`,
       `"experience":{"verdict":"unmet","required":12.00,"credited":9.00,"missing":3.00,`,
-      `"jobs":[{"job":0,"title":"Typist","months":9.00}]},"including":[],`,
+      `"jobs":[{"job":0,"title":"Typist","months":9.00}]},"including":[],"licenses_missing":[],`,
       `"closest_route":0,"routes":[{"route":{"needs":{},"added_months":0,"replaced_months":0},`,
       `"verdict":"unmet","months_missing":3.00,"degrees":"met","degrees_missing":0,`,
       `"degrees_used":{}}]}`,

@@ -16,6 +16,7 @@ pub data Posting {
   full_time_hours: FullTimeHours = 40,
   education: DegreeRule? = none,
   experience: Experience = Experience { months: 0 },
+  licenses: List<Name> = [],  // All of them are required.
   degree_for_experience: List<DegreeTrade> = [],
   experience_for_education: List<ExperienceTrade> = [],
 }

@@ -4,11 +4,18 @@ import ./credit { Months }
 import ./degrees { Degree, Uses }
 import ./experience { Progress, Tally }
 import ./jobs { Job, Scope }
+import ./licenses { License }
+import ./names { Name }
 import ./postings { Posting }
 import ./routes { Route }
 import ./verdicts { Verdict }
 
-pub data Applicant { name: Text, jobs: List<Job> = [], degrees: List<Degree> = [] }
+pub data Applicant {
+  name: Text,
+  jobs: List<Job> = [],
+  degrees: List<Degree> = [],
+  licenses: List<License> = [],
+}
 
 pub Applicant is Json
 
@@ -21,7 +28,8 @@ pub data Assessment {
 
   experience: Progress,       // On the closest route.
   including: List<Progress>,  // One for each part of the posting's experience.
-  closest_route: Size,        // A position in `routes`.
+  licenses_missing: List<Name>,
+  closest_route: Size,  // A position in `routes`.
   routes: List<Attempt>,
 }
 
@@ -52,14 +60,18 @@ pub fn assess(posting: Posting, applicant: Applicant) -> Assessment {
   var months_missing = total.missing
   for part in including { months_missing = max(months_missing, part.missing) }
 
+  licenses_missing = licenses.missing(posting.licenses, applicant.licenses, posting.as_of)
+  is_licensed: Verdict = if licenses_missing.is_empty() { :met } else { :unmet }
+
   Assessment {
     applicant: applicant.name,
     verdict: verdicts.worst(
-      [attempts[closest_route].verdict] + including.map(part => part.verdict)
+      [attempts[closest_route].verdict, is_licensed] + including.map(part => part.verdict)
     ),
     months_missing,
     experience: total,
     including,
+    licenses_missing,
     closest_route,
     routes: attempts,
   }

@@ -129,3 +129,12 @@ test "a degree with no subject needs clarification, unless another route is met"
   expect outcome(graduate([Degree { level: :bachelor }], 5)) == (:needs_clarification, 0)
   expect outcome(graduate([Degree { level: :bachelor }], 7)) == (:met, 0)
 }
+
+test "no amount of experience replaces a license" {
+  posting = Posting { ..senior, licenses: ["CPA"] }
+  veteran = Applicant { name: "Ann", jobs: [supervisor("1990-01", "present")] }
+  expect outcome(assess(posting, veteran)) == (:unmet, 0)
+  expect assess(posting, veteran).licenses_missing == ["CPA"]
+  expect assess(posting, Applicant { ..veteran, licenses: [License { name: "cpa" }] }).verdict
+    == :met
+}

@@ -1,0 +1,21 @@
+// Licenses and certificates, which no trade can replace.
+import time
+import ./names { Name }
+
+// `expires` is the last day on which it's valid. With none, it doesn't expire.
+pub data License { name: Name, expires: time.Date? = none }
+
+pub fn License.serves_as(self, wanted: Name, as_of: time.Date) -> Bool {
+  names.is_same(@name, wanted) and not (@expires is some(last_day) and last_day < as_of)
+}
+
+pub fn missing(wanted: [Name], held: [License], as_of: time.Date) -> List<Name> {
+  wanted.filter(name => not held.any(license => license.serves_as(name, as_of)))
+}
+
+test "a license is valid through the day that it expires" {
+  today = time.Date { year: 2026, month: 6, day: 15 }
+  lapsed = License { name: "CPA", expires: today.plus_days(-1) }
+  expect missing(["CPA", "CIA"], [lapsed, License { name: "cia" }], today) == ["CPA"]
+  expect missing(["CPA"], [lapsed, License { name: "CPA", expires: today }], today).is_empty()
+}
