@@ -55,9 +55,23 @@ pub fn assign(held: [Degree], needs: Needs, as_of: time.Date, reading: Reading) 
 pub fn count_missing(held: [Degree], needs: Needs, as_of: time.Date) -> Int {
   if assign(held, needs, as_of, :generous) is not none { return 0 }
 
-  rules = [needs.for_education, needs.for_experience].filter_map(rule => rule)
+  rules = needs.rules()
   has_one = rules.any(rule => held.any(degree => degree.fits(rule, as_of, :generous)))
   if has_one { rules.size - 1 } else { rules.size }
+}
+
+// Whether the subject that's missing from `held[at]` could decide if it fills one of the needs,
+// either by being the right one or by telling it apart from another entry.
+pub fn is_in_doubt(held: [Degree], at: Size, needs: Needs, as_of: time.Date) -> Bool {
+  degree = held[at]
+  may_be_repeat = held.count(other => other.level == degree.level) > 1
+  degree.subject is none and needs.rules().any(rule => {
+    degree.fits(rule, as_of, :generous) and (may_be_repeat or not degree.fits(rule, as_of, :strict))
+  })
+}
+
+fn Needs.rules(self) -> List<DegreeRule> {
+  [@for_education, @for_experience].filter_map(rule => rule)
 }
 
 // The ways to fill one need. If there's no rule, the one way is to use no degree.

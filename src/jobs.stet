@@ -37,12 +37,40 @@ pub type Reading = strict | generous
 // unless that list is empty.
 pub data Scope { as_of: time.Date, field: [Name], duties: [Name] = [] }
 
+// A fact about a job that's missing, vague or contradictory.
+pub table Gap    | question: Str {
+  start          | "When exactly did it start?"
+  end            | "When exactly did it end, or is it still held?"
+  date_order     | "It ends before it starts. What are the right dates?"
+  hours_per_week | "How many hours a week was it?"
+  duties         | "What were its duties?"
+}
+
 const most_hours: WeeklyHours = 168
 
 // A job that's outside the scope becomes a stint with no hours.
 pub fn Job.stint(self, scope: Scope, reading: Reading) -> Stint {
-  is_in_scope = @has_duty(scope.field, reading) and @has_duty(scope.duties, reading)
-  Stint { span: @span(scope.as_of, reading), hours: if is_in_scope { @hours(reading) } else { 0 } }
+  hours = if @is_in(scope, reading) { @hours(reading) } else { 0 }
+  Stint { span: @span(scope.as_of, reading), hours }
+}
+
+// The facts that leave open what this job earns in a scope.
+pub fn Job.gaps(self, scope: Scope) -> List<Gap> {
+  least = @stint(scope, :strict)
+  most = @stint(scope, :generous)
+  if most.hours == 0 or most.span.from >= most.span.to { return [] }
+
+  Gap.all.filter(gap => match gap {
+    :start => not @ends_before_start() and least.span.from != most.span.from
+    :end => not @ends_before_start() and least.span.to != most.span.to
+    :date_order => @ends_before_start()
+    :hours_per_week => @hours_per_week is none
+    :duties => not @is_in(scope, :strict)
+  })
+}
+
+fn Job.is_in(self, scope: Scope, reading: Reading) -> Bool {
+  @has_duty(scope.field, reading) and @has_duty(scope.duties, reading)
 }
 
 fn Job.has_duty(self, wanted: [Name], reading: Reading) -> Bool {

@@ -58,3 +58,16 @@ test "a missing or vague fact leaves a range" {
 test "a job that ends before it starts is read as undated" {
   expect bounds(auditor("2020-02-01", "2020-01-31")) == bounds(auditor("", ""))
 }
+
+test "a job's gaps are the facts that could change what it earns" {
+  expect auditor("2020-01", "2020-12").gaps(audits).is_empty()
+  expect auditor(each("", "2020"), "2030").gaps(audits) == [:start]
+  expect auditor("2020-01", each("", "2022")).gaps(audits) == [:end]
+  expect auditor("2021-01", "2020-01").gaps(audits) == [:date_order]
+  expect Job { title: "Blank" }.gaps(audits) == [:start, :end, :hours_per_week, :duties]
+}
+
+test "a job that can't count has no gaps" {
+  expect Job { title: "Baker", duties: ["baking"] }.gaps(audits).is_empty()
+  expect auditor("2027", "").gaps(audits).is_empty()
+}

@@ -28,11 +28,19 @@ test "an assessment is one line of JSON" with scenarios {
       `"experience":{"verdict":"unmet","required":12.00,"credited":9.00,"missing":3.00,`,
       `"jobs":[{"job":0,"title":"Typist","months":9.00}]},"including":[],"licenses_missing":[],`,
       `"closest_route":0,"routes":[{"route":{"needs":{},"added_months":0,"replaced_months":0},`,
-      `"verdict":"unmet","months_missing":3.00,"degrees":"met","degrees_missing":0,`,
-      `"degrees_used":{}}]}`,
+      `"verdict":"unmet","experience":"unmet","months_missing":3.00,"degrees":"met",`,
+      `"degrees_missing":0,"degrees_used":{}}],"questions":[]}`,
     ]
 
     expect run_command("clerk ann") == CommandResult { stdout: expected.join("") + "\n" }
+  })
+}
+
+test "a question names the job and the fact" with scenarios {
+  with_tool(() => {
+    write_file("vague", ann.replace("30", "null"))
+    expect run_command("clerk vague").stdout
+      .contains(`"questions":[{"about":"job","job":0,"gap":"hours_per_week"}]`)
   })
 }
 

@@ -4,6 +4,7 @@ import time
 import ./calendar { month_count }
 import ./credit { FullTimeHours }
 import ./degrees { DegreeRule }
+import ./jobs { Scope }
 import ./names { Name }
 
 // No history can hold more months than the calendar does.
@@ -26,6 +27,10 @@ pub data Posting {
     "experience replaces education, but the posting asks for none"
 
 pub Posting is Json
+
+pub fn Posting.scope(self) -> Scope { Scope { as_of: @as_of, field: @experience.duties } }
+
+pub fn Posting.scope_of(self, part: Part) -> Scope { Scope { ..@scope(), duties: part.duties } }
 
 // Full-time months in jobs that had any of `duties`, or in any job if it's empty.
 pub data Experience { months: WholeMonths, duties: List<Name> = [], including: List<Part> = [] }

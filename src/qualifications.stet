@@ -3,7 +3,7 @@ import json { Json }
 import ./credit { Months }
 import ./degrees { Degree, Uses }
 import ./experience { Progress, Tally }
-import ./jobs { Job, Scope }
+import ./jobs { Gap, Job, Scope }
 import ./licenses { License }
 import ./names { Name }
 import ./postings { Posting }
@@ -31,12 +31,22 @@ pub data Assessment {
   licenses_missing: List<Name>,
   closest_route: Size,  // A position in `routes`.
   routes: List<Attempt>,
+  questions: List<Question> = [],  // It's empty unless the verdict is `needs_clarification`.
 }
+
+// Something to ask the applicant. `job` and `degree` are positions in their lists, from 0.
+pub type Question = job(JobQuestion) | degree_subject(DegreeQuestion)
+
+pub data JobQuestion { job: Size, gap: Gap }
+pub data DegreeQuestion { degree: Size }
+
+pub Question is Json { tag = :member("about") }
 
 // How the applicant does on one route. It leaves out the minimums that are the same on all of them.
 pub data Attempt {
   route: Route,
   verdict: Verdict,
+  experience: Verdict,
   months_missing: Months,
   degrees: Verdict,
   degrees_missing: Int,
@@ -46,14 +56,22 @@ pub data Attempt {
 pub Assessment is Json
 
 pub fn assess(posting: Posting, applicant: Applicant) -> Assessment {
-  field = Scope { as_of: posting.as_of, field: posting.experience.duties }
-  tally = experience.tally(applicant.jobs, field, posting.full_time_hours)
+  var found = measure(posting, applicant)
+  if found.verdict == :needs_clarification {
+    found.questions = questions(posting, applicant, found)
+  }
+
+  found
+}
+
+fn measure(posting: Posting, applicant: Applicant) -> Assessment {
+  tally = experience.tally(applicant.jobs, posting.scope(), posting.full_time_hours)
   attempts = routes.permitted(posting).map(route => attempt(route, posting, applicant, tally))
   closest_route = attempts.find_min_by(distance) else panic("there's a route with no trades")
   total = tally.toward(attempts[closest_route].route.months(posting))
 
   including = posting.experience.including.map(part => {
-    scope = Scope { ..field, duties: part.duties }
+    scope = posting.scope_of(part)
     experience.tally(applicant.jobs, scope, posting.full_time_hours).toward(part.months)
   })
 
@@ -86,6 +104,7 @@ fn attempt(route: Route, posting: Posting, applicant: Applicant, tally: Tally) -
   Attempt {
     route,
     verdict: verdicts.worst([has_degrees, progress.verdict]),
+    experience: progress.verdict,
     months_missing: progress.missing,
     degrees: has_degrees,
     degrees_missing: degrees.count_missing(applicant.degrees, route.needs, posting.as_of),
@@ -96,4 +115,34 @@ fn attempt(route: Route, posting: Posting, applicant: Applicant, tally: Tally) -
 // Degrees come before months, or the months missing would rest on a degree that isn't held.
 fn distance(tried: Attempt) -> (Int, Int, Int, Months) {
   (-tried.verdict.rank, tried.degrees_missing, -tried.degrees.rank, tried.months_missing)
+}
+
+// Asks only about the jobs and degrees that could count toward a minimum that's in doubt.
+fn questions(posting: Posting, applicant: Applicant, found: Assessment) -> List<Question> {
+  has_route = found.routes.any(tried => tried.verdict == :met)
+  open_routes = found.routes.filter(tried => not has_route and tried.verdict != :unmet)
+
+  var scopes = List<Scope>()
+  if open_routes.any(tried => tried.experience != :met) { scopes.push(posting.scope()) }
+  for at, part in posting.experience.including {
+    if found.including[at].verdict != :met { scopes.push(posting.scope_of(part)) }
+  }
+
+  var asked = List<Question>()
+  for at, job in applicant.jobs {
+    for gap in Gap.all {
+      if scopes.any(scope => job.gaps(scope).has(gap)) {
+        asked.push(:job(JobQuestion { job: at, gap }))
+      }
+    }
+  }
+
+  open_needs = open_routes.filter(tried => tried.degrees != :met).map(tried => tried.route.needs)
+  for at in 0..applicant.degrees.size {
+    if open_needs.any(needs => degrees.is_in_doubt(applicant.degrees, at, needs, posting.as_of)) {
+      asked.push(:degree_subject(DegreeQuestion { degree: at }))
+    }
+  }
+
+  asked
 }

@@ -138,3 +138,30 @@ test "no amount of experience replaces a license" {
   expect assess(posting, Applicant { ..veteran, licenses: [License { name: "cpa" }] }).verdict
     == :met
 }
+
+fn about_job(at: Size, gap: Gap) -> Question { :job(JobQuestion { job: at, gap }) }
+fn about_degree(at: Size) -> Question { :degree_subject(DegreeQuestion { degree: at }) }
+
+test "only jobs that could count toward a minimum in doubt are asked about" {
+  found = assess_jobs([
+    accountant("2010-01", "2019-12"),
+    accountant("", "2009-12"),
+    job("", "", ["baking"], none),
+    supervisor("2020", "2022", none),
+  ])
+
+  expect found.questions
+    == [about_job(3, :start), about_job(3, :end), about_job(3, :hours_per_week)]
+}
+
+test "nothing is asked once the answer is settled" {
+  vague = supervisor("2020", "2021")
+  expect assess_jobs([vague]).questions.is_empty()
+  expect assess_jobs([vague, supervisor("2010-01", "2019-12")]).questions.is_empty()
+}
+
+test "a degree's subject is asked for where it could matter" {
+  expect graduate([Degree { level: :high_school }, Degree { level: :bachelor }], 5).questions
+    == [about_degree(1)]
+  expect graduate([master, Degree { level: :master }], 4).questions == [about_degree(1)]
+}
