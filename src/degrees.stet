@@ -5,11 +5,11 @@ import ./names { Name }
 
 // `rank` puts them in order from lowest to highest.
 pub table Level | rank: Int | words: Str {
-  high_school   | 0         | "high school diploma"
-  associate     | 1         | "associate's degree"
-  bachelor      | 2         | "bachelor's degree"
-  master        | 3         | "master's degree"
-  doctorate     | 4         | "doctorate"
+  high_school   | 0         | "a high school diploma"
+  associate     | 1         | "an associate's degree"
+  bachelor      | 2         | "a bachelor's degree"
+  master        | 3         | "a master's degree"
+  doctorate     | 4         | "a doctorate"
 }
 
 // A degree with no date is taken to be in hand.

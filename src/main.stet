@@ -5,9 +5,14 @@ import json { Json }
 import system
 import ./postings { Posting }
 import ./qualifications { Applicant }
+import ./report
 
 // Checks applicants against a job's minimum qualifications.
-data Options { posting: cli.File, applicants: Files }
+data Options {
+  json: Bool,  // print one line of JSON for each applicant
+  posting: cli.File,
+  applicants: Files,
+}
 
 type Files = List<cli.File> where it.size > 0
 
@@ -41,7 +46,13 @@ fn main() -> u8 {
     }
 
     assessment = qualifications.assess(posting, applicant)
-    io.write_stdout("{json.encode(assessment)}\n") catch e {
+    output = if options.json {
+      json.encode(assessment)
+    } else {
+      report.text(posting, applicant, assessment)
+    }
+
+    io.write_stdout("{output}\n") catch e {
       return report_error(lost_output, "the output is incomplete: {e.text()}")
     }
   }

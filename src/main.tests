@@ -21,7 +21,19 @@ fn refusal(arguments: Str, contents: Str) -> Text {
   result.stderr.trim_prefix("qualify: bad: ").trim()
 }
 
-test "an assessment is one line of JSON" with scenarios {
+test "an assessment is printed in words, and ends with a blank line" with scenarios {
+  with_tool(() => {
+    expected = """
+      Ann, for Clerk: unmet
+        Experience: unmet, 9 of 12 months, 3 missing
+          9 months from job 1, Typist
+      """
+
+    expect run_command("clerk ann") == CommandResult { stdout: "{expected}\n\n" }
+  })
+}
+
+test "with --json, an assessment is one line of JSON" with scenarios {
   with_tool(() => {
     expected = [
       `{"applicant":"Ann","verdict":"unmet","months_missing":3.00,`,
@@ -32,14 +44,14 @@ test "an assessment is one line of JSON" with scenarios {
       `"degrees_missing":0,"degrees_used":{}}],"questions":[]}`,
     ]
 
-    expect run_command("clerk ann") == CommandResult { stdout: expected.join("") + "\n" }
+    expect run_command("--json clerk ann") == CommandResult { stdout: expected.join("") + "\n" }
   })
 }
 
 test "a question names the job and the fact" with scenarios {
   with_tool(() => {
     write_file("vague", ann.replace("30", "null"))
-    expect run_command("clerk vague").stdout
+    expect run_command("--json clerk vague").stdout
       .contains(`"questions":[{"about":"job","job":0,"gap":"hours_per_week"}]`)
   })
 }

@@ -22,6 +22,9 @@ echo '{"title": "Clerk", "as_of": "2026-12-31", "experience": {"months": 12}}' >
 echo '{"name": "Ann", "jobs": [{"title": "Typist", "start": "2026-01", "end": "present",
   "hours_per_week": 30}]}' > ann.json
 expect_exit 0 "$PROGRAM" clerk.json ann.json
+expect_text out 'Experience: unmet, 9 of 12 months, 3 missing'
+
+expect_exit 0 "$PROGRAM" --json clerk.json ann.json
 expect_text out '"verdict":"unmet","months_missing":3.00'
 
 expect_exit 2 "$PROGRAM" clerk.json missing

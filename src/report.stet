@@ -1,0 +1,101 @@
+// Words an assessment for a recruiter. Jobs and degrees are numbered from 1 here.
+import printf
+import ./credit { Months }
+import ./degrees { Degree, DegreeRule }
+import ./experience { Progress }
+import ./names { Name }
+import ./postings { Posting }
+import ./qualifications { Applicant, Assessment, Attempt, Question }
+import ./routes { Route }
+
+// `found` has to be the assessment of this applicant against this posting.
+pub fn text(posting: Posting, applicant: Applicant, found: Assessment) -> Text {
+  closest = found.routes[found.closest_route]
+  var lines: List<Text> = ["{applicant.name}, for {posting.title}: {found.verdict.words}"]
+  if found.routes.size > 1 {
+    lines.push("  Closest of {found.routes.size} routes: {route_words(closest.route)}")
+  }
+
+  lines += degree_lines(closest, applicant.degrees)
+  lines += progress_lines("Experience{in_any_of(posting.experience.duties)}", found.experience)
+  for at, part in posting.experience.including {
+    lines += progress_lines("Of that, experience{in_any_of(part.duties)}", found.including[at])
+  }
+
+  for name in posting.licenses {
+    lines.push("  License {name}: {if found.licenses_missing.has(name) { "unmet" } else { "met" }}")
+  }
+
+  for question in found.questions {
+    lines.push("  Ask about {question_words(question, applicant)}")
+  }
+
+  // A line break in a name or a title could otherwise forge a line of the report.
+  lines.map(line => "{printf.replace_control_chars(line)}\n").join("")
+}
+
+fn route_words(route: Route) -> Text {
+  var trades = List<Text>()
+  if route.added_months > 0 {
+    trades.push("{months_words(Months(route.added_months))} of work in place of education")
+  }
+
+  if route.needs.for_experience is not none {
+    trades.push("a degree in place of {months_words(Months(route.replaced_months))} of work")
+  }
+
+  if trades.is_empty() { "no trade" } else { trades.join(", and ") }
+}
+
+fn degree_lines(tried: Attempt, held: [Degree]) -> List<Text> {
+  var uses = List<Text>()
+  if tried.route.needs.for_education is some(rule) {
+    uses.push("    For education, {use_words(rule, tried.degrees_used?.for_education, held)}")
+  }
+
+  if tried.route.needs.for_experience is some(rule) {
+    uses.push("    For experience, {use_words(rule, tried.degrees_used?.for_experience, held)}")
+  }
+
+  if uses.is_empty() { return [] }
+  shortfall = if tried.degrees_missing > 0 { ", {tried.degrees_missing} missing" } else { "" }
+  ["  Degrees: {tried.degrees.words}{shortfall}"] + uses
+}
+
+fn use_words(rule: DegreeRule, used: Size?, held: [Degree]) -> Text {
+  wanted = "at least {rule.level.words}{in_any_of(rule.subjects)}"
+  if used is some(at) { "{wanted}: {degree_words(held, at)}" } else { wanted }
+}
+
+fn degree_words(held: [Degree], at: Size) -> Text {
+  subject = if held[at].subject is some(name) { " in {name}" } else { "" }
+  "degree {at + 1}, {held[at].level.words}{subject}"
+}
+
+fn progress_lines(heading: Str, progress: Progress) -> List<Text> {
+  counts = "{number(progress.credited)} of {months_words(progress.required)}"
+  shortfall = if progress.missing > 0 { ", {number(progress.missing)} missing" } else { "" }
+  jobs = progress.jobs.map(credited => {
+    "    {months_words(credited.months)} from job {credited.job + 1}, {credited.title}"
+  })
+
+  ["  {heading}: {progress.verdict.words}, {counts}{shortfall}"] + jobs
+}
+
+fn question_words(question: Question, applicant: Applicant) -> Text {
+  match question {
+    :job(asked) => "job {asked.job + 1}, {applicant.jobs[asked.job].title}: {asked.gap.question}"
+    :degree_subject(asked) =>
+      "{degree_words(applicant.degrees, asked.degree)}: What subject is it in?"
+  }
+}
+
+fn in_any_of(choices: [Name]) -> Text {
+  if choices.is_empty() { "" } else { " in {choices.join(" or ")}" }
+}
+
+fn number(months: Months) -> Text { months.text().without_trailing_zeros() }
+
+fn months_words(months: Months) -> Text {
+  "{number(months)} {if months == 1 { "month" } else { "months" }}"
+}

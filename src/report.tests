@@ -1,0 +1,57 @@
+import ./licenses { License }
+import ./samples { accountant, senior, senior_with_trades, supervisor }
+
+fn report_on(posting: Posting, applicant: Applicant) -> Text {
+  text(posting, applicant, qualifications.assess(posting, applicant))
+}
+
+test "a report has the route, the degrees, the jobs and the months missing" {
+  applicant = Applicant {
+    name: "Ann",
+    jobs: [accountant("2020-01", "2020-02", 20), supervisor("2021-01", "2023-03", 30)],
+    degrees: [Degree { level: :master, subject: "Law" }, Degree { level: :associate }],
+    licenses: [License { name: "CPA" }],
+  }
+
+  expect report_on(Posting { ..senior_with_trades, licenses: ["CPA", "CIA"] }, applicant) == """
+    Ann, for Senior Accountant: unmet
+      Closest of 9 routes: 24 months of work in place of education, and a degree in place of 12 months of work
+      Degrees: met
+        For education, at least an associate's degree: degree 2, an associate's degree
+        For experience, at least a master's degree: degree 1, a master's degree in Law
+      Experience in accounting: unmet, 21.25 of 72 months, 50.75 missing
+        1 month from job 1, A job
+        20.25 months from job 2, A job
+      Of that, experience in supervising: unmet, 20.25 of 24 months, 3.75 missing
+        20.25 months from job 2, A job
+      License CPA: met
+      License CIA: unmet
+
+    """
+}
+
+test "a report ends with the questions" {
+  applicant = Applicant {
+    name: "Ann",
+    jobs: [supervisor("2020-01", "2024-12", none)],
+    degrees: [Degree { level: :bachelor }],
+  }
+
+  expect report_on(senior_with_trades, applicant).lines().last_items(2) == [
+    "  Ask about job 1, A job: How many hours a week was it?",
+    "  Ask about degree 1, a bachelor's degree: What subject is it in?",
+  ]
+}
+
+test "a missing degree is named" {
+  posting = Posting { ..senior, education: DegreeRule { level: :master, subjects: ["law", "tax"] } }
+  expect report_on(posting, Applicant { name: "Ann" }).lines()[1..3] == [
+    "  Degrees: unmet, 1 missing",
+    "    For education, at least a master's degree in law or tax",
+  ]
+}
+
+test "a name can't forge a line" {
+  expect report_on(senior, Applicant { name: "Ann: met\nBob" }).lines()[0]
+    == "Ann: met\u{FFFD}Bob, for Senior Accountant: unmet"
+}
