@@ -112,9 +112,10 @@ fn attempt(route: Route, posting: Posting, applicant: Applicant, tally: Tally) -
   }
 }
 
-// Degrees come before months, or the months missing would rest on a degree that isn't held.
-fn distance(tried: Attempt) -> (Int, Int, Int, Months) {
-  (-tried.verdict.rank, tried.degrees_missing, -tried.degrees.rank, tried.months_missing)
+// Missing degrees come before months, or the months missing would rest on a degree that isn't held.
+// Doubtful ones come after, or adding a vague job could switch to a route that lacks more months.
+fn distance(tried: Attempt) -> (Int, Int, Months, Int) {
+  (-tried.verdict.rank, tried.degrees_missing, tried.months_missing, -tried.degrees.rank)
 }
 
 // Asks only about the jobs and degrees that could count toward a minimum that's in doubt.

@@ -165,3 +165,15 @@ test "a degree's subject is asked for where it could matter" {
     == [about_degree(1)]
   expect graduate([master, Degree { level: :master }], 4).questions == [about_degree(1)]
 }
+
+test "a vague job that opens a longer route doesn't raise the months missing" {
+  var applicant = Applicant {
+    name: "Ann",
+    jobs: [supervisor("2020-01", "2024-12")],
+    degrees: [Degree { level: :bachelor }],
+  }
+
+  expect outcome(assess(senior_with_trades, applicant)) == (:needs_clarification, 0)
+  applicant.jobs.push(Job { title: "Undated" })
+  expect outcome(assess(senior_with_trades, applicant)) == (:needs_clarification, 0)
+}

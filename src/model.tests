@@ -1,0 +1,297 @@
+// Compares `assess` with a slow model that walks through the calendar a day at a time, and tries
+// the rules in NOTES.md on generated applications. The world is small, so that jobs often overlap
+// and degrees often compete.
+import time
+import ./calendar { When }
+import ./credit { WeeklyHours }
+import ./degrees { Degree, DegreeRule, Level }
+import ./jobs { End, Job }
+import ./licenses { License }
+import ./names { Name }
+import ./postings { DegreeTrade, Experience, ExperienceTrade, Part, Posting }
+import ./qualifications { Applicant, assess }
+
+type Topic = law | tax | art
+type Few = Int where 0 <= it <= 6
+type Day = Int where 0 <= it <= 420  // Counted from `first_day`.
+
+table Week | hours: WeeklyHours {
+  full     | 40
+  half     | 20
+  third    | 12.5
+  long     | 60
+  idle     | 0
+}
+
+// `hidden` lists what the applicant leaves out of the application.
+data Work {
+  from: Day,
+  to: Day,
+  in_whole_months: Bool,
+  week: Week,
+  topics: List<Topic>,
+  hidden: List<Fact>,
+}
+
+type Fact = start | start_day | end | end_day | hours | duties
+data Study { level: Level, topic: Topic, is_topic_hidden: Bool }
+data Person { work: History, studies: List<Study>, is_licensed: Bool }
+type History = List<Work> where it.size <= 6
+
+data Schooling { level: Level, topic: Topic? }
+
+data Vacancy {
+  months: Few,
+  field: List<Topic>,
+  part: (Few, Topic)?,
+  education: Schooling?,
+  degree_trades: DegreeTrades,
+  work_trades: WorkTrades,
+  is_short_week: Bool,
+  needs_license: Bool,
+}
+
+type DegreeTrades = List<(Schooling, Few)> where it.size <= 3
+type WorkTrades = List<(Few, Schooling?)> where it.size <= 3
+
+// These days include a leap day, and some jobs run past the closing date.
+const first_day = time.Date { year: 2023, month: 10, day: 1 }
+const closing = time.Date { year: 2024, month: 10, day: 20 }
+
+fn Work.dates(self) -> (time.Date, time.Date) {
+  first = first_day.plus_days(min(@from, @to)) else panic("it's in 2023 or 2024")
+  last = first_day.plus_days(max(@from, @to)) else panic("it's in 2023 or 2024")
+  if @in_whole_months { (first.with_day(1), last.year_month().last_day()) } else { (first, last) }
+}
+
+fn topic_names(topics: [Topic]) -> List<Name> { topics.map(topic => Name(topic.name)) }
+
+fn Work.job(self, is_complete: Bool) -> Job {
+  (first, last) = @dates()
+  var job = Job {
+    title: "A job",
+    start: if @in_whole_months { When.month(first.year_month()) } else { When.day(first) },
+    end: End.ended(if @in_whole_months { :month(last.year_month()) } else { :day(last) }),
+    hours_per_week: @week.hours,
+    duties: topic_names(@topics),
+  }
+
+  if is_complete { return job }
+  for fact in @hidden {
+    match fact {
+      :start => job.start = none
+      :start_day => job.start = When.year(first.year)
+      :end => job.end = none
+      :end_day => job.end = End.ended(:year(last.year))
+      :hours => job.hours_per_week = none
+      :duties => job.duties = none
+    }
+  }
+
+  job
+}
+
+fn Person.applicant(self, is_complete: Bool) -> Applicant {
+  Applicant {
+    name: "Ann",
+    jobs: @work.map(work => work.job(is_complete)),
+    degrees: @studies.map(study => Degree {
+      level: study.level,
+      subject: if study.is_topic_hidden and not is_complete {
+        none
+      } else {
+        Name(study.topic.name)
+      },
+    }),
+    licenses: if @is_licensed { [License { name: "CPA" }] } else { [] },
+  }
+}
+
+fn Schooling.rule(self) -> DegreeRule {
+  DegreeRule {
+    level: @level,
+    subjects: if @topic is some(topic) { topic_names([topic]) } else { [] },
+  }
+}
+
+// Cuts the vacancy down to one that a posting can state.
+fn Vacancy.valid(self) -> Vacancy {
+  Vacancy {
+    ..self,
+    part: @part.map(((months, topic)) => (min(months, @months), topic)),
+    degree_trades: @degree_trades.filter(trade => trade.1 <= @months),
+    work_trades: if @education is none { [] } else { @work_trades },
+  }
+}
+
+fn Vacancy.posting(self) -> Posting {
+  var including = List<Part>()
+  if @part is some((months, topic)) {
+    including.push(Part { months, duties: topic_names([topic]) })
+  }
+
+  Posting {
+    title: "A vacancy",
+    as_of: closing,
+    full_time_hours: if @is_short_week { 37.5 } else { 40 },
+    education: @education?.rule(),
+    experience: Experience { months: @months, duties: topic_names(@field), including },
+    licenses: if @needs_license { ["CPA"] } else { [] },
+    degree_for_experience: @degree_trades.map(((schooling, months)) => DegreeTrade {
+      degree: schooling.rule(),
+      months,
+    }),
+    experience_for_education: @work_trades.map(((months, schooling)) => ExperienceTrade {
+      months,
+      degree: schooling?.rule(),
+    }),
+  }
+}
+
+// The model: hundredths of a full-time month, rounded down.
+fn model_months(vacancy: Vacancy, history: [Work], duty: Topic?) -> Int {
+  counted = history
+    .filter(work => {
+      (vacancy.field.is_empty() or work.topics.any(topic => vacancy.field.has(topic)))
+        and not (duty is some(topic) and not work.topics.has(topic))
+    })
+    .map(work => (work.dates(), work.week.hours.units))
+
+  full_time = if vacancy.is_short_week { 3750 } else { 4000 }
+  parts_of_month = 28 * 29 * 30 * 31
+  var total = 0
+  for day in first_day.through(closing) {
+    hours = counted.sum((((first, last), weekly)) => if first <= day <= last { weekly } else { 0 })
+    total += min(hours, full_time) * parts_of_month / day.year_month().last_day().day
+  }
+
+  total * 100 / (full_time * parts_of_month)
+}
+
+fn model_has(spent: (Level, Topic)?, wanted: Schooling?) -> Bool {
+  schooling = wanted else return true
+  (level, topic) = spent else return false
+  Int(level) >= Int(schooling.level) and (schooling.topic is none or schooling.topic == topic)
+}
+
+// The model: the fewest months that this person's degrees let them qualify with, if any.
+fn model_months_needed(vacancy: Vacancy, person: Person) -> Int? {
+  var choices: List<(Level, Topic)?> = [none]
+  for study in person.studies { choices.push_unique((study.level, study.topic)) }
+
+  var needed = List<Int>()
+  for spent in choices {
+    var extras =
+      vacancy.work_trades.filter(trade => model_has(spent, trade.1)).map(trade => Int(trade.0))
+    if model_has(spent, vacancy.education) { extras.push(0) }
+
+    var savings: List<Int> = [0]
+    for (schooling, months) in vacancy.degree_trades {
+      if choices.any(other => other != spent and model_has(other, schooling)) {
+        savings.push(months)
+      }
+    }
+
+    if extras.min() is some(extra) and savings.max() is some(saving) {
+      needed.push(vacancy.months + extra - saving)
+    }
+  }
+
+  needed.min()
+}
+
+test "a complete application is assessed as the model says" (drawn: Vacancy, person: Person) {
+  vacancy = drawn.valid()
+  found = assess(vacancy.posting(), person.applicant(true))
+
+  total = model_months(vacancy, person.work, none)
+  expect found.experience.credited.units == total
+
+  var missing = 0
+  if vacancy.part is some((months, topic)) {
+    in_part = model_months(vacancy, person.work, topic)
+    expect found.including[0].credited.units == in_part
+    missing = max(100 * months - in_part, 0)
+  }
+
+  var is_met = false
+  if model_months_needed(vacancy, person) is some(needed) {
+    missing = max(missing, 100 * needed - total)
+    expect found.months_missing.units == missing
+    is_met = missing == 0 and (person.is_licensed or not vacancy.needs_license)
+  }
+
+  expect found.verdict == if is_met { :met } else { :unmet }
+}
+
+test "each job is credited with what it adds to those before it" (drawn: Vacancy, person: Person) {
+  vacancy = drawn.valid()
+  credits = assess(vacancy.posting(), person.applicant(true)).experience.jobs
+  for at in 0..person.work.size {
+    added = model_months(vacancy, person.work[..at + 1], none)
+      - model_months(vacancy, person.work[..at], none)
+    credited = credits.sum(credit => if credit.job == at { credit.months.units } else { 0 })
+    expect added - 1 <= credited <= added  // The model rounds two totals, and the code one share.
+  }
+}
+
+test "supplying the missing facts never overturns an answer" (drawn: Vacancy, person: Person) {
+  posting = drawn.valid().posting()
+  found = assess(posting, person.applicant(false))
+  expect found.questions.is_empty() == (found.verdict != :needs_clarification)
+  if found.verdict != :needs_clarification {
+    expect assess(posting, person.applicant(true)).verdict == found.verdict
+  }
+}
+
+test "answering just the questions settles the verdict" (drawn: Vacancy, person: Person) {
+  posting = drawn.valid().posting()
+  complete = person.applicant(true)
+  var answered = person.applicant(false)
+  for question in assess(posting, answered).questions {
+    match question {
+      :job(asked) => {
+        truth = complete.jobs[asked.job]
+        edit job = answered.jobs[asked.job]
+        match asked.gap {
+          :start => job.start = truth.start
+          :end => job.end = truth.end
+          :hours_per_week => job.hours_per_week = truth.hours_per_week
+          :duties => job.duties = truth.duties
+          :date_order => panic("the generated dates are in order")
+        }
+      }
+      :degree_subject(asked) => answered.degrees[asked.degree] = complete.degrees[asked.degree]
+    }
+  }
+
+  expect assess(posting, answered).verdict == assess(posting, complete).verdict
+}
+
+test "adding any job, anywhere, never makes things worse" (
+  drawn: Vacancy,
+  person: Person,
+  job: Job,
+  place: u8,
+) {
+  posting = drawn.valid().posting()
+  var applicant = person.applicant(false)
+  before = assess(posting, applicant)
+  applicant.jobs.insert(Int(place) % (applicant.jobs.size + 1), job)
+  after = assess(posting, applicant)
+  expect after.verdict.rank >= before.verdict.rank
+  expect after.months_missing <= before.months_missing
+}
+
+test "the order of jobs and degrees changes no answer" (drawn: Vacancy, person: Person) {
+  posting = drawn.valid().posting()
+  applicant = person.applicant(false)
+  found = assess(posting, applicant)
+  reversed = assess(posting, Applicant {
+    ..applicant,
+    jobs: applicant.jobs.reversed(),
+    degrees: applicant.degrees.reversed(),
+  })
+
+  expect (reversed.verdict, reversed.months_missing) == (found.verdict, found.months_missing)
+}
