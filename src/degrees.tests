@@ -1,13 +1,13 @@
 const closing = time.Date { year: 2026, month: 6, day: 15 }
-const in_law = DegreeRule { level: :bachelor, subjects: ["law"] }
-const bachelor_of_law = Degree { level: :bachelor, subject: "Law" }
-const master_of_law = Degree { level: :master, subject: "Law" }
+const in_law = DegreeRule { level: :bachelor, subjects: [Name("law")] }
+const bachelor_of_law = Degree { level: :bachelor, subject: Name("Law") }
+const master_of_law = Degree { level: :master, subject: Name("Law") }
 const two_needs = Needs { for_education: DegreeRule { level: :bachelor }, for_experience: in_law }
 
 test "a degree fits at its own level and below, in a listed subject" {
   expect each(bachelor_of_law, master_of_law).fits(in_law, closing, :strict)
-  expect not Degree { level: :associate, subject: "law" }.fits(in_law, closing, :generous)
-  expect not Degree { level: :doctorate, subject: "art" }.fits(in_law, closing, :generous)
+  expect not Degree { level: :associate, subject: Name("law") }.fits(in_law, closing, :generous)
+  expect not Degree { level: :doctorate, subject: Name("art") }.fits(in_law, closing, :generous)
 }
 
 test "a degree counts from the day that it's awarded" {
@@ -31,7 +31,7 @@ test "one degree can't fill two needs, even if it's listed twice" {
   expect assign([master_of_law], two_needs, closing, reading) is none
   expect assign([Degree { level: :master }], two_needs, closing, reading) is none
 
-  again = Degree { ..master_of_law, subject: " LAW", awarded: closing }
+  again = Degree { ..master_of_law, subject: Name(" LAW"), awarded: closing }
   expect assign([master_of_law, again], two_needs, closing, reading) is none
 }
 
@@ -42,6 +42,6 @@ test "an entry with no subject may be a repeat of another at its level" {
 }
 
 test "the only degree that can be traded isn't spent on the education minimum" {
-  held = [master_of_law, Degree { level: :bachelor, subject: "art" }]
+  held = [master_of_law, Degree { level: :bachelor, subject: Name("art") }]
   expect assign(held, two_needs, closing, :strict) == Uses { for_education: 1, for_experience: 0 }
 }

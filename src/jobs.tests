@@ -1,6 +1,7 @@
 import ./credit { Months }
 
-const audits = Scope { as_of: time.Date { year: 2026, month: 6, day: 15 }, field: ["auditing"] }
+const auditing = names.of(["auditing"])
+const audits = Scope { as_of: time.Date { year: 2026, month: 6, day: 15 }, field: auditing }
 
 // A full-time auditing job. A date that's "" wasn't given.
 fn auditor(start: Str, end: Str) -> Job {
@@ -9,7 +10,7 @@ fn auditor(start: Str, end: Str) -> Job {
     start: When.read(start),
     end: End.read(end),
     hours_per_week: 40,
-    duties: ["Auditing"],
+    duties: [Name("Auditing")],
   }
 }
 
@@ -37,10 +38,11 @@ test "work counts up to the posting's date" {
 
 test "a job needs a duty in the field, and one from the part" {
   job = auditor("2020-01", "2020-12")
-  supervising = Scope { ..audits, duties: ["supervising", "managing"] }
+  supervising = Scope { ..audits, duties: [Name("supervising"), Name("managing")] }
   expect bounds(job, supervising) == (0, 0)
-  expect bounds(Job { ..job, duties: ["managing"] }, supervising) == (0, 0)
-  expect bounds(Job { ..job, duties: ["managing", "auditing"] }, supervising) == (12, 12)
+  expect bounds(Job { ..job, duties: [Name("managing")] }, supervising) == (0, 0)
+  expect bounds(Job { ..job, duties: [Name("managing"), Name("auditing")] }, supervising)
+    == (12, 12)
   expect bounds(Job { ..job, duties: [] }) == (0, 0)
   expect bounds(Job { ..job, duties: none }, Scope { ..audits, field: [] }) == (12, 12)
 }
@@ -68,6 +70,6 @@ test "a job's gaps are the facts that could change what it earns" {
 }
 
 test "a job that can't count has no gaps" {
-  expect Job { title: "Baker", duties: ["baking"] }.gaps(audits).is_empty()
+  expect Job { title: "Baker", duties: [Name("baking")] }.gaps(audits).is_empty()
   expect auditor("2027", "").gaps(audits).is_empty()
 }

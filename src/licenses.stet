@@ -15,7 +15,9 @@ pub fn missing(wanted: [Name], held: [License], as_of: time.Date) -> List<Name> 
 
 test "a license is valid through the day that it expires" {
   today = time.Date { year: 2026, month: 6, day: 15 }
-  lapsed = License { name: "CPA", expires: today.plus_days(-1) }
-  expect missing(["CPA", "CIA"], [lapsed, License { name: "cia" }], today) == ["CPA"]
-  expect missing(["CPA"], [lapsed, License { name: "CPA", expires: today }], today).is_empty()
+  lapsed = License { name: Name("CPA"), expires: today.plus_days(-1) }
+  expect missing([Name("CPA"), Name("CIA")], [lapsed, License { name: Name("cia") }], today)
+    == [Name("CPA")]
+  expect missing([Name("CPA")], [lapsed, License { name: Name("CPA"), expires: today }], today)
+    .is_empty()
 }

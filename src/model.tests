@@ -103,7 +103,7 @@ fn Person.applicant(self, is_complete: Bool) -> Applicant {
         Name(study.topic.name)
       },
     }),
-    licenses: if @is_licensed { [License { name: "CPA" }] } else { [] },
+    licenses: if @is_licensed { [License { name: Name("CPA") }] } else { [] },
   }
 }
 
@@ -136,7 +136,7 @@ fn Vacancy.posting(self) -> Posting {
     full_time_hours: if @is_short_week { 37.5 } else { 40 },
     education: @education?.rule(),
     experience: Experience { months: @months, duties: topic_names(@field), including },
-    licenses: if @needs_license { ["CPA"] } else { [] },
+    licenses: if @needs_license { [Name("CPA")] } else { [] },
     degree_for_experience: @degree_trades.map(((schooling, months)) => DegreeTrade {
       degree: schooling.rule(),
       months,

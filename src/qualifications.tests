@@ -60,9 +60,9 @@ test "a missing fact needs clarification only if it could decide the answer" {
   expect outcome(assess_jobs([supervisor("2010-01", "2014-12"), vague])) == (:met, 0)
 }
 
-const bachelor = Degree { level: :bachelor, subject: "accounting" }
-const master = Degree { level: :master, subject: "accounting" }
-const doctorate = Degree { level: :doctorate, subject: "history" }
+const bachelor = Degree { level: :bachelor, subject: Name("accounting") }
+const master = Degree { level: :master, subject: Name("accounting") }
+const doctorate = Degree { level: :doctorate, subject: Name("history") }
 
 // Assesses someone who has these degrees, and has supervised accountants for some years.
 fn graduate(
@@ -131,11 +131,11 @@ test "a degree with no subject needs clarification, unless another route is met"
 }
 
 test "no amount of experience replaces a license" {
-  posting = Posting { ..senior, licenses: ["CPA"] }
+  posting = Posting { ..senior, licenses: [Name("CPA")] }
   veteran = Applicant { name: "Ann", jobs: [supervisor("1990-01", "present")] }
   expect outcome(assess(posting, veteran)) == (:unmet, 0)
-  expect assess(posting, veteran).licenses_missing == ["CPA"]
-  expect assess(posting, Applicant { ..veteran, licenses: [License { name: "cpa" }] }).verdict
+  expect assess(posting, veteran).licenses_missing == [Name("CPA")]
+  expect assess(posting, Applicant { ..veteran, licenses: [License { name: Name("cpa") }] }).verdict
     == :met
 }
 

@@ -91,7 +91,7 @@ fn question_words(question: Question, applicant: Applicant) -> Text {
 }
 
 fn in_any_of(choices: [Name]) -> Text {
-  if choices.is_empty() { "" } else { " in {choices.join(" or ")}" }
+  if choices.is_empty() { "" } else { " in {choices.map(name => "{name}").join(" or ")}" }
 }
 
 fn number(months: Months) -> Text { months.text().without_trailing_zeros() }

@@ -9,11 +9,14 @@ test "a report has the route, the degrees, the jobs and the months missing" {
   applicant = Applicant {
     name: "Ann",
     jobs: [accountant("2020-01", "2020-02", 20), supervisor("2021-01", "2023-03", 30)],
-    degrees: [Degree { level: :master, subject: "Law" }, Degree { level: :associate }],
-    licenses: [License { name: "CPA" }],
+    degrees: [Degree { level: :master, subject: Name("Law") }, Degree { level: :associate }],
+    licenses: [License { name: Name("CPA") }],
   }
 
-  expect report_on(Posting { ..senior_with_trades, licenses: ["CPA", "CIA"] }, applicant) == """
+  expect report_on(
+    Posting { ..senior_with_trades, licenses: [Name("CPA"), Name("CIA")] },
+    applicant,
+  ) == """
     Ann, for Senior Accountant: unmet
       Closest of 9 routes: 24 months of work in place of education, and a degree in place of 12 months of work
       Degrees: met
@@ -44,7 +47,11 @@ test "a report ends with the questions" {
 }
 
 test "a missing degree is named" {
-  posting = Posting { ..senior, education: DegreeRule { level: :master, subjects: ["law", "tax"] } }
+  posting = Posting {
+    ..senior,
+    education: DegreeRule { level: :master, subjects: [Name("law"), Name("tax")] },
+  }
+
   expect report_on(posting, Applicant { name: "Ann" }).lines()[1..3] == [
     "  Degrees: unmet, 1 missing",
     "    For education, at least a master's degree in law or tax",

@@ -13,8 +13,8 @@ pub const senior = Posting {
   as_of: time.Date { year: 2026, month: 12, day: 31 },
   experience: Experience {
     months: 60,
-    duties: ["accounting"],
-    including: [Part { months: 24, duties: ["supervising"] }],
+    duties: [Name("accounting")],
+    including: [Part { months: 24, duties: [Name("supervising")] }],
   },
 }
 
@@ -22,7 +22,7 @@ pub const senior = Posting {
 // can four more years. Any master's replaces one year, and any doctorate two.
 pub const senior_with_trades = Posting {
   ..senior,
-  education: DegreeRule { level: :bachelor, subjects: ["accounting"] },
+  education: DegreeRule { level: :bachelor, subjects: [Name("accounting")] },
   degree_for_experience: [
     DegreeTrade { degree: DegreeRule { level: :master }, months: 12 },
     DegreeTrade { degree: DegreeRule { level: :doctorate }, months: 24 },
@@ -34,8 +34,14 @@ pub const senior_with_trades = Posting {
 }
 
 // A date that's "" wasn't given.
-pub fn job(start: Str, end: Str, take duties: List<Name>?, hours: WeeklyHours? = 40) -> Job {
-  Job { title: "A job", start: When.read(start), end: End.read(end), hours_per_week: hours, duties }
+pub fn job(start: Str, end: Str, duties: [Str], hours: WeeklyHours? = 40) -> Job {
+  Job {
+    title: "A job",
+    start: When.read(start),
+    end: End.read(end),
+    hours_per_week: hours,
+    duties: names.of(duties),
+  }
 }
 
 pub fn accountant(start: Str, end: Str, hours: WeeklyHours? = 40) -> Job {
