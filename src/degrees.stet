@@ -37,14 +37,48 @@ pub fn Degree.differs_from(self, other: Degree, reading: Reading) -> Bool {
   reading == :generous
 }
 
+// Whether `used` is a degree that fits the rule, or is none where there's no rule.
+spec fn fills(
+  held: [Degree],
+  used: Size?,
+  rule: DegreeRule?,
+  as_of: time.Date,
+  reading: Reading,
+) -> Bool {
+  wanted = rule else return used is none
+  used is some(at) and at < held.size and held[at].fits(wanted, as_of, reading)
+}
+
+pub spec fn is_valid(
+  uses: Uses,
+  held: [Degree],
+  needs: Needs,
+  as_of: time.Date,
+  reading: Reading,
+) -> Bool {
+  fills(held, uses.for_education, needs.for_education, as_of, reading)
+    and fills(held, uses.for_experience, needs.for_experience, as_of, reading)
+    and if uses.for_education is some(a) and uses.for_experience is some(b) {
+      a != b and held[a].differs_from(held[b], reading)
+    } else {
+      true
+    }
+}
+
+pub spec fn can_fill(held: [Degree], needs: Needs, as_of: time.Date, reading: Reading) -> Bool {
+  any uses: Uses { is_valid(uses, held, needs, as_of, reading) }
+}
+
 // Tries every pairing, since the first degree that fits one need may be the only one for the other.
 pub fn assign(held: [Degree], needs: Needs, as_of: time.Date, reading: Reading) -> Uses? {
+  claim if result is some(uses) { is_valid(uses, held, needs, as_of, reading) }
+  claim (result is not none) == can_fill(held, needs, as_of, reading)
+
   substitutes = candidates(held, needs.for_experience, as_of, reading)
   for for_education in candidates(held, needs.for_education, as_of, reading) {
-    for for_experience in substitutes {
-      if are_separate(held, for_education, for_experience, reading) {
-        return Uses { for_education, for_experience }
-      }
+    if substitutes.find_where(other => are_separate(held, for_education, other, reading))
+        is some(at) {
+      return Uses { for_education, for_experience: substitutes[at] }
     }
   }
 
@@ -81,6 +115,8 @@ fn candidates(
   as_of: time.Date,
   reading: Reading,
 ) -> List<Size?> {
+  claim every used: Size? { result.has(used) == fills(held, used, rule, as_of, reading) }
+
   wanted = rule else return [none]
   var found = List<Size?>()
   for at, degree in held {

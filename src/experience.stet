@@ -1,4 +1,5 @@
 // Adds up a history of jobs, and measures it against a number of months.
+import ./calendar { Tick }
 import ./credit { FullTimeHours, Months, Stint }
 import ./jobs { Job, Reading, Scope }
 import ./verdicts { Verdict }
@@ -19,11 +20,26 @@ pub data Progress {
   jobs: List<JobCredit>,
 }
 
-pub fn stints(history: [Job], scope: Scope, reading: Reading) -> List<Stint> {
+// What the history earns on one reading, in hundredths of a month.
+pub spec fn earned(
+  history: [Job],
+  scope: Scope,
+  full_time: FullTimeHours,
+  reading: Reading,
+) -> Int {
+  credit.earned(history.map(job => job.stint(scope, reading)), full_time)
+}
+
+fn stints(history: [Job], scope: Scope, reading: Reading) -> List<Stint> {
   history.map(job => job.stint(scope, reading))
 }
 
 pub fn tally(history: [Job], scope: Scope, full_time: FullTimeHours) -> Tally {
+  claim result.credited.units == earned(history, scope, full_time, :strict)
+  claim result.at_most.units == earned(history, scope, full_time, :generous)
+  claim result.credited <= result.at_most
+
+  proof strict_earns_no_more(history, scope, full_time)
   certain = credit.credit(stints(history, scope, :strict), full_time)
   possible = credit.credit(stints(history, scope, :generous), full_time)
 
@@ -46,4 +62,23 @@ pub fn Tally.toward(self, months: Int) -> Progress {
     missing: max(required - @credited, 0),
     jobs: @jobs,
   }
+}
+
+proof fn strict_earns_no_more(history: [Job], scope: Scope, full_time: FullTimeHours) {
+  claim earned(history, scope, full_time, :strict) <= earned(history, scope, full_time, :generous)
+
+  spec least = history.map(job => job.stint(scope, :strict))
+  spec most = history.map(job => job.stint(scope, :generous))
+  prove every tick: Tick {
+    least.sum(stint => credit.hours_at(stint, tick))
+      <= most.sum(stint => credit.hours_at(stint, tick))
+  } by {
+    sum_le(
+      history,
+      job => credit.hours_at(job.stint(scope, :strict), tick),
+      job => credit.hours_at(job.stint(scope, :generous), tick),
+    )
+  }
+
+  credit.more_hours_earn_no_less(most, least, full_time)
 }

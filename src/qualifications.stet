@@ -3,7 +3,7 @@ import json { Json }
 import ./credit { Months }
 import ./degrees { Degree, Uses }
 import ./experience { Progress, Tally }
-import ./jobs { Gap, Job, Scope }
+import ./jobs { Gap, Job, Reading, Scope }
 import ./licenses { License }
 import ./names { Name }
 import ./postings { Posting }
@@ -55,7 +55,55 @@ pub data Attempt {
 
 pub Assessment is Json
 
+// Whether the applicant meets every minimum, by some permitted route, on one reading.
+pub spec fn qualifies(posting: Posting, applicant: Applicant, reading: Reading) -> Bool {
+  is_licensed = every name in posting.licenses {
+    any license in applicant.licenses { license.serves_as(name, posting.as_of) }
+  }
+
+  has_parts = every part in posting.experience.including {
+    has_months(part.months, posting.scope_of(part), posting, applicant, reading)
+  }
+
+  is_licensed and has_parts and any route: Route {
+    routes.is_permitted(route, posting) and completes(route, posting, applicant, reading)
+  }
+}
+
+pub spec fn completes(
+  route: Route,
+  posting: Posting,
+  applicant: Applicant,
+  reading: Reading,
+) -> Bool {
+  months = posting.experience.months + route.added_months - route.replaced_months
+  has_months(months, posting.scope(), posting, applicant, reading)
+    and degrees.can_fill(applicant.degrees, route.needs, posting.as_of, reading)
+}
+
+pub spec fn has_months(
+  months: Int,
+  scope: Scope,
+  posting: Posting,
+  applicant: Applicant,
+  reading: Reading,
+) -> Bool {
+  experience.earned(applicant.jobs, scope, posting.full_time_hours, reading) >= 100 * months
+}
+
+pub spec fn uses_no_degree_twice(tried: Attempt) -> Bool {
+  not (tried.degrees_used is some(uses)
+    and uses.for_education is some(at)
+    and uses.for_experience == at)
+}
+
 pub fn assess(posting: Posting, applicant: Applicant) -> Assessment {
+  claim (result.verdict == :met) == qualifies(posting, applicant, :strict)
+  claim (result.verdict == :unmet) == not qualifies(posting, applicant, :generous)
+
+  // No route uses one degree twice.
+  claim every tried in result.routes { uses_no_degree_twice(tried) }
+
   var found = measure(posting, applicant)
   if found.verdict == :needs_clarification {
     found.questions = questions(posting, applicant, found)
@@ -65,6 +113,10 @@ pub fn assess(posting: Posting, applicant: Applicant) -> Assessment {
 }
 
 fn measure(posting: Posting, applicant: Applicant) -> Assessment {
+  claim (result.verdict == :met) == qualifies(posting, applicant, :strict)
+  claim (result.verdict == :unmet) == not qualifies(posting, applicant, :generous)
+  claim every tried in result.routes { uses_no_degree_twice(tried) }
+
   tally = experience.tally(applicant.jobs, posting.scope(), posting.full_time_hours)
   attempts = routes.permitted(posting).map(route => attempt(route, posting, applicant, tally))
   closest_route = attempts.find_min_by(distance) else panic("there's a route with no trades")
@@ -96,6 +148,16 @@ fn measure(posting: Posting, applicant: Applicant) -> Assessment {
 }
 
 fn attempt(route: Route, posting: Posting, applicant: Applicant, tally: Tally) -> Attempt {
+  spec required = 100 * (posting.experience.months + route.added_months - route.replaced_months)
+  spec is_certain = degrees.can_fill(applicant.degrees, route.needs, posting.as_of, :strict)
+  spec is_possible = degrees.can_fill(applicant.degrees, route.needs, posting.as_of, :generous)
+
+  proved require tally.credited <= tally.at_most
+  claim result.route == route
+  claim (result.verdict == :met) == (is_certain and tally.credited.units >= required)
+  claim (result.verdict != :unmet) == (is_possible and tally.at_most.units >= required)
+  claim uses_no_degree_twice(result)
+
   certain = degrees.assign(applicant.degrees, route.needs, posting.as_of, :strict)
   possible = degrees.assign(applicant.degrees, route.needs, posting.as_of, :generous)
   has_degrees = verdicts.decide(certain is not none, possible is not none)

@@ -14,13 +14,47 @@ pub fn Route.months(self, posting: Posting) -> Int {
   posting.experience.months + @added_months - @replaced_months
 }
 
+// Whether the posting offers this route's way to meet the education minimum, and its trade if any.
+pub spec fn is_permitted(route: Route, posting: Posting) -> Bool {
+  is_as_stated = route.needs.for_education == posting.education and route.added_months == 0
+  is_by_work = any trade in posting.experience_for_education {
+    route.needs.for_education == trade.degree and route.added_months == trade.months
+  }
+
+  trades_nothing = route.needs.for_experience is none and route.replaced_months == 0
+  trades_degree = any trade in posting.degree_for_experience {
+    route.needs.for_experience == trade.degree and route.replaced_months == trade.months
+  }
+
+  (is_as_stated or is_by_work) and (trades_nothing or trades_degree)
+}
+
 // Lists every route. The first is the minimums as stated, with no trade.
 pub fn permitted(posting: Posting) -> List<Route> {
+  claim every route: Route { result.has(route) == is_permitted(route, posting) }
+  claim result.size > 0
+
   as_stated = Route { needs: Needs { for_education: posting.education } }
   untraded = [as_stated] + posting.experience_for_education.map(in_place_of_education)
-  untraded + untraded.flat_map(
-    route => posting.degree_for_experience.map(trade => route.with_trade(trade))
-  )
+  var found = copy untraded
+  for route in untraded {
+    found += posting.degree_for_experience.map(trade => route.with_trade(trade))
+  }
+
+  prove every route in untraded {
+    every trade in posting.degree_for_experience { found.has(route.with_trade(trade)) }
+  }
+
+  prove every route: Route {
+    if is_permitted(route, posting) { found.has(route) }
+  } by {
+    prove untraded.has(Route {
+      needs: Needs { for_education: route.needs.for_education },
+      added_months: route.added_months,
+    })
+  }
+
+  found
 }
 
 fn in_place_of_education(trade: ExperienceTrade) -> Route {
