@@ -1,0 +1,75 @@
+// Rules that compare two assessments of the same applicant.
+import ./calendar { Tick }
+import ./credit { FullTimeHours }
+import ./experience
+import ./jobs { Job, Reading, Scope }
+import ./postings { Posting }
+import ./qualifications { Applicant, assess, qualifies }
+
+// Any job at all, even an undated or contradictory one, may be added anywhere in the list.
+pub proof fn adding_a_job_never_hurts(
+  posting: Posting,
+  before: Applicant,
+  after: Applicant,
+  added: Size,
+) {
+  require differ_only_in_jobs(before, after)
+  require added < after.jobs.size and after.jobs.without(added) == before.jobs
+  claim assess(posting, after).verdict.rank >= assess(posting, before).verdict.rank
+
+  still_qualifies(posting, before, after, added, :strict)
+  still_qualifies(posting, before, after, added, :generous)
+}
+
+spec fn differ_only_in_jobs(a: Applicant, b: Applicant) -> Bool {
+  a.degrees == b.degrees and a.licenses == b.licenses
+}
+
+proof fn still_qualifies(
+  posting: Posting,
+  before: Applicant,
+  after: Applicant,
+  added: Size,
+  reading: Reading,
+) {
+  require differ_only_in_jobs(before, after)
+  require added < after.jobs.size and after.jobs.without(added) == before.jobs
+  claim if qualifies(posting, before, reading) { qualifies(posting, after, reading) }
+
+  extra_job_earns_no_less(after.jobs, added, posting.scope(), posting.full_time_hours, reading)
+  prove every part in posting.experience.including {
+    experience.earned(before.jobs, posting.scope_of(part), posting.full_time_hours, reading)
+      <= experience.earned(after.jobs, posting.scope_of(part), posting.full_time_hours, reading)
+  } by {
+    extra_job_earns_no_less(
+      after.jobs,
+      added,
+      posting.scope_of(part),
+      posting.full_time_hours,
+      reading,
+    )
+  }
+}
+
+proof fn extra_job_earns_no_less(
+  history: [Job],
+  added: Size,
+  scope: Scope,
+  full_time: FullTimeHours,
+  reading: Reading,
+) {
+  require added < history.size
+  claim experience.earned(history.without(added), scope, full_time, reading)
+    <= experience.earned(history, scope, full_time, reading)
+
+  spec fewer = history.without(added).map(job => job.stint(scope, reading))
+  spec more = history.map(job => job.stint(scope, reading))
+  prove every tick: Tick {
+    fewer.sum(stint => credit.hours_at(stint, tick))
+      <= more.sum(stint => credit.hours_at(stint, tick))
+  } by {
+    sum_without(history, added, job => credit.hours_at(job.stint(scope, reading), tick))
+  }
+
+  credit.more_hours_earn_no_less(more, fewer, full_time)
+}
