@@ -97,12 +97,28 @@ pub spec fn uses_no_degree_twice(tried: Attempt) -> Bool {
     and uses.for_experience == at)
 }
 
+// Whether each minimum shows what the given facts earn toward it, and what that leaves missing.
+pub spec fn has_right_months(found: Assessment, posting: Posting, applicant: Applicant) -> Bool {
+  parts = posting.experience.including
+  shows(found.experience, posting.scope(), posting, applicant)
+    and found.including.size == parts.size
+    and every at in 0..parts.size {
+      shows(found.including[at], posting.scope_of(parts[at]), posting, applicant)
+    }
+}
+
+spec fn shows(progress: Progress, scope: Scope, posting: Posting, applicant: Applicant) -> Bool {
+  earned = experience.earned(applicant.jobs, scope, posting.full_time_hours, :strict)
+  progress.credited.units == earned
+    and progress.missing.units == max(progress.required.units - earned, 0)
+}
+
 pub fn assess(posting: Posting, applicant: Applicant) -> Assessment {
   claim (result.verdict == :met) == qualifies(posting, applicant, :strict)
   claim (result.verdict == :unmet) == not qualifies(posting, applicant, :generous)
 
-  // No route uses one degree twice.
   claim every tried in result.routes { uses_no_degree_twice(tried) }
+  claim has_right_months(result, posting, applicant)
 
   var found = measure(posting, applicant)
   if found.verdict == :needs_clarification {
@@ -116,6 +132,7 @@ fn measure(posting: Posting, applicant: Applicant) -> Assessment {
   claim (result.verdict == :met) == qualifies(posting, applicant, :strict)
   claim (result.verdict == :unmet) == not qualifies(posting, applicant, :generous)
   claim every tried in result.routes { uses_no_degree_twice(tried) }
+  claim has_right_months(result, posting, applicant)
 
   tally = experience.tally(applicant.jobs, posting.scope(), posting.full_time_hours)
   attempts = routes.permitted(posting).map(route => attempt(route, posting, applicant, tally))
