@@ -64,3 +64,19 @@ pub fn When.earliest(self) -> Span {
 pub fn When.latest(self) -> Span {
   if self is :year(year) { day_span(time.Date { year, month: 12, day: 31 }) } else { @earliest() }
 }
+
+// Whether this is the same date as `vague`, or a month or a day in that year.
+pub spec fn When.is_within(self, vague: When) -> Bool {
+  match (self, vague) {
+    (:month(month), :year(year)) => month.year == year
+    (:day(day), :year(year)) => day.year == year
+    else => self == vague
+  }
+}
+
+pub proof fn exact_date_is_between(exact: When, vague: When) {
+  require exact.is_within(vague)
+  claim vague.earliest().from <= exact.earliest().from
+    and exact.latest().from <= vague.latest().from
+  claim vague.earliest().to <= exact.earliest().to and exact.latest().to <= vague.latest().to
+}

@@ -179,6 +179,26 @@ pub proof fn more_hours_earn_no_less(more: [Stint], fewer: [Stint], full_time: F
   more_work(more, fewer, full_time, end_of_time)
 }
 
+// Whether `longer` has all the work that `shorter` has.
+pub spec fn includes(longer: Stint, shorter: Stint) -> Bool {
+  shorter.span.from >= shorter.span.to
+    or (longer.span.from <= shorter.span.from
+      and shorter.span.to <= longer.span.to
+      and shorter.hours <= longer.hours)
+}
+
+pub proof fn longer_stints_earn_no_less(
+  longer: [Stint],
+  shorter: [Stint],
+  full_time: FullTimeHours,
+) {
+  require longer.size == shorter.size
+  require every at in 0..longer.size { includes(longer[at], shorter[at]) }
+  claim earned(shorter, full_time) <= earned(longer, full_time)
+
+  more_hours_earn_no_less(longer, shorter, full_time)
+}
+
 proof fn more_work(more: [Stint], fewer: [Stint], full_time: FullTimeHours, end: Int) {
   require covers(more, fewer), end <= end_of_time
   decreases end

@@ -1,5 +1,4 @@
 // Adds up a history of jobs, and measures it against a number of months.
-import ./calendar { Tick }
 import ./credit { FullTimeHours, Months, Stint }
 import ./jobs { Job, Reading, Scope }
 import ./verdicts { Verdict }
@@ -67,18 +66,9 @@ pub fn Tally.toward(self, months: Int) -> Progress {
 proof fn strict_earns_no_more(history: [Job], scope: Scope, full_time: FullTimeHours) {
   claim earned(history, scope, full_time, :strict) <= earned(history, scope, full_time, :generous)
 
-  spec least = history.map(job => job.stint(scope, :strict))
-  spec most = history.map(job => job.stint(scope, :generous))
-  prove every tick: Tick {
-    least.sum(stint => credit.hours_at(stint, tick))
-      <= most.sum(stint => credit.hours_at(stint, tick))
-  } by {
-    sum_le(
-      history,
-      job => credit.hours_at(job.stint(scope, :strict), tick),
-      job => credit.hours_at(job.stint(scope, :generous), tick),
-    )
-  }
-
-  credit.more_hours_earn_no_less(most, least, full_time)
+  credit.longer_stints_earn_no_less(
+    history.map(job => job.stint(scope, :generous)),
+    history.map(job => job.stint(scope, :strict)),
+    full_time,
+  )
 }

@@ -111,3 +111,34 @@ fn Job.span(self, as_of: time.Date, reading: Reading) -> Span {
 fn Job.ends_before_start(self) -> Bool {
   @start is some(start) and @end is some(:ended(end)) and end.latest().to <= start.earliest().from
 }
+
+// Whether this is `vague` with some of its gaps filled in, by dates that are in order.
+pub spec fn Job.fills_in(self, vague: Job) -> Bool {
+  keeps_start = match (@start, vague.start) {
+    (some(exact), some(given)) => exact.is_within(given)
+    (_, given) => given is none
+  }
+
+  keeps_end = match (@end, vague.end) {
+    (some(:ended(exact)), some(:ended(given))) => exact.is_within(given)
+    (exact, given) => given is none or exact == given
+  }
+
+  (vague.hours_per_week is none or @hours_per_week == vague.hours_per_week)
+    and (vague.duties is none or @duties == vague.duties)
+    and (vague.ends_before_start() or (keeps_start and keeps_end and not @ends_before_start()))
+}
+
+// Filling in a job can only raise its strict reading, and only lower its generous one.
+pub proof fn filling_in_narrows(exact: Job, vague: Job, scope: Scope) {
+  require exact.fills_in(vague)
+  claim credit.includes(exact.stint(scope, :strict), vague.stint(scope, :strict))
+  claim credit.includes(vague.stint(scope, :generous), exact.stint(scope, :generous))
+
+  if not vague.ends_before_start() {
+    if exact.start is some(a) and vague.start is some(b) { calendar.exact_date_is_between(a, b) }
+    if exact.end is some(:ended(a)) and vague.end is some(:ended(b)) {
+      calendar.exact_date_is_between(a, b)
+    }
+  }
+}

@@ -21,6 +21,25 @@ pub proof fn adding_a_job_never_hurts(
   still_qualifies(posting, before, after, added, :generous)
 }
 
+// Supplying a job's missing facts can settle a "needs clarification", and changes no other verdict.
+pub proof fn answers_overturn_nothing(posting: Posting, before: Applicant, after: Applicant) {
+  require differ_only_in_jobs(before, after), is_filled_in(after.jobs, before.jobs)
+
+  spec verdict = assess(posting, before).verdict
+  claim verdict == :needs_clarification or assess(posting, after).verdict == verdict
+
+  answers_narrow(after.jobs, before.jobs, posting.scope(), posting.full_time_hours)
+  prove every part in posting.experience.including {
+    is_narrower(after.jobs, before.jobs, posting.scope_of(part), posting.full_time_hours)
+  } by {
+    answers_narrow(after.jobs, before.jobs, posting.scope_of(part), posting.full_time_hours)
+  }
+}
+
+spec fn is_filled_in(exact: [Job], vague: [Job]) -> Bool {
+  exact.size == vague.size and every at in 0..vague.size { exact[at].fills_in(vague[at]) }
+}
+
 spec fn differ_only_in_jobs(a: Applicant, b: Applicant) -> Bool {
   a.degrees == b.degrees and a.licenses == b.licenses
 }
@@ -72,4 +91,34 @@ proof fn extra_job_earns_no_less(
   }
 
   credit.more_hours_earn_no_less(more, fewer, full_time)
+}
+
+spec fn is_narrower(exact: [Job], vague: [Job], scope: Scope, full_time: FullTimeHours) -> Bool {
+  experience.earned(vague, scope, full_time, :strict)
+      <= experience.earned(exact, scope, full_time, :strict)
+    and experience.earned(exact, scope, full_time, :generous)
+      <= experience.earned(vague, scope, full_time, :generous)
+}
+
+proof fn answers_narrow(exact: [Job], vague: [Job], scope: Scope, full_time: FullTimeHours) {
+  require is_filled_in(exact, vague)
+  claim is_narrower(exact, vague, scope, full_time)
+
+  prove every at in 0..vague.size {
+    credit.includes(exact[at].stint(scope, :strict), vague[at].stint(scope, :strict))
+      and credit.includes(vague[at].stint(scope, :generous), exact[at].stint(scope, :generous))
+  } by {
+    jobs.filling_in_narrows(exact[at], vague[at], scope)
+  }
+
+  credit.longer_stints_earn_no_less(
+    exact.map(job => job.stint(scope, :strict)),
+    vague.map(job => job.stint(scope, :strict)),
+    full_time,
+  )
+  credit.longer_stints_earn_no_less(
+    vague.map(job => job.stint(scope, :generous)),
+    exact.map(job => job.stint(scope, :generous)),
+    full_time,
+  )
 }
