@@ -32,3 +32,9 @@ expect_text err 'no such file or folder'
 
 expect_exit 0 "$PROGRAM" --help
 expect_text out usage
+
+examples=$(dirname "$0")/../examples
+expect_exit 0 "$PROGRAM" "$examples/posting.json" "$examples/ann.json" "$examples/bob.json" "$examples/cho.json"
+expect_text out 'Ann Lee, for Senior Accountant: met'
+expect_text out 'Bob Ruiz, for Senior Accountant: unmet'
+expect_text out 'Cho Park, for Senior Accountant: needs clarification'
