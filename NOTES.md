@@ -6,6 +6,10 @@
 - **Does a higher degree imply the lower ones?** Decided: no. Someone who lists only a master's uses
   it for a bachelor's minimum, and has no degree left to trade. Ask applicants to list every degree.
 - **May two degrees each replace experience?** Decided: no. A route uses at most one such trade.
+- **May one route trade both ways?** Decided: yes. If extra months stand in for the education, no
+  degree is spent on it, so a degree may still replace some experience.
+- **May one month serve two parts, such as supervising and budgeting?** Decided: yes. Parts describe
+  the months in the total, which still counts that month once.
 - **What needs clarification?** Decided: an application whose missing or contradictory facts could
   make the answer go either way.
 
@@ -16,3 +20,25 @@
 4. Adding a job to a history never disqualifies an applicant.
 5. An applicant who satisfies any permitted route is told "met", and nobody else is.
 6. A missing fact is never guessed: supplying it can't overturn a "met" or an "unmet".
+
+## Other rules
+- A job's first and last day both count. A date given as a month counts that whole month, and isn't
+  a missing fact. A bare year could be any day in it.
+- A day is worth an equal share of its own month, and earns at most a full-time day. So overtime
+  can't make up for time not worked.
+- All of a job's hours count toward each duty that it lists.
+- A job with no end isn't taken to be current, and one with no duties listed (`[]`) had none.
+- A job that ends before it starts isn't refused. It's read as undated.
+- Where jobs overlap by more than full time, the one listed first gets the credit. Each minimum is
+  credited separately, so a part may name a job that the total doesn't.
+- Months credited are rounded down to hundredths, and months missing up. A job whose share rounds to
+  nothing isn't listed, though it counts in the total.
+- Months that replace education have to be in the field, and come on top of the minimum.
+- Two degrees with the same level and subject count as one.
+- A degree with no date is in hand. A license is valid through the day that it expires.
+- The closest route has the best verdict, then the fewest degrees missing, then the fewest months.
+- The months missing are the largest shortfall of that route and the parts. They count only the work
+  that's certain, though they may rely on a degree whose subject is in doubt.
+- Questions are asked only with "needs clarification", and only about what could count toward a
+  minimum that's in doubt.
+- A file is refused if it has an unknown field, a blank label, or hours beyond 168 or two decimals.
