@@ -76,10 +76,11 @@ Proved, for every assessment that returns:
   facts taken at their worst, and "unmet" exactly when they fail with those facts at their best.
 - Supplying a job's missing facts, with its dates in order, never overturns a "met" or an "unmet".
 
-Those proofs rely on how dates become stretches of time, and on whether a duty, a degree or a license
-matches the posting. That is only tested, by examples and against a model that walks the calendar a
-day at a time. So are each job's share of the credit, the choice of the closest route and its months
-missing, the questions, supplying a degree's subject, and reading and printing.
+Those proofs rely on how dates become stretches of time, on what the worst and the best of a missing
+fact are, and on whether a job, a degree or a license matches a minimum. That is only tested, by
+examples and against a model that walks the calendar a day at a time. So are each job's share of the
+credit, the choice of the closest route and its months missing, the questions, supplying a degree's
+subject, and reading and printing.
 
 The ranges of hours and months, and that a posting's parts and trades fit its minimums, are checked
 as input is read. [NOTES.md](NOTES.md) has the decisions made where the spec is silent.

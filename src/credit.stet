@@ -110,10 +110,7 @@ proof fn steady_work(stints: [Stint], full_time: FullTimeHours, from: Int, to: I
   claim work_before(stints, full_time, to)
     == work_before(stints, full_time, from) + (to - from) * rate_at(stints, full_time, from)
 
-  if from < to {
-    steady_work(stints, full_time, from, to - 1)
-    sum_same(stints, stint => hours_at(stint, from), stint => hours_at(stint, to - 1))
-  }
+  if from < to { steady_work(stints, full_time, from, to - 1) }
 }
 
 // Whether any of the work falls in this calendar month, counted from January of the year 0.
@@ -158,11 +155,6 @@ pub proof fn hours_earn_their_share(
   idle_work(stints, full_time, 0, from)
   steady_work(stints, full_time, from, to)
   idle_work(stints, full_time, to, end_of_time)
-  if first < end {
-    sum_same(stints, stint => hours_at(stint, from), stint => stint.hours.units)
-  }
-
-  prove work_before(stints, full_time, end_of_time) == (end - first) * ticks_per_month * hours
 }
 
 // Whether `more` has at least as many hours as `fewer` at every moment.
@@ -213,10 +205,7 @@ proof fn idle_work(stints: [Stint], full_time: FullTimeHours, from: Int, to: Int
   decreases to
   claim work_before(stints, full_time, to) == work_before(stints, full_time, from)
 
-  if from < to {
-    idle_work(stints, full_time, from, to - 1)
-    sum_bounds(stints, stint => hours_at(stint, to - 1), 0, 0)
-  }
+  if from < to { idle_work(stints, full_time, from, to - 1) }
 }
 
 proof fn work_is_capped(stints: [Stint], full_time: FullTimeHours, from: Int, to: Int) {

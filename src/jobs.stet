@@ -135,6 +135,7 @@ pub proof fn filling_in_narrows(exact: Job, vague: Job, scope: Scope) {
   claim credit.includes(exact.stint(scope, :strict), vague.stint(scope, :strict))
   claim credit.includes(vague.stint(scope, :generous), exact.stint(scope, :generous))
 
+  // An exact date lies between the earliest and the latest that the vague one could mean.
   if not vague.ends_before_start() {
     if exact.start is some(a) and vague.start is some(b) { calendar.exact_date_is_between(a, b) }
     if exact.end is some(:ended(a)) and vague.end is some(:ended(b)) {

@@ -28,6 +28,7 @@ pub proof fn answers_overturn_nothing(posting: Posting, before: Applicant, after
   spec verdict = assess(posting, before).verdict
   claim verdict == :needs_clarification or assess(posting, after).verdict == verdict
 
+  // The answers narrow the range of months, for the total and for each part.
   answers_narrow(after.jobs, before.jobs, posting.scope(), posting.full_time_hours)
   prove every part in posting.experience.including {
     is_narrower(after.jobs, before.jobs, posting.scope_of(part), posting.full_time_hours)
@@ -83,6 +84,8 @@ proof fn extra_job_earns_no_less(
 
   spec fewer = history.without(added).map(job => job.stint(scope, reading))
   spec more = history.map(job => job.stint(scope, reading))
+
+  // At each moment, the extra job adds its hours and takes none away.
   prove every tick: Tick {
     fewer.sum(stint => credit.hours_at(stint, tick))
       <= more.sum(stint => credit.hours_at(stint, tick))
@@ -104,6 +107,7 @@ proof fn answers_narrow(exact: [Job], vague: [Job], scope: Scope, full_time: Ful
   require is_filled_in(exact, vague)
   claim is_narrower(exact, vague, scope, full_time)
 
+  // Each job narrows by itself, so the whole history does.
   prove every at in 0..vague.size {
     credit.includes(exact[at].stint(scope, :strict), vague[at].stint(scope, :strict))
       and credit.includes(vague[at].stint(scope, :generous), exact[at].stint(scope, :generous))

@@ -47,11 +47,6 @@ pub fn permitted(posting: Posting) -> List<Route> {
 
   prove every route: Route {
     if is_permitted(route, posting) { found.has(route) }
-  } by {
-    prove untraded.has(Route {
-      needs: Needs { for_education: route.needs.for_education },
-      added_months: route.added_months,
-    })
   }
 
   found
