@@ -25,6 +25,15 @@ pub data Needs { for_education: DegreeRule? = none, for_experience: DegreeRule? 
 pub data Uses { for_education: Size? = none, for_experience: Size? = none }
 
 pub fn Degree.fits(self, rule: DegreeRule, as_of: time.Date, reading: Reading) -> Bool {
+  spec is_in_hand = if @awarded is some(day) { day <= as_of } else { true }
+  spec is_listed = match @subject {
+    some(subject) => any listed in rule.subjects { names.is_same(listed, subject) }
+    none => reading == :generous
+  }
+
+  claim result
+    == (Int(@level) >= Int(rule.level) and is_in_hand and (rule.subjects.is_empty() or is_listed))
+
   if @level.rank < rule.level.rank or (@awarded is some(day) and day > as_of) { return false }
   if @subject is some(subject) { return names.accepts(rule.subjects, subject) }
   rule.subjects.is_empty() or reading == :generous
@@ -85,12 +94,26 @@ pub fn assign(held: [Degree], needs: Needs, as_of: time.Date, reading: Reading) 
   none
 }
 
+// The fewest needs that would have to be dropped before these degrees could fill the rest.
+pub spec fn shortfall(held: [Degree], needs: Needs, as_of: time.Date) -> Int {
+  if can_fill(held, needs, as_of, :generous) { return 0 }
+
+  lacks_one = can_fill(held, Needs { ..needs, for_education: none }, as_of, :generous)
+    or can_fill(held, Needs { ..needs, for_experience: none }, as_of, :generous)
+  if lacks_one { 1 } else { 2 }
+}
+
 // How many more degrees the needs would take, even on the generous reading.
 pub fn count_missing(held: [Degree], needs: Needs, as_of: time.Date) -> Int {
+  claim result == shortfall(held, needs, as_of)
+
   if assign(held, needs, as_of, :generous) is not none { return 0 }
 
   rules = needs.rules()
   has_one = rules.any(rule => held.any(degree => degree.fits(rule, as_of, :generous)))
+  proof if needs.for_education is some(rule) { one_need_takes_one_degree(held, rule, as_of) }
+  proof if needs.for_experience is some(rule) { one_need_takes_one_degree(held, rule, as_of) }
+  prove is_valid(Uses {}, held, Needs {}, as_of, :generous)
   if has_one { rules.size - 1 } else { rules.size }
 }
 
@@ -105,6 +128,12 @@ pub fn is_in_doubt(held: [Degree], at: Size, needs: Needs, as_of: time.Date) -> 
 }
 
 fn Needs.rules(self) -> List<DegreeRule> {
+  claim match (@for_education, @for_experience) {
+    (some(first), some(second)) => result == [first, second]
+    (some(only), none) | (none, some(only)) => result == [only]
+    (none, none) => result.is_empty()
+  }
+
   [@for_education, @for_experience].filter_map(rule => rule)
 }
 
@@ -129,4 +158,20 @@ fn candidates(
 fn are_separate(held: [Degree], first: Size?, second: Size?, reading: Reading) -> Bool {
   (some(a), some(b)) = (first, second) else return true
   a != b and held[a].differs_from(held[b], reading)
+}
+
+proof fn one_need_takes_one_degree(held: [Degree], rule: DegreeRule, as_of: time.Date) {
+  spec has_one = any at: Size { fills(held, at, rule, as_of, :generous) }
+  claim can_fill(held, Needs { for_education: rule }, as_of, :generous) == has_one
+  claim can_fill(held, Needs { for_experience: rule }, as_of, :generous) == has_one
+
+  prove every at: Size {
+    is_valid(Uses { for_education: at }, held, Needs { for_education: rule }, as_of, :generous)
+      == fills(held, at, rule, as_of, :generous)
+  }
+
+  prove every at: Size {
+    is_valid(Uses { for_experience: at }, held, Needs { for_experience: rule }, as_of, :generous)
+      == fills(held, at, rule, as_of, :generous)
+  }
 }

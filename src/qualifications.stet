@@ -91,10 +91,34 @@ pub spec fn has_months(
   experience.earned(applicant.jobs, scope, posting.full_time_hours, reading) >= 100 * months
 }
 
-pub spec fn uses_no_degree_twice(tried: Attempt) -> Bool {
-  not (tried.degrees_used is some(uses)
-    and uses.for_education is some(at)
-    and uses.for_experience == at)
+// Whether a route shows degrees that fill its needs: certain ones if there are any, or else ones
+// that might do, or else how many are missing.
+pub spec fn has_right_degrees(tried: Attempt, posting: Posting, applicant: Applicant) -> Bool {
+  held = applicant.degrees
+  needs = tried.route.needs
+  if tried.degrees_missing != degrees.shortfall(held, needs, posting.as_of) { return false }
+
+  match (tried.degrees, tried.degrees_used) {
+    (:met, some(uses)) => degrees.is_valid(uses, held, needs, posting.as_of, :strict)
+    (:needs_clarification, some(uses)) => {
+      degrees.is_valid(uses, held, needs, posting.as_of, :generous)
+        and not degrees.can_fill(held, needs, posting.as_of, :strict)
+    }
+    (:unmet, none) => not degrees.can_fill(held, needs, posting.as_of, :generous)
+    else => false
+  }
+}
+
+// No route shows one degree for both uses, even if it's listed twice, and none is met on two
+// entries that might be one degree. This avoids `differs_from`, to catch a mistake there too.
+pub spec fn uses_no_degree_twice(tried: Attempt, held: [Degree]) -> Bool {
+  uses = tried.degrees_used else return tried.verdict == :unmet
+  (some(a), some(b)) = (uses.for_education, uses.for_experience) else return true
+  if a == b or a >= held.size or b >= held.size { return false }
+  if held[a].level != held[b].level { return true }
+
+  (some(first), some(second)) = (held[a].subject, held[b].subject) else return tried.verdict != :met
+  not names.is_same(first, second)
 }
 
 // Whether each minimum shows what the given facts earn toward it, and what that leaves missing.
@@ -117,7 +141,8 @@ pub fn assess(posting: Posting, applicant: Applicant) -> Assessment {
   claim (result.verdict == :met) == qualifies(posting, applicant, :strict)
   claim (result.verdict == :unmet) == not qualifies(posting, applicant, :generous)
 
-  claim every tried in result.routes { uses_no_degree_twice(tried) }
+  claim every tried in result.routes { has_right_degrees(tried, posting, applicant) }
+  claim every tried in result.routes { uses_no_degree_twice(tried, applicant.degrees) }
   claim has_right_months(result, posting, applicant)
 
   var found = measure(posting, applicant)
@@ -131,7 +156,8 @@ pub fn assess(posting: Posting, applicant: Applicant) -> Assessment {
 fn measure(posting: Posting, applicant: Applicant) -> Assessment {
   claim (result.verdict == :met) == qualifies(posting, applicant, :strict)
   claim (result.verdict == :unmet) == not qualifies(posting, applicant, :generous)
-  claim every tried in result.routes { uses_no_degree_twice(tried) }
+  claim every tried in result.routes { has_right_degrees(tried, posting, applicant) }
+  claim every tried in result.routes { uses_no_degree_twice(tried, applicant.degrees) }
   claim has_right_months(result, posting, applicant)
 
   tally = experience.tally(applicant.jobs, posting.scope(), posting.full_time_hours)
@@ -173,7 +199,8 @@ fn attempt(route: Route, posting: Posting, applicant: Applicant, tally: Tally) -
   claim result.route == route
   claim (result.verdict == :met) == (is_certain and tally.credited.units >= required)
   claim (result.verdict != :unmet) == (is_possible and tally.at_most.units >= required)
-  claim uses_no_degree_twice(result)
+  claim has_right_degrees(result, posting, applicant)
+  claim uses_no_degree_twice(result, applicant.degrees)
 
   certain = degrees.assign(applicant.degrees, route.needs, posting.as_of, :strict)
   possible = degrees.assign(applicant.degrees, route.needs, posting.as_of, :generous)
