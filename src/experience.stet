@@ -29,14 +29,18 @@ pub spec fn earned(
   credit.earned(history.map(job => job.stint(scope, reading)), full_time)
 }
 
+pub spec fn Tally.is_of(self, history: [Job], scope: Scope, full_time: FullTimeHours) -> Bool {
+  @credited.units == earned(history, scope, full_time, :strict)
+    and @at_most.units == earned(history, scope, full_time, :generous)
+    and @credited <= @at_most
+}
+
 fn stints(history: [Job], scope: Scope, reading: Reading) -> List<Stint> {
   history.map(job => job.stint(scope, reading))
 }
 
 pub fn tally(history: [Job], scope: Scope, full_time: FullTimeHours) -> Tally {
-  claim result.credited.units == earned(history, scope, full_time, :strict)
-  claim result.at_most.units == earned(history, scope, full_time, :generous)
-  claim result.credited <= result.at_most
+  claim result.is_of(history, scope, full_time)
 
   proof strict_earns_no_more(history, scope, full_time)
   certain = credit.credit(stints(history, scope, :strict), full_time)
@@ -63,7 +67,7 @@ pub fn Tally.toward(self, months: Int) -> Progress {
   }
 }
 
-proof fn strict_earns_no_more(history: [Job], scope: Scope, full_time: FullTimeHours) {
+pub proof fn strict_earns_no_more(history: [Job], scope: Scope, full_time: FullTimeHours) {
   claim earned(history, scope, full_time, :strict) <= earned(history, scope, full_time, :generous)
 
   credit.longer_stints_earn_no_less(
