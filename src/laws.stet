@@ -4,7 +4,8 @@ import ./credit { FullTimeHours }
 import ./experience
 import ./jobs { Job, Reading, Scope }
 import ./postings { Posting }
-import ./qualifications { Applicant, assess, qualifies }
+import ./qualifications { Applicant, assess }
+import ./rules { qualifies }
 
 // Any job at all, even an undated or contradictory one, may be added anywhere in the list.
 pub proof fn adding_a_job_never_hurts(

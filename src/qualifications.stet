@@ -3,11 +3,12 @@ import json { Json }
 import ./credit { Months }
 import ./degrees { Degree, Uses }
 import ./experience { Progress, Tally }
-import ./jobs { Gap, Job, Reading, Scope }
+import ./jobs { Gap, Job, Scope }
 import ./licenses { License }
 import ./names { Name }
 import ./postings { Posting }
 import ./routes { Route }
+import ./rules
 import ./verdicts { Verdict }
 
 pub data Applicant {
@@ -55,198 +56,15 @@ pub data Attempt {
 
 pub Assessment is Json
 
-// Whether the applicant meets every minimum, by some permitted route, on one reading.
-pub spec fn qualifies(posting: Posting, applicant: Applicant, reading: Reading) -> Bool {
-  is_licensed = every name in posting.licenses { has_license(name, posting, applicant) }
-  has_parts = every part in posting.experience.including {
-    has_months(part.months, posting.scope_of(part), posting, applicant, reading)
-  }
-
-  is_licensed and has_parts and any route: Route {
-    routes.is_permitted(route, posting) and completes(route, posting, applicant, reading)
-  }
-}
-
-pub spec fn has_license(name: Name, posting: Posting, applicant: Applicant) -> Bool {
-  any license in applicant.licenses {
-    names.is_same(license.name, name)
-      and if license.expires is some(last_day) { posting.as_of <= last_day } else { true }
-  }
-}
-
-pub spec fn completes(
-  route: Route,
-  posting: Posting,
-  applicant: Applicant,
-  reading: Reading,
-) -> Bool {
-  has_months(months_on(route, posting), posting.scope(), posting, applicant, reading)
-    and degrees.can_fill(applicant.degrees, route.needs, posting.as_of, reading)
-}
-
-pub spec fn months_on(route: Route, posting: Posting) -> Int {
-  posting.experience.months + route.added_months - route.replaced_months
-}
-
-pub spec fn has_months(
-  months: Int,
-  scope: Scope,
-  posting: Posting,
-  applicant: Applicant,
-  reading: Reading,
-) -> Bool {
-  experience.earned(applicant.jobs, scope, posting.full_time_hours, reading) >= 100 * months
-}
-
-// Whether a route shows degrees that fill its needs: certain ones if there are any, or else ones
-// that might do, or else how many are missing.
-pub spec fn has_right_degrees(tried: Attempt, posting: Posting, applicant: Applicant) -> Bool {
-  held = applicant.degrees
-  needs = tried.route.needs
-  if tried.degrees_missing != degrees.shortfall(held, needs, posting.as_of) { return false }
-
-  match (tried.degrees, tried.degrees_used) {
-    (:met, some(uses)) => degrees.is_valid(uses, held, needs, posting.as_of, :strict)
-    (:needs_clarification, some(uses)) => {
-      degrees.is_valid(uses, held, needs, posting.as_of, :generous)
-        and not degrees.can_fill(held, needs, posting.as_of, :strict)
-    }
-    (:unmet, none) => not degrees.can_fill(held, needs, posting.as_of, :generous)
-    else => false
-  }
-}
-
-// No route shows one degree for both uses, even if it's listed twice, and none is met on two
-// entries that might be one degree. This avoids `differs_from`, to catch a mistake there too.
-pub spec fn uses_no_degree_twice(tried: Attempt, held: [Degree]) -> Bool {
-  uses = tried.degrees_used else return tried.verdict == :unmet
-  (some(a), some(b)) = (uses.for_education, uses.for_experience) else return true
-  if a == b or a >= held.size or b >= held.size { return false }
-  if held[a].level != held[b].level { return true }
-
-  (some(first), some(second)) = (held[a].subject, held[b].subject) else return tried.verdict != :met
-  not names.is_same(first, second)
-}
-
-// Whether a route's verdict and months missing follow from the posting and the application.
-pub spec fn has_right_outcome(tried: Attempt, posting: Posting, applicant: Applicant) -> Bool {
-  months = months_on(tried.route, posting)
-  (tried.verdict == :met) == completes(tried.route, posting, applicant, :strict)
-    and (tried.verdict != :unmet) == completes(tried.route, posting, applicant, :generous)
-    and tried.experience == verdict_on(months, posting.scope(), posting, applicant)
-    and tried.months_missing.units == lacking(months, posting.scope(), posting, applicant)
-}
-
-// Whether just the permitted routes are shown, each with its true result, and none is closer than
-// the one that's called closest.
-pub spec fn has_right_routes(found: Assessment, posting: Posting, applicant: Applicant) -> Bool {
-  closest = found.routes.get(found.closest_route) else return false
-  has_them_all = every route: Route {
-    if routes.is_permitted(route, posting) {
-      any tried in found.routes { tried.route == route }
-    }
-  }
-
-  has_them_all and every tried in found.routes {
-    routes.is_permitted(tried.route, posting)
-      and has_right_outcome(tried, posting, applicant)
-      and has_right_degrees(tried, posting, applicant)
-      and not is_closer(tried, closest)
-  }
-}
-
-// A better verdict comes first, then fewer degrees missing, then fewer months.
-pub spec fn is_closer(a: Attempt, b: Attempt) -> Bool {
-  if a.verdict != b.verdict { return a.verdict == :met or b.verdict == :unmet }
-  if a.degrees_missing != b.degrees_missing { return a.degrees_missing < b.degrees_missing }
-  a.months_missing < b.months_missing
-}
-
-// Whether each minimum shows what the posting asks for on the closest route, what the given facts
-// earn toward it, and what that leaves missing.
-pub spec fn has_right_months(found: Assessment, posting: Posting, applicant: Applicant) -> Bool {
-  closest = found.routes.get(found.closest_route) else return false
-  parts = posting.experience.including
-  shows(found.experience, months_on(closest.route, posting), posting.scope(), posting, applicant)
-    and found.including.size == parts.size
-    and every at, part in parts {
-      shows(found.including[at], part.months, posting.scope_of(part), posting, applicant)
-    }
-}
-
-spec fn shows(
-  progress: Progress,
-  months: Int,
-  scope: Scope,
-  posting: Posting,
-  applicant: Applicant,
-) -> Bool {
-  earned = experience.earned(applicant.jobs, scope, posting.full_time_hours, :strict)
-  progress.required.units == 100 * months
-    and progress.credited.units == earned
-    and progress.missing.units == lacking(months, scope, posting, applicant)
-    and progress.verdict == verdict_on(months, scope, posting, applicant)
-}
-
-// The hundredths of a month by which the certain work falls short.
-spec fn lacking(months: Int, scope: Scope, posting: Posting, applicant: Applicant) -> Int {
-  max(100 * months - experience.earned(applicant.jobs, scope, posting.full_time_hours, :strict), 0)
-}
-
-spec fn verdict_on(months: Int, scope: Scope, posting: Posting, applicant: Applicant) -> Verdict {
-  if has_months(months, scope, posting, applicant, :strict) { return :met }
-  if has_months(months, scope, posting, applicant, :generous) { return :needs_clarification }
-  :unmet
-}
-
-pub spec fn shows_largest_shortfall(found: Assessment) -> Bool {
-  is_one_of_them = found.experience.missing == found.months_missing
-    or any part in found.including { part.missing == found.months_missing }
-
-  is_one_of_them
-    and found.experience.missing <= found.months_missing
-    and every part in found.including { part.missing <= found.months_missing }
-}
-
-pub spec fn has_right_licenses(found: Assessment, posting: Posting, applicant: Applicant) -> Bool {
-  found.licenses_missing
-    == posting.licenses.filter(name => not has_license(name, posting, applicant))
-}
-
-pub spec fn shows_worst_verdict(found: Assessment) -> Bool {
-  closest = found.routes.get(found.closest_route) else return false
-  is_licensed = found.licenses_missing.is_empty()
-  is_certain = closest.verdict == :met and every part in found.including { part.verdict == :met }
-  is_possible = closest.verdict != :unmet
-    and every part in found.including { part.verdict != :unmet }
-  (found.verdict == :met) == (is_licensed and is_certain)
-    and (found.verdict != :unmet) == (is_licensed and is_possible)
-}
-
-// An assessment that's right about each minimum is right about the applicant.
-pub proof fn verdict_follows(found: Assessment, posting: Posting, applicant: Applicant) {
-  require has_right_routes(found, posting, applicant), has_right_months(found, posting, applicant)
-  require has_right_licenses(found, posting, applicant), shows_worst_verdict(found)
-  claim (found.verdict == :met) == qualifies(posting, applicant, :strict)
-  claim (found.verdict == :unmet) == not qualifies(posting, applicant, :generous)
-
-  prove every at, part in posting.experience.including {
-    (found.including[at].verdict != :unmet)
-      == has_months(part.months, posting.scope_of(part), posting, applicant, :generous)
-  } by {
-    experience.strict_earns_no_more(applicant.jobs, posting.scope_of(part), posting.full_time_hours)
-  }
-}
-
 pub fn assess(posting: Posting, applicant: Applicant) -> Assessment {
-  claim (result.verdict == :met) == qualifies(posting, applicant, :strict)
-  claim (result.verdict == :unmet) == not qualifies(posting, applicant, :generous)
+  claim (result.verdict == :met) == rules.qualifies(posting, applicant, :strict)
+  claim (result.verdict == :unmet) == not rules.qualifies(posting, applicant, :generous)
 
-  claim has_right_routes(result, posting, applicant)
-  claim has_right_months(result, posting, applicant)
-  claim shows_largest_shortfall(result)
-  claim has_right_licenses(result, posting, applicant)
-  claim every tried in result.routes { uses_no_degree_twice(tried, applicant.degrees) }
+  claim rules.has_right_routes(result, posting, applicant)
+  claim rules.has_right_months(result, posting, applicant)
+  claim rules.shows_largest_shortfall(result)
+  claim rules.has_right_licenses(result, posting, applicant)
+  claim every tried in result.routes { rules.uses_no_degree_twice(tried, applicant.degrees) }
 
   // Nobody is told both that they qualify and that they lack something.
   claim if result.verdict == :met {
@@ -261,7 +79,7 @@ pub fn assess(posting: Posting, applicant: Applicant) -> Assessment {
   }
 
   var found = measure(posting, applicant)
-  proof verdict_follows(found, posting, applicant)
+  proof rules.verdict_follows(found, posting, applicant)
   if found.verdict == :needs_clarification {
     found.questions = questions(posting, applicant, found)
   }
@@ -270,12 +88,12 @@ pub fn assess(posting: Posting, applicant: Applicant) -> Assessment {
 }
 
 fn measure(posting: Posting, applicant: Applicant) -> Assessment {
-  claim shows_worst_verdict(result)
-  claim has_right_routes(result, posting, applicant)
-  claim has_right_months(result, posting, applicant)
-  claim shows_largest_shortfall(result)
-  claim has_right_licenses(result, posting, applicant)
-  claim every tried in result.routes { uses_no_degree_twice(tried, applicant.degrees) }
+  claim rules.shows_worst_verdict(result)
+  claim rules.has_right_routes(result, posting, applicant)
+  claim rules.has_right_months(result, posting, applicant)
+  claim rules.shows_largest_shortfall(result)
+  claim rules.has_right_licenses(result, posting, applicant)
+  claim every tried in result.routes { rules.uses_no_degree_twice(tried, applicant.degrees) }
 
   tally = experience.tally(applicant.jobs, posting.scope(), posting.full_time_hours)
   attempts = routes.permitted(posting).map(route => attempt(route, posting, applicant, tally))
@@ -310,9 +128,9 @@ fn measure(posting: Posting, applicant: Applicant) -> Assessment {
 fn attempt(route: Route, posting: Posting, applicant: Applicant, tally: Tally) -> Attempt {
   proved require tally.is_of(applicant.jobs, posting.scope(), posting.full_time_hours)
   claim result.route == route
-  claim has_right_outcome(result, posting, applicant)
-  claim has_right_degrees(result, posting, applicant)
-  claim uses_no_degree_twice(result, applicant.degrees)
+  claim rules.has_right_outcome(result, posting, applicant)
+  claim rules.has_right_degrees(result, posting, applicant)
+  claim rules.uses_no_degree_twice(result, applicant.degrees)
 
   certain = degrees.assign(applicant.degrees, route.needs, posting.as_of, :strict)
   possible = degrees.assign(applicant.degrees, route.needs, posting.as_of, :generous)
