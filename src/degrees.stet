@@ -175,3 +175,17 @@ proof fn one_need_takes_one_degree(held: [Degree], rule: DegreeRule, as_of: time
       == fills(held, at, rule, as_of, :generous)
   }
 }
+
+// Whether this is `vague`, with its subject supplied if it had none.
+pub spec fn Degree.fills_in(self, vague: Degree) -> Bool {
+  @level == vague.level
+    and @awarded == vague.awarded
+    and (vague.subject is none or @subject == vague.subject)
+}
+
+// Supplying subjects takes away no certain way to fill the needs, and adds no possible one.
+pub proof fn filling_in_narrows(exact: [Degree], vague: [Degree], needs: Needs, as_of: time.Date) {
+  require exact.size == vague.size and every at in 0..vague.size { exact[at].fills_in(vague[at]) }
+  claim if can_fill(vague, needs, as_of, :strict) { can_fill(exact, needs, as_of, :strict) }
+  claim if can_fill(exact, needs, as_of, :generous) { can_fill(vague, needs, as_of, :generous) }
+}

@@ -1,6 +1,7 @@
 // Rules that compare two assessments of the same applicant.
 import ./calendar { Tick }
 import ./credit { FullTimeHours }
+import ./degrees { Needs }
 import ./experience
 import ./jobs { Job, Reading, Scope }
 import ./postings { Posting }
@@ -22,9 +23,12 @@ pub proof fn adding_a_job_never_hurts(
   still_qualifies(posting, before, after, added, :generous)
 }
 
-// Supplying a job's missing facts can settle a "needs clarification", and changes no other verdict.
+// Supplying any of the facts that are missing from jobs and degrees can settle a "needs
+// clarification", and changes no other verdict.
 pub proof fn answers_overturn_nothing(posting: Posting, before: Applicant, after: Applicant) {
-  require differ_only_in_jobs(before, after), is_filled_in(after.jobs, before.jobs)
+  require after.licenses == before.licenses, is_filled_in(after.jobs, before.jobs)
+  require after.degrees.size == before.degrees.size
+  require every at, degree in before.degrees { after.degrees[at].fills_in(degree) }
 
   spec verdict = assess(posting, before).verdict
   claim verdict == :needs_clarification or assess(posting, after).verdict == verdict
@@ -35,6 +39,16 @@ pub proof fn answers_overturn_nothing(posting: Posting, before: Applicant, after
     is_narrower(after.jobs, before.jobs, posting.scope_of(part), posting.full_time_hours)
   } by {
     answers_narrow(after.jobs, before.jobs, posting.scope_of(part), posting.full_time_hours)
+  }
+
+  // They narrow the ways to use the degrees too.
+  prove every needs: Needs {
+    (degrees.can_fill(after.degrees, needs, posting.as_of, :strict)
+        or not degrees.can_fill(before.degrees, needs, posting.as_of, :strict))
+      and (degrees.can_fill(before.degrees, needs, posting.as_of, :generous)
+        or not degrees.can_fill(after.degrees, needs, posting.as_of, :generous))
+  } by {
+    degrees.filling_in_narrows(after.degrees, before.degrees, needs, posting.as_of)
   }
 }
 
