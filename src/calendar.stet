@@ -44,6 +44,10 @@ fn month_span(year: time.Year, month: time.Month) -> Span {
 }
 
 pub fn day_span(date: time.Date) -> Span {
+  // A month's days come in order, and take equal shares of it with nothing left over.
+  claim result.from == month_of(date) * ticks_per_month + (date.day - 1) * ticks_in(date)
+  claim result.to == result.from + ticks_in(date)
+
   month = month_span(date.year, date.month)
   ticks_per_day = ticks_per_month / time.days_in_month(date.year, date.month)
   to = month.from + date.day * ticks_per_day
@@ -79,4 +83,51 @@ pub proof fn exact_date_is_between(exact: When, vague: When) {
   claim vague.earliest().from <= exact.earliest().from
     and exact.latest().from <= vague.latest().from
   claim vague.earliest().to <= exact.earliest().to and exact.latest().to <= vague.latest().to
+}
+
+// The month that a day is in, counted from January of the year 0.
+pub spec fn month_of(day: time.Date) -> Int { day.year * 12 + day.month - 1 }
+
+pub spec fn ticks_in(day: time.Date) -> Int {
+  claim result * time.days_in_month(day.year, day.month) == ticks_per_month
+
+  ticks_per_month / time.days_in_month(day.year, day.month)
+}
+
+spec fn end_of_month(year: time.Year, month: time.Month) -> time.Date {
+  time.Date { year, month, day: time.days_in_month(year, month) }
+}
+
+pub spec fn When.first_day(self) -> time.Date {
+  match self {
+    :year(year) => time.Date { year, month: 1, day: 1 }
+    :month(month) => time.Date { year: month.year, month: month.month, day: 1 }
+    :day(day) => day
+  }
+}
+
+pub spec fn When.last_day(self) -> time.Date {
+  match self {
+    :year(year) => end_of_month(year, 12)
+    :month(month) => end_of_month(month.year, month.month)
+    :day(day) => day
+  }
+}
+
+// An earlier day is over before a later one begins.
+pub proof fn days_keep_their_order(a: time.Date, b: time.Date) {
+  claim if a < b { day_span(a).to <= day_span(b).from }
+  claim if a > b { day_span(b).to <= day_span(a).from }
+  claim a < b or a == b or a > b
+}
+
+// A date runs from its first day through its last, and a bare year could be just either of those.
+pub proof fn spans_its_days(date: When) {
+  spec first = day_span(date.first_day())
+  spec last = day_span(date.last_day())
+  claim if date is :year(_) {
+    date.earliest() == first and date.latest() == last
+  } else {
+    date.earliest() == Span { from: first.from, to: last.to } and date.latest() == date.earliest()
+  }
 }

@@ -1,0 +1,75 @@
+// What work earns, in terms of the dates on the application, and proofs that the code agrees.
+//
+// These definitions don't call the code that turns a job into a stint. Keep it that way, or one
+// mistake could change both.
+import time
+import ./calendar { When, day_span, days_keep_their_order }
+import ./credit
+import ./jobs { Job, Reading, Scope }
+import ./names { Name }
+
+// Whether a job was held on a day. The strict reading means certainly, and the generous possibly.
+pub spec fn is_held_on(day: time.Date, job: Job, reading: Reading) -> Bool {
+  if has_dates_out_of_order(job) { return reading == :generous }
+
+  has_started = match (job.start, reading) {
+    (some(:year(year)), :strict) => When.year(year).last_day() <= day
+    (some(start), _) => start.first_day() <= day
+    (none, _) => reading == :generous
+  }
+
+  is_ongoing = match (job.end, reading) {
+    (some(:ended(:year(year))), :strict) => day <= When.year(year).first_day()
+    (some(:ended(end)), _) => day <= end.last_day()
+    (some(:present), _) => true
+    (none, _) => reading == :generous
+  }
+
+  has_started and is_ongoing
+}
+
+pub spec fn has_dates_out_of_order(job: Job) -> Bool {
+  job.start is some(start) and job.end is some(:ended(end)) and end.last_day() < start.first_day()
+}
+
+spec fn has_any_of(wanted: [Name], job: Job, reading: Reading) -> Bool {
+  wanted.is_empty() or match job.duties {
+    some(duties) => any duty in duties { wanted.any(name => names.is_same(name, duty)) }
+    none => reading == :generous
+  }
+}
+
+// The hundredths of an hour a week that a job puts toward a minimum on one day.
+pub spec fn hours_on(day: time.Date, job: Job, scope: Scope, reading: Reading) -> Int {
+  is_relevant = has_any_of(scope.field, job, reading) and has_any_of(scope.duties, job, reading)
+  if not (is_relevant and is_held_on(day, job, reading)) { return 0 }
+  if job.hours_per_week is some(hours) { return hours.units }
+  if reading == :generous { 100 * 7 * 24 } else { 0 }
+}
+
+// All through each day up to `as_of`, a job's stint has that day's hours. Later it has none.
+pub proof fn stint_follows_dates(
+  job: Job,
+  scope: Scope,
+  reading: Reading,
+  day: time.Date,
+  tick: Int,
+) {
+  require day_span(day).from <= tick < day_span(day).to
+  claim credit.hours_at(job.stint(scope, reading), tick)
+    == if day <= scope.as_of { hours_on(day, job, scope, reading) } else { 0 }
+
+  days_keep_their_order(day, scope.as_of)
+  if job.start is some(start) {
+    calendar.spans_its_days(start)
+    days_keep_their_order(day, start.first_day())
+    days_keep_their_order(day, start.last_day())
+  }
+
+  if job.end is some(:ended(end)) {
+    calendar.spans_its_days(end)
+    days_keep_their_order(day, end.first_day())
+    days_keep_their_order(day, end.last_day())
+    if job.start is some(start) { days_keep_their_order(end.last_day(), start.first_day()) }
+  }
+}
