@@ -98,6 +98,13 @@ spec fn end_of_month(year: time.Year, month: time.Month) -> time.Date {
   time.Date { year, month, day: time.days_in_month(year, month) }
 }
 
+// It's none for the first day of the year 0.
+pub spec fn day_before(day: time.Date) -> time.Date? {
+  if day.day > 1 { return time.Date { ..day, day: day.day - 1 } }
+  if day.month > 1 { return end_of_month(day.year, day.month - 1) }
+  if day.year > 0 { end_of_month(day.year - 1, 12) } else { none }
+}
+
 pub spec fn When.first_day(self) -> time.Date {
   match self {
     :year(year) => time.Date { year, month: 1, day: 1 }
@@ -119,6 +126,13 @@ pub proof fn days_keep_their_order(a: time.Date, b: time.Date) {
   claim if a < b { day_span(a).to <= day_span(b).from }
   claim if a > b { day_span(b).to <= day_span(a).from }
   claim a < b or a == b or a > b
+}
+
+pub proof fn days_leave_no_gap(day: time.Date) {
+  claim match day_before(day) {
+    some(before) => before < day and day_span(before).to == day_span(day).from
+    none => day_span(day).from == 0
+  }
 }
 
 // A date runs from its first day through its last, and a bare year could be just either of those.

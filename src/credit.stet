@@ -19,19 +19,19 @@ pub data Stint { span: Span, hours: WeeklyHours }
 // `shares` has an item for each stint. Each is rounded by itself, so they may not reach `total`.
 pub data Credit { total: Months, shares: List<Months> }
 
-const end_of_time = month_count * ticks_per_month
+pub const end_of_time = month_count * ticks_per_month
 
 // The hundredths of an hour a week that a stint has at one moment.
 pub spec fn hours_at(stint: Stint, tick: Int) -> Int {
   if stint.span.from <= tick < stint.span.to { stint.hours.units } else { 0 }
 }
 
-spec fn rate_at(stints: [Stint], full_time: FullTimeHours, tick: Int) -> Int {
+pub spec fn rate_at(stints: [Stint], full_time: FullTimeHours, tick: Int) -> Int {
   min(full_time.units, stints.sum(stint => hours_at(stint, tick)))
 }
 
 // The work done before `end`, added up one tick at a time.
-spec fn work_before(stints: [Stint], full_time: FullTimeHours, end: Int) -> Int {
+pub spec fn work_before(stints: [Stint], full_time: FullTimeHours, end: Int) -> Int {
   decreases end
   claim 0 <= result <= max(end, 0) * full_time.units
 
@@ -111,6 +111,22 @@ proof fn steady_work(stints: [Stint], full_time: FullTimeHours, from: Int, to: I
     == work_before(stints, full_time, from) + (to - from) * rate_at(stints, full_time, from)
 
   if from < to { steady_work(stints, full_time, from, to - 1) }
+}
+
+pub proof fn work_at_one_rate(
+  stints: [Stint],
+  full_time: FullTimeHours,
+  from: Int,
+  to: Int,
+  rate: Int,
+) {
+  require 0 <= from <= to
+  require every tick in from..to { rate_at(stints, full_time, tick) == rate }
+  decreases to
+  claim work_before(stints, full_time, to)
+    == work_before(stints, full_time, from) + (to - from) * rate
+
+  if from < to { work_at_one_rate(stints, full_time, from, to - 1, rate) }
 }
 
 // Whether any of the work falls in this calendar month, counted from January of the year 0.
@@ -199,7 +215,7 @@ proof fn more_work(more: [Stint], fewer: [Stint], full_time: FullTimeHours, end:
   if end > 0 { more_work(more, fewer, full_time, end - 1) }
 }
 
-proof fn idle_work(stints: [Stint], full_time: FullTimeHours, from: Int, to: Int) {
+pub proof fn idle_work(stints: [Stint], full_time: FullTimeHours, from: Int, to: Int) {
   require 0 <= from <= to
   require every stint in stints { max(stint.span.from, from) >= min(stint.span.to, to) }
   decreases to

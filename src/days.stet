@@ -3,8 +3,9 @@
 // These definitions don't call the code that turns a job into a stint. Keep it that way, or one
 // mistake could change both.
 import time
-import ./calendar { When, day_span, days_keep_their_order }
-import ./credit
+import ./calendar { When, day_before, day_span, days_keep_their_order, ticks_in, ticks_per_month }
+import ./credit { FullTimeHours }
+import ./experience
 import ./jobs { Job, Reading, Scope }
 import ./names { Name }
 
@@ -45,6 +46,93 @@ pub spec fn hours_on(day: time.Date, job: Job, scope: Scope, reading: Reading) -
   if not (is_relevant and is_held_on(day, job, reading)) { return 0 }
   if job.hours_per_week is some(hours) { return hours.units }
   if reading == :generous { 100 * 7 * 24 } else { 0 }
+}
+
+// The hours of all the jobs on one day, up to full time.
+pub spec fn rate_on(
+  day: time.Date,
+  history: [Job],
+  scope: Scope,
+  full_time: FullTimeHours,
+  reading: Reading,
+) -> Int {
+  min(full_time.units, history.sum(job => hours_on(day, job, scope, reading)))
+}
+
+// The work done on this day and on all those before it. Each is an equal share of its own month.
+spec fn work_through(
+  day: time.Date,
+  history: [Job],
+  scope: Scope,
+  full_time: FullTimeHours,
+  reading: Reading,
+) -> Int {
+  decreases (day.year, day.month, day.day)
+
+  today = rate_on(day, history, scope, full_time, reading) * ticks_in(day)
+  before = day_before(day) else return today
+  work_through(before, history, scope, full_time, reading) + today
+}
+
+// A history earns just what its days through `as_of` add up to, rounded down to hundredths.
+pub proof fn earns_day_by_day(
+  history: [Job],
+  scope: Scope,
+  full_time: FullTimeHours,
+  reading: Reading,
+) {
+  spec work = work_through(scope.as_of, history, scope, full_time, reading)
+  claim experience.earned(history, scope, full_time, reading)
+    == work * 100 / (full_time.units * ticks_per_month)
+
+  spec stints = history.map(job => job.stint(scope, reading))
+  days_add_up(scope.as_of, history, scope, full_time, reading)
+  credit.idle_work(stints, full_time, day_span(scope.as_of).to, credit.end_of_time)
+}
+
+proof fn days_add_up(
+  day: time.Date,
+  history: [Job],
+  scope: Scope,
+  full_time: FullTimeHours,
+  reading: Reading,
+) {
+  require day <= scope.as_of
+  decreases (day.year, day.month, day.day)
+
+  spec stints = history.map(job => job.stint(scope, reading))
+  claim credit.work_before(stints, full_time, day_span(day).to)
+    == work_through(day, history, scope, full_time, reading)
+
+  calendar.days_leave_no_gap(day)
+  if day_before(day) is some(before) { days_add_up(before, history, scope, full_time, reading) }
+  one_day_adds_up(day, history, scope, full_time, reading)
+}
+
+proof fn one_day_adds_up(
+  day: time.Date,
+  history: [Job],
+  scope: Scope,
+  full_time: FullTimeHours,
+  reading: Reading,
+) {
+  require day <= scope.as_of
+
+  spec stints = history.map(job => job.stint(scope, reading))
+  spec rate = rate_on(day, history, scope, full_time, reading)
+  spec span = day_span(day)
+  claim credit.work_before(stints, full_time, span.to)
+    == credit.work_before(stints, full_time, span.from) + rate * ticks_in(day)
+
+  prove every tick in span.from..span.to { credit.rate_at(stints, full_time, tick) == rate } by {
+    prove every job in history {
+      credit.hours_at(job.stint(scope, reading), tick) == hours_on(day, job, scope, reading)
+    } by {
+      stint_follows_dates(job, scope, reading, day, tick)
+    }
+  }
+
+  credit.work_at_one_rate(stints, full_time, span.from, span.to, rate)
 }
 
 // All through each day up to `as_of`, a job's stint has that day's hours. Later it has none.
