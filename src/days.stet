@@ -90,6 +90,63 @@ pub proof fn earns_day_by_day(
   credit.idle_work(stints, full_time, day_span(scope.as_of).to, credit.end_of_time)
 }
 
+// Whether a job has no day through `as_of`, even on the generous reading.
+pub spec fn is_after(as_of: time.Date, job: Job) -> Bool {
+  job.start is some(start) and start.first_day() > as_of and not has_dates_out_of_order(job)
+}
+
+// Whether a job certainly doesn't end before `as_of`.
+pub spec fn lasts_through(as_of: time.Date, job: Job) -> Bool {
+  not has_dates_out_of_order(job) and match job.end {
+    some(:ended(:year(year))) => as_of <= When.year(year).first_day()
+    some(:ended(end)) => as_of <= end.last_day()
+    some(:present) => true
+    none => false
+  }
+}
+
+pub spec fn have_same_hours(a: [Job], b: [Job], scope: Scope, reading: Reading) -> Bool {
+  every day: time.Date {
+    if day <= scope.as_of {
+      a.sum(job => hours_on(day, job, scope, reading))
+        == b.sum(job => hours_on(day, job, scope, reading))
+    }
+  }
+}
+
+pub proof fn same_hours_earn_the_same(
+  a: [Job],
+  b: [Job],
+  scope: Scope,
+  full_time: FullTimeHours,
+  reading: Reading,
+) {
+  require have_same_hours(a, b, scope, reading)
+  claim experience.earned(a, scope, full_time, reading)
+    == experience.earned(b, scope, full_time, reading)
+
+  earns_day_by_day(a, scope, full_time, reading)
+  earns_day_by_day(b, scope, full_time, reading)
+  same_work(scope.as_of, a, b, scope, full_time, reading)
+}
+
+proof fn same_work(
+  day: time.Date,
+  a: [Job],
+  b: [Job],
+  scope: Scope,
+  full_time: FullTimeHours,
+  reading: Reading,
+) {
+  require have_same_hours(a, b, scope, reading), day <= scope.as_of
+  decreases (day.year, day.month, day.day)
+  claim work_through(day, a, scope, full_time, reading)
+    == work_through(day, b, scope, full_time, reading)
+
+  calendar.days_leave_no_gap(day)
+  if day_before(day) is some(before) { same_work(before, a, b, scope, full_time, reading) }
+}
+
 proof fn days_add_up(
   day: time.Date,
   history: [Job],

@@ -1,6 +1,8 @@
 // Rules that compare two assessments of the same applicant.
+import time
 import ./calendar { Tick }
 import ./credit { FullTimeHours }
+import ./days
 import ./degrees { Needs }
 import ./experience
 import ./jobs { Job, Reading, Scope }
@@ -50,6 +52,45 @@ pub proof fn answers_overturn_nothing(posting: Posting, before: Applicant, after
   } by {
     degrees.filling_in_narrows(after.degrees, before.degrees, needs, posting.as_of)
   }
+}
+
+// Work after `as_of` changes neither the verdict nor the months credited toward any minimum.
+pub proof fn later_work_earns_nothing(
+  posting: Posting,
+  before: Applicant,
+  after: Applicant,
+  at: Size,
+) {
+  require differ_only_in_jobs(before, after)
+  require differ_only_after(posting.as_of, before.jobs, after.jobs, at)
+
+  spec was = assess(posting, before)
+  spec now = assess(posting, after)
+  claim now.verdict == was.verdict
+  claim now.experience.credited == was.experience.credited
+  claim every part in 0..posting.experience.including.size {
+    now.including[part].credited == was.including[part].credited
+  }
+
+  spec full_time = posting.full_time_hours
+  later_work_is_ignored(before.jobs, after.jobs, at, posting.scope(), full_time)
+  prove every part in posting.experience.including {
+    earn_the_same(before.jobs, after.jobs, posting.scope_of(part), full_time)
+  } by {
+    later_work_is_ignored(before.jobs, after.jobs, at, posting.scope_of(part), full_time)
+  }
+}
+
+// Whether the only change is at `at`, and is a new job that starts after `as_of`, or a new end for
+// a job that lasts through `as_of` either way.
+spec fn differ_only_after(as_of: time.Date, before: [Job], after: [Job], at: Size) -> Bool {
+  job = after.get(at) else return false
+  if after.without(at) == before { return days.is_after(as_of, job) }
+
+  was = before.get(at) else return false
+  after == before.with_item_at(at, Job { ..was, end: job.end })
+    and days.lasts_through(as_of, was)
+    and days.lasts_through(as_of, job)
 }
 
 spec fn is_filled_in(exact: [Job], vague: [Job]) -> Bool {
@@ -140,4 +181,51 @@ proof fn answers_narrow(exact: [Job], vague: [Job], scope: Scope, full_time: Ful
     exact.map(job => job.stint(scope, :generous)),
     full_time,
   )
+}
+
+spec fn earn_the_same(a: [Job], b: [Job], scope: Scope, full_time: FullTimeHours) -> Bool {
+  every reading: Reading {
+    experience.earned(a, scope, full_time, reading)
+      == experience.earned(b, scope, full_time, reading)
+  }
+}
+
+proof fn later_work_is_ignored(
+  before: [Job],
+  after: [Job],
+  at: Size,
+  scope: Scope,
+  full_time: FullTimeHours,
+) {
+  require differ_only_after(scope.as_of, before, after, at)
+  claim earn_the_same(before, after, scope, full_time)
+
+  prove every reading: Reading {
+    experience.earned(before, scope, full_time, reading)
+      == experience.earned(after, scope, full_time, reading)
+  } by {
+    earlier_hours_stay(before, after, at, scope, reading)
+    days.same_hours_earn_the_same(before, after, scope, full_time, reading)
+  }
+}
+
+proof fn earlier_hours_stay(before: [Job], after: [Job], at: Size, scope: Scope, reading: Reading) {
+  require differ_only_after(scope.as_of, before, after, at)
+  claim days.have_same_hours(before, after, scope, reading)
+
+  prove every day: time.Date {
+    if day <= scope.as_of {
+      before.sum(job => days.hours_on(day, job, scope, reading))
+        == after.sum(job => days.hours_on(day, job, scope, reading))
+    }
+  } by {
+    sum_without(after, at, job => days.hours_on(day, job, scope, reading))
+    if after.without(at) == before {
+      prove days.hours_on(day, after[at], scope, reading) == 0
+    } else {
+      prove days.hours_on(day, after[at], scope, reading)
+        == days.hours_on(day, before[at], scope, reading)
+      sum_with(before, at, after[at], job => days.hours_on(day, job, scope, reading))
+    }
+  }
 }

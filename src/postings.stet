@@ -28,9 +28,20 @@ pub data Posting {
 
 pub Posting is Json
 
-pub fn Posting.scope(self) -> Scope { Scope { as_of: @as_of, field: @experience.duties } }
+// The claims about months call these two, so each says for itself what it takes from the posting.
+pub fn Posting.scope(self) -> Scope {
+  claim result.as_of == @as_of and result.field == @experience.duties and result.duties.is_empty()
 
-pub fn Posting.scope_of(self, part: Part) -> Scope { Scope { ..@scope(), duties: part.duties } }
+  Scope { as_of: @as_of, field: @experience.duties }
+}
+
+pub fn Posting.scope_of(self, part: Part) -> Scope {
+  claim result.as_of == @as_of
+    and result.field == @experience.duties
+    and result.duties == part.duties
+
+  Scope { ..@scope(), duties: part.duties }
+}
 
 // Full-time months in jobs that had any of `duties`, or in any job if it's empty.
 pub data Experience { months: WholeMonths, duties: List<Name> = [], including: List<Part> = [] }
