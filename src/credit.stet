@@ -44,18 +44,36 @@ pub spec fn earned(stints: [Stint], full_time: FullTimeHours) -> Int {
   work_before(stints, full_time, end_of_time) * 100 / (full_time.units * ticks_per_month)
 }
 
+// The work that one stint adds to those that come before it in the list.
+spec fn added_before(stints: [Stint], at: Int, full_time: FullTimeHours, end: Int) -> Int {
+  if not 0 <= at < stints.size { return 0 }
+  work_before(stints[..at + 1], full_time, end) - work_before(stints[..at], full_time, end)
+}
+
+// What one stint should be credited with, in hundredths of a month.
+pub spec fn share_of(stints: [Stint], at: Int, full_time: FullTimeHours) -> Int {
+  added_before(stints, at, full_time, end_of_time) * 100 / (full_time.units * ticks_per_month)
+}
+
 // Where stints overlap by more than full time, those that come first in the list get the credit.
 pub fn credit(stints: [Stint], full_time: FullTimeHours) -> Credit {
   claim result.total.units == earned(stints, full_time)
   claim result.shares.size == stints.size
+  claim every at, share in result.shares { share.units == share_of(stints, at, full_time) }
 
   var work = List.filled(stints.size, 0), now: Tick = 0
   while now < end_of_time {
     invariant work.sum() == work_before(stints, full_time, now)
+    invariant every at in 0..stints.size { work[at] == added_before(stints, at, full_time, now) }
 
     next = next_change(stints, now)
     share_out(edit work, stints, full_time, now, next - now)
     proof steady_work(stints, full_time, now, next)
+    prove every at in 0..stints.size { work[at] == added_before(stints, at, full_time, next) } by {
+      steady_work(stints[..at], full_time, now, next)
+      steady_work(stints[..at + 1], full_time, now, next)
+    }
+
     now = next
   }
 
@@ -81,11 +99,19 @@ fn next_change(stints: [Stint], now: Tick) -> Tick {
 fn share_out(edit work: [Int], stints: [Stint], full_time: FullTimeHours, now: Tick, ticks: Tick) {
   require work.size == stints.size
   claim work.sum() == (old work).sum() + ticks * rate_at(stints, full_time, now)
+  claim every at in 0..stints.size {
+    work[at] == (old work)[at] + ticks * added_rate(stints, at, full_time, now)
+  }
 
   var given = 0
   for at, stint in stints {
     invariant given == rate_at(stints[..at], full_time, now)
     invariant work.sum() == (old work).sum() + ticks * given
+    invariant every done in 0..at {
+      work[done] == (old work)[done] + ticks * added_rate(stints, done, full_time, now)
+    }
+
+    invariant every left in at..stints.size { work[left] == (old work)[left] }
 
     if stint.span.from <= now < stint.span.to {
       share = min(stint.hours.units, full_time.units - given)
@@ -97,6 +123,11 @@ fn share_out(edit work: [Int], stints: [Stint], full_time: FullTimeHours, now: T
 
 fn in_months(work: Int, full_time: FullTimeHours) -> Months {
   Months.units(work * 100 / (full_time.units * ticks_per_month))
+}
+
+spec fn added_rate(stints: [Stint], at: Int, full_time: FullTimeHours, tick: Int) -> Int {
+  if not 0 <= at < stints.size { return 0 }
+  rate_at(stints[..at + 1], full_time, tick) - rate_at(stints[..at], full_time, tick)
 }
 
 spec fn is_steady(stint: Stint, from: Int, to: Int) -> Bool {

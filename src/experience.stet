@@ -33,6 +33,26 @@ pub spec fn Tally.is_of(self, history: [Job], scope: Scope, full_time: FullTimeH
   @credited.units == earned(history, scope, full_time, :strict)
     and @at_most.units == earned(history, scope, full_time, :generous)
     and @credited <= @at_most
+    and has_right_shares(@jobs, history, scope, full_time)
+}
+
+// The hundredths of a month that one job's certain work adds to the jobs listed before it.
+pub spec fn share_of(history: [Job], at: Int, scope: Scope, full_time: FullTimeHours) -> Int {
+  credit.share_of(history.map(job => job.stint(scope, :strict)), at, full_time)
+}
+
+// Whether just the jobs that have a share are listed, in order, each with its own title and share.
+pub spec fn has_right_shares(
+  credits: [JobCredit],
+  history: [Job],
+  scope: Scope,
+  full_time: FullTimeHours,
+) -> Bool {
+  earners = range_list(0, history.size).filter(at => share_of(history, at, scope, full_time) > 0)
+  credits.map(shown => Int(shown.job)) == earners and every shown in credits {
+    history.get(shown.job)?.title == shown.title
+      and shown.months.units == share_of(history, shown.job, scope, full_time)
+  }
 }
 
 fn stints(history: [Job], scope: Scope, reading: Reading) -> List<Stint> {
@@ -46,14 +66,34 @@ pub fn tally(history: [Job], scope: Scope, full_time: FullTimeHours) -> Tally {
   certain = credit.credit(stints(history, scope, :strict), full_time)
   possible = credit.credit(stints(history, scope, :generous), full_time)
 
+  Tally {
+    credited: certain.total,
+    at_most: possible.total,
+    jobs: job_credits(history, certain.shares),
+  }
+}
+
+fn job_credits(history: [Job], shares: [Months]) -> List<JobCredit> {
+  require shares.size == history.size
+  claim result.map(shown => Int(shown.job))
+    == range_list(0, shares.size).filter(at => shares[at] > 0)
+  claim every shown in result {
+    shown.job < history.size
+      and history[shown.job].title == shown.title
+      and shown.months == shares[shown.job]
+  }
+
   var credits = List<JobCredit>()
-  for job, months in certain.shares {
+  for job, months in shares {
+    invariant credits.map(shown => Int(shown.job))
+      == range_list(0, job).filter(at => shares[at] > 0)
+
     if months > 0 {
       credits.push(JobCredit { job, title: history[job].title, months })
     }
   }
 
-  Tally { credited: certain.total, at_most: possible.total, jobs: credits }
+  credits
 }
 
 pub fn Tally.toward(self, months: Int) -> Progress {

@@ -139,6 +139,7 @@ spec fn shows(
     and progress.credited.units == earned
     and progress.missing.units == lacking(months, scope, posting, applicant)
     and progress.verdict == verdict_on(months, scope, posting, applicant)
+    and experience.has_right_shares(progress.jobs, applicant.jobs, scope, posting.full_time_hours)
 }
 
 // The hundredths of a month by which the certain work falls short.
