@@ -60,6 +60,8 @@ pub fn credit(stints: [Stint], full_time: FullTimeHours) -> Credit {
   claim result.total.units == earned(stints, full_time)
   claim result.shares.size == stints.size
   claim every at, share in result.shares { share.units == share_of(stints, at, full_time) }
+  claim every share in result.shares { share >= 0 }
+  claim result.shares.sum(share => share.units) <= result.total.units
 
   var work = List.filled(stints.size, 0), now: Tick = 0
   while now < end_of_time {
@@ -77,6 +79,11 @@ pub fn credit(stints: [Stint], full_time: FullTimeHours) -> Credit {
     now = next
   }
 
+  prove every at in 0..stints.size { work[at] >= 0 } by {
+    adds_at_most_its_work(stints, at, full_time, end_of_time)
+  }
+
+  proof rounded_parts_fit(work, full_time.units * ticks_per_month)
   Credit { total: in_months(work.sum(), full_time), shares: work.map(w => in_months(w, full_time)) }
 }
 
@@ -163,8 +170,9 @@ pub proof fn work_at_one_rate(
 // Whether any of the work falls in this calendar month, counted from January of the year 0.
 spec fn is_worked(stints: [Stint], month: Int) -> Bool {
   any stint in stints {
-    max(stint.span.from, month * ticks_per_month)
-      < min(stint.span.to, (month + 1) * ticks_per_month)
+    stint.hours > 0
+      and max(stint.span.from, month * ticks_per_month)
+        < min(stint.span.to, (month + 1) * ticks_per_month)
   }
 }
 
@@ -180,6 +188,14 @@ pub proof fn a_month_earns_at_most_one(stints: [Stint], full_time: FullTimeHours
   claim credit(stints, full_time).total.units <= 100 * months_worked(stints, month_count)
 
   work_fits_months(stints, full_time, month_count)
+}
+
+// No stint is credited with more than it would earn alone.
+pub proof fn share_is_its_own(stints: [Stint], at: Int, full_time: FullTimeHours) {
+  require 0 <= at < stints.size
+  claim share_of(stints, at, full_time) <= earned([stints[at]], full_time)
+
+  adds_at_most_its_work(stints, at, full_time, end_of_time)
 }
 
 // Jobs that are held together for some months earn their combined share of full time for each.
@@ -248,7 +264,10 @@ proof fn more_work(more: [Stint], fewer: [Stint], full_time: FullTimeHours, end:
 
 pub proof fn idle_work(stints: [Stint], full_time: FullTimeHours, from: Int, to: Int) {
   require 0 <= from <= to
-  require every stint in stints { max(stint.span.from, from) >= min(stint.span.to, to) }
+  require every stint in stints {
+    stint.hours == 0 or max(stint.span.from, from) >= min(stint.span.to, to)
+  }
+
   decreases to
   claim work_before(stints, full_time, to) == work_before(stints, full_time, from)
 
@@ -279,4 +298,20 @@ proof fn work_fits_months(stints: [Stint], full_time: FullTimeHours, months: Int
       idle_work(stints, full_time, from, from + ticks_per_month)
     }
   }
+}
+
+proof fn adds_at_most_its_work(stints: [Stint], at: Int, full_time: FullTimeHours, end: Int) {
+  require 0 <= at < stints.size
+  decreases end
+  claim 0 <= added_before(stints, at, full_time, end) <= work_before([stints[at]], full_time, end)
+
+  if end > 0 { adds_at_most_its_work(stints, at, full_time, end - 1) }
+}
+
+proof fn rounded_parts_fit(work: [Int], per_month: Int) {
+  require per_month > 0, every part in work { part >= 0 }
+  decreases work.size
+  claim work.sum(part => part * 100 / per_month) <= work.sum() * 100 / per_month
+
+  if work.size > 0 { rounded_parts_fit(work[..work.size - 1], per_month) }
 }

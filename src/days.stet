@@ -60,7 +60,7 @@ pub spec fn rate_on(
 }
 
 // The work done on this day and on all those before it. Each is an equal share of its own month.
-spec fn work_through(
+pub spec fn work_through(
   day: time.Date,
   history: [Job],
   scope: Scope,

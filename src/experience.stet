@@ -34,6 +34,7 @@ pub spec fn Tally.is_of(self, history: [Job], scope: Scope, full_time: FullTimeH
     and @at_most.units == earned(history, scope, full_time, :generous)
     and @credited <= @at_most
     and has_right_shares(@jobs, history, scope, full_time)
+    and @jobs.sum(shown => shown.months.units) <= @credited.units
 }
 
 // The hundredths of a month that one job's certain work adds to the jobs listed before it.
@@ -75,6 +76,8 @@ pub fn tally(history: [Job], scope: Scope, full_time: FullTimeHours) -> Tally {
 
 fn job_credits(history: [Job], shares: [Months]) -> List<JobCredit> {
   require shares.size == history.size
+  proved require every share in shares { share >= 0 }
+  claim result.sum(shown => shown.months.units) == shares.sum(share => share.units)
   claim result.map(shown => Int(shown.job))
     == range_list(0, shares.size).filter(at => shares[at] > 0)
   claim every shown in result {

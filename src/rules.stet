@@ -140,6 +140,7 @@ spec fn shows(
     and progress.missing.units == lacking(months, scope, posting, applicant)
     and progress.verdict == verdict_on(months, scope, posting, applicant)
     and experience.has_right_shares(progress.jobs, applicant.jobs, scope, posting.full_time_hours)
+    and progress.jobs.sum(shown => shown.months.units) <= earned
 }
 
 // The hundredths of a month by which the certain work falls short.
