@@ -7,7 +7,7 @@ import ./degrees { Needs }
 import ./experience
 import ./jobs { Job, Reading, Scope }
 import ./postings { Posting }
-import ./qualifications { Applicant, assess }
+import ./qualifications { Applicant, Assessment, assess }
 import ./rules { qualifies }
 
 // Any job at all, even an undated or contradictory one, may be added anywhere in the list.
@@ -19,7 +19,27 @@ pub proof fn adding_a_job_never_hurts(
 ) {
   require differ_only_in_jobs(before, after)
   require added < after.jobs.size and after.jobs.without(added) == before.jobs
-  claim assess(posting, after).verdict.rank >= assess(posting, before).verdict.rank
+
+  spec was = assess(posting, before)
+  spec now = assess(posting, after)
+  claim now.verdict.rank >= was.verdict.rank
+  claim if was.verdict == :met { now.verdict == :met }
+  claim if now.verdict == :unmet { was.verdict == :unmet }
+  claim now.months_missing <= was.months_missing
+
+  extra_job_earns_no_less(after.jobs, added, posting.scope(), posting.full_time_hours, :strict)
+  closest_lacks_no_more(was, now, posting, before, after)
+  prove every at, part in posting.experience.including {
+    now.including[at].missing <= was.including[at].missing
+  } by {
+    extra_job_earns_no_less(
+      after.jobs,
+      added,
+      posting.scope_of(part),
+      posting.full_time_hours,
+      :strict,
+    )
+  }
 
   still_qualifies(posting, before, after, added, :strict)
   still_qualifies(posting, before, after, added, :generous)
@@ -124,6 +144,32 @@ proof fn still_qualifies(
       posting.full_time_hours,
       reading,
     )
+  }
+}
+
+proof fn closest_lacks_no_more(
+  was: Assessment,
+  now: Assessment,
+  posting: Posting,
+  before: Applicant,
+  after: Applicant,
+) {
+  require rules.has_right_routes(was, posting, before), rules.has_right_routes(now, posting, after)
+  require before.degrees == after.degrees
+  require experience.earned(before.jobs, posting.scope(), posting.full_time_hours, :strict)
+    <= experience.earned(after.jobs, posting.scope(), posting.full_time_hours, :strict)
+
+  spec old_best = was.routes[was.closest_route]
+  spec new_best = now.routes[now.closest_route]
+  claim new_best.months_missing <= old_best.months_missing
+
+  // Each assessment also tried the other's closest route, and found it no closer.
+  if was.routes.first_where(tried => tried.route == new_best.route) is some(other) {
+    rules.closest_lacks_least(old_best, other, posting, before)
+  }
+
+  if now.routes.first_where(tried => tried.route == old_best.route) is some(other) {
+    rules.closest_lacks_least(new_best, other, posting, after)
   }
 }
 

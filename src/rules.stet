@@ -192,3 +192,24 @@ pub proof fn verdict_follows(found: Assessment, posting: Posting, applicant: App
     experience.strict_earns_no_more(applicant.jobs, posting.scope_of(part), posting.full_time_hours)
   }
 }
+
+// Putting the verdict first never passes over a route that lacks fewer degrees, or that lacks as
+// many degrees and fewer months.
+pub proof fn closest_lacks_least(
+  closest: Attempt,
+  other: Attempt,
+  posting: Posting,
+  applicant: Applicant,
+) {
+  require has_right_outcome(closest, posting, applicant),
+    has_right_outcome(other, posting, applicant)
+  require has_right_degrees(closest, posting, applicant),
+    has_right_degrees(other, posting, applicant)
+  require not is_closer(other, closest)
+  claim closest.degrees_missing <= other.degrees_missing
+  claim if closest.degrees_missing == other.degrees_missing {
+    closest.months_missing <= other.months_missing
+  }
+
+  experience.strict_earns_no_more(applicant.jobs, posting.scope(), posting.full_time_hours)
+}
