@@ -52,7 +52,7 @@ Only `name` is required. See [examples/ann.json](examples/ann.json).
 | `licenses` | A `name`, and optionally the day it `expires`. |
 
 Duties, subjects and licenses are labels, and not free text. They match the posting's if they differ
-only in case or surrounding spaces, so "supervisor" isn't "supervising".
+only in case, surrounding spaces or invisible characters, so "supervisor" isn't "supervising".
 
 ## The library
 `qualifications.assess(posting, applicant)` in [src/qualifications.stet](src/qualifications.stet)

@@ -45,3 +45,8 @@ test "the only degree that can be traded isn't spent on the education minimum" {
   held = [master_of_law, Degree { level: :bachelor, subject: Name("art") }]
   expect assign(held, two_needs, closing, :strict) == Uses { for_education: 1, for_experience: 0 }
 }
+
+test "an invisible character doesn't make a second degree of one" {
+  again = Degree { level: :master, subject: Name(each("law\u{200B}", "\u{FEFF} Law", "l\u{AD}aw")) }
+  expect assign([master_of_law, again], two_needs, closing, each(Reading.all)) is none
+}

@@ -5,9 +5,22 @@ import unicode
 pub type Name { typed: Text, key: Text }
 
 pub fn Name.new(typed: Str) -> Name {
-  require not typed.is_blank()
+  require not visible(typed).is_blank()
 
-  Name { typed, key: unicode.name_key(typed) }
+  Name { typed, key: unicode.name_key(visible(typed)) }
+}
+
+// Pasted text often has characters that nobody can see, such as a zero-width space. If they
+// counted, one degree that's listed twice could pass for two.
+fn visible(text: Str) -> Text {
+  if text.is_ascii() { return text }
+
+  var kept = ""
+  for char in text.chars {
+    if not unicode.is_default_ignorable(char) { kept.push_char(char) }
+  }
+
+  kept
 }
 
 pub Name is Shown {
@@ -18,7 +31,7 @@ pub Name is FromText {
   misfit = "can't be blank"
 
   fn read(text: Str) -> Name? {
-    if text.is_blank() { none } else { Name(text) }
+    if visible(text).is_blank() { none } else { Name(text) }
   }
 }
 
@@ -34,3 +47,9 @@ pub fn accepts(wanted: [Name], name: Name) -> Bool {
 expect accepts(of(["Auditing", "tax"]), Name(" AUDITING "))
 expect accepts([], Name("baking"))
 expect not accepts(of(["auditing"]), Name("audit"))
+expect accepts(of(["résumé writing"]), Name("RE\u{301}SUMÉ WRIT\u{AD}ING\u{A0}\u{200E}"))
+expect not accepts(of(["résumé"]), Name("resume"))
+
+test "a name with nothing to see is blank" {
+  expect Name.read(each("", " ", "\u{A0}", "\u{200B}", "\u{AD} \u{200E}")) is none
+}
