@@ -9,11 +9,11 @@ import ./jobs { End, Job }
 import ./licenses { License }
 import ./names { Name }
 import ./postings { DegreeTrade, Experience, ExperienceTrade, Part, Posting }
-import ./qualifications { Applicant, assess }
+import ./qualifications { Applicant, Question, assess }
 
 type Topic = law | tax | art
 type Few = Int where 0 <= it <= 6
-type Day = Int where 0 <= it <= 420  // Counted from `first_day`.
+type Day = Int where 0 <= it <= last_day_number  // Counted from `first_day`.
 
 table Week | hours: WeeklyHours {
   full     | 40
@@ -23,19 +23,21 @@ table Week | hours: WeeklyHours {
   idle     | 0
 }
 
-// `hidden` lists what the applicant leaves out of the application.
+// `hidden` lists what the applicant leaves out of the application, or gets out of order.
 data Work {
   from: Day,
   to: Day,
+  is_current: Bool,
   in_whole_months: Bool,
   week: Week,
   topics: List<Topic>,
   hidden: List<Fact>,
 }
 
-type Fact = start | start_day | end | end_day | hours | duties
-data Study { level: Level, topic: Topic, is_topic_hidden: Bool }
-data Person { work: History, studies: List<Study>, is_licensed: Bool }
+type Fact = start | start_day | end | end_day | date_order | hours | duties
+type Offset = Int where -1 <= it <= 1  // Days after the closing date.
+data Study { level: Level, topic: Topic, is_topic_hidden: Bool, awarded: Offset? }
+data Person { work: History, studies: List<Study>, license_expiries: List<Offset?> }
 type History = List<Work> where it.size <= 6
 
 data Schooling { level: Level, topic: Topic? }
@@ -43,7 +45,7 @@ data Schooling { level: Level, topic: Topic? }
 data Vacancy {
   months: Few,
   field: List<Topic>,
-  part: (Few, Topic)?,
+  parts: Parts,
   education: Schooling?,
   degree_trades: DegreeTrades,
   work_trades: WorkTrades,
@@ -51,16 +53,21 @@ data Vacancy {
   needs_license: Bool,
 }
 
+type Parts = List<(Few, Topic)> where it.size <= 2
 type DegreeTrades = List<(Schooling, Few)> where it.size <= 3
 type WorkTrades = List<(Few, Schooling?)> where it.size <= 3
 
 // These days include a leap day, and some jobs run past the closing date.
 const first_day = time.Date { year: 2023, month: 10, day: 1 }
+const last_day_number = 420
 const closing = time.Date { year: 2024, month: 10, day: 20 }
+
+fn near_closing(offset: Offset?) -> time.Date? { closing.plus_days(try offset) }
 
 fn Work.dates(self) -> (time.Date, time.Date) {
   first = first_day.plus_days(min(@from, @to)) else panic("it's in 2023 or 2024")
-  last = first_day.plus_days(max(@from, @to)) else panic("it's in 2023 or 2024")
+  end = if @is_current { last_day_number } else { max(@from, @to) }
+  last = first_day.plus_days(end) else panic("it's in 2023 or 2024")
   if @in_whole_months { (first.with_day(1), last.year_month().last_day()) } else { (first, last) }
 }
 
@@ -76,16 +83,25 @@ fn Work.job(self, is_complete: Bool) -> Job {
     duties: topic_names(@topics),
   }
 
+  if @is_current { job.end = End.present }
   if is_complete { return job }
+
   for fact in @hidden {
     match fact {
       :start => job.start = none
       :start_day => job.start = When.year(first.year)
       :end => job.end = none
       :end_day => job.end = End.ended(:year(last.year))
+      :date_order => {}
       :hours => job.hours_per_week = none
       :duties => job.duties = none
     }
+  }
+
+  // This comes last, since hiding one of two swapped dates would leave a false date, and not a gap.
+  if @hidden.has(:date_order) and first < last {
+    job.start = When.day(last)
+    job.end = End.ended(:day(first))
   }
 
   job
@@ -102,8 +118,12 @@ fn Person.applicant(self, is_complete: Bool) -> Applicant {
       } else {
         Name(study.topic.name)
       },
+      awarded: near_closing(study.awarded),
     }),
-    licenses: if @is_licensed { [License { name: Name("CPA") }] } else { [] },
+    licenses: @license_expiries.map(offset => License {
+      name: Name("CPA"),
+      expires: near_closing(offset),
+    }),
   }
 }
 
@@ -118,18 +138,14 @@ fn Schooling.rule(self) -> DegreeRule {
 fn Vacancy.valid(self) -> Vacancy {
   Vacancy {
     ..self,
-    part: @part.map(((months, topic)) => (min(months, @months), topic)),
+    parts: @parts.map(((months, topic)) => (min(months, @months), topic)),
     degree_trades: @degree_trades.filter(trade => trade.1 <= @months),
     work_trades: if @education is none { [] } else { @work_trades },
   }
 }
 
 fn Vacancy.posting(self) -> Posting {
-  var including = List<Part>()
-  if @part is some((months, topic)) {
-    including.push(Part { months, duties: topic_names([topic]) })
-  }
-
+  including = @parts.map(((months, topic)) => Part { months, duties: topic_names([topic]) })
   Posting {
     title: "A vacancy",
     as_of: closing,
@@ -177,7 +193,9 @@ fn model_has(spent: (Level, Topic)?, wanted: Schooling?) -> Bool {
 // The model: the fewest months that this person's degrees let them qualify with, if any.
 fn model_months_needed(vacancy: Vacancy, person: Person) -> Int? {
   var choices: List<(Level, Topic)?> = [none]
-  for study in person.studies { choices.push_unique((study.level, study.topic)) }
+  for study in person.studies {
+    if study.awarded != 1 { choices.push_unique((study.level, study.topic)) }
+  }
 
   var needed = List<Int>()
   for spent in choices {
@@ -208,17 +226,18 @@ test "a complete application is assessed as the model says" (drawn: Vacancy, per
   expect found.experience.credited.units == total
 
   var missing = 0
-  if vacancy.part is some((months, topic)) {
+  for at, (months, topic) in vacancy.parts {
     in_part = model_months(vacancy, person.work, topic)
-    expect found.including[0].credited.units == in_part
-    missing = max(100 * months - in_part, 0)
+    expect found.including[at].credited.units == in_part
+    missing = max(missing, 100 * months - in_part)
   }
 
   var is_met = false
   if model_months_needed(vacancy, person) is some(needed) {
     missing = max(missing, 100 * needed - total)
     expect found.months_missing.units == missing
-    is_met = missing == 0 and (person.is_licensed or not vacancy.needs_license)
+    is_licensed = person.license_expiries.any(offset => offset != -1)
+    is_met = missing == 0 and (is_licensed or not vacancy.needs_license)
   }
 
   expect found.verdict == if is_met { :met } else { :unmet }
@@ -258,7 +277,7 @@ test "answering just the questions settles the verdict" (drawn: Vacancy, person:
           :end => job.end = truth.end
           :hours_per_week => job.hours_per_week = truth.hours_per_week
           :duties => job.duties = truth.duties
-          :date_order => panic("the generated dates are in order")
+          :date_order => (job.start, job.end) = (truth.start, truth.end)
         }
       }
       :degree_subject(asked) => answered.degrees[asked.degree] = complete.degrees[asked.degree]
@@ -266,6 +285,35 @@ test "answering just the questions settles the verdict" (drawn: Vacancy, person:
   }
 
   expect assess(posting, answered).verdict == assess(posting, complete).verdict
+}
+
+test "whatever the jobs, a doubt has questions, and each is about a real gap" (
+  drawn: Vacancy,
+  person: Person,
+  extra: Job,
+) {
+  var applicant = person.applicant(false)
+  applicant.jobs.push(extra)
+  found = assess(drawn.valid().posting(), applicant)
+  expect found.questions.is_empty() == (found.verdict != :needs_clarification)
+  expect found.questions.all(question => is_real_gap(question, applicant))
+  expect found.questions.all(question => found.questions.count(each => each == question) == 1)
+}
+
+fn is_real_gap(question: Question, applicant: Applicant) -> Bool {
+  match question {
+    :degree_subject(asked) => applicant.degrees[asked.degree].subject is none
+    :job(asked) => {
+      job = applicant.jobs[asked.job]
+      match asked.gap {
+        :start => job.start is none | some(:year(_))
+        :end => job.end is none | some(:ended(:year(_)))
+        :date_order => job.start is some(start) and job.end is some(end) and "{end}" < "{start}"
+        :hours_per_week => job.hours_per_week is none
+        :duties => job.duties is none
+      }
+    }
+  }
 }
 
 test "adding any job, anywhere, never makes things worse" (
