@@ -1,3 +1,5 @@
+import ./degrees { DegreeRule, Level }
+import ./postings { DegreeTrade }
 import ./samples { accountant, job, senior, senior_with_trades, supervisor }
 
 fn assess_jobs(take history: List<Job>, posting: Posting = senior) -> Assessment {
@@ -164,6 +166,54 @@ test "a degree's subject is asked for where it could matter" {
   expect graduate([Degree { level: :high_school }, Degree { level: :bachelor }], 5).questions
     == [about_degree(1)]
   expect graduate([master, Degree { level: :master }], 4).questions == [about_degree(1)]
+}
+
+test "once a route is met, the others raise no questions" {
+  applicant = Applicant {
+    name: "Ann",
+    jobs: [accountant("2010-01", "2019-12"), supervisor("2020-01", "2022-12", none)],
+    degrees: [Degree { level: :bachelor }],
+  }
+
+  expect assess(senior_with_trades, applicant).questions == [about_job(1, :hours_per_week)]
+}
+
+test "no subject is asked for a route that has its degrees, or that's out of reach" {
+  applicant = Applicant {
+    name: "Ann",
+    jobs: [supervisor("2020-01", "2024-12", none)],
+    degrees: [bachelor, Degree { level: :bachelor }],
+  }
+
+  expect assess(senior_with_trades, applicant).questions == [about_job(0, :hours_per_week)]
+}
+
+test "no job is asked about when only a degree is in doubt" {
+  posting = Posting { ..senior_with_trades, experience_for_education: [] }
+  applicant = Applicant {
+    name: "Ann",
+    jobs: [supervisor("2010-01", "2019-12"), supervisor("2020", "2022", none)],
+    degrees: [Degree { level: :bachelor }],
+  }
+
+  expect assess(posting, applicant).questions == [about_degree(0)]
+}
+
+test "a subject isn't asked for where any would do" {
+  posting = Posting {
+    ..senior,
+    education: DegreeRule { level: :master, subjects: [Name("accounting")] },
+    degree_for_experience: [DegreeTrade { degree: DegreeRule { level: :associate }, months: 12 }],
+  }
+
+  held = [Level.high_school, :associate, :master].map(level => Degree { level })
+  expect graduate(held, 4, posting).questions == [about_degree(2)]
+}
+
+test "dates that are out of order leave a doubt, even if both are after the posting's date" {
+  found = assess_jobs([supervisor("2031-01", "2030-01")])
+  expect outcome(found) == (:needs_clarification, 60)
+  expect found.questions == [about_job(0, :date_order)]
 }
 
 test "a vague job that opens a longer route doesn't raise the months missing" {

@@ -1,4 +1,5 @@
 import ./licenses { License }
+import ./postings { Part }
 import ./samples { accountant, senior, senior_with_trades, supervisor }
 
 fn report_on(posting: Posting, applicant: Applicant) -> Text {
@@ -31,6 +32,17 @@ test "a report has the route, the degrees, the jobs and the months missing" {
       License CIA: unmet
 
     """
+}
+
+test "each part has its own figures, and one that's met has nothing missing" {
+  var posting = copy senior
+  posting.experience.including.push(Part { months: 6, duties: [Name("budgeting")] })
+  applicant = Applicant { name: "Ann", jobs: [supervisor("2020-01", "2024-12")] }
+  expect report_on(posting, applicant).lines().last_items(3) == [
+    "  Of that, experience in supervising: met, 60 of 24 months",
+    "    60 months from job 1, A job",
+    "  Of that, experience in budgeting: unmet, 0 of 6 months, 6 missing",
+  ]
 }
 
 test "a report ends with the questions" {
