@@ -41,6 +41,10 @@ pub fn Degree.fits(self, rule: DegreeRule, as_of: time.Date, reading: Reading) -
 
 // Entries with the same level and subject are one degree, so that listing it twice gains nothing.
 pub fn Degree.differs_from(self, other: Degree, reading: Reading) -> Bool {
+  spec is_repeat = @subject is some(a) and other.subject is some(b) and names.is_same(a, b)
+  spec may_be_repeat = reading == :strict and (@subject is none or other.subject is none)
+  claim result == not (@level == other.level and (is_repeat or may_be_repeat))
+
   if @level != other.level { return true }
   if @subject is some(a) and other.subject is some(b) { return not names.is_same(a, b) }
   reading == :generous

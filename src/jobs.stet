@@ -2,6 +2,7 @@
 import time
 import ./calendar { Span, When }
 import ./credit { Stint, WeeklyHours }
+import ./days
 import ./names { Name }
 
 // A fact that's none wasn't given. An empty list of duties says that the job had none to report.
@@ -109,6 +110,14 @@ fn Job.span(self, as_of: time.Date, reading: Reading) -> Span {
 
 // Either date may be the mistake, so such a job is read as if it had neither.
 fn Job.ends_before_start(self) -> Bool {
+  claim result == days.has_dates_out_of_order(self)
+
+  proof if @start is some(start) and @end is some(:ended(end)) {
+    calendar.spans_its_days(start)
+    calendar.spans_its_days(end)
+    calendar.days_keep_their_order(end.last_day(), start.first_day())
+  }
+
   @start is some(start) and @end is some(:ended(end)) and end.latest().to <= start.earliest().from
 }
 
