@@ -19,6 +19,7 @@ pub proof fn credit_fits_the_calendar(posting: Posting, applicant: Applicant) {
     progress_fits(found.including[at], applicant.jobs, posting.scope_of(part), full_time)
   }
 
+  // The total fits for the same reason that each part does.
   progress_fits(found.experience, applicant.jobs, posting.scope(), full_time)
 }
 
@@ -64,7 +65,6 @@ proof fn progress_fits(progress: Progress, history: [Job], scope: Scope, full_ti
     experience.share_of(history, at, scope, full_time) <= most_for(job, scope, full_time)
   } by {
     credit.share_is_its_own(history.map(each => each.stint(scope, :strict)), at, full_time)
-    prove [job].map(each => each.stint(scope, :strict)) == [job.stint(scope, :strict)]
     earned_fits([job], scope, full_time, counted_hours(job, full_time))
   }
 }
@@ -81,12 +81,10 @@ proof fn earned_fits(history: [Job], scope: Scope, full_time: FullTimeHours, pea
 
   days.earns_day_by_day(history, scope, full_time, :strict)
   work_fits(scope.as_of, history, scope, full_time, peak)
-  spec work = days.work_through(scope.as_of, history, scope, full_time, :strict)
   spec so_far = months_worked(history, scope, month_of(scope.as_of) + 1)
   spec months = months_worked(history, scope, month_count)
   prove ticks_worked(scope.as_of, history, scope) <= so_far * ticks_per_month
   prove so_far <= months
-  prove work <= peak * months * ticks_per_month
 }
 
 // The length of the months that were worked, up to the end of this day.

@@ -83,7 +83,6 @@ pub fn credit(stints: [Stint], full_time: FullTimeHours) -> Credit {
     adds_at_most_its_work(stints, at, full_time, end_of_time)
   }
 
-  proof rounded_parts_fit(work, full_time.units * ticks_per_month)
   Credit { total: in_months(work.sum(), full_time), shares: work.map(w => in_months(w, full_time)) }
 }
 
@@ -117,8 +116,6 @@ fn share_out(edit work: [Int], stints: [Stint], full_time: FullTimeHours, now: T
     invariant every done in 0..at {
       work[done] == (old work)[done] + ticks * added_rate(stints, done, full_time, now)
     }
-
-    invariant every left in at..stints.size { work[left] == (old work)[left] }
 
     if stint.span.from <= now < stint.span.to {
       share = min(stint.hours.units, full_time.units - given)
@@ -306,12 +303,4 @@ proof fn adds_at_most_its_work(stints: [Stint], at: Int, full_time: FullTimeHour
   claim 0 <= added_before(stints, at, full_time, end) <= work_before([stints[at]], full_time, end)
 
   if end > 0 { adds_at_most_its_work(stints, at, full_time, end - 1) }
-}
-
-proof fn rounded_parts_fit(work: [Int], per_month: Int) {
-  require per_month > 0, every part in work { part >= 0 }
-  decreases work.size
-  claim work.sum(part => part * 100 / per_month) <= work.sum() * 100 / per_month
-
-  if work.size > 0 { rounded_parts_fit(work[..work.size - 1], per_month) }
 }

@@ -126,7 +126,7 @@ pub proof fn same_hours_earn_the_same(
     == experience.earned(b, scope, full_time, reading)
 
   earns_day_by_day(a, scope, full_time, reading)
-  earns_day_by_day(b, scope, full_time, reading)
+  earns_day_by_day(b, scope, full_time, reading)  // So both are sums over the same days.
   same_work(scope.as_of, a, b, scope, full_time, reading)
 }
 
@@ -143,7 +143,6 @@ proof fn same_work(
   claim work_through(day, a, scope, full_time, reading)
     == work_through(day, b, scope, full_time, reading)
 
-  calendar.days_leave_no_gap(day)
   if day_before(day) is some(before) { same_work(before, a, b, scope, full_time, reading) }
 }
 

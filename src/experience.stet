@@ -88,9 +88,6 @@ fn job_credits(history: [Job], shares: [Months]) -> List<JobCredit> {
 
   var credits = List<JobCredit>()
   for job, months in shares {
-    invariant credits.map(shown => Int(shown.job))
-      == range_list(0, job).filter(at => shares[at] > 0)
-
     if months > 0 {
       credits.push(JobCredit { job, title: history[job].title, months })
     }

@@ -70,6 +70,7 @@ pub proof fn answers_overturn_nothing(posting: Posting, before: Applicant, after
       and (degrees.can_fill(before.degrees, needs, posting.as_of, :generous)
         or not degrees.can_fill(after.degrees, needs, posting.as_of, :generous))
   } by {
+    // The same pair of entries still serves.
     degrees.filling_in_narrows(after.degrees, before.degrees, needs, posting.as_of)
   }
 }
@@ -163,11 +164,12 @@ proof fn closest_lacks_no_more(
   spec new_best = now.routes[now.closest_route]
   claim new_best.months_missing <= old_best.months_missing
 
-  // Each assessment also tried the other's closest route, and found it no closer.
+  // The new closest route lacks no fewer degrees, or it would have been the closest before.
   if was.routes.first_where(tried => tried.route == new_best.route) is some(other) {
     rules.closest_lacks_least(old_best, other, posting, before)
   }
 
+  // So it lacks no more months than the old one does now.
   if now.routes.first_where(tried => tried.route == old_best.route) is some(other) {
     rules.closest_lacks_least(new_best, other, posting, after)
   }
@@ -191,8 +193,6 @@ proof fn extra_job_earns_no_less(
   prove every tick: Tick {
     fewer.sum(stint => credit.hours_at(stint, tick))
       <= more.sum(stint => credit.hours_at(stint, tick))
-  } by {
-    sum_without(history, added, job => credit.hours_at(job.stint(scope, reading), tick))
   }
 
   credit.more_hours_earn_no_less(more, fewer, full_time)
@@ -265,10 +265,7 @@ proof fn earlier_hours_stay(before: [Job], after: [Job], at: Size, scope: Scope,
         == after.sum(job => days.hours_on(day, job, scope, reading))
     }
   } by {
-    sum_without(after, at, job => days.hours_on(day, job, scope, reading))
-    if after.without(at) == before {
-      prove days.hours_on(day, after[at], scope, reading) == 0
-    } else {
+    if after.without(at) != before {
       prove days.hours_on(day, after[at], scope, reading)
         == days.hours_on(day, before[at], scope, reading)
       sum_with(before, at, after[at], job => days.hours_on(day, job, scope, reading))

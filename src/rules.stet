@@ -210,6 +210,4 @@ pub proof fn closest_lacks_least(
   claim if closest.degrees_missing == other.degrees_missing {
     closest.months_missing <= other.months_missing
   }
-
-  experience.strict_earns_no_more(applicant.jobs, posting.scope(), posting.full_time_hours)
 }
