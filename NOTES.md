@@ -20,6 +20,7 @@
 4. Adding a job to a history never disqualifies an applicant.
 5. An applicant who satisfies any permitted route is told "met", and nobody else is.
 6. A missing fact is never guessed: supplying it can't overturn a "met" or an "unmet".
+7. Work after the posting's `as_of` earns nothing.
 
 ## Other rules
 - A job's first and last day both count. A date given as a month counts that whole month, and isn't

@@ -65,22 +65,55 @@ returns an `Assessment`, and `report.text` words it. Neither reads a file or the
 Time grows with the square of one applicant's jobs, and 5,000 of them take about a second.
 
 ## What's proved, and what's tested
-Proved, for every assessment that returns:
-- Nobody is credited with more months than there are calendar months in which they worked.
-- Jobs held together for whole months earn their combined share of full time, and no more than full
-  time. The months that each minimum shows as credited come from that same arithmetic.
-- No route uses one entry in the list of degrees for both education and experience, and a valid way
-  to use the degrees is found whenever there is one.
-- Adding a job, anywhere in a history, never lowers the verdict.
+### Proved
+These hold for every assessment that returns. That `assess` never panics is only tested.
+
+**The months** ([src/days.stet](src/days.stet), [src/caps.stet](src/caps.stet))
+- A minimum's credit is a sum over the calendar days through `as_of`, rounded down to hundredths.
+  Each day is an equal share of its month, and earns the combined hours of the jobs with the right
+  duties that were certainly held on it, up to full time.
+- No minimum is credited with more months than there are calendar months in which such a job had
+  hours.
+- Each job is shown with what it adds to those listed before it, unless that rounds to nothing. That
+  is at most its own calendar months at its own share of full time, and the jobs add up to no more
+  than the minimum's credit.
+
+**The assessment** (the claims of `assess`, in the terms of [src/rules.stet](src/rules.stet))
 - The verdict is "met" exactly when some permitted route and every other minimum hold with missing
   facts taken at their worst, and "unmet" exactly when they fail with those facts at their best.
-- Supplying a job's missing facts, with its dates in order, never overturns a "met" or an "unmet".
+- Just the permitted routes are shown, each with its true verdict and what it lacks. The closest has
+  the best verdict, then the fewest degrees missing, then the fewest months.
+- The months required are the posting's, after the closest route's trades. `months_missing` is the
+  largest shortfall of that total and the parts, and `licenses_missing` is just those not held on
+  `as_of`.
+- "Met" never comes with months or a license missing, and "unmet" always shows missing months, a
+  missing degree or a missing license.
+- A met route shows a degree for each need, of the right level and subject and not awarded after
+  `as_of`. No route uses one entry, or two with the same level and subject, for both education and
+  experience, and none is met on two entries that a missing subject could make the same.
 
-Those proofs rely on how dates become stretches of time, on what the worst and the best of a missing
-fact are, and on whether a job, a degree or a license matches a minimum. That is only tested, by
-examples and against a model that walks the calendar a day at a time. So are each job's share of the
-credit, the choice of the closest route and its months missing, the questions, supplying a degree's
-subject, and reading and printing.
+**Changing an application** ([src/laws.stet](src/laws.stet))
+- Adding a job, anywhere in a history, never lowers the verdict or raises the months missing.
+- Supplying degrees' subjects, or jobs' missing facts with their dates in order, never overturns a
+  "met" or an "unmet".
+- Work after `as_of` earns nothing. Neither the verdict nor any minimum's credit is changed by adding
+  a job that starts later, or by moving the end of one that lasts through that day either way. This
+  leaves out a job that ends before it starts, which is read as undated.
 
-The ranges of hours and months, and that a posting's parts and trades fit its minimums, are checked
-as input is read. [NOTES.md](NOTES.md) has the decisions made where the spec is silent.
+### Only tested
+- Whether two labels are the same. The proofs take that as given, so to them "law" and "laws" are
+  the subjects of two degrees.
+- The questions: that there are some just when clarification is needed, that each is about a real
+  gap in a minimum that's in doubt, and that answering them settles the verdict.
+- Which of several equally close routes is named, and that the order of jobs and degrees changes
+  neither the verdict nor the months missing.
+- Reading the files, dates included, and printing the report and the JSON.
+
+Generated applications are also checked against a separate model that walks the calendar a day at a
+time, in case a claim and the code share a mistake.
+
+### Checked as input is read
+The ranges of hours and months, that no label is blank, and that a posting's parts and trades fit
+its minimums.
+
+[NOTES.md](NOTES.md) has the decisions made where the spec is silent.
