@@ -132,6 +132,25 @@ test "a degree with no subject needs clarification, unless another route is met"
   expect outcome(graduate([Degree { level: :bachelor }], 7)) == (:met, 0)
 }
 
+test "a subject leaves no doubt if the only one that would do makes the degree a repeat" {
+  in_accounting = DegreeRule { level: :master, subjects: [Name("accounting")] }
+  posting = Posting {
+    ..senior,
+    education: DegreeRule { ..in_accounting, level: :bachelor },
+    degree_for_experience: [DegreeTrade { degree: in_accounting, months: 12 }],
+  }
+
+  vague = Degree { level: :master }
+  held = [each(master, vague), vague]
+  expect outcome(graduate(held, 3, posting)) == (:unmet, 24)
+  expect outcome(graduate(held, 4, posting)) == (:unmet, 12)
+
+  // A second subject would let them be two degrees.
+  in_either = DegreeRule { level: :master, subjects: [Name("accounting"), Name("tax")] }
+  expect outcome(graduate(held, 4, Posting { ..posting, education: in_either }))
+    == (:needs_clarification, 0)
+}
+
 test "no amount of experience replaces a license" {
   posting = Posting { ..senior, licenses: [Name("CPA")] }
   veteran = Applicant { name: "Ann", jobs: [supervisor("1990-01", "present")] }
