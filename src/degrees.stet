@@ -187,9 +187,21 @@ pub spec fn Degree.fills_in(self, vague: Degree) -> Bool {
     and (vague.subject is none or @subject == vague.subject)
 }
 
+pub spec fn is_filled_in(exact: [Degree], vague: [Degree]) -> Bool {
+  exact.size == vague.size and every at in 0..vague.size { exact[at].fills_in(vague[at]) }
+}
+
 // Supplying subjects takes away no certain way to fill the needs, and adds no possible one.
 pub proof fn filling_in_narrows(exact: [Degree], vague: [Degree], needs: Needs, as_of: time.Date) {
-  require exact.size == vague.size and every at in 0..vague.size { exact[at].fills_in(vague[at]) }
+  require is_filled_in(exact, vague)
   claim if can_fill(vague, needs, as_of, :strict) { can_fill(exact, needs, as_of, :strict) }
   claim if can_fill(exact, needs, as_of, :generous) { can_fill(vague, needs, as_of, :generous) }
+}
+
+// Degrees that might fill the needs would certainly fill them, given the right subjects.
+pub proof fn some_subjects_would_do(uses: Uses, held: [Degree], needs: Needs, as_of: time.Date) {
+  require held.size <= Size.max_items(), is_valid(uses, held, needs, as_of, :generous)
+  claim any exact: List<Degree> {
+    is_filled_in(exact, held) and is_valid(uses, exact, needs, as_of, :strict)
+  }
 }

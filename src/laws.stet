@@ -3,7 +3,7 @@ import time
 import ./calendar { Tick }
 import ./credit { FullTimeHours }
 import ./days
-import ./degrees { Needs }
+import ./degrees { Degree, Needs }
 import ./experience
 import ./jobs { Job, Reading, Scope }
 import ./postings { Posting }
@@ -49,8 +49,7 @@ pub proof fn adding_a_job_never_hurts(
 // clarification", and changes no other verdict.
 pub proof fn answers_overturn_nothing(posting: Posting, before: Applicant, after: Applicant) {
   require after.licenses == before.licenses, is_filled_in(after.jobs, before.jobs)
-  require after.degrees.size == before.degrees.size
-  require every at, degree in before.degrees { after.degrees[at].fills_in(degree) }
+  require degrees.is_filled_in(after.degrees, before.degrees)
 
   spec verdict = assess(posting, before).verdict
   claim verdict == :needs_clarification or assess(posting, after).verdict == verdict
@@ -72,6 +71,25 @@ pub proof fn answers_overturn_nothing(posting: Posting, before: Applicant, after
   } by {
     // The same pair of entries still serves.
     degrees.filling_in_narrows(after.degrees, before.degrees, needs, posting.as_of)
+  }
+}
+
+// No route holds out hope of degrees that the applicant can't have. Unless it says that they're
+// unmet, some answers about their subjects would make the ones that it shows certain.
+pub proof fn doubtful_degrees_could_serve(posting: Posting, applicant: Applicant, route: Size) {
+  spec found = assess(posting, applicant)
+
+  require route < found.routes.size
+
+  spec tried = found.routes[route]
+  claim tried.degrees == :unmet
+    or (tried.degrees_used is some(uses) and any exact: List<Degree> {
+      degrees.is_filled_in(exact, applicant.degrees)
+        and degrees.is_valid(uses, exact, tried.route.needs, posting.as_of, :strict)
+    })
+
+  if tried.degrees_used is some(uses) {
+    degrees.some_subjects_would_do(uses, applicant.degrees, tried.route.needs, posting.as_of)
   }
 }
 
