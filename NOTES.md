@@ -35,7 +35,8 @@
 - Months credited are rounded down to hundredths, and months missing up. A job whose share rounds to
   nothing isn't listed, though it counts in the total.
 - Months that replace education have to be in the field, and come on top of the minimum.
-- Two degrees with the same level and subject count as one.
+- Two degrees with the same level and subject count as one. So an entry with no subject raises no
+  doubt if the only subject that would do makes it a repeat.
 - A degree with no date is in hand. A license is valid through the day that it expires.
 - The closest route has the best verdict, then the fewest degrees missing, then the fewest months.
 - The months missing are the largest shortfall of that route and the parts. They count only the work

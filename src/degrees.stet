@@ -50,6 +50,21 @@ pub fn Degree.differs_from(self, other: Degree, reading: Reading) -> Bool {
   reading == :generous
 }
 
+// The subjects that this entry could be in while it fits the rule. An empty list means any.
+fn Degree.subjects_for(self, rule: DegreeRule?) -> List<Name> {
+  if @subject is some(subject) { [subject] } else { rule?.subjects else [] }
+}
+
+// Whether two entries can be different degrees while they fill the two needs. If both needs take
+// only the same subject, an entry that gives none could fit only by repeating the other.
+fn Needs.can_tell_apart(self, for_education: Degree, for_experience: Degree) -> Bool {
+  for_education.level != for_experience.level
+    or names.accept_different(
+      for_education.subjects_for(@for_education),
+      for_experience.subjects_for(@for_experience),
+    )
+}
+
 // Whether `used` is a degree that fits the rule, or is none where there's no rule.
 spec fn fills(
   held: [Degree],
@@ -72,7 +87,7 @@ pub spec fn is_valid(
   fills(held, uses.for_education, needs.for_education, as_of, reading)
     and fills(held, uses.for_experience, needs.for_experience, as_of, reading)
     and if uses.for_education is some(a) and uses.for_experience is some(b) {
-      a != b and held[a].differs_from(held[b], reading)
+      a != b and held[a].differs_from(held[b], reading) and needs.can_tell_apart(held[a], held[b])
     } else {
       true
     }
@@ -89,7 +104,7 @@ pub fn assign(held: [Degree], needs: Needs, as_of: time.Date, reading: Reading) 
 
   substitutes = candidates(held, needs.for_experience, as_of, reading)
   for for_education in candidates(held, needs.for_education, as_of, reading) {
-    if substitutes.find_where(other => are_separate(held, for_education, other, reading))
+    if substitutes.find_where(other => are_separate(held, for_education, other, needs, reading))
         is some(at) {
       return Uses { for_education, for_experience: substitutes[at] }
     }
@@ -159,9 +174,15 @@ fn candidates(
   found
 }
 
-fn are_separate(held: [Degree], first: Size?, second: Size?, reading: Reading) -> Bool {
+fn are_separate(
+  held: [Degree],
+  first: Size?,
+  second: Size?,
+  needs: Needs,
+  reading: Reading,
+) -> Bool {
   (some(a), some(b)) = (first, second) else return true
-  a != b and held[a].differs_from(held[b], reading)
+  a != b and held[a].differs_from(held[b], reading) and needs.can_tell_apart(held[a], held[b])
 }
 
 proof fn one_need_takes_one_degree(held: [Degree], rule: DegreeRule, as_of: time.Date) {
@@ -204,4 +225,58 @@ pub proof fn some_subjects_would_do(uses: Uses, held: [Degree], needs: Needs, as
   claim any exact: List<Degree> {
     is_filled_in(exact, held) and is_valid(uses, exact, needs, as_of, :strict)
   }
+
+  // Any subjects that the rules accept will do, so long as entries at one level get different ones.
+  spec first = subjects_of(held, uses.for_education, needs.for_education)
+  spec second = subjects_of(held, uses.for_experience, needs.for_experience)
+  prove every a: Name, b: Name {
+    if are_good_answers(a, b, uses, held, needs) {
+      any exact: List<Degree> {
+        is_filled_in(exact, held) and is_valid(uses, exact, needs, as_of, :strict)
+      }
+    }
+  } by {
+    good_answers_confirm(a, b, uses, held, needs, as_of)
+  }
+
+  prove names.accept_different(first, []) and names.accept_different(second, [])
+  prove any a: Name, b: Name { are_good_answers(a, b, uses, held, needs) }
+}
+
+spec fn subjects_of(held: [Degree], used: Size?, rule: DegreeRule?) -> [Name] {
+  if used is some(at) and at < held.size { held[at].subjects_for(rule) } else { [] }
+}
+
+spec fn are_good_answers(a: Name, b: Name, uses: Uses, held: [Degree], needs: Needs) -> Bool {
+  share_a_level = uses.for_education is some(first)
+    and uses.for_experience is some(second)
+    and held.get(first)?.level == held.get(second)?.level
+  names.accepts(subjects_of(held, uses.for_education, needs.for_education), a)
+    and names.accepts(subjects_of(held, uses.for_experience, needs.for_experience), b)
+    and not (share_a_level and names.is_same(a, b))
+}
+
+proof fn good_answers_confirm(
+  a: Name,
+  b: Name,
+  uses: Uses,
+  held: [Degree],
+  needs: Needs,
+  as_of: time.Date,
+) {
+  require held.size <= Size.max_items(), is_valid(uses, held, needs, as_of, :generous)
+  require are_good_answers(a, b, uses, held, needs)
+  claim any exact: List<Degree> {
+    is_filled_in(exact, held) and is_valid(uses, exact, needs, as_of, :strict)
+  }
+
+  spec answered = with_subject(with_subject(held, uses.for_education, a), uses.for_experience, b)
+  prove is_filled_in(answered, held)
+  prove is_valid(uses, answered, needs, as_of, :strict)
+}
+
+spec fn with_subject(held: [Degree], used: Size?, subject: Name) -> [Degree] {
+  at = used else return held
+  degree = held.get(at) else return held
+  held.with_item_at(at, Degree { ..degree, subject: degree.subject else subject })
 }

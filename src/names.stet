@@ -44,6 +44,21 @@ pub fn accepts(wanted: [Name], name: Name) -> Bool {
   wanted.is_empty() or wanted.any(each => is_same(each, name))
 }
 
+// Whether two different names can be found, so that each list accepts one of them.
+pub fn accept_different(first: [Name], second: [Name]) -> Bool {
+  claim result == any a: Name, b: Name {
+    accepts(first, a) and accepts(second, b) and not is_same(a, b)
+  }
+
+  // A list that accepts anything accepts these two, and no name is the same as both.
+  spec x = Name { typed: "x", key: "x" }
+  spec y = Name { typed: "y", key: "y" }
+  prove not is_same(x, y)
+  prove every name in first + second { not is_same(name, x) or not is_same(name, y) }
+
+  first.is_empty() or second.is_empty() or first.any(a => second.any(b => not is_same(a, b)))
+}
+
 expect accepts(of(["Auditing", "tax"]), Name(" AUDITING "))
 expect accepts([], Name("baking"))
 expect not accepts(of(["auditing"]), Name("audit"))
