@@ -1,5 +1,5 @@
 import ./degrees { DegreeRule, Level }
-import ./postings { DegreeTrade }
+import ./postings { DegreeTrade, Experience }
 import ./samples { accountant, job, senior, senior_with_trades, supervisor }
 
 fn assess_jobs(take history: List<Job>, posting: Posting = senior) -> Assessment {
@@ -149,6 +149,16 @@ test "a subject leaves no doubt if the only one that would do makes the degree a
   in_either = DegreeRule { level: :master, subjects: [Name("accounting"), Name("tax")] }
   expect outcome(graduate(held, 4, Posting { ..posting, education: in_either }))
     == (:needs_clarification, 0)
+}
+
+test "a label that was pasted with odd spacing is still the same label" {
+  pasted = each("tax\u{A0}law", "tax  law", "tax\nlaw", "tax \u{200B} law", "tax law\u{7F}")
+  posting = Posting { ..senior, experience: Experience { months: 12, duties: [Name("tax law")] } }
+  expect outcome(assess_jobs([job("2020-01", "2020-12", [pasted])], posting)) == (:met, 0)
+
+  twice = names.of(["tax law", pasted]).map(subject => Degree { level: :master, subject })
+  any_subject = Posting { ..senior_with_trades, education: DegreeRule { level: :bachelor } }
+  expect outcome(graduate(twice, 4, any_subject)) == (:unmet, 12)
 }
 
 test "no amount of experience replaces a license" {
