@@ -52,7 +52,8 @@ Only `name` is required. See [examples/ann.json](examples/ann.json).
 | `licenses` | A `name`, and optionally the day it `expires`. |
 
 Duties, subjects and licenses are labels, and not free text. They match the posting's if they differ
-only in case, surrounding spaces or invisible characters, so "supervisor" isn't "supervising".
+only in case, in invisible characters, or in the kind and amount of space between and around their
+words. So "supervisor" isn't "supervising".
 
 ## The library
 `qualifications.assess(posting, applicant)` in [src/qualifications.stet](src/qualifications.stet)

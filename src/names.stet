@@ -10,17 +10,20 @@ pub fn Name.new(typed: Str) -> Name {
   Name { typed, key: unicode.name_key(visible(typed)) }
 }
 
-// Pasted text often has characters that nobody can see, such as a zero-width space. If they
-// counted, one degree that's listed twice could pass for two.
+// The words that a reader sees, with one space between them. Pasted text often has a no-break
+// space, a line break or a character that nobody can see. If those counted, a duty could go
+// unmatched, and one degree that's listed twice could pass for two.
 fn visible(text: Str) -> Text {
-  if text.is_ascii() { return text }
-
   var kept = ""
   for char in text.chars {
-    if not unicode.is_default_ignorable(char) { kept.push_char(char) }
+    if not is_invisible(char) { kept.push_char(char) }
   }
 
-  kept
+  unicode.words(kept).join(" ")
+}
+
+fn is_invisible(char: Char) -> Bool {
+  unicode.is_default_ignorable(char) or (unicode.category(char) == :control and not char.is_space())
 }
 
 pub Name is Shown {
