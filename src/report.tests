@@ -1,5 +1,5 @@
 import ./licenses { License }
-import ./postings { Part }
+import ./postings { ExperienceTrade, Part }
 import ./samples { accountant, senior, senior_with_trades, supervisor }
 
 fn report_on(posting: Posting, applicant: Applicant) -> Text {
@@ -32,6 +32,20 @@ test "a report has the route, the degrees, the jobs and the months missing" {
       License CIA: unmet
 
     """
+}
+
+test "a trade that takes no further months is still named" {
+  posting = Posting {
+    ..senior_with_trades,
+    degree_for_experience: [],
+    experience_for_education: [
+      ExperienceTrade { months: 0, degree: DegreeRule { level: :master } },
+    ],
+  }
+
+  applicant = Applicant { name: "Ann", degrees: [Degree { level: :master, subject: Name("art") }] }
+  expect report_on(posting, applicant).lines()[1]
+    == "  Closest of 2 routes: 0 months of work in place of education"
 }
 
 test "each part has its own figures, and one that's met has nothing missing" {
