@@ -10,6 +10,7 @@ import ./licenses { License }
 import ./names { Name }
 import ./postings { DegreeTrade, Experience, ExperienceTrade, Part, Posting }
 import ./qualifications { Applicant, Question, assess }
+import ./report
 
 type Topic = law | tax | art
 type Few = Int where 0 <= it <= 6
@@ -342,4 +343,18 @@ test "the order of jobs and degrees changes no answer" (drawn: Vacancy, person: 
   })
 
   expect (reversed.verdict, reversed.months_missing) == (found.verdict, found.months_missing)
+}
+
+test "a report names just the trades that its route makes" (drawn: Vacancy, person: Person) {
+  posting = drawn.valid().posting()
+  applicant = person.applicant(false)
+  found = assess(posting, applicant)
+  route = found.routes[found.closest_route].route
+  stated = found.routes[0].route
+
+  words = report.text(posting, applicant, found)
+  expect words.contains("no trade") == (route == stated and found.routes.size > 1)
+  expect words.contains("in place of education")
+    == ((route.needs.for_education, route.added_months) != (stated.needs.for_education, 0))
+  expect words.contains("a degree in place of") == (route.needs.for_experience is not none)
 }
