@@ -13,7 +13,7 @@ pub fn text(posting: Posting, applicant: Applicant, found: Assessment) -> Text {
   closest = found.routes[found.closest_route]
   var lines: List<Text> = ["{applicant.name}, for {posting.title}: {found.verdict.words}"]
   if found.routes.size > 1 {
-    lines.push("  Closest of {found.routes.size} routes: {route_words(closest.route)}")
+    lines.push("  Closest of {found.routes.size} routes: {route_words(closest.route, posting)}")
   }
 
   lines += degree_lines(closest, applicant.degrees)
@@ -34,9 +34,9 @@ pub fn text(posting: Posting, applicant: Applicant, found: Assessment) -> Text {
   lines.map(line => "{printf.replace_control_chars(line)}\n").join("")
 }
 
-fn route_words(route: Route) -> Text {
+fn route_words(route: Route, posting: Posting) -> Text {
   var trades = List<Text>()
-  if route.added_months > 0 {
+  if route.added_months > 0 or route.needs.for_education != posting.education {
     trades.push("{months_words(Months(route.added_months))} of work in place of education")
   }
 
