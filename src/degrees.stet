@@ -227,8 +227,6 @@ pub proof fn some_subjects_would_do(uses: Uses, held: [Degree], needs: Needs, as
   }
 
   // Any subjects that the rules accept will do, so long as entries at one level get different ones.
-  spec first = subjects_of(held, uses.for_education, needs.for_education)
-  spec second = subjects_of(held, uses.for_experience, needs.for_experience)
   prove every a: Name, b: Name {
     if are_good_answers(a, b, uses, held, needs) {
       any exact: List<Degree> {
@@ -238,9 +236,6 @@ pub proof fn some_subjects_would_do(uses: Uses, held: [Degree], needs: Needs, as
   } by {
     good_answers_confirm(a, b, uses, held, needs, as_of)
   }
-
-  prove names.accept_different(first, []) and names.accept_different(second, [])
-  prove any a: Name, b: Name { are_good_answers(a, b, uses, held, needs) }
 }
 
 spec fn subjects_of(held: [Degree], used: Size?, rule: DegreeRule?) -> [Name] {

@@ -283,6 +283,7 @@ proof fn earlier_hours_stay(before: [Job], after: [Job], at: Size, scope: Scope,
         == after.sum(job => days.hours_on(day, job, scope, reading))
     }
   } by {
+    // A new end changes none of that job's hours on this day, so it leaves their sum alone.
     if after.without(at) != before {
       prove days.hours_on(day, after[at], scope, reading)
         == days.hours_on(day, before[at], scope, reading)
