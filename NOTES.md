@@ -1,13 +1,30 @@
 # Notes
 
 ## Open questions about the spec
+- **Is a part-time job that's listed twice one job or two?** For now: two, since nothing names the
+  employer. So 20 hours a week, entered twice, earns full time and can give a false "met". Identical
+  entries could instead count once, or need clarification.
+- **When are two entries one degree?** For now: only if they have the same level and subject. So one
+  degree entered as "law" and "laws", or once for each of two majors, can meet the education minimum
+  and replace experience too. Two real degrees in one subject, years apart, count as one. Entries at
+  one level could instead need clarification unless their award dates differ.
+- **Should a label that matches nothing need clarification?** For now: no, it just doesn't count. So
+  "supervisor" for "supervising", or "driver’s license" with a curly apostrophe, can give "unmet"
+  with no question. The posting could list synonyms, or the form could offer fixed choices.
+- **Are a degree's date, a license's expiry and a job's exact days missing facts?** For now: no. A
+  degree with no date is in hand, a license with none is valid, and a month counts whole, so
+  supplying them can overturn a "met". Leaving out `jobs`, `degrees` or `licenses` means having
+  none. Treating these as missing would make most applications need clarification.
+- **Should an impossible date be refused?** For now: no. A start of "1026-01", mistyped for 2026,
+  earns a thousand years and gives "met". A limit on a job's length would catch it.
 - **May a degree replace the supervising too?** Decided: no. It shortens the total, and each part of
   the total ("two of them supervising") still has to be worked.
 - **Does a higher degree imply the lower ones?** Decided: no. Someone who lists only a master's uses
   it for a bachelor's minimum, and has no degree left to trade. Ask applicants to list every degree.
 - **May two degrees each replace experience?** Decided: no. A route uses at most one such trade.
 - **May one route trade both ways?** Decided: yes. If extra months stand in for the education, no
-  degree is spent on it, so a degree may still replace some experience.
+  degree is spent on it, so a degree may still replace some experience. Where the degree replaces
+  more months than the education does, someone with one degree needs fewer than the stated months.
 - **May one month serve two parts, such as supervising and budgeting?** Decided: yes. Parts describe
   the months in the total, which still counts that month once.
 - **What needs clarification?** Decided: an application whose missing or contradictory facts could
@@ -19,7 +36,8 @@
 3. A degree used to meet the education minimum can't also replace experience.
 4. Adding a job to a history never disqualifies an applicant.
 5. An applicant who satisfies any permitted route is told "met", and nobody else is.
-6. A missing fact is never guessed: supplying it can't overturn a "met" or an "unmet".
+6. A job's missing dates, hours or duties, or a degree's missing subject, are never guessed:
+   supplying them can't overturn a "met" or an "unmet".
 7. Work after the posting's `as_of` earns nothing.
 
 ## Other rules
@@ -29,7 +47,10 @@
   can't make up for time not worked.
 - All of a job's hours count toward each duty that it lists.
 - A job with no end isn't taken to be current, and one with no duties listed (`[]`) had none.
-- A job that ends before it starts isn't refused. It's read as undated.
+- A job whose dates fix no stretch of work, such as one with a start and no end, is credited nothing,
+  not even its first day. So someone who's a day short may be asked for a date that changes nothing.
+- A job that ends before it starts isn't refused. It's read as undated, even if both dates are after
+  `as_of`, since either may be the mistake.
 - Where jobs overlap by more than full time, the one listed first gets the credit. Each minimum is
   credited separately, so a part may name a job that the total doesn't.
 - Months credited are rounded down to hundredths, and months missing up. A job whose share rounds to
@@ -37,7 +58,8 @@
 - Months that replace education have to be in the field, and come on top of the minimum.
 - Two degrees with the same level and subject count as one. So an entry with no subject raises no
   doubt if the only subject that would do makes it a repeat.
-- A degree with no date is in hand. A license is valid through the day that it expires.
+- A degree with no date is in hand. A license is valid through the day that it expires, and when it
+  was issued isn't asked.
 - The closest route has the best verdict, then the fewest degrees missing, then the fewest months.
 - The months missing are the largest shortfall of that route and the parts. They count only the work
   that's certain, though they may rely on a degree whose subject is in doubt.

@@ -69,6 +69,9 @@ Time grows with the square of one applicant's jobs, and 5,000 of them take about
 ### Proved
 These hold for every assessment that returns. That `assess` never panics is only tested.
 
+They're about the entries as given. A part-time job that's listed twice counts as two jobs, and one
+degree that's listed under two subjects, even "law" and "laws", counts as two degrees.
+
 **The months** ([src/days.stet](src/days.stet), [src/caps.stet](src/caps.stet))
 - A minimum's credit is a sum over the calendar days through `as_of`, rounded down to hundredths.
   Each day is an equal share of its month, and earns the combined hours of the jobs with the right
@@ -82,11 +85,13 @@ These hold for every assessment that returns. That `assess` never panics is only
 **The assessment** (the claims of `assess`, in the terms of [src/rules.stet](src/rules.stet))
 - The verdict is "met" exactly when some permitted route and every other minimum hold with missing
   facts taken at their worst, and "unmet" exactly when they fail with those facts at their best.
+  The facts that can be missing are a job's dates, hours and duties, and a degree's subject. At its
+  worst, a job with a missing date has no days at all.
 - Just the permitted routes are shown, each with its true verdict and what it lacks. The closest has
   the best verdict, then the fewest degrees missing, then the fewest months.
 - The months required are the posting's, after the closest route's trades. `months_missing` is the
-  largest shortfall of that total and the parts, and `licenses_missing` is just those not held on
-  `as_of`.
+  largest shortfall of that total and the parts, and `licenses_missing` is just those that aren't
+  listed, or that expired before `as_of`.
 - "Met" never comes with months or a license missing, and "unmet" always shows missing months, a
   missing degree or a missing license.
 - A met route shows a degree for each need, of the right level and subject and not awarded after
@@ -97,13 +102,13 @@ These hold for every assessment that returns. That `assess` never panics is only
 - Adding a job, anywhere in a history, never lowers the verdict or raises the months missing.
 - Supplying degrees' subjects, or jobs' missing facts with their dates in order, never overturns a
   "met" or an "unmet".
+- If a route's degrees need clarification, some answers about their subjects would make them met.
 - Work after `as_of` earns nothing. Neither the verdict nor any minimum's credit is changed by adding
   a job that starts later, or by moving the end of one that lasts through that day either way. This
   leaves out a job that ends before it starts, which is read as undated.
 
 ### Only tested
-- Whether two labels are the same. The proofs take that as given, so to them "law" and "laws" are
-  the subjects of two degrees.
+- Whether two labels are the same. The proofs take that as given.
 - The questions: that there are some just when clarification is needed, that each is about a real
   gap in a minimum that's in doubt, and that answering them settles the verdict.
 - Which of several equally close routes is named, and that the order of jobs and degrees changes

@@ -42,10 +42,16 @@ test "supervising outside the field doesn't count" {
   expect found.experience.verdict == :met
 }
 
-test "a job that's listed twice counts once" {
+test "a full-time job that's listed twice counts once" {
   found = assess_jobs([supervisor("2020-01", "2022-12"), supervisor("2020-01", "2022-12")])
   expect outcome(found) == (:unmet, 24)
   expect credits(found.experience) == [(0, 36)]
+}
+
+test "two part-time entries add up, even if they're identical" {
+  half_time = supervisor("2020-01", "2024-12", 20)
+  expect outcome(assess_jobs([half_time])) == (:unmet, 30)
+  expect outcome(assess_jobs([half_time, half_time])) == (:met, 0)
 }
 
 test "an overlapping job takes nothing from the supervising" {
