@@ -47,8 +47,8 @@
   can't make up for time not worked.
 - All of a job's hours count toward each duty that it lists.
 - A job with no end isn't taken to be current, and one with no duties listed (`[]`) had none.
-- A job whose dates fix no stretch of work, such as one with a start and no end, is credited nothing,
-  not even its first day. So someone who's a day short may be asked for a date that changes nothing.
+- A job with a start and no end, or the reverse, is credited nothing, not even that one day. So
+  someone who's a day short may be asked for a date that changes nothing.
 - A job that ends before it starts isn't refused. It's read as undated, even if both dates are after
   `as_of`, since either may be the mistake.
 - Where jobs overlap by more than full time, the one listed first gets the credit. Each minimum is
