@@ -120,3 +120,44 @@ test "output that's lost is reported" with scenarios {
     expect process.wait_for_exit(1m) == 3
   })
 }
+
+// Asks for any bachelor's and 36 months, and a bachelor's in accounting replaces 12 of them.
+const accountant = """
+  \{"title": "Accountant", "as_of": "2026-12-31", "education": \{"level": "bachelor"},
+    "experience": \{"months": 36, "duties": ["accounting"]}, "degree_for_experience": [
+      \{"degree": \{"level": "bachelor", "subjects": ["accounting"]}, "months": 12}
+    ]}
+  """
+
+const accounting_2024 = `{"level": "bachelor", "subject": "accounting", "awarded": "2024-05-18"}`
+const finance_2024 = `{"level": "bachelor", "subject": "finance", "awarded": "2024-05-18"}`
+
+// Someone who has these degrees, and has been an accountant from `start` through 2026.
+fn graduate(name: Str, held: [Str], start: Str = "2025-01") -> Text {
+  """
+    \{"name": "{name}", "degrees": [{held.join(", ")}], "jobs": [\{"title": "Accountant",
+      "start": "{start}", "end": "2026-12", "hours_per_week": 40, "duties": ["accounting"]}]}
+    """
+}
+
+// Runs the command on one applicant, and returns what it prints, less the line breaks at the end.
+fn output_for(posting: Str, applicant: Str, options: Str = "") -> Text {
+  write_file("posting", posting)
+  write_file("applicant", applicant)
+  result = run_command("{options} posting applicant")
+  expect result.exit_code == 0 and result.stderr == ""
+  result.stdout.trim_end()
+}
+
+test "a double major is one degree" with scenarios {
+  with_tool(() => {
+    expect output_for(accountant, graduate("Dee", [accounting_2024, finance_2024])) == """
+      Dee, for Accountant: unmet
+        Closest of 2 routes: no trade
+        Degrees: met
+          For education, at least a bachelor's degree: degree 1, a bachelor's degree in accounting
+        Experience in accounting: unmet, 24 of 36 months, 12 missing
+          24 months from job 1, Accountant
+      """
+  })
+}
