@@ -37,7 +37,7 @@ data Work {
 
 type Fact = start | start_day | end | end_day | date_order | hours | duties
 type Offset = Int where -1 <= it <= 1  // Days after the closing date.
-data Study { level: Level, topic: Topic, is_topic_hidden: Bool, awarded: Offset? }
+data Study { level: Level, topic: Topic, awarded: Offset, is_topic_hidden: Bool, is_undated: Bool }
 data Person { work: History, studies: List<Study>, license_expiries: List<Offset?> }
 type History = List<Work> where it.size <= 6
 
@@ -108,19 +108,22 @@ fn Work.job(self, is_complete: Bool) -> Job {
   job
 }
 
+// A date after the closing date is never hidden, since a degree with no date is taken to be in
+// hand.
+fn Study.degree(self, is_complete: Bool) -> Degree {
+  var degree = Degree { level: @level, subject: Name(@topic.name), awarded: near_closing(@awarded) }
+  if is_complete { return degree }
+
+  if @is_topic_hidden { degree.subject = none }
+  if @is_undated and @awarded <= 0 { degree.awarded = none }
+  degree
+}
+
 fn Person.applicant(self, is_complete: Bool) -> Applicant {
   Applicant {
     name: "Ann",
     jobs: @work.map(work => work.job(is_complete)),
-    degrees: @studies.map(study => Degree {
-      level: study.level,
-      subject: if study.is_topic_hidden and not is_complete {
-        none
-      } else {
-        Name(study.topic.name)
-      },
-      awarded: near_closing(study.awarded),
-    }),
+    degrees: @studies.map(study => study.degree(is_complete)),
     licenses: @license_expiries.map(offset => License {
       name: Name("CPA"),
       expires: near_closing(offset),
@@ -185,18 +188,24 @@ fn model_months(vacancy: Vacancy, history: [Work], duty: Topic?) -> Int {
   total * 100 / (full_time * parts_of_month)
 }
 
-fn model_has(spent: (Level, Topic)?, wanted: Schooling?) -> Bool {
+fn model_has(spent: Study?, wanted: Schooling?) -> Bool {
   schooling = wanted else return true
-  (level, topic) = spent else return false
-  Int(level) >= Int(schooling.level) and (schooling.topic is none or schooling.topic == topic)
+  study = spent else return false
+  Int(study.level) >= Int(schooling.level)
+    and (schooling.topic is none or schooling.topic == study.topic)
+}
+
+fn model_is_spent(study: Study, spent: Study?) -> Bool {
+  spent is some(other)
+    and other.level == study.level
+    and (other.topic == study.topic or other.awarded == study.awarded)
 }
 
 // The model: the fewest months that this person's degrees let them qualify with, if any.
 fn model_months_needed(vacancy: Vacancy, person: Person) -> Int? {
-  var choices: List<(Level, Topic)?> = [none]
-  for study in person.studies {
-    if study.awarded != 1 { choices.push_unique((study.level, study.topic)) }
-  }
+  in_hand = person.studies.filter(study => study.awarded <= 0)
+  var choices: List<Study?> = [none]
+  for study in in_hand { choices.push(study) }
 
   var needed = List<Int>()
   for spent in choices {
@@ -206,7 +215,7 @@ fn model_months_needed(vacancy: Vacancy, person: Person) -> Int? {
 
     var savings: List<Int> = [0]
     for (schooling, months) in vacancy.degree_trades {
-      if choices.any(other => other != spent and model_has(other, schooling)) {
+      if in_hand.any(study => not model_is_spent(study, spent) and model_has(study, schooling)) {
         savings.push(months)
       }
     }
@@ -242,6 +251,53 @@ test "a complete application is assessed as the model says" (drawn: Vacancy, per
   }
 
   expect found.verdict == if is_met { :met } else { :unmet }
+}
+
+// A vacancy whose only minimums are degrees, since its trade replaces all of the work.
+fn degrees_only(education: Topic?, trade: Topic?) -> Vacancy {
+  Vacancy {
+    months: 1,
+    field: [],
+    parts: [],
+    education: Schooling { level: :bachelor, topic: education },
+    degree_trades: [(Schooling { level: :bachelor, topic: trade }, 1)],
+    work_trades: [],
+    is_short_week: false,
+    needs_license: false,
+  }
+}
+
+// Every way that the facts which a study hides could turn out.
+fn Study.possibilities(self) -> List<Study> {
+  var found = List<Study>()
+  for topic in Topic.all {
+    for awarded in -1..=1 {
+      other = Study { ..self, topic, awarded }
+      if other.degree(false) == @degree(false) { found.push(other) }
+    }
+  }
+
+  found
+}
+
+test "two degrees leave a doubt just if their missing facts could go either way" (
+  education: Topic?,
+  trade: Topic?,
+  first: Study,
+  second: Study,
+) {
+  vacancy = degrees_only(education, trade)
+  studies = [Study { ..first, level: :master }, Study { ..second, level: each(:master, :bachelor) }]
+  person = Person { work: [], studies, license_expiries: [] }
+  outcomes = studies[0].possibilities().flat_map(a => {
+    studies[1].possibilities().map(b => {
+      model_months_needed(vacancy, Person { ..person, studies: [a, b] }) == 0
+    })
+  })
+
+  found = assess(vacancy.posting(), person.applicant(false))
+  expect (found.verdict == :met) == not outcomes.has(false)
+  expect (found.verdict == :unmet) == not outcomes.has(true)
 }
 
 test "each job is credited with what it adds to those before it" (drawn: Vacancy, person: Person) {

@@ -69,16 +69,26 @@ pub spec fn has_right_degrees(tried: Attempt, posting: Posting, applicant: Appli
   }
 }
 
-// No route shows one degree for both uses, even if it's listed twice, and none is met on two
-// entries that might be one degree. This avoids `differs_from`, to catch a mistake there too.
+// No route shows one degree for both uses, even if it's listed twice or once for each major, and
+// none is met on two entries that might be one degree. This avoids `differs_from`, to catch a
+// mistake there too.
 pub spec fn uses_no_degree_twice(tried: Attempt, held: [Degree]) -> Bool {
   uses = tried.degrees_used else return tried.verdict == :unmet
   (some(a), some(b)) = (uses.for_education, uses.for_experience) else return true
   if a == b or a >= held.size or b >= held.size { return false }
   if held[a].level != held[b].level { return true }
 
-  (some(first), some(second)) = (held[a].subject, held[b].subject) else return tried.verdict != :met
-  not names.is_same(first, second)
+  has_two_subjects = match (held[a].subject, held[b].subject) {
+    (some(first), some(second)) => not names.is_same(first, second)
+    else => tried.verdict != :met
+  }
+
+  has_two_dates = match (held[a].awarded, held[b].awarded) {
+    (some(first), some(second)) => first != second
+    else => tried.verdict != :met
+  }
+
+  has_two_subjects and has_two_dates
 }
 
 // Whether a route's verdict and months missing follow from the posting and the application.
