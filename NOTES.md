@@ -4,10 +4,6 @@
 - **Is a part-time job that's listed twice one job or two?** For now: two, since nothing names the
   employer. So 20 hours a week, entered twice, earns full time and can give a false "met". Identical
   entries could instead count once, or need clarification.
-- **When are two entries one degree?** For now: only if they have the same level and subject. So one
-  degree entered as "law" and "laws", or once for each of two majors, can meet the education minimum
-  and replace experience too. Two real degrees in one subject, years apart, count as one. Entries at
-  one level could instead need clarification unless their award dates differ.
 - **Should a label that matches nothing need clarification?** For now: no, it just doesn't count. So
   "supervisor" for "supervising", or "driver’s license" with a curly apostrophe, can give "unmet"
   with no question. The posting could list synonyms, or the form could offer fixed choices.
@@ -33,7 +29,8 @@
 ## Rules that must always hold
 1. A calendar month never earns more than one month of experience, however many jobs overlap.
 2. Part-time work earns its share of a full-time month, and part-time jobs held together add up.
-3. A degree used to meet the education minimum can't also replace experience.
+3. A degree used to meet the education minimum can't also replace experience, even when it's entered
+   once for each major.
 4. Adding a job to a history never disqualifies an applicant.
 5. An applicant who satisfies any permitted route is told "met", and nobody else is.
 6. A job's missing dates, hours or duties, or a degree's missing subject, are never guessed:
@@ -56,13 +53,12 @@
 - Months credited are rounded down to hundredths, and months missing up. A job whose share rounds to
   nothing isn't listed, though it counts in the total.
 - Months that replace education have to be in the field, and come on top of the minimum.
-- Two degrees with the same level and subject count as one. So an entry with no subject raises no
-  doubt if the only subject that would do makes it a repeat.
-- A degree with no date is in hand. A license is valid through the day that it expires, and when it
-  was issued isn't asked.
+- A degree with no subject or no date raises no doubt if the only answer that would do makes it a
+  repeat of another entry.
+- A license is valid through the day that it expires, and when it was issued isn't asked.
 - The closest route has the best verdict, then the fewest degrees missing, then the fewest months.
 - The months missing are the largest shortfall of that route and the parts. They count only the work
-  that's certain, though they may rely on a degree whose subject is in doubt.
+  that's certain, though they may rely on a degree whose subject or date is in doubt.
 - Questions are asked only with "needs clarification", and only about what could count toward a
   minimum that's in doubt.
 - A file is refused if it has an unknown field, a blank label, or hours beyond 168 or two decimals.

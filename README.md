@@ -51,6 +51,13 @@ Only `name` is required. See [examples/ann.json](examples/ann.json).
 | `degrees` | A `level`, and optionally `subject` and the day it was `awarded`. |
 | `licenses` | A `name`, and optionally the day it `expires`. |
 
+Two entries at one level are two degrees only if their subjects differ and their award dates differ
+too. So a double major, entered once for each major, can meet the education minimum or replace
+experience, but not both. The limit is that two real degrees at one level count as one if they share
+a subject or an award date. Where the verdict turns on whether two entries are one degree, an undated
+one gets the question "When was it awarded?", or `{"about":"degree_date","degree":1}` in JSON. For
+all else, a degree with no date is in hand.
+
 Duties, subjects and licenses are labels, and not free text. They match the posting's if they differ
 only in case, in invisible characters, or in the kind and amount of space between and around their
 words. So "supervisor" isn't "supervising".
@@ -70,7 +77,7 @@ Time grows with the square of one applicant's jobs, and 5,000 of them take about
 These hold for every assessment that returns. That `assess` never panics is only tested.
 
 They're about the entries as given. A part-time job that's listed twice counts as two jobs, and one
-degree that's listed under two subjects, even "law" and "laws", counts as two degrees.
+degree that's listed under two subjects and two award dates counts as two degrees.
 
 **The months** ([src/days.stet](src/days.stet), [src/caps.stet](src/caps.stet))
 - A minimum's credit is a sum over the calendar days through `as_of`, rounded down to hundredths.
@@ -85,8 +92,9 @@ degree that's listed under two subjects, even "law" and "laws", counts as two de
 **The assessment** (the claims of `assess`, in the terms of [src/rules.stet](src/rules.stet))
 - The verdict is "met" exactly when some permitted route and every other minimum hold with missing
   facts taken at their worst, and "unmet" exactly when they fail with those facts at their best.
-  The facts that can be missing are a job's dates, hours and duties, and a degree's subject. At its
-  worst, a job with a missing date has no days at all.
+  The facts that can be missing are a job's dates, hours and duties, and a degree's subject and
+  award date. At its worst, a job with a missing date has no days at all, and a degree with none is
+  in hand, but is the same degree as any other entry at its level.
 - Just the permitted routes are shown, each with its true verdict and what it lacks. The closest has
   the best verdict, then the fewest degrees missing, then the fewest months.
 - The months required are the posting's, after the closest route's trades. `months_missing` is the
@@ -95,14 +103,16 @@ degree that's listed under two subjects, even "law" and "laws", counts as two de
 - "Met" never comes with months or a license missing, and "unmet" always shows missing months, a
   missing degree or a missing license.
 - A met route shows a degree for each need, of the right level and subject and not awarded after
-  `as_of`. No route uses one entry, or two with the same level and subject, for both education and
-  experience, and none is met on two entries that a missing subject could make the same.
+  `as_of`. No route uses one entry, or two at one level with the same subject or award date, for
+  both education and experience. None is met on two entries that a missing subject or date could
+  make the same.
 
 **Changing an application** ([src/laws.stet](src/laws.stet))
 - Adding a job, anywhere in a history, never lowers the verdict or raises the months missing.
 - Supplying degrees' subjects, or jobs' missing facts with their dates in order, never overturns a
   "met" or an "unmet".
-- If a route's degrees need clarification, some answers about their subjects would make them met.
+- If a route's degrees need clarification, some answers about their subjects and dates would make
+  them met.
 - Work after `as_of` earns nothing. Neither the verdict nor any minimum's credit is changed by adding
   a job that starts later, or by moving the end of one that lasts through that day either way. This
   leaves out a job that ends before it starts, which is read as undated.

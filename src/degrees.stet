@@ -12,7 +12,7 @@ pub table Level | rank: Int | words: Str {
   doctorate     | 4         | "a doctorate"
 }
 
-// A degree with no date is taken to be in hand.
+// A degree with no date is taken to be in hand, though it may be the same one as another entry.
 pub data Degree { level: Level, subject: Name? = none, awarded: time.Date? = none }
 
 // Asks for this level or a higher one, in any of `subjects`, or in any subject if it's empty.
@@ -39,13 +39,23 @@ pub fn Degree.fits(self, rule: DegreeRule, as_of: time.Date, reading: Reading) -
   rule.subjects.is_empty() or reading == :generous
 }
 
-// Entries with the same level and subject are one degree, so that listing it twice gains nothing.
+// Entries at one level are one degree if they share a subject or an award date, so that listing it
+// twice, or once for each major, gains nothing.
 pub fn Degree.differs_from(self, other: Degree, reading: Reading) -> Bool {
-  spec is_repeat = @subject is some(a) and other.subject is some(b) and names.is_same(a, b)
-  spec may_be_repeat = reading == :strict and (@subject is none or other.subject is none)
-  claim result == not (@level == other.level and (is_repeat or may_be_repeat))
+  spec shares_subject = @subject is some(a) and other.subject is some(b) and names.is_same(a, b)
+  spec shares_date = @awarded is not none and @awarded == other.awarded
+  spec has_gap = any entry in [self, other] { entry.subject is none or entry.awarded is none }
+  spec may_be_repeat = reading == :strict and has_gap
+  claim result == not (@level == other.level and (shares_subject or shares_date or may_be_repeat))
 
   if @level != other.level { return true }
+
+  dates_differ = match (@awarded, other.awarded) {
+    (some(a), some(b)) => a != b
+    else => reading == :generous
+  }
+
+  if not dates_differ { return false }
   if @subject is some(a) and other.subject is some(b) { return not names.is_same(a, b) }
   reading == :generous
 }
@@ -55,11 +65,21 @@ fn Degree.subjects_for(self, rule: DegreeRule?) -> List<Name> {
   if @subject is some(subject) { [subject] } else { rule?.subjects else [] }
 }
 
+const first_day = time.Date { year: 0, month: 1, day: 1 }
+
 // Whether two entries can be different degrees while they fill the two needs. If both needs take
-// only the same subject, an entry that gives none could fit only by repeating the other.
-fn Needs.can_tell_apart(self, for_education: Degree, for_experience: Degree) -> Bool {
-  for_education.level != for_experience.level
-    or names.accept_different(
+// only the same subject, an entry that gives none could fit only by repeating the other. So could
+// an undated one, if the calendar has no day before `as_of`.
+fn Needs.can_tell_apart(
+  self,
+  for_education: Degree,
+  for_experience: Degree,
+  as_of: time.Date,
+) -> Bool {
+  if for_education.level != for_experience.level { return true }
+
+  first_day < as_of
+    and names.accept_different(
       for_education.subjects_for(@for_education),
       for_experience.subjects_for(@for_experience),
     )
@@ -87,7 +107,9 @@ pub spec fn is_valid(
   fills(held, uses.for_education, needs.for_education, as_of, reading)
     and fills(held, uses.for_experience, needs.for_experience, as_of, reading)
     and if uses.for_education is some(a) and uses.for_experience is some(b) {
-      a != b and held[a].differs_from(held[b], reading) and needs.can_tell_apart(held[a], held[b])
+      a != b
+        and held[a].differs_from(held[b], reading)
+        and needs.can_tell_apart(held[a], held[b], as_of)
     } else {
       true
     }
@@ -104,8 +126,9 @@ pub fn assign(held: [Degree], needs: Needs, as_of: time.Date, reading: Reading) 
 
   substitutes = candidates(held, needs.for_experience, as_of, reading)
   for for_education in candidates(held, needs.for_education, as_of, reading) {
-    if substitutes.find_where(other => are_separate(held, for_education, other, needs, reading))
-        is some(at) {
+    if substitutes.find_where(
+      other => are_separate(held, for_education, other, needs, as_of, reading)
+    ) is some(at) {
       return Uses { for_education, for_experience: substitutes[at] }
     }
   }
@@ -138,12 +161,36 @@ pub fn count_missing(held: [Degree], needs: Needs, as_of: time.Date) -> Int {
 
 // Whether the subject that's missing from `held[at]` could decide if it fills one of the needs,
 // either by being the right one or by telling it apart from another entry.
-pub fn is_in_doubt(held: [Degree], at: Size, needs: Needs, as_of: time.Date) -> Bool {
+pub fn is_subject_in_doubt(held: [Degree], at: Size, needs: Needs, as_of: time.Date) -> Bool {
   degree = held[at]
   may_be_repeat = held.count(other => other.level == degree.level) > 1
   degree.subject is none and needs.rules().any(rule => {
     degree.fits(rule, as_of, :generous) and (may_be_repeat or not degree.fits(rule, as_of, :strict))
   })
+}
+
+// Whether the date that's missing from `held[at]` could decide if it and another entry at its level
+// are the two degrees that the needs take.
+pub fn is_date_in_doubt(held: [Degree], at: Size, needs: Needs, as_of: time.Date) -> Bool {
+  if held[at].awarded is not none { return false }
+
+  for other, entry in held {
+    if entry.level != held[at].level { continue }
+    if might_serve(held, at, other, needs, as_of) or might_serve(held, other, at, needs, as_of) {
+      return true
+    }
+  }
+
+  false
+}
+
+// Whether there are two needs, and `held[first]` and `held[second]` might fill them in that order.
+fn might_serve(held: [Degree], first: Size, second: Size, needs: Needs, as_of: time.Date) -> Bool {
+  needs.for_education is some(education)
+    and needs.for_experience is some(experience)
+    and held[first].fits(education, as_of, :generous)
+    and held[second].fits(experience, as_of, :generous)
+    and are_separate(held, first, second, needs, as_of, :generous)
 }
 
 fn Needs.rules(self) -> List<DegreeRule> {
@@ -179,10 +226,13 @@ fn are_separate(
   first: Size?,
   second: Size?,
   needs: Needs,
+  as_of: time.Date,
   reading: Reading,
 ) -> Bool {
   (some(a), some(b)) = (first, second) else return true
-  a != b and held[a].differs_from(held[b], reading) and needs.can_tell_apart(held[a], held[b])
+  a != b
+    and held[a].differs_from(held[b], reading)
+    and needs.can_tell_apart(held[a], held[b], as_of)
 }
 
 proof fn one_need_takes_one_degree(held: [Degree], rule: DegreeRule, as_of: time.Date) {
@@ -201,36 +251,37 @@ proof fn one_need_takes_one_degree(held: [Degree], rule: DegreeRule, as_of: time
   }
 }
 
-// Whether this is `vague`, with its subject supplied if it had none.
-pub spec fn Degree.fills_in(self, vague: Degree) -> Bool {
+// Whether this is `vague` with some of its gaps filled in, by a subject or a date through `as_of`.
+pub spec fn Degree.fills_in(self, vague: Degree, as_of: time.Date) -> Bool {
+  is_newly_dated = vague.awarded is none and @awarded is some(day) and day <= as_of
   @level == vague.level
-    and @awarded == vague.awarded
+    and (@awarded == vague.awarded or is_newly_dated)
     and (vague.subject is none or @subject == vague.subject)
 }
 
-pub spec fn is_filled_in(exact: [Degree], vague: [Degree]) -> Bool {
-  exact.size == vague.size and every at in 0..vague.size { exact[at].fills_in(vague[at]) }
+pub spec fn is_filled_in(exact: [Degree], vague: [Degree], as_of: time.Date) -> Bool {
+  exact.size == vague.size and every at in 0..vague.size { exact[at].fills_in(vague[at], as_of) }
 }
 
-// Supplying subjects takes away no certain way to fill the needs, and adds no possible one.
+// Filling in degrees takes away no certain way to fill the needs, and adds no possible one.
 pub proof fn filling_in_narrows(exact: [Degree], vague: [Degree], needs: Needs, as_of: time.Date) {
-  require is_filled_in(exact, vague)
+  require is_filled_in(exact, vague, as_of)
   claim if can_fill(vague, needs, as_of, :strict) { can_fill(exact, needs, as_of, :strict) }
   claim if can_fill(exact, needs, as_of, :generous) { can_fill(vague, needs, as_of, :generous) }
 }
 
-// Degrees that might fill the needs would certainly fill them, given the right subjects.
-pub proof fn some_subjects_would_do(uses: Uses, held: [Degree], needs: Needs, as_of: time.Date) {
+// Degrees that might fill the needs would certainly fill them, given the right answers.
+pub proof fn some_answers_would_do(uses: Uses, held: [Degree], needs: Needs, as_of: time.Date) {
   require held.size <= Size.max_items(), is_valid(uses, held, needs, as_of, :generous)
   claim any exact: List<Degree> {
-    is_filled_in(exact, held) and is_valid(uses, exact, needs, as_of, :strict)
+    is_filled_in(exact, held, as_of) and is_valid(uses, exact, needs, as_of, :strict)
   }
 
   // Any subjects that the rules accept will do, so long as entries at one level get different ones.
   prove every a: Name, b: Name {
     if are_good_answers(a, b, uses, held, needs) {
       any exact: List<Degree> {
-        is_filled_in(exact, held) and is_valid(uses, exact, needs, as_of, :strict)
+        is_filled_in(exact, held, as_of) and is_valid(uses, exact, needs, as_of, :strict)
       }
     }
   } by {
@@ -262,16 +313,29 @@ proof fn good_answers_confirm(
   require held.size <= Size.max_items(), is_valid(uses, held, needs, as_of, :generous)
   require are_good_answers(a, b, uses, held, needs)
   claim any exact: List<Degree> {
-    is_filled_in(exact, held) and is_valid(uses, exact, needs, as_of, :strict)
+    is_filled_in(exact, held, as_of) and is_valid(uses, exact, needs, as_of, :strict)
   }
 
-  spec answered = with_subject(with_subject(held, uses.for_education, a), uses.for_experience, b)
-  prove is_filled_in(answered, held)
+  spec first_date = day_other_than(date_of(held, uses.for_experience), as_of)
+  spec halfway = with_answers(held, uses.for_education, a, first_date)
+  spec second_date = day_other_than(date_of(halfway, uses.for_education), as_of)
+  spec answered = with_answers(halfway, uses.for_experience, b, second_date)
+  prove is_filled_in(answered, held, as_of)
   prove is_valid(uses, answered, needs, as_of, :strict)
 }
 
-spec fn with_subject(held: [Degree], used: Size?, subject: Name) -> [Degree] {
+spec fn date_of(held: [Degree], used: Size?) -> time.Date? { held.get(try used)?.awarded }
+
+spec fn day_other_than(taken: time.Date?, as_of: time.Date) -> time.Date {
+  if taken == as_of { first_day } else { as_of }
+}
+
+spec fn with_answers(held: [Degree], used: Size?, subject: Name, day: time.Date) -> [Degree] {
   at = used else return held
   degree = held.get(at) else return held
-  held.with_item_at(at, Degree { ..degree, subject: degree.subject else subject })
+  held.with_item_at(at, Degree {
+    ..degree,
+    subject: degree.subject else subject,
+    awarded: degree.awarded else day,
+  })
 }

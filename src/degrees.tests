@@ -50,3 +50,26 @@ test "an invisible character doesn't make a second degree of one" {
   again = Degree { level: :master, subject: Name(each("law\u{200B}", "\u{FEFF} Law", "l\u{AD}aw")) }
   expect assign([master_of_law, again], two_needs, closing, each(Reading.all)) is none
 }
+
+test "either entry of a double major fills a need, but the pair doesn't fill both" {
+  held =
+    names.of(["art", "law"]).map(subject => Degree { level: :master, subject, awarded: closing })
+  in_art = DegreeRule { level: :bachelor, subjects: [Name("art")] }
+  reading = each(Reading.all)
+  expect assign(held, Needs { for_education: in_art }, closing, reading)
+    == Uses { for_education: 0 }
+  expect assign(held, Needs { for_experience: in_law }, closing, reading)
+    == Uses { for_experience: 1 }
+  expect assign(held, two_needs, closing, reading) is none
+}
+
+test "degrees at two levels may share an award date" {
+  held = [bachelor_of_law, master_of_law].map(degree => Degree { ..degree, awarded: closing })
+  expect assign(held, two_needs, closing, :strict) == Uses { for_education: 0, for_experience: 1 }
+}
+
+test "undated entries leave no doubt if there's only one day that they could be from" {
+  held = [Degree { level: :master }, master_of_law]
+  expect assign(held, two_needs, first_day, :generous) is none
+  expect assign(held, two_needs, time.Date { ..first_day, day: 2 }, :generous) is not none
+}

@@ -49,7 +49,7 @@ pub proof fn adding_a_job_never_hurts(
 // clarification", and changes no other verdict.
 pub proof fn answers_overturn_nothing(posting: Posting, before: Applicant, after: Applicant) {
   require after.licenses == before.licenses, is_filled_in(after.jobs, before.jobs)
-  require degrees.is_filled_in(after.degrees, before.degrees)
+  require degrees.is_filled_in(after.degrees, before.degrees, posting.as_of)
 
   spec verdict = assess(posting, before).verdict
   claim verdict == :needs_clarification or assess(posting, after).verdict == verdict
@@ -75,7 +75,7 @@ pub proof fn answers_overturn_nothing(posting: Posting, before: Applicant, after
 }
 
 // No route holds out hope of degrees that the applicant can't have. Unless it says that they're
-// unmet, some answers about their subjects would make the ones that it shows certain.
+// unmet, some answers about their subjects and dates would make the ones that it shows certain.
 pub proof fn doubtful_degrees_could_serve(posting: Posting, applicant: Applicant, route: Size) {
   spec found = assess(posting, applicant)
 
@@ -84,12 +84,12 @@ pub proof fn doubtful_degrees_could_serve(posting: Posting, applicant: Applicant
   spec tried = found.routes[route]
   claim tried.degrees == :unmet
     or (tried.degrees_used is some(uses) and any exact: List<Degree> {
-      degrees.is_filled_in(exact, applicant.degrees)
+      degrees.is_filled_in(exact, applicant.degrees, posting.as_of)
         and degrees.is_valid(uses, exact, tried.route.needs, posting.as_of, :strict)
     })
 
   if tried.degrees_used is some(uses) {
-    degrees.some_subjects_would_do(uses, applicant.degrees, tried.route.needs, posting.as_of)
+    degrees.some_answers_would_do(uses, applicant.degrees, tried.route.needs, posting.as_of)
   }
 }
 

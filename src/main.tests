@@ -131,6 +131,9 @@ const accountant = """
 
 const accounting_2024 = `{"level": "bachelor", "subject": "accounting", "awarded": "2024-05-18"}`
 const finance_2024 = `{"level": "bachelor", "subject": "finance", "awarded": "2024-05-18"}`
+const finance_2020 = `{"level": "bachelor", "subject": "finance", "awarded": "2020-05-16"}`
+const undated_accounting = `{"level": "bachelor", "subject": "accounting"}`
+const undated_finance = `{"level": "bachelor", "subject": "finance"}`
 
 // Someone who has these degrees, and has been an accountant from `start` through 2026.
 fn graduate(name: Str, held: [Str], start: Str = "2025-01") -> Text {
@@ -158,6 +161,76 @@ test "a double major is one degree" with scenarios {
           For education, at least a bachelor's degree: degree 1, a bachelor's degree in accounting
         Experience in accounting: unmet, 24 of 36 months, 12 missing
           24 months from job 1, Accountant
+      """
+  })
+}
+
+test "two subjects and two award dates make two degrees" with scenarios {
+  with_tool(() => {
+    expect output_for(accountant, graduate("Hal", [accounting_2024, finance_2020])) == """
+      Hal, for Accountant: met
+        Closest of 2 routes: a degree in place of 12 months of work
+        Degrees: met
+          For education, at least a bachelor's degree: degree 2, a bachelor's degree in finance
+          For experience, at least a bachelor's degree in accounting: degree 1, a bachelor's degree in accounting
+        Experience in accounting: met, 24 of 24 months
+          24 months from job 1, Accountant
+      """
+  })
+}
+
+test "an award date is asked for after that degree's subject" with scenarios {
+  with_tool(() => {
+    dee = graduate("Dee", [undated_accounting, `{"level": "bachelor"}`])
+    expect output_for(accountant, dee) == """
+      Dee, for Accountant: needs clarification
+        Closest of 2 routes: a degree in place of 12 months of work
+        Degrees: needs clarification
+          For education, at least a bachelor's degree: degree 2, a bachelor's degree
+          For experience, at least a bachelor's degree in accounting: degree 1, a bachelor's degree in accounting
+        Experience in accounting: met, 24 of 24 months
+          24 months from job 1, Accountant
+        Ask about degree 1, a bachelor's degree in accounting: When was it awarded?
+        Ask about degree 2, a bachelor's degree: What subject is it in?
+        Ask about degree 2, a bachelor's degree: When was it awarded?
+      """
+  })
+}
+
+test "with --json, a question about an award date names the degree" with scenarios {
+  with_tool(() => {
+    expected = [
+      `{"applicant":"Dee","verdict":"needs_clarification","months_missing":0.00,`,
+      `"experience":{"verdict":"met","required":24.00,"credited":24.00,"missing":0.00,`,
+      `"jobs":[{"job":0,"title":"Accountant","months":24.00}]},"including":[],`,
+      `"licenses_missing":[],"closest_route":1,"routes":[`,
+      `{"route":{"needs":{"for_education":{"level":"bachelor","subjects":[]}},`,
+      `"added_months":0,"replaced_months":0},"verdict":"unmet","experience":"unmet",`,
+      `"months_missing":12.00,"degrees":"met","degrees_missing":0,`,
+      `"degrees_used":{"for_education":0}},`,
+      `{"route":{"needs":{"for_education":{"level":"bachelor","subjects":[]},`,
+      `"for_experience":{"level":"bachelor","subjects":["accounting"]}},`,
+      `"added_months":0,"replaced_months":12},"verdict":"needs_clarification","experience":"met",`,
+      `"months_missing":0.00,"degrees":"needs_clarification","degrees_missing":0,`,
+      `"degrees_used":{"for_education":1,"for_experience":0}}],`,
+      `"questions":[{"about":"degree_date","degree":1}]}`,
+    ]
+
+    expect output_for(accountant, graduate("Dee", [accounting_2024, undated_finance]), "--json")
+      == expected.join("")
+  })
+}
+
+test "undated degrees are in hand, and raise no question if one is enough" with scenarios {
+  with_tool(() => {
+    ida = graduate("Ida", [undated_accounting, undated_finance], "2024-01")
+    expect output_for(accountant, ida) == """
+      Ida, for Accountant: met
+        Closest of 2 routes: no trade
+        Degrees: met
+          For education, at least a bachelor's degree: degree 1, a bachelor's degree in accounting
+        Experience in accounting: met, 36 of 36 months
+          36 months from job 1, Accountant
       """
   })
 }

@@ -337,7 +337,10 @@ test "answering just the questions settles the verdict" (drawn: Vacancy, person:
           :date_order => (job.start, job.end) = (truth.start, truth.end)
         }
       }
-      :degree_subject(asked) => answered.degrees[asked.degree] = complete.degrees[asked.degree]
+      :degree_subject(asked) =>
+        answered.degrees[asked.degree].subject = complete.degrees[asked.degree].subject
+      :degree_date(asked) =>
+        answered.degrees[asked.degree].awarded = complete.degrees[asked.degree].awarded
     }
   }
 
@@ -360,6 +363,7 @@ test "whatever the jobs, a doubt has questions, and each is about a real gap" (
 fn is_real_gap(question: Question, applicant: Applicant) -> Bool {
   match question {
     :degree_subject(asked) => applicant.degrees[asked.degree].subject is none
+    :degree_date(asked) => applicant.degrees[asked.degree].awarded is none
     :job(asked) => {
       job = applicant.jobs[asked.job]
       match asked.gap {

@@ -36,7 +36,7 @@ pub data Assessment {
 }
 
 // Something to ask the applicant. `job` and `degree` are positions in their lists, from 0.
-pub type Question = job(JobQuestion) | degree_subject(DegreeQuestion)
+pub type Question = job(JobQuestion) | degree_subject(DegreeQuestion) | degree_date(DegreeQuestion)
 
 pub data JobQuestion { job: Size, gap: Gap }
 pub data DegreeQuestion { degree: Size }
@@ -175,9 +175,14 @@ fn questions(posting: Posting, applicant: Applicant, found: Assessment) -> List<
   }
 
   open_needs = open_routes.filter(tried => tried.degrees != :met).map(tried => tried.route.needs)
-  for at in 0..applicant.degrees.size {
-    if open_needs.any(needs => degrees.is_in_doubt(applicant.degrees, at, needs, posting.as_of)) {
+  held = applicant.degrees
+  for at in 0..held.size {
+    if open_needs.any(needs => degrees.is_subject_in_doubt(held, at, needs, posting.as_of)) {
       asked.push(:degree_subject(DegreeQuestion { degree: at }))
+    }
+
+    if open_needs.any(needs => degrees.is_date_in_doubt(held, at, needs, posting.as_of)) {
+      asked.push(:degree_date(DegreeQuestion { degree: at }))
     }
   }
 

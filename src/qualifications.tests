@@ -178,6 +178,7 @@ test "no amount of experience replaces a license" {
 
 fn about_job(at: Size, gap: Gap) -> Question { :job(JobQuestion { job: at, gap }) }
 fn about_degree(at: Size) -> Question { :degree_subject(DegreeQuestion { degree: at }) }
+fn about_date(at: Size) -> Question { :degree_date(DegreeQuestion { degree: at }) }
 
 test "only jobs that could count toward a minimum in doubt are asked about" {
   found = assess_jobs([
@@ -200,7 +201,23 @@ test "nothing is asked once the answer is settled" {
 test "a degree's subject is asked for where it could matter" {
   expect graduate([Degree { level: :high_school }, Degree { level: :bachelor }], 5).questions
     == [about_degree(1)]
-  expect graduate([master, Degree { level: :master }], 4).questions == [about_degree(1)]
+  expect graduate([master, Degree { level: :master }], 4).questions
+    == [about_date(0), about_degree(1), about_date(1)]
+}
+
+test "no date is asked of an entry that's alone at its level, or that could fill no need" {
+  in_accounting = DegreeRule { level: :bachelor, subjects: [Name("accounting")] }
+  in_tax = DegreeRule { level: :bachelor, subjects: [Name("tax")] }
+  posting = Posting {
+    ..senior,
+    education: in_accounting,
+    degree_for_experience: [DegreeTrade { degree: in_tax, months: 12 }],
+  }
+
+  others = names.of(["art", "tax"]).map(subject => Degree { ..bachelor, subject })
+  expect graduate([bachelor, doctorate] + others, 4, posting).questions
+    == [about_date(0), about_date(3)]
+  expect graduate([bachelor, Degree { level: :master }], 4, posting).questions == [about_degree(1)]
 }
 
 test "once a route is met, the others raise no questions" {

@@ -87,6 +87,7 @@ fn question_words(question: Question, applicant: Applicant) -> Text {
     :job(asked) => "job {asked.job + 1}, {applicant.jobs[asked.job].title}: {asked.gap.question}"
     :degree_subject(asked) =>
       "{degree_words(applicant.degrees, asked.degree)}: What subject is it in?"
+    :degree_date(asked) => "{degree_words(applicant.degrees, asked.degree)}: When was it awarded?"
   }
 }
 
