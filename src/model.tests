@@ -9,7 +9,7 @@ import ./jobs { End, Job }
 import ./licenses { License }
 import ./names { Name }
 import ./postings { DegreeTrade, Experience, ExperienceTrade, Part, Posting }
-import ./qualifications { Applicant, Question, assess }
+import ./qualifications { Applicant, DegreeQuestion, Question, assess }
 import ./report
 
 type Topic = law | tax | art
@@ -254,13 +254,13 @@ test "a complete application is assessed as the model says" (drawn: Vacancy, per
 }
 
 // A vacancy whose only minimums are degrees, since its trade replaces all of the work.
-fn degrees_only(education: Topic?, trade: Topic?) -> Vacancy {
+fn degrees_only(education: Topic?, trade: Topic?, months: Few = 1) -> Vacancy {
   Vacancy {
-    months: 1,
+    months,
     field: [],
     parts: [],
     education: Schooling { level: :bachelor, topic: education },
-    degree_trades: [(Schooling { level: :bachelor, topic: trade }, 1)],
+    degree_trades: [(Schooling { level: :bachelor, topic: trade }, months)],
     work_trades: [],
     is_short_week: false,
     needs_license: false,
@@ -298,6 +298,29 @@ test "two degrees leave a doubt just if their missing facts could go either way"
   found = assess(vacancy.posting(), person.applicant(false))
   expect (found.verdict == :met) == not outcomes.has(false)
   expect (found.verdict == :unmet) == not outcomes.has(true)
+}
+
+test "of two degrees, a date is asked for just if it could change the verdict" (
+  education: Topic?,
+  trade: Topic?,
+  first: Study,
+  second: Study,
+) {
+  vacancy = degrees_only(education, trade, each(0, 1))  // With 0, the trade is needless.
+  studies = [Study { ..first, level: :master }, Study { ..second, level: each(:master, :bachelor) }]
+  person = Person { work: [], studies, license_expiries: [] }
+  at = each(0, 1)
+
+  could_matter = studies[1 - at].possibilities().any(other => Topic.all.any(topic => {
+    outcomes = studies[at].possibilities().filter(study => study.topic == topic).map(study => {
+      model_months_needed(vacancy, Person { ..person, studies: [study, other] }) == 0
+    })
+
+    outcomes.has(true) and outcomes.has(false)
+  }))
+
+  questions = assess(vacancy.posting(), person.applicant(false)).questions
+  expect questions.has(:degree_date(DegreeQuestion { degree: at })) == could_matter
 }
 
 test "each job is credited with what it adds to those before it" (drawn: Vacancy, person: Person) {

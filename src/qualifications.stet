@@ -1,7 +1,7 @@
 // Checks an applicant against a posting's minimums. This is where a caller starts.
 import json { Json }
 import ./credit { Months }
-import ./degrees { Degree, Uses }
+import ./degrees { Degree, Needs, Uses }
 import ./experience { Progress, Tally }
 import ./jobs { Gap, Job, Scope }
 import ./licenses { License }
@@ -175,13 +175,20 @@ fn questions(posting: Posting, applicant: Applicant, found: Assessment) -> List<
   }
 
   open_needs = open_routes.filter(tried => tried.degrees != :met).map(tried => tried.route.needs)
+
+  // Dates only tell a second degree from the first, which is no use if the work is already enough.
+  open_trades = open_needs.filter(needs => {
+    untraded = Needs { for_education: needs.for_education }
+    not open_routes.any(tried => tried.route.needs == untraded and tried.experience == :met)
+  })
+
   held = applicant.degrees
   for at in 0..held.size {
     if open_needs.any(needs => degrees.is_subject_in_doubt(held, at, needs, posting.as_of)) {
       asked.push(:degree_subject(DegreeQuestion { degree: at }))
     }
 
-    if open_needs.any(needs => degrees.is_date_in_doubt(held, at, needs, posting.as_of)) {
+    if open_trades.any(needs => degrees.is_date_in_doubt(held, at, needs, posting.as_of)) {
       asked.push(:degree_date(DegreeQuestion { degree: at }))
     }
   }

@@ -220,6 +220,14 @@ test "no date is asked of an entry that's alone at its level, or that could fill
   expect graduate([bachelor, Degree { level: :master }], 4, posting).questions == [about_degree(1)]
 }
 
+test "no date is asked for a trade that the work makes needless" {
+  trade = DegreeTrade { degree: DegreeRule { level: :bachelor }, months: 12 }
+  posting = Posting { ..senior_with_trades, degree_for_experience: [trade] }
+  held = [Degree { level: :bachelor }, Degree { ..bachelor, subject: Name("art") }]
+  expect graduate(held, 5, posting).questions == [about_degree(0)]
+  expect graduate(held, 4, posting).questions == [about_degree(0), about_date(0), about_date(1)]
+}
+
 test "once a route is met, the others raise no questions" {
   applicant = Applicant {
     name: "Ann",
