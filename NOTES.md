@@ -1,26 +1,33 @@
 # Notes
 
 ## Open questions about the spec
-- **Is a part-time job that's listed twice one job or two?** For now: two, since nothing names the
-  employer. So 20 hours a week, entered twice, earns full time and can give a false "met". Identical
-  entries could instead count once, or need clarification.
-- **Should a label that matches nothing need clarification?** For now: no, it just doesn't count. So
-  "supervisor" for "supervising", or "driver’s license" with a curly apostrophe, can give "unmet"
-  with no question. The posting could list synonyms, or the form could offer fixed choices.
-- **Are a degree's date, a license's expiry and a job's exact days missing facts?** For now: no. A
-  degree with no date is in hand, a license with none is valid, and a month counts whole, so
-  supplying them can overturn a "met". Leaving out `jobs`, `degrees` or `licenses` means having
-  none. Treating these as missing would make most applications need clarification.
+- **Is a contradictory answer a fourth exception to rule 6?** For now: it isn't taken as supplying
+  the fact. An end that's before the job's start makes the job undated, as decided below, and that
+  can turn an "unmet" into "needs clarification". Refusing such a job would close the gap.
+- **Must "met" name the two degrees?** For now: yes. Someone may have an undated degree in the
+  subject that a trade takes, and two more at its level with two dates. It can't be the same as
+  both, so any date gives "met", but the date says which one meets the education. So it's asked for.
 - **Should an impossible date be refused?** For now: no. A start of "1026-01", mistyped for 2026,
   earns a thousand years and gives "met". A limit on a job's length would catch it.
+- **Is a job that's entered twice one job or two?** Decided: two, while nothing names the employer.
+  So 20 hours a week, entered twice, earns full time.
+- **Should a label that matches nothing need clarification?** Decided: no. It doesn't count, and
+  raises no question.
+- **Are a license's expiry, a job's exact days or an omitted list asked for?** Decided: no. A license
+  with no expiry is valid, a month counts whole, and leaving out `jobs`, `degrees` or `licenses`
+  means having none.
+- **What does a job with just a start, or just an end, earn?** Decided: nothing for certain, not even
+  that one day. So someone who's a day short may be asked for a date that changes nothing.
+- **Is a job that ends before it starts refused?** Decided: no. It's read as undated, even if both
+  dates are after `as_of`, since either may be the mistake.
 - **May a degree replace the supervising too?** Decided: no. It shortens the total, and each part of
   the total ("two of them supervising") still has to be worked.
 - **Does a higher degree imply the lower ones?** Decided: no. Someone who lists only a master's uses
   it for a bachelor's minimum, and has no degree left to trade. Ask applicants to list every degree.
 - **May two degrees each replace experience?** Decided: no. A route uses at most one such trade.
 - **May one route trade both ways?** Decided: yes. If extra months stand in for the education, no
-  degree is spent on it, so a degree may still replace some experience. Where the degree replaces
-  more months than the education does, someone with one degree needs fewer than the stated months.
+  degree is spent on it, so a degree may still replace some experience. That holds even if it comes
+  to fewer than the stated months.
 - **May one month serve two parts, such as supervising and budgeting?** Decided: yes. Parts describe
   the months in the total, which still counts that month once.
 - **What needs clarification?** Decided: an application whose missing or contradictory facts could
@@ -33,21 +40,17 @@
    once for each major.
 4. Adding a job to a history never disqualifies an applicant.
 5. An applicant who satisfies any permitted route is told "met", and nobody else is.
-6. A job's missing dates, hours or duties, or a degree's missing subject, are never guessed:
-   supplying them can't overturn a "met" or an "unmet".
+6. A missing fact is never guessed: supplying it can't overturn a "met" or an "unmet". The only
+   exceptions are a degree that proves to be awarded after `as_of`, a license that proves to have
+   expired, and the exact days of a date given as a month.
 7. Work after the posting's `as_of` earns nothing.
 
 ## Other rules
-- A job's first and last day both count. A date given as a month counts that whole month, and isn't
-  a missing fact. A bare year could be any day in it.
+- A job's first and last day both count. A bare year could be any day in it.
 - A day is worth an equal share of its own month, and earns at most a full-time day. So overtime
   can't make up for time not worked.
 - All of a job's hours count toward each duty that it lists.
 - A job with no end isn't taken to be current, and one with no duties listed (`[]`) had none.
-- A job with a start and no end, or the reverse, is credited nothing, not even that one day. So
-  someone who's a day short may be asked for a date that changes nothing.
-- A job that ends before it starts isn't refused. It's read as undated, even if both dates are after
-  `as_of`, since either may be the mistake.
 - Where jobs overlap by more than full time, the one listed first gets the credit. Each minimum is
   credited separately, so a part may name a job that the total doesn't.
 - Months credited are rounded down to hundredths, and months missing up. A job whose share rounds to

@@ -109,8 +109,10 @@ degree that's listed under two subjects and two award dates counts as two degree
 
 **Changing an application** ([src/laws.stet](src/laws.stet))
 - Adding a job, anywhere in a history, never lowers the verdict or raises the months missing.
-- Supplying degrees' subjects, or jobs' missing facts with their dates in order, never overturns a
-  "met" or an "unmet".
+- Supplying missing facts never overturns a "met" or an "unmet". That covers a job's dates, hours
+  and duties, so long as the dates are in order, a degree's subject and award date, and a license's
+  expiry. The exceptions are a degree that proves to be awarded after `as_of`, a license that proves
+  to have expired, and the exact days of a date given as a month.
 - If a route's degrees need clarification, some answers about their subjects and dates would make
   them met.
 - Work after `as_of` earns nothing. Neither the verdict nor any minimum's credit is changed by adding

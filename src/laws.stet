@@ -6,6 +6,7 @@ import ./days
 import ./degrees { Degree, Needs }
 import ./experience
 import ./jobs { Job, Reading, Scope }
+import ./licenses
 import ./postings { Posting }
 import ./qualifications { Applicant, Assessment, assess }
 import ./rules { qualifies }
@@ -45,10 +46,12 @@ pub proof fn adding_a_job_never_hurts(
   still_qualifies(posting, before, after, added, :generous)
 }
 
-// Supplying any of the facts that are missing from jobs and degrees can settle a "needs
-// clarification", and changes no other verdict.
+// Supplying any missing facts can settle a "needs clarification", and changes no other verdict. The
+// exceptions are a degree that proves to be awarded after `as_of`, a license that proves to have
+// expired, and the exact days of a date that was given as a month.
 pub proof fn answers_overturn_nothing(posting: Posting, before: Applicant, after: Applicant) {
-  require after.licenses == before.licenses, is_filled_in(after.jobs, before.jobs)
+  require is_filled_in(after.jobs, before.jobs)
+  require licenses.is_filled_in(after.licenses, before.licenses, posting.as_of)
   require degrees.is_filled_in(after.degrees, before.degrees, posting.as_of)
 
   spec verdict = assess(posting, before).verdict
