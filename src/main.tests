@@ -234,3 +234,28 @@ test "undated degrees are in hand, and raise no question if one is enough" with 
       """
   })
 }
+
+test "a curly apostrophe or a no-break hyphen matches the plain one" with scenarios {
+  with_tool(() => {
+    technician = """
+      \{"title": "Mobile Technician", "as_of": "2026-12-31",
+        "experience": \{"months": 12, "duties": ["x-ray"]}, "licenses": ["driver's license"]}
+      """
+
+    eli = """
+      \{"name": "Eli", "licenses": [\{"name": "Driver\u{2019}s License"}], "jobs": [
+        \{"title": "Technician", "start": "2025-01", "end": "2025-12", "hours_per_week": 40,
+          "duties": ["X\u{2011}ray"]},
+        \{"title": "Aide", "start": "2026-01", "end": "2026-12", "hours_per_week": 40,
+          "duties": ["x ray"]}
+      ]}
+      """
+
+    expect output_for(technician, eli) == """
+      Eli, for Mobile Technician: met
+        Experience in x-ray: met, 12 of 12 months
+          12 months from job 1, Technician
+        License driver's license: met
+      """
+  })
+}
