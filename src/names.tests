@@ -12,16 +12,23 @@ fn look(char: Char) -> Look {
 const two_words = Name("tax law")
 const one_word = Name("taxlaw")
 
+const apostrophes = "'‘’"
+const hyphens = "-\u{2010}\u{2011}\u{2012}\u{2013}\u{2014}\u{2015}"
+const with_apostrophe = Name("tax'law")
+const with_hyphen = Name("tax-law")
+
 fn counts_as_it_looks(char: Char) -> Bool {
   seen = look(char)
   joined = [Name("tax{char}law"), Name("{char}tax{char}{char}law{char}")]
   joined.all(name => is_same(name, two_words) == (seen == :space))
     and joined.all(name => is_same(name, one_word) == (seen == :nothing))
+    and is_same(joined[0], with_apostrophe) == apostrophes.contains("{char}")
+    and is_same(joined[0], with_hyphen) == hyphens.contains("{char}")
     and is_same(Name("tax {char} law"), two_words) == (seen != :something)
     and (Name.read(" {char}") is none) == (seen != :something)
 }
 
-test "every character counts in a label as it looks: as a space, as nothing or as itself" {
+test "every character counts in a label as it looks: a space, nothing, an apostrophe, a hyphen or itself" {
   set_time_limit(120s)
   var wrong = List<Int>()
   for code in 0..=0x10FFFF {
@@ -32,3 +39,19 @@ test "every character counts in a label as it looks: as a space, as nothing or a
 
   expect wrong == []
 }
+
+type Hyphen = Int where 0 <= it < 7
+type Apostrophe = Int where 0 <= it < 3
+
+test "in any label, the kind of apostrophe or hyphen changes only how it prints" (
+  before: Text,
+  after: Text,
+  apostrophe: Apostrophe,
+  hyphen: Hyphen,
+) {
+  typed = "{before}{apostrophes.char_list()[apostrophe]}{after}{hyphens.char_list()[hyphen]}"
+  expect is_same(Name(typed), Name("{before}'{after}-"))
+  expect "{Name(typed)}" == typed
+}
+
+expect not is_same(Name("C"), Name("C#"))
