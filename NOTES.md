@@ -44,6 +44,7 @@
    exceptions are a degree that proves to be awarded after `as_of`, a license that proves to have
    expired, and the exact days of a date given as a month.
 7. Work after the posting's `as_of` earns nothing.
+8. The kind of apostrophe or hyphen in a label never changes a verdict.
 
 ## Other rules
 - A job's first and last day both count. A bare year could be any day in it.

@@ -59,8 +59,9 @@ one gets the question "When was it awarded?", or `{"about":"degree_date","degree
 all else, a degree with no date is in hand.
 
 Duties, subjects and licenses are labels, and not free text. They match the posting's if they differ
-only in case, in invisible characters, or in the kind and amount of space between and around their
-words. So "supervisor" isn't "supervising".
+only in case, in invisible characters, in the kind and amount of space between and around their
+words, or in the kind of apostrophe (', ‘ or ’) or hyphen (-, or U+2010 to U+2015). Other punctuation
+counts, so "C" isn't "C#", and nor is "supervisor" "supervising". Labels print as they were typed.
 
 ## The library
 `qualifications.assess(posting, applicant)` in [src/qualifications.stet](src/qualifications.stet)

@@ -16,7 +16,7 @@ pub fn Name.new(typed: Str) -> Name {
 fn visible(text: Str) -> Text {
   var kept = ""
   for char in text.chars {
-    if not is_invisible(char) { kept.push_char(char) }
+    if not is_invisible(char) { kept.push_char(plain(char)) }
   }
 
   unicode.words(kept).join(" ")
@@ -24,6 +24,13 @@ fn visible(text: Str) -> Text {
 
 fn is_invisible(char: Char) -> Bool {
   unicode.is_default_ignorable(char) or (unicode.category(char) == :control and not char.is_space())
+}
+
+// Phones and word processors put curly apostrophes and longer dashes in place of the typed ones.
+table plain(char: Char) -> Char {
+  '\u{2018}' or '\u{2019}' => '\''
+  '\u{2010}'..='\u{2015}'  => '-'
+  else                     => char
 }
 
 pub Name is Shown {
