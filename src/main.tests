@@ -106,6 +106,18 @@ test "a mistake in an application is refused, with its place" with scenarios {
   })
 }
 
+test "a job's date before 1900 is refused, with its place" with scenarios {
+  with_tool(() => {
+    expect refusal("clerk bad", ann.replace("2026-01", each("0026-03-01", "1899-12-31", "1899")))
+      == `"jobs[0].start": can't be before 1900`
+    expect refusal("clerk bad", ann.replace("present", "1899-12"))
+      == `"jobs[0].end": can't be before 1900`
+
+    lou = ann.replace("2026-01", "1900-01-01").replace("present", "1900-12-31").replace("30", "40")
+    expect output_for(clerk, lou).contains("Experience: met, 12 of 12 months")
+  })
+}
+
 test "the command needs a posting and an applicant" with scenarios {
   with_tool(() => {
     expect run_command("clerk").exit_code == 2
