@@ -1,3 +1,4 @@
+import ./calendar { When }
 import ./degrees { DegreeRule, Level }
 import ./postings { DegreeTrade, Experience }
 import ./samples { accountant, job, senior, senior_with_trades, supervisor }
@@ -286,4 +287,13 @@ test "a vague job that opens a longer route doesn't raise the months missing" {
   expect outcome(assess(senior_with_trades, applicant)) == (:needs_clarification, 0)
   applicant.jobs.push(Job { title: "Undated" })
   expect outcome(assess(senior_with_trades, applicant)) == (:needs_clarification, 0)
+}
+
+test "an application is read just if its job's date is in 1900 or later" (date: When) {
+  field = each("start", "end")
+  application = """
+    \{"name": "Ann", "jobs": [\{"title": "A job", "{field}": "{date}"}]}
+    """
+
+  expect (json.try_decode<Applicant>(application) is not none) == ("{date}" >= "1900")
 }
