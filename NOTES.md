@@ -7,8 +7,9 @@
 - **Must "met" name the two degrees?** For now: yes. Someone may have an undated degree in the
   subject that a trade takes, and two more at its level with two dates. It can't be the same as
   both, so any date gives "met", but the date says which one meets the education. So it's asked for.
-- **Should an impossible date be refused?** For now: no. A start of "1026-01", mistyped for 2026,
-  earns a thousand years and gives "met". A limit on a job's length would catch it.
+- **Could a missing start be before 1900?** For now: yes, as far back as the year 0, though such an
+  answer would be refused. So a job with no start and an hour or so a week can need clarification
+  where no answer gives "met". It could be read as 1900 at the earliest.
 - **Is a job that's entered twice one job or two?** Decided: two, while nothing names the employer.
   So 20 hours a week, entered twice, earns full time.
 - **Should a label that matches nothing need clarification?** Decided: no. It doesn't count, and

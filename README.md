@@ -47,7 +47,7 @@ Only `name` is required. See [examples/ann.json](examples/ann.json).
 
 | Field | Each item has |
 |-|-|
-| `jobs` | A `title`, and if they're known `start`, `end`, `hours_per_week` and `duties`. A date is `"2021-06-30"`, `"2021-06"` or `"2021"`, and an end may be `"present"`. |
+| `jobs` | A `title`, and if they're known `start`, `end`, `hours_per_week` and `duties`. A date is `"2021-06-30"`, `"2021-06"` or `"2021"`, and an end may be `"present"`. A file is refused if a start or an end is before 1900. |
 | `degrees` | A `level`, and optionally `subject` and the day it was `awarded`. |
 | `licenses` | A `name`, and optionally the day it `expires`. |
 
@@ -132,7 +132,7 @@ Generated applications are also checked against a separate model that walks the 
 time, in case a claim and the code share a mistake.
 
 ### Checked as input is read
-The ranges of hours and months, that no label is blank, and that a posting's parts and trades fit
-its minimums.
+The ranges of hours and months, that no job's date is before 1900, that no label is blank, and that a
+posting's parts and trades fit its minimums.
 
 [NOTES.md](NOTES.md) has the decisions made where the spec is silent.

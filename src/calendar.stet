@@ -38,6 +38,14 @@ pub When is FromText {
   }
 }
 
+pub fn When.calendar_year(self) -> time.Year {
+  match self {
+    :year(year) => year
+    :month(month) => month.year
+    :day(day) => day.year
+  }
+}
+
 fn month_span(year: time.Year, month: time.Month) -> Span {
   from = (year * 12 + month - 1) * ticks_per_month
   Span { from, to: from + ticks_per_month }

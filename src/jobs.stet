@@ -8,11 +8,19 @@ import ./names { Name }
 // A fact that's none wasn't given. An empty list of duties says that the job had none to report.
 pub data Job {
   title: Text,
-  start: When? = none,
-  end: End? = none,
+  start: JobStart? = none,
+  end: JobEnd? = none,
   hours_per_week: WeeklyHours? = none,
   duties: List<Name>? = none,
 }
+
+// An earlier year is a typing mistake, which would earn centuries of experience.
+const first_year = 1900
+
+pub type JobStart = When where it.calendar_year() >= first_year, "can't be before 1900"
+
+pub type JobEnd = End
+  where not (it is :ended(when) and when.calendar_year() < first_year), "can't be before 1900"
 
 // A job includes the day or the month that it ends in.
 pub type End = present | ended(When)
