@@ -271,3 +271,30 @@ test "a curly apostrophe or a no-break hyphen matches the plain one" with scenar
       """
   })
 }
+
+test "a report says which degree is missing" with scenarios {
+  with_tool(() => {
+    posting = accountant
+      .replace(`"bachelor", "subjects": ["accounting"]}`, `"master"}`)
+      .replace(`"bachelor"}`, `"bachelor", "subjects": ["accounting"]}`)
+
+    expect output_for(posting, graduate("Gus", [`{"level": "master", "subject": "art"}`])) == """
+      Gus, for Accountant: unmet
+        Closest of 2 routes: a degree in place of 12 months of work
+        Degrees: unmet, 1 missing
+          For education, at least a bachelor's degree in accounting: missing
+          For experience, at least a master's degree: degree 1, a master's degree in art
+        Experience in accounting: met, 24 of 24 months
+          24 months from job 1, Accountant
+      """
+
+    expect output_for(posting, graduate("Max", [])) == """
+      Max, for Accountant: unmet
+        Closest of 2 routes: no trade
+        Degrees: unmet, 1 missing
+          For education, at least a bachelor's degree in accounting: missing
+        Experience in accounting: unmet, 24 of 36 months, 12 missing
+          24 months from job 1, Accountant
+      """
+  })
+}
