@@ -441,3 +441,45 @@ test "a report names just the trades that its route makes" (drawn: Vacancy, pers
     == ((route.needs.for_education, route.added_months) != (stated.needs.for_education, 0))
   expect words.contains("a degree in place of") == (route.needs.for_experience is not none)
 }
+
+test "a report marks as many needs missing as it counts, and names a degree for each other" (
+  drawn: Vacancy,
+  person: Person,
+) {
+  posting = drawn.valid().posting()
+  applicant = person.applicant(false)
+  found = assess(posting, applicant)
+  missing = found.routes[found.closest_route].degrees_missing
+  needs =
+    report.text(posting, applicant, found).lines().filter(line => line.starts_with("    For "))
+  expect needs.count(line => line.ends_with(": missing")) == missing
+  expect needs.count(line => line.contains(": degree ")) == needs.size - missing
+}
+
+test "where degrees are unmet, a need that can be filled names the first that could fill it" (
+  trade: Schooling,
+  studies: List<Study>,
+) {
+  // Nobody here has the doctorate, so the closest route takes the trade if any degree allows it.
+  vacancy = Vacancy {
+    ..degrees_only(none, none),
+    education: Schooling { level: :doctorate, topic: none },
+    degree_trades: [(trade, 1)],
+  }
+
+  held = studies.filter(study => study.level != :doctorate)
+  posting = vacancy.posting()
+  applicant = Person { work: [], studies: held, license_expiries: [] }.applicant(false)
+  words = report.text(posting, applicant, assess(posting, applicant))
+  expect words.contains("For education, at least a doctorate: missing\n")
+
+  first = held.find_where(study => {
+    study.awarded <= 0 and study.possibilities().any(exact => model_has(exact, trade))
+  })
+
+  if first is some(at) {
+    expect words.contains(": degree {at + 1}, ")
+  } else {
+    expect not words.contains("For experience")
+  }
+}
