@@ -23,6 +23,9 @@ Cho Park, for Senior Accountant: needs clarification
   Ask about job 1, Bookkeeper: How many hours a week was it?
 ```
 
+Where the degrees are unmet, a need that the applicant could fill names the first degree that could
+fill it, and each other need's line ends with ": missing".
+
 Name as many applicants as you like. `--json` prints a line for each, with the result of every
 route, and counts jobs and degrees from 0. The exit code is 0 whatever the verdicts, 2 if a file or
 an argument was refused, and 3 if output was lost. One bad application doesn't stop the others.

@@ -1,5 +1,6 @@
 // Words an assessment for a recruiter. Jobs and degrees are numbered from 1 here.
 import printf
+import time
 import ./credit { Months }
 import ./degrees { Degree, DegreeRule }
 import ./experience { Progress }
@@ -16,7 +17,7 @@ pub fn text(posting: Posting, applicant: Applicant, found: Assessment) -> Text {
     lines.push("  Closest of {found.routes.size} routes: {route_words(closest.route, posting)}")
   }
 
-  lines += degree_lines(closest, applicant.degrees)
+  lines += degree_lines(closest, applicant.degrees, posting.as_of)
   lines += progress_lines("Experience{in_any_of(posting.experience.duties)}", found.experience)
   for at, part in posting.experience.including {
     lines += progress_lines("Of that, experience{in_any_of(part.duties)}", found.including[at])
@@ -47,14 +48,18 @@ fn route_words(route: Route, posting: Posting) -> Text {
   if trades.is_empty() { "no trade" } else { trades.join(", and ") }
 }
 
-fn degree_lines(tried: Attempt, held: [Degree]) -> List<Text> {
+fn degree_lines(tried: Attempt, held: [Degree], as_of: time.Date) -> List<Text> {
   var uses = List<Text>()
   if tried.route.needs.for_education is some(rule) {
-    uses.push("    For education, {use_words(rule, tried.degrees_used?.for_education, held)}")
+    uses.push(
+      "    For education, {use_words(rule, tried.degrees_used?.for_education, held, as_of)}"
+    )
   }
 
   if tried.route.needs.for_experience is some(rule) {
-    uses.push("    For experience, {use_words(rule, tried.degrees_used?.for_experience, held)}")
+    uses.push(
+      "    For experience, {use_words(rule, tried.degrees_used?.for_experience, held, as_of)}"
+    )
   }
 
   if uses.is_empty() { return [] }
@@ -62,9 +67,12 @@ fn degree_lines(tried: Attempt, held: [Degree]) -> List<Text> {
   ["  Degrees: {tried.degrees.words}{shortfall}"] + uses
 }
 
-fn use_words(rule: DegreeRule, used: Size?, held: [Degree]) -> Text {
+// `used` is none if the route's degrees are unmet. Then no degree is named for both needs, since if
+// one could meet the education, the same route with no degree traded would have been closer.
+fn use_words(rule: DegreeRule, used: Size?, held: [Degree], as_of: time.Date) -> Text {
   wanted = "at least {rule.level.words}{in_any_of(rule.subjects)}"
-  if used is some(at) { "{wanted}: {degree_words(held, at)}" } else { wanted }
+  shown = used else held.find_where(degree => degree.fits(rule, as_of, :generous))
+  if shown is some(at) { "{wanted}: {degree_words(held, at)}" } else { "{wanted}: missing" }
 }
 
 fn degree_words(held: [Degree], at: Size) -> Text {

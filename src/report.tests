@@ -80,7 +80,7 @@ test "a missing degree is named" {
 
   expect report_on(posting, Applicant { name: "Ann" }).lines()[1..3] == [
     "  Degrees: unmet, 1 missing",
-    "    For education, at least a master's degree in law or tax",
+    "    For education, at least a master's degree in law or tax: missing",
   ]
 }
 
