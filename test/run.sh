@@ -33,6 +33,11 @@ expect_text err 'no such file or folder'
 expect_exit 0 "$PROGRAM" --help
 expect_text out usage
 
+if [ -e /dev/full ]; then
+  expect_exit 3 sh -c '"$0" --help > /dev/full' "$PROGRAM"
+  expect_text err 'the output is incomplete'
+fi
+
 examples=$(dirname "$0")/../examples
 expect_exit 0 "$PROGRAM" "$examples/posting.json" "$examples/ann.json" "$examples/bob.json" "$examples/cho.json"
 expect_text out 'Ann Lee, for Senior Accountant: met'
