@@ -125,9 +125,10 @@ test "the command needs a posting and an applicant" with scenarios {
   })
 }
 
-test "output that's lost is reported" with scenarios {
+test "output of any kind that's lost is reported" with scenarios {
   with_tool(() => {
-    process = start_command("clerk ann")
+    process =
+      start_command(each("clerk ann", "--json clerk ann", "--help", "-h", "clerk ann --help"))
     process.close_output()
     expect process.wait_for_exit(1m) == 3
   })
