@@ -33,8 +33,21 @@ fn report_error(exit_code: u8, message: Str) -> u8 {
   io.report(exit_code, "qualify: {system.unquoted_line(message)}")
 }
 
+fn report_lost_output(e: io.Error) -> u8 {
+  report_error(lost_output, "the output is incomplete: {e.text()}")
+}
+
+// std/cli would print the help itself, but it has its own exit codes for output that's lost.
+fn print_help(lines: [LogLine]) -> u8 {
+  io.write_stdout(lines.map(line => "{line}\n").join("")) catch e { return report_lost_output(e) }
+  0
+}
+
 fn main() -> u8 {
-  options = cli.read<Options>("qualify") catch e { return cli.report(e) }
+  options = cli.read<Options>("qualify", prints_help: false) catch e {
+    return if e.reason == :help { print_help(e.help) } else { cli.report(e) }
+  }
+
   posting = load<Posting>(options.posting) catch e { return report_error(bad_input, e.message) }
 
   // One applicant's bad file doesn't hold up the others.
@@ -52,9 +65,7 @@ fn main() -> u8 {
       report.text(posting, applicant, assessment)
     }
 
-    io.write_stdout("{output}\n") catch e {
-      return report_error(lost_output, "the output is incomplete: {e.text()}")
-    }
+    io.write_stdout("{output}\n") catch e { return report_lost_output(e) }
   }
 
   exit_code
