@@ -76,6 +76,13 @@ fn Needs.can_tell_apart(
   for_experience: Degree,
   as_of: time.Date,
 ) -> Bool {
+  // It never rules out two degrees that are in hand and certainly differ.
+  spec are_in_hand = every entry in [for_education, for_experience] {
+    entry.awarded is some(day) and day <= as_of
+  }
+
+  claim if are_in_hand and for_education.differs_from(for_experience, :strict) { result }
+
   if for_education.level != for_experience.level { return true }
 
   first_day < as_of
