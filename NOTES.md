@@ -65,5 +65,7 @@
 - The months missing are the largest shortfall of that route and the parts. They count only the work
   that's certain, though they may rely on a degree whose subject or date is in doubt.
 - Questions are asked only with "needs clarification", and only about what could count toward a
-  minimum that's in doubt. No award date is asked for a trade that the certain work makes needless.
+  minimum that's in doubt. An award date is asked for if it could decide a route that's in doubt,
+  unless the certain work is enough for that route with no degree traded. Another answer may still
+  make it needless.
 - A file is refused if it has an unknown field, a blank label, or hours beyond 168 or two decimals.

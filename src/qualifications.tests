@@ -229,6 +229,23 @@ test "no date is asked for a trade that the work makes needless" {
   expect graduate(held, 4, posting).questions == [about_degree(0), about_date(0), about_date(1)]
 }
 
+test "a date is asked for even if it only decides which degree meets the education" {
+  trade = DegreeTrade {
+    degree: DegreeRule { level: :bachelor, subjects: [Name("accounting")] },
+    months: 12,
+  }
+
+  posting = Posting {
+    ..senior,
+    education: DegreeRule { level: :bachelor },
+    degree_for_experience: [trade],
+  }
+
+  in_art = Degree { ..bachelor, subject: Name("art"), awarded: senior.as_of }
+  in_law = Degree { ..bachelor, subject: Name("law"), awarded: senior.as_of.plus_days(-1) }
+  expect graduate([bachelor, in_art, in_law], 4, posting).questions == [about_date(0)]
+}
+
 test "once a route is met, the others raise no questions" {
   applicant = Applicant {
     name: "Ann",
