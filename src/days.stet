@@ -214,6 +214,5 @@ pub proof fn stint_follows_dates(
     calendar.spans_its_days(end)
     days_keep_their_order(day, end.first_day())
     days_keep_their_order(day, end.last_day())
-    if job.start is some(start) { days_keep_their_order(end.last_day(), start.first_day()) }
   }
 }

@@ -323,6 +323,7 @@ proof fn good_answers_confirm(
     is_filled_in(exact, held, as_of) and is_valid(uses, exact, needs, as_of, :strict)
   }
 
+  // An undated entry gets any day through `as_of` that the other one doesn't have.
   spec first_date = day_other_than(date_of(held, uses.for_experience), as_of)
   spec halfway = with_answers(held, uses.for_education, a, first_date)
   spec second_date = day_other_than(date_of(halfway, uses.for_education), as_of)

@@ -122,7 +122,7 @@ fn Job.ends_before_start(self) -> Bool {
 
   proof if @start is some(start) and @end is some(:ended(end)) {
     calendar.spans_its_days(start)
-    calendar.spans_its_days(end)
+    calendar.spans_its_days(end)  // So comparing the spans compares their days.
     calendar.days_keep_their_order(end.last_day(), start.first_day())
   }
 
