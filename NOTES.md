@@ -1,15 +1,21 @@
 # Notes
 
 ## Open questions about the spec
-- **Is a contradictory answer a fourth exception to rule 6?** For now: it isn't taken as supplying
+- **Does a day with no work on it "certainly not count"?** For now: no. That's only a day before the
+  earliest that a minimum could open, or after `as_of`. So for a minimum in doubt, an undated degree
+  or license is asked about even if no job reaches back to the days that it could add.
+- **Must a missing subject be one subject for the whole posting?** For now: no. At best it fits each
+  limit, and each route, taken separately. So if the education takes only law and a limit only
+  nursing, one degree with no subject needs clarification, though either answer gives "unmet".
+- **Is a contradictory answer another exception to rule 6?** Decided: it isn't taken as supplying
   the fact. An end that's before the job's start makes the job undated, as decided below, and that
-  can turn an "unmet" into "needs clarification". Refusing such a job would close the gap.
-- **Must "met" name the two degrees?** For now: yes. Someone may have an undated degree in the
+  can turn an "unmet" into "needs clarification".
+- **Must "met" name the two degrees?** Decided: yes. Someone may have an undated degree in the
   subject that a trade takes, and two more at its level with two dates. It can't be the same as
   both, so any date gives "met", but the date says which one meets the education. So it's asked for.
-- **Could a missing start be before 1900?** For now: yes, as far back as the year 0, though such an
+- **Could a missing start be before 1900?** Decided: yes, as far back as the year 0, though such an
   answer would be refused. So a job with no start and an hour or so a week can need clarification
-  where no answer gives "met". It could be read as 1900 at the earliest.
+  where no answer gives "met".
 - **Is a job that's entered twice one job or two?** Decided: two, while nothing names the employer.
   So 20 hours a week, entered twice, earns full time.
 - **Should a label that matches nothing need clarification?** Decided: no. It doesn't count, and
@@ -39,13 +45,16 @@
 2. Part-time work earns its share of a full-time month, and part-time jobs held together add up.
 3. A degree used to meet the education minimum can't also replace experience, even when it's entered
    once for each major.
-4. Adding a job to a history never disqualifies an applicant.
+4. Adding a job, a degree or a license never disqualifies an applicant.
 5. An applicant who satisfies any permitted route is told "met", and nobody else is.
 6. A missing fact is never guessed: supplying it can't overturn a "met" or an "unmet". The only
    exceptions are a degree that proves to be awarded after `as_of`, a license that proves to have
-   expired, and the exact days of a date given as a month.
+   expired or to be issued after `as_of`, and the exact days of a date given as a month.
 7. Work after the posting's `as_of` earns nothing.
 8. The kind of apostrophe or hyphen in a label never changes a verdict.
+9. Work before a minimum's opening earns nothing toward it, on any route. That's the latest opening
+   of its limits, and a part has the total's limits as well as its own.
+10. Adding a limit to a posting never improves a verdict.
 
 ## Other rules
 - A job's first and last day both count. A bare year could be any day in it.
@@ -58,14 +67,17 @@
 - Months credited are rounded down to hundredths, and months missing up. A job whose share rounds to
   nothing isn't listed, though it counts in the total.
 - Months that replace education have to be in the field, and come on top of the minimum.
-- A degree with no subject or no date raises no doubt if the only answer that would do makes it a
-  repeat of another entry.
-- A license is valid through the day that it expires, and when it was issued isn't asked.
+- A degree with no subject or no date raises no doubt about a route's degrees if the only answer
+  that would do makes it a repeat of another entry. A repeat can still open a limit.
+- A license is valid from the day that it's issued through the day that it expires. One with no
+  issue date is held, and that date is asked for only where it could open a limit.
+- A `within_months` that reaches back past the calendar's first day opens on 0000-01-01.
+- `within_months` is checked against the stated months. A route that adds more than fit is unmet.
 - The closest route has the best verdict, then the fewest degrees missing, then the fewest months.
 - The months missing are the largest shortfall of that route and the parts. They count only the work
   that's certain, though they may rely on a degree whose subject or date is in doubt.
 - Questions are asked only with "needs clarification", and only about what could count toward a
-  minimum that's in doubt. An award date is asked for if it could decide a route that's in doubt,
-  unless the certain work is enough for that route with no degree traded. Another answer may still
-  make it needless.
+  minimum that's in doubt. Limits aside, an award date is asked for if it could decide a route
+  that's in doubt, unless the certain work is enough for that route with no degree traded. Another
+  answer may still make it needless.
 - A file is refused if it has an unknown field, a blank label, or hours beyond 168 or two decimals.
