@@ -14,6 +14,14 @@ pub type Tick = Int where 0 <= it <= month_count * ticks_per_month
 // The time from `from` up to, but not including, `to`. It's empty unless `from` is earlier.
 pub data Span { from: Tick, to: Tick }
 
+pub const first_day = time.Date { year: 0, month: 1, day: 1 }
+
+// On an application, an earlier year is a typing mistake, which would earn centuries of experience.
+pub const first_year = 1900
+
+// The day that a degree was awarded, or a license issued.
+pub type GrantDate = time.Date where it.year >= first_year, "can't be before 1900"
+
 // A date, as exactly as the applicant gave it.
 pub type When = year(time.Year) | month(time.YearMonth) | day(time.Date)
 

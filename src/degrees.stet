@@ -1,5 +1,6 @@
 // Degrees, and which of them goes to which use.
 import time
+import ./calendar { GrantDate, first_day, first_year }
 import ./jobs { Reading }
 import ./names { Name }
 
@@ -13,7 +14,7 @@ pub table Level | rank: Int | words: Str {
 }
 
 // A degree with no date is taken to be in hand, though it may be the same one as another entry.
-pub data Degree { level: Level, subject: Name? = none, awarded: time.Date? = none }
+pub data Degree { level: Level, subject: Name? = none, awarded: GrantDate? = none }
 
 // Asks for this level or a higher one, in any of `subjects`, or in any subject if it's empty.
 pub data DegreeRule { level: Level, subjects: List<Name> = [] }
@@ -64,8 +65,6 @@ pub fn Degree.differs_from(self, other: Degree, reading: Reading) -> Bool {
 fn Degree.subjects_for(self, rule: DegreeRule?) -> List<Name> {
   if @subject is some(subject) { [subject] } else { rule?.subjects else [] }
 }
-
-const first_day = time.Date { year: 0, month: 1, day: 1 }
 
 // Whether two entries can be different degrees while they fill the two needs. If both needs take
 // only the same subject, an entry that gives none could fit only by repeating the other. So could
@@ -277,9 +276,23 @@ pub proof fn filling_in_narrows(exact: [Degree], vague: [Degree], needs: Needs, 
   claim if can_fill(exact, needs, as_of, :generous) { can_fill(vague, needs, as_of, :generous) }
 }
 
+const first_award = time.Date { year: first_year, month: 1, day: 1 }
+
+// Two entries at one level take two award dates, and none is accepted before 1900.
+pub spec fn has_days_for(uses: Uses, held: [Degree], as_of: time.Date) -> Bool {
+  first_award < as_of or not share_a_level(uses, held)
+}
+
+spec fn share_a_level(uses: Uses, held: [Degree]) -> Bool {
+  uses.for_education is some(first)
+    and uses.for_experience is some(second)
+    and held.get(first)?.level == held.get(second)?.level
+}
+
 // Degrees that might fill the needs would certainly fill them, given the right answers.
 pub proof fn some_answers_would_do(uses: Uses, held: [Degree], needs: Needs, as_of: time.Date) {
   require held.size <= Size.max_items(), is_valid(uses, held, needs, as_of, :generous)
+  require has_days_for(uses, held, as_of)
   claim any exact: List<Degree> {
     is_filled_in(exact, held, as_of) and is_valid(uses, exact, needs, as_of, :strict)
   }
@@ -301,12 +314,9 @@ spec fn subjects_of(held: [Degree], used: Size?, rule: DegreeRule?) -> [Name] {
 }
 
 spec fn are_good_answers(a: Name, b: Name, uses: Uses, held: [Degree], needs: Needs) -> Bool {
-  share_a_level = uses.for_education is some(first)
-    and uses.for_experience is some(second)
-    and held.get(first)?.level == held.get(second)?.level
   names.accepts(subjects_of(held, uses.for_education, needs.for_education), a)
     and names.accepts(subjects_of(held, uses.for_experience, needs.for_experience), b)
-    and not (share_a_level and names.is_same(a, b))
+    and not (share_a_level(uses, held) and names.is_same(a, b))
 }
 
 proof fn good_answers_confirm(
@@ -318,7 +328,7 @@ proof fn good_answers_confirm(
   as_of: time.Date,
 ) {
   require held.size <= Size.max_items(), is_valid(uses, held, needs, as_of, :generous)
-  require are_good_answers(a, b, uses, held, needs)
+  require are_good_answers(a, b, uses, held, needs), has_days_for(uses, held, as_of)
   claim any exact: List<Degree> {
     is_filled_in(exact, held, as_of) and is_valid(uses, exact, needs, as_of, :strict)
   }
@@ -335,7 +345,7 @@ proof fn good_answers_confirm(
 spec fn date_of(held: [Degree], used: Size?) -> time.Date? { held.get(try used)?.awarded }
 
 spec fn day_other_than(taken: time.Date?, as_of: time.Date) -> time.Date {
-  if taken == as_of { first_day } else { as_of }
+  if taken == as_of { first_award } else { as_of }
 }
 
 spec fn with_answers(held: [Degree], used: Size?, subject: Name, day: time.Date) -> [Degree] {
@@ -344,6 +354,6 @@ spec fn with_answers(held: [Degree], used: Size?, subject: Name, day: time.Date)
   held.with_item_at(at, Degree {
     ..degree,
     subject: degree.subject else subject,
-    awarded: degree.awarded else day,
+    awarded: degree.awarded else GrantDate.of(day),
   })
 }

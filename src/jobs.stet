@@ -1,6 +1,6 @@
 // A job as the applicant gave it, and how much of it counts.
 import time
-import ./calendar { Span, When }
+import ./calendar { Span, When, first_year }
 import ./credit { Stint, WeeklyHours }
 import ./days
 import ./names { Name }
@@ -13,9 +13,6 @@ pub data Job {
   hours_per_week: WeeklyHours? = none,
   duties: List<Name>? = none,
 }
-
-// An earlier year is a typing mistake, which would earn centuries of experience.
-const first_year = 1900
 
 pub type JobStart = When where it.calendar_year() >= first_year, "can't be before 1900"
 

@@ -3,7 +3,7 @@ import time
 import ./calendar { Tick }
 import ./credit { FullTimeHours }
 import ./days
-import ./degrees { Degree, Needs }
+import ./degrees { Degree, Needs, Uses }
 import ./experience
 import ./jobs { Job, Reading, Scope }
 import ./licenses
@@ -48,7 +48,7 @@ pub proof fn adding_a_job_never_hurts(
 
 // Supplying any missing facts can settle a "needs clarification", and changes no other verdict. The
 // exceptions are a degree that proves to be awarded after `as_of`, a license that proves to have
-// expired, and the exact days of a date that was given as a month.
+// expired or to be issued after `as_of`, and the exact days of a date that was given as a month.
 pub proof fn answers_overturn_nothing(posting: Posting, before: Applicant, after: Applicant) {
   require is_filled_in(after.jobs, before.jobs)
   require licenses.is_filled_in(after.licenses, before.licenses, posting.as_of)
@@ -79,12 +79,16 @@ pub proof fn answers_overturn_nothing(posting: Posting, before: Applicant, after
 
 // No route holds out hope of degrees that the applicant can't have. Unless it says that they're
 // unmet, some answers about their subjects and dates would make the ones that it shows certain.
+// This leaves out two entries at one level if `as_of` is 1900-01-01 or earlier.
 pub proof fn doubtful_degrees_could_serve(posting: Posting, applicant: Applicant, route: Size) {
   spec found = assess(posting, applicant)
 
   require route < found.routes.size
 
   spec tried = found.routes[route]
+
+  require degrees.has_days_for(tried.degrees_used else Uses {}, applicant.degrees, posting.as_of)
+
   claim tried.degrees == :unmet
     or (tried.degrees_used is some(uses) and any exact: List<Degree> {
       degrees.is_filled_in(exact, applicant.degrees, posting.as_of)

@@ -299,3 +299,42 @@ test "a report says which degree is missing" with scenarios {
       """
   })
 }
+
+test "a license that's issued after it expires is refused, but one day is enough" with scenarios {
+  with_tool(() => {
+    write_file("nurse", `{"title": "Nurse", "as_of": "2026-12-31", "licenses": ["RN"]}`)
+    write_file(
+      "tia",
+      """
+        \{"name": "Tia", "licenses": [\{"name": "RN", "issued": "2026-03-01", "expires": "2026-02-28"}]}
+        """,
+    )
+    write_file(
+      "uma",
+      """
+        \{"name": "Uma", "licenses": [\{"name": "RN", "issued": "2026-12-31", "expires": "2026-12-31"}]}
+        """,
+    )
+
+    expect run_command("nurse tia uma") == CommandResult {
+      exit_code: 2,
+      stdout: "Uma, for Nurse: met\n  Experience: met, 0 of 0 months\n  License RN: met\n\n",
+      stderr: "qualify: tia: \"licenses[0]\": issued can't be after expires\n",
+    }
+  })
+}
+
+test "an award or an issue date before 1900 is refused, with its place" with scenarios {
+  with_tool(() => {
+    oldest = """
+      \{"name": "Vi", "degrees": [\{"level": "master", "awarded": "1900-01-01"}],
+        "licenses": [\{"name": "RN", "issued": "1900-01-01"}, \{"name": "RN", "expires": "1899-12-31"}]}
+      """
+
+    expect output_for(clerk, oldest).starts_with("Vi, for Clerk: unmet")
+    expect refusal("clerk bad", oldest.replace(`awarded": "1900-01-01`, `awarded": "1899-12-31`))
+      == `"degrees[0].awarded": can't be before 1900`
+    expect refusal("clerk bad", oldest.replace(`issued": "1900-01-01`, `issued": "1899-12-31`))
+      == `"licenses[0].issued": can't be before 1900`
+  })
+}
