@@ -40,8 +40,16 @@ pub End is FromText {
 pub type Reading = strict | generous
 
 // The work that counts toward one minimum. A job needs one duty from `field` and one from `duties`,
-// unless that list is empty.
-pub data Scope { as_of: time.Date, field: [Name], duties: [Name] = [] }
+// unless that list is empty. `opening` is none if the minimum is under no limit.
+pub data Scope { as_of: time.Date, field: [Name], duties: [Name] = [], opening: time.Date? = none }
+
+// The first day whose work counts.
+pub fn Scope.opens(self) -> time.Date { @opening else calendar.first_day }
+
+// Leaves out the time before the opening.
+fn Scope.trim(self, span: Span) -> Span {
+  Span { ..span, from: max(span.from, calendar.day_span(@opens()).from) }
+}
 
 // A fact about a job that's missing, vague or contradictory.
 pub table Gap    | question: Str {
@@ -57,7 +65,7 @@ const most_hours: WeeklyHours = 168
 // A job that's outside the scope becomes a stint with no hours.
 pub fn Job.stint(self, scope: Scope, reading: Reading) -> Stint {
   hours = if @is_in(scope, reading) { @hours(reading) } else { 0 }
-  Stint { span: @span(scope.as_of, reading), hours }
+  Stint { span: scope.trim(@span(scope.as_of, reading)), hours }
 }
 
 // The facts that leave open what this job earns in a scope.

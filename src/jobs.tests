@@ -73,3 +73,20 @@ test "a job that can't count has no gaps" {
   expect Job { title: "Baker", duties: [Name("baking")] }.gaps(audits).is_empty()
   expect auditor("2027", "").gaps(audits).is_empty()
 }
+
+const recent_audits = Scope { ..audits, opening: time.Date { year: 2021, month: 6, day: 16 } }
+
+test "work counts from the opening day itself" {
+  expect bounds(auditor("2010-01", "2021-06-15"), recent_audits) == (0, 0)
+  expect bounds(auditor("2010-01", "2021-06-16"), recent_audits) == (0.03, 0.03)
+  expect bounds(auditor(each("2010", "2021-06"), "2021-12"), recent_audits) == (6.5, 6.5)
+  expect bounds(auditor("", "2021-12"), recent_audits) == (0, 6.5)
+}
+
+test "a fact that could only change days before the opening is no gap" {
+  expect Job { title: "Blank", end: End.read("2021-06-15") }.gaps(recent_audits).is_empty()
+  expect auditor("2020", "2022-12").gaps(recent_audits).is_empty()
+  expect auditor(each("", "2021"), "2022-12").gaps(recent_audits) == [:start]
+  expect auditor("2020", each("", "2021")).gaps(recent_audits) == [:end]
+  expect auditor("2011", "2010").gaps(recent_audits) == [:date_order]
+}

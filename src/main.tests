@@ -338,3 +338,22 @@ test "an award or an issue date before 1900 is refused, with its place" with sce
       == `"licenses[0].issued": can't be before 1900`
   })
 }
+
+test "within_months has to be in range, and no less than its minimum's months" with scenarios {
+  with_tool(() => {
+    analyst = """
+      \{"title": "Analyst", "as_of": "2026-12-31", "experience": \{"months": 36, "within_months": 35}}
+      """
+
+    expect refusal("bad ann", analyst) == `"experience": within_months can't be less than months`
+    expect refusal("bad ann", analyst.replace("35", each("0", "1201")))
+      == `"experience.within_months": must be 1 to 1200`
+    expect output_for(analyst.replace("35", each("36", "1200")), ann).contains("9 of 36 months")
+
+    with_part =
+      analyst.replace("35", `36, "including": [{"months": 6, "duties": [], "within_months": 5}]`)
+    expect refusal("bad ann", with_part)
+      == `"experience.including[0]": within_months can't be less than months`
+    expect output_for(with_part.replace("5}", "6}"), ann).contains("4.5 of 6 months")
+  })
+}

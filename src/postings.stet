@@ -5,6 +5,7 @@ import ./calendar { month_count }
 import ./credit { FullTimeHours }
 import ./degrees { DegreeRule }
 import ./jobs { Scope }
+import ./limits { Limit, RecentMonths }
 import ./names { Name }
 
 // No history can hold more months than the calendar does.
@@ -32,7 +33,11 @@ pub Posting is Json
 pub fn Posting.scope(self) -> Scope {
   claim result.as_of == @as_of and result.field == @experience.duties and result.duties.is_empty()
 
-  Scope { as_of: @as_of, field: @experience.duties }
+  Scope {
+    as_of: @as_of,
+    field: @experience.duties,
+    opening: limits.opening(@experience.limits(), @as_of),
+  }
 }
 
 pub fn Posting.scope_of(self, part: Part) -> Scope {
@@ -40,15 +45,40 @@ pub fn Posting.scope_of(self, part: Part) -> Scope {
     and result.field == @experience.duties
     and result.duties == part.duties
 
-  Scope { ..@scope(), duties: part.duties }
+  Scope { ..@scope(), duties: part.duties, opening: limits.opening(@limits_on(part), @as_of) }
 }
 
+// A part obeys the total's limits as well as its own.
+pub fn Posting.limits_on(self, part: Part) -> List<Limit> { @experience.limits() + part.limits() }
+
 // Full-time months in jobs that had any of `duties`, or in any job if it's empty.
-pub data Experience { months: WholeMonths, duties: List<Name> = [], including: List<Part> = [] }
-  where including.all(part => part.months <= months), "a part is longer than the whole"
+pub data Experience {
+  months: WholeMonths,
+  duties: List<Name> = [],
+  including: List<Part> = [],
+  within_months: RecentMonths? = none,
+}
+  where including.all(part => part.months <= months), "a part is longer than the whole",
+    has_room(within_months, months), "within_months can't be less than months"
 
 // Some of those months, which also have to be in jobs that had any of `duties`.
-pub data Part { months: WholeMonths, duties: List<Name> }
+pub data Part { months: WholeMonths, duties: List<Name>, within_months: RecentMonths? = none }
+  where has_room(within_months, months), "within_months can't be less than months"
+
+fn has_room(within_months: RecentMonths?, months: WholeMonths) -> Bool {
+  not (within_months is some(recent) and recent < months)
+}
+
+// A minimum's own limits, in the order that a report gives them.
+pub fn Experience.limits(self) -> List<Limit> { listed(@within_months) }
+
+pub fn Part.limits(self) -> List<Limit> { listed(@within_months) }
+
+fn listed(within_months: RecentMonths?) -> List<Limit> {
+  var found = List<Limit>()
+  if within_months is some(months) { found.push(:within_months(months)) }
+  found
+}
 
 // A degree that's accepted in place of some of the experience, though not of its parts.
 pub data DegreeTrade { degree: DegreeRule, months: WholeMonths }

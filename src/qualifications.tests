@@ -314,3 +314,15 @@ test "an application is read just if its job's date is in 1900 or later" (date: 
 
   expect (json.try_decode<Applicant>(application) is not none) == ("{date}" >= "1900")
 }
+
+test "a part counts from the later of its own opening and the total's" {
+  history = [supervisor("2010-01", "present")]
+  var posting = copy senior
+  posting.experience.within_months = 72
+  expect assess_jobs(history, posting).including[0].credited == 72
+
+  own = each(24, 120)
+  posting.experience.including[0].within_months = own
+  found = assess_jobs(history, posting)
+  expect (found.experience.credited, found.including[0].credited) == (72, Months(min(own, 72)))
+}

@@ -33,6 +33,8 @@ pub const senior_with_trades = Posting {
   ],
 }
 
+pub fn date(text: Str) -> time.Date { time.Date.parse(text) else panic("the test's date is valid") }
+
 // A date that's "" wasn't given.
 pub fn job(start: Str, end: Str, duties: [Str], hours: WeeklyHours? = 40) -> Job {
   Job {
