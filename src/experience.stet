@@ -1,11 +1,18 @@
 // Adds up a history of jobs, and measures it against a number of months.
+import time
 import ./credit { FullTimeHours, Months, Stint }
 import ./jobs { Job, Reading, Scope }
 import ./verdicts { Verdict }
 
 // What a history earns in one scope. `credited` and `jobs` rest only on the facts that were given,
 // and `at_most` is what the missing ones could bring it to.
-pub data Tally { credited: Months, at_most: Months, jobs: List<JobCredit> }
+pub data Tally {
+  credited: Months,
+  at_most: Months,
+  jobs: List<JobCredit>,
+  counted_from: time.Date?,
+  left_out: Months?,
+}
 
 // `job` is a position in the applicant's list, from 0.
 pub data JobCredit { job: Size, title: Text, months: Months }
@@ -17,6 +24,10 @@ pub data Progress {
   credited: Months,
   missing: Months,
   jobs: List<JobCredit>,
+
+  // These two are none unless the minimum is under a limit, its own or the total's.
+  counted_from: time.Date? = none,
+  left_out: Months? = none,  // What it would be credited with under no limit, less `credited`.
 }
 
 // What the history earns on one reading, in hundredths of a month.
@@ -35,6 +46,21 @@ pub spec fn Tally.is_of(self, history: [Job], scope: Scope, full_time: FullTimeH
     and @credited <= @at_most
     and has_right_shares(@jobs, history, scope, full_time)
     and @jobs.sum(shown => shown.months.units) <= @credited.units
+    and @counted_from == scope.opening
+    and is_left_out(@left_out, history, scope, full_time)
+}
+
+// Whether `shown` is what the limits take from the certain credit, or none if there are no limits.
+pub spec fn is_left_out(
+  shown: Months?,
+  history: [Job],
+  scope: Scope,
+  full_time: FullTimeHours,
+) -> Bool {
+  months = shown else return scope.opening is none
+  unlimited = earned(history, Scope { ..scope, opening: none }, full_time, :strict)
+  scope.opening is not none
+    and months.units == unlimited - earned(history, scope, full_time, :strict)
 }
 
 // The hundredths of a month that one job's certain work adds to the jobs listed before it.
@@ -67,10 +93,18 @@ pub fn tally(history: [Job], scope: Scope, full_time: FullTimeHours) -> Tally {
   certain = credit.credit(stints(history, scope, :strict), full_time)
   possible = credit.credit(stints(history, scope, :generous), full_time)
 
+  var left_out: Months? = none
+  if scope.opening is not none {
+    unlimited = credit.credit(stints(history, Scope { ..scope, opening: none }, :strict), full_time)
+    left_out = unlimited.total - certain.total
+  }
+
   Tally {
     credited: certain.total,
     at_most: possible.total,
     jobs: job_credits(history, certain.shares),
+    counted_from: scope.opening,
+    left_out,
   }
 }
 
@@ -104,6 +138,8 @@ pub fn Tally.toward(self, months: Int) -> Progress {
     credited: @credited,
     missing: max(required - @credited, 0),
     jobs: @jobs,
+    counted_from: @counted_from,
+    left_out: @left_out,
   }
 }
 

@@ -357,3 +357,37 @@ test "within_months has to be in range, and no less than its minimum's months" w
     expect output_for(with_part.replace("5}", "6}"), ann).contains("4.5 of 6 months")
   })
 }
+
+test "older work is left out, and isn't asked about" with scenarios {
+  with_tool(() => {
+    posting = """
+      \{"title": "Analyst", "as_of": "2026-06-15",
+        "experience": \{"months": 36, "within_months": 60}}
+      """
+
+    jo = """
+      \{"name": "Jo",
+        "jobs": [\{"title": "Intern", "start": "2012-01", "end": "2014-12"},
+        \{"title": "Analyst", "start": "2018", "end": "2023-05", "hours_per_week": 40},
+        \{"title": "Consultant", "start": "2024-01", "end": "2025-12"}]}
+      """
+
+    expect output_for(posting, jo) == """
+      Jo, for Analyst: needs clarification
+        Experience: needs clarification, 24 of 36 months, 12 missing
+          Within the last 60 months: from 2021-06-01
+          24 months from job 2, Analyst
+          Left out by date: 29.03 months
+        Ask about job 3, Consultant: How many hours a week was it?
+      """
+  })
+}
+
+test "a limit that leaves nothing out says so only in JSON" with scenarios {
+  with_tool(() => {
+    recent = clerk.replace("12}", `12, "within_months": 24}`)
+    expect not output_for(recent, ann).contains("Left out")
+    expect output_for(recent, ann, "--json")
+      .contains(`"months":9.00}],"counted_from":"2025-01-01","left_out":0.00}`)
+  })
+}

@@ -4,6 +4,7 @@ import time
 import ./credit { Months }
 import ./degrees { Degree, DegreeRule }
 import ./experience { Progress }
+import ./limits { Limit }
 import ./names { Name }
 import ./postings { Posting }
 import ./qualifications { Applicant, Assessment, Attempt, Question }
@@ -18,9 +19,18 @@ pub fn text(posting: Posting, applicant: Applicant, found: Assessment) -> Text {
   }
 
   lines += degree_lines(closest, applicant.degrees, posting.as_of)
-  lines += progress_lines("Experience{in_any_of(posting.experience.duties)}", found.experience)
+  lines += progress_lines(
+    "Experience{in_any_of(posting.experience.duties)}",
+    limit_lines(posting.experience.limits(), posting.as_of),
+    found.experience,
+  )
+
   for at, part in posting.experience.including {
-    lines += progress_lines("Of that, experience{in_any_of(part.duties)}", found.including[at])
+    lines += progress_lines(
+      "Of that, experience{in_any_of(part.duties)}",
+      limit_lines(part.limits(), posting.as_of),
+      found.including[at],
+    )
   }
 
   for name in posting.licenses {
@@ -80,14 +90,29 @@ fn degree_words(held: [Degree], at: Size) -> Text {
   "degree {at + 1}, {held[at].level.words}{subject}"
 }
 
-fn progress_lines(heading: Str, progress: Progress) -> List<Text> {
+fn limit_lines(own: [Limit], as_of: time.Date) -> List<Text> {
+  own.map(limit => "    {limit_words(limit)}: from {limit.opens(as_of)}")
+}
+
+fn limit_words(limit: Limit) -> Text {
+  match limit {
+    :within_months(months) => "Within the last {months_words(Months(months))}"
+  }
+}
+
+fn progress_lines(heading: Str, own_limits: [Text], progress: Progress) -> List<Text> {
   counts = "{number(progress.credited)} of {months_words(progress.required)}"
   shortfall = if progress.missing > 0 { ", {number(progress.missing)} missing" } else { "" }
   jobs = progress.jobs.map(credited => {
     "    {months_words(credited.months)} from job {credited.job + 1}, {credited.title}"
   })
 
-  ["  {heading}: {progress.verdict.words}, {counts}{shortfall}"] + jobs
+  var lines = ["  {heading}: {progress.verdict.words}, {counts}{shortfall}"] + own_limits + jobs
+  if progress.left_out is some(months) and months != 0 {
+    lines.push("    Left out by date: {months_words(months)}")
+  }
+
+  lines
 }
 
 fn question_words(question: Question, applicant: Applicant) -> Text {

@@ -88,3 +88,20 @@ test "a name can't forge a line" {
   expect report_on(senior, Applicant { name: "Ann: met\nBob" }).lines()[0]
     == "Ann: met\u{FFFD}Bob, for Senior Accountant: unmet"
 }
+
+test "a part shows what the total's limit leaves out, but doesn't repeat the limit" {
+  var posting = copy senior
+  posting.experience.within_months = 60
+  applicant = Applicant { name: "Ann", jobs: [supervisor("2021-12", "present")] }
+  expect report_on(posting, applicant) == """
+    Ann, for Senior Accountant: met
+      Experience in accounting: met, 60 of 60 months
+        Within the last 60 months: from 2022-01-01
+        60 months from job 1, A job
+        Left out by date: 1 month
+      Of that, experience in supervising: met, 60 of 24 months
+        60 months from job 1, A job
+        Left out by date: 1 month
+
+    """
+}

@@ -152,6 +152,8 @@ spec fn shows(
     and progress.verdict == verdict_on(months, scope, posting, applicant)
     and experience.has_right_shares(progress.jobs, applicant.jobs, scope, posting.full_time_hours)
     and progress.jobs.sum(shown => shown.months.units) <= earned
+    and progress.counted_from == scope.opening
+    and experience.is_left_out(progress.left_out, applicant.jobs, scope, posting.full_time_hours)
 }
 
 // The hundredths of a month by which the certain work falls short.
