@@ -12,15 +12,15 @@ import ./qualifications { Applicant, assess }
 pub proof fn credit_fits_the_calendar(posting: Posting, applicant: Applicant) {
   spec found = assess(posting, applicant)
   spec full_time = posting.full_time_hours
-  claim fits(found.experience, applicant.jobs, posting.scope(), full_time)
+  claim fits(found.experience, applicant.jobs, posting.scope(applicant), full_time)
   claim every at, part in posting.experience.including {
-    fits(found.including[at], applicant.jobs, posting.scope_of(part), full_time)
+    fits(found.including[at], applicant.jobs, posting.scope_of(part, applicant), full_time)
   } by {
-    progress_fits(found.including[at], applicant.jobs, posting.scope_of(part), full_time)
+    progress_fits(found.including[at], applicant.jobs, posting.scope_of(part, applicant), full_time)
   }
 
   // The total fits for the same reason that each part does.
-  progress_fits(found.experience, applicant.jobs, posting.scope(), full_time)
+  progress_fits(found.experience, applicant.jobs, posting.scope(applicant), full_time)
 }
 
 // Whether the total is at most the calendar months worked, and each job's credit is at most its own

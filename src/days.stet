@@ -43,7 +43,8 @@ spec fn has_any_of(wanted: [Name], job: Job, reading: Reading) -> Bool {
 // The hundredths of an hour a week that a job puts toward a minimum on one day.
 pub spec fn hours_on(day: time.Date, job: Job, scope: Scope, reading: Reading) -> Int {
   is_relevant = has_any_of(scope.field, job, reading) and has_any_of(scope.duties, job, reading)
-  if not (is_relevant and scope.opens() <= day and is_held_on(day, job, reading)) { return 0 }
+  is_open = scope.opens(reading) is some(first) and first <= day
+  if not (is_relevant and is_open and is_held_on(day, job, reading)) { return 0 }
   if job.hours_per_week is some(hours) { return hours.units }
   if reading == :generous { 100 * 7 * 24 } else { 0 }
 }
@@ -204,7 +205,7 @@ pub proof fn stint_follows_dates(
     == if day <= scope.as_of { hours_on(day, job, scope, reading) } else { 0 }
 
   days_keep_their_order(day, scope.as_of)
-  days_keep_their_order(day, scope.opens())
+  if scope.opens(reading) is some(first) { days_keep_their_order(day, first) }
   if job.start is some(start) {
     calendar.spans_its_days(start)
     days_keep_their_order(day, start.first_day())

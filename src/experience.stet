@@ -26,7 +26,7 @@ pub data Progress {
   jobs: List<JobCredit>,
 
   // These two are none unless the minimum is under a limit, its own or the total's.
-  counted_from: time.Date? = none,
+  counted_from: time.Date? = none,  // It's also none unless each limit has a certain opening.
   left_out: Months? = none,  // What it would be credited with under no limit, less `credited`.
 }
 
@@ -46,7 +46,7 @@ pub spec fn Tally.is_of(self, history: [Job], scope: Scope, full_time: FullTimeH
     and @credited <= @at_most
     and has_right_shares(@jobs, history, scope, full_time)
     and @jobs.sum(shown => shown.months.units) <= @credited.units
-    and @counted_from == scope.opening
+    and @counted_from == scope.opening?.certain
     and is_left_out(@left_out, history, scope, full_time)
 }
 
@@ -103,7 +103,7 @@ pub fn tally(history: [Job], scope: Scope, full_time: FullTimeHours) -> Tally {
     credited: certain.total,
     at_most: possible.total,
     jobs: job_credits(history, certain.shares),
-    counted_from: scope.opening,
+    counted_from: scope.opening?.certain,
     left_out,
   }
 }

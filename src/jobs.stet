@@ -3,6 +3,7 @@ import time
 import ./calendar { Span, When, first_year }
 import ./credit { Stint, WeeklyHours }
 import ./days
+import ./limits { Opening }
 import ./names { Name }
 
 // A fact that's none wasn't given. An empty list of duties says that the job had none to report.
@@ -41,14 +42,18 @@ pub type Reading = strict | generous
 
 // The work that counts toward one minimum. A job needs one duty from `field` and one from `duties`,
 // unless that list is empty. `opening` is none if the minimum is under no limit.
-pub data Scope { as_of: time.Date, field: [Name], duties: [Name] = [], opening: time.Date? = none }
+pub data Scope { as_of: time.Date, field: [Name], duties: [Name] = [], opening: Opening? = none }
 
-// The first day whose work counts.
-pub fn Scope.opens(self) -> time.Date { @opening else calendar.first_day }
+// The first day whose work counts, if there is one.
+pub fn Scope.opens(self, reading: Reading) -> time.Date? {
+  opening = @opening else return calendar.first_day
+  if reading == :strict { opening.certain } else { opening.at_best }
+}
 
 // Leaves out the time before the opening.
-fn Scope.trim(self, span: Span) -> Span {
-  Span { ..span, from: max(span.from, calendar.day_span(@opens()).from) }
+fn Scope.trim(self, span: Span, reading: Reading) -> Span {
+  day = @opens(reading) else return Span { ..span, from: credit.end_of_time }
+  Span { ..span, from: max(span.from, calendar.day_span(day).from) }
 }
 
 // A fact about a job that's missing, vague or contradictory.
@@ -65,18 +70,19 @@ const most_hours: WeeklyHours = 168
 // A job that's outside the scope becomes a stint with no hours.
 pub fn Job.stint(self, scope: Scope, reading: Reading) -> Stint {
   hours = if @is_in(scope, reading) { @hours(reading) } else { 0 }
-  Stint { span: scope.trim(@span(scope.as_of, reading)), hours }
+  Stint { span: scope.trim(@span(scope.as_of, reading), reading), hours }
 }
 
 // The facts that leave open what this job earns in a scope.
 pub fn Job.gaps(self, scope: Scope) -> List<Gap> {
-  least = @stint(scope, :strict)
+  // Both start from the earliest that the scope could open, so only the job's own facts part them.
+  least = scope.trim(@span(scope.as_of, :strict), :generous)
   most = @stint(scope, :generous)
   if most.hours == 0 or most.span.from >= most.span.to { return [] }
 
   Gap.all.filter(gap => match gap {
-    :start => not @ends_before_start() and least.span.from != most.span.from
-    :end => not @ends_before_start() and least.span.to != most.span.to
+    :start => not @ends_before_start() and least.from != most.span.from
+    :end => not @ends_before_start() and least.to != most.span.to
     :date_order => @ends_before_start()
     :hours_per_week => @hours_per_week is none
     :duties => not @is_in(scope, :strict)

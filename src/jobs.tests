@@ -74,7 +74,8 @@ test "a job that can't count has no gaps" {
   expect auditor("2027", "").gaps(audits).is_empty()
 }
 
-const recent_audits = Scope { ..audits, opening: time.Date { year: 2021, month: 6, day: 16 } }
+const mid_june = time.Date { year: 2021, month: 6, day: 16 }
+const recent_audits = Scope { ..audits, opening: Opening { certain: mid_june, at_best: mid_june } }
 
 test "work counts from the opening day itself" {
   expect bounds(auditor("2010-01", "2021-06-15"), recent_audits) == (0, 0)
@@ -89,4 +90,11 @@ test "a fact that could only change days before the opening is no gap" {
   expect auditor(each("", "2021"), "2022-12").gaps(recent_audits) == [:start]
   expect auditor("2020", each("", "2021")).gaps(recent_audits) == [:end]
   expect auditor("2011", "2010").gaps(recent_audits) == [:date_order]
+}
+
+test "an opening that's in doubt leaves a range, but makes no gap in a job" {
+  scope = Scope { ..audits, opening: Opening { certain: none, at_best: mid_june } }
+  expect bounds(auditor("2020", "2021-12"), scope) == (0, 6.5)
+  expect auditor("2020", "2021-12").gaps(scope).is_empty()
+  expect auditor("2021", "2021-12").gaps(scope) == [:start]
 }

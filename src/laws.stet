@@ -28,7 +28,13 @@ pub proof fn adding_a_job_never_hurts(
   claim if now.verdict == :unmet { was.verdict == :unmet }
   claim now.months_missing <= was.months_missing
 
-  extra_job_earns_no_less(after.jobs, added, posting.scope(), posting.full_time_hours, :strict)
+  extra_job_earns_no_less(
+    after.jobs,
+    added,
+    posting.scope(before),
+    posting.full_time_hours,
+    :strict,
+  )
   closest_lacks_no_more(was, now, posting, before, after)
   prove every at, part in posting.experience.including {
     now.including[at].missing <= was.including[at].missing
@@ -36,7 +42,7 @@ pub proof fn adding_a_job_never_hurts(
     extra_job_earns_no_less(
       after.jobs,
       added,
-      posting.scope_of(part),
+      posting.scope_of(part, before),
       posting.full_time_hours,
       :strict,
     )
@@ -58,11 +64,11 @@ pub proof fn answers_overturn_nothing(posting: Posting, before: Applicant, after
   claim verdict == :needs_clarification or assess(posting, after).verdict == verdict
 
   // The answers narrow the range of months, for the total and for each part.
-  answers_narrow(after.jobs, before.jobs, posting.scope(), posting.full_time_hours)
+  answers_narrow(after.jobs, before.jobs, posting.scope(before), posting.full_time_hours)
   prove every part in posting.experience.including {
-    is_narrower(after.jobs, before.jobs, posting.scope_of(part), posting.full_time_hours)
+    is_narrower(after.jobs, before.jobs, posting.scope_of(part, before), posting.full_time_hours)
   } by {
-    answers_narrow(after.jobs, before.jobs, posting.scope_of(part), posting.full_time_hours)
+    answers_narrow(after.jobs, before.jobs, posting.scope_of(part, before), posting.full_time_hours)
   }
 
   // They narrow the ways to use the degrees too.
@@ -119,11 +125,11 @@ pub proof fn later_work_earns_nothing(
   }
 
   spec full_time = posting.full_time_hours
-  later_work_is_ignored(before.jobs, after.jobs, at, posting.scope(), full_time)
+  later_work_is_ignored(before.jobs, after.jobs, at, posting.scope(before), full_time)
   prove every part in posting.experience.including {
-    earn_the_same(before.jobs, after.jobs, posting.scope_of(part), full_time)
+    earn_the_same(before.jobs, after.jobs, posting.scope_of(part, before), full_time)
   } by {
-    later_work_is_ignored(before.jobs, after.jobs, at, posting.scope_of(part), full_time)
+    later_work_is_ignored(before.jobs, after.jobs, at, posting.scope_of(part, before), full_time)
   }
 }
 
@@ -158,15 +164,26 @@ proof fn still_qualifies(
   require added < after.jobs.size and after.jobs.without(added) == before.jobs
   claim if qualifies(posting, before, reading) { qualifies(posting, after, reading) }
 
-  extra_job_earns_no_less(after.jobs, added, posting.scope(), posting.full_time_hours, reading)
+  extra_job_earns_no_less(
+    after.jobs,
+    added,
+    posting.scope(before),
+    posting.full_time_hours,
+    reading,
+  )
   prove every part in posting.experience.including {
-    experience.earned(before.jobs, posting.scope_of(part), posting.full_time_hours, reading)
-      <= experience.earned(after.jobs, posting.scope_of(part), posting.full_time_hours, reading)
+    experience.earned(before.jobs, posting.scope_of(part, before), posting.full_time_hours, reading)
+      <= experience.earned(
+        after.jobs,
+        posting.scope_of(part, before),
+        posting.full_time_hours,
+        reading,
+      )
   } by {
     extra_job_earns_no_less(
       after.jobs,
       added,
-      posting.scope_of(part),
+      posting.scope_of(part, before),
       posting.full_time_hours,
       reading,
     )
@@ -182,8 +199,8 @@ proof fn closest_lacks_no_more(
 ) {
   require rules.has_right_routes(was, posting, before), rules.has_right_routes(now, posting, after)
   require before.degrees == after.degrees
-  require experience.earned(before.jobs, posting.scope(), posting.full_time_hours, :strict)
-    <= experience.earned(after.jobs, posting.scope(), posting.full_time_hours, :strict)
+  require experience.earned(before.jobs, posting.scope(before), posting.full_time_hours, :strict)
+    <= experience.earned(after.jobs, posting.scope(before), posting.full_time_hours, :strict)
 
   spec old_best = was.routes[was.closest_route]
   spec new_best = now.routes[now.closest_route]

@@ -1,21 +1,65 @@
 // The limits that a posting puts on when work was done, and the days on which they open.
 import time
 import ./calendar { first_day }
+import ./degrees { Degree, DegreeRule }
+import ./jobs { Reading }
+import ./qualifications { Applicant }
 
 pub type RecentMonths = Int where 1 <= it <= 1200
 
-pub type Limit = | within_months(RecentMonths)
+pub type Limit = within_months(RecentMonths) | after_degree(DegreeRule)
 
-// The first day whose work this limit lets count.
-pub fn Limit.opens(self, as_of: time.Date) -> time.Date {
-  match self {
-    :within_months(months) => start_of_last(months, as_of)
+// The first day whose work counts, for certain and at best. Each is none if no day's work does.
+pub data Opening { certain: time.Date?, at_best: time.Date? } where not is_earlier(certain, at_best)
+
+// A day that's none never comes, so it's later than any other.
+pub fn is_earlier(a: time.Date?, b: time.Date?) -> Bool {
+  first = a else return false
+  second = b else return true
+  first < second
+}
+
+// Where work starts to count under all of these limits. It's none if there are no limits.
+pub fn opening(all: [Limit], applicant: Applicant, as_of: time.Date) -> Opening? {
+  if all.is_empty() { return none }
+
+  Opening {
+    certain: latest(all, applicant, as_of, :strict),
+    at_best: latest(all, applicant, as_of, :generous),
   }
 }
 
-// Work counts from the latest opening. It's none if there are no limits.
-pub fn opening(all: [Limit], as_of: time.Date) -> time.Date? {
-  all.map(limit => limit.opens(as_of)).max()
+fn latest(all: [Limit], applicant: Applicant, as_of: time.Date, reading: Reading) -> time.Date? {
+  var found: time.Date? = first_day
+  for limit in all {
+    day = limit.opens(applicant, as_of, reading)
+    if is_earlier(found, day) { found = day }
+  }
+
+  found
+}
+
+// The first day whose work this limit lets count, if there is one.
+pub fn Limit.opens(self, applicant: Applicant, as_of: time.Date, reading: Reading) -> time.Date? {
+  match self {
+    :within_months(months) => start_of_last(months, as_of)
+    :after_degree(rule) =>
+      applicant.degrees.filter_map(degree => degree_opens(degree, rule, as_of, reading)).min()
+  }
+}
+
+fn degree_opens(
+  degree: Degree,
+  rule: DegreeRule,
+  as_of: time.Date,
+  reading: Reading,
+) -> time.Date? {
+  if degree.fits(rule, as_of, reading) { granted_on(degree.awarded, reading) } else { none }
+}
+
+// An undated entry opens nothing for certain, and at best it precedes all work.
+fn granted_on(date: time.Date?, reading: Reading) -> time.Date? {
+  if date is none and reading == :generous { first_day } else { date }
 }
 
 // Goes back from the day after `as_of`, and then to the first of that month. It counts in months,
@@ -27,4 +71,30 @@ fn start_of_last(months: RecentMonths, as_of: time.Date) -> time.Date {
   // A limit that reaches back past the calendar's start leaves no day out.
   month = as_of.year_month().plus_months(-back) else return first_day
   month.first_day()
+}
+
+// A limit that isn't certain to be open on some day whose work could count.
+pub type Doubt { limit: Limit, certain: time.Date?, as_of: time.Date }
+
+// The doubts among one minimum's limits. It's no use for a limit to open earlier if another one
+// certainly rules out all the days that this would add.
+pub fn doubts(all: [Limit], applicant: Applicant, as_of: time.Date) -> List<Doubt> {
+  at_best = latest(all, applicant, as_of, :generous)
+  all
+    .map(limit => Doubt { limit, certain: limit.opens(applicant, as_of, :strict), as_of })
+    .filter(doubt => is_earlier(at_best, doubt.certain))
+}
+
+// Whether this degree could open the limit earlier than is certain.
+fn Doubt.rests_on(self, degree: Degree) -> Bool {
+  @limit is :after_degree(rule)
+    and is_earlier(degree_opens(degree, rule, @as_of, :generous), @certain)
+}
+
+pub fn Doubt.needs_subject(self, degree: Degree) -> Bool {
+  @rests_on(degree) and @limit is :after_degree(rule) and not degree.fits(rule, @as_of, :strict)
+}
+
+pub fn Doubt.needs_award_date(self, degree: Degree) -> Bool {
+  @rests_on(degree) and degree.awarded is none
 }

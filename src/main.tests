@@ -391,3 +391,86 @@ test "a limit that leaves nothing out says so only in JSON" with scenarios {
       .contains(`"months":9.00}],"counted_from":"2025-01-01","left_out":0.00}`)
   })
 }
+
+test "work counts from the earliest degree that fits, which isn't used up" with scenarios {
+  with_tool(() => {
+    posting = """
+      \{"title": "Clinician", "as_of": "2026-12-31", "education": \{"level": "master",
+        "subjects": ["social work"]},
+        "experience": \{"months": 48, "duties": ["casework"], "after_degree": \{"level": "master",
+        "subjects": ["social work"]}}}
+      """
+
+    ida = """
+      \{"name": "Ida",
+        "jobs": [\{"title": "Case Aide", "start": "2019-01", "end": "2023-12", "hours_per_week": 40,
+        "duties": ["casework"]},
+        \{"title": "Caseworker", "start": "2024-01", "end": "present", "hours_per_week": 40,
+        "duties": ["casework"]}],
+        "degrees": [\{"level": "master", "subject": "social work", "awarded": "2024-06-16"},
+        \{"level": "doctorate", "subject": "social work", "awarded": "2026-05-15"}]}
+      """
+
+    expect output_for(posting, ida) == """
+      Ida, for Clinician: unmet
+        Degrees: met
+          For education, at least a master's degree in social work: degree 1, a master's degree in social work
+        Experience in casework: unmet, 30.5 of 48 months, 17.5 missing
+          After at least a master's degree in social work: from 2024-06-16
+          30.5 months from job 2, Caseworker
+          Left out by date: 65.5 months
+      """
+  })
+}
+
+test "a limit holds on every route" with scenarios {
+  with_tool(() => {
+    posting = """
+      \{"title": "Engineer", "as_of": "2026-12-31", "education": \{"level": "bachelor"},
+        "experience": \{"months": 36, "after_degree": \{"level": "associate",
+        "subjects": ["engineering"]}},
+        "degree_for_experience": [\{"degree": \{"level": "master"}, "months": 12}],
+        "experience_for_education": [\{"months": 24, "degree": \{"level": "associate"}}]}
+      """
+
+    pat = """
+      \{"name": "Pat",
+        "jobs": [\{"title": "Engineer", "start": "2024-07", "end": "present",
+        "hours_per_week": 40}],
+        "degrees": [\{"level": "bachelor", "subject": "physics"}, \{"level": "master",
+        "subject": "engineering", "awarded": "2025-01-01"}]}
+      """
+
+    raj = """
+      \{"name": "Raj",
+        "jobs": [\{"title": "Technician", "start": "2021-01", "end": "present",
+        "hours_per_week": 30},
+        \{"title": "Drafter", "start": "2022-01", "end": "2023-12", "hours_per_week": 20}],
+        "degrees": [\{"level": "associate", "subject": "engineering", "awarded": "2023-01-01"}]}
+      """
+
+    expect output_for(posting, pat) == """
+      Pat, for Engineer: met
+        Closest of 4 routes: a degree in place of 12 months of work
+        Degrees: met
+          For education, at least a bachelor's degree: degree 1, a bachelor's degree in physics
+          For experience, at least a master's degree: degree 2, a master's degree in engineering
+        Experience: met, 24 of 24 months
+          After at least an associate's degree in engineering: from 2025-01-01
+          24 months from job 1, Engineer
+          Left out by date: 6 months
+      """
+
+    expect output_for(posting, raj) == """
+      Raj, for Engineer: unmet
+        Closest of 4 routes: 24 months of work in place of education
+        Degrees: met
+          For education, at least an associate's degree: degree 1, an associate's degree in engineering
+        Experience: unmet, 39 of 60 months, 21 missing
+          After at least an associate's degree in engineering: from 2023-01-01
+          36 months from job 1, Technician
+          3 months from job 2, Drafter
+          Left out by date: 21 months
+      """
+  })
+}

@@ -7,6 +7,7 @@ import ./degrees { DegreeRule }
 import ./jobs { Scope }
 import ./limits { Limit, RecentMonths }
 import ./names { Name }
+import ./qualifications { Applicant }
 
 // No history can hold more months than the calendar does.
 pub type WholeMonths = Int where 0 <= it <= month_count
@@ -30,22 +31,27 @@ pub data Posting {
 pub Posting is Json
 
 // The claims about months call these two, so each says for itself what it takes from the posting.
-pub fn Posting.scope(self) -> Scope {
+pub fn Posting.scope(self, applicant: Applicant) -> Scope {
   claim result.as_of == @as_of and result.field == @experience.duties and result.duties.is_empty()
 
   Scope {
     as_of: @as_of,
     field: @experience.duties,
-    opening: limits.opening(@experience.limits(), @as_of),
+    opening: limits.opening(@experience.limits(), applicant, @as_of),
   }
 }
 
-pub fn Posting.scope_of(self, part: Part) -> Scope {
+pub fn Posting.scope_of(self, part: Part, applicant: Applicant) -> Scope {
   claim result.as_of == @as_of
     and result.field == @experience.duties
     and result.duties == part.duties
 
-  Scope { ..@scope(), duties: part.duties, opening: limits.opening(@limits_on(part), @as_of) }
+  Scope {
+    as_of: @as_of,
+    field: @experience.duties,
+    duties: part.duties,
+    opening: limits.opening(@limits_on(part), applicant, @as_of),
+  }
 }
 
 // A part obeys the total's limits as well as its own.
@@ -57,26 +63,32 @@ pub data Experience {
   duties: List<Name> = [],
   including: List<Part> = [],
   within_months: RecentMonths? = none,
+  after_degree: DegreeRule? = none,
 }
   where including.all(part => part.months <= months), "a part is longer than the whole",
     has_room(within_months, months), "within_months can't be less than months"
 
 // Some of those months, which also have to be in jobs that had any of `duties`.
-pub data Part { months: WholeMonths, duties: List<Name>, within_months: RecentMonths? = none }
-  where has_room(within_months, months), "within_months can't be less than months"
+pub data Part {
+  months: WholeMonths,
+  duties: List<Name>,
+  within_months: RecentMonths? = none,
+  after_degree: DegreeRule? = none,
+} where has_room(within_months, months), "within_months can't be less than months"
 
 fn has_room(within_months: RecentMonths?, months: WholeMonths) -> Bool {
   not (within_months is some(recent) and recent < months)
 }
 
 // A minimum's own limits, in the order that a report gives them.
-pub fn Experience.limits(self) -> List<Limit> { listed(@within_months) }
+pub fn Experience.limits(self) -> List<Limit> { listed(@within_months, @after_degree) }
 
-pub fn Part.limits(self) -> List<Limit> { listed(@within_months) }
+pub fn Part.limits(self) -> List<Limit> { listed(@within_months, @after_degree) }
 
-fn listed(within_months: RecentMonths?) -> List<Limit> {
+fn listed(within_months: RecentMonths?, after_degree: DegreeRule?) -> List<Limit> {
   var found = List<Limit>()
   if within_months is some(months) { found.push(:within_months(months)) }
+  if after_degree is some(rule) { found.push(:after_degree(rule)) }
   found
 }
 

@@ -5,6 +5,7 @@ import ./degrees { Degree, Needs, Uses }
 import ./experience { Progress, Tally }
 import ./jobs { Gap, Job, Scope }
 import ./licenses { License }
+import ./limits { Doubt }
 import ./names { Name }
 import ./postings { Posting }
 import ./routes { Route }
@@ -95,13 +96,13 @@ fn measure(posting: Posting, applicant: Applicant) -> Assessment {
   claim rules.has_right_licenses(result, posting, applicant)
   claim every tried in result.routes { rules.uses_no_degree_twice(tried, applicant.degrees) }
 
-  tally = experience.tally(applicant.jobs, posting.scope(), posting.full_time_hours)
+  tally = experience.tally(applicant.jobs, posting.scope(applicant), posting.full_time_hours)
   attempts = routes.permitted(posting).map(route => attempt(route, posting, applicant, tally))
   closest_route = attempts.find_min_by(distance) else panic("there's a route with no trades")
   total = tally.toward(attempts[closest_route].route.months(posting))
 
   including = posting.experience.including.map(part => {
-    scope = posting.scope_of(part)
+    scope = posting.scope_of(part, applicant)
     experience.tally(applicant.jobs, scope, posting.full_time_hours).toward(part.months)
   })
 
@@ -126,7 +127,7 @@ fn measure(posting: Posting, applicant: Applicant) -> Assessment {
 }
 
 fn attempt(route: Route, posting: Posting, applicant: Applicant, tally: Tally) -> Attempt {
-  proved require tally.is_of(applicant.jobs, posting.scope(), posting.full_time_hours)
+  proved require tally.is_of(applicant.jobs, posting.scope(applicant), posting.full_time_hours)
   claim result.route == route
   claim rules.has_right_outcome(result, posting, applicant)
   claim rules.has_right_degrees(result, posting, applicant)
@@ -159,10 +160,17 @@ fn questions(posting: Posting, applicant: Applicant, found: Assessment) -> List<
   has_route = found.routes.any(tried => tried.verdict == :met)
   open_routes = found.routes.filter(tried => not has_route and tried.verdict != :unmet)
 
-  var scopes = List<Scope>()
-  if open_routes.any(tried => tried.experience != :met) { scopes.push(posting.scope()) }
+  var scopes = List<Scope>(), doubts = List<Doubt>()
+  if open_routes.any(tried => tried.experience != :met) {
+    scopes.push(posting.scope(applicant))
+    doubts += limits.doubts(posting.experience.limits(), applicant, posting.as_of)
+  }
+
   for at, part in posting.experience.including {
-    if found.including[at].verdict != :met { scopes.push(posting.scope_of(part)) }
+    if found.including[at].verdict != :met {
+      scopes.push(posting.scope_of(part, applicant))
+      doubts += limits.doubts(posting.limits_on(part), applicant, posting.as_of)
+    }
   }
 
   var asked = List<Question>()
@@ -184,11 +192,13 @@ fn questions(posting: Posting, applicant: Applicant, found: Assessment) -> List<
 
   held = applicant.degrees
   for at in 0..held.size {
-    if open_needs.any(needs => degrees.is_subject_in_doubt(held, at, needs, posting.as_of)) {
+    if doubts.any(doubt => doubt.needs_subject(held[at]))
+        or open_needs.any(needs => degrees.is_subject_in_doubt(held, at, needs, posting.as_of)) {
       asked.push(:degree_subject(DegreeQuestion { degree: at }))
     }
 
-    if open_trades.any(needs => degrees.is_date_in_doubt(held, at, needs, posting.as_of)) {
+    if doubts.any(doubt => doubt.needs_award_date(held[at]))
+        or open_trades.any(needs => degrees.is_date_in_doubt(held, at, needs, posting.as_of)) {
       asked.push(:degree_date(DegreeQuestion { degree: at }))
     }
   }

@@ -1,7 +1,7 @@
 import ./calendar { When }
 import ./degrees { DegreeRule, Level }
 import ./postings { DegreeTrade, Experience }
-import ./samples { accountant, job, senior, senior_with_trades, supervisor }
+import ./samples { accountant, date, job, senior, senior_with_trades, supervisor }
 
 fn assess_jobs(take history: List<Job>, posting: Posting = senior) -> Assessment {
   assess(posting, Applicant { name: "Ann", jobs: history })
@@ -325,4 +325,65 @@ test "a part counts from the later of its own opening and the total's" {
   posting.experience.including[0].within_months = own
   found = assess_jobs(history, posting)
   expect (found.experience.credited, found.including[0].credited) == (72, Months(min(own, 72)))
+}
+
+const any_master = DegreeRule { level: :master }
+const accounting_master = DegreeRule { level: :master, subjects: [Name("accounting")] }
+
+fn asking_for(take wanted: Experience) -> Posting { Posting { ..senior, experience: wanted } }
+fn awarded(degree: Degree, day: Str) -> Degree { Degree { ..degree, awarded: date(day) } }
+
+test "without the degree, no work counts and nothing is asked" {
+  posting = asking_for(Experience { months: 24, after_degree: accounting_master })
+  found = graduate([bachelor, doctorate, awarded(master, "2027-01-01")], 9, posting)
+  expect outcome(found) == (:unmet, 24) and found.questions.is_empty()
+  expect found.experience.counted_from is none and found.experience.left_out == 108
+}
+
+test "a degree is asked about just if it could open a limit earlier than is certain" {
+  vague = Degree { level: :master }
+  held = [
+    awarded(master, "2026-01-01"),
+    awarded(vague, "2026-01-01"),
+    awarded(vague, "2025-12-31"),
+    doctorate,
+    vague,
+  ]
+
+  expect graduate(held, 9, asking_for(Experience {
+    months: 24,
+    after_degree: accounting_master,
+  })).questions == [about_degree(2), about_degree(4), about_date(4)]
+
+  expect graduate(held, 9, asking_for(Experience {
+    months: 24,
+    after_degree: any_master,
+  })).questions == [about_date(3), about_date(4)]
+}
+
+test "an undated degree leaves no doubt if there's too little work, or enough after a dated one" {
+  posting = asking_for(Experience { months: 24, after_degree: any_master })
+  expect outcome(graduate([master], 1, posting)) == (:unmet, 24)
+  expect outcome(graduate([master, awarded(doctorate, "2025-01-01")], 9, posting)) == (:met, 0)
+}
+
+test "a fact that several minimums need is asked for once" {
+  var posting = copy senior_with_trades
+  posting.experience.after_degree = accounting_master
+  posting.experience.including[0].after_degree = accounting_master
+  expect graduate([Degree { level: :master }], 5, posting).questions
+    == [about_degree(0), about_date(0)]
+}
+
+test "a part that's in doubt asks about the total's limits, though the total is met" {
+  var posting = copy senior
+  posting.experience.after_degree = any_master
+  applicant = Applicant {
+    name: "Ann",
+    jobs: [supervisor("2010-01", "2014-12"), accountant("2020-01", "present")],
+    degrees: [awarded(doctorate, "2020-01-01"), master],
+  }
+
+  found = assess(posting, applicant)
+  expect found.experience.verdict == :met and found.questions == [about_date(1)]
 }

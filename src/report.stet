@@ -21,14 +21,14 @@ pub fn text(posting: Posting, applicant: Applicant, found: Assessment) -> Text {
   lines += degree_lines(closest, applicant.degrees, posting.as_of)
   lines += progress_lines(
     "Experience{in_any_of(posting.experience.duties)}",
-    limit_lines(posting.experience.limits(), posting.as_of),
+    limit_lines(posting.experience.limits(), applicant, posting.as_of),
     found.experience,
   )
 
   for at, part in posting.experience.including {
     lines += progress_lines(
       "Of that, experience{in_any_of(part.duties)}",
-      limit_lines(part.limits(), posting.as_of),
+      limit_lines(part.limits(), applicant, posting.as_of),
       found.including[at],
     )
   }
@@ -80,23 +80,31 @@ fn degree_lines(tried: Attempt, held: [Degree], as_of: time.Date) -> List<Text> 
 // `used` is none if the route's degrees are unmet. Then no degree is named for both needs, since if
 // one could meet the education, the same route with no degree traded would have been closer.
 fn use_words(rule: DegreeRule, used: Size?, held: [Degree], as_of: time.Date) -> Text {
-  wanted = "at least {rule.level.words}{in_any_of(rule.subjects)}"
+  wanted = rule_words(rule)
   shown = used else held.find_where(degree => degree.fits(rule, as_of, :generous))
   if shown is some(at) { "{wanted}: {degree_words(held, at)}" } else { "{wanted}: missing" }
 }
+
+fn rule_words(rule: DegreeRule) -> Text { "at least {rule.level.words}{in_any_of(rule.subjects)}" }
 
 fn degree_words(held: [Degree], at: Size) -> Text {
   subject = if held[at].subject is some(name) { " in {name}" } else { "" }
   "degree {at + 1}, {held[at].level.words}{subject}"
 }
 
-fn limit_lines(own: [Limit], as_of: time.Date) -> List<Text> {
-  own.map(limit => "    {limit_words(limit)}: from {limit.opens(as_of)}")
+fn limit_lines(own: [Limit], applicant: Applicant, as_of: time.Date) -> List<Text> {
+  own.map(limit => "    {limit_words(limit)}: {opening_words(limit, applicant, as_of)}")
+}
+
+fn opening_words(limit: Limit, applicant: Applicant, as_of: time.Date) -> Text {
+  if limit.opens(applicant, as_of, :strict) is some(day) { return "from {day}" }
+  if limit.opens(applicant, as_of, :generous) is none { "missing" } else { "date unknown" }
 }
 
 fn limit_words(limit: Limit) -> Text {
   match limit {
     :within_months(months) => "Within the last {months_words(Months(months))}"
+    :after_degree(rule) => "After {rule_words(rule)}"
   }
 }
 

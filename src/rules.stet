@@ -12,7 +12,7 @@ import ./verdicts { Verdict }
 pub spec fn qualifies(posting: Posting, applicant: Applicant, reading: Reading) -> Bool {
   is_licensed = every name in posting.licenses { has_license(name, posting, applicant) }
   has_parts = every part in posting.experience.including {
-    has_months(part.months, posting.scope_of(part), posting, applicant, reading)
+    has_months(part.months, posting.scope_of(part, applicant), posting, applicant, reading)
   }
 
   is_licensed and has_parts and any route: Route {
@@ -34,7 +34,7 @@ pub spec fn completes(
   applicant: Applicant,
   reading: Reading,
 ) -> Bool {
-  has_months(months_on(route, posting), posting.scope(), posting, applicant, reading)
+  has_months(months_on(route, posting), posting.scope(applicant), posting, applicant, reading)
     and degrees.can_fill(applicant.degrees, route.needs, posting.as_of, reading)
 }
 
@@ -97,8 +97,8 @@ pub spec fn has_right_outcome(tried: Attempt, posting: Posting, applicant: Appli
   months = months_on(tried.route, posting)
   (tried.verdict == :met) == completes(tried.route, posting, applicant, :strict)
     and (tried.verdict != :unmet) == completes(tried.route, posting, applicant, :generous)
-    and tried.experience == verdict_on(months, posting.scope(), posting, applicant)
-    and tried.months_missing.units == lacking(months, posting.scope(), posting, applicant)
+    and tried.experience == verdict_on(months, posting.scope(applicant), posting, applicant)
+    and tried.months_missing.units == lacking(months, posting.scope(applicant), posting, applicant)
 }
 
 // Whether just the permitted routes are shown, each with its true result, and none is closer than
@@ -131,10 +131,16 @@ pub spec fn is_closer(a: Attempt, b: Attempt) -> Bool {
 pub spec fn has_right_months(found: Assessment, posting: Posting, applicant: Applicant) -> Bool {
   closest = found.routes.get(found.closest_route) else return false
   parts = posting.experience.including
-  shows(found.experience, months_on(closest.route, posting), posting.scope(), posting, applicant)
+  shows(
+    found.experience,
+    months_on(closest.route, posting),
+    posting.scope(applicant),
+    posting,
+    applicant,
+  )
     and found.including.size == parts.size
     and every at, part in parts {
-      shows(found.including[at], part.months, posting.scope_of(part), posting, applicant)
+      shows(found.including[at], part.months, posting.scope_of(part, applicant), posting, applicant)
     }
 }
 
@@ -152,7 +158,7 @@ spec fn shows(
     and progress.verdict == verdict_on(months, scope, posting, applicant)
     and experience.has_right_shares(progress.jobs, applicant.jobs, scope, posting.full_time_hours)
     and progress.jobs.sum(shown => shown.months.units) <= earned
-    and progress.counted_from == scope.opening
+    and progress.counted_from == scope.opening?.certain
     and experience.is_left_out(progress.left_out, applicant.jobs, scope, posting.full_time_hours)
 }
 
@@ -200,9 +206,13 @@ pub proof fn verdict_follows(found: Assessment, posting: Posting, applicant: App
 
   prove every at, part in posting.experience.including {
     (found.including[at].verdict != :unmet)
-      == has_months(part.months, posting.scope_of(part), posting, applicant, :generous)
+      == has_months(part.months, posting.scope_of(part, applicant), posting, applicant, :generous)
   } by {
-    experience.strict_earns_no_more(applicant.jobs, posting.scope_of(part), posting.full_time_hours)
+    experience.strict_earns_no_more(
+      applicant.jobs,
+      posting.scope_of(part, applicant),
+      posting.full_time_hours,
+    )
   }
 }
 
