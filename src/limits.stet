@@ -3,11 +3,13 @@ import time
 import ./calendar { first_day }
 import ./degrees { Degree, DegreeRule }
 import ./jobs { Reading }
+import ./licenses { License }
+import ./names { Name }
 import ./qualifications { Applicant }
 
 pub type RecentMonths = Int where 1 <= it <= 1200
 
-pub type Limit = within_months(RecentMonths) | after_degree(DegreeRule)
+pub type Limit = within_months(RecentMonths) | after_degree(DegreeRule) | after_license(Name)
 
 // The first day whose work counts, for certain and at best. Each is none if no day's work does.
 pub data Opening { certain: time.Date?, at_best: time.Date? } where not is_earlier(certain, at_best)
@@ -45,6 +47,8 @@ pub fn Limit.opens(self, applicant: Applicant, as_of: time.Date, reading: Readin
     :within_months(months) => start_of_last(months, as_of)
     :after_degree(rule) =>
       applicant.degrees.filter_map(degree => degree_opens(degree, rule, as_of, reading)).min()
+    :after_license(name) =>
+      applicant.licenses.filter_map(license => license_opens(license, name, as_of, reading)).min()
   }
 }
 
@@ -55,6 +59,11 @@ fn degree_opens(
   reading: Reading,
 ) -> time.Date? {
   if degree.fits(rule, as_of, reading) { granted_on(degree.awarded, reading) } else { none }
+}
+
+// A license that has expired still opens a limit, and no lapse is deducted.
+fn license_opens(license: License, name: Name, as_of: time.Date, reading: Reading) -> time.Date? {
+  if license.was_held_as(name, as_of) { granted_on(license.issued, reading) } else { none }
 }
 
 // An undated entry opens nothing for certain, and at best it precedes all work.
@@ -97,4 +106,8 @@ pub fn Doubt.needs_subject(self, degree: Degree) -> Bool {
 
 pub fn Doubt.needs_award_date(self, degree: Degree) -> Bool {
   @rests_on(degree) and degree.awarded is none
+}
+
+pub fn Doubt.needs_issue_date(self, license: License) -> Bool {
+  @limit is :after_license(name) and license.was_held_as(name, @as_of) and license.issued is none
 }

@@ -474,3 +474,147 @@ test "a limit holds on every route" with scenarios {
       """
   })
 }
+
+const nurse_manager = """
+  \{"title": "Nurse Manager", "as_of": "2026-12-31",
+    "experience": \{"months": 36, "duties": ["nursing"], "after_license": "RN",
+    "including": [\{"months": 12, "duties": ["supervising"], "within_months": 60}]},
+    "licenses": ["RN"]}
+  """
+
+const kim = """
+  \{"name": "Kim",
+    "jobs": [\{"title": "Ward Lead", "start": "2021-01", "end": "2023-12", "hours_per_week": 40,
+    "duties": ["nursing", "supervising"]},
+    \{"title": "Nurse", "start": "2024-01", "end": "present", "hours_per_week": 30,
+    "duties": ["nursing"]}],
+    "licenses": [\{"name": "RN", "issued": "2025-01-01", "expires": "2027-12-31"}, \{"name": "rn",
+    "issued": "2023-01-01", "expires": "2024-12-31"}]}
+  """
+
+test "work counts from the first license, expired or not, if it's held" with scenarios {
+  with_tool(() => {
+    lou = """
+      \{"name": "Lou",
+        "jobs": [\{"title": "Ward Lead", "start": "2021-01", "end": "2023-12", "hours_per_week": 40,
+        "duties": ["nursing", "supervising"]},
+        \{"title": "Nurse", "start": "2024-01", "end": "present", "hours_per_week": 30,
+        "duties": ["nursing"]}],
+        "licenses": [\{"name": "RN", "issued": "2027-01-01"}]}
+      """
+
+    expect output_for(nurse_manager, kim) == """
+      Kim, for Nurse Manager: met
+        Experience in nursing: met, 39 of 36 months
+          After license RN: from 2023-01-01
+          12 months from job 1, Ward Lead
+          27 months from job 2, Nurse
+          Left out by date: 24 months
+        Of that, experience in supervising: met, 12 of 12 months
+          Within the last 60 months: from 2022-01-01
+          12 months from job 1, Ward Lead
+          Left out by date: 24 months
+        License RN: met
+      """
+
+    expect output_for(nurse_manager, lou) == """
+      Lou, for Nurse Manager: unmet
+        Experience in nursing: unmet, 0 of 36 months, 36 missing
+          After license RN: missing
+          Left out by date: 63 months
+        Of that, experience in supervising: unmet, 0 of 12 months, 12 missing
+          Within the last 60 months: from 2022-01-01
+          Left out by date: 36 months
+        License RN: unmet
+      """
+  })
+}
+
+test "with --json, a limited minimum has its opening only if that's certain" with scenarios {
+  with_tool(() => {
+    for_kim = [
+      `{"applicant":"Kim","verdict":"met","months_missing":0.00,"experience":{"verdict":"met",`,
+      `"required":36.00,"credited":39.00,"missing":0.00,"jobs":[{"job":0,"title":"Ward Lead",`,
+      `"months":12.00},{"job":1,"title":"Nurse","months":27.00}],"counted_from":"2023-01-01",`,
+      `"left_out":24.00},"including":[{"verdict":"met","required":12.00,"credited":12.00,`,
+      `"missing":0.00,"jobs":[{"job":0,"title":"Ward Lead","months":12.00}],`,
+      `"counted_from":"2023-01-01","left_out":24.00}],"licenses_missing":[],"closest_route":0,`,
+      `"routes":[{"route":{"needs":{},"added_months":0,"replaced_months":0},"verdict":"met",`,
+      `"experience":"met","months_missing":0.00,"degrees":"met","degrees_missing":0,`,
+      `"degrees_used":{}}],"questions":[]}`,
+    ]
+
+    expect output_for(nurse_manager, kim, "--json") == for_kim.join("")
+
+    mo = """
+      \{"name": "Mo",
+        "jobs": [\{"title": "Ward Lead", "start": "2021-01", "end": "2023-12", "hours_per_week": 40,
+        "duties": ["nursing", "supervising"]},
+        \{"title": "Nurse", "start": "2024-01", "end": "present", "hours_per_week": 30,
+        "duties": ["nursing"]}],
+        "licenses": [\{"name": "CPR"}, \{"name": "RN"}]}
+      """
+
+    for_mo = [
+      `{"applicant":"Mo","verdict":"needs_clarification","months_missing":36.00,`,
+      `"experience":{"verdict":"needs_clarification","required":36.00,"credited":0.00,`,
+      `"missing":36.00,"jobs":[],"left_out":63.00},`,
+      `"including":[{"verdict":"needs_clarification","required":12.00,"credited":0.00,`,
+      `"missing":12.00,"jobs":[],"left_out":36.00}],"licenses_missing":[],"closest_route":0,`,
+      `"routes":[{"route":{"needs":{},"added_months":0,"replaced_months":0},`,
+      `"verdict":"needs_clarification","experience":"needs_clarification",`,
+      `"months_missing":36.00,"degrees":"met","degrees_missing":0,"degrees_used":{}}],`,
+      `"questions":[{"about":"license_date","license":1}]}`,
+    ]
+
+    expect output_for(nurse_manager, mo, "--json") == for_mo.join("")
+  })
+}
+
+test "with all three limits, only what could add a day is asked for" with scenarios {
+  with_tool(() => {
+    posting = """
+      \{"title": "Educator", "as_of": "2026-12-31",
+        "experience": \{"months": 24, "within_months": 60, "after_degree": \{"level": "master",
+        "subjects": ["nursing"]}, "after_license": "RN"}}
+      """
+
+    nia = """
+      \{"name": "Nia",
+        "jobs": [\{"title": "Nurse", "start": "2020-01", "end": "present", "hours_per_week": 40}],
+        "degrees": [\{"level": "bachelor"}, \{"level": "master"}],
+        "licenses": [\{"name": "RN"}]}
+      """
+
+    oz = """
+      \{"name": "Oz",
+        "jobs": [\{"title": "Nurse", "start": "2020-01", "end": "present", "hours_per_week": 40}],
+        "degrees": [\{"level": "master", "awarded": "2021-05-15"}, \{"level": "doctorate",
+        "subject": "nursing", "awarded": "2026-01-01"}],
+        "licenses": [\{"name": "RN"}, \{"name": "RN", "issued": "2019-07-01"}]}
+      """
+
+    expect output_for(posting, nia) == """
+      Nia, for Educator: needs clarification
+        Experience: needs clarification, 0 of 24 months, 24 missing
+          Within the last 60 months: from 2022-01-01
+          After at least a master's degree in nursing: date unknown
+          After license RN: date unknown
+          Left out by date: 84 months
+        Ask about degree 2, a master's degree: What subject is it in?
+        Ask about degree 2, a master's degree: When was it awarded?
+        Ask about license 1, RN: When was it issued?
+      """
+
+    expect output_for(posting, oz) == """
+      Oz, for Educator: needs clarification
+        Experience: needs clarification, 12 of 24 months, 12 missing
+          Within the last 60 months: from 2022-01-01
+          After at least a master's degree in nursing: from 2026-01-01
+          After license RN: from 2019-07-01
+          12 months from job 1, Nurse
+          Left out by date: 72 months
+        Ask about degree 1, a master's degree: What subject is it in?
+      """
+  })
+}

@@ -364,6 +364,8 @@ test "answering just the questions settles the verdict" (drawn: Vacancy, person:
         answered.degrees[asked.degree].subject = complete.degrees[asked.degree].subject
       :degree_date(asked) =>
         answered.degrees[asked.degree].awarded = complete.degrees[asked.degree].awarded
+      :license_date(asked) =>
+        answered.licenses[asked.license].issued = complete.licenses[asked.license].issued
     }
   }
 
@@ -387,6 +389,7 @@ fn is_real_gap(question: Question, applicant: Applicant) -> Bool {
   match question {
     :degree_subject(asked) => applicant.degrees[asked.degree].subject is none
     :degree_date(asked) => applicant.degrees[asked.degree].awarded is none
+    :license_date(asked) => applicant.licenses[asked.license].issued is none
     :job(asked) => {
       job = applicant.jobs[asked.job]
       match asked.gap {

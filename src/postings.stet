@@ -64,6 +64,7 @@ pub data Experience {
   including: List<Part> = [],
   within_months: RecentMonths? = none,
   after_degree: DegreeRule? = none,
+  after_license: Name? = none,
 }
   where including.all(part => part.months <= months), "a part is longer than the whole",
     has_room(within_months, months), "within_months can't be less than months"
@@ -74,6 +75,7 @@ pub data Part {
   duties: List<Name>,
   within_months: RecentMonths? = none,
   after_degree: DegreeRule? = none,
+  after_license: Name? = none,
 } where has_room(within_months, months), "within_months can't be less than months"
 
 fn has_room(within_months: RecentMonths?, months: WholeMonths) -> Bool {
@@ -81,14 +83,21 @@ fn has_room(within_months: RecentMonths?, months: WholeMonths) -> Bool {
 }
 
 // A minimum's own limits, in the order that a report gives them.
-pub fn Experience.limits(self) -> List<Limit> { listed(@within_months, @after_degree) }
+pub fn Experience.limits(self) -> List<Limit> {
+  listed(@within_months, @after_degree, @after_license)
+}
 
-pub fn Part.limits(self) -> List<Limit> { listed(@within_months, @after_degree) }
+pub fn Part.limits(self) -> List<Limit> { listed(@within_months, @after_degree, @after_license) }
 
-fn listed(within_months: RecentMonths?, after_degree: DegreeRule?) -> List<Limit> {
+fn listed(
+  within_months: RecentMonths?,
+  after_degree: DegreeRule?,
+  after_license: Name?,
+) -> List<Limit> {
   var found = List<Limit>()
   if within_months is some(months) { found.push(:within_months(months)) }
   if after_degree is some(rule) { found.push(:after_degree(rule)) }
+  if after_license is some(name) { found.push(:after_license(name)) }
   found
 }
 

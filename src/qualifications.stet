@@ -36,11 +36,16 @@ pub data Assessment {
   questions: List<Question> = [],  // It's empty unless the verdict is `needs_clarification`.
 }
 
-// Something to ask the applicant. `job` and `degree` are positions in their lists, from 0.
-pub type Question = job(JobQuestion) | degree_subject(DegreeQuestion) | degree_date(DegreeQuestion)
+// Something to ask the applicant. Each names a position in one of their lists, from 0.
+pub type Question =
+  | job(JobQuestion)
+  | degree_subject(DegreeQuestion)
+  | degree_date(DegreeQuestion)
+  | license_date(LicenseQuestion)
 
 pub data JobQuestion { job: Size, gap: Gap }
 pub data DegreeQuestion { degree: Size }
+pub data LicenseQuestion { license: Size }
 
 pub Question is Json { tag = :member("about") }
 
@@ -155,7 +160,7 @@ fn distance(tried: Attempt) -> (Int, Int, Months, Int) {
   (-tried.verdict.rank, tried.degrees_missing, tried.months_missing, -tried.degrees.rank)
 }
 
-// Asks only about the jobs and degrees that could count toward a minimum that's in doubt.
+// Asks only about the entries that could count toward a minimum that's in doubt.
 fn questions(posting: Posting, applicant: Applicant, found: Assessment) -> List<Question> {
   has_route = found.routes.any(tried => tried.verdict == :met)
   open_routes = found.routes.filter(tried => not has_route and tried.verdict != :unmet)
@@ -200,6 +205,12 @@ fn questions(posting: Posting, applicant: Applicant, found: Assessment) -> List<
     if doubts.any(doubt => doubt.needs_award_date(held[at]))
         or open_trades.any(needs => degrees.is_date_in_doubt(held, at, needs, posting.as_of)) {
       asked.push(:degree_date(DegreeQuestion { degree: at }))
+    }
+  }
+
+  for at, license in applicant.licenses {
+    if doubts.any(doubt => doubt.needs_issue_date(license)) {
+      asked.push(:license_date(LicenseQuestion { license: at }))
     }
   }
 

@@ -387,3 +387,18 @@ test "a part that's in doubt asks about the total's limits, though the total is 
   found = assess(posting, applicant)
   expect found.experience.verdict == :met and found.questions == [about_date(1)]
 }
+
+test "a license's date is asked for only if it could add a day that the other limits allow" {
+  posting = asking_for(Experience { months: 24, within_months: 60, after_license: Name("CPA") })
+  undated = License { name: Name("cpa"), expires: date("2010-01-01") }
+  var applicant = Applicant {
+    name: "Ann",
+    jobs: [accountant("2010-01", "present", none)],
+    licenses: [License { name: Name("CPA"), issued: date("2022-01-01") }, undated],
+  }
+
+  expect assess(posting, applicant).questions == [about_job(0, :hours_per_week)]
+  applicant.licenses[0].issued = date("2022-01-02")
+  expect assess(posting, applicant).questions
+    == [about_job(0, :hours_per_week), :license_date(LicenseQuestion { license: 1 })]
+}

@@ -1,4 +1,4 @@
-// Words an assessment for a recruiter. Jobs and degrees are numbered from 1 here.
+// Words an assessment for a recruiter. Jobs, degrees and licenses are numbered from 1 here.
 import printf
 import time
 import ./credit { Months }
@@ -105,6 +105,7 @@ fn limit_words(limit: Limit) -> Text {
   match limit {
     :within_months(months) => "Within the last {months_words(Months(months))}"
     :after_degree(rule) => "After {rule_words(rule)}"
+    :after_license(name) => "After license {name}"
   }
 }
 
@@ -129,6 +130,8 @@ fn question_words(question: Question, applicant: Applicant) -> Text {
     :degree_subject(asked) =>
       "{degree_words(applicant.degrees, asked.degree)}: What subject is it in?"
     :degree_date(asked) => "{degree_words(applicant.degrees, asked.degree)}: When was it awarded?"
+    :license_date(asked) =>
+      "license {asked.license + 1}, {applicant.licenses[asked.license].name}: When was it issued?"
   }
 }
 
