@@ -7,6 +7,7 @@ import ./credit { WeeklyHours }
 import ./degrees { Degree, DegreeRule, Level }
 import ./jobs { End, Job }
 import ./licenses { License }
+import ./limits { RecentMonths }
 import ./names { Name }
 import ./postings { DegreeTrade, Experience, ExperienceTrade, Part, Posting }
 import ./qualifications { Applicant, DegreeQuestion, Question, assess }
@@ -37,11 +38,21 @@ data Work {
 
 type Fact = start | start_day | end | end_day | date_order | hours | duties
 type Offset = Int where -1 <= it <= 1  // Days after the closing date.
-data Study { level: Level, topic: Topic, awarded: Offset, is_topic_hidden: Bool, is_undated: Bool }
-data Person { work: History, studies: List<Study>, license_expiries: List<Offset?> }
+
+// The same, but -2 and -3 are some months earlier, so that there's work on both sides of them.
+type Grant = Int where -3 <= it <= 1
+
+data Study { level: Level, topic: Topic, awarded: Grant, is_topic_hidden: Bool, is_undated: Bool }
+data Permit { is_another: Bool, issued: Grant, expires: Offset?, is_undated: Bool }
+data Person { work: History, studies: List<Study>, permits: List<Permit> }
 type History = List<Work> where it.size <= 6
 
 data Schooling { level: Level, topic: Topic? }
+
+// `spare_months` is how many more months a recent period has than the minimum does.
+data Limits { spare_months: Few? = none, after: Schooling? = none, is_after_license: Bool = false }
+
+const no_limits = [Limits {}, Limits {}, Limits {}]
 
 data Vacancy {
   months: Few,
@@ -52,6 +63,7 @@ data Vacancy {
   work_trades: WorkTrades,
   is_short_week: Bool,
   needs_license: Bool,
+  limits: [Limits; 3],  // For the total, and then for each part.
 }
 
 type Parts = List<(Few, Topic)> where it.size <= 2
@@ -64,6 +76,10 @@ const last_day_number = 420
 const closing = time.Date { year: 2024, month: 10, day: 20 }
 
 fn near_closing(offset: Offset?) -> time.Date? { closing.plus_days(try offset) }
+
+fn grant_date(grant: Grant) -> time.Date {
+  closing.plus_days(if grant < -1 { (grant + 1) * 125 } else { grant }) else panic("it's in 2024")
+}
 
 fn Work.dates(self) -> (time.Date, time.Date) {
   first = first_day.plus_days(min(@from, @to)) else panic("it's in 2023 or 2024")
@@ -111,7 +127,7 @@ fn Work.job(self, is_complete: Bool) -> Job {
 // A date after the closing date is never hidden, since a degree with no date is taken to be in
 // hand.
 fn Study.degree(self, is_complete: Bool) -> Degree {
-  var degree = Degree { level: @level, subject: Name(@topic.name), awarded: near_closing(@awarded) }
+  var degree = Degree { level: @level, subject: Name(@topic.name), awarded: grant_date(@awarded) }
   if is_complete { return degree }
 
   if @is_topic_hidden { degree.subject = none }
@@ -119,15 +135,24 @@ fn Study.degree(self, is_complete: Bool) -> Degree {
   degree
 }
 
+fn Permit.issue_date(self) -> time.Date { grant_date(min(@issued, @expires else 1)) }
+
+// As with a degree, a date after the closing date is never hidden.
+fn Permit.license(self, is_complete: Bool) -> License {
+  is_hidden = @is_undated and not is_complete and @issue_date() <= closing
+  License {
+    name: Name(if @is_another { "CIA" } else { "CPA" }),
+    issued: if is_hidden { none } else { @issue_date() },
+    expires: near_closing(@expires),
+  }
+}
+
 fn Person.applicant(self, is_complete: Bool) -> Applicant {
   Applicant {
     name: "Ann",
     jobs: @work.map(work => work.job(is_complete)),
     degrees: @studies.map(study => study.degree(is_complete)),
-    licenses: @license_expiries.map(offset => License {
-      name: Name("CPA"),
-      expires: near_closing(offset),
-    }),
+    licenses: @permits.map(permit => permit.license(is_complete)),
   }
 }
 
@@ -138,24 +163,50 @@ fn Schooling.rule(self) -> DegreeRule {
   }
 }
 
-// Cuts the vacancy down to one that a posting can state.
+// Cuts the vacancy down to one that a posting can state. It's tried without its limits too, since
+// they often leave no work to count.
 fn Vacancy.valid(self) -> Vacancy {
   Vacancy {
     ..self,
     parts: @parts.map(((months, topic)) => (min(months, @months), topic)),
     degree_trades: @degree_trades.filter(trade => trade.1 <= @months),
     work_trades: if @education is none { [] } else { @work_trades },
+    limits: if each(true, false) { @limits } else { no_limits },
   }
 }
 
+fn Limits.within(self, months: Few) -> RecentMonths? { max(months + try @spare_months, 1) }
+
+fn Limits.license(self) -> Name? {
+  if @is_after_license { Name("cpa") } else { none }
+}
+
 fn Vacancy.posting(self) -> Posting {
-  including = @parts.map(((months, topic)) => Part { months, duties: topic_names([topic]) })
+  var including = List<Part>()
+  for at, (months, topic) in @parts {
+    own = @limits[at + 1]
+    including.push(Part {
+      months,
+      duties: topic_names([topic]),
+      within_months: own.within(months),
+      after_degree: own.after?.rule(),
+      after_license: own.license(),
+    })
+  }
+
   Posting {
     title: "A vacancy",
     as_of: closing,
     full_time_hours: if @is_short_week { 37.5 } else { 40 },
     education: @education?.rule(),
-    experience: Experience { months: @months, duties: topic_names(@field), including },
+    experience: Experience {
+      months: @months,
+      duties: topic_names(@field),
+      including,
+      within_months: @limits[0].within(@months),
+      after_degree: @limits[0].after?.rule(),
+      after_license: @limits[0].license(),
+    },
     licenses: if @needs_license { [Name("CPA")] } else { [] },
     degree_for_experience: @degree_trades.map(((schooling, months)) => DegreeTrade {
       degree: schooling.rule(),
@@ -168,12 +219,23 @@ fn Vacancy.posting(self) -> Posting {
   }
 }
 
-// The model: hundredths of a full-time month, rounded down.
-fn model_months(vacancy: Vacancy, history: [Work], duty: Topic?) -> Int {
-  counted = history
+// The model: whether the limits of a minimum of `months` let a day's work count.
+fn model_allows(day: time.Date, own: Limits, months: Few, person: Person) -> Bool {
+  day_after = closing.plus_days(1) else panic("it's in 2024")
+  is_too_old = own.within(months) is some(recent)
+    and day.year_month().months_until(day_after.year_month()) > recent
+  has_degree =
+    person.studies.any(study => model_has(study, own.after) and grant_date(study.awarded) <= day)
+  has_license = person.permits.any(permit => not permit.is_another and permit.issue_date() <= day)
+  not is_too_old and (has_degree or own.after is none) and (has_license or not own.is_after_license)
+}
+
+// The model: hundredths of a full-time month, rounded down, toward a part or else the total.
+fn model_months(vacancy: Vacancy, person: Person, part: Size?) -> Int {
+  counted = person.work
     .filter(work => {
       (vacancy.field.is_empty() or work.topics.any(topic => vacancy.field.has(topic)))
-        and not (duty is some(topic) and not work.topics.has(topic))
+        and not (part is some(at) and not work.topics.has(vacancy.parts[at].1))
     })
     .map(work => (work.dates(), work.week.hours.units))
 
@@ -181,11 +243,25 @@ fn model_months(vacancy: Vacancy, history: [Work], duty: Topic?) -> Int {
   parts_of_month = 28 * 29 * 30 * 31
   var total = 0
   for day in first_day.through(closing) {
+    if not model_allows(day, vacancy.limits[0], vacancy.months, person) { continue }
+    if part is some(at)
+        and not model_allows(day, vacancy.limits[at + 1], vacancy.parts[at].0, person) {
+      continue
+    }
+
     hours = counted.sum((((first, last), weekly)) => if first <= day <= last { weekly } else { 0 })
     total += min(hours, full_time) * parts_of_month / day.year_month().last_day().day
   }
 
   total * 100 / (full_time * parts_of_month)
+}
+
+// The model: the hundredths of a month that limits leave out, if the minimum is under any.
+fn model_left_out(vacancy: Vacancy, person: Person, part: Size?) -> Int? {
+  has_own = part is some(at) and vacancy.limits[at + 1] != Limits {}
+  if vacancy.limits[0] == Limits {} and not has_own { return none }
+  model_months(Vacancy { ..vacancy, limits: no_limits }, person, part)
+    - model_months(vacancy, person, part)
 }
 
 fn model_has(spent: Study?, wanted: Schooling?) -> Bool {
@@ -232,13 +308,15 @@ test "a complete application is assessed as the model says" (drawn: Vacancy, per
   vacancy = drawn.valid()
   found = assess(vacancy.posting(), person.applicant(true))
 
-  total = model_months(vacancy, person.work, none)
+  total = model_months(vacancy, person, none)
   expect found.experience.credited.units == total
+  expect found.experience.left_out?.units == model_left_out(vacancy, person, none)
 
   var missing = 0
-  for at, (months, topic) in vacancy.parts {
-    in_part = model_months(vacancy, person.work, topic)
+  for at, (months, _) in vacancy.parts {
+    in_part = model_months(vacancy, person, at)
     expect found.including[at].credited.units == in_part
+    expect found.including[at].left_out?.units == model_left_out(vacancy, person, at)
     missing = max(missing, 100 * months - in_part)
   }
 
@@ -246,7 +324,10 @@ test "a complete application is assessed as the model says" (drawn: Vacancy, per
   if model_months_needed(vacancy, person) is some(needed) {
     missing = max(missing, 100 * needed - total)
     expect found.months_missing.units == missing
-    is_licensed = person.license_expiries.any(offset => offset != -1)
+    is_licensed = person.permits.any(permit => {
+      not permit.is_another and permit.issue_date() <= closing and permit.expires != -1
+    })
+
     is_met = missing == 0 and (is_licensed or not vacancy.needs_license)
   }
 
@@ -264,6 +345,7 @@ fn degrees_only(education: Topic?, trade: Topic?, months: Few = 1) -> Vacancy {
     work_trades: [],
     is_short_week: false,
     needs_license: false,
+    limits: no_limits,
   }
 }
 
@@ -271,7 +353,7 @@ fn degrees_only(education: Topic?, trade: Topic?, months: Few = 1) -> Vacancy {
 fn Study.possibilities(self) -> List<Study> {
   var found = List<Study>()
   for topic in Topic.all {
-    for awarded in -1..=1 {
+    for awarded in -3..=1 {
       other = Study { ..self, topic, awarded }
       if other.degree(false) == @degree(false) { found.push(other) }
     }
@@ -288,7 +370,7 @@ test "two degrees leave a doubt just if their missing facts could go either way"
 ) {
   vacancy = degrees_only(education, trade)
   studies = [Study { ..first, level: :master }, Study { ..second, level: each(:master, :bachelor) }]
-  person = Person { work: [], studies, license_expiries: [] }
+  person = Person { work: [], studies, permits: [] }
   outcomes = studies[0].possibilities().flat_map(a => {
     studies[1].possibilities().map(b => {
       model_months_needed(vacancy, Person { ..person, studies: [a, b] }) == 0
@@ -308,7 +390,7 @@ test "of two degrees, a date is asked for just if it could change the verdict" (
 ) {
   vacancy = degrees_only(education, trade, each(0, 1))  // With 0, the trade is needless.
   studies = [Study { ..first, level: :master }, Study { ..second, level: each(:master, :bachelor) }]
-  person = Person { work: [], studies, license_expiries: [] }
+  person = Person { work: [], studies, permits: [] }
   at = each(0, 1)
 
   could_matter = studies[1 - at].possibilities().any(other => Topic.all.any(topic => {
@@ -327,8 +409,8 @@ test "each job is credited with what it adds to those before it" (drawn: Vacancy
   vacancy = drawn.valid()
   credits = assess(vacancy.posting(), person.applicant(true)).experience.jobs
   for at in 0..person.work.size {
-    added = model_months(vacancy, person.work[..at + 1], none)
-      - model_months(vacancy, person.work[..at], none)
+    added = model_months(vacancy, Person { ..person, work: person.work[..at + 1] }, none)
+      - model_months(vacancy, Person { ..person, work: person.work[..at] }, none)
     credited = credits.sum(credit => if credit.job == at { credit.months.units } else { 0 })
     expect added - 1 <= credited <= added  // The model rounds two totals, and the code one share.
   }
@@ -418,7 +500,25 @@ test "adding any job, anywhere, never makes things worse" (
   expect after.months_missing <= before.months_missing
 }
 
-test "the order of jobs and degrees changes no answer" (drawn: Vacancy, person: Person) {
+test "adding a degree or a license never lowers the verdict" (
+  drawn: Vacancy,
+  person: Person,
+  study: Study,
+  permit: Permit,
+) {
+  posting = drawn.valid().posting()
+  var applicant = person.applicant(false)
+  before = assess(posting, applicant).verdict
+  if each(true, false) {
+    applicant.degrees.insert(0, study.degree(false))
+  } else {
+    applicant.licenses.insert(0, permit.license(false))
+  }
+
+  expect assess(posting, applicant).verdict.rank >= before.rank
+}
+
+test "the order of the entries changes no answer" (drawn: Vacancy, person: Person) {
   posting = drawn.valid().posting()
   applicant = person.applicant(false)
   found = assess(posting, applicant)
@@ -426,6 +526,7 @@ test "the order of jobs and degrees changes no answer" (drawn: Vacancy, person: 
     ..applicant,
     jobs: applicant.jobs.reversed(),
     degrees: applicant.degrees.reversed(),
+    licenses: applicant.licenses.reversed(),
   })
 
   expect (reversed.verdict, reversed.months_missing) == (found.verdict, found.months_missing)
@@ -472,7 +573,7 @@ test "where degrees are unmet, a need that can be filled names the first that co
 
   held = studies.filter(study => study.level != :doctorate)
   posting = vacancy.posting()
-  applicant = Person { work: [], studies: held, license_expiries: [] }.applicant(false)
+  applicant = Person { work: [], studies: held, permits: [] }.applicant(false)
   words = report.text(posting, applicant, assess(posting, applicant))
   expect words.contains("For education, at least a doctorate: missing\n")
 
