@@ -8,6 +8,7 @@ import ./credit { FullTimeHours }
 import ./experience
 import ./jobs { Job, Reading, Scope }
 import ./names { Name }
+import ./open_days
 
 // Whether a job was held on a day. The strict reading means certainly, and the generous possibly.
 pub spec fn is_held_on(day: time.Date, job: Job, reading: Reading) -> Bool {
@@ -43,7 +44,7 @@ spec fn has_any_of(wanted: [Name], job: Job, reading: Reading) -> Bool {
 // The hundredths of an hour a week that a job puts toward a minimum on one day.
 pub spec fn hours_on(day: time.Date, job: Job, scope: Scope, reading: Reading) -> Int {
   is_relevant = has_any_of(scope.field, job, reading) and has_any_of(scope.duties, job, reading)
-  is_open = scope.opens(reading) is some(first) and first <= day
+  is_open = open_days.has_come(scope.opens(reading), day)
   if not (is_relevant and is_open and is_held_on(day, job, reading)) { return 0 }
   if job.hours_per_week is some(hours) { return hours.units }
   if reading == :generous { 100 * 7 * 24 } else { 0 }

@@ -7,6 +7,8 @@ import ./degrees { Degree, Needs, Uses }
 import ./experience
 import ./jobs { Job, Reading, Scope }
 import ./licenses
+import ./limits { Limit }
+import ./open_days { allows, has_come }
 import ./postings { Posting }
 import ./qualifications { Applicant, Assessment, assess }
 import ./rules { qualifies }
@@ -28,6 +30,7 @@ pub proof fn adding_a_job_never_hurts(
   claim if now.verdict == :unmet { was.verdict == :unmet }
   claim now.months_missing <= was.months_missing
 
+  jobs_move_no_opening(posting, before, after)
   extra_job_earns_no_less(
     after.jobs,
     added,
@@ -81,6 +84,11 @@ pub proof fn answers_overturn_nothing(posting: Posting, before: Applicant, after
     // The same pair of entries still serves.
     degrees.filling_in_narrows(after.degrees, before.degrees, needs, posting.as_of)
   }
+
+  // A certain opening can only move earlier, and the best possible one later.
+  answers_narrow_openings(after, before, posting.as_of)
+  earlier_openings_earn_no_less(after.jobs, posting, after, before, :strict)
+  earlier_openings_earn_no_less(after.jobs, posting, before, after, :generous)
 }
 
 // No route holds out hope of degrees that the applicant can't have. Unless it says that they're
@@ -125,6 +133,7 @@ pub proof fn later_work_earns_nothing(
   }
 
   spec full_time = posting.full_time_hours
+  jobs_move_no_opening(posting, before, after)
   later_work_is_ignored(before.jobs, after.jobs, at, posting.scope(before), full_time)
   prove every part in posting.experience.including {
     earn_the_same(before.jobs, after.jobs, posting.scope_of(part, before), full_time)
@@ -153,6 +162,34 @@ spec fn differ_only_in_jobs(a: Applicant, b: Applicant) -> Bool {
   a.degrees == b.degrees and a.licenses == b.licenses
 }
 
+proof fn jobs_move_no_opening(posting: Posting, before: Applicant, after: Applicant) {
+  require differ_only_in_jobs(before, after)
+  claim posting.scope(before) == posting.scope(after)
+  claim every part in posting.experience.including {
+    posting.scope_of(part, before) == posting.scope_of(part, after)
+  } by {
+    same_days_have_one_opening(posting.scope_of(part, before), posting.scope_of(part, after))
+  }
+
+  same_days_have_one_opening(posting.scope(before), posting.scope(after))
+}
+
+proof fn same_days_have_one_opening(a: Scope, b: Scope) {
+  require (a.opening is none) == (b.opening is none)
+  require every day: time.Date, reading: Reading {
+    has_come(a.opens(reading), day) == has_come(b.opens(reading), day)
+  }
+
+  claim a.opening == b.opening
+
+  prove every reading: Reading { a.opens(reading) == b.opens(reading) } by {
+    if a.opens(reading) is some(day) { prove has_come(b.opens(reading), day) }
+    if b.opens(reading) is some(day) { prove has_come(a.opens(reading), day) }
+  }
+
+  prove a.opens(:strict) == b.opens(:strict) and a.opens(:generous) == b.opens(:generous)
+}
+
 proof fn still_qualifies(
   posting: Posting,
   before: Applicant,
@@ -164,6 +201,7 @@ proof fn still_qualifies(
   require added < after.jobs.size and after.jobs.without(added) == before.jobs
   claim if qualifies(posting, before, reading) { qualifies(posting, after, reading) }
 
+  jobs_move_no_opening(posting, before, after)
   extra_job_earns_no_less(
     after.jobs,
     added,
@@ -200,7 +238,7 @@ proof fn closest_lacks_no_more(
   require rules.has_right_routes(was, posting, before), rules.has_right_routes(now, posting, after)
   require before.degrees == after.degrees
   require experience.earned(before.jobs, posting.scope(before), posting.full_time_hours, :strict)
-    <= experience.earned(after.jobs, posting.scope(before), posting.full_time_hours, :strict)
+    <= experience.earned(after.jobs, posting.scope(after), posting.full_time_hours, :strict)
 
   spec old_best = was.routes[was.closest_route]
   spec new_best = now.routes[now.closest_route]
@@ -314,4 +352,92 @@ proof fn earlier_hours_stay(before: [Job], after: [Job], at: Size, scope: Scope,
       sum_with(before, at, after[at], job => days.hours_on(day, job, scope, reading))
     }
   }
+}
+
+// Whether any limit that allows a day's work for `late` allows it for `early` too.
+spec fn opens_no_later(
+  early: Applicant,
+  late: Applicant,
+  as_of: time.Date,
+  reading: Reading,
+) -> Bool {
+  every limit: Limit, day: time.Date {
+    if allows(limit, day, late, as_of, reading) { allows(limit, day, early, as_of, reading) }
+  }
+}
+
+proof fn answers_narrow_openings(exact: Applicant, vague: Applicant, as_of: time.Date) {
+  require degrees.is_filled_in(exact.degrees, vague.degrees, as_of)
+  require licenses.is_filled_in(exact.licenses, vague.licenses, as_of)
+  claim opens_no_later(exact, vague, as_of, :strict)
+  claim opens_no_later(vague, exact, as_of, :generous)
+}
+
+spec fn earns_no_less(
+  history: [Job],
+  wide: Scope,
+  narrow: Scope,
+  full_time: FullTimeHours,
+  reading: Reading,
+) -> Bool {
+  experience.earned(history, narrow, full_time, reading)
+    <= experience.earned(history, wide, full_time, reading)
+}
+
+proof fn earlier_openings_earn_no_less(
+  history: [Job],
+  posting: Posting,
+  early: Applicant,
+  late: Applicant,
+  reading: Reading,
+) {
+  require opens_no_later(early, late, posting.as_of, reading)
+
+  spec hours = posting.full_time_hours
+  claim earns_no_less(history, posting.scope(early), posting.scope(late), hours, reading)
+  claim every part in posting.experience.including {
+    earns_no_less(
+      history,
+      posting.scope_of(part, early),
+      posting.scope_of(part, late),
+      hours,
+      reading,
+    )
+  } by {
+    more_days_earn_no_less(
+      history,
+      posting.scope_of(part, early),
+      posting.scope_of(part, late),
+      hours,
+      reading,
+    )
+  }
+
+  more_days_earn_no_less(history, posting.scope(early), posting.scope(late), hours, reading)
+}
+
+proof fn more_days_earn_no_less(
+  history: [Job],
+  wide: Scope,
+  narrow: Scope,
+  full_time: FullTimeHours,
+  reading: Reading,
+) {
+  require wide.as_of == narrow.as_of, wide.field == narrow.field, wide.duties == narrow.duties
+  require every day: time.Date {
+    if has_come(narrow.opens(reading), day) { has_come(wide.opens(reading), day) }
+  }
+
+  claim earns_no_less(history, wide, narrow, full_time, reading)
+
+  if narrow.opens(reading) is some(late) {
+    prove has_come(narrow.opens(reading), late)
+    if wide.opens(reading) is some(early) { calendar.days_keep_their_order(early, late) }
+  }
+
+  credit.longer_stints_earn_no_less(
+    history.map(job => job.stint(wide, reading)),
+    history.map(job => job.stint(narrow, reading)),
+    full_time,
+  )
 }

@@ -5,6 +5,7 @@ import ./degrees { Degree, DegreeRule }
 import ./jobs { Reading }
 import ./licenses { License }
 import ./names { Name }
+import ./open_days { allows, has_come }
 import ./qualifications { Applicant }
 
 pub type RecentMonths = Int where 1 <= it <= 1200
@@ -23,17 +24,42 @@ pub fn is_earlier(a: time.Date?, b: time.Date?) -> Bool {
 
 // Where work starts to count under all of these limits. It's none if there are no limits.
 pub fn opening(all: [Limit], applicant: Applicant, as_of: time.Date) -> Opening? {
+  claim (result is none) == all.is_empty()
+  claim if result is some(found) {
+    is_first_day(found.certain, all, applicant, as_of, :strict)
+      and is_first_day(found.at_best, all, applicant, as_of, :generous)
+  }
+
+  claim never panics
+
   if all.is_empty() { return none }
 
-  Opening {
-    certain: latest(all, applicant, as_of, :strict),
-    at_best: latest(all, applicant, as_of, :generous),
+  certain = latest(all, applicant, as_of, :strict)
+  at_best = latest(all, applicant, as_of, :generous)
+  prove if certain is some(day) { has_come(certain, day) and has_come(at_best, day) }
+  Opening { certain, at_best }
+}
+
+// Whether the days that every limit allows are just those from `first` on.
+spec fn is_first_day(
+  first: time.Date?,
+  all: [Limit],
+  applicant: Applicant,
+  as_of: time.Date,
+  reading: Reading,
+) -> Bool {
+  every day: time.Date {
+    has_come(first, day) == every limit in all { allows(limit, day, applicant, as_of, reading) }
   }
 }
 
 fn latest(all: [Limit], applicant: Applicant, as_of: time.Date, reading: Reading) -> time.Date? {
+  claim is_first_day(result, all, applicant, as_of, reading)
+
   var found: time.Date? = first_day
-  for limit in all {
+  for at, limit in all {
+    invariant is_first_day(found, all[..at], applicant, as_of, reading)
+
     day = limit.opens(applicant, as_of, reading)
     if is_earlier(found, day) { found = day }
   }
@@ -43,6 +69,10 @@ fn latest(all: [Limit], applicant: Applicant, as_of: time.Date, reading: Reading
 
 // The first day whose work this limit lets count, if there is one.
 pub fn Limit.opens(self, applicant: Applicant, as_of: time.Date, reading: Reading) -> time.Date? {
+  claim every day: time.Date {
+    has_come(result, day) == allows(self, day, applicant, as_of, reading)
+  }
+
   match self {
     :within_months(months) => start_of_last(months, as_of)
     :after_degree(rule) =>

@@ -4,9 +4,10 @@ import time
 import ./calendar { month_count }
 import ./credit { FullTimeHours }
 import ./degrees { DegreeRule }
-import ./jobs { Scope }
+import ./jobs { Reading, Scope }
 import ./limits { Limit, RecentMonths }
 import ./names { Name }
+import ./open_days { binds_part, binds_total, counts_in_part, counts_in_total, has_come }
 import ./qualifications { Applicant }
 
 // No history can hold more months than the calendar does.
@@ -33,6 +34,10 @@ pub Posting is Json
 // The claims about months call these two, so each says for itself what it takes from the posting.
 pub fn Posting.scope(self, applicant: Applicant) -> Scope {
   claim result.as_of == @as_of and result.field == @experience.duties and result.duties.is_empty()
+  claim (result.opening is not none) == any limit: Limit { binds_total(limit, self) }
+  claim every day: time.Date, reading: Reading {
+    has_come(result.opens(reading), day) == counts_in_total(day, self, applicant, reading)
+  }
 
   Scope {
     as_of: @as_of,
@@ -45,6 +50,10 @@ pub fn Posting.scope_of(self, part: Part, applicant: Applicant) -> Scope {
   claim result.as_of == @as_of
     and result.field == @experience.duties
     and result.duties == part.duties
+  claim (result.opening is not none) == any limit: Limit { binds_part(limit, part, self) }
+  claim every day: time.Date, reading: Reading {
+    has_come(result.opens(reading), day) == counts_in_part(day, part, self, applicant, reading)
+  }
 
   Scope {
     as_of: @as_of,
@@ -94,6 +103,14 @@ fn listed(
   after_degree: DegreeRule?,
   after_license: Name?,
 ) -> List<Limit> {
+  claim every limit: Limit {
+    result.has(limit) == match limit {
+      :within_months(months) => within_months == months
+      :after_degree(rule) => after_degree == rule
+      :after_license(name) => after_license == name
+    }
+  }
+
   var found = List<Limit>()
   if within_months is some(months) { found.push(:within_months(months)) }
   if after_degree is some(rule) { found.push(:after_degree(rule)) }
