@@ -276,6 +276,35 @@ pub proof fn filling_in_narrows(exact: [Degree], vague: [Degree], needs: Needs, 
   claim if can_fill(exact, needs, as_of, :generous) { can_fill(vague, needs, as_of, :generous) }
 }
 
+// Degrees that fill the needs still do when another is added.
+pub proof fn more_degrees_still_fill(
+  held: [Degree],
+  added: Size,
+  needs: Needs,
+  as_of: time.Date,
+  reading: Reading,
+) {
+  require added < held.size <= Size.max_items()
+
+  spec fewer = held.without(added)
+  claim if can_fill(fewer, needs, as_of, reading) { can_fill(held, needs, as_of, reading) }
+
+  prove every uses: Uses {
+    if is_valid(uses, fewer, needs, as_of, reading) { can_fill(held, needs, as_of, reading) }
+  } by {
+    spec moved = Uses {
+      for_education: after_insert(uses.for_education, added),
+      for_experience: after_insert(uses.for_experience, added),
+    }
+
+    prove is_valid(moved, held, needs, as_of, reading)
+  }
+}
+
+spec fn after_insert(used: Size?, added: Size) -> Size? {
+  if used is some(at) and at >= added { Size.of(at + 1) } else { used }
+}
+
 const first_award = time.Date { year: first_year, month: 1, day: 1 }
 
 // Two entries at one level take two award dates, and none is accepted before 1900.

@@ -8,7 +8,7 @@ import ./experience
 import ./jobs { Job, Reading, Scope }
 import ./licenses
 import ./limits { Limit }
-import ./open_days { allows, has_come }
+import ./open_days { allows, binds_part, binds_total, counts_in_part, counts_in_total, has_come }
 import ./postings { Posting }
 import ./qualifications { Applicant, Assessment, assess }
 import ./rules { qualifies }
@@ -53,6 +53,49 @@ pub proof fn adding_a_job_never_hurts(
 
   still_qualifies(posting, before, after, added, :strict)
   still_qualifies(posting, before, after, added, :generous)
+}
+
+// Any degree or any license may be added, anywhere in its list.
+pub proof fn adding_a_degree_or_license_never_hurts(
+  posting: Posting,
+  before: Applicant,
+  after: Applicant,
+  added: Size,
+) {
+  spec adds_degree = added < after.degrees.size and after.degrees.without(added) == before.degrees
+  spec adds_license =
+    added < after.licenses.size and after.licenses.without(added) == before.licenses
+
+  require before.jobs == after.jobs
+  require adds_degree or before.degrees == after.degrees
+  require adds_license or before.licenses == after.licenses
+
+  claim assess(posting, after).verdict.rank >= assess(posting, before).verdict.rank
+
+  prove every reading: Reading {
+    if qualifies(posting, before, reading) { qualifies(posting, after, reading) }
+  } by {
+    // Each limit opens no later, and the degrees that filled a route's needs still do.
+    earlier_openings_earn_no_less(after.jobs, posting, after, before, reading)
+    prove every needs: Needs {
+      if degrees.can_fill(before.degrees, needs, posting.as_of, reading) {
+        degrees.can_fill(after.degrees, needs, posting.as_of, reading)
+      }
+    } by {
+      if adds_degree {
+        degrees.more_degrees_still_fill(after.degrees, added, needs, posting.as_of, reading)
+      }
+    }
+  }
+}
+
+// Any number of limits may be added, to the total or to its parts.
+pub proof fn adding_a_limit_never_helps(loose: Posting, tight: Posting, applicant: Applicant) {
+  require differ_only_in_limits(loose, tight), keeps_limits(tight, loose)
+  claim assess(tight, applicant).verdict.rank <= assess(loose, applicant).verdict.rank
+
+  qualifies_under_fewer_limits(loose, tight, applicant, :strict)
+  qualifies_under_fewer_limits(loose, tight, applicant, :generous)
 }
 
 // Supplying any missing facts can settle a "needs clarification", and changes no other verdict. The
@@ -140,6 +183,40 @@ pub proof fn later_work_earns_nothing(
   } by {
     later_work_is_ignored(before.jobs, after.jobs, at, posting.scope_of(part, before), full_time)
   }
+}
+
+// A job that has no day which certainly counts toward a minimum adds nothing to its credit.
+pub proof fn earlier_work_earns_nothing(
+  posting: Posting,
+  before: Applicant,
+  after: Applicant,
+  added: Size,
+) {
+  require differ_only_in_jobs(before, after)
+  require added < after.jobs.size and after.jobs.without(added) == before.jobs
+
+  spec job = after.jobs[added]
+  spec was = assess(posting, before)
+  spec now = assess(posting, after)
+  claim now.experience.credited == was.experience.credited or any day: time.Date {
+    days.is_held_on(day, job, :strict) and counts_in_total(day, posting, before, :strict)
+  }
+
+  claim every at, part in posting.experience.including {
+    now.including[at].credited == was.including[at].credited or any day: time.Date {
+      days.is_held_on(day, job, :strict) and counts_in_part(day, part, posting, before, :strict)
+    }
+  } by {
+    earlier_work_is_ignored(
+      after.jobs,
+      added,
+      posting.scope_of(part, before),
+      posting.full_time_hours,
+    )
+  }
+
+  jobs_move_no_opening(posting, before, after)
+  earlier_work_is_ignored(after.jobs, added, posting.scope(before), posting.full_time_hours)
 }
 
 // Whether the only change is at `at`, and is a new job that starts after `as_of`, or a new end for
@@ -440,4 +517,75 @@ proof fn more_days_earn_no_less(
     history.map(job => job.stint(narrow, reading)),
     full_time,
   )
+}
+
+spec fn differ_only_in_limits(a: Posting, b: Posting) -> Bool {
+  a.as_of == b.as_of
+    and a.full_time_hours == b.full_time_hours
+    and a.education == b.education
+    and a.licenses == b.licenses
+    and a.degree_for_experience == b.degree_for_experience
+    and a.experience_for_education == b.experience_for_education
+    and a.experience.months == b.experience.months
+    and a.experience.duties == b.experience.duties
+    and a.experience.including.size == b.experience.including.size
+    and every at, part in a.experience.including {
+      part.months == b.experience.including[at].months
+        and part.duties == b.experience.including[at].duties
+    }
+}
+
+// Whether each limit that binds a minimum of `loose` binds that of `tight` too.
+spec fn keeps_limits(tight: Posting, loose: Posting) -> Bool {
+  keeps_total = every limit: Limit {
+    if binds_total(limit, loose) { binds_total(limit, tight) }
+  }
+
+  keeps_total and every at, part in loose.experience.including {
+    tight.experience.including.get(at) is some(kept) and every limit: Limit {
+      if binds_part(limit, part, loose) { binds_part(limit, kept, tight) }
+    }
+  }
+}
+
+proof fn qualifies_under_fewer_limits(
+  loose: Posting,
+  tight: Posting,
+  applicant: Applicant,
+  reading: Reading,
+) {
+  require differ_only_in_limits(loose, tight), keeps_limits(tight, loose)
+  claim if qualifies(tight, applicant, reading) { qualifies(loose, applicant, reading) }
+
+  spec history = applicant.jobs
+  spec hours = loose.full_time_hours
+  more_days_earn_no_less(history, loose.scope(applicant), tight.scope(applicant), hours, reading)
+  prove every at, part in loose.experience.including {
+    narrow = tight.scope_of(tight.experience.including[at], applicant)
+    earns_no_less(history, loose.scope_of(part, applicant), narrow, hours, reading)
+  } by {
+    spec narrow = tight.scope_of(tight.experience.including[at], applicant)
+    more_days_earn_no_less(history, loose.scope_of(part, applicant), narrow, hours, reading)
+  }
+}
+
+proof fn earlier_work_is_ignored(
+  history: [Job],
+  added: Size,
+  scope: Scope,
+  full_time: FullTimeHours,
+) {
+  require added < history.size
+
+  spec has_open_day = any day: time.Date {
+    days.is_held_on(day, history[added], :strict) and has_come(scope.opens(:strict), day)
+  }
+
+  claim has_open_day
+    or experience.earned(history.without(added), scope, full_time, :strict)
+      == experience.earned(history, scope, full_time, :strict)
+
+  if not has_open_day {
+    days.same_hours_earn_the_same(history.without(added), history, scope, full_time, :strict)
+  }
 }
