@@ -368,7 +368,7 @@ proof fn good_answers_confirm(
   spec second_date = day_other_than(date_of(halfway, uses.for_education), as_of)
   spec answered = with_answers(halfway, uses.for_experience, b, second_date)
   prove is_filled_in(answered, held, as_of)
-  prove is_valid(uses, answered, needs, as_of, :strict)
+  prove is_valid(uses, answered, needs, as_of, :strict)  // So it's the list that the claim needs.
 }
 
 spec fn date_of(held: [Degree], used: Size?) -> time.Date? { held.get(try used)?.awarded }

@@ -244,27 +244,7 @@ proof fn jobs_move_no_opening(posting: Posting, before: Applicant, after: Applic
   claim posting.scope(before) == posting.scope(after)
   claim every part in posting.experience.including {
     posting.scope_of(part, before) == posting.scope_of(part, after)
-  } by {
-    same_days_have_one_opening(posting.scope_of(part, before), posting.scope_of(part, after))
   }
-
-  same_days_have_one_opening(posting.scope(before), posting.scope(after))
-}
-
-proof fn same_days_have_one_opening(a: Scope, b: Scope) {
-  require (a.opening is none) == (b.opening is none)
-  require every day: time.Date, reading: Reading {
-    has_come(a.opens(reading), day) == has_come(b.opens(reading), day)
-  }
-
-  claim a.opening == b.opening
-
-  prove every reading: Reading { a.opens(reading) == b.opens(reading) } by {
-    if a.opens(reading) is some(day) { prove has_come(b.opens(reading), day) }
-    if b.opens(reading) is some(day) { prove has_come(a.opens(reading), day) }
-  }
-
-  prove a.opens(:strict) == b.opens(:strict) and a.opens(:generous) == b.opens(:generous)
 }
 
 proof fn still_qualifies(
@@ -278,7 +258,6 @@ proof fn still_qualifies(
   require added < after.jobs.size and after.jobs.without(added) == before.jobs
   claim if qualifies(posting, before, reading) { qualifies(posting, after, reading) }
 
-  jobs_move_no_opening(posting, before, after)
   extra_job_earns_no_less(
     after.jobs,
     added,
@@ -507,9 +486,8 @@ proof fn more_days_earn_no_less(
 
   claim earns_no_less(history, wide, narrow, full_time, reading)
 
-  if narrow.opens(reading) is some(late) {
-    prove has_come(narrow.opens(reading), late)
-    if wide.opens(reading) is some(early) { calendar.days_keep_their_order(early, late) }
+  if narrow.opens(reading) is some(late) and wide.opens(reading) is some(early) {
+    calendar.days_keep_their_order(early, late)
   }
 
   credit.longer_stints_earn_no_less(

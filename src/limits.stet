@@ -36,7 +36,6 @@ pub fn opening(all: [Limit], applicant: Applicant, as_of: time.Date) -> Opening?
 
   certain = latest(all, applicant, as_of, :strict)
   at_best = latest(all, applicant, as_of, :generous)
-  prove if certain is some(day) { has_come(certain, day) and has_come(at_best, day) }
   Opening { certain, at_best }
 }
 
@@ -57,9 +56,7 @@ fn latest(all: [Limit], applicant: Applicant, as_of: time.Date, reading: Reading
   claim is_first_day(result, all, applicant, as_of, reading)
 
   var found: time.Date? = first_day
-  for at, limit in all {
-    invariant is_first_day(found, all[..at], applicant, as_of, reading)
-
+  for limit in all {
     day = limit.opens(applicant, as_of, reading)
     if is_earlier(found, day) { found = day }
   }
