@@ -19,6 +19,25 @@ awk 'BEGIN {
 "$PROGRAM" posting.json long.json > out
 grep -qF 'Experience: unmet, 60000 of 97200 months, 37200 missing' out
 
+# The same jobs under all three limits, with 5,000 undated degrees and licenses. From 6850 there are
+# 50 years at full time, and one at half.
+echo '{"title": "Recent", "as_of": "6900-12-31", "experience": {"months": 1000, "within_months": 1200,
+  "after_degree": {"level": "master", "subjects": ["law"]}, "after_license": "RN"}}' > limited.json
+{
+  sed 's/}$//' long.json
+  awk 'BEGIN {
+    printf ", \"degrees\": [{\"level\": \"master\", \"subject\": \"law\", \"awarded\": \"6850-01-01\"}"
+    for (i = 0; i < 5000; i++) printf ", {\"level\": \"master\"}"
+    printf "], \"licenses\": [{\"name\": \"RN\", \"issued\": \"6840-01-01\"}"
+    for (i = 0; i < 5000; i++) printf ", {\"name\": \"RN\"}"
+    print "]}"
+  }'
+} > vague.json
+"$PROGRAM" limited.json vague.json > out
+grep -qF 'Experience: needs clarification, 606 of 1000 months, 394 missing' out
+grep -qF 'Left out by date: 59394 months' out
+[ "$(grep -c 'Ask about' out)" = 15000 ]
+
 # 5,000 applicants in one run.
 echo '{"name": "Bob", "jobs": [{"title": "Job", "start": "1900-01", "end": "present",
   "hours_per_week": 168, "duties": ["supervising"]}]}' > bob.json
