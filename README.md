@@ -27,15 +27,17 @@ Where the degrees are unmet, a need that the applicant could fill names the firs
 fill it, and each other need's line ends with ": missing".
 
 Name as many applicants as you like. `--json` prints a line for each, with the result of every
-route, and counts jobs and degrees from 0. The exit code is 0 whatever the verdicts, 2 if a file or
-an argument was refused, and 3 if output was lost. One bad application doesn't stop the others.
+route, and counts jobs, degrees and licenses from 0. The exit code is 0 whatever the verdicts, 2 if
+a file or an argument was refused, and 3 if output was lost. One bad application doesn't stop the
+others.
 
 ### A posting
-Only `title` and `as_of` are required. [examples/posting.json](examples/posting.json) has every field.
+Only `title` and `as_of` are required. [examples/posting.json](examples/posting.json) has every field
+but the [limits by date](#limits-by-date).
 
 | Field | Meaning |
 |-|-|
-| `as_of` | The day by which the minimums must be met. Later work and degrees don't count. |
+| `as_of` | The day by which the minimums must be met. Later work, degrees and licenses don't count. |
 | `full_time_hours` | The hours in a full-time week, 40 by default. |
 | `education` | A `level` or higher, in any of `subjects`. The levels are `high_school`, `associate`, `bachelor`, `master` and `doctorate`. |
 | `experience` | `months` in jobs with any of `duties`. Each part in `including` is `months` of those, in jobs that also had any of its `duties`. |
@@ -50,21 +52,64 @@ Only `name` is required. See [examples/ann.json](examples/ann.json).
 
 | Field | Each item has |
 |-|-|
-| `jobs` | A `title`, and if they're known `start`, `end`, `hours_per_week` and `duties`. A date is `"2021-06-30"`, `"2021-06"` or `"2021"`, and an end may be `"present"`. A file is refused if a start or an end is before 1900. |
+| `jobs` | A `title`, and if they're known `start`, `end`, `hours_per_week` and `duties`. A date is `"2021-06-30"`, `"2021-06"` or `"2021"`, and an end may be `"present"`. |
 | `degrees` | A `level`, and optionally `subject` and the day it was `awarded`. |
-| `licenses` | A `name`, and optionally the day it `expires`. |
+| `licenses` | A `name`, and optionally the day it was `issued` and the day it `expires`. |
+
+A file is refused if a `start`, an `end`, an `awarded` or an `issued` is before 1900, or if a license
+is issued after it expires.
 
 Two entries at one level are two degrees only if their subjects differ and their award dates differ
 too. So a double major, entered once for each major, can meet the education minimum or replace
 experience, but not both. The limit is that two real degrees at one level count as one if they share
 a subject or an award date. Where the verdict turns on whether two entries are one degree, an undated
 one gets the question "When was it awarded?", or `{"about":"degree_date","degree":1}` in JSON. For
-all else, a degree with no date is in hand.
+all else but a limit by date, a degree with no date is in hand.
 
 Duties, subjects and licenses are labels, and not free text. They match the posting's if they differ
 only in case, in invisible characters, in the kind and amount of space between and around their
 words, or in the kind of apostrophe (', ‘ or ’) or hyphen (-, or U+2010 to U+2015). Other punctuation
 counts, so "C" isn't "C#", and nor is "supervisor" "supervising". Labels print as they were typed.
+
+### Limits by date
+The experience, and each of its parts, may have any of these. Each gives an opening day, which
+itself counts.
+
+| Field | Opens on |
+|-|-|
+| `within_months` | The first of the month that's reached by going back that many months from the day after `as_of`. It has to be 1 to 1,200, and at least that minimum's `months`. |
+| `after_degree` | The earliest award date among the degrees that fit. It's written like `education`, and doesn't use the degree up. |
+| `after_license` | The earliest `issued` among the licenses of that name, expired or not. Lapses aren't deducted. |
+
+```json
+"experience": {"months": 24, "within_months": 60, "after_license": "RN",
+  "after_degree": {"level": "master", "subjects": ["nursing"]}}
+```
+
+Work counts from the latest opening, and a part obeys the total's limits as well as its own. Without
+the degree or the license, nothing counts. Limits hold on every route, also for months that replace
+education.
+
+An entry with no date, or without a subject that's needed, opens nothing for certain. At best it
+fits, and if it's undated it precedes all work. For a minimum in doubt, those facts are asked for if
+the entry could open a limit earlier than is certain, unless another limit rules out those days
+anyway. A license's question comes last, and is `{"about":"license_date","license":0}` in JSON.
+
+```text
+Oz, for Educator: needs clarification
+  Experience: needs clarification, 12 of 24 months, 12 missing
+    Within the last 60 months: from 2022-01-01
+    After at least a master's degree in nursing: from 2026-01-01
+    After license RN: from 2019-07-01
+    12 months from job 1, Nurse
+    Left out by date: 72 months
+  Ask about degree 1, a master's degree: What subject is it in?
+```
+
+A limit with no certain opening says "date unknown" if some entry could open it, and otherwise
+"missing". What's left out is the credit that the minimum would show with no limits at all, less the
+credit shown. In JSON and in the library, a minimum under any limit, its own or the total's, has
+`left_out`. It also has `counted_from` if each of those limits has a certain opening.
 
 ## The library
 `qualifications.assess(posting, applicant)` in [src/qualifications.stet](src/qualifications.stet)
@@ -73,6 +118,8 @@ returns an `Assessment`, and `report.text` words it. Neither reads a file or the
 
     stet build examples/demo.stet -o tmp/demo
     tmp/demo    # unmet, 6.00 months missing
+
+For one limit's opening, call `opens` on an item of `Experience.limits()` or `Part.limits()`.
 
 Time grows with the square of one applicant's jobs, and 5,000 of them take about a second.
 
@@ -83,10 +130,15 @@ These hold for every assessment that returns. That `assess` never panics is only
 They're about the entries as given. A part-time job that's listed twice counts as two jobs, and one
 degree that's listed under two subjects and two award dates counts as two degrees.
 
+**The openings** (the claims in [src/postings.stet](src/postings.stet), in the terms of
+[src/open_days.stet](src/open_days.stet))
+- The days from a minimum's opening on are just those that all of its limits allow, the total's
+  included. That holds for the certain opening, and for the best one that missing facts leave.
+
 **The months** ([src/days.stet](src/days.stet), [src/caps.stet](src/caps.stet))
-- A minimum's credit is a sum over the calendar days through `as_of`, rounded down to hundredths.
-  Each day is an equal share of its month, and earns the combined hours of the jobs with the right
-  duties that were certainly held on it, up to full time.
+- A minimum's credit is a sum over the calendar days from its certain opening through `as_of`,
+  rounded down to hundredths. Each day is an equal share of its month, and earns the combined hours
+  of the jobs with the right duties that were certainly held on it, up to full time.
 - No minimum is credited with more months than there are calendar months in which such a job had
   hours.
 - Each job is shown with what it adds to those listed before it, unless that rounds to nothing. That
@@ -96,14 +148,17 @@ degree that's listed under two subjects and two award dates counts as two degree
 **The assessment** (the claims of `assess`, in the terms of [src/rules.stet](src/rules.stet))
 - The verdict is "met" exactly when some permitted route and every other minimum hold with missing
   facts taken at their worst, and "unmet" exactly when they fail with those facts at their best.
-  The facts that can be missing are a job's dates, hours and duties, and a degree's subject and
-  award date. At its worst, a job with a missing date has no days at all, and a degree with none is
-  in hand, but is the same degree as any other entry at its level.
+  The facts that can be missing are a job's dates, hours and duties, a degree's subject and award
+  date, and a license's issue date. At its worst, a job with a missing date has no days at all. An
+  undated degree or license is held but opens no limit, and such a degree is the same as any other
+  entry at its level.
 - Just the permitted routes are shown, each with its true verdict and what it lacks. The closest has
   the best verdict, then the fewest degrees missing, then the fewest months.
 - The months required are the posting's, after the closest route's trades. `months_missing` is the
   largest shortfall of that total and the parts, and `licenses_missing` is just those that aren't
-  listed, or that expired before `as_of`.
+  listed, that expired before `as_of`, or that were issued after it.
+- Just the minimums under a limit have `left_out`, which is their credit with no limits less the
+  credit shown. Their `counted_from` is the certain opening, if there is one.
 - "Met" never comes with months or a license missing, and "unmet" always shows missing months, a
   missing degree or a missing license.
 - A met route shows a degree for each need, of the right level and subject and not awarded after
@@ -111,14 +166,19 @@ degree that's listed under two subjects and two award dates counts as two degree
   both education and experience. None is met on two entries that a missing subject or date could
   make the same.
 
-**Changing an application** ([src/laws.stet](src/laws.stet))
+**Changing an application or a posting** ([src/laws.stet](src/laws.stet))
 - Adding a job, anywhere in a history, never lowers the verdict or raises the months missing.
+- Adding a degree or a license never lowers the verdict, and adding limits to a posting never
+  raises it.
 - Supplying missing facts never overturns a "met" or an "unmet". That covers a job's dates, hours
   and duties, so long as the dates are in order, a degree's subject and award date, and a license's
-  expiry. The exceptions are a degree that proves to be awarded after `as_of`, a license that proves
-  to have expired, and the exact days of a date given as a month.
+  issue date and expiry. The exceptions are a degree that proves to be awarded after `as_of`, a
+  license that proves to have expired or to be issued after `as_of`, and the exact days of a date
+  given as a month.
 - If a route's degrees need clarification, some answers about their subjects and dates would make
-  them met.
+  them met. This leaves out two entries at one level if `as_of` is 1900-01-01 or earlier.
+- Work before a minimum's opening earns nothing. Adding a job with no day from the certain opening
+  on leaves that minimum's credit as it was.
 - Work after `as_of` earns nothing. Neither the verdict nor any minimum's credit is changed by adding
   a job that starts later, or by moving the end of one that lasts through that day either way. This
   leaves out a job that ends before it starts, which is read as undated.
@@ -127,15 +187,16 @@ degree that's listed under two subjects and two award dates counts as two degree
 - Whether two labels are the same. The proofs take that as given.
 - The questions: that there are some just when clarification is needed, that each is about a real
   gap in a minimum that's in doubt, and that answering them settles the verdict.
-- Which of several equally close routes is named, and that the order of jobs and degrees changes
-  neither the verdict nor the months missing.
+- Which of several equally close routes is named, and that the order of jobs, degrees and licenses
+  changes neither the verdict nor the months missing.
 - Reading the files, dates included, and printing the report and the JSON.
 
 Generated applications are also checked against a separate model that walks the calendar a day at a
 time, in case a claim and the code share a mistake.
 
 ### Checked as input is read
-The ranges of hours and months, that no job's date is before 1900, that no label is blank, and that a
-posting's parts and trades fit its minimums.
+The ranges of hours and months, that no job, award or issue date is before 1900, that no license is
+issued after it expires, that no label is blank, and that a posting's parts, trades and
+`within_months` fit its minimums. These rules are on the types, so they bind library callers too.
 
 [NOTES.md](NOTES.md) has the decisions made where the spec is silent.
