@@ -1,10 +1,18 @@
 # Notes
 
 ## Open questions about the spec
-- **Does a day with no work on it "certainly not count"?** For now: no. That's only a day before the
+- **What if a later entry of the same job has more hours, or a duty that the first lacks?** For now:
+  toward each minimum, a shared day counts at the most hours of any entry that counts toward it. The
+  first is credited with its own hours, and a later one with just what it has beyond those. Taking
+  the first entry alone would break rule 4: a 10-hour entry put ahead of a 40-hour one would turn
+  "met" into "unmet".
+- **When do vague dates "certainly share a day"?** For now: only if there's a day that each entry
+  certainly covers. So one from "2020" to "2020", like one with no end, is never reported as a
+  repeat, even of an entry that covers all of 2020. Its hours still aren't added to that entry's.
+- **Does a day with no work on it "certainly not count"?** Decided: no. That's only a day before the
   earliest that a minimum could open, or after `as_of`. So for a minimum in doubt, an undated degree
   or license is asked about even if no job reaches back to the days that it could add.
-- **Must a missing subject be one subject for the whole posting?** For now: no. At best it fits each
+- **Must a missing subject be one subject for the whole posting?** Decided: no. At best it fits each
   limit, and each route, taken separately. So if the education takes only law and a limit only
   nursing, one degree with no subject needs clarification, though either answer gives "unmet".
 - **Is a contradictory answer another exception to rule 6?** Decided: it isn't taken as supplying
@@ -16,8 +24,8 @@
 - **Could a missing start be before 1900?** Decided: yes, as far back as the year 0, though such an
   answer would be refused. So a job with no start and an hour or so a week can need clarification
   where no answer gives "met".
-- **Is a job that's entered twice one job or two?** Decided: two, while nothing names the employer.
-  So 20 hours a week, entered twice, earns full time.
+- **Is a job that's entered twice one job or two?** Decided: one, if both entries name the employer,
+  and their employers and titles match. Otherwise 20 hours a week, entered twice, earns full time.
 - **Should a label that matches nothing need clarification?** Decided: no. It doesn't count, and
   raises no question.
 - **Are a license's expiry, a job's exact days or an omitted list asked for?** Decided: no. A license
@@ -43,6 +51,7 @@
 ## Rules that must always hold
 1. A calendar month never earns more than one month of experience, however many jobs overlap.
 2. Part-time work earns its share of a full-time month, and part-time jobs held together add up.
+   Entries at different employers, under different titles or with no employer are different jobs.
 3. A degree used to meet the education minimum can't also replace experience, even when it's entered
    once for each major.
 4. Adding a job, a degree or a license never disqualifies an applicant.
@@ -55,6 +64,9 @@
 9. Work before a minimum's opening earns nothing toward it, on any route. That's the latest opening
    of its limits, and a part has the total's limits as well as its own.
 10. Adding a limit to a posting never improves a verdict.
+11. A job counts once on a day that its entries share. So entering one that names its employer a
+    second time, unchanged, changes neither the verdict nor any minimum's credit.
+12. An entry with no employer repeats nothing. That isn't a missing fact, and it's never asked for.
 
 ## Other rules
 - A job's first and last day both count. A bare year could be any day in it.
@@ -64,6 +76,8 @@
 - A job with no end isn't taken to be current, and one with no duties listed (`[]`) had none.
 - Where jobs overlap by more than full time, the one listed first gets the credit. Each minimum is
   credited separately, so a part may name a job that the total doesn't.
+- Entries of the same job don't lend each other facts. Each counts by its own dates, hours and
+  duties, and is asked about its own gaps.
 - Months credited are rounded down to hundredths, and months missing up. A job whose share rounds to
   nothing isn't listed, though it counts in the total.
 - Months that replace education have to be in the field, and come on top of the minimum.
