@@ -2,6 +2,8 @@
 //
 // At each moment the hours of all the jobs are added, and capped at full time. Capping each moment,
 // and not each month's total, keeps two jobs in the same fortnight from passing for a whole month.
+// A job that has several entries counts once, at the most hours that any of them has at that
+// moment.
 import ./calendar { Span, Tick, month_count, ticks_per_month }
 
 pub type Hundredths = Decimal(2)
@@ -13,8 +15,11 @@ pub type FullTimeHours = Hundredths where 0 < it <= 168
 // Full-time months, rounded down. Minimums are whole months, so rounding never changes a verdict.
 pub type Months = Hundredths
 
-// A stretch of work at a steady number of hours a week.
-pub data Stint { span: Span, hours: WeeklyHours }
+// What the entries of one job have in common: the keys of their employer and their title.
+pub data JobKey { employer: Text, title: Text }
+
+// A stretch of work at a steady number of hours a week. If `job` is none, it's a job of its own.
+pub data Stint { span: Span, hours: WeeklyHours, job: JobKey? = none }
 
 // `shares` has an item for each stint. Each is rounded by itself, so they may not reach `total`.
 pub data Credit { total: Months, shares: List<Months> }
@@ -55,7 +60,8 @@ pub spec fn share_of(stints: [Stint], at: Int, full_time: FullTimeHours) -> Int 
   added_before(stints, at, full_time, end_of_time) * 100 / (full_time.units * ticks_per_month)
 }
 
-// Where stints overlap by more than full time, those that come first in the list get the credit.
+// Where stints of one job overlap, or any do by more than full time, those that come first in the
+// list get the credit.
 pub fn credit(stints: [Stint], full_time: FullTimeHours) -> Credit {
   claim result.total.units == earned(stints, full_time)
   claim result.shares.size == stints.size
@@ -63,13 +69,14 @@ pub fn credit(stints: [Stint], full_time: FullTimeHours) -> Credit {
   claim every share in result.shares { share >= 0 }
   claim result.shares.sum(share => share.units) <= result.total.units
 
+  firsts = first_stints(stints)
   var work = List.filled(stints.size, 0), now: Tick = 0
   while now < end_of_time {
     invariant work.sum() == work_before(stints, full_time, now)
     invariant every at in 0..stints.size { work[at] == added_before(stints, at, full_time, now) }
 
     next = next_change(stints, now)
-    share_out(edit work, stints, full_time, now, next - now)
+    share_out(edit work, stints, firsts, full_time, now, next - now)
     proof steady_work(stints, full_time, now, next)
     prove every at in 0..stints.size { work[at] == added_before(stints, at, full_time, next) } by {
       steady_work(stints[..at], full_time, now, next)
@@ -84,6 +91,16 @@ pub fn credit(stints: [Stint], full_time: FullTimeHours) -> Credit {
   }
 
   Credit { total: in_months(work.sum(), full_time), shares: work.map(w => in_months(w, full_time)) }
+}
+
+// For each stint, the position of its job's first one, so that keys aren't compared at each moment.
+fn first_stints(stints: [Stint]) -> List<Size> {
+  var firsts = List<Size>(), seen = Map<JobKey, Size>()
+  for at, stint in stints {
+    firsts.push(if stint.job is some(key) { seen.get_or_insert(key, at) } else { at })
+  }
+
+  firsts
 }
 
 // Returns the first moment after `now` at which a stint starts or ends.
@@ -102,7 +119,14 @@ fn next_change(stints: [Stint], now: Tick) -> Tick {
 }
 
 // Adds `ticks` of work at the hours of `now`, until a full-time week has been handed out.
-fn share_out(edit work: [Int], stints: [Stint], full_time: FullTimeHours, now: Tick, ticks: Tick) {
+fn share_out(
+  edit work: [Int],
+  stints: [Stint],
+  firsts: [Size],
+  full_time: FullTimeHours,
+  now: Tick,
+  ticks: Tick,
+) {
   require work.size == stints.size
   claim work.sum() == (old work).sum() + ticks * rate_at(stints, full_time, now)
   claim every at in 0..stints.size {
@@ -110,6 +134,7 @@ fn share_out(edit work: [Int], stints: [Stint], full_time: FullTimeHours, now: T
   }
 
   var given = 0
+  var peaks = List.filled(stints.size, 0)  // Each job's most hours so far, at its first stint.
   for at, stint in stints {
     invariant given == rate_at(stints[..at], full_time, now)
     invariant work.sum() == (old work).sum() + ticks * given
@@ -118,7 +143,9 @@ fn share_out(edit work: [Int], stints: [Stint], full_time: FullTimeHours, now: T
     }
 
     if stint.span.from <= now < stint.span.to {
-      share = min(stint.hours.units, full_time.units - given)
+      extra = max(stint.hours.units - peaks[firsts[at]], 0)
+      peaks[firsts[at]] += extra
+      share = min(extra, full_time.units - given)
       work[at] += ticks * share
       given += share
     }

@@ -1,7 +1,7 @@
 // A job as the applicant gave it, and how much of it counts.
 import time
 import ./calendar { Span, When, first_year }
-import ./credit { Stint, WeeklyHours }
+import ./credit { JobKey, Stint, WeeklyHours }
 import ./days
 import ./limits { Opening }
 import ./names { Name }
@@ -9,6 +9,7 @@ import ./names { Name }
 // A fact that's none wasn't given. An empty list of duties says that the job had none to report.
 pub data Job {
   title: Text,
+  employer: Name? = none,  // It's never asked for. An entry with none repeats no other.
   start: JobStart? = none,
   end: JobEnd? = none,
   hours_per_week: WeeklyHours? = none,
@@ -67,10 +68,15 @@ pub table Gap    | question: Str {
 
 const most_hours: WeeklyHours = 168
 
+// Entries that have the same key are one job. One that has none is a job of its own.
+pub fn Job.key(self) -> JobKey? {
+  JobKey { employer: (try @employer).key, title: names.key_of(@title) }
+}
+
 // A job that's outside the scope becomes a stint with no hours.
 pub fn Job.stint(self, scope: Scope, reading: Reading) -> Stint {
   hours = if @is_in(scope, reading) { @hours(reading) } else { 0 }
-  Stint { span: scope.trim(@span(scope.as_of, reading), reading), hours }
+  Stint { span: scope.trim(@span(scope.as_of, reading), reading), hours, job: @key() }
 }
 
 // The facts that leave open what this job earns in a scope.

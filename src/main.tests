@@ -618,3 +618,83 @@ test "with all three limits, only what could add a day is asked for" with scenar
       """
   })
 }
+
+fn registrar(months: Int) -> Text {
+  "\{\"title\": \"Registrar\", \"as_of\": \"2026-12-31\", \"experience\": \{\"months\": {months}}}"
+}
+
+// Each of `entries` is a job's fields, without the braces.
+fn worker(name: Str, entries: [Text]) -> Text {
+  "\{\"name\": \"{name}\", \"jobs\": [{entries.map(fields => "\{{fields}}").join(", ")}]}"
+}
+
+const acme_clerk = `"title": "Clerk", "employer": "Acme"`
+
+// An end that's "" wasn't given.
+fn entry(start: Str, end: Str, labels: Str = acme_clerk, hours: Int = 20) -> Text {
+  ending = if end == "" { "" } else { ", \"end\": \"{end}\"" }
+  "{labels}, \"start\": \"{start}\"{ending}, \"hours_per_week\": {hours}"
+}
+
+test "jobs at different employers, under different titles or with no employer add up"
+    with scenarios {
+  with_tool(() => {
+    labels = [
+      acme_clerk,
+      `"title": "Clerk", "employer": "Birch"`,
+      `"title": "Cashier", "employer": "Acme"`,
+      `"title": "Clerk"`,
+      `"title": "Clerk"`,
+    ]
+
+    raj = worker("Raj", labels.map(own => entry("2025-01", "2025-12", own, 8)))
+    expect output_for(registrar(12), raj) == """
+      Raj, for Registrar: met
+        Experience: met, 12 of 12 months
+          2.4 months from job 1, Clerk
+          2.4 months from job 2, Clerk
+          2.4 months from job 3, Cashier
+          2.4 months from job 4, Clerk
+          2.4 months from job 5, Clerk
+      """
+  })
+}
+
+test "a second entry with no end could add only the days that the first lacks" with scenarios {
+  with_tool(() => {
+    val = worker("Val", [entry("2024-01", "2024-12"), entry("2024-01", "")])
+    expect output_for(registrar(15), val) == """
+      Val, for Registrar: needs clarification
+        Experience: needs clarification, 6 of 15 months, 9 missing
+          6 months from job 1, Clerk
+        Ask about job 2, Clerk: When exactly did it end, or is it still held?
+      """
+
+    wes = worker("Wes", [entry("2025-01", "2025-12"), entry("2025-01", "")])
+    expect output_for(registrar(15), wes) == """
+      Wes, for Registrar: unmet
+        Experience: unmet, 6 of 15 months, 9 missing
+          6 months from job 1, Clerk
+      """
+  })
+}
+
+test "a blank employer is refused, with its place" with scenarios {
+  with_tool(() => {
+    yan = worker("Yan", [entry("2026-01", "2026-12")])
+    write_file("posting", registrar(6))
+    write_file("xia", yan.replace("Yan", "Xia").replace("Acme", " "))
+    write_file("yan", yan)
+    for_yan = """
+      Yan, for Registrar: met
+        Experience: met, 6 of 6 months
+          6 months from job 1, Clerk
+      """
+
+    expect run_command("posting xia yan") == CommandResult {
+      exit_code: 2,
+      stdout: "{for_yan}\n\n",
+      stderr: "qualify: xia: \"jobs[0].employer\": can't be blank\n",
+    }
+  })
+}

@@ -3,7 +3,7 @@
 // and degrees often compete.
 import time
 import ./calendar { When }
-import ./credit { WeeklyHours }
+import ./credit { Months, WeeklyHours }
 import ./degrees { Degree, DegreeRule, Level }
 import ./jobs { End, Job }
 import ./licenses { License }
@@ -12,6 +12,7 @@ import ./names { Name }
 import ./postings { DegreeTrade, Experience, ExperienceTrade, Part, Posting }
 import ./qualifications { Applicant, DegreeQuestion, Question, assess }
 import ./report
+import ./verdicts { Verdict }
 
 type Topic = law | tax | art
 type Few = Int where 0 <= it <= 6
@@ -25,8 +26,13 @@ table Week | hours: WeeklyHours {
   idle     | 0
 }
 
+type Firm = acme | birch
+
 // `hidden` lists what the applicant leaves out of the application, or gets out of order.
 data Work {
+  firm: Firm?,
+  is_untitled: Bool,
+  is_in_capitals: Bool,
   from: Day,
   to: Day,
   is_current: Bool,
@@ -90,10 +96,15 @@ fn Work.dates(self) -> (time.Date, time.Date) {
 
 fn topic_names(topics: [Topic]) -> List<Name> { topics.map(topic => Name(topic.name)) }
 
+fn Work.typed(self, label: Str) -> Text {
+  if @is_in_capitals { " {label.upper_ascii()}" } else { label }
+}
+
 fn Work.job(self, is_complete: Bool) -> Job {
   (first, last) = @dates()
   var job = Job {
-    title: "A job",
+    title: @typed(if @is_untitled { "" } else { "A job" }),
+    employer: @firm.map(firm => Name(@typed(firm.name))),
     start: if @in_whole_months { When.month(first.year_month()) } else { When.day(first) },
     end: End.ended(if @in_whole_months { :month(last.year_month()) } else { :day(last) }),
     hours_per_week: @week.hours,
@@ -154,6 +165,12 @@ fn Person.applicant(self, is_complete: Bool) -> Applicant {
     degrees: @studies.map(study => study.degree(is_complete)),
     licenses: @permits.map(permit => permit.license(is_complete)),
   }
+}
+
+fn Work.at_one_job(self) -> Work { Work { ..self, firm: :acme, is_untitled: false } }
+
+fn Person.at_one_job(self) -> Person {
+  Person { ..self, work: @work.map(work => work.at_one_job()) }
 }
 
 fn Schooling.rule(self) -> DegreeRule {
@@ -230,6 +247,20 @@ fn model_allows(day: time.Date, own: Limits, months: Few, person: Person) -> Boo
   not is_too_old and (has_degree or own.after is none) and (has_license or not own.is_after_license)
 }
 
+// The model: which job an entry is of, if it names its employer.
+fn model_job(work: Work) -> (Firm, Bool)? { (try work.firm, work.is_untitled) }
+
+// The model: the hours of the entries that cover a day. Each job counts once, at its longest week.
+fn model_hours(held: [Work]) -> Int {
+  var hours = held.sum(work => if work.firm is none { work.week.hours.units } else { 0 })
+  for job in Set.of(held.filter_map(model_job)) {
+    weeks = held.filter(work => model_job(work) == job).map(work => work.week.hours.units)
+    hours += weeks.max() else panic("the job came from an entry")
+  }
+
+  hours
+}
+
 // The model: hundredths of a full-time month, rounded down, toward a part or else the total.
 fn model_months(vacancy: Vacancy, person: Person, part: Size?) -> Int {
   counted = person.work
@@ -237,7 +268,7 @@ fn model_months(vacancy: Vacancy, person: Person, part: Size?) -> Int {
       (vacancy.field.is_empty() or work.topics.any(topic => vacancy.field.has(topic)))
         and not (part is some(at) and not work.topics.has(vacancy.parts[at].1))
     })
-    .map(work => (work.dates(), work.week.hours.units))
+    .map(work => (work.dates(), work))
 
   full_time = if vacancy.is_short_week { 3750 } else { 4000 }
   parts_of_month = 28 * 29 * 30 * 31
@@ -249,7 +280,9 @@ fn model_months(vacancy: Vacancy, person: Person, part: Size?) -> Int {
       continue
     }
 
-    hours = counted.sum((((first, last), weekly)) => if first <= day <= last { weekly } else { 0 })
+    held =
+      counted.filter_map((((first, last), work)) => if first <= day <= last { work } else { none })
+    hours = model_hours(held)
     total += min(hours, full_time) * parts_of_month / day.year_month().last_day().day
   }
 
@@ -498,6 +531,40 @@ test "adding any job, anywhere, never makes things worse" (
   after = assess(posting, applicant)
   expect after.verdict.rank >= before.verdict.rank
   expect after.months_missing <= before.months_missing
+}
+
+test "another entry of a job, anywhere, never makes things worse" (
+  drawn: Vacancy,
+  person: Person,
+  work: Work,
+  place: u8,
+) {
+  posting = drawn.valid().posting()
+  var applicant = person.at_one_job().applicant(false)
+  before = assess(posting, applicant)
+  applicant.jobs.insert(Int(place) % (applicant.jobs.size + 1), work.at_one_job().job(false))
+  after = assess(posting, applicant)
+  expect after.verdict.rank >= before.verdict.rank
+  expect after.experience.credited >= before.experience.credited
+}
+
+test "entering a job again with its employer, anywhere, changes no verdict or credit" (
+  drawn: Vacancy,
+  person: Person,
+  work: Work,
+  places: [u8; 2],
+) {
+  posting = drawn.valid().posting()
+  var applicant = person.applicant(false)
+  var outcomes = List<(Verdict, List<(Months, Months?)>)>()
+  for place in places {
+    applicant.jobs.insert(Int(place) % (applicant.jobs.size + 1), work.at_one_job().job(false))
+    found = assess(posting, applicant)
+    minimums = [found.experience] + found.including
+    outcomes.push((found.verdict, minimums.map(minimum => (minimum.credited, minimum.left_out))))
+  }
+
+  expect outcomes[0] == outcomes[1]
 }
 
 test "adding a degree or a license never lowers the verdict" (

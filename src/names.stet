@@ -2,13 +2,16 @@
 import unicode
 
 // `key` is worked out once, since a name is compared many times.
-pub type Name { typed: Text, key: Text }
+pub type Name { typed: Text, pub readonly key: Text }
 
 pub fn Name.new(typed: Str) -> Name {
   require not visible(typed).is_blank()
 
-  Name { typed, key: unicode.name_key(visible(typed)) }
+  Name { typed, key: key_of(typed) }
 }
+
+// Two texts are the same label if their keys are equal. All blank texts have one key.
+pub fn key_of(text: Str) -> Text { unicode.name_key(visible(text)) }
 
 // The words that a reader sees, with one space between them. Pasted text often has a no-break
 // space, a line break or a character that nobody can see. If those counted, a duty could go
