@@ -11,6 +11,7 @@ import ./limits { RecentMonths }
 import ./names { Name }
 import ./postings { DegreeTrade, Experience, ExperienceTrade, Part, Posting }
 import ./qualifications { Applicant, DegreeQuestion, Question, assess }
+import ./repeats { Repeat }
 import ./report
 import ./verdicts { Verdict }
 
@@ -447,6 +448,24 @@ test "each job is credited with what it adds to those before it" (drawn: Vacancy
     credited = credits.sum(credit => if credit.job == at { credit.months.units } else { 0 })
     expect added - 1 <= credited <= added  // The model rounds two totals, and the code one share.
   }
+}
+
+test "the repeats are those that the model finds" (drawn: Vacancy, anyone: Person) {
+  person = each(anyone, anyone.at_one_job())
+  var expected = List<Repeat>()
+  for job, work in person.work {
+    (first, last) = work.dates()
+    of = person.work[..job].find_where(earlier => {
+      (from, to) = earlier.dates()
+      work.firm is not none
+        and model_job(work) == model_job(earlier)
+        and first_day.through(closing).any(day => first <= day <= last and from <= day <= to)
+    }) else continue
+
+    expected.push(Repeat { job, of })
+  }
+
+  expect assess(drawn.valid().posting(), person.applicant(true)).repeats == expected
 }
 
 test "supplying the missing facts never overturns an answer" (drawn: Vacancy, person: Person) {

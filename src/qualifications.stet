@@ -8,6 +8,7 @@ import ./licenses { License }
 import ./limits { Doubt }
 import ./names { Name }
 import ./postings { Posting }
+import ./repeats { Repeat }
 import ./routes { Route }
 import ./rules
 import ./verdicts { Verdict }
@@ -33,7 +34,8 @@ pub data Assessment {
   licenses_missing: List<Name>,
   closest_route: Size,  // A position in `routes`.
   routes: List<Attempt>,
-  questions: List<Question> = [],  // It's empty unless the verdict is `needs_clarification`.
+  questions: List<Question>,  // It's empty unless the verdict is `needs_clarification`.
+  repeats: List<Repeat> = [],
 }
 
 // Something to ask the applicant. Each names a position in one of their lists, from 0.
@@ -60,7 +62,8 @@ pub data Attempt {
   degrees_used: Uses?,  // If `degrees` needs clarification, these are the ones that might do.
 }
 
-pub Assessment is Json
+// `questions` has no default, so that it's written even if it's empty.
+pub Assessment is Json { omits_defaults = true }
 
 pub fn assess(posting: Posting, applicant: Applicant) -> Assessment {
   claim (result.verdict == :met) == rules.qualifies(posting, applicant, :strict)
@@ -90,6 +93,7 @@ pub fn assess(posting: Posting, applicant: Applicant) -> Assessment {
     found.questions = questions(posting, applicant, found)
   }
 
+  found.repeats = repeats.find(applicant.jobs, posting.as_of)
   found
 }
 
@@ -128,6 +132,7 @@ fn measure(posting: Posting, applicant: Applicant) -> Assessment {
     licenses_missing,
     closest_route,
     routes: attempts,
+    questions: [],
   }
 }
 

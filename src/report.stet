@@ -37,6 +37,11 @@ pub fn text(posting: Posting, applicant: Applicant, found: Assessment) -> Text {
     lines.push("  License {name}: {if found.licenses_missing.has(name) { "unmet" } else { "met" }}")
   }
 
+  for repeat in found.repeats {
+    entry = "Job {repeat.job + 1}, {applicant.jobs[repeat.job].title}"
+    lines.push("  {entry}, repeats job {repeat.of + 1}: shared days count once")
+  }
+
   for question in found.questions {
     lines.push("  Ask about {question_words(question, applicant)}")
   }

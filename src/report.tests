@@ -89,6 +89,16 @@ test "a name can't forge a line" {
     == "Ann: met\u{FFFD}Bob, for Senior Accountant: unmet"
 }
 
+test "a repeat is reported whatever the duties and limits, and its title can't forge a line" {
+  var posting = copy senior
+  posting.experience.within_months = 60
+  var baker = samples.job("2000-01", "2000-12", ["baking"])
+  baker.title = "Head\nBaker"
+  baker.employer = Name("Acme")
+  expect report_on(posting, Applicant { name: "Ann", jobs: [baker, baker] })
+    .contains("\n  Job 2, Head\u{FFFD}Baker, repeats job 1: shared days count once\n")
+}
+
 test "a part shows what the total's limit leaves out, but doesn't repeat the limit" {
   var posting = copy senior
   posting.experience.within_months = 60
