@@ -38,6 +38,18 @@ grep -qF 'Experience: needs clarification, 606 of 1000 months, 394 missing' out
 grep -qF 'Left out by date: 59394 months' out
 [ "$(grep -c 'Ask about' out)" = 15000 ]
 
+# As entries of one job, those come to 5,001 years at half time, and each repeats the one before it.
+sed 's/"title": "Job"/&, "employer": "Acme"/g' long.json > repeated.json
+"$PROGRAM" posting.json repeated.json > out
+grep -qF 'Experience: unmet, 30006 of 97200 months, 67194 missing' out
+grep -qF 'Job 5000, Job, repeats job 4999: shared days count once' out
+[ "$(grep -c 'repeats job' out)" = 4999 ]
+
+# With its first year as each one's employer, they add up again.
+sed 's/"start": "\([0-9]*\)/"employer": "\1", &/g' long.json > separate.json
+"$PROGRAM" posting.json separate.json > out
+"$PROGRAM" posting.json long.json | cmp - out
+
 # 5,000 applicants in one run.
 echo '{"name": "Bob", "jobs": [{"title": "Job", "start": "1900-01", "end": "present",
   "hours_per_week": 168, "duties": ["supervising"]}]}' > bob.json
