@@ -64,7 +64,7 @@ proof fn progress_fits(progress: Progress, history: [Job], scope: Scope, full_ti
   prove every at, job in history {
     experience.share_of(history, at, scope, full_time) <= most_for(job, scope, full_time)
   } by {
-    credit.share_is_its_own(history.map(each => each.stint(scope, :strict)), at, full_time)
+    credit.share_is_its_own(experience.stints_of(history, scope, :strict), at, full_time)
     earned_fits([job], scope, full_time, counted_hours(job, full_time))
   }
 }

@@ -5,6 +5,7 @@
 // A job that has several entries counts once, at the most hours that any of them has at that
 // moment.
 import ./calendar { Span, Tick, month_count, ticks_per_month }
+import ./overlaps { Entry }
 
 pub type Hundredths = Decimal(2)
 
@@ -31,8 +32,12 @@ pub spec fn hours_at(stint: Stint, tick: Int) -> Int {
   if stint.span.from <= tick < stint.span.to { stint.hours.units } else { 0 }
 }
 
+pub spec fn entries_at(stints: [Stint], tick: Int) -> [Entry] {
+  stints.map(stint => Entry { job: stint.job, hours: hours_at(stint, tick) })
+}
+
 pub spec fn rate_at(stints: [Stint], full_time: FullTimeHours, tick: Int) -> Int {
-  min(full_time.units, stints.sum(stint => hours_at(stint, tick)))
+  min(full_time.units, overlaps.combined(entries_at(stints, tick)))
 }
 
 // The work done before `end`, added up one tick at a time.
@@ -95,12 +100,34 @@ pub fn credit(stints: [Stint], full_time: FullTimeHours) -> Credit {
 
 // For each stint, the position of its job's first one, so that keys aren't compared at each moment.
 fn first_stints(stints: [Stint]) -> List<Size> {
+  claim tells_jobs_apart(result, stints)
+
   var firsts = List<Size>(), seen = Map<JobKey, Size>()
   for at, stint in stints {
+    invariant tells_jobs_apart(firsts, stints[..at])
+    invariant every key, first in seen { first < at and stints[first].job == key }
+    invariant every done in 0..at {
+      if stints[done].job is some(key) {
+        seen.get(key) == firsts[done]
+      } else {
+        firsts[done] == done
+      }
+    }
+
     firsts.push(if stint.job is some(key) { seen.get_or_insert(key, at) } else { at })
   }
 
   firsts
+}
+
+// Whether two stints have the same position in `firsts` just if they're of the same job.
+spec fn tells_jobs_apart(firsts: [Size], stints: [Stint]) -> Bool {
+  firsts.size == stints.size and every at, stint in stints {
+    firsts[at] <= at and every earlier in 0..at {
+      (firsts[earlier] == firsts[at])
+        == (stint.job is not none and stints[earlier].job == stint.job)
+    }
+  }
 }
 
 // Returns the first moment after `now` at which a stint starts or ends.
@@ -128,6 +155,7 @@ fn share_out(
   ticks: Tick,
 ) {
   require work.size == stints.size
+  proved require tells_jobs_apart(firsts, stints)
   claim work.sum() == (old work).sum() + ticks * rate_at(stints, full_time, now)
   claim every at in 0..stints.size {
     work[at] == (old work)[at] + ticks * added_rate(stints, at, full_time, now)
@@ -142,6 +170,12 @@ fn share_out(
       work[done] == (old work)[done] + ticks * added_rate(stints, done, full_time, now)
     }
 
+    invariant peaks.size == stints.size
+    invariant every later in at..stints.size {
+      peaks[firsts[later]] == overlaps.peak(entries_at(stints[..at], now), stints[later].job)
+    }
+
+    proof one_more_stint(stints, at, now)
     if stint.span.from <= now < stint.span.to {
       extra = max(stint.hours.units - peaks[firsts[at]], 0)
       peaks[firsts[at]] += extra
@@ -161,6 +195,23 @@ spec fn added_rate(stints: [Stint], at: Int, full_time: FullTimeHours, tick: Int
   rate_at(stints[..at + 1], full_time, tick) - rate_at(stints[..at], full_time, tick)
 }
 
+proof fn one_more_stint(stints: [Stint], at: Int, tick: Int) {
+  require 0 <= at < stints.size
+
+  spec before = entries_at(stints[..at], tick)
+  spec after = entries_at(stints[..at + 1], tick)
+  spec entry = Entry { job: stints[at].job, hours: hours_at(stints[at], tick) }
+  claim overlaps.combined(after) == overlaps.combined(before) + overlaps.extra(entry, before)
+  claim every job: JobKey? {
+    overlaps.peak(after, job) == max(
+      overlaps.peak(before, job),
+      if job is not none and job == entry.job { entry.hours } else { 0 },
+    )
+  }
+
+  prove after[..at] == before
+}
+
 spec fn is_steady(stint: Stint, from: Int, to: Int) -> Bool {
   not (from < stint.span.from < to) and not (from < stint.span.to < to)
 }
@@ -172,7 +223,10 @@ proof fn steady_work(stints: [Stint], full_time: FullTimeHours, from: Int, to: I
   claim work_before(stints, full_time, to)
     == work_before(stints, full_time, from) + (to - from) * rate_at(stints, full_time, from)
 
-  if from < to { steady_work(stints, full_time, from, to - 1) }
+  if from < to {
+    steady_work(stints, full_time, from, to - 1)
+    prove entries_at(stints, to - 1) == entries_at(stints, from)
+  }
 }
 
 pub proof fn work_at_one_rate(
@@ -222,7 +276,7 @@ pub proof fn share_is_its_own(stints: [Stint], at: Int, full_time: FullTimeHours
   adds_at_most_its_work(stints, at, full_time, end_of_time)
 }
 
-// Jobs that are held together for some months earn their combined share of full time for each.
+// Different jobs held together for some months earn their combined share of full time for each.
 pub proof fn hours_earn_their_share(
   stints: [Stint],
   full_time: FullTimeHours,
@@ -234,6 +288,10 @@ pub proof fn hours_earn_their_share(
     stint.span.from == first * ticks_per_month and stint.span.to == end * ticks_per_month
   }
 
+  require every at, stint in stints {
+    stint.job is none or every earlier in 0..at { stints[earlier].job != stint.job }
+  }
+
   spec hours = min(full_time.units, stints.sum(stint => stint.hours.units))
   claim credit(stints, full_time).total.units == 100 * (end - first) * hours / full_time.units
 
@@ -241,13 +299,14 @@ pub proof fn hours_earn_their_share(
   spec to = end * ticks_per_month
   idle_work(stints, full_time, 0, from)
   steady_work(stints, full_time, from, to)
+  overlaps.different_jobs_add_up(entries_at(stints, from))
   idle_work(stints, full_time, to, end_of_time)
 }
 
 // Whether `more` has at least as many hours as `fewer` at every moment.
 pub spec fn covers(more: [Stint], fewer: [Stint]) -> Bool {
   every tick: Tick {
-    fewer.sum(stint => hours_at(stint, tick)) <= more.sum(stint => hours_at(stint, tick))
+    overlaps.combined(entries_at(fewer, tick)) <= overlaps.combined(entries_at(more, tick))
   }
 }
 
@@ -272,8 +331,21 @@ pub proof fn longer_stints_earn_no_less(
   full_time: FullTimeHours,
 ) {
   require longer.size == shorter.size
-  require every at in 0..longer.size { includes(longer[at], shorter[at]) }
+  require every at in 0..longer.size {
+    longer[at].job == shorter[at].job and includes(longer[at], shorter[at])
+  }
+
   claim earned(shorter, full_time) <= earned(longer, full_time)
+
+  prove every tick: Tick {
+    overlaps.combined(entries_at(shorter, tick)) <= overlaps.combined(entries_at(longer, tick))
+  } by {
+    overlaps.more_hours_add_no_less(
+      entries_at(longer, tick),
+      entries_at(shorter, tick),
+      longer.size,
+    )
+  }
 
   more_hours_earn_no_less(longer, shorter, full_time)
 }
@@ -295,7 +367,10 @@ pub proof fn idle_work(stints: [Stint], full_time: FullTimeHours, from: Int, to:
   decreases to
   claim work_before(stints, full_time, to) == work_before(stints, full_time, from)
 
-  if from < to { idle_work(stints, full_time, from, to - 1) }
+  if from < to {
+    idle_work(stints, full_time, from, to - 1)
+    overlaps.idle_entries_add_nothing(entries_at(stints, to - 1))
+  }
 }
 
 proof fn work_is_capped(stints: [Stint], full_time: FullTimeHours, from: Int, to: Int) {
@@ -329,5 +404,9 @@ proof fn adds_at_most_its_work(stints: [Stint], at: Int, full_time: FullTimeHour
   decreases end
   claim 0 <= added_before(stints, at, full_time, end) <= work_before([stints[at]], full_time, end)
 
-  if end > 0 { adds_at_most_its_work(stints, at, full_time, end - 1) }
+  if end > 0 {
+    adds_at_most_its_work(stints, at, full_time, end - 1)
+    one_more_stint(stints, at, end - 1)
+    overlaps.different_jobs_add_up(entries_at([stints[at]], end - 1))
+  }
 }

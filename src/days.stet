@@ -9,6 +9,7 @@ import ./experience
 import ./jobs { Job, Reading, Scope }
 import ./names { Name }
 import ./open_days
+import ./overlaps { Entry }
 
 // Whether a job was held on a day. The strict reading means certainly, and the generous possibly.
 pub spec fn is_held_on(day: time.Date, job: Job, reading: Reading) -> Bool {
@@ -50,7 +51,11 @@ pub spec fn hours_on(day: time.Date, job: Job, scope: Scope, reading: Reading) -
   if reading == :generous { 100 * 7 * 24 } else { 0 }
 }
 
-// The hours of all the jobs on one day, up to full time.
+pub spec fn entries_on(day: time.Date, history: [Job], scope: Scope, reading: Reading) -> [Entry] {
+  history.map(job => Entry { job: job.key(), hours: hours_on(day, job, scope, reading) })
+}
+
+// The hours of all the jobs on one day, each counted once, up to full time.
 pub spec fn rate_on(
   day: time.Date,
   history: [Job],
@@ -58,7 +63,7 @@ pub spec fn rate_on(
   full_time: FullTimeHours,
   reading: Reading,
 ) -> Int {
-  min(full_time.units, history.sum(job => hours_on(day, job, scope, reading)))
+  min(full_time.units, overlaps.combined(entries_on(day, history, scope, reading)))
 }
 
 // The work done on this day and on all those before it. Each is an equal share of its own month.
@@ -87,7 +92,7 @@ pub proof fn earns_day_by_day(
   claim experience.earned(history, scope, full_time, reading)
     == work * 100 / (full_time.units * ticks_per_month)
 
-  spec stints = history.map(job => job.stint(scope, reading))
+  spec stints = experience.stints_of(history, scope, reading)
   days_add_up(scope.as_of, history, scope, full_time, reading)
   credit.idle_work(stints, full_time, day_span(scope.as_of).to, credit.end_of_time)
 }
@@ -110,8 +115,8 @@ pub spec fn lasts_through(as_of: time.Date, job: Job) -> Bool {
 pub spec fn have_same_hours(a: [Job], b: [Job], scope: Scope, reading: Reading) -> Bool {
   every day: time.Date {
     if day <= scope.as_of {
-      a.sum(job => hours_on(day, job, scope, reading))
-        == b.sum(job => hours_on(day, job, scope, reading))
+      overlaps.combined(entries_on(day, a, scope, reading))
+        == overlaps.combined(entries_on(day, b, scope, reading))
     }
   }
 }
@@ -158,7 +163,7 @@ proof fn days_add_up(
   require day <= scope.as_of
   decreases (day.year, day.month, day.day)
 
-  spec stints = history.map(job => job.stint(scope, reading))
+  spec stints = experience.stints_of(history, scope, reading)
   claim credit.work_before(stints, full_time, day_span(day).to)
     == work_through(day, history, scope, full_time, reading)
 
@@ -176,7 +181,7 @@ proof fn one_day_adds_up(
 ) {
   require day <= scope.as_of
 
-  spec stints = history.map(job => job.stint(scope, reading))
+  spec stints = experience.stints_of(history, scope, reading)
   spec rate = rate_on(day, history, scope, full_time, reading)
   spec span = day_span(day)
   claim credit.work_before(stints, full_time, span.to)
@@ -188,6 +193,8 @@ proof fn one_day_adds_up(
     } by {
       stint_follows_dates(job, scope, reading, day, tick)
     }
+
+    prove credit.entries_at(stints, tick) == entries_on(day, history, scope, reading)
   }
 
   credit.work_at_one_rate(stints, full_time, span.from, span.to, rate)

@@ -37,7 +37,7 @@ pub spec fn earned(
   full_time: FullTimeHours,
   reading: Reading,
 ) -> Int {
-  credit.earned(history.map(job => job.stint(scope, reading)), full_time)
+  credit.earned(stints_of(history, scope, reading), full_time)
 }
 
 pub spec fn Tally.is_of(self, history: [Job], scope: Scope, full_time: FullTimeHours) -> Bool {
@@ -65,7 +65,7 @@ pub spec fn is_left_out(
 
 // The hundredths of a month that one job's certain work adds to the jobs listed before it.
 pub spec fn share_of(history: [Job], at: Int, scope: Scope, full_time: FullTimeHours) -> Int {
-  credit.share_of(history.map(job => job.stint(scope, :strict)), at, full_time)
+  credit.share_of(stints_of(history, scope, :strict), at, full_time)
 }
 
 // Whether just the jobs that have a share are listed, in order, each with its own title and share.
@@ -82,8 +82,18 @@ pub spec fn has_right_shares(
   }
 }
 
-fn stints(history: [Job], scope: Scope, reading: Reading) -> List<Stint> {
-  history.map(job => job.stint(scope, reading))
+pub spec fn stints_of(history: [Job], scope: Scope, reading: Reading) -> [Stint] {
+  history.map(job => Stint { ..job.stint(scope, reading), job: job.key() })
+}
+
+// Each entry's stint, marked with the job that it's of.
+pub fn stints(history: [Job], scope: Scope, reading: Reading) -> List<Stint> {
+  claim result == stints_of(history, scope, reading)
+
+  history.map(job => Stint {
+    ..job.stint(scope, reading),
+    job: jobs.key_of(job.employer, job.title),
+  })
 }
 
 pub fn tally(history: [Job], scope: Scope, full_time: FullTimeHours) -> Tally {
@@ -147,8 +157,8 @@ pub proof fn strict_earns_no_more(history: [Job], scope: Scope, full_time: FullT
   claim earned(history, scope, full_time, :strict) <= earned(history, scope, full_time, :generous)
 
   credit.longer_stints_earn_no_less(
-    history.map(job => job.stint(scope, :generous)),
-    history.map(job => job.stint(scope, :strict)),
+    stints_of(history, scope, :generous),
+    stints_of(history, scope, :strict),
     full_time,
   )
 }

@@ -69,14 +69,17 @@ pub table Gap    | question: Str {
 const most_hours: WeeklyHours = 168
 
 // Entries that have the same key are one job. One that has none is a job of its own.
-pub fn Job.key(self) -> JobKey? {
-  JobKey { employer: (try @employer).key, title: names.key_of(@title) }
+pub fn key_of(employer: Name?, title: Str) -> JobKey? {
+  JobKey { employer: (try employer).key, title: names.key_of(title) }
 }
 
-// A job that's outside the scope becomes a stint with no hours.
+pub spec fn Job.key(self) -> JobKey? { key_of(@employer, @title) }
+
+// A job that's outside the scope becomes a stint with no hours. The stint has no key, so to credit
+// several jobs together, use `experience.stints`.
 pub fn Job.stint(self, scope: Scope, reading: Reading) -> Stint {
   hours = if @is_in(scope, reading) { @hours(reading) } else { 0 }
-  Stint { span: scope.trim(@span(scope.as_of, reading), reading), hours, job: @key() }
+  Stint { span: scope.trim(@span(scope.as_of, reading), reading), hours }
 }
 
 // The facts that leave open what this job earns in a scope.
@@ -146,7 +149,8 @@ fn Job.ends_before_start(self) -> Bool {
   @start is some(start) and @end is some(:ended(end)) and end.latest().to <= start.earliest().from
 }
 
-// Whether this is `vague` with some of its gaps filled in, by dates that are in order.
+// Whether this is `vague` with some of its gaps filled in, by dates that are in order. A missing
+// employer isn't a gap.
 pub spec fn Job.fills_in(self, vague: Job) -> Bool {
   keeps_start = match (@start, vague.start) {
     (some(exact), some(given)) => exact.is_within(given)
@@ -158,7 +162,8 @@ pub spec fn Job.fills_in(self, vague: Job) -> Bool {
     (exact, given) => given is none or exact == given
   }
 
-  (vague.hours_per_week is none or @hours_per_week == vague.hours_per_week)
+  @key() == vague.key()
+    and (vague.hours_per_week is none or @hours_per_week == vague.hours_per_week)
     and (vague.duties is none or @duties == vague.duties)
     and (vague.ends_before_start() or (keeps_start and keeps_end and not @ends_before_start()))
 }

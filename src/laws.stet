@@ -9,6 +9,7 @@ import ./jobs { Job, Reading, Scope }
 import ./licenses
 import ./limits { Limit }
 import ./open_days { allows, binds_part, binds_total, counts_in_part, counts_in_total, has_come }
+import ./overlaps
 import ./postings { Posting }
 import ./qualifications { Applicant, Assessment, assess }
 import ./rules { qualifies }
@@ -322,13 +323,16 @@ proof fn extra_job_earns_no_less(
   claim experience.earned(history.without(added), scope, full_time, reading)
     <= experience.earned(history, scope, full_time, reading)
 
-  spec fewer = history.without(added).map(job => job.stint(scope, reading))
-  spec more = history.map(job => job.stint(scope, reading))
+  spec fewer = experience.stints_of(history.without(added), scope, reading)
+  spec more = experience.stints_of(history, scope, reading)
 
-  // At each moment, the extra job adds its hours and takes none away.
+  // At each moment, the extra entry takes no hours away.
   prove every tick: Tick {
-    fewer.sum(stint => credit.hours_at(stint, tick))
-      <= more.sum(stint => credit.hours_at(stint, tick))
+    overlaps.combined(credit.entries_at(fewer, tick))
+      <= overlaps.combined(credit.entries_at(more, tick))
+  } by {
+    overlaps.adds_its_extra(credit.entries_at(more, tick), added)
+    prove credit.entries_at(more, tick).without(added) == credit.entries_at(fewer, tick)
   }
 
   credit.more_hours_earn_no_less(more, fewer, full_time)
@@ -354,13 +358,13 @@ proof fn answers_narrow(exact: [Job], vague: [Job], scope: Scope, full_time: Ful
   }
 
   credit.longer_stints_earn_no_less(
-    exact.map(job => job.stint(scope, :strict)),
-    vague.map(job => job.stint(scope, :strict)),
+    experience.stints_of(exact, scope, :strict),
+    experience.stints_of(vague, scope, :strict),
     full_time,
   )
   credit.longer_stints_earn_no_less(
-    vague.map(job => job.stint(scope, :generous)),
-    exact.map(job => job.stint(scope, :generous)),
+    experience.stints_of(vague, scope, :generous),
+    experience.stints_of(exact, scope, :generous),
     full_time,
   )
 }
@@ -397,15 +401,19 @@ proof fn earlier_hours_stay(before: [Job], after: [Job], at: Size, scope: Scope,
 
   prove every day: time.Date {
     if day <= scope.as_of {
-      before.sum(job => days.hours_on(day, job, scope, reading))
-        == after.sum(job => days.hours_on(day, job, scope, reading))
+      overlaps.combined(days.entries_on(day, before, scope, reading))
+        == overlaps.combined(days.entries_on(day, after, scope, reading))
     }
   } by {
-    // A new end changes none of that job's hours on this day, so it leaves their sum alone.
+    // A new end changes none of that job's hours on this day, so it leaves the total alone.
     if after.without(at) != before {
       prove days.hours_on(day, after[at], scope, reading)
         == days.hours_on(day, before[at], scope, reading)
-      sum_with(before, at, after[at], job => days.hours_on(day, job, scope, reading))
+      prove after[at].key() == before[at].key()
+      prove days.entries_on(day, before, scope, reading)
+        == days.entries_on(day, after, scope, reading)
+    } else {
+      entry_adds_its_extra(day, after, at, scope, reading)
     }
   }
 }
@@ -491,8 +499,8 @@ proof fn more_days_earn_no_less(
   }
 
   credit.longer_stints_earn_no_less(
-    history.map(job => job.stint(wide, reading)),
-    history.map(job => job.stint(narrow, reading)),
+    experience.stints_of(history, wide, reading),
+    experience.stints_of(history, narrow, reading),
     full_time,
   )
 }
@@ -564,6 +572,31 @@ proof fn earlier_work_is_ignored(
       == experience.earned(history, scope, full_time, :strict)
 
   if not has_open_day {
+    prove every day: time.Date {
+      overlaps.combined(days.entries_on(day, history.without(added), scope, :strict))
+        == overlaps.combined(days.entries_on(day, history, scope, :strict))
+    } by {
+      entry_adds_its_extra(day, history, added, scope, :strict)
+    }
+
     days.same_hours_earn_the_same(history.without(added), history, scope, full_time, :strict)
   }
+}
+
+proof fn entry_adds_its_extra(
+  day: time.Date,
+  history: [Job],
+  added: Size,
+  scope: Scope,
+  reading: Reading,
+) {
+  require added < history.size
+
+  spec entries = days.entries_on(day, history, scope, reading)
+  spec others = days.entries_on(day, history.without(added), scope, reading)
+  claim overlaps.combined(entries)
+    == overlaps.combined(others) + overlaps.extra(entries[added], others)
+
+  overlaps.adds_its_extra(entries, added)
+  prove entries.without(added) == others
 }
