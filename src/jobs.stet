@@ -70,6 +70,9 @@ const most_hours: WeeklyHours = 168
 
 // Entries that have the same key are one job. One that has none is a job of its own.
 pub fn key_of(employer: Name?, title: Str) -> JobKey? {
+  claim result?.employer == employer?.key
+  claim if result is some(key) { key.title == names.key_of(title) }
+
   JobKey { employer: (try employer).key, title: names.key_of(title) }
 }
 

@@ -4,7 +4,7 @@ import ./calendar { Tick }
 import ./credit { FullTimeHours }
 import ./days
 import ./degrees { Degree, Needs, Uses }
-import ./experience
+import ./experience { Progress }
 import ./jobs { Job, Reading, Scope }
 import ./licenses
 import ./limits { Limit }
@@ -54,6 +54,90 @@ pub proof fn adding_a_job_never_hurts(
 
   still_qualifies(posting, before, after, added, :strict)
   still_qualifies(posting, before, after, added, :generous)
+}
+
+// A job that names its employer, and so has a key, may be entered again anywhere in the list.
+pub proof fn entering_a_job_again_changes_nothing(
+  posting: Posting,
+  before: Applicant,
+  after: Applicant,
+  added: Size,
+) {
+  require differ_only_in_jobs(before, after)
+  require added < after.jobs.size and after.jobs.without(added) == before.jobs
+  require is_entered_again(after.jobs, added)
+
+  spec was = assess(posting, before)
+  spec now = assess(posting, after)
+  claim now.verdict == was.verdict
+  claim show_the_same_months(now.experience, was.experience)
+  claim every at, part in posting.experience.including {
+    show_the_same_months(now.including[at], was.including[at])
+  } by {
+    spec scope = posting.scope_of(part, before)
+    second_entry_is_ignored(after.jobs, added, scope, posting.full_time_hours)
+    second_entry_is_ignored(
+      after.jobs,
+      added,
+      Scope { ..scope, opening: none },
+      posting.full_time_hours,
+    )
+  }
+
+  spec full_time = posting.full_time_hours
+  spec total = posting.scope(before)
+  jobs_move_no_opening(posting, before, after)
+  second_entry_is_ignored(after.jobs, added, total, full_time)
+  second_entry_is_ignored(after.jobs, added, Scope { ..total, opening: none }, full_time)
+  prove every part in posting.experience.including {
+    earn_the_same(before.jobs, after.jobs, posting.scope_of(part, before), full_time)
+  } by {
+    second_entry_is_ignored(after.jobs, added, posting.scope_of(part, before), full_time)
+  }
+
+  same_months_qualify_alike(posting, before, after, :strict)
+  same_months_qualify_alike(posting, before, after, :generous)
+}
+
+// On any day, an entry adds all of its hours to the rest of the history, up to full time, unless
+// another entry of the same job has hours that day too.
+pub proof fn another_job_adds_its_hours(
+  day: time.Date,
+  history: [Job],
+  added: Size,
+  scope: Scope,
+  full_time: FullTimeHours,
+  reading: Reading,
+) {
+  require added < history.size
+
+  spec job = history[added]
+  spec others = history.without(added)
+
+  require job.key() is none or every other in others {
+    other.key() != job.key() or days.hours_on(day, other, scope, reading) == 0
+  }
+
+  spec rest = days.rate_on(day, others, scope, full_time, reading)
+  claim days.rate_on(day, history, scope, full_time, reading)
+    == min(full_time.units, rest + days.hours_on(day, job, scope, reading))
+
+  entry_adds_its_extra(day, history, added, scope, reading)
+}
+
+// If no entry names an employer, each day earns the sum of all their hours, up to full time.
+pub proof fn entries_with_no_employer_add_up(
+  day: time.Date,
+  history: [Job],
+  scope: Scope,
+  full_time: FullTimeHours,
+  reading: Reading,
+) {
+  require every job in history { job.employer is none }
+  claim days.rate_on(day, history, scope, full_time, reading)
+    == min(full_time.units, history.sum(job => days.hours_on(day, job, scope, reading)))
+
+  overlaps.different_jobs_add_up(days.entries_on(day, history, scope, reading))
 }
 
 // Any degree or any license may be added, anywhere in its list.
@@ -599,4 +683,57 @@ proof fn entry_adds_its_extra(
 
   overlaps.adds_its_extra(entries, added)
   prove entries.without(added) == others
+}
+
+spec fn is_entered_again(history: [Job], at: Size) -> Bool {
+  job = history.get(at) else return false
+  job.key() is not none and history.without(at).has(job)
+}
+
+spec fn show_the_same_months(a: Progress, b: Progress) -> Bool {
+  a.credited == b.credited and a.left_out == b.left_out
+}
+
+proof fn second_entry_is_ignored(
+  history: [Job],
+  added: Size,
+  scope: Scope,
+  full_time: FullTimeHours,
+) {
+  require added < history.size, is_entered_again(history, added)
+
+  spec others = history.without(added)
+  claim earn_the_same(others, history, scope, full_time)
+
+  prove every reading: Reading {
+    experience.earned(others, scope, full_time, reading)
+      == experience.earned(history, scope, full_time, reading)
+  } by {
+    prove every day: time.Date {
+      overlaps.combined(days.entries_on(day, others, scope, reading))
+        == overlaps.combined(days.entries_on(day, history, scope, reading))
+    } by {
+      // It has no hours beyond those of the entry that it copies.
+      entry_adds_its_extra(day, history, added, scope, reading)
+    }
+
+    days.same_hours_earn_the_same(others, history, scope, full_time, reading)
+  }
+}
+
+proof fn same_months_qualify_alike(
+  posting: Posting,
+  before: Applicant,
+  after: Applicant,
+  reading: Reading,
+) {
+  require differ_only_in_jobs(before, after)
+  require earn_the_same(before.jobs, after.jobs, posting.scope(before), posting.full_time_hours)
+  require every part in posting.experience.including {
+    earn_the_same(before.jobs, after.jobs, posting.scope_of(part, before), posting.full_time_hours)
+  }
+
+  claim qualifies(posting, before, reading) == qualifies(posting, after, reading)
+
+  jobs_move_no_opening(posting, before, after)
 }
