@@ -175,6 +175,14 @@ fn share_out(
       peaks[firsts[later]] == overlaps.peak(entries_at(stints[..at], now), stints[later].job)
     }
 
+    if given == full_time.units {
+      prove every end in at..=stints.size { rate_at(stints[..end], full_time, now) == given } by {
+        later_stints_take_nothing(stints, at, end, now)
+      }
+
+      return
+    }
+
     proof one_more_stint(stints, at, now)
     if stint.span.from <= now < stint.span.to {
       extra = max(stint.hours.units - peaks[firsts[at]], 0)
@@ -210,6 +218,18 @@ proof fn one_more_stint(stints: [Stint], at: Int, tick: Int) {
   }
 
   prove after[..at] == before
+}
+
+proof fn later_stints_take_nothing(stints: [Stint], at: Int, end: Int, tick: Int) {
+  require 0 <= at <= end <= stints.size
+  decreases end
+  claim overlaps.combined(entries_at(stints[..at], tick))
+    <= overlaps.combined(entries_at(stints[..end], tick))
+
+  if at < end {
+    later_stints_take_nothing(stints, at, end - 1, tick)
+    one_more_stint(stints, end - 1, tick)
+  }
 }
 
 spec fn is_steady(stint: Stint, from: Int, to: Int) -> Bool {
