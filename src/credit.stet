@@ -216,8 +216,6 @@ proof fn one_more_stint(stints: [Stint], at: Int, tick: Int) {
       if job is not none and job == entry.job { entry.hours } else { 0 },
     )
   }
-
-  prove after[..at] == before
 }
 
 proof fn later_stints_take_nothing(stints: [Stint], at: Int, end: Int, tick: Int) {
@@ -226,10 +224,7 @@ proof fn later_stints_take_nothing(stints: [Stint], at: Int, end: Int, tick: Int
   claim overlaps.combined(entries_at(stints[..at], tick))
     <= overlaps.combined(entries_at(stints[..end], tick))
 
-  if at < end {
-    later_stints_take_nothing(stints, at, end - 1, tick)
-    one_more_stint(stints, end - 1, tick)
-  }
+  if at < end { later_stints_take_nothing(stints, at, end - 1, tick) }
 }
 
 spec fn is_steady(stint: Stint, from: Int, to: Int) -> Bool {
@@ -334,7 +329,7 @@ pub proof fn more_hours_earn_no_less(more: [Stint], fewer: [Stint], full_time: F
   require covers(more, fewer)
   claim earned(fewer, full_time) <= earned(more, full_time)
 
-  more_work(more, fewer, full_time, end_of_time)
+  more_work(more, fewer, full_time, end_of_time)  // It holds a tick at a time.
 }
 
 // Whether `longer` has all the work that `shorter` has.
@@ -424,9 +419,5 @@ proof fn adds_at_most_its_work(stints: [Stint], at: Int, full_time: FullTimeHour
   decreases end
   claim 0 <= added_before(stints, at, full_time, end) <= work_before([stints[at]], full_time, end)
 
-  if end > 0 {
-    adds_at_most_its_work(stints, at, full_time, end - 1)
-    one_more_stint(stints, at, end - 1)
-    overlaps.different_jobs_add_up(entries_at([stints[at]], end - 1))
-  }
+  if end > 0 { adds_at_most_its_work(stints, at, full_time, end - 1) }
 }

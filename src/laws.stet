@@ -86,7 +86,6 @@ pub proof fn entering_a_job_again_changes_nothing(
 
   spec full_time = posting.full_time_hours
   spec total = posting.scope(before)
-  jobs_move_no_opening(posting, before, after)
   second_entry_is_ignored(after.jobs, added, total, full_time)
   second_entry_is_ignored(after.jobs, added, Scope { ..total, opening: none }, full_time)
   prove every part in posting.experience.including {
@@ -136,8 +135,6 @@ pub proof fn entries_with_no_employer_add_up(
   require every job in history { job.employer is none }
   claim days.rate_on(day, history, scope, full_time, reading)
     == min(full_time.units, history.sum(job => days.hours_on(day, job, scope, reading)))
-
-  overlaps.different_jobs_add_up(days.entries_on(day, history, scope, reading))
 }
 
 // Any degree or any license may be added, anywhere in its list.
@@ -734,6 +731,4 @@ proof fn same_months_qualify_alike(
   }
 
   claim qualifies(posting, before, reading) == qualifies(posting, after, reading)
-
-  jobs_move_no_opening(posting, before, after)
 }

@@ -36,23 +36,7 @@ pub proof fn adds_its_extra(entries: [Entry], at: Int) {
   decreases entries.size
   claim combined(entries) == combined(entries.without(at)) + extra(entries[at], entries.without(at))
 
-  spec last = entries.size - 1
-  spec earlier = entries[..last]
-  if at == last {
-    prove entries.without(at) == earlier
-  } else {
-    adds_its_extra(earlier, at)
-    prove entries.without(at)[..last - 1] == earlier.without(at)
-    prove entries.without(at)[last - 1] == entries[last]
-    peak_without(earlier, at, entries[last].job)
-  }
-}
-
-proof fn peak_without(entries: [Entry], at: Int, job: JobKey?) {
-  require 0 <= at < entries.size
-
-  spec own = if job is not none and entries[at].job == job { entries[at].hours } else { 0 }
-  claim peak(entries, job) == max(peak(entries.without(at), job), own)
+  if at < entries.size - 1 { adds_its_extra(entries[..entries.size - 1], at) }
 }
 
 pub proof fn idle_entries_add_nothing(entries: [Entry]) {
@@ -83,14 +67,11 @@ pub proof fn more_hours_add_no_less(more: [Entry], fewer: [Entry], end: Int) {
   decreases end
   claim combined(fewer) <= combined(more)
 
-  if end == 0 {
-    prove more == fewer
-  } else {
+  if end > 0 {
     // Raise one entry at a time.
     spec raised = fewer.with_item_at(end - 1, more[end - 1])
     adds_its_extra(fewer, end - 1)
     adds_its_extra(raised, end - 1)
-    prove raised.without(end - 1) == fewer.without(end - 1)
     more_hours_add_no_less(more, raised, end - 1)
   }
 }

@@ -71,21 +71,11 @@ proof fn spans_meet_on_a_day(a: Job, b: Job, as_of: time.Date) {
     day <= as_of and days.is_held_on(day, a, :strict) and days.is_held_on(day, b, :strict)
   }
 
-  prove every day: time.Date {
-    if day <= as_of and days.is_held_on(day, a, :strict) and days.is_held_on(day, b, :strict) {
-      meet
-    }
-  } by {
-    span_follows_dates(a, as_of, day)
-    span_follows_dates(b, as_of, day)
-  }
-
   // If they meet, they share the first day of the one that starts later.
   spec later = if first.from < second.from { b } else { a }
   if meet and later.start is some(start) {
     spec day = if start is :year(_) { start.last_day() } else { start.first_day() }
     calendar.spans_its_days(start)
-    prove day_span(day).from == max(first.from, second.from)
     span_follows_dates(a, as_of, day)
     span_follows_dates(b, as_of, day)
   }
@@ -98,6 +88,5 @@ proof fn span_follows_dates(job: Job, as_of: time.Date, day: time.Date) {
 
   // A span is the same whatever the hours, and a job that has some has them on just those days.
   spec working = Job { ..job, hours_per_week: 1 }
-  prove certain_span(working, as_of) == span
   days.stint_follows_dates(working, Scope { as_of, field: [] }, :strict, day, day_span(day).from)
 }
