@@ -52,7 +52,7 @@ Only `name` is required. See [examples/ann.json](examples/ann.json).
 
 | Field | Each item has |
 |-|-|
-| `jobs` | A `title`, and if they're known `start`, `end`, `hours_per_week` and `duties`. A date is `"2021-06-30"`, `"2021-06"` or `"2021"`, and an end may be `"present"`. |
+| `jobs` | A `title`, and if they're known `employer`, `start`, `end`, `hours_per_week` and `duties`. A date is `"2021-06-30"`, `"2021-06"` or `"2021"`, and an end may be `"present"`. |
 | `degrees` | A `level`, and optionally `subject` and the day it was `awarded`. |
 | `licenses` | A `name`, and optionally the day it was `issued` and the day it `expires`. |
 
@@ -66,10 +66,33 @@ a subject or an award date. Where the verdict turns on whether two entries are o
 one gets the question "When was it awarded?", or `{"about":"degree_date","degree":1}` in JSON. For
 all else but a limit by date, a degree with no date is in hand.
 
-Duties, subjects and licenses are labels, and not free text. They match the posting's if they differ
+Duties, subjects, licenses and employers are labels, and not free text. Two match if they differ
 only in case, in invisible characters, in the kind and amount of space between and around their
 words, or in the kind of apostrophe (', ‘ or ’) or hyphen (-, or U+2010 to U+2015). Other punctuation
 counts, so "C" isn't "C#", and nor is "supervisor" "supervising". Labels print as they were typed.
+
+### A job that's entered twice
+Two entries are the same job if their employers match and their titles do, both as labels. An
+`employer` can't be blank. A title can, and then matches another blank one. An entry with no employer
+repeats nothing, and is never asked for one.
+
+On a day that entries of one job share, their hours aren't added together, and the entry listed first
+gets the credit. That holds for the total, each part and the months left out by date. If a later entry
+has more hours toward a minimum, it's credited with just the difference, so that adding an entry never
+costs an applicant anything.
+
+Each entry that certainly shares a day through `as_of` with an earlier entry of its job gets a line,
+whatever the posting's duties and limits. It names the first such entry.
+
+```text
+Pia, for Registrar: unmet
+  Experience: unmet, 18 of 24 months, 6 missing
+    18 months from job 1, Clerk
+  Job 2, clerk, repeats job 1: shared days count once
+```
+
+In JSON that's `"repeats":[{"job":1,"of":0}]`, which is left out if there are none. In the library
+it's the list `Assessment.repeats`.
 
 ### Limits by date
 The experience, and each of its parts, may have any of these. Each gives an opening day, which
@@ -127,18 +150,21 @@ Time grows with the square of one applicant's jobs, and 5,000 of them take about
 ### Proved
 These hold for every assessment that returns. That `assess` never panics is only tested.
 
-They're about the entries as given. A part-time job that's listed twice counts as two jobs, and one
-degree that's listed under two subjects and two award dates counts as two degrees.
+They're about the entries as given. A part-time job that's listed twice counts as two jobs unless both
+entries name its employer under one title, and one degree that's listed under two subjects and two
+award dates counts as two degrees.
 
 **The openings** (the claims in [src/postings.stet](src/postings.stet), in the terms of
 [src/open_days.stet](src/open_days.stet))
 - The days from a minimum's opening on are just those that all of its limits allow, the total's
   included. That holds for the certain opening, and for the best one that missing facts leave.
 
-**The months** ([src/days.stet](src/days.stet), [src/caps.stet](src/caps.stet))
+**The months** ([src/days.stet](src/days.stet), [src/caps.stet](src/caps.stet),
+[src/overlaps.stet](src/overlaps.stet))
 - A minimum's credit is a sum over the calendar days from its certain opening through `as_of`,
   rounded down to hundredths. Each day is an equal share of its month, and earns the combined hours
-  of the jobs with the right duties that were certainly held on it, up to full time.
+  of the jobs with the right duties that were certainly held on it, up to full time. A job with
+  several such entries counts once, at the most hours that any of them has.
 - No minimum is credited with more months than there are calendar months in which such a job had
   hours.
 - Each job is shown with what it adds to those listed before it, unless that rounds to nothing. That
@@ -159,6 +185,8 @@ degree that's listed under two subjects and two award dates counts as two degree
   listed, that expired before `as_of`, or that were issued after it.
 - Just the minimums under a limit have `left_out`, which is their credit with no limits less the
   credit shown. Their `counted_from` is the certain opening, if there is one.
+- `repeats` is just the entries that certainly share a day through `as_of` with an earlier entry of
+  the same job, in order, each with the first such entry.
 - "Met" never comes with months or a license missing, and "unmet" always shows missing months, a
   missing degree or a missing license.
 - A met route shows a degree for each need, of the right level and subject and not awarded after
@@ -168,6 +196,10 @@ degree that's listed under two subjects and two award dates counts as two degree
 
 **Changing an application or a posting** ([src/laws.stet](src/laws.stet))
 - Adding a job, anywhere in a history, never lowers the verdict or raises the months missing.
+- Entering a job that names its employer again, unchanged and anywhere in the list, changes neither
+  the verdict nor any minimum's credit or months left out.
+- An entry adds all of its hours to a day, up to full time, unless another entry of the same job has
+  hours that day. If no entry names an employer, each day earns the plain sum, up to full time.
 - Adding a degree or a license never lowers the verdict, and adding limits to a posting never
   raises it.
 - Supplying missing facts never overturns a "met" or an "unmet". That covers a job's dates, hours
@@ -184,7 +216,7 @@ degree that's listed under two subjects and two award dates counts as two degree
   leaves out a job that ends before it starts, which is read as undated.
 
 ### Only tested
-- Whether two labels are the same. The proofs take that as given.
+- Whether two labels, or two titles, are the same. The proofs take that as given.
 - The questions: that there are some just when clarification is needed, that each is about a real
   gap in a minimum that's in doubt, and that answering them settles the verdict.
 - Which of several equally close routes is named, and that the order of jobs, degrees and licenses
