@@ -148,23 +148,37 @@ Time grows with the square of one applicant's jobs, and 5,000 of them take about
 
 ## What's proved, and what's tested
 ### Proved
-These hold for every assessment that returns. That `assess` never panics is only tested.
+These rules hold for every assessment that returns. That `assess` never panics is only tested.
 
-They're about the entries as given. A part-time job that's listed twice counts as two jobs unless both
-entries name its employer under one title, and one degree that's listed under two subjects and two
-award dates counts as two degrees.
+They're about the entries as given, and whether two labels or two titles match is only tested. A
+part-time job that's listed twice counts as two jobs unless both entries name its employer, and the
+employers and titles match. One degree that's listed under two subjects and two award dates counts as
+two degrees.
+
+The rules use these words:
+- A *missing fact* is a job's dates, hours or duties, a degree's subject or award date, or a license's
+  issue date. A date given as a bare year is partly missing, but one given as a month counts whole. A
+  job that ends before it starts is read as undated. An employer isn't a missing fact.
+- Something is *certain* if it holds with the missing facts at their worst. Then a job with a missing
+  date has no days at all, and one with a bare year starts on that year's last day or ends on its
+  first. An undated degree or license is held but opens no limit, and such a degree is the same as any
+  other entry at its level.
+- A *minimum* here is the total experience, or one of its parts. Its *opening* is the first day whose
+  work counts toward it.
+- A *route* is one way to meet the education, with at most one degree in place of experience.
 
 **The openings** (the claims in [src/postings.stet](src/postings.stet), in the terms of
 [src/open_days.stet](src/open_days.stet))
-- The days from a minimum's opening on are just those that all of its limits allow, the total's
-  included. That holds for the certain opening, and for the best one that missing facts leave.
+- A day is on or after a minimum's opening just if all of its limits allow that day, the total's
+  included. That holds with the missing facts at their worst, and at their best.
 
 **The months** ([src/days.stet](src/days.stet), [src/caps.stet](src/caps.stet),
 [src/overlaps.stet](src/overlaps.stet))
-- A minimum's credit is a sum over the calendar days from its certain opening through `as_of`,
-  rounded down to hundredths. Each day is an equal share of its month, and earns the combined hours
-  of the jobs with the right duties that were certainly held on it, up to full time. A job with
-  several such entries counts once, at the most hours that any of them has.
+- A minimum's credit is added up day by day, from its certain opening through `as_of`, and rounded
+  down to hundredths. Each day is an equal share of its own month. It earns the certain hours of the
+  jobs with the right duties, up to full time.
+- A job with several entries on a day counts once, at the most hours of any that has the right duties.
+  Different jobs add up, and so do entries with no employer.
 - No minimum is credited with more months than there are calendar months in which such a job had
   hours.
 - Each job is shown with what it adds to those listed before it, unless that rounds to nothing. That
@@ -172,21 +186,21 @@ award dates counts as two degrees.
   than the minimum's credit.
 
 **The assessment** (the claims of `assess`, in the terms of [src/rules.stet](src/rules.stet))
-- The verdict is "met" exactly when some permitted route and every other minimum hold with missing
-  facts taken at their worst, and "unmet" exactly when they fail with those facts at their best.
-  The facts that can be missing are a job's dates, hours and duties, a degree's subject and award
-  date, and a license's issue date. At its worst, a job with a missing date has no days at all. An
-  undated degree or license is held but opens no limit, and such a degree is the same as any other
-  entry at its level.
-- Just the permitted routes are shown, each with its true verdict and what it lacks. The closest has
-  the best verdict, then the fewest degrees missing, then the fewest months.
+- The verdict is "met" exactly when some permitted route, every part and every license certainly
+  hold. It's "unmet" exactly when that fails even with the missing facts at their best. The best is
+  taken separately for each limit and route, so "needs clarification" doesn't promise that any answers
+  would give "met".
+- Just the permitted routes are shown, each with its verdict and what it lacks. Those cover only its
+  degrees and total months, so a route can be "met" for someone who lacks a part or a license.
+- The closest route has the best verdict, then the fewest degrees missing, then the fewest months.
 - The months required are the posting's, after the closest route's trades. `months_missing` is the
   largest shortfall of that total and the parts, and `licenses_missing` is just those that aren't
   listed, that expired before `as_of`, or that were issued after it.
 - Just the minimums under a limit have `left_out`, which is their credit with no limits less the
   credit shown. Their `counted_from` is the certain opening, if there is one.
-- `repeats` is just the entries that certainly share a day through `as_of` with an earlier entry of
-  the same job, in order, each with the first such entry.
+- An entry is in `repeats` just if there's a day through `as_of` that both it and an earlier entry of
+  the same job certainly cover. So one from "2020" to "2020" never is. They come in order, and each
+  names the first such entry.
 - "Met" never comes with months or a license missing, and "unmet" always shows missing months, a
   missing degree or a missing license.
 - A met route shows a degree for each need, of the right level and subject and not awarded after
@@ -195,28 +209,27 @@ award dates counts as two degrees.
   make the same.
 
 **Changing an application or a posting** ([src/laws.stet](src/laws.stet))
+
+From lowest to highest, the verdicts are "unmet", "needs clarification" and "met".
 - Adding a job, anywhere in a history, never lowers the verdict or raises the months missing.
 - Entering a job that names its employer again, unchanged and anywhere in the list, changes neither
   the verdict nor any minimum's credit or months left out.
-- An entry adds all of its hours to a day, up to full time, unless another entry of the same job has
-  hours that day. If no entry names an employer, each day earns the plain sum, up to full time.
 - Adding a degree or a license never lowers the verdict, and adding limits to a posting never
   raises it.
-- Supplying missing facts never overturns a "met" or an "unmet". That covers a job's dates, hours
-  and duties, so long as the dates are in order, a degree's subject and award date, and a license's
-  issue date and expiry. The exceptions are a degree that proves to be awarded after `as_of`, a
-  license that proves to have expired or to be issued after `as_of`, and the exact days of a date
-  given as a month.
+- Supplying missing facts, or a license's expiry, never overturns a "met" or an "unmet". The
+  exceptions are a degree that proves to be awarded after `as_of`, a license that proves to have
+  expired or to be issued after `as_of`, and an answer that puts a job's end before its start. Adding
+  an employer, or the exact days of a date given as a month, can overturn a "met" too.
 - If a route's degrees need clarification, some answers about their subjects and dates would make
   them met. This leaves out two entries at one level if `as_of` is 1900-01-01 or earlier.
 - Work before a minimum's opening earns nothing. Adding a job with no day from the certain opening
   on leaves that minimum's credit as it was.
-- Work after `as_of` earns nothing. Neither the verdict nor any minimum's credit is changed by adding
-  a job that starts later, or by moving the end of one that lasts through that day either way. This
-  leaves out a job that ends before it starts, which is read as undated.
+- Work after `as_of` earns nothing. Adding a job that starts later changes neither the verdict nor
+  any minimum's credit, unless it's read as undated. Nor does moving a job's end, if it certainly
+  lasts through `as_of` both before and after the move.
 
 ### Only tested
-- Whether two labels, or two titles, are the same. The proofs take that as given.
+- Whether two labels, or two titles, are the same.
 - The questions: that there are some just when clarification is needed, that each is about a real
   gap in a minimum that's in doubt, and that answering them settles the verdict.
 - Which of several equally close routes is named, and that the order of jobs, degrees and licenses
