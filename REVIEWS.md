@@ -68,3 +68,47 @@ Already decided, in NOTES.md, README.md or the ticket:
 - **A month counts whole.** "2025-01" to "2025-12" meets 12 months, though the days might give 10.06.
 - **Licenses get the benefit of the doubt.** One issued in 1980 with no expiry is valid, and work
   during a 14-year lapse counts toward `after_license`.
+
+## 2027-01-07, second review, at 28d5ebb
+No new bug was found. The code hasn't changed since the review above, so its bug 1 is still open.
+
+### What was tried
+- Builds from before the last two tickets, on 5,000 random applications each that use none of the
+  newer fields. The text and the JSON were identical, as both tickets require.
+- 32,000 applications with gaps in their degrees, against every way of filling them from three
+  subjects and five dates. No "met" or "unmet" was wrong, and the questions always settled the
+  verdict, though some were needless. 52 needed clarification where every answer agrees, each of a
+  kind that NOTES.md has decided.
+- Every Unicode 14 character in a label, against its other cases and its decomposed form. Of 16,653
+  pairs only "ı" and "I" don't match, which is bug 1.
+- Values of the wrong type, huge exponents, deep nesting, and terminal escapes and direction marks in
+  names. Odd arguments and file names, links, a slow pipe, the program's own output as input, and a
+  closed stdout or stderr.
+- A library caller that edits a posting and a history between calls.
+- Large postings. 30 trades of each kind take 0.02 s, 100 take 1 s, and 200 take 15 s. 1,000 degrees,
+  5,000 licenses, or 2,000 duties with 20 parts, each take under 3 s.
+
+### For the owner to decide
+Each of these was seen, and isn't in the list above. None is counted as a bug, since it could be
+what's wanted. `as_of` is 2026-12-31 throughout.
+
+- **An undated second entry overrides a degree that isn't awarded yet.** A bachelor's in law awarded
+  2027-05-15 is "unmet" for a bachelor's. List it again with no date, as a résumé might, and it's
+  "met" with no question or warning, though README.md counts the two entries as one degree. A license
+  that expired in 2020, listed again with no expiry, is "met" too. Rule 4 doesn't rule out asking.
+- **Giving exact days can cost an applicant the weekends.** Full time from 2025-01-01 through Friday
+  2025-06-27, and then from Monday 2025-06-30 on, is "unmet, 23.93 of 24 months". A temp's 65 straight
+  weeks, each entered as Monday to Friday at 40 hours, are "unmet, 10.71 of 12".
+- **A mistyped year still decides a verdict, with no question.** For 24 months, a start of "1926-01"
+  for "2026-01" is "met, 1212 of 24". A job from "2201-03" to "present" is "unmet, 0 of 24", though
+  with an end of "2026-12" it's asked about. A license's `expires` has no 1900 limit, so "0027-06-30"
+  is accepted, and is "unmet".
+- **A promotion's month counts twice for a part-timer.** At one employer and 20 hours, Clerk from
+  "2025-02" to "2026-01" and Senior Clerk from "2026-01" on is "met, 12 of 12". That's 23 months at
+  half time, or 11.5.
+- **Zero hours is taken as a fact.** If a form writes `"hours_per_week": 0` for a blank, three years'
+  work is "unmet, 0 of 24", with no question.
+- **A result doesn't name its file.** Two applicants with one name can be told apart only by order,
+  and a refused file prints no line, even with `--json`, so the later lines move up.
+- **Not every label prints as typed,** though README.md says so. A tab, a line break or a direction
+  mark, such as U+200F in pasted Hebrew, prints as "�" in the text report.
