@@ -795,3 +795,91 @@ test "with --json, the repeats follow the questions, and are left out if there a
     expect output_for(registrar(6), uma, "--json") == `{"applicant":"Uma",` + shared + "}"
   })
 }
+
+const paralegal =
+  `{"title": "Paralegal", "as_of": "2026-12-31", "education": {"level": "bachelor"}}`
+
+const law_2027 = `{"level": "bachelor", "subject": "law", "awarded": "2027-05-15"}`
+const undated_law = `{"level": "bachelor", "subject": "law"}`
+
+fn student(name: Str, held: [Str]) -> Text {
+  "\{\"name\": \"{name}\", \"degrees\": [{held.join(", ")}]}"
+}
+
+test "an undated degree is in doubt beside one at its level that isn't awarded yet" with scenarios {
+  with_tool(() => {
+    expect output_for(paralegal, student("Ana", [law_2027, undated_law])) == """
+      Ana, for Paralegal: needs clarification
+        Degrees: needs clarification
+          For education, at least a bachelor's degree: degree 2, a bachelor's degree in law
+        Experience: met, 0 of 0 months
+        Ask about degree 2, a bachelor's degree in law: When was it awarded?
+      """
+
+    expect output_for(paralegal, student("Bo", [undated_finance, law_2027])) == """
+      Bo, for Paralegal: needs clarification
+        Degrees: needs clarification
+          For education, at least a bachelor's degree: degree 1, a bachelor's degree in finance
+        Experience: met, 0 of 0 months
+        Ask about degree 1, a bachelor's degree in finance: When was it awarded?
+      """
+  })
+}
+
+test "a later degree casts no doubt on another level, or on a dated entry" with scenarios {
+  with_tool(() => {
+    cy = student("Cy", [undated_law, law_2027.replace("bachelor", "master")])
+    expect output_for(paralegal, cy) == """
+      Cy, for Paralegal: met
+        Degrees: met
+          For education, at least a bachelor's degree: degree 1, a bachelor's degree in law
+        Experience: met, 0 of 0 months
+      """
+
+    art_2026 = `{"level": "bachelor", "subject": "art", "awarded": "2026-12-31"}`
+    expect output_for(paralegal, student("Di", [law_2027, undated_law, art_2026])) == """
+      Di, for Paralegal: met
+        Degrees: met
+          For education, at least a bachelor's degree: degree 3, a bachelor's degree in art
+        Experience: met, 0 of 0 months
+      """
+  })
+}
+
+test "a degree in doubt isn't traded, and is asked about if the trade is needed" with scenarios {
+  with_tool(() => {
+    posting = """
+      \{"title": "Analyst", "as_of": "2026-12-31", "education": \{"level": "bachelor"},
+        "experience": \{"months": 24},
+        "degree_for_experience": [\{"degree": \{"level": "master"}, "months": 12}]}
+      """
+
+    ed = """
+      \{"name": "Ed",
+        "jobs": [\{"title": "Clerk", "start": "2026-01", "end": "present", "hours_per_week": 40}],
+        "degrees": [\{"level": "bachelor", "subject": "art"},
+          \{"level": "master", "subject": "law", "awarded": "2027-01-01"},
+          \{"level": "master", "subject": "law"}]}
+      """
+
+    expect output_for(posting, ed) == """
+      Ed, for Analyst: needs clarification
+        Closest of 2 routes: a degree in place of 12 months of work
+        Degrees: needs clarification
+          For education, at least a bachelor's degree: degree 1, a bachelor's degree in art
+          For experience, at least a master's degree: degree 3, a master's degree in law
+        Experience: met, 12 of 12 months
+          12 months from job 1, Clerk
+        Ask about degree 3, a master's degree in law: When was it awarded?
+      """
+
+    expect output_for(posting, ed.replace("Ed", "Flo").replace("2026-01", "2025-01")) == """
+      Flo, for Analyst: met
+        Closest of 2 routes: no trade
+        Degrees: met
+          For education, at least a bachelor's degree: degree 1, a bachelor's degree in art
+        Experience: met, 24 of 24 months
+          24 months from job 1, Clerk
+      """
+  })
+}
