@@ -136,20 +136,22 @@ fn Work.job(self, is_complete: Bool) -> Job {
   job
 }
 
-// A date after the closing date is never hidden, since a degree with no date is taken to be in
-// hand.
-fn Study.degree(self, is_complete: Bool) -> Degree {
+// A date after the closing date is hidden only if another study at its level shows one, since any
+// other degree with no date is taken to be in hand.
+fn Study.degree(self, is_complete: Bool, beside: [Study] = []) -> Degree {
   var degree = Degree { level: @level, subject: Name(@topic.name), awarded: grant_date(@awarded) }
   if is_complete { return degree }
 
+  is_in_doubt =
+    beside.any(other => other.level == @level and other.awarded > 0 and not other.is_undated)
   if @is_topic_hidden { degree.subject = none }
-  if @is_undated and @awarded <= 0 { degree.awarded = none }
+  if @is_undated and (@awarded <= 0 or is_in_doubt) { degree.awarded = none }
   degree
 }
 
 fn Permit.issue_date(self) -> time.Date { grant_date(min(@issued, @expires else 1)) }
 
-// As with a degree, a date after the closing date is never hidden.
+// A date after the closing date is never hidden, since a license with no date is taken to be held.
 fn Permit.license(self, is_complete: Bool) -> License {
   is_hidden = @is_undated and not is_complete and @issue_date() <= closing
   License {
@@ -163,7 +165,7 @@ fn Person.applicant(self, is_complete: Bool) -> Applicant {
   Applicant {
     name: "Ann",
     jobs: @work.map(work => work.job(is_complete)),
-    degrees: @studies.map(study => study.degree(is_complete)),
+    degrees: @studies.map(study => study.degree(is_complete, @studies)),
     licenses: @permits.map(permit => permit.license(is_complete)),
   }
 }
@@ -172,6 +174,12 @@ fn Work.at_one_job(self) -> Work { Work { ..self, firm: :acme, is_untitled: fals
 
 fn Person.at_one_job(self) -> Person {
   Person { ..self, work: @work.map(work => work.at_one_job()) }
+}
+
+// Enters each degree once more, to be awarded after the closing date.
+fn Person.still_studying(self) -> Person {
+  later = @studies.map(study => Study { ..study, awarded: 1, is_undated: false })
+  Person { ..self, studies: @studies + later }
 }
 
 fn Schooling.rule(self) -> DegreeRule {
@@ -384,16 +392,22 @@ fn degrees_only(education: Topic?, trade: Topic?, months: Few = 1) -> Vacancy {
 }
 
 // Every way that the facts which a study hides could turn out.
-fn Study.possibilities(self) -> List<Study> {
+fn Study.possibilities(self, beside: [Study]) -> List<Study> {
   var found = List<Study>()
   for topic in Topic.all {
     for awarded in -3..=1 {
       other = Study { ..self, topic, awarded }
-      if other.degree(false) == @degree(false) { found.push(other) }
+      if other.degree(false, beside) == @degree(false, beside) { found.push(other) }
     }
   }
 
   found
+}
+
+// A master's, and then a master's or a bachelor's. Each shows its date if it isn't awarded yet.
+fn two_studies(first: Study, second: Study) -> List<Study> {
+  both = [Study { ..first, level: :master }, Study { ..second, level: each(:master, :bachelor) }]
+  both.map(study => Study { ..study, is_undated: study.is_undated and study.awarded <= 0 })
 }
 
 test "two degrees leave a doubt just if their missing facts could go either way" (
@@ -402,11 +416,11 @@ test "two degrees leave a doubt just if their missing facts could go either way"
   first: Study,
   second: Study,
 ) {
-  vacancy = degrees_only(education, trade)
-  studies = [Study { ..first, level: :master }, Study { ..second, level: each(:master, :bachelor) }]
+  vacancy = degrees_only(education, trade, each(0, 1))  // With 0, one degree is enough.
+  studies = two_studies(first, second)
   person = Person { work: [], studies, permits: [] }
-  outcomes = studies[0].possibilities().flat_map(a => {
-    studies[1].possibilities().map(b => {
+  outcomes = studies[0].possibilities(studies).flat_map(a => {
+    studies[1].possibilities(studies).map(b => {
       model_months_needed(vacancy, Person { ..person, studies: [a, b] }) == 0
     })
   })
@@ -423,14 +437,16 @@ test "of two degrees, a date is asked for just if it could change the verdict" (
   second: Study,
 ) {
   vacancy = degrees_only(education, trade, each(0, 1))  // With 0, the trade is needless.
-  studies = [Study { ..first, level: :master }, Study { ..second, level: each(:master, :bachelor) }]
+  studies = two_studies(first, second)
   person = Person { work: [], studies, permits: [] }
   at = each(0, 1)
 
-  could_matter = studies[1 - at].possibilities().any(other => Topic.all.any(topic => {
-    outcomes = studies[at].possibilities().filter(study => study.topic == topic).map(study => {
-      model_months_needed(vacancy, Person { ..person, studies: [study, other] }) == 0
-    })
+  could_matter = studies[1 - at].possibilities(studies).any(other => Topic.all.any(topic => {
+    outcomes = studies[at].possibilities(studies)
+      .filter(study => study.topic == topic)
+      .map(study => {
+        model_months_needed(vacancy, Person { ..person, studies: [study, other] }) == 0
+      })
 
     outcomes.has(true) and outcomes.has(false)
   }))
@@ -468,7 +484,8 @@ test "the repeats are those that the model finds" (drawn: Vacancy, anyone: Perso
   expect assess(drawn.valid().posting(), person.applicant(true)).repeats == expected
 }
 
-test "supplying the missing facts never overturns an answer" (drawn: Vacancy, person: Person) {
+test "supplying the missing facts never overturns an answer" (drawn: Vacancy, anyone: Person) {
+  person = each(anyone, anyone.still_studying())
   posting = drawn.valid().posting()
   found = assess(posting, person.applicant(false))
   expect found.questions.is_empty() == (found.verdict != :needs_clarification)
@@ -477,7 +494,8 @@ test "supplying the missing facts never overturns an answer" (drawn: Vacancy, pe
   }
 }
 
-test "answering just the questions settles the verdict" (drawn: Vacancy, person: Person) {
+test "answering just the questions settles the verdict" (drawn: Vacancy, anyone: Person) {
+  person = each(anyone, anyone.still_studying())
   posting = drawn.valid().posting()
   complete = person.applicant(true)
   var answered = person.applicant(false)
@@ -664,7 +682,7 @@ test "where degrees are unmet, a need that can be filled names the first that co
   expect words.contains("For education, at least a doctorate: missing\n")
 
   first = held.find_where(study => {
-    study.awarded <= 0 and study.possibilities().any(exact => model_has(exact, trade))
+    study.possibilities(held).any(exact => exact.awarded <= 0 and model_has(exact, trade))
   })
 
   if first is some(at) {

@@ -74,6 +74,10 @@ pub fn assess(posting: Posting, applicant: Applicant) -> Assessment {
   claim rules.shows_largest_shortfall(result)
   claim rules.has_right_licenses(result, posting, applicant)
   claim every tried in result.routes { rules.uses_no_degree_twice(tried, applicant.degrees) }
+  claim every tried in result.routes {
+    rules.takes_no_student_for_a_graduate(tried, applicant.degrees, posting.as_of)
+  }
+
   claim repeats.are_right(result.repeats, applicant.jobs, posting.as_of)
 
   // Nobody is told both that they qualify and that they lack something.

@@ -1,4 +1,5 @@
 // What an assessment has to say. The claims of `qualifications.assess` are written in these terms.
+import time
 import ./degrees { Degree }
 import ./experience { Progress }
 import ./jobs { Reading, Scope }
@@ -90,6 +91,26 @@ pub spec fn uses_no_degree_twice(tried: Attempt, held: [Degree]) -> Bool {
   }
 
   has_two_subjects and has_two_dates
+}
+
+// No route, and no route's degrees, are met on an entry that could be awarded after `as_of`, going
+// by its own date or else by the dates at its level. This avoids `fills`, to catch a mistake there.
+pub spec fn takes_no_student_for_a_graduate(
+  tried: Attempt,
+  held: [Degree],
+  as_of: time.Date,
+) -> Bool {
+  if tried.verdict != :met and tried.degrees != :met { return true }
+
+  every at, degree in held {
+    is_used = tried.degrees_used?.for_education == at or tried.degrees_used?.for_experience == at
+    not is_used or match degree.awarded {
+      some(day) => day <= as_of
+      none => every other in held {
+        if other.level == degree.level and other.awarded is some(day) { day <= as_of }
+      }
+    }
+  }
 }
 
 // Whether a route's verdict and months missing follow from the posting and the application.
