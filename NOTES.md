@@ -54,7 +54,8 @@
    Entries at different employers, under different titles or with no employer are different jobs.
 3. A degree used to meet the education minimum can't also replace experience, even when it's entered
    once for each major.
-4. Adding a job, a degree or a license never disqualifies an applicant.
+4. Adding a job, a degree or a license never makes a verdict "unmet". Only a degree that's awarded
+   after `as_of` can lower one, from "met" to "needs clarification".
 5. An applicant who satisfies any permitted route is told "met", and nobody else is.
 6. A missing fact is never guessed: supplying it can't overturn a "met" or an "unmet". The only
    exceptions are a degree that proves to be awarded after `as_of`, a license that proves to have
@@ -94,4 +95,7 @@
   minimum that's in doubt. Limits aside, an award date is asked for if it could decide a route
   that's in doubt, unless the certain work is enough for that route with no degree traded. Another
   answer may still make it needless.
+- An undated degree that's in doubt, beside one that isn't awarded yet, is also asked for its date if
+  it could fill a need that's in doubt, on any route that's in doubt. A need isn't in doubt if some
+  degree certainly fills it, whichever degree goes to the route's other need.
 - A file is refused if it has an unknown field, a blank label, or hours beyond 168 or two decimals.

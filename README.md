@@ -63,8 +63,11 @@ Two entries at one level are two degrees only if their subjects differ and their
 too. So a double major, entered once for each major, can meet the education minimum or replace
 experience, but not both. The limit is that two real degrees at one level count as one if they share
 a subject or an award date. Where the verdict turns on whether two entries are one degree, an undated
-one gets the question "When was it awarded?", or `{"about":"degree_date","degree":1}` in JSON. For
-all else but a limit by date, a degree with no date is in hand.
+one gets the question "When was it awarded?", or `{"about":"degree_date","degree":1}` in JSON.
+
+An undated degree is in doubt if another entry at its level, in any subject, is awarded after
+`as_of`. It then fills no need for certain, and gets the same question where it could fill one that's
+in doubt. Any other degree with no date is in hand, for all else but a limit by date.
 
 Duties, subjects, licenses and employers are labels, and not free text. Two match if they differ
 only in case, in invisible characters, in the kind and amount of space between and around their
@@ -162,7 +165,7 @@ The rules use these words:
 - Something is *certain* if it holds with the missing facts at their worst. Then a job with a missing
   date has no days at all, and one with a bare year starts on that year's last day or ends on its
   first. An undated degree or license is held but opens no limit, and such a degree is the same as any
-  other entry at its level.
+  other entry at its level. It isn't held if one of those is awarded after `as_of`.
 - A *minimum* here is the total experience, or one of its parts. Its *opening* is the first day whose
   work counts toward it.
 - A *route* is one way to meet the education, with at most one degree in place of experience.
@@ -206,7 +209,7 @@ The rules use these words:
 - A met route shows a degree for each need, of the right level and subject and not awarded after
   `as_of`. No route uses one entry, or two at one level with the same subject or award date, for
   both education and experience. None is met on two entries that a missing subject or date could
-  make the same.
+  make the same, or on an undated entry at a level where another is awarded after `as_of`.
 
 **Changing an application or a posting** ([src/laws.stet](src/laws.stet))
 
@@ -214,8 +217,9 @@ From lowest to highest, the verdicts are "unmet", "needs clarification" and "met
 - Adding a job, anywhere in a history, never lowers the verdict or raises the months missing.
 - Entering a job that names its employer again, unchanged and anywhere in the list, changes neither
   the verdict nor any minimum's credit or months left out.
-- Adding a degree or a license never lowers the verdict, and adding limits to a posting never
-  raises it.
+- Adding a degree or a license never makes the verdict "unmet". Only a degree that's awarded after
+  `as_of` can lower it, from "met" to "needs clarification".
+- Adding limits to a posting never raises the verdict.
 - Supplying missing facts, or a license's expiry, never overturns a "met" or an "unmet". The
   exceptions are a degree that proves to be awarded after `as_of`, a license that proves to have
   expired or to be issued after `as_of`, and an answer that puts a job's end before its start. Adding

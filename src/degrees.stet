@@ -13,7 +13,8 @@ pub table Level | rank: Int | words: Str {
   doctorate     | 4         | "a doctorate"
 }
 
-// A degree with no date is taken to be in hand, though it may be the same one as another entry.
+// A degree with no date is taken to be in hand, unless another entry at its level isn't awarded
+// yet. Either way, it may be the same one as another entry.
 pub data Degree { level: Level, subject: Name? = none, awarded: GrantDate? = none }
 
 // Asks for this level or a higher one, in any of `subjects`, or in any subject if it's empty.
@@ -25,6 +26,30 @@ pub data Needs { for_education: DegreeRule? = none, for_experience: DegreeRule? 
 // The degrees that fill those needs, as positions in the applicant's list, from 0.
 pub data Uses { for_education: Size? = none, for_experience: Size? = none }
 
+// Whether it isn't awarded until after `as_of`.
+pub fn Degree.is_pending(self, as_of: time.Date) -> Bool { @awarded is some(day) and day > as_of }
+
+fn pending_levels(held: [Degree], as_of: time.Date) -> List<Level> {
+  claim every level: Level { result.has(level) == is_pending_at(level, held, as_of) }
+
+  var levels = List<Level>()
+  for degree in held {
+    if degree.is_pending(as_of) { levels.push_unique(degree.level) }
+  }
+
+  levels
+}
+
+spec fn is_pending_at(level: Level, held: [Degree], as_of: time.Date) -> Bool {
+  any degree in held { degree.level == level and degree.is_pending(as_of) }
+}
+
+// An undated entry could be a pending one that's listed again, whatever their subjects.
+fn Degree.may_be_pending(self, pending: [Level]) -> Bool {
+  @awarded is none and pending.has(@level)
+}
+
+// It judges this entry by itself. One that may be pending fits, but fills no need for certain.
 pub fn Degree.fits(self, rule: DegreeRule, as_of: time.Date, reading: Reading) -> Bool {
   spec is_in_hand = if @awarded is some(day) { day <= as_of } else { true }
   spec is_listed = match @subject {
@@ -35,7 +60,7 @@ pub fn Degree.fits(self, rule: DegreeRule, as_of: time.Date, reading: Reading) -
   claim result
     == (Int(@level) >= Int(rule.level) and is_in_hand and (rule.subjects.is_empty() or is_listed))
 
-  if @level.rank < rule.level.rank or (@awarded is some(day) and day > as_of) { return false }
+  if @level.rank < rule.level.rank or @is_pending(as_of) { return false }
   if @subject is some(subject) { return names.accepts(rule.subjects, subject) }
   rule.subjects.is_empty() or reading == :generous
 }
@@ -100,7 +125,10 @@ spec fn fills(
   reading: Reading,
 ) -> Bool {
   wanted = rule else return used is none
-  used is some(at) and at < held.size and held[at].fits(wanted, as_of, reading)
+  at = used else return false
+  degree = held.get(at) else return false
+  is_in_doubt = degree.awarded is none and is_pending_at(degree.level, held, as_of)
+  degree.fits(wanted, as_of, reading) and not (reading == :strict and is_in_doubt)
 }
 
 pub spec fn is_valid(
@@ -169,7 +197,13 @@ pub fn count_missing(held: [Degree], needs: Needs, as_of: time.Date) -> Int {
 // either by being the right one or by telling it apart from another entry.
 pub fn is_subject_in_doubt(held: [Degree], at: Size, needs: Needs, as_of: time.Date) -> Bool {
   degree = held[at]
-  may_be_repeat = held.count(other => other.level == degree.level) > 1
+
+  // It's the date, and not the subject, that tells an undated entry from a pending one.
+  peers = held.count(other => {
+    other.level == degree.level and not (degree.awarded is none and other.is_pending(as_of))
+  })
+
+  may_be_repeat = peers > 1 and needs.rules().size > 1
   degree.subject is none and needs.rules().any(rule => {
     degree.fits(rule, as_of, :generous) and (may_be_repeat or not degree.fits(rule, as_of, :strict))
   })
@@ -188,6 +222,34 @@ pub fn is_date_in_doubt(held: [Degree], at: Size, needs: Needs, as_of: time.Date
   }
 
   false
+}
+
+// The positions of the entries that may be pending, and could fill a need that's in doubt.
+pub fn find_doubtful_awards(held: [Degree], needs: Needs, as_of: time.Date) -> List<Size> {
+  pending = pending_levels(held, as_of)
+  if pending.is_empty() { return [] }
+
+  swapped = Needs { for_education: needs.for_experience, for_experience: needs.for_education }
+  open_rules = [needs, swapped].filter_map(both => {
+    if is_first_need_settled(held, both, as_of) { none } else { both.for_education }
+  })
+
+  var found = List<Size>()
+  for at, degree in held {
+    if degree.may_be_pending(pending)
+        and open_rules.any(rule => degree.fits(rule, as_of, :generous)) {
+      found.push(at)
+    }
+  }
+
+  found
+}
+
+// Whether some degree certainly fills the first need, whichever one goes to the second.
+fn is_first_need_settled(held: [Degree], needs: Needs, as_of: time.Date) -> Bool {
+  certain = candidates(held, needs.for_education, as_of, :strict)
+  candidates(held, needs.for_experience, as_of, :generous)
+    .all(other => certain.any(used => are_separate(held, used, other, needs, as_of, :strict)))
 }
 
 // Whether there are two needs, and `held[first]` and `held[second]` might fill them in that order.
@@ -219,8 +281,10 @@ fn candidates(
   claim every used: Size? { result.has(used) == fills(held, used, rule, as_of, reading) }
 
   wanted = rule else return [none]
+  pending = pending_levels(held, as_of)
   var found = List<Size?>()
   for at, degree in held {
+    if reading == :strict and degree.may_be_pending(pending) { continue }
     if degree.fits(wanted, as_of, reading) { found.push(at) }
   }
 
@@ -276,7 +340,8 @@ pub proof fn filling_in_narrows(exact: [Degree], vague: [Degree], needs: Needs, 
   claim if can_fill(exact, needs, as_of, :generous) { can_fill(vague, needs, as_of, :generous) }
 }
 
-// Degrees that fill the needs still do when another is added.
+// Degrees that fill the needs still do when another is added, though a pending one may leave a
+// doubt.
 pub proof fn more_degrees_still_fill(
   held: [Degree],
   added: Size,
@@ -285,6 +350,7 @@ pub proof fn more_degrees_still_fill(
   reading: Reading,
 ) {
   require added < held.size <= Size.max_items()
+  require reading == :generous or not held[added].is_pending(as_of)
 
   spec fewer = held.without(added)
   claim if can_fill(fewer, needs, as_of, reading) { can_fill(held, needs, as_of, reading) }

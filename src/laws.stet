@@ -137,7 +137,8 @@ pub proof fn entries_with_no_employer_add_up(
     == min(full_time.units, history.sum(job => days.hours_on(day, job, scope, reading)))
 }
 
-// Any degree or any license may be added, anywhere in its list.
+// Any degree or any license may be added, anywhere in its list. That never makes a verdict "unmet",
+// and only a degree that's awarded after `as_of` can lower one.
 pub proof fn adding_a_degree_or_license_never_hurts(
   posting: Posting,
   before: Applicant,
@@ -152,10 +153,17 @@ pub proof fn adding_a_degree_or_license_never_hurts(
   require adds_degree or before.degrees == after.degrees
   require adds_license or before.licenses == after.licenses
 
-  claim assess(posting, after).verdict.rank >= assess(posting, before).verdict.rank
+  spec was = assess(posting, before).verdict
+  spec now = assess(posting, after).verdict
+  spec adds_later_degree =
+    adds_degree and after.degrees[added].awarded is some(day) and day > posting.as_of
+  claim if now == :unmet { was == :unmet }
+  claim now.rank >= was.rank or (adds_later_degree and was == :met and now == :needs_clarification)
 
   prove every reading: Reading {
-    if qualifies(posting, before, reading) { qualifies(posting, after, reading) }
+    if (reading == :generous or not adds_later_degree) and qualifies(posting, before, reading) {
+      qualifies(posting, after, reading)
+    }
   } by {
     // Each limit opens no later, and the degrees that filled a route's needs still do.
     earlier_openings_earn_no_less(after.jobs, posting, after, before, reading)

@@ -604,7 +604,7 @@ test "entering a job again with its employer, anywhere, changes no verdict or cr
   expect outcomes[0] == outcomes[1]
 }
 
-test "adding a degree or a license never lowers the verdict" (
+test "adding a degree or a license lowers no verdict, but a later degree may put a met in doubt" (
   drawn: Vacancy,
   person: Person,
   study: Study,
@@ -613,13 +613,16 @@ test "adding a degree or a license never lowers the verdict" (
   posting = drawn.valid().posting()
   var applicant = person.applicant(false)
   before = assess(posting, applicant).verdict
-  if each(true, false) {
+  adds_degree = each(true, false)
+  if adds_degree {
     applicant.degrees.insert(0, study.degree(false))
   } else {
     applicant.licenses.insert(0, permit.license(false))
   }
 
-  expect assess(posting, applicant).verdict.rank >= before.rank
+  may_cast_doubt = adds_degree and study.awarded > 0 and before == :met
+  lowest: Verdict = if may_cast_doubt { :needs_clarification } else { before }
+  expect assess(posting, applicant).verdict.rank >= lowest.rank
 }
 
 test "the order of the entries changes no answer" (drawn: Vacancy, person: Person) {

@@ -109,6 +109,9 @@ fn measure(posting: Posting, applicant: Applicant) -> Assessment {
   claim rules.shows_largest_shortfall(result)
   claim rules.has_right_licenses(result, posting, applicant)
   claim every tried in result.routes { rules.uses_no_degree_twice(tried, applicant.degrees) }
+  claim every tried in result.routes {
+    rules.takes_no_student_for_a_graduate(tried, applicant.degrees, posting.as_of)
+  }
 
   tally = experience.tally(applicant.jobs, posting.scope(applicant), posting.full_time_hours)
   attempts = routes.permitted(posting).map(route => attempt(route, posting, applicant, tally))
@@ -147,6 +150,7 @@ fn attempt(route: Route, posting: Posting, applicant: Applicant, tally: Tally) -
   claim rules.has_right_outcome(result, posting, applicant)
   claim rules.has_right_degrees(result, posting, applicant)
   claim rules.uses_no_degree_twice(result, applicant.degrees)
+  claim rules.takes_no_student_for_a_graduate(result, applicant.degrees, posting.as_of)
 
   certain = degrees.assign(applicant.degrees, route.needs, posting.as_of, :strict)
   possible = degrees.assign(applicant.degrees, route.needs, posting.as_of, :generous)
@@ -199,20 +203,23 @@ fn questions(posting: Posting, applicant: Applicant, found: Assessment) -> List<
 
   open_needs = open_routes.filter(tried => tried.degrees != :met).map(tried => tried.route.needs)
 
-  // Dates only tell a second degree from the first, which is no use if the work is already enough.
+  // Dates tell a second degree from the first, which is no use if the work is already enough.
   open_trades = open_needs.filter(needs => {
     untraded = Needs { for_education: needs.for_education }
     not open_routes.any(tried => tried.route.needs == untraded and tried.experience == :met)
   })
 
   held = applicant.degrees
+  doubtful_awards =
+    Set.of(open_needs.flat_map(needs => degrees.find_doubtful_awards(held, needs, posting.as_of)))
   for at in 0..held.size {
     if doubts.any(doubt => doubt.needs_subject(held[at]))
         or open_needs.any(needs => degrees.is_subject_in_doubt(held, at, needs, posting.as_of)) {
       asked.push(:degree_subject(DegreeQuestion { degree: at }))
     }
 
-    if doubts.any(doubt => doubt.needs_award_date(held[at]))
+    if doubtful_awards.has(at)
+        or doubts.any(doubt => doubt.needs_award_date(held[at]))
         or open_trades.any(needs => degrees.is_date_in_doubt(held, at, needs, posting.as_of)) {
       asked.push(:degree_date(DegreeQuestion { degree: at }))
     }

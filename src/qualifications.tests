@@ -454,3 +454,38 @@ test "a license's date is asked for only if it could add a day that the other li
   expect assess(posting, applicant).questions
     == [about_job(0, :hours_per_week), :license_date(LicenseQuestion { license: 1 })]
 }
+
+const later_bachelor = awarded(bachelor, "2027-01-01")
+const later_master = awarded(master, "2027-01-01")
+
+// Any bachelor's and five years, and a master's in accounting replaces one of them.
+const with_one_trade = Posting {
+  ..senior,
+  education: DegreeRule { level: :bachelor },
+  degree_for_experience: [DegreeTrade { degree: accounting_master, months: 12 }],
+}
+
+test "a degree in doubt is asked for its subject only where that could matter" {
+  vague = Degree { level: :bachelor }
+  expect graduate([later_bachelor, vague, vague], 5, with_one_trade).questions
+    == [about_date(1), about_date(2)]
+  expect graduate([later_bachelor, vague, master], 4, with_one_trade).questions == [about_date(1)]
+  expect graduate([later_bachelor, vague], 5).questions == [about_degree(1), about_date(1)]
+}
+
+test "a degree in doubt isn't asked about for a need that another certainly fills" {
+  held = [later_bachelor, bachelor, later_master, master]
+  expect graduate(held, 4, with_one_trade).questions == [about_date(1), about_date(3)]
+  expect graduate(held + [awarded(bachelor, "2020-01-01")], 4, with_one_trade).questions
+    == [about_date(3)]
+}
+
+test "a degree in doubt is asked about if it could free another for a trade" {
+  found = graduate([later_bachelor, bachelor, awarded(master, "2020-01-01")], 4, with_one_trade)
+  expect outcome(found) == (:needs_clarification, 0) and found.questions == [about_date(1)]
+}
+
+test "a degree in doubt isn't asked about if it could fill no need" {
+  held = [later_bachelor, Degree { ..bachelor, subject: Name("art") }, bachelor]
+  expect graduate(held, 5).questions == [about_date(2)]
+}
