@@ -1,6 +1,6 @@
 // The limits that the calendar puts on every figure in an assessment.
 import time
-import ./calendar { day_before, month_count, month_of, ticks_in, ticks_per_month }
+import ./calendar { day_before, day_span, month_count, month_of, ticks_in, ticks_per_month }
 import ./credit { FullTimeHours }
 import ./days
 import ./experience { Progress }
@@ -21,6 +21,53 @@ pub proof fn credit_fits_the_calendar(posting: Posting, applicant: Applicant) {
 
   // The total fits for the same reason that each part does.
   progress_fits(found.experience, applicant.jobs, posting.scope(applicant), full_time)
+}
+
+// Unbroken full-time work, in one job or several, from `first` through the day before the same date
+// in a later month, earns exactly the months between them.
+pub proof fn whole_months_are_exact(
+  posting: Posting,
+  applicant: Applicant,
+  first: time.Date,
+  end: time.Date,
+) {
+  require first < end, first.day == end.day
+  require day_before(end) is some(last) and last <= posting.as_of
+
+  spec found = assess(posting, applicant)
+  spec history = applicant.jobs
+  spec full_time = posting.full_time_hours
+  spec exact = 100 * (month_of(end) - month_of(first))
+  claim if is_unbroken(first, end, history, posting.scope(applicant), full_time) {
+    found.experience.credited.units == exact
+  } by {
+    unbroken_months(first, end, history, posting.scope(applicant), full_time)
+  }
+
+  claim every at, part in posting.experience.including {
+    if is_unbroken(first, end, history, posting.scope_of(part, applicant), full_time) {
+      found.including[at].credited.units == exact
+    }
+  } by {
+    unbroken_months(first, end, history, posting.scope_of(part, applicant), full_time)
+  }
+}
+
+// Whether the work that certainly counts is full time from `first` until `end`, and there's no
+// other.
+spec fn is_unbroken(
+  first: time.Date,
+  end: time.Date,
+  history: [Job],
+  scope: Scope,
+  full_time: FullTimeHours,
+) -> Bool {
+  every day: time.Date {
+    if day <= scope.as_of {
+      days.rate_on(day, history, scope, full_time, :strict)
+        == if first <= day < end { full_time.units } else { 0 }
+    }
+  }
 }
 
 // Whether the total is at most the calendar months worked, and each job's credit is at most its own
@@ -115,5 +162,50 @@ proof fn work_fits(
   if day_before(day) is some(before) {
     work_fits(before, history, scope, full_time, peak)
     prove ticks_worked(day, history, scope) == ticks_worked(before, history, scope) + today
+  }
+}
+
+proof fn unbroken_months(
+  first: time.Date,
+  end: time.Date,
+  history: [Job],
+  scope: Scope,
+  full_time: FullTimeHours,
+) {
+  require first < end, first.day == end.day, is_unbroken(first, end, history, scope, full_time)
+  require day_before(end) is some(last) and last <= scope.as_of
+  claim experience.earned(history, scope, full_time, :strict)
+    == 100 * (month_of(end) - month_of(first))
+
+  days.earns_day_by_day(history, scope, full_time, :strict)
+  unbroken_work(scope.as_of, first, end, history, scope, full_time)
+  calendar.days_leave_no_gap(end)
+  if day_before(end) is some(last) { calendar.days_keep_their_order(last, scope.as_of) }
+
+  // A date is equally far into every month that has it.
+  prove day_span(end).from - day_span(first).from
+    == (month_of(end) - month_of(first)) * ticks_per_month
+}
+
+proof fn unbroken_work(
+  day: time.Date,
+  first: time.Date,
+  end: time.Date,
+  history: [Job],
+  scope: Scope,
+  full_time: FullTimeHours,
+) {
+  require day <= scope.as_of, first < end, is_unbroken(first, end, history, scope, full_time)
+  decreases (day.year, day.month, day.day)
+
+  spec ticks = max(min(day_span(day).to, day_span(end).from) - day_span(first).from, 0)
+  claim days.work_through(day, history, scope, full_time, :strict) == full_time.units * ticks
+
+  calendar.days_leave_no_gap(day)
+  calendar.days_keep_their_order(day, first)
+  calendar.days_keep_their_order(day, end)
+  calendar.days_keep_their_order(first, end)
+  if day_before(day) is some(before) {
+    unbroken_work(before, first, end, history, scope, full_time)
   }
 }

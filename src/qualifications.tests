@@ -1,5 +1,6 @@
 import ./calendar { When }
 import ./degrees { DegreeRule, Level }
+import ./limits { RecentMonths }
 import ./postings { DegreeTrade, Experience }
 import ./samples { accountant, date, job, senior, senior_with_trades, supervisor }
 
@@ -488,4 +489,22 @@ test "a degree in doubt is asked about if it could free another for a trade" {
 test "a degree in doubt isn't asked about if it could fill no need" {
   held = [later_bachelor, Degree { ..bachelor, subject: Name("art") }, bachelor]
   expect graduate(held, 5).questions == [about_date(2)]
+}
+
+type Days = Int where 0 <= it <= 3000
+
+test "work until the same date some months later earns just those months, and a day less doesn't" (
+  days_after_1999: Days,
+  months: RecentMonths,
+) {
+  first = date("1999-01-01").plus_days(days_after_1999) else panic("it's before 2008")
+  end = first.plus_months(months) else panic("it's before 2108")
+  if end.day != first.day { return }  // That month has no such date.
+
+  posting = Posting { title: "Clerk", as_of: end, experience: Experience { months } }
+  is_short = each(false, true)
+  last = end.plus_days(if is_short { -2 } else { -1 }) else panic("it's after 1999")
+  found = assess_jobs([accountant("{first}", "{last}")], posting)
+  expect found.verdict == if is_short { :unmet } else { :met }
+  expect is_short or found.experience.credited == Months(months)
 }
