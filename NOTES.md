@@ -68,11 +68,14 @@
 11. A job counts once on a day that its entries share. So entering one that names its employer a
     second time, unchanged, changes neither the verdict nor any minimum's credit.
 12. An entry with no employer repeats nothing. That isn't a missing fact, and it's never asked for.
+13. Unbroken full-time work, from any day through the day before the same date N months later, earns
+    exactly N months.
 
 ## Other rules
 - A job's first and last day both count. A bare year could be any day in it.
-- A day is worth an equal share of its own month, and earns at most a full-time day. So overtime
-  can't make up for time not worked.
+- A day earns at most a full-time day, so overtime can't make up for time not worked.
+- Where the later month has no such date, rule 13 doesn't apply, and the days count as usual. Work
+  from January 31 earns 28/31 of a month through February 27, and 32/31 through February's last day.
 - All of a job's hours count toward each duty that it lists.
 - A job with no end isn't taken to be current, and one with no duties listed (`[]`) had none.
 - Where jobs overlap by more than full time, the one listed first gets the credit. Each minimum is

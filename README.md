@@ -59,6 +59,9 @@ Only `name` is required. See [examples/ann.json](examples/ann.json).
 A file is refused if a `start`, an `end`, an `awarded` or an `issued` is before 1900, or if a license
 is issued after it expires.
 
+A day is worth 1/31 of a month, and a shorter month's last day also carries the days that the month
+lacks. So April 30 is worth 2/31, and a whole month is one.
+
 Two entries at one level are two degrees only if their subjects differ and their award dates differ
 too. So a double major, entered once for each major, can meet the education minimum or replace
 experience, but not both. The limit is that two real degrees at one level count as one if they share
@@ -178,8 +181,11 @@ The rules use these words:
 **The months** ([src/days.stet](src/days.stet), [src/caps.stet](src/caps.stet),
 [src/overlaps.stet](src/overlaps.stet))
 - A minimum's credit is added up day by day, from its certain opening through `as_of`, and rounded
-  down to hundredths. Each day is an equal share of its own month. It earns the certain hours of the
-  jobs with the right duties, up to full time.
+  down to hundredths. Each day is 1/31 of a month, and a month's last day also carries the days that
+  the month lacks. It earns the certain hours of the jobs with the right duties, up to full time.
+- If the work that certainly counts toward a minimum is full time from some day through the day
+  before the same date N months later, in one job or several, and there's no other, it earns exactly
+  N months.
 - A job with several entries on a day counts once, at the most hours of any that has the right duties.
   Different jobs add up, and so do entries with no employer.
 - No minimum is credited with more months than there are calendar months in which such a job had

@@ -1,9 +1,9 @@
 // Puts dates on a line where every calendar month is equally long.
 import time
 
-// The least common multiple of 28, 29, 30 and 31. Any day is a whole number of ticks, so a part of
-// a month is counted with no rounding.
-pub const ticks_per_month = 377_580
+// A day is one tick, and a shorter month's last day also carries the days that the month lacks. So
+// a date is equally far into every month that has it.
+pub const ticks_per_month = 31
 
 // The months of the years 0 to 9999, which are all that a date can name.
 pub const month_count = 120_000
@@ -60,14 +60,13 @@ fn month_span(year: time.Year, month: time.Month) -> Span {
 }
 
 pub fn day_span(date: time.Date) -> Span {
-  // A month's days come in order, and take equal shares of it with nothing left over.
-  claim result.from == month_of(date) * ticks_per_month + (date.day - 1) * ticks_in(date)
+  claim result.from == month_of(date) * ticks_per_month + date.day - 1
   claim result.to == result.from + ticks_in(date)
 
   month = month_span(date.year, date.month)
-  ticks_per_day = ticks_per_month / time.days_in_month(date.year, date.month)
-  to = month.from + date.day * ticks_per_day
-  Span { from: to - ticks_per_day, to }
+  from = month.from + date.day - 1
+  ends_its_month = date.day == time.days_in_month(date.year, date.month)
+  Span { from, to: if ends_its_month { month.to } else { from + 1 } }
 }
 
 // The first time that this date could mean. A month is taken whole, as on any application form, so
@@ -105,9 +104,8 @@ pub proof fn exact_date_is_between(exact: When, vague: When) {
 pub spec fn month_of(day: time.Date) -> Int { day.year * 12 + day.month - 1 }
 
 pub spec fn ticks_in(day: time.Date) -> Int {
-  claim result * time.days_in_month(day.year, day.month) == ticks_per_month
-
-  ticks_per_month / time.days_in_month(day.year, day.month)
+  length = time.days_in_month(day.year, day.month)
+  if day.day == length { 1 + (ticks_per_month - length) } else { 1 }
 }
 
 spec fn end_of_month(year: time.Year, month: time.Month) -> time.Date {

@@ -13,16 +13,15 @@ test "a year could mean any of its days" {
   expect when("2021").latest() == when("2021-12-31").latest()
 }
 
-test "a month's days fill it exactly, in equal shares" (month: time.YearMonth) {
+test "a month's days fill it exactly, and all but the last take a 31st" (month: time.YearMonth) {
   whole = When.month(month).earliest()
   expect whole.to - whole.from == ticks_per_month
 
-  days = month.first_day().through(month.last_day())
   var reached = whole.from
-  for day in days {
+  for day in month.first_day().through(month.last_day()) {
     span = day_span(day)
     expect span.from == reached
-    expect (span.to - span.from) * days.size == ticks_per_month
+    expect day == month.last_day() or (span.to - span.from) * 31 == ticks_per_month
     reached = span.to
   }
 

@@ -136,7 +136,12 @@ proof fn earned_fits(history: [Job], scope: Scope, full_time: FullTimeHours, pea
 
 // The length of the months that were worked, up to the end of this day.
 spec fn ticks_worked(day: time.Date, history: [Job], scope: Scope) -> Int {
-  this_month = if is_worked(month_of(day), history, scope) { day.day * ticks_in(day) } else { 0 }
+  this_month = if is_worked(month_of(day), history, scope) {
+    day.day - 1 + ticks_in(day)
+  } else {
+    0
+  }
+
   months_worked(history, scope, month_of(day)) * ticks_per_month + this_month
 }
 

@@ -19,9 +19,9 @@ test "part-time jobs held together add up to full time, and no further" {
   expect credit([months(0, 12, 30), months(6, 18, 30)], 40) == Credit { total: 15, shares: [9, 6] }
 }
 
-test "two jobs in the same half of a month earn half a month" {
-  half = Stint { span: Span { from: 0, to: ticks_per_month / 2 }, hours: 40 }
-  expect credit([half, half], 40) == Credit { total: 0.5, shares: [0.5, 0] }
+test "two jobs on the same 15 days of a month earn just those days" {
+  early = Stint { span: Span { from: 0, to: 15 }, hours: 40 }
+  expect credit([early, early], 40) == Credit { total: 0.48, shares: [0.48, 0] }
 }
 
 test "thirds of a month are added before they're rounded" {

@@ -66,7 +66,7 @@ pub spec fn rate_on(
   min(full_time.units, overlaps.combined(entries_on(day, history, scope, reading)))
 }
 
-// The work done on this day and on all those before it. Each is an equal share of its own month.
+// The work done on this day and on all those before it.
 pub spec fn work_through(
   day: time.Date,
   history: [Job],

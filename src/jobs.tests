@@ -27,12 +27,12 @@ test "an end reads back as it's written" (end: End) { expect End.read("{end}") =
 test "the first and the last day or month both count" {
   expect bounds(auditor("2020-01", "2020-12")) == (12, 12)
   expect bounds(auditor("2020-03", "2020-03")) == (1, 1)
-  expect bounds(auditor("2021-02-15", "2021-03-31")) == (1.5, 1.5)
+  expect bounds(auditor("2021-02-15", "2021-03-31")) == (1.54, 1.54)
   expect bounds(auditor("2021-01-31", "2021-02-01")) == (0.06, 0.06)
 }
 
 test "work counts up to the posting's date" {
-  expect bounds(auditor("2026-01", each("present", "2026-06", "9999"))) == (5.5, 5.5)
+  expect bounds(auditor("2026-01", each("present", "2026-06", "9999"))) == (5.48, 5.48)
   expect bounds(auditor("2026-06-16", each("present", "2030-01", ""))) == (0, 0)
 }
 
@@ -51,7 +51,7 @@ test "a missing or vague fact leaves a range" {
   job = auditor("2020-01", "2020-12")
   expect bounds(Job { ..job, hours_per_week: none }) == (0, 12)
   expect bounds(Job { ..job, duties: none }) == (0, 12)
-  expect bounds(auditor("2026-01", "")) == (0, 5.5)
+  expect bounds(auditor("2026-01", "")) == (0, 5.48)
   expect bounds(auditor("", "2020-12")) == (0, 2021 * 12)
   expect bounds(auditor("2020", "2022")) == (12.06, 36)
   expect bounds(auditor("2020", "2020")) == (0, 12)
@@ -80,8 +80,8 @@ const recent_audits = Scope { ..audits, opening: Opening { certain: mid_june, at
 test "work counts from the opening day itself" {
   expect bounds(auditor("2010-01", "2021-06-15"), recent_audits) == (0, 0)
   expect bounds(auditor("2010-01", "2021-06-16"), recent_audits) == (0.03, 0.03)
-  expect bounds(auditor(each("2010", "2021-06"), "2021-12"), recent_audits) == (6.5, 6.5)
-  expect bounds(auditor("", "2021-12"), recent_audits) == (0, 6.5)
+  expect bounds(auditor(each("2010", "2021-06"), "2021-12"), recent_audits) == (6.51, 6.51)
+  expect bounds(auditor("", "2021-12"), recent_audits) == (0, 6.51)
 }
 
 test "a fact that could only change days before the opening is no gap" {
@@ -94,7 +94,7 @@ test "a fact that could only change days before the opening is no gap" {
 
 test "an opening that's in doubt leaves a range, but makes no gap in a job" {
   scope = Scope { ..audits, opening: Opening { certain: none, at_best: mid_june } }
-  expect bounds(auditor("2020", "2021-12"), scope) == (0, 6.5)
+  expect bounds(auditor("2020", "2021-12"), scope) == (0, 6.51)
   expect auditor("2020", "2021-12").gaps(scope).is_empty()
   expect auditor("2021", "2021-12").gaps(scope) == [:start]
 }

@@ -415,10 +415,10 @@ test "work counts from the earliest degree that fits, which isn't used up" with 
       Ida, for Clinician: unmet
         Degrees: met
           For education, at least a master's degree in social work: degree 1, a master's degree in social work
-        Experience in casework: unmet, 30.5 of 48 months, 17.5 missing
+        Experience in casework: unmet, 30.51 of 48 months, 17.49 missing
           After at least a master's degree in social work: from 2024-06-16
-          30.5 months from job 2, Caseworker
-          Left out by date: 65.5 months
+          30.51 months from job 2, Caseworker
+          Left out by date: 65.49 months
       """
   })
 }

@@ -280,7 +280,6 @@ fn model_months(vacancy: Vacancy, person: Person, part: Size?) -> Int {
     .map(work => (work.dates(), work))
 
   full_time = if vacancy.is_short_week { 3750 } else { 4000 }
-  parts_of_month = 28 * 29 * 30 * 31
   var total = 0
   for day in first_day.through(closing) {
     if not model_allows(day, vacancy.limits[0], vacancy.months, person) { continue }
@@ -292,10 +291,11 @@ fn model_months(vacancy: Vacancy, person: Person, part: Size?) -> Int {
     held =
       counted.filter_map((((first, last), work)) => if first <= day <= last { work } else { none })
     hours = model_hours(held)
-    total += min(hours, full_time) * parts_of_month / day.year_month().last_day().day
+    lacking = if day == day.year_month().last_day() { 31 - day.day } else { 0 }
+    total += min(hours, full_time) * (1 + lacking)
   }
 
-  total * 100 / (full_time * parts_of_month)
+  total * 100 / (full_time * 31)
 }
 
 // The model: the hundredths of a month that limits leave out, if the minimum is under any.
