@@ -325,6 +325,7 @@ fn model_months_needed(vacancy: Vacancy, person: Person) -> Int? {
   var choices: List<Study?> = [none]
   for study in in_hand { choices.push(study) }
 
+  longest_part = vacancy.parts.map(part => part.0).max() else 0
   var needed = List<Int>()
   for spent in choices {
     var extras =
@@ -334,7 +335,7 @@ fn model_months_needed(vacancy: Vacancy, person: Person) -> Int? {
     var savings: List<Int> = [0]
     for (schooling, months) in vacancy.degree_trades {
       if in_hand.any(study => not model_is_spent(study, spent) and model_has(study, schooling)) {
-        savings.push(months)
+        savings.push(min(months, vacancy.months - longest_part))
       }
     }
 

@@ -78,6 +78,7 @@ pub fn assess(posting: Posting, applicant: Applicant) -> Assessment {
     rules.takes_no_student_for_a_graduate(tried, applicant.degrees, posting.as_of)
   }
 
+  claim every tried in result.routes { rules.uses_no_month_twice(tried, posting, applicant) }
   claim repeats.are_right(result.repeats, applicant.jobs, posting.as_of)
 
   // Nobody is told both that they qualify and that they lack something.

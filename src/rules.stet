@@ -113,6 +113,17 @@ pub spec fn takes_no_student_for_a_graduate(
   }
 }
 
+// Whoever meets a route has worked its months in place of education, on top of each part.
+pub spec fn uses_no_month_twice(tried: Attempt, posting: Posting, applicant: Applicant) -> Bool {
+  if tried.verdict != :met { return true }
+
+  added = tried.route.added_months
+  total = posting.scope(applicant)
+  has_months(added, total, posting, applicant, :strict) and every part in posting.experience.including {
+    has_months(added + part.months, total, posting, applicant, :strict)
+  }
+}
+
 // Whether a route's verdict and months missing follow from the posting and the application.
 pub spec fn has_right_outcome(tried: Attempt, posting: Posting, applicant: Applicant) -> Bool {
   months = months_on(tried.route, posting)
