@@ -35,8 +35,8 @@
   that one day. So someone who's a day short may be asked for a date that changes nothing.
 - **Is a job that ends before it starts refused?** Decided: no. It's read as undated, even if both
   dates are after `as_of`, since either may be the mistake.
-- **May a degree replace the supervising too?** Decided: no. It shortens the total, and each part of
-  the total ("two of them supervising") still has to be worked.
+- **May a degree replace the supervising too?** Decided: no. It shortens the total, but never below
+  the longest part ("two of them supervising"), and each part still has to be worked.
 - **Does a higher degree imply the lower ones?** Decided: no. Someone who lists only a master's uses
   it for a bachelor's minimum, and has no degree left to trade. Ask applicants to list every degree.
 - **May two degrees each replace experience?** Decided: no. A route uses at most one such trade.
@@ -70,6 +70,7 @@
 12. An entry with no employer repeats nothing. That isn't a missing fact, and it's never asked for.
 13. Unbroken full-time work, from any day through the day before the same date N months later, earns
     exactly N months.
+14. Nobody meets a route without working its months in place of education on top of the longest part.
 
 ## Other rules
 - A job's first and last day both count. A bare year could be any day in it.
@@ -85,6 +86,7 @@
 - Months credited are rounded down to hundredths, and months missing up. A job whose share rounds to
   nothing isn't listed, though it counts in the total.
 - Months that replace education have to be in the field, and come on top of the minimum.
+- If a part is as long as the total, a degree's trade is still a route, and replaces 0 months.
 - A degree with no subject or no date raises no doubt about a route's degrees if the only answer
   that would do makes it a repeat of another entry. A repeat can still open a limit.
 - A license is valid from the day that it's issued through the day that it expires. One with no

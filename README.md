@@ -42,7 +42,7 @@ but the [limits by date](#limits-by-date).
 | `education` | A `level` or higher, in any of `subjects`. The levels are `high_school`, `associate`, `bachelor`, `master` and `doctorate`. |
 | `experience` | `months` in jobs with any of `duties`. Each part in `including` is `months` of those, in jobs that also had any of its `duties`. |
 | `licenses` | Names, all of which are required. |
-| `degree_for_experience` | Trades, each a `degree` that replaces `months` of experience. |
+| `degree_for_experience` | Trades, each a `degree` that replaces `months` of experience, but at most the total less the longest part. A route shows what it really replaces, which is `replaced_months` in JSON. |
 | `experience_for_education` | Trades, each `months` of further experience that replace the education, along with a lesser `degree` if one is named. |
 
 A posting's empty list of subjects or duties accepts any.
@@ -171,7 +171,8 @@ The rules use these words:
   other entry at its level. It isn't held if one of those is awarded after `as_of`.
 - A *minimum* here is the total experience, or one of its parts. Its *opening* is the first day whose
   work counts toward it.
-- A *route* is one way to meet the education, with at most one degree in place of experience.
+- A *route* is one way to meet the education, with at most one degree in place of experience. That
+  replaces its trade's months, or the total less the longest part if that's fewer.
 
 **The openings** (the claims in [src/postings.stet](src/postings.stet), in the terms of
 [src/open_days.stet](src/open_days.stet))
@@ -201,6 +202,8 @@ The rules use these words:
   would give "met".
 - Just the permitted routes are shown, each with its verdict and what it lacks. Those cover only its
   degrees and total months, so a route can be "met" for someone who lacks a part or a license.
+- Nobody meets a route unless their certain total covers its months in place of education, on top of
+  the longest part.
 - The closest route has the best verdict, then the fewest degrees missing, then the fewest months.
 - The months required are the posting's, after the closest route's trades. `months_missing` is the
   largest shortfall of that total and the parts, and `licenses_missing` is just those that aren't

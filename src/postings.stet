@@ -91,6 +91,11 @@ fn has_room(within_months: RecentMonths?, months: WholeMonths) -> Bool {
   not (within_months is some(recent) and recent < months)
 }
 
+// The most that a degree can replace, since the longest part still has to be worked.
+pub fn Experience.replaceable_months(self) -> WholeMonths {
+  @months - (@including.map(part => part.months).max() else 0)
+}
+
 // A minimum's own limits, in the order that a report gives them.
 pub fn Experience.limits(self) -> List<Limit> {
   listed(@within_months, @after_degree, @after_license)

@@ -1,7 +1,7 @@
 import ./calendar { When }
 import ./degrees { DegreeRule, Level }
 import ./limits { RecentMonths }
-import ./postings { DegreeTrade, Experience }
+import ./postings { DegreeTrade, Experience, Part }
 import ./samples { accountant, date, job, senior, senior_with_trades, supervisor }
 
 fn assess_jobs(take history: List<Job>, posting: Posting = senior) -> Assessment {
@@ -507,4 +507,13 @@ test "work until the same date some months later earns just those months, and a 
   found = assess_jobs([accountant("{first}", "{last}")], posting)
   expect found.verdict == if is_short { :unmet } else { :met }
   expect is_short or found.experience.credited == Months(months)
+}
+
+test "a degree leaves room for the longest part, even if it then replaces nothing" {
+  (budgeting, replaced) = each((6, 36), (30, 30), (60, 0))
+  var posting = copy senior
+  posting.experience.including.push(Part { months: budgeting, duties: [Name("budgeting")] })
+  posting.degree_for_experience = [DegreeTrade { degree: any_master, months: 60 }]
+  expect graduate([master], 5, posting).routes.map(tried => tried.route.replaced_months)
+    == [0, replaced]
 }

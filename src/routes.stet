@@ -5,8 +5,9 @@ import ./postings { DegreeTrade, ExperienceTrade, Posting, WholeMonths }
 // One way to meet the education minimum, with at most one degree in place of experience.
 pub data Route {
   needs: Needs,
-  added_months: WholeMonths = 0,     // Worked in place of education.
-  replaced_months: WholeMonths = 0,  // Replaced by a degree.
+  added_months: WholeMonths = 0,  // Worked in place of education.
+  // Replaced by a degree, which may be less than its trade offers.
+  replaced_months: WholeMonths = 0,
 }
 
 // Months that stand in for education come on top of the minimum, so that none is used twice.
@@ -23,10 +24,20 @@ pub spec fn is_permitted(route: Route, posting: Posting) -> Bool {
 
   trades_nothing = route.needs.for_experience is none and route.replaced_months == 0
   trades_degree = any trade in posting.degree_for_experience {
-    route.needs.for_experience == trade.degree and route.replaced_months == trade.months
+    route.needs.for_experience == trade.degree
+      and is_replaced(route.replaced_months, trade, posting)
   }
 
   (is_as_stated or is_by_work) and (trades_nothing or trades_degree)
+}
+
+// Whether `months` is as many of the trade's months as leave room in the total for each part.
+spec fn is_replaced(months: Int, trade: DegreeTrade, posting: Posting) -> Bool {
+  left = posting.experience.months - months
+  parts = posting.experience.including
+  months <= trade.months
+    and parts.all(part => part.months <= left)
+    and (months == trade.months or parts.any(part => part.months == left))
 }
 
 // Lists every route. The first is the minimums as stated, with no trade.
@@ -36,13 +47,14 @@ pub fn permitted(posting: Posting) -> List<Route> {
 
   as_stated = Route { needs: Needs { for_education: posting.education } }
   untraded = [as_stated] + posting.experience_for_education.map(in_place_of_education)
+  replaceable = posting.experience.replaceable_months()
   var found = copy untraded
   for route in untraded {
-    found += posting.degree_for_experience.map(trade => route.with_trade(trade))
+    found += posting.degree_for_experience.map(trade => route.with_trade(trade, replaceable))
   }
 
   prove every route in untraded {
-    every trade in posting.degree_for_experience { found.has(route.with_trade(trade)) }
+    every trade in posting.degree_for_experience { found.has(route.with_trade(trade, replaceable)) }
   }
 
   prove every route: Route {
@@ -56,10 +68,10 @@ fn in_place_of_education(trade: ExperienceTrade) -> Route {
   Route { needs: Needs { for_education: trade.degree }, added_months: trade.months }
 }
 
-fn Route.with_trade(self, trade: DegreeTrade) -> Route {
+fn Route.with_trade(self, trade: DegreeTrade, replaceable: WholeMonths) -> Route {
   Route {
     ..self,
     needs: Needs { ..@needs, for_experience: trade.degree },
-    replaced_months: trade.months,
+    replaced_months: min(trade.months, replaceable),
   }
 }

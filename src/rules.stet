@@ -119,9 +119,10 @@ pub spec fn uses_no_month_twice(tried: Attempt, posting: Posting, applicant: App
 
   added = tried.route.added_months
   total = posting.scope(applicant)
-  has_months(added, total, posting, applicant, :strict) and every part in posting.experience.including {
-    has_months(added + part.months, total, posting, applicant, :strict)
-  }
+  has_months(added, total, posting, applicant, :strict)
+    and every part in posting.experience.including {
+      has_months(added + part.months, total, posting, applicant, :strict)
+    }
 }
 
 // Whether a route's verdict and months missing follow from the posting and the application.
