@@ -1022,3 +1022,48 @@ test "every route shows the months that its degree really replaces" with scenari
     expect output_for(manager, oz, "--json").count(`"replaced_months":36}`) == 2
   })
 }
+
+test "Turkish labels match in either case, as do more apostrophes and hyphens" with scenarios {
+  with_tool(() => {
+    posting = """
+      \{"title": "Nurse", "as_of": "2026-12-31", "experience": \{"months": 24, "duties": ["Hemşirelik"]},
+        "licenses": ["Driver's license", "RN-BC"]}
+      """
+
+    pia = """
+      \{"name": "Pia", "jobs": [
+        \{"title": "Bakıcı", "employer": "İstanbul Üniversitesi", "start": "2024-01", "end": "present",
+          "hours_per_week": 20, "duties": ["HEMŞİRELİK"]},
+        \{"title": "BAKICI", "employer": "İSTANBUL ÜNİVERSİTESİ", "start": "2024-01", "end": "present",
+          "hours_per_week": 20, "duties": ["HEMŞİRELİK"]}],
+        "licenses": [\{"name": "Driver\u{2BC}s license"}, \{"name": "RN\u{2212}BC"}]}
+      """
+
+    expect output_for(posting, pia) == """
+      Pia, for Nurse: unmet
+        Experience in Hemşirelik: unmet, 18 of 24 months, 6 missing
+          18 months from job 1, Bakıcı
+        License Driver's license: met
+        License RN-BC: met
+        Job 2, BAKICI, repeats job 1: shared days count once
+      """
+
+    // The first job's duty lacks a cedilla, and that still counts.
+    quin = """
+      \{"name": "Quin", "jobs": [
+        \{"title": "Aide", "start": "2022-01", "end": "2023-12", "hours_per_week": 40,
+          "duties": ["Hemsirelik"]},
+        \{"title": "Nurse", "start": "2025-01", "end": "present", "hours_per_week": 40,
+          "duties": ["HEMŞİRELİK"]}],
+        "licenses": [\{"name": "DRIVER\u{B4}S LICENSE"}, \{"name": "rn\u{FF0D}bc"}]}
+      """
+
+    expect output_for(posting, quin) == """
+      Quin, for Nurse: met
+        Experience in Hemşirelik: met, 24 of 24 months
+          24 months from job 2, Nurse
+        License Driver's license: met
+        License RN-BC: met
+      """
+  })
+}
