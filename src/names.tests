@@ -12,8 +12,9 @@ fn look(char: Char) -> Look {
 const two_words = Name("tax law")
 const one_word = Name("taxlaw")
 
-const apostrophes = "'‘’"
-const hyphens = "-\u{2010}\u{2011}\u{2012}\u{2013}\u{2014}\u{2015}"
+// To Unicode, the last two apostrophes are other codes for U+0060 and U+00B4.
+const apostrophes = "'‘’\u{60}\u{B4}\u{2BB}\u{2BC}\u{201B}\u{2032}\u{FF07}\u{1FEF}\u{1FFD}"
+const hyphens = "-\u{2010}\u{2011}\u{2012}\u{2013}\u{2014}\u{2015}\u{2212}\u{FE58}\u{FE63}\u{FF0D}"
 const with_apostrophe = Name("tax'law")
 const with_hyphen = Name("tax-law")
 
@@ -40,8 +41,38 @@ test "every character counts in a label as it looks: a space, nothing, an apostr
   expect wrong == []
 }
 
-type Hyphen = Int where 0 <= it < 7
-type Apostrophe = Int where 0 <= it < 3
+test "every character matches its other cases, and its parts if they're typed separately" {
+  set_time_limit(120s)
+  var wrong = List<Int>()
+  for code in 0..=0x10FFFF {
+    char = Char.of(u32(code)) else continue
+    typed = "{char}"
+    forms = [unicode.upper(typed), unicode.lower(typed), unicode.nfd(typed)]
+    if forms.any(form => form != typed and key_of(form) != key_of(typed)) { wrong.push(code) }
+  }
+
+  expect wrong == []
+}
+
+// The last two are how İ decomposes, and how it's put in lower case outside Turkey.
+const letters_i: List<Text> = ["I", "i", "İ", "ı", "I\u{307}", "i\u{307}"]
+
+test "in any label, I, i, İ and ı are one letter" (before: Text, after: Text) {
+  expect is_same(Name("{before}{each(letters_i)}{after}"), Name("{before}i{after}"))
+}
+
+test "any accent but the dot of an i still counts, and is the same on every i" {
+  for code in 0x300..=0x36F {
+    accent = Char.of(u32(code)) else panic("it isn't a surrogate")
+    if look(accent) == :nothing { continue }
+    expect letters_i.all(letter => is_same(Name("{letter}{accent}"), Name("i{accent}")))
+    expect is_same(Name("i{accent}"), Name("i")) == (accent == '\u{307}')
+    expect not is_same(Name("iz{accent}"), Name("iz"))
+  }
+}
+
+type Hyphen = Int where 0 <= it < 11
+type Apostrophe = Int where 0 <= it < 12
 
 test "in any label, the kind of apostrophe or hyphen changes only how it prints" (
   before: Text,
