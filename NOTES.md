@@ -61,7 +61,8 @@
    exceptions are a degree that proves to be awarded after `as_of`, a license that proves to have
    expired or to be issued after `as_of`, and the exact days of a date given as a month.
 7. Work after the posting's `as_of` earns nothing.
-8. The kind of apostrophe or hyphen in a label never changes a verdict.
+8. The kind of apostrophe or hyphen in a label, of those that README.md lists, never changes a
+   verdict.
 9. Work before a minimum's opening earns nothing toward it, on any route. That's the latest opening
    of its limits, and a part has the total's limits as well as its own.
 10. Adding a limit to a posting never improves a verdict.
@@ -78,6 +79,8 @@
 - Where the later month has no such date, rule 13 doesn't apply, and the days count as usual. Work
   from January 31 earns 28/31 of a month through February 27, and 32/31 through February's last day.
 - All of a job's hours count toward each duty that it lists.
+- Labels that Unicode holds to be the same text match. So I followed by a combining dot is İ, and
+  U+1FEF and U+1FFD are the apostrophes U+0060 and U+00B4. A dot above any other letter still counts.
 - A job with no end isn't taken to be current, and one with no duties listed (`[]`) had none.
 - Where jobs overlap by more than full time, the one listed first gets the credit. Each minimum is
   credited separately, so a part may name a job that the total doesn't.

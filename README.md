@@ -74,8 +74,13 @@ in doubt. Any other degree with no date is in hand, for all else but a limit by 
 
 Duties, subjects, licenses and employers are labels, and not free text. Two match if they differ
 only in case, in invisible characters, in the kind and amount of space between and around their
-words, or in the kind of apostrophe (', ‘ or ’) or hyphen (-, or U+2010 to U+2015). Other punctuation
-counts, so "C" isn't "C#", and nor is "supervisor" "supervising". Labels print as they were typed.
+words, or in which of these they use:
+- The letters I, i, İ and ı.
+- The apostrophes ', ‘, ’, U+0060, U+00B4, U+02BB, U+02BC, U+201B, U+2032 and U+FF07.
+- The hyphens -, U+2010 to U+2015, U+2212, U+FE58, U+FE63 and U+FF0D.
+
+Other accents and punctuation count, so "C" isn't "C#", and nor is "supervisor" "supervising". Labels
+print as they were typed.
 
 ### A job that's entered twice
 Two entries are the same job if their employers match and their titles do, both as labels. An

@@ -11,7 +11,19 @@ pub fn Name.new(typed: Str) -> Name {
 }
 
 // Two texts are the same label if their keys are equal. All blank texts have one key.
-pub fn key_of(text: Str) -> Text { unicode.name_key(visible(text)) }
+pub fn key_of(text: Str) -> Text {
+  // With the case folded and the accents split off, İ is an i and then a dot, however it was typed.
+  letters = unicode.nfd(unicode.name_key(visible(text)))
+  var key = "", is_on_i = false
+  for char in letters.chars {
+    if unicode.category(char) != :nonspacing_mark { is_on_i = plain(char) == 'i' }
+    if not (is_on_i and char == dot_above) { key.push_char(plain(char)) }
+  }
+
+  key
+}
+
+const dot_above: Char = '\u{307}'
 
 // The words that a reader sees, with one space between them. Pasted text often has a no-break
 // space, a line break or a character that nobody can see. If those counted, a duty could go
@@ -19,7 +31,7 @@ pub fn key_of(text: Str) -> Text { unicode.name_key(visible(text)) }
 fn visible(text: Str) -> Text {
   var kept = ""
   for char in text.chars {
-    if not is_invisible(char) { kept.push_char(plain(char)) }
+    if not is_invisible(char) { kept.push_char(char) }
   }
 
   unicode.words(kept).join(" ")
@@ -29,11 +41,15 @@ fn is_invisible(char: Char) -> Bool {
   unicode.is_default_ignorable(char) or (unicode.category(char) == :control and not char.is_space())
 }
 
-// Phones and word processors put curly apostrophes and longer dashes in place of the typed ones.
+// Phones and word processors put curly apostrophes and longer dashes in place of the typed ones,
+// and other keyboards have their own. The capital of a dotless ı is a plain I.
 table plain(char: Char) -> Char {
-  '\u{2018}' or '\u{2019}' => '\''
-  '\u{2010}'..='\u{2015}'  => '-'
-  else                     => char
+  '\u{2018}' or '\u{2019}' or '\u{201B}' or '\u{2032}' or '\u{FF07}' => '\''
+  '\u{60}' or '\u{B4}' or '\u{2BB}' or '\u{2BC}' => '\''
+  '\u{2010}'..='\u{2015}' => '-'
+  '\u{2212}' or '\u{FE58}' or '\u{FE63}' or '\u{FF0D}' => '-'
+  'ı'                     => 'i'
+  else                    => char
 }
 
 pub Name is Shown {
