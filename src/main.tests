@@ -339,6 +339,41 @@ test "an award or an issue date before 1900 is refused, with its place" with sce
   })
 }
 
+test "an expiry before 1900 is refused, and the other applicants are assessed" with scenarios {
+  with_tool(() => {
+    write_file("nurse", `{"title": "Nurse", "as_of": "2026-12-31", "licenses": ["RN"]}`)
+    expiries = [
+      ("Raj", "0027-06-30"),
+      ("Sam", "1899-12-31"),
+      ("Tia", "1900-01-01"),
+      ("Uma", "9999-12-31"),
+    ]
+    for (name, expires) in expiries {
+      application = """
+        \{"name": "{name}", "licenses": [\{"name": "RN", "expires": "{expires}"}]}
+        """
+
+      write_file(name, application)
+    }
+
+    expect run_command("nurse Raj Sam Tia Uma") == CommandResult {
+      exit_code: 2,
+      stdout: "Tia, for Nurse: unmet\n  Experience: met, 0 of 0 months\n  License RN: unmet\n\n"
+        + "Uma, for Nurse: met\n  Experience: met, 0 of 0 months\n  License RN: met\n\n",
+      stderr: "qualify: Raj: \"licenses[0].expires\": can't be before 1900\n"
+        + "qualify: Sam: \"licenses[0].expires\": can't be before 1900\n",
+    }
+  })
+}
+
+test "an as_of before 1900 is refused, with its place" with scenarios {
+  with_tool(() => {
+    expect refusal("bad ann", clerk.replace("2026", each("1026", "1899")))
+      == `"as_of": can't be before 1900`
+    expect output_for(clerk.replace("2026-12-31", "1900-01-01"), ann).contains("0 of 12 months")
+  })
+}
+
 test "within_months has to be in range, and no less than its minimum's months" with scenarios {
   with_tool(() => {
     analyst = """
