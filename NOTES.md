@@ -94,7 +94,6 @@
   that would do makes it a repeat of another entry. A repeat can still open a limit.
 - A license is valid from the day that it's issued through the day that it expires. One with no
   issue date is held, and that date is asked for only where it could open a limit.
-- A `within_months` that reaches back past the calendar's first day opens on 0000-01-01.
 - `within_months` is checked against the stated months. A route that adds more than fit is unmet.
 - The closest route has the best verdict, then the fewest degrees missing, then the fewest months.
 - The months missing are the largest shortfall of that route and the parts. They count only the work

@@ -56,8 +56,8 @@ Only `name` is required. See [examples/ann.json](examples/ann.json).
 | `degrees` | A `level`, and optionally `subject` and the day it was `awarded`. |
 | `licenses` | A `name`, and optionally the day it was `issued` and the day it `expires`. |
 
-A file is refused if a `start`, an `end`, an `awarded` or an `issued` is before 1900, or if a license
-is issued after it expires.
+A file is refused if any date in it is before 1900, a posting's `as_of` included, or if a license is
+issued after it expires.
 
 A day is worth 1/31 of a month, and a shorter month's last day also carries the days that the month
 lacks. So April 30 is worth 2/31, and a whole month is one.
@@ -239,7 +239,7 @@ From lowest to highest, the verdicts are "unmet", "needs clarification" and "met
   expired or to be issued after `as_of`, and an answer that puts a job's end before its start. Adding
   an employer, or the exact days of a date given as a month, can overturn a "met" too.
 - If a route's degrees need clarification, some answers about their subjects and dates would make
-  them met. This leaves out two entries at one level if `as_of` is 1900-01-01 or earlier.
+  them met. This leaves out two entries at one level if `as_of` is 1900-01-01.
 - Work before a minimum's opening earns nothing. Adding a job with no day from the certain opening
   on leaves that minimum's credit as it was.
 - Work after `as_of` earns nothing. Adding a job that starts later changes neither the verdict nor
@@ -258,8 +258,8 @@ Generated applications are also checked against a separate model that walks the 
 time, in case a claim and the code share a mistake.
 
 ### Checked as input is read
-The ranges of hours and months, that no job, award or issue date is before 1900, that no license is
-issued after it expires, that no label is blank, and that a posting's parts, trades and
-`within_months` fit its minimums. These rules are on the types, so they bind library callers too.
+The ranges of hours and months, that no date is before 1900, that no license is issued after it
+expires, that no label is blank, and that a posting's parts, trades and `within_months` fit its
+minimums. These rules are on the types, so they bind library callers too.
 
 [NOTES.md](NOTES.md) has the decisions made where the spec is silent.

@@ -16,11 +16,11 @@ pub data Span { from: Tick, to: Tick }
 
 pub const first_day = time.Date { year: 0, month: 1, day: 1 }
 
-// On an application, an earlier year is a typing mistake, which would earn centuries of experience.
+// In a posting or an application, an earlier year is a typing mistake, which would decide verdicts.
 pub const first_year = 1900
 
-// The day that a degree was awarded, or a license issued.
-pub type GrantDate = time.Date where it.year >= first_year, "can't be before 1900"
+// A day that a posting or an application names.
+pub type StatedDate = time.Date where it.year >= first_year, "can't be before 1900"
 
 // A date, as exactly as the applicant gave it.
 pub type When = year(time.Year) | month(time.YearMonth) | day(time.Date)

@@ -1,6 +1,6 @@
 // Degrees, and which of them goes to which use.
 import time
-import ./calendar { GrantDate, first_day, first_year }
+import ./calendar { StatedDate, first_day, first_year }
 import ./jobs { Reading }
 import ./names { Name }
 
@@ -15,7 +15,7 @@ pub table Level | rank: Int | words: Str {
 
 // A degree with no date is taken to be in hand, unless another entry at its level isn't awarded
 // yet. Either way, it may be the same one as another entry.
-pub data Degree { level: Level, subject: Name? = none, awarded: GrantDate? = none }
+pub data Degree { level: Level, subject: Name? = none, awarded: StatedDate? = none }
 
 // Asks for this level or a higher one, in any of `subjects`, or in any subject if it's empty.
 pub data DegreeRule { level: Level, subjects: List<Name> = [] }
@@ -449,6 +449,6 @@ spec fn with_answers(held: [Degree], used: Size?, subject: Name, day: time.Date)
   held.with_item_at(at, Degree {
     ..degree,
     subject: degree.subject else subject,
-    awarded: degree.awarded else GrantDate.of(day),
+    awarded: degree.awarded else StatedDate.of(day),
   })
 }

@@ -226,7 +226,7 @@ pub proof fn answers_overturn_nothing(posting: Posting, before: Applicant, after
 
 // No route holds out hope of degrees that the applicant can't have. Unless it says that they're
 // unmet, some answers about their subjects and dates would make the ones that it shows certain.
-// This leaves out two entries at one level if `as_of` is 1900-01-01 or earlier.
+// This leaves out two entries at one level if `as_of` is 1900-01-01.
 pub proof fn doubtful_degrees_could_serve(posting: Posting, applicant: Applicant, route: Size) {
   spec found = assess(posting, applicant)
 

@@ -1,11 +1,11 @@
 // Licenses and certificates, which no trade can replace.
 import time
-import ./calendar { GrantDate }
+import ./calendar { StatedDate }
 import ./names { Name }
 
 // `issued` and `expires` are the first and the last day on which it's valid. With no issue date
 // it's taken to be held, and with no expiry it doesn't expire.
-pub data License { name: Name, issued: GrantDate? = none, expires: time.Date? = none }
+pub data License { name: Name, issued: StatedDate? = none, expires: StatedDate? = none }
   where not (issued is some(first) and expires is some(last) and last < first),
     "issued can't be after expires"
 

@@ -328,7 +328,7 @@ test "an award or an issue date before 1900 is refused, with its place" with sce
   with_tool(() => {
     oldest = """
       \{"name": "Vi", "degrees": [\{"level": "master", "awarded": "1900-01-01"}],
-        "licenses": [\{"name": "RN", "issued": "1900-01-01"}, \{"name": "RN", "expires": "1899-12-31"}]}
+        "licenses": [\{"name": "RN", "issued": "1900-01-01"}, \{"name": "RN", "expires": "1900-01-01"}]}
       """
 
     expect output_for(clerk, oldest).starts_with("Vi, for Clerk: unmet")

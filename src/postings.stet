@@ -1,7 +1,7 @@
 // A job posting's stated minimums.
 import json { Json }
 import time
-import ./calendar { month_count }
+import ./calendar { StatedDate, month_count }
 import ./credit { FullTimeHours }
 import ./degrees { DegreeRule }
 import ./jobs { Reading, Scope }
@@ -16,7 +16,7 @@ pub type WholeMonths = Int where 0 <= it <= month_count
 // `as_of` is the day by which the minimums have to be met, usually the closing date.
 pub data Posting {
   title: Text,
-  as_of: time.Date,
+  as_of: StatedDate,
   full_time_hours: FullTimeHours = 40,
   education: DegreeRule? = none,
   experience: Experience = Experience { months: 0 },
