@@ -1,12 +1,12 @@
 # Notes
 
 ## Open questions about the spec
-- **What if a later entry of the same job has more hours, or a duty that the first lacks?** For now:
+- **What if a later entry of the same job has more hours, or a duty that the first lacks?** Decided:
   toward each minimum, a shared day counts at the most hours of any entry that counts toward it. The
   first is credited with its own hours, and a later one with just what it has beyond those. Taking
   the first entry alone would break rule 4: a 10-hour entry put ahead of a 40-hour one would turn
   "met" into "unmet".
-- **When do vague dates "certainly share a day"?** For now: only if there's a day that each entry
+- **When do vague dates "certainly share a day"?** Decided: only if there's a day that each entry
   certainly covers. So one from "2020" to "2020", like one with no end, is never reported as a
   repeat, even of an entry that covers all of 2020. Its hours still aren't added to that entry's.
 - **Does a day with no work on it "certainly not count"?** Decided: no. That's only a day before the

@@ -80,7 +80,7 @@ words, or in which of these they use:
 - The hyphens -, U+2010 to U+2015, U+2212, U+FE58, U+FE63 and U+FF0D.
 
 Other accents and punctuation count, so "C" isn't "C#", and nor is "supervisor" "supervising". Labels
-print as they were typed.
+print as they were typed, but for [control characters and direction marks](#known-limits).
 
 ### A job that's entered twice
 Two entries are the same job if their employers match and their titles do, both as labels. An
@@ -156,6 +156,15 @@ returns an `Assessment`, and `report.text` words it. Neither reads a file or the
 For one limit's opening, call `opens` on an item of `Experience.limits()` or `Part.limits()`.
 
 Time grows with the square of one applicant's jobs, and 5,000 of them take about a second.
+
+## Known limits
+- Days between jobs earn nothing, even a weekend. A month that ends one job and starts another counts
+  for both, up to full time.
+- A mistyped year is believed unless it's before 1900, and so are zero hours.
+- A license with no expiry is valid even beside an expired one, since it may be a renewal.
+- Control characters and direction marks print as "�" in the text report.
+- A refused file prints no result line, even with `--json`.
+- The library can be called only from within this project.
 
 ## What's proved, and what's tested
 ### Proved
