@@ -385,7 +385,7 @@ spec fn share_a_level(uses: Uses, held: [Degree]) -> Bool {
 }
 
 // Degrees that might fill the needs would certainly fill them, given the right answers.
-pub proof fn some_answers_would_do(uses: Uses, held: [Degree], needs: Needs, as_of: time.Date) {
+pub proof fn some_answers_would_do(uses: Uses, held: [Degree], needs: Needs, as_of: StatedDate) {
   require held.size <= Size.max_items(), is_valid(uses, held, needs, as_of, :generous)
   require has_days_for(uses, held, as_of)
   claim any exact: List<Degree> {
@@ -420,7 +420,7 @@ proof fn good_answers_confirm(
   uses: Uses,
   held: [Degree],
   needs: Needs,
-  as_of: time.Date,
+  as_of: StatedDate,
 ) {
   require held.size <= Size.max_items(), is_valid(uses, held, needs, as_of, :generous)
   require are_good_answers(a, b, uses, held, needs), has_days_for(uses, held, as_of)
