@@ -49,6 +49,7 @@ pub proof fn whole_months_are_exact(
       found.including[at].credited.units == exact
     }
   } by {
+    // A part is exact for the same reason that the total is.
     unbroken_months(first, end, history, posting.scope_of(part, applicant), full_time)
   }
 }

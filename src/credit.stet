@@ -362,7 +362,7 @@ pub proof fn longer_stints_earn_no_less(
     )
   }
 
-  more_hours_earn_no_less(longer, shorter, full_time)
+  more_hours_earn_no_less(longer, shorter, full_time)  // What holds at each moment holds in all.
 }
 
 proof fn more_work(more: [Stint], fewer: [Stint], full_time: FullTimeHours, end: Int) {
@@ -384,7 +384,7 @@ pub proof fn idle_work(stints: [Stint], full_time: FullTimeHours, from: Int, to:
 
   if from < to {
     idle_work(stints, full_time, from, to - 1)
-    overlaps.idle_entries_add_nothing(entries_at(stints, to - 1))
+    overlaps.idle_entries_add_nothing(entries_at(stints, to - 1))  // The last tick is idle too.
   }
 }
 

@@ -167,7 +167,6 @@ proof fn days_add_up(
   claim credit.work_before(stints, full_time, day_span(day).to)
     == work_through(day, history, scope, full_time, reading)
 
-  calendar.days_leave_no_gap(day)
   if day_before(day) is some(before) { days_add_up(before, history, scope, full_time, reading) }
   one_day_adds_up(day, history, scope, full_time, reading)
 }

@@ -144,8 +144,8 @@ fn Job.ends_before_start(self) -> Bool {
   claim result == days.has_dates_out_of_order(self)
 
   proof if @start is some(start) and @end is some(:ended(end)) {
-    calendar.spans_its_days(start)
-    calendar.spans_its_days(end)  // So comparing the spans compares their days.
+    calendar.spans_its_days(start)  // Each date's span is made of its days.
+    calendar.spans_its_days(end)    // So comparing the spans compares their days.
     calendar.days_keep_their_order(end.last_day(), start.first_day())
   }
 

@@ -273,6 +273,9 @@ pub proof fn later_work_earns_nothing(
   } by {
     later_work_is_ignored(before.jobs, after.jobs, at, posting.scope_of(part, before), full_time)
   }
+
+  same_months_qualify_alike(posting, before, after, :strict)  // So the verdict is the same too.
+  same_months_qualify_alike(posting, before, after, :generous)
 }
 
 // A job that has no day which certainly counts toward a minimum adds nothing to its credit.
@@ -443,7 +446,7 @@ proof fn answers_narrow(exact: [Job], vague: [Job], scope: Scope, full_time: Ful
     credit.includes(exact[at].stint(scope, :strict), vague[at].stint(scope, :strict))
       and credit.includes(vague[at].stint(scope, :generous), exact[at].stint(scope, :generous))
   } by {
-    jobs.filling_in_narrows(exact[at], vague[at], scope)
+    jobs.filling_in_narrows(exact[at], vague[at], scope)  // Its dates, hours and duties all do.
   }
 
   credit.longer_stints_earn_no_less(
@@ -582,10 +585,6 @@ proof fn more_days_earn_no_less(
   }
 
   claim earns_no_less(history, wide, narrow, full_time, reading)
-
-  if narrow.opens(reading) is some(late) and wide.opens(reading) is some(early) {
-    calendar.days_keep_their_order(early, late)
-  }
 
   credit.longer_stints_earn_no_less(
     experience.stints_of(history, wide, reading),

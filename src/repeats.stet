@@ -75,7 +75,6 @@ proof fn spans_meet_on_a_day(a: Job, b: Job, as_of: time.Date) {
   spec later = if first.from < second.from { b } else { a }
   if meet and later.start is some(start) {
     spec day = if start is :year(_) { start.last_day() } else { start.first_day() }
-    calendar.spans_its_days(start)
     span_follows_dates(a, as_of, day)
     span_follows_dates(b, as_of, day)
   }

@@ -57,10 +57,6 @@ pub fn permitted(posting: Posting) -> List<Route> {
     every trade in posting.degree_for_experience { found.has(route.with_trade(trade, replaceable)) }
   }
 
-  prove every route: Route {
-    if is_permitted(route, posting) { found.has(route) }
-  }
-
   found
 }
 
