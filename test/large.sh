@@ -38,7 +38,14 @@ grep -qF 'Experience: needs clarification, 606 of 1000 months, 394 missing' out
 grep -qF 'Left out by date: 59394 months' out
 [ "$(grep -c 'Ask about' out)" = 15000 ]
 
-# As entries of one job, those come to 5,001 years at half time, and each repeats the one before it.
+# One degree that isn't awarded yet puts all 5,000 undated ones in doubt, and only dates are asked for.
+echo '{"title": "Graduate", "as_of": "6849-12-31", "education": {"level": "master"}}' > graduate.json
+"$PROGRAM" graduate.json vague.json > out
+grep -qF 'Ann, for Graduate: needs clarification' out
+[ "$(grep -c 'When was it awarded' out)" = 5000 ]
+[ "$(grep -c 'Ask about' out)" = 5000 ]
+
+# As entries of one job, the jobs come to 5,001 years at half time, and each repeats the one before it.
 sed 's/"title": "Job"/&, "employer": "Acme"/g' long.json > repeated.json
 "$PROGRAM" posting.json repeated.json > out
 grep -qF 'Experience: unmet, 30006 of 97200 months, 67194 missing' out
