@@ -104,6 +104,9 @@ pub proof fn exact_date_is_between(exact: When, vague: When) {
 pub spec fn month_of(day: time.Date) -> Int { day.year * 12 + day.month - 1 }
 
 pub spec fn ticks_in(day: time.Date) -> Int {
+  // A month's last day fills it up exactly.
+  claim (day.day - 1 + result == ticks_per_month) == (day == end_of_month(day.year, day.month))
+
   length = time.days_in_month(day.year, day.month)
   if day.day == length { 1 + (ticks_per_month - length) } else { 1 }
 }
