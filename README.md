@@ -182,7 +182,7 @@ The rules use these words:
 - Something is *certain* if it holds with the missing facts at their worst. Then a job with a missing
   date has no days at all, and one with a bare year starts on that year's last day or ends on its
   first. An undated degree or license is held but opens no limit, and such a degree is the same as any
-  other entry at its level. It isn't held if one of those is awarded after `as_of`.
+  other entry at its level. If one of those is awarded after `as_of`, the degree isn't held.
 - A *minimum* here is the total experience, or one of its parts. Its *opening* is the first day whose
   work counts toward it.
 - A *route* is one way to meet the education, with at most one degree in place of experience. That
