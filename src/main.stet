@@ -43,7 +43,7 @@ fn print_help(lines: [LogLine]) -> u8 {
   0
 }
 
-fn main() -> u8 {
+pub fn main() -> u8 {
   options = cli.read<Options>("qualify", prints_help: false) catch e {
     return if e.reason == :help { print_help(e.help) } else { cli.report(e) }
   }

@@ -1,25 +1,6 @@
 // These tests run the real main on a simulated machine.
 import server/scenarios { CommandResult, run_command, start_command, write_file }
-
-const clerk = `{"title": "Clerk", "as_of": "2026-12-31", "experience": {"months": 12}}`
-const ann = """
-  \{"name": "Ann", "jobs": [
-    \{"title": "Typist", "start": "2026-01", "end": "present", "hours_per_week": 30}
-  ]}
-  """
-
-fn with_tool(scene: fn()) {
-  scenarios.run(main, autostart: false, files: [("clerk", clerk), ("ann", ann)], scene)
-}
-
-// Runs the command with `contents` in the file "bad", and returns its complaint.
-fn refusal(arguments: Str, contents: Str) -> Text {
-  write_file("bad", contents)
-  result = run_command(arguments)
-  expect result.exit_code == 2 and result.stdout == ""
-  expect result.stderr.starts_with("qualify: bad: ")
-  result.stderr.trim_prefix("qualify: bad: ").trim()
-}
+import ./commands { ann, application, clerk, job_entry, output_for, refusal, registrar, with_tool }
 
 test "an assessment is printed in words, and ends with a blank line" with scenarios {
   with_tool(() => {
@@ -118,6 +99,13 @@ test "a job's date before 1900 is refused, with its place" with scenarios {
   })
 }
 
+test "an empty list is the same as one that's left out" with scenarios {
+  with_tool(() => {
+    expect output_for(clerk, `{"name": "Max", "jobs": [], "degrees": [], "licenses": []}`)
+      == output_for(clerk, application("Max"))
+  })
+}
+
 test "the command needs a posting and an applicant" with scenarios {
   with_tool(() => {
     expect run_command("clerk").exit_code == 2
@@ -148,53 +136,40 @@ const finance_2020 = `{"level": "bachelor", "subject": "finance", "awarded": "20
 const undated_accounting = `{"level": "bachelor", "subject": "accounting"}`
 const undated_finance = `{"level": "bachelor", "subject": "finance"}`
 
-// Someone who has these degrees, and has been an accountant from `start` through 2026.
-fn graduate(name: Str, held: [Str], start: Str = "2025-01") -> Text {
-  """
-    \{"name": "{name}", "degrees": [{held.join(", ")}], "jobs": [\{"title": "Accountant",
-      "start": "{start}", "end": "2026-12", "hours_per_week": 40, "duties": ["accounting"]}]}
-    """
-}
-
-// Runs the command on one applicant, and returns what it prints, less the line breaks at the end.
-fn output_for(posting: Str, applicant: Str, options: Str = "") -> Text {
-  write_file("posting", posting)
-  write_file("applicant", applicant)
-  result = run_command("{options} posting applicant")
-  expect result.exit_code == 0 and result.stderr == ""
-  result.stdout.trim_end()
-}
+const two_years = [job_entry("Accountant", "2025-01", "2026-12", duties: ["accounting"])]
 
 test "a double major is one degree" with scenarios {
   with_tool(() => {
-    expect output_for(accountant, graduate("Dee", [accounting_2024, finance_2024])) == """
-      Dee, for Accountant: unmet
-        Closest of 2 routes: no trade
-        Degrees: met
-          For education, at least a bachelor's degree: degree 1, a bachelor's degree in accounting
-        Experience in accounting: unmet, 24 of 36 months, 12 missing
-          24 months from job 1, Accountant
-      """
+    expect output_for(accountant, application("Dee", two_years, [accounting_2024, finance_2024]))
+      == """
+        Dee, for Accountant: unmet
+          Closest of 2 routes: no trade
+          Degrees: met
+            For education, at least a bachelor's degree: degree 1, a bachelor's degree in accounting
+          Experience in accounting: unmet, 24 of 36 months, 12 missing
+            24 months from job 1, Accountant
+        """
   })
 }
 
 test "two subjects and two award dates make two degrees" with scenarios {
   with_tool(() => {
-    expect output_for(accountant, graduate("Hal", [accounting_2024, finance_2020])) == """
-      Hal, for Accountant: met
-        Closest of 2 routes: a degree in place of 12 months of work
-        Degrees: met
-          For education, at least a bachelor's degree: degree 2, a bachelor's degree in finance
-          For experience, at least a bachelor's degree in accounting: degree 1, a bachelor's degree in accounting
-        Experience in accounting: met, 24 of 24 months
-          24 months from job 1, Accountant
-      """
+    expect output_for(accountant, application("Hal", two_years, [accounting_2024, finance_2020]))
+      == """
+        Hal, for Accountant: met
+          Closest of 2 routes: a degree in place of 12 months of work
+          Degrees: met
+            For education, at least a bachelor's degree: degree 2, a bachelor's degree in finance
+            For experience, at least a bachelor's degree in accounting: degree 1, a bachelor's degree in accounting
+          Experience in accounting: met, 24 of 24 months
+            24 months from job 1, Accountant
+        """
   })
 }
 
 test "an award date is asked for after that degree's subject" with scenarios {
   with_tool(() => {
-    dee = graduate("Dee", [undated_accounting, `{"level": "bachelor"}`])
+    dee = application("Dee", two_years, [undated_accounting, `{"level": "bachelor"}`])
     expect output_for(accountant, dee) == """
       Dee, for Accountant: needs clarification
         Closest of 2 routes: a degree in place of 12 months of work
@@ -229,14 +204,18 @@ test "with --json, a question about an award date names the degree" with scenari
       `"questions":[{"about":"degree_date","degree":1}]}`,
     ]
 
-    expect output_for(accountant, graduate("Dee", [accounting_2024, undated_finance]), "--json")
-      == expected.join("")
+    expect output_for(
+      accountant,
+      application("Dee", two_years, [accounting_2024, undated_finance]),
+      "--json",
+    ) == expected.join("")
   })
 }
 
 test "undated degrees are in hand, and raise no question if one is enough" with scenarios {
   with_tool(() => {
-    ida = graduate("Ida", [undated_accounting, undated_finance], "2024-01")
+    three_years = [job_entry("Accountant", "2024-01", "2026-12", duties: ["accounting"])]
+    ida = application("Ida", three_years, [undated_accounting, undated_finance])
     expect output_for(accountant, ida) == """
       Ida, for Accountant: met
         Closest of 2 routes: no trade
@@ -279,7 +258,9 @@ test "a report says which degree is missing" with scenarios {
       .replace(`"bachelor", "subjects": ["accounting"]}`, `"master"}`)
       .replace(`"bachelor"}`, `"bachelor", "subjects": ["accounting"]}`)
 
-    expect output_for(posting, graduate("Gus", [`{"level": "master", "subject": "art"}`])) == """
+    expect output_for(posting, application("Gus", two_years, [
+      `{"level": "master", "subject": "art"}`,
+    ])) == """
       Gus, for Accountant: unmet
         Closest of 2 routes: a degree in place of 12 months of work
         Degrees: unmet, 1 missing
@@ -289,7 +270,7 @@ test "a report says which degree is missing" with scenarios {
           24 months from job 1, Accountant
       """
 
-    expect output_for(posting, graduate("Max", [])) == """
+    expect output_for(posting, application("Max", two_years)) == """
       Max, for Accountant: unmet
         Closest of 2 routes: no trade
         Degrees: unmet, 1 missing
@@ -303,18 +284,10 @@ test "a report says which degree is missing" with scenarios {
 test "a license that's issued after it expires is refused, but one day is enough" with scenarios {
   with_tool(() => {
     write_file("nurse", `{"title": "Nurse", "as_of": "2026-12-31", "licenses": ["RN"]}`)
-    write_file(
-      "tia",
-      """
-        \{"name": "Tia", "licenses": [\{"name": "RN", "issued": "2026-03-01", "expires": "2026-02-28"}]}
-        """,
-    )
-    write_file(
-      "uma",
-      """
-        \{"name": "Uma", "licenses": [\{"name": "RN", "issued": "2026-12-31", "expires": "2026-12-31"}]}
-        """,
-    )
+    backward = `{"name": "RN", "issued": "2026-03-01", "expires": "2026-02-28"}`
+    one_day = `{"name": "RN", "issued": "2026-12-31", "expires": "2026-12-31"}`
+    write_file("tia", application("Tia", licenses: [backward]))
+    write_file("uma", application("Uma", licenses: [one_day]))
 
     expect run_command("nurse tia uma") == CommandResult {
       exit_code: 2,
@@ -349,11 +322,8 @@ test "an expiry before 1900 is refused, and the other applicants are assessed" w
       ("Uma", "9999-12-31"),
     ]
     for (name, expires) in expiries {
-      application = """
-        \{"name": "{name}", "licenses": [\{"name": "RN", "expires": "{expires}"}]}
-        """
-
-      write_file(name, application)
+      license = `{"name": "RN", "expires": "DAY"}`.replace("DAY", expires)
+      write_file(name, application(name, licenses: [license]))
     }
 
     expect run_command("nurse Raj Sam Tia Uma") == CommandResult {
@@ -517,27 +487,19 @@ const nurse_manager = """
     "licenses": ["RN"]}
   """
 
-const kim = """
-  \{"name": "Kim",
-    "jobs": [\{"title": "Ward Lead", "start": "2021-01", "end": "2023-12", "hours_per_week": 40,
-    "duties": ["nursing", "supervising"]},
-    \{"title": "Nurse", "start": "2024-01", "end": "present", "hours_per_week": 30,
-    "duties": ["nursing"]}],
-    "licenses": [\{"name": "RN", "issued": "2025-01-01", "expires": "2027-12-31"}, \{"name": "rn",
-    "issued": "2023-01-01", "expires": "2024-12-31"}]}
-  """
+const ward_jobs = [
+  job_entry("Ward Lead", "2021-01", "2023-12", duties: ["nursing", "supervising"]),
+  job_entry("Nurse", "2024-01", "present", 30, duties: ["nursing"]),
+]
+
+const kim = application("Kim", ward_jobs, licenses: [
+  `{"name": "RN", "issued": "2025-01-01", "expires": "2027-12-31"}`,
+  `{"name": "rn", "issued": "2023-01-01", "expires": "2024-12-31"}`,
+])
 
 test "work counts from the first license, expired or not, if it's held" with scenarios {
   with_tool(() => {
-    lou = """
-      \{"name": "Lou",
-        "jobs": [\{"title": "Ward Lead", "start": "2021-01", "end": "2023-12", "hours_per_week": 40,
-        "duties": ["nursing", "supervising"]},
-        \{"title": "Nurse", "start": "2024-01", "end": "present", "hours_per_week": 30,
-        "duties": ["nursing"]}],
-        "licenses": [\{"name": "RN", "issued": "2027-01-01"}]}
-      """
-
+    lou = application("Lou", ward_jobs, licenses: [`{"name": "RN", "issued": "2027-01-01"}`])
     expect output_for(nurse_manager, kim) == """
       Kim, for Nurse Manager: met
         Experience in nursing: met, 39 of 36 months
@@ -581,15 +543,7 @@ test "with --json, a limited minimum has its opening only if that's certain" wit
 
     expect output_for(nurse_manager, kim, "--json") == for_kim.join("")
 
-    mo = """
-      \{"name": "Mo",
-        "jobs": [\{"title": "Ward Lead", "start": "2021-01", "end": "2023-12", "hours_per_week": 40,
-        "duties": ["nursing", "supervising"]},
-        \{"title": "Nurse", "start": "2024-01", "end": "present", "hours_per_week": 30,
-        "duties": ["nursing"]}],
-        "licenses": [\{"name": "CPR"}, \{"name": "RN"}]}
-      """
-
+    mo = application("Mo", ward_jobs, licenses: [`{"name": "CPR"}`, `{"name": "RN"}`])
     for_mo = [
       `{"applicant":"Mo","verdict":"needs_clarification","months_missing":36.00,`,
       `"experience":{"verdict":"needs_clarification","required":36.00,"credited":0.00,`,
@@ -654,35 +608,20 @@ test "with all three limits, only what could add a day is asked for" with scenar
   })
 }
 
-fn registrar(months: Int) -> Text {
-  "\{\"title\": \"Registrar\", \"as_of\": \"2026-12-31\", \"experience\": \{\"months\": {months}}}"
-}
-
-// Each of `entries` is a job's fields, without the braces.
-fn worker(name: Str, entries: [Text]) -> Text {
-  "\{\"name\": \"{name}\", \"jobs\": [{entries.map(fields => "\{{fields}}").join(", ")}]}"
-}
-
-const acme_clerk = `"title": "Clerk", "employer": "Acme"`
-
-// An end that's "" wasn't given.
-fn entry(start: Str, end: Str, labels: Str = acme_clerk, hours: Int = 20) -> Text {
-  ending = if end == "" { "" } else { ", \"end\": \"{end}\"" }
-  "{labels}, \"start\": \"{start}\"{ending}, \"hours_per_week\": {hours}"
-}
+fn acme_clerk(start: Str, end: Str) -> Text { job_entry("Clerk", start, end, 20, "Acme") }
 
 test "jobs at different employers, under different titles or with no employer add up"
     with scenarios {
   with_tool(() => {
     labels = [
-      acme_clerk,
-      `"title": "Clerk", "employer": "Birch"`,
-      `"title": "Cashier", "employer": "Acme"`,
-      `"title": "Clerk"`,
-      `"title": "Clerk"`,
+      ("Clerk", "Acme"),
+      ("Clerk", "Birch"),
+      ("Cashier", "Acme"),
+      ("Clerk", ""),
+      ("Clerk", ""),
     ]
-
-    raj = worker("Raj", labels.map(own => entry("2025-01", "2025-12", own, 8)))
+    jobs = labels.map(((title, employer)) => job_entry(title, "2025-01", "2025-12", 8, employer))
+    raj = application("Raj", jobs)
     expect output_for(registrar(12), raj) == """
       Raj, for Registrar: met
         Experience: met, 12 of 12 months
@@ -697,7 +636,7 @@ test "jobs at different employers, under different titles or with no employer ad
 
 test "a second entry with no end could add only the days that the first lacks" with scenarios {
   with_tool(() => {
-    val = worker("Val", [entry("2024-01", "2024-12"), entry("2024-01", "")])
+    val = application("Val", [acme_clerk("2024-01", "2024-12"), acme_clerk("2024-01", "")])
     expect output_for(registrar(15), val) == """
       Val, for Registrar: needs clarification
         Experience: needs clarification, 6 of 15 months, 9 missing
@@ -705,7 +644,7 @@ test "a second entry with no end could add only the days that the first lacks" w
         Ask about job 2, Clerk: When exactly did it end, or is it still held?
       """
 
-    wes = worker("Wes", [entry("2025-01", "2025-12"), entry("2025-01", "")])
+    wes = application("Wes", [acme_clerk("2025-01", "2025-12"), acme_clerk("2025-01", "")])
     expect output_for(registrar(15), wes) == """
       Wes, for Registrar: unmet
         Experience: unmet, 6 of 15 months, 9 missing
@@ -716,7 +655,7 @@ test "a second entry with no end could add only the days that the first lacks" w
 
 test "a blank employer is refused, with its place" with scenarios {
   with_tool(() => {
-    yan = worker("Yan", [entry("2026-01", "2026-12")])
+    yan = application("Yan", [acme_clerk("2026-01", "2026-12")])
     write_file("posting", registrar(6))
     write_file("xia", yan.replace("Yan", "Xia").replace("Acme", " "))
     write_file("yan", yan)
@@ -736,9 +675,9 @@ test "a blank employer is refused, with its place" with scenarios {
 
 test "a job that's entered twice counts once, and the recruiter is told" with scenarios {
   with_tool(() => {
-    pia = worker("Pia", [
-      entry("2024-01", "present", `"title": "Clerk", "employer": "St. Mary's"`),
-      entry("2024-01-01", "present", `"title": "clerk", "employer": "ST. MARY’S"`),
+    pia = application("Pia", [
+      job_entry("Clerk", "2024-01", "present", 20, "St. Mary's"),
+      job_entry("clerk", "2024-01-01", "present", 20, "ST. MARY’S"),
     ])
 
     expect output_for(registrar(24), pia) == """
@@ -752,11 +691,11 @@ test "a job that's entered twice counts once, and the recruiter is told" with sc
 
 test "days that only a later entry covers count as usual" with scenarios {
   with_tool(() => {
-    quin = worker("Quin", [
-      entry("2023-01", "2024-06"),
-      entry("2024-01", "2024-12"),
-      entry("2024-12-31", "2025-06"),
-      entry("2025-07", "2025-12"),
+    quin = application("Quin", [
+      acme_clerk("2023-01", "2024-06"),
+      acme_clerk("2024-01", "2024-12"),
+      acme_clerk("2024-12-31", "2025-06"),
+      acme_clerk("2025-07", "2025-12"),
     ])
 
     expect output_for(registrar(18), quin) == """
@@ -822,11 +761,11 @@ test "with --json, the repeats follow the questions, and are left out if there a
       `"questions":[]`,
     ].join("")
 
-    tia = worker("Tia", List.filled(3, entry("2026-01", "2026-12")))
+    tia = application("Tia", List.filled(3, acme_clerk("2026-01", "2026-12")))
     expect output_for(registrar(6), tia, "--json")
       == `{"applicant":"Tia",` + shared + `,"repeats":[{"job":1,"of":0},{"job":2,"of":0}]}`
 
-    uma = worker("Uma", [entry("2026-01", "2027-06"), entry("2027-01", "2027-06")])
+    uma = application("Uma", [acme_clerk("2026-01", "2027-06"), acme_clerk("2027-01", "2027-06")])
     expect output_for(registrar(6), uma, "--json") == `{"applicant":"Uma",` + shared + "}"
   })
 }
@@ -837,13 +776,9 @@ const paralegal =
 const law_2027 = `{"level": "bachelor", "subject": "law", "awarded": "2027-05-15"}`
 const undated_law = `{"level": "bachelor", "subject": "law"}`
 
-fn student(name: Str, held: [Str]) -> Text {
-  "\{\"name\": \"{name}\", \"degrees\": [{held.join(", ")}]}"
-}
-
 test "an undated degree is in doubt beside one at its level that isn't awarded yet" with scenarios {
   with_tool(() => {
-    expect output_for(paralegal, student("Ana", [law_2027, undated_law])) == """
+    expect output_for(paralegal, application("Ana", degrees: [law_2027, undated_law])) == """
       Ana, for Paralegal: needs clarification
         Degrees: needs clarification
           For education, at least a bachelor's degree: degree 2, a bachelor's degree in law
@@ -851,7 +786,7 @@ test "an undated degree is in doubt beside one at its level that isn't awarded y
         Ask about degree 2, a bachelor's degree in law: When was it awarded?
       """
 
-    expect output_for(paralegal, student("Bo", [undated_finance, law_2027])) == """
+    expect output_for(paralegal, application("Bo", degrees: [undated_finance, law_2027])) == """
       Bo, for Paralegal: needs clarification
         Degrees: needs clarification
           For education, at least a bachelor's degree: degree 1, a bachelor's degree in finance
@@ -863,7 +798,7 @@ test "an undated degree is in doubt beside one at its level that isn't awarded y
 
 test "a later degree casts no doubt on another level, or on a dated entry" with scenarios {
   with_tool(() => {
-    cy = student("Cy", [undated_law, law_2027.replace("bachelor", "master")])
+    cy = application("Cy", degrees: [undated_law, law_2027.replace("bachelor", "master")])
     expect output_for(paralegal, cy) == """
       Cy, for Paralegal: met
         Degrees: met
@@ -872,12 +807,13 @@ test "a later degree casts no doubt on another level, or on a dated entry" with 
       """
 
     art_2026 = `{"level": "bachelor", "subject": "art", "awarded": "2026-12-31"}`
-    expect output_for(paralegal, student("Di", [law_2027, undated_law, art_2026])) == """
-      Di, for Paralegal: met
-        Degrees: met
-          For education, at least a bachelor's degree: degree 3, a bachelor's degree in art
-        Experience: met, 0 of 0 months
-      """
+    expect output_for(paralegal, application("Di", degrees: [law_2027, undated_law, art_2026]))
+      == """
+        Di, for Paralegal: met
+          Degrees: met
+            For education, at least a bachelor's degree: degree 3, a bachelor's degree in art
+          Experience: met, 0 of 0 months
+        """
   })
 }
 
@@ -919,20 +855,16 @@ test "a degree in doubt isn't traded, and is asked about if the trade is needed"
   })
 }
 
-fn full_time(title: Str, start: Str, end: Str) -> Text {
-  entry(start, end, "\"title\": \"{title}\"", 40)
-}
-
 test "exactly five years is 60 months, and a day less falls short" with scenarios {
   with_tool(() => {
-    gil = worker("Gil", [full_time("Clerk", "2019-02-15", "2024-02-14")])
+    gil = application("Gil", [job_entry("Clerk", "2019-02-15", "2024-02-14")])
     expect output_for(registrar(60), gil) == """
       Gil, for Registrar: met
         Experience: met, 60 of 60 months
           60 months from job 1, Clerk
       """
 
-    hana = worker("Hana", [full_time("Clerk", "2019-02-15", "2024-02-13")])
+    hana = application("Hana", [job_entry("Clerk", "2019-02-15", "2024-02-13")])
     expect output_for(registrar(60), hana) == """
       Hana, for Registrar: unmet
         Experience: unmet, 59.96 of 60 months, 0.04 missing
@@ -943,14 +875,14 @@ test "exactly five years is 60 months, and a day less falls short" with scenario
 
 test "six months is six in any season, and a day less never is" with scenarios {
   with_tool(() => {
-    ivo = worker("Ivo", [full_time("Clerk", "2025-02-16", "2025-08-15")])
+    ivo = application("Ivo", [job_entry("Clerk", "2025-02-16", "2025-08-15")])
     expect output_for(registrar(6), ivo) == """
       Ivo, for Registrar: met
         Experience: met, 6 of 6 months
           6 months from job 1, Clerk
       """
 
-    jo = worker("Jo", [full_time("Clerk", "2025-08-16", "2026-02-14")])
+    jo = application("Jo", [job_entry("Clerk", "2025-08-16", "2026-02-14")])
     expect output_for(registrar(6), jo) == """
       Jo, for Registrar: unmet
         Experience: unmet, 5.96 of 6 months, 0.04 missing
@@ -961,9 +893,9 @@ test "six months is six in any season, and a day less never is" with scenarios {
 
 test "a shorter month's last day carries the days that the month lacks" with scenarios {
   with_tool(() => {
-    kai = worker("Kai", [
-      full_time("Clerk", "2025-04-30", "2025-06-10"),
-      full_time("Cashier", "2025-06-11", "2025-10-29"),
+    kai = application("Kai", [
+      job_entry("Clerk", "2025-04-30", "2025-06-10"),
+      job_entry("Cashier", "2025-06-11", "2025-10-29"),
     ])
 
     expect output_for(registrar(6), kai) == """
@@ -973,9 +905,9 @@ test "a shorter month's last day carries the days that the month lacks" with sce
           4.61 months from job 2, Cashier
       """
 
-    lea = worker("Lea", [
-      full_time("Usher", "2024-02-28", "2024-02-28"),
-      full_time("Usher", "2025-02-28", "2025-02-28"),
+    lea = application("Lea", [
+      job_entry("Usher", "2024-02-28", "2024-02-28"),
+      job_entry("Usher", "2025-02-28", "2025-02-28"),
     ])
 
     expect output_for(registrar(6), lea) == """

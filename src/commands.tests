@@ -1,0 +1,71 @@
+// Helpers for the tests that run the real command, on a simulated machine.
+import server/scenarios { run_command, write_file }
+import ./main
+
+pub const clerk = `{"title": "Clerk", "as_of": "2026-12-31", "experience": {"months": 12}}`
+
+pub const ann = """
+  \{"name": "Ann", "jobs": [
+    \{"title": "Typist", "start": "2026-01", "end": "present", "hours_per_week": 30}
+  ]}
+  """
+
+// The scene starts with `clerk` and `ann` in files of those names.
+pub fn with_tool(scene: fn()) {
+  scenarios.run(main.main, autostart: false, files: [("clerk", clerk), ("ann", ann)], scene)
+}
+
+// Runs the command on one applicant, and returns what it prints, less the line breaks at the end.
+pub fn output_for(posting: Str, applicant: Str, options: Str = "") -> Text {
+  write_file("posting", posting)
+  write_file("applicant", applicant)
+  result = run_command("{options} posting applicant")
+  expect result.exit_code == 0 and result.stderr == ""
+  result.stdout.trim_end()
+}
+
+// Runs the command with `contents` in the file "bad", and returns its complaint.
+pub fn refusal(arguments: Str, contents: Str) -> Text {
+  write_file("bad", contents)
+  result = run_command(arguments)
+  expect result.exit_code == 2 and result.stdout == ""
+  expect result.stderr.starts_with("qualify: bad: ")
+  result.stderr.trim_prefix("qualify: bad: ").trim()
+}
+
+// A posting that asks only for months of work.
+pub fn registrar(months: Int) -> Text {
+  """
+    \{"title": "Registrar", "as_of": "2026-12-31", "experience": \{"months": {months}}}
+    """
+}
+
+// Each item is a JSON object. A list that's empty is left out of the file.
+pub fn application(
+  name: Str,
+  jobs: [Text] = [],
+  degrees: [Str] = [],
+  licenses: [Str] = [],
+) -> Text {
+  var fields: List<Text> = ["\"name\": \"{name}\""]
+  if not jobs.is_empty() { fields.push("\"jobs\": [{jobs.join(", ")}]") }
+  if not degrees.is_empty() { fields.push("\"degrees\": [{degrees.join(", ")}]") }
+  if not licenses.is_empty() { fields.push("\"licenses\": [{licenses.join(", ")}]") }
+  "\{{fields.join(", ")}}"
+}
+
+// A job as a JSON object. An end or an employer that's "" is left out, and so is an empty `duties`.
+pub fn job_entry(
+  title: Str,
+  start: Str,
+  end: Str,
+  hours: Int = 40,
+  employer: Str = "",
+  duties: [Str] = [],
+) -> Text {
+  var fields = "\"title\": \"{title}\", \"start\": \"{start}\", \"hours_per_week\": {hours}"
+  if end != "" { fields.add(", \"end\": \"{end}\"") }
+  if employer != "" { fields.add(", \"employer\": \"{employer}\"") }
+  if not duties.is_empty() { fields.add(", \"duties\": [\"{duties.join("\", \"")}\"]") }
+  "\{{fields}}"
+}
