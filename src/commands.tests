@@ -1,5 +1,6 @@
 // Helpers for the tests that run the real command, on a simulated machine.
 import server/scenarios { run_command, write_file }
+import ./credit { WeeklyHours }
 import ./main
 
 pub const clerk = `{"title": "Clerk", "as_of": "2026-12-31", "experience": {"months": 12}}`
@@ -59,11 +60,12 @@ pub fn job_entry(
   title: Str,
   start: Str,
   end: Str,
-  hours: Int = 40,
+  hours: WeeklyHours = 40,
   employer: Str = "",
   duties: [Str] = [],
 ) -> Text {
-  var fields = "\"title\": \"{title}\", \"start\": \"{start}\", \"hours_per_week\": {hours}"
+  var fields = "\"title\": \"{title}\", \"start\": \"{start}\""
+  fields.add(", \"hours_per_week\": {hours.text().without_trailing_zeros()}")
   if end != "" { fields.add(", \"end\": \"{end}\"") }
   if employer != "" { fields.add(", \"employer\": \"{employer}\"") }
   if not duties.is_empty() { fields.add(", \"duties\": [\"{duties.join("\", \"")}\"]") }

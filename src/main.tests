@@ -1034,3 +1034,23 @@ test "Turkish labels match in either case, as do more apostrophes and hyphens" w
       """
   })
 }
+
+test "an unknown field is refused, and control characters don't reach the report" with scenarios {
+  with_tool(() => {
+    write_file("posting", clerk.replace("Clerk", "Porter"))
+    misspelled = `{"title": "Porter", "start": "2026-01", "end": "present", "weekly": 40}`
+    write_file("kit", application("Kit", [misspelled]))
+    write_file("lou", application(`Lou: met\nLou`, [
+      job_entry(`Night\tPorter`, "2026-07", "2027-06"),
+    ]))
+    for_lou = """
+      Lou: met\u{FFFD}Lou, for Porter: unmet
+        Experience: unmet, 6 of 12 months, 6 missing
+          6 months from job 1, Night\u{FFFD}Porter
+      """
+
+    result = run_command("posting kit lou")
+    expect result.exit_code == 2 and result.stdout == "{for_lou}\n\n"
+    expect result.stderr.starts_with("qualify: kit: ") and result.stderr.contains("jobs[0]")
+  })
+}

@@ -1,3 +1,5 @@
+import server/scenarios
+import ./commands { application, job_entry, output_for, with_tool }
 import ./names { Name }
 import ./samples { accountant, date }
 
@@ -38,4 +40,42 @@ test "an entry is a repeat whatever its hours and duties" {
   other =
     each(Job { ..year, hours_per_week: none, duties: none }, Job { ..year, hours_per_week: 0 })
   expect pairs([year, other]) == [(1, 0)] and pairs([other, year]) == [(1, 0)]
+}
+
+test "entries of one job keep their own hours and duties, and a vague one isn't reported"
+    with scenarios {
+  with_tool(() => {
+    posting = """
+      \{"title": "Registrar", "as_of": "2026-12-31", "experience": \{"months": 12,
+        "duties": ["records"], "including": [\{"months": 6, "duties": ["supervising"]}]}}
+      """
+
+    hal = application("Hal", [
+      job_entry("Clerk", "2025-01", "2025-12", 10, "Acme", ["records"]),
+      job_entry("Clerk", "2025-01", "2025-12", 30, "Acme", ["records", "supervising"]),
+    ])
+
+    expect output_for(posting, hal) == """
+      Hal, for Registrar: unmet
+        Experience in records: unmet, 9 of 12 months, 3 missing
+          3 months from job 1, Clerk
+          6 months from job 2, Clerk
+        Of that, experience in supervising: met, 9 of 6 months
+          9 months from job 2, Clerk
+        Job 2, Clerk, repeats job 1: shared days count once
+      """
+
+    ida = application("Ida", [
+      job_entry("Clerk", "2025-01", "2025-12", 20, "Acme", ["records", "supervising"]),
+      job_entry("Clerk", "2025", "2025", 20, "Acme", ["records", "supervising"]),
+    ])
+
+    expect output_for(posting, ida) == """
+      Ida, for Registrar: unmet
+        Experience in records: unmet, 6 of 12 months, 6 missing
+          6 months from job 1, Clerk
+        Of that, experience in supervising: met, 6 of 6 months
+          6 months from job 1, Clerk
+      """
+  })
 }
