@@ -1,10 +1,11 @@
 // Calls the library directly, with no JSON.
 import time
+import /src/applicants { Applicant }
 import /src/calendar { When }
 import /src/jobs { End, Job }
 import /src/names
 import /src/postings { Experience, Posting }
-import /src/qualifications { Applicant }
+import /src/qualifications
 
 fn main() {
   posting = Posting {

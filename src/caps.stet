@@ -1,12 +1,13 @@
 // The limits that the calendar puts on every figure in an assessment.
 import time
+import ./applicants { Applicant }
 import ./calendar { day_before, day_span, month_count, month_of, ticks_in, ticks_per_month }
 import ./credit { FullTimeHours }
 import ./days
 import ./experience { Progress }
 import ./jobs { Job, Scope }
 import ./postings { Posting }
-import ./qualifications { Applicant, assess }
+import ./qualifications { assess }
 
 // A calendar month never earns more than one month, however many jobs overlap.
 pub proof fn credit_fits_the_calendar(posting: Posting, applicant: Applicant) {

@@ -1,5 +1,6 @@
 // Rules that compare two assessments of the same applicant.
 import time
+import ./applicants { Applicant }
 import ./calendar { Tick }
 import ./credit { FullTimeHours }
 import ./days
@@ -11,7 +12,7 @@ import ./limits { Limit }
 import ./open_days { allows, binds_part, binds_total, counts_in_part, counts_in_total, has_come }
 import ./overlaps
 import ./postings { Posting }
-import ./qualifications { Applicant, Assessment, assess }
+import ./qualifications { Assessment, assess }
 import ./rules { qualifies }
 
 // Any job at all, even an undated or contradictory one, may be added anywhere in the list.

@@ -1,12 +1,12 @@
 // The limits that a posting puts on when work was done, and the days on which they open.
 import time
+import ./applicants { Applicant }
 import ./calendar { first_day }
 import ./degrees { Degree, DegreeRule }
 import ./jobs { Reading }
 import ./licenses { License }
 import ./names { Name }
 import ./open_days { allows, has_come }
-import ./qualifications { Applicant }
 
 pub type RecentMonths = Int where 1 <= it <= 1200
 

@@ -3,8 +3,9 @@ import cli
 import io
 import json { Json }
 import system
+import ./applicants { Applicant }
 import ./postings { Posting }
-import ./qualifications { Applicant }
+import ./qualifications
 import ./report
 
 // Checks applicants against a job's minimum qualifications.

@@ -2,6 +2,7 @@
 // the rules in NOTES.md on generated applications. The world is small, so that jobs often overlap
 // and degrees often compete.
 import time
+import ./applicants { Applicant }
 import ./calendar { When }
 import ./credit { Months, WeeklyHours }
 import ./degrees { Degree, DegreeRule, Level }
@@ -10,7 +11,7 @@ import ./licenses { License }
 import ./limits { RecentMonths }
 import ./names { Name }
 import ./postings { DegreeTrade, Experience, ExperienceTrade, Part, Posting }
-import ./qualifications { Applicant, DegreeQuestion, Question, assess }
+import ./qualifications { DegreeQuestion, Question, assess }
 import ./repeats { Repeat }
 import ./report
 import ./verdicts { Verdict }

@@ -3,13 +3,13 @@
 // These definitions judge one day at a time, and don't call the code that finds an opening. Keep it
 // that way, or one mistake could change both.
 import time
+import ./applicants { Applicant }
 import ./calendar { day_span, month_of, ticks_per_month }
 import ./degrees { DegreeRule }
 import ./jobs { Reading }
 import ./limits { Limit }
 import ./names { Name }
 import ./postings { Part, Posting }
-import ./qualifications { Applicant }
 
 // Whether `day` is `first` or later. If `first` is none, it never comes.
 pub spec fn has_come(first: time.Date?, day: time.Date) -> Bool {

@@ -1,6 +1,7 @@
 // A job posting's stated minimums.
 import json { Json }
 import time
+import ./applicants { Applicant }
 import ./calendar { StatedDate, month_count }
 import ./credit { FullTimeHours }
 import ./degrees { DegreeRule }
@@ -8,7 +9,6 @@ import ./jobs { Reading, Scope }
 import ./limits { Limit, RecentMonths }
 import ./names { Name }
 import ./open_days { binds_part, binds_total, counts_in_part, counts_in_total, has_come }
-import ./qualifications { Applicant }
 
 // No history can hold more months than the calendar does.
 pub type WholeMonths = Int where 0 <= it <= month_count

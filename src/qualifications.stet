@@ -1,5 +1,6 @@
 // Checks an applicant against a posting's minimums. This is where a caller starts.
 import json { Json }
+import ./applicants { Applicant }
 import ./credit { Months }
 import ./degrees { Degree, Needs, Uses }
 import ./experience { Progress, Tally }
@@ -12,15 +13,6 @@ import ./repeats { Repeat }
 import ./routes { Route }
 import ./rules
 import ./verdicts { Verdict }
-
-pub data Applicant {
-  name: Text,
-  jobs: List<Job> = [],
-  degrees: List<Degree> = [],
-  licenses: List<License> = [],
-}
-
-pub Applicant is Json
 
 pub data Assessment {
   applicant: Text,

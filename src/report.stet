@@ -1,13 +1,14 @@
 // Words an assessment for a recruiter. Jobs, degrees and licenses are numbered from 1 here.
 import printf
 import time
+import ./applicants { Applicant }
 import ./credit { Months }
 import ./degrees { Degree, DegreeRule }
 import ./experience { Progress }
 import ./limits { Limit }
 import ./names { Name }
 import ./postings { Posting }
-import ./qualifications { Applicant, Assessment, Attempt, Question }
+import ./qualifications { Assessment, Attempt, Question }
 import ./routes { Route }
 
 // `found` has to be the assessment of this applicant against this posting.

@@ -1,11 +1,12 @@
 // What an assessment has to say. The claims of `qualifications.assess` are written in these terms.
 import time
+import ./applicants { Applicant }
 import ./degrees { Degree }
 import ./experience { Progress }
 import ./jobs { Reading, Scope }
 import ./names { Name }
 import ./postings { Posting }
-import ./qualifications { Applicant, Assessment, Attempt }
+import ./qualifications { Assessment, Attempt }
 import ./routes { Route }
 import ./verdicts { Verdict }
 
