@@ -29,7 +29,8 @@ pub data Uses { for_education: Size? = none, for_experience: Size? = none }
 // Whether it isn't awarded until after `as_of`.
 pub fn Degree.is_pending(self, as_of: time.Date) -> Bool { @awarded is some(day) and day > as_of }
 
-fn pending_levels(held: [Degree], as_of: time.Date) -> List<Level> {
+// The levels at which some entry isn't awarded yet.
+pub fn pending_levels(held: [Degree], as_of: time.Date) -> List<Level> {
   claim every level: Level { result.has(level) == is_pending_at(level, held, as_of) }
 
   var levels = List<Level>()
@@ -45,7 +46,7 @@ spec fn is_pending_at(level: Level, held: [Degree], as_of: time.Date) -> Bool {
 }
 
 // An undated entry could be a pending one that's listed again, whatever their subjects.
-fn Degree.may_be_pending(self, pending: [Level]) -> Bool {
+pub fn Degree.may_be_pending(self, pending: [Level]) -> Bool {
   @awarded is none and pending.has(@level)
 }
 
@@ -193,75 +194,7 @@ pub fn count_missing(held: [Degree], needs: Needs, as_of: time.Date) -> Int {
   if has_one { rules.size - 1 } else { rules.size }
 }
 
-// Whether the subject that's missing from `held[at]` could decide if it fills one of the needs,
-// either by being the right one or by telling it apart from another entry.
-pub fn is_subject_in_doubt(held: [Degree], at: Size, needs: Needs, as_of: time.Date) -> Bool {
-  degree = held[at]
-
-  // It's the date, and not the subject, that tells an undated entry from a pending one.
-  peers = held.count(other => {
-    other.level == degree.level and not (degree.awarded is none and other.is_pending(as_of))
-  })
-
-  may_be_repeat = peers > 1 and needs.rules().size > 1
-  degree.subject is none and needs.rules().any(rule => {
-    degree.fits(rule, as_of, :generous) and (may_be_repeat or not degree.fits(rule, as_of, :strict))
-  })
-}
-
-// Whether the date that's missing from `held[at]` could decide if it and another entry at its level
-// are the two degrees that the needs take.
-pub fn is_date_in_doubt(held: [Degree], at: Size, needs: Needs, as_of: time.Date) -> Bool {
-  if held[at].awarded is not none { return false }
-
-  for other, entry in held {
-    if entry.level != held[at].level { continue }
-    if might_serve(held, at, other, needs, as_of) or might_serve(held, other, at, needs, as_of) {
-      return true
-    }
-  }
-
-  false
-}
-
-// The positions of the entries that may be pending, and could fill a need that's in doubt.
-pub fn find_doubtful_awards(held: [Degree], needs: Needs, as_of: time.Date) -> List<Size> {
-  pending = pending_levels(held, as_of)
-  if pending.is_empty() { return [] }
-
-  swapped = Needs { for_education: needs.for_experience, for_experience: needs.for_education }
-  open_rules = [needs, swapped].filter_map(both => {
-    if is_first_need_settled(held, both, as_of) { none } else { both.for_education }
-  })
-
-  var found = List<Size>()
-  for at, degree in held {
-    if degree.may_be_pending(pending)
-        and open_rules.any(rule => degree.fits(rule, as_of, :generous)) {
-      found.push(at)
-    }
-  }
-
-  found
-}
-
-// Whether some degree certainly fills the first need, whichever one goes to the second.
-fn is_first_need_settled(held: [Degree], needs: Needs, as_of: time.Date) -> Bool {
-  certain = candidates(held, needs.for_education, as_of, :strict)
-  candidates(held, needs.for_experience, as_of, :generous)
-    .all(other => certain.any(used => are_separate(held, used, other, needs, as_of, :strict)))
-}
-
-// Whether there are two needs, and `held[first]` and `held[second]` might fill them in that order.
-fn might_serve(held: [Degree], first: Size, second: Size, needs: Needs, as_of: time.Date) -> Bool {
-  needs.for_education is some(education)
-    and needs.for_experience is some(experience)
-    and held[first].fits(education, as_of, :generous)
-    and held[second].fits(experience, as_of, :generous)
-    and are_separate(held, first, second, needs, as_of, :generous)
-}
-
-fn Needs.rules(self) -> List<DegreeRule> {
+pub fn Needs.rules(self) -> List<DegreeRule> {
   claim match (@for_education, @for_experience) {
     (some(first), some(second)) => result == [first, second]
     (some(only), none) | (none, some(only)) => result == [only]
@@ -272,7 +205,7 @@ fn Needs.rules(self) -> List<DegreeRule> {
 }
 
 // The ways to fill one need. If there's no rule, the one way is to use no degree.
-fn candidates(
+pub fn candidates(
   held: [Degree],
   rule: DegreeRule?,
   as_of: time.Date,
@@ -291,7 +224,8 @@ fn candidates(
   found
 }
 
-fn are_separate(
+// Whether the entries that go to the two needs are two degrees, or one need uses none.
+pub fn are_separate(
   held: [Degree],
   first: Size?,
   second: Size?,

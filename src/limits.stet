@@ -110,31 +110,31 @@ fn start_of_last(months: RecentMonths, as_of: time.Date) -> time.Date {
 }
 
 // A limit that isn't certain to be open on some day whose work could count.
-pub type Doubt { limit: Limit, certain: time.Date?, as_of: time.Date }
+pub type LimitDoubt { limit: Limit, certain: time.Date?, as_of: time.Date }
 
 // The doubts among one minimum's limits. It's no use for a limit to open earlier if another one
 // certainly rules out all the days that this would add.
-pub fn doubts(all: [Limit], applicant: Applicant, as_of: time.Date) -> List<Doubt> {
+pub fn doubts(all: [Limit], applicant: Applicant, as_of: time.Date) -> List<LimitDoubt> {
   at_best = latest(all, applicant, as_of, :generous)
   all
-    .map(limit => Doubt { limit, certain: limit.opens(applicant, as_of, :strict), as_of })
+    .map(limit => LimitDoubt { limit, certain: limit.opens(applicant, as_of, :strict), as_of })
     .filter(doubt => is_earlier(at_best, doubt.certain))
 }
 
 // Whether this degree could open the limit earlier than is certain.
-fn Doubt.rests_on(self, degree: Degree) -> Bool {
+pub fn LimitDoubt.could_open_earlier(self, degree: Degree) -> Bool {
   @limit is :after_degree(rule)
     and is_earlier(degree_opens(degree, rule, @as_of, :generous), @certain)
 }
 
-pub fn Doubt.needs_subject(self, degree: Degree) -> Bool {
-  @rests_on(degree) and @limit is :after_degree(rule) and not degree.fits(rule, @as_of, :strict)
+// Whether it could, but only if it's in the right subject.
+pub fn LimitDoubt.could_reject_subject(self, degree: Degree) -> Bool {
+  @could_open_earlier(degree)
+    and @limit is :after_degree(rule)
+    and not degree.fits(rule, @as_of, :strict)
 }
 
-pub fn Doubt.needs_award_date(self, degree: Degree) -> Bool {
-  @rests_on(degree) and degree.awarded is none
-}
-
-pub fn Doubt.needs_issue_date(self, license: License) -> Bool {
-  @limit is :after_license(name) and license.was_held_as(name, @as_of) and license.issued is none
+// Whether this license is one of those whose issue dates open the limit.
+pub fn LimitDoubt.counts_from(self, license: License) -> Bool {
+  @limit is :after_license(name) and license.was_held_as(name, @as_of)
 }

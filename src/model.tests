@@ -11,7 +11,8 @@ import ./licenses { License }
 import ./limits { RecentMonths }
 import ./names { Name }
 import ./postings { DegreeTrade, Experience, ExperienceTrade, Part, Posting }
-import ./qualifications { DegreeQuestion, Question, assess }
+import ./qualifications { assess }
+import ./questions { DegreeQuestion, Question }
 import ./repeats { Repeat }
 import ./report
 import ./verdicts { Verdict }

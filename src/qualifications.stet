@@ -2,15 +2,14 @@
 import json { Json }
 import ./applicants { Applicant }
 import ./credit { Months }
-import ./degrees { Degree, Needs, Uses }
+import ./degrees
 import ./experience { Progress, Tally }
-import ./jobs { Gap, Job, Scope }
-import ./licenses { License }
-import ./limits { Doubt }
+import ./licenses
 import ./names { Name }
 import ./postings { Posting }
+import ./questions { Question }
 import ./repeats { Repeat }
-import ./routes { Route }
+import ./routes { Attempt, Route }
 import ./rules
 import ./verdicts { Verdict }
 
@@ -28,30 +27,6 @@ pub data Assessment {
   routes: List<Attempt>,
   questions: List<Question>,  // It's empty unless the verdict is `needs_clarification`.
   repeats: List<Repeat> = [],
-}
-
-// Something to ask the applicant. Each names a position in one of their lists, from 0.
-pub type Question =
-  | job(JobQuestion)
-  | degree_subject(DegreeQuestion)
-  | degree_date(DegreeQuestion)
-  | license_date(LicenseQuestion)
-
-pub data JobQuestion { job: Size, gap: Gap }
-pub data DegreeQuestion { degree: Size }
-pub data LicenseQuestion { license: Size }
-
-pub Question is Json { tag = :member("about") }
-
-// How the applicant does on one route. It leaves out the minimums that are the same on all of them.
-pub data Attempt {
-  route: Route,
-  verdict: Verdict,
-  experience: Verdict,
-  months_missing: Months,
-  degrees: Verdict,
-  degrees_missing: Int,
-  degrees_used: Uses?,  // If `degrees` needs clarification, these are the ones that might do.
 }
 
 // `questions` has no default, so that it's written even if it's empty.
@@ -88,7 +63,7 @@ pub fn assess(posting: Posting, applicant: Applicant) -> Assessment {
   var found = measure(posting, applicant)
   proof rules.verdict_follows(found, posting, applicant)
   if found.verdict == :needs_clarification {
-    found.questions = questions(posting, applicant, found)
+    found.questions = questions.to_ask(posting, applicant, found.routes, found.including)
   }
 
   found.repeats = repeats.find(applicant.jobs, posting.as_of)
@@ -165,64 +140,4 @@ fn attempt(route: Route, posting: Posting, applicant: Applicant, tally: Tally) -
 // Doubtful ones come after, or adding a vague job could switch to a route that lacks more months.
 fn distance(tried: Attempt) -> (Int, Int, Months, Int) {
   (-tried.verdict.rank, tried.degrees_missing, tried.months_missing, -tried.degrees.rank)
-}
-
-// Asks only about the entries that could count toward a minimum that's in doubt.
-fn questions(posting: Posting, applicant: Applicant, found: Assessment) -> List<Question> {
-  has_route = found.routes.any(tried => tried.verdict == :met)
-  open_routes = found.routes.filter(tried => not has_route and tried.verdict != :unmet)
-
-  var scopes = List<Scope>(), doubts = List<Doubt>()
-  if open_routes.any(tried => tried.experience != :met) {
-    scopes.push(posting.scope(applicant))
-    doubts += limits.doubts(posting.experience.limits(), applicant, posting.as_of)
-  }
-
-  for at, part in posting.experience.including {
-    if found.including[at].verdict != :met {
-      scopes.push(posting.scope_of(part, applicant))
-      doubts += limits.doubts(posting.limits_on(part), applicant, posting.as_of)
-    }
-  }
-
-  var asked = List<Question>()
-  for at, job in applicant.jobs {
-    for gap in Gap.all {
-      if scopes.any(scope => job.gaps(scope).has(gap)) {
-        asked.push(:job(JobQuestion { job: at, gap }))
-      }
-    }
-  }
-
-  open_needs = open_routes.filter(tried => tried.degrees != :met).map(tried => tried.route.needs)
-
-  // Dates tell a second degree from the first, which is no use if the work is already enough.
-  open_trades = open_needs.filter(needs => {
-    untraded = Needs { for_education: needs.for_education }
-    not open_routes.any(tried => tried.route.needs == untraded and tried.experience == :met)
-  })
-
-  held = applicant.degrees
-  doubtful_awards =
-    Set.of(open_needs.flat_map(needs => degrees.find_doubtful_awards(held, needs, posting.as_of)))
-  for at in 0..held.size {
-    if doubts.any(doubt => doubt.needs_subject(held[at]))
-        or open_needs.any(needs => degrees.is_subject_in_doubt(held, at, needs, posting.as_of)) {
-      asked.push(:degree_subject(DegreeQuestion { degree: at }))
-    }
-
-    if doubtful_awards.has(at)
-        or doubts.any(doubt => doubt.needs_award_date(held[at]))
-        or open_trades.any(needs => degrees.is_date_in_doubt(held, at, needs, posting.as_of)) {
-      asked.push(:degree_date(DegreeQuestion { degree: at }))
-    }
-  }
-
-  for at, license in applicant.licenses {
-    if doubts.any(doubt => doubt.needs_issue_date(license)) {
-      asked.push(:license_date(LicenseQuestion { license: at }))
-    }
-  }
-
-  asked
 }

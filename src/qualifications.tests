@@ -1,8 +1,11 @@
 import time
 import ./calendar { When }
-import ./degrees { DegreeRule, Level }
+import ./degrees { Degree, DegreeRule, Level, Uses }
+import ./jobs { Gap, Job }
+import ./licenses { License }
 import ./limits { RecentMonths }
 import ./postings { DegreeTrade, Experience, Part }
+import ./questions { DegreeQuestion, JobQuestion, LicenseQuestion }
 import ./samples { accountant, date, job, senior, senior_with_trades, supervisor }
 
 fn assess_jobs(take history: List<Job>, posting: Posting = senior) -> Assessment {

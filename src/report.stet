@@ -8,8 +8,9 @@ import ./experience { Progress }
 import ./limits { Limit }
 import ./names { Name }
 import ./postings { Posting }
-import ./qualifications { Assessment, Attempt, Question }
-import ./routes { Route }
+import ./qualifications { Assessment }
+import ./questions { Question }
+import ./routes { Attempt, Route }
 
 // `found` has to be the assessment of this applicant against this posting.
 pub fn text(posting: Posting, applicant: Applicant, found: Assessment) -> Text {

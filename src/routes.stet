@@ -1,6 +1,8 @@
 // The ways to qualify that a posting's trades allow.
-import ./degrees { Needs }
+import ./credit { Months }
+import ./degrees { Needs, Uses }
 import ./postings { DegreeTrade, ExperienceTrade, Posting, WholeMonths }
+import ./verdicts { Verdict }
 
 // One way to meet the education minimum, with at most one degree in place of experience.
 pub data Route {
@@ -13,6 +15,17 @@ pub data Route {
 // Months that stand in for education come on top of the minimum, so that none is used twice.
 pub fn Route.months(self, posting: Posting) -> Int {
   posting.experience.months + @added_months - @replaced_months
+}
+
+// How the applicant does on one route. It leaves out the minimums that are the same on all of them.
+pub data Attempt {
+  route: Route,
+  verdict: Verdict,
+  experience: Verdict,
+  months_missing: Months,
+  degrees: Verdict,
+  degrees_missing: Int,
+  degrees_used: Uses?,  // If `degrees` needs clarification, these are the ones that might do.
 }
 
 // Whether the posting offers this route's way to meet the education minimum, and its trade if any.

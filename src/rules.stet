@@ -6,8 +6,8 @@ import ./experience { Progress }
 import ./jobs { Reading, Scope }
 import ./names { Name }
 import ./postings { Posting }
-import ./qualifications { Assessment, Attempt }
-import ./routes { Route }
+import ./qualifications { Assessment }
+import ./routes { Attempt, Route }
 import ./verdicts { Verdict }
 
 // Whether the applicant meets every minimum, by some permitted route, on one reading.
