@@ -4,6 +4,8 @@ import ./calendar { StatedDate, first_day, first_year }
 import ./jobs { Reading }
 import ./names { Name }
 
+part lemmas/degrees
+
 // `rank` puts them in order from lowest to highest.
 pub table Level | rank: Int | words: Str {
   high_school   | 0         | "a high school diploma"
@@ -39,10 +41,6 @@ pub fn pending_levels(held: [Degree], as_of: time.Date) -> List<Level> {
   }
 
   levels
-}
-
-spec fn is_pending_at(level: Level, held: [Degree], as_of: time.Date) -> Bool {
-  any degree in held { degree.level == level and degree.is_pending(as_of) }
 }
 
 // An undated entry could be a pending one that's listed again, whatever their subjects.
@@ -117,43 +115,6 @@ fn Needs.can_tell_apart(
     )
 }
 
-// Whether `used` is a degree that fits the rule, or is none where there's no rule.
-spec fn fills(
-  held: [Degree],
-  used: Size?,
-  rule: DegreeRule?,
-  as_of: time.Date,
-  reading: Reading,
-) -> Bool {
-  wanted = rule else return used is none
-  at = used else return false
-  degree = held.get(at) else return false
-  is_in_doubt = degree.awarded is none and is_pending_at(degree.level, held, as_of)
-  degree.fits(wanted, as_of, reading) and not (reading == :strict and is_in_doubt)
-}
-
-pub spec fn is_valid(
-  uses: Uses,
-  held: [Degree],
-  needs: Needs,
-  as_of: time.Date,
-  reading: Reading,
-) -> Bool {
-  fills(held, uses.for_education, needs.for_education, as_of, reading)
-    and fills(held, uses.for_experience, needs.for_experience, as_of, reading)
-    and if uses.for_education is some(a) and uses.for_experience is some(b) {
-      a != b
-        and held[a].differs_from(held[b], reading)
-        and needs.can_tell_apart(held[a], held[b], as_of)
-    } else {
-      true
-    }
-}
-
-pub spec fn can_fill(held: [Degree], needs: Needs, as_of: time.Date, reading: Reading) -> Bool {
-  any uses: Uses { is_valid(uses, held, needs, as_of, reading) }
-}
-
 // Tries every pairing, since the first degree that fits one need may be the only one for the other.
 pub fn assign(held: [Degree], needs: Needs, as_of: time.Date, reading: Reading) -> Uses? {
   claim if result is some(uses) { is_valid(uses, held, needs, as_of, reading) }
@@ -169,15 +130,6 @@ pub fn assign(held: [Degree], needs: Needs, as_of: time.Date, reading: Reading) 
   }
 
   none
-}
-
-// The fewest needs that would have to be dropped before these degrees could fill the rest.
-pub spec fn shortfall(held: [Degree], needs: Needs, as_of: time.Date) -> Int {
-  if can_fill(held, needs, as_of, :generous) { return 0 }
-
-  lacks_one = can_fill(held, Needs { ..needs, for_education: none }, as_of, :generous)
-    or can_fill(held, Needs { ..needs, for_experience: none }, as_of, :generous)
-  if lacks_one { 1 } else { 2 }
 }
 
 // How many more degrees the needs would take, even on the generous reading.
@@ -239,20 +191,56 @@ pub fn are_separate(
     and needs.can_tell_apart(held[a], held[b], as_of)
 }
 
-proof fn one_need_takes_one_degree(held: [Degree], rule: DegreeRule, as_of: time.Date) {
-  spec has_one = any at: Size { fills(held, at, rule, as_of, :generous) }
-  claim can_fill(held, Needs { for_education: rule }, as_of, :generous) == has_one
-  claim can_fill(held, Needs { for_experience: rule }, as_of, :generous) == has_one
+// The rest of this file defines the terms that the claims about degrees are written in.
 
-  prove every at: Size {
-    is_valid(Uses { for_education: at }, held, Needs { for_education: rule }, as_of, :generous)
-      == fills(held, at, rule, as_of, :generous)
-  }
+spec fn is_pending_at(level: Level, held: [Degree], as_of: time.Date) -> Bool {
+  any degree in held { degree.level == level and degree.is_pending(as_of) }
+}
 
-  prove every at: Size {
-    is_valid(Uses { for_experience: at }, held, Needs { for_experience: rule }, as_of, :generous)
-      == fills(held, at, rule, as_of, :generous)
-  }
+// Whether `used` is a degree that fits the rule, or is none where there's no rule.
+spec fn fills(
+  held: [Degree],
+  used: Size?,
+  rule: DegreeRule?,
+  as_of: time.Date,
+  reading: Reading,
+) -> Bool {
+  wanted = rule else return used is none
+  at = used else return false
+  degree = held.get(at) else return false
+  is_in_doubt = degree.awarded is none and is_pending_at(degree.level, held, as_of)
+  degree.fits(wanted, as_of, reading) and not (reading == :strict and is_in_doubt)
+}
+
+pub spec fn is_valid(
+  uses: Uses,
+  held: [Degree],
+  needs: Needs,
+  as_of: time.Date,
+  reading: Reading,
+) -> Bool {
+  fills(held, uses.for_education, needs.for_education, as_of, reading)
+    and fills(held, uses.for_experience, needs.for_experience, as_of, reading)
+    and if uses.for_education is some(a) and uses.for_experience is some(b) {
+      a != b
+        and held[a].differs_from(held[b], reading)
+        and needs.can_tell_apart(held[a], held[b], as_of)
+    } else {
+      true
+    }
+}
+
+pub spec fn can_fill(held: [Degree], needs: Needs, as_of: time.Date, reading: Reading) -> Bool {
+  any uses: Uses { is_valid(uses, held, needs, as_of, reading) }
+}
+
+// The fewest needs that would have to be dropped before these degrees could fill the rest.
+pub spec fn shortfall(held: [Degree], needs: Needs, as_of: time.Date) -> Int {
+  if can_fill(held, needs, as_of, :generous) { return 0 }
+
+  lacks_one = can_fill(held, Needs { ..needs, for_education: none }, as_of, :generous)
+    or can_fill(held, Needs { ..needs, for_experience: none }, as_of, :generous)
+  if lacks_one { 1 } else { 2 }
 }
 
 // Whether this is `vague` with some of its gaps filled in, by a subject or a date through `as_of`.
@@ -267,44 +255,6 @@ pub spec fn is_filled_in(exact: [Degree], vague: [Degree], as_of: time.Date) -> 
   exact.size == vague.size and every at in 0..vague.size { exact[at].fills_in(vague[at], as_of) }
 }
 
-// Filling in degrees takes away no certain way to fill the needs, and adds no possible one.
-pub proof fn filling_in_narrows(exact: [Degree], vague: [Degree], needs: Needs, as_of: time.Date) {
-  require is_filled_in(exact, vague, as_of)
-  claim if can_fill(vague, needs, as_of, :strict) { can_fill(exact, needs, as_of, :strict) }
-  claim if can_fill(exact, needs, as_of, :generous) { can_fill(vague, needs, as_of, :generous) }
-}
-
-// Degrees that fill the needs still do when another is added, though a pending one may leave a
-// doubt.
-pub proof fn more_degrees_still_fill(
-  held: [Degree],
-  added: Size,
-  needs: Needs,
-  as_of: time.Date,
-  reading: Reading,
-) {
-  require added < held.size <= Size.max_items()
-  require reading == :generous or not held[added].is_pending(as_of)
-
-  spec fewer = held.without(added)
-  claim if can_fill(fewer, needs, as_of, reading) { can_fill(held, needs, as_of, reading) }
-
-  prove every uses: Uses {
-    if is_valid(uses, fewer, needs, as_of, reading) { can_fill(held, needs, as_of, reading) }
-  } by {
-    spec moved = Uses {
-      for_education: after_insert(uses.for_education, added),
-      for_experience: after_insert(uses.for_experience, added),
-    }
-
-    prove is_valid(moved, held, needs, as_of, reading)
-  }
-}
-
-spec fn after_insert(used: Size?, added: Size) -> Size? {
-  if used is some(at) and at >= added { Size.of(at + 1) } else { used }
-}
-
 const first_award = time.Date { year: first_year, month: 1, day: 1 }
 
 // Two entries at one level take two award dates, and none is accepted before 1900.
@@ -316,73 +266,4 @@ spec fn share_a_level(uses: Uses, held: [Degree]) -> Bool {
   uses.for_education is some(first)
     and uses.for_experience is some(second)
     and held.get(first)?.level == held.get(second)?.level
-}
-
-// Degrees that might fill the needs would certainly fill them, given the right answers.
-pub proof fn some_answers_would_do(uses: Uses, held: [Degree], needs: Needs, as_of: StatedDate) {
-  require held.size <= Size.max_items(), is_valid(uses, held, needs, as_of, :generous)
-  require has_days_for(uses, held, as_of)
-  claim any exact: List<Degree> {
-    is_filled_in(exact, held, as_of) and is_valid(uses, exact, needs, as_of, :strict)
-  }
-
-  // Any subjects that the rules accept will do, so long as entries at one level get different ones.
-  prove every a: Name, b: Name {
-    if are_good_answers(a, b, uses, held, needs) {
-      any exact: List<Degree> {
-        is_filled_in(exact, held, as_of) and is_valid(uses, exact, needs, as_of, :strict)
-      }
-    }
-  } by {
-    good_answers_confirm(a, b, uses, held, needs, as_of)
-  }
-}
-
-spec fn subjects_of(held: [Degree], used: Size?, rule: DegreeRule?) -> [Name] {
-  if used is some(at) and at < held.size { held[at].subjects_for(rule) } else { [] }
-}
-
-spec fn are_good_answers(a: Name, b: Name, uses: Uses, held: [Degree], needs: Needs) -> Bool {
-  names.accepts(subjects_of(held, uses.for_education, needs.for_education), a)
-    and names.accepts(subjects_of(held, uses.for_experience, needs.for_experience), b)
-    and not (share_a_level(uses, held) and names.is_same(a, b))
-}
-
-proof fn good_answers_confirm(
-  a: Name,
-  b: Name,
-  uses: Uses,
-  held: [Degree],
-  needs: Needs,
-  as_of: StatedDate,
-) {
-  require held.size <= Size.max_items(), is_valid(uses, held, needs, as_of, :generous)
-  require are_good_answers(a, b, uses, held, needs), has_days_for(uses, held, as_of)
-  claim any exact: List<Degree> {
-    is_filled_in(exact, held, as_of) and is_valid(uses, exact, needs, as_of, :strict)
-  }
-
-  // An undated entry gets any day through `as_of` that the other one doesn't have.
-  spec first_date = day_other_than(date_of(held, uses.for_experience), as_of)
-  spec halfway = with_answers(held, uses.for_education, a, first_date)
-  spec second_date = day_other_than(date_of(halfway, uses.for_education), as_of)
-  spec answered = with_answers(halfway, uses.for_experience, b, second_date)
-  prove is_filled_in(answered, held, as_of)
-  prove is_valid(uses, answered, needs, as_of, :strict)  // So it's the list that the claim needs.
-}
-
-spec fn date_of(held: [Degree], used: Size?) -> time.Date? { held.get(try used)?.awarded }
-
-spec fn day_other_than(taken: time.Date?, as_of: time.Date) -> time.Date {
-  if taken == as_of { first_award } else { as_of }
-}
-
-spec fn with_answers(held: [Degree], used: Size?, subject: Name, day: time.Date) -> [Degree] {
-  at = used else return held
-  degree = held.get(at) else return held
-  held.with_item_at(at, Degree {
-    ..degree,
-    subject: degree.subject else subject,
-    awarded: degree.awarded else StatedDate.of(day),
-  })
 }
