@@ -1,23 +1,15 @@
 import time
 import ./calendar { When }
 import ./degrees { Degree, DegreeRule, Level, Uses }
-import ./jobs { Gap, Job }
+import ./jobs { Job }
 import ./licenses { License }
 import ./limits { RecentMonths }
 import ./postings { DegreeTrade, Experience, Part }
-import ./questions { DegreeQuestion, JobQuestion, LicenseQuestion }
-import ./samples { accountant, date, job, senior, senior_with_trades, supervisor }
-
-fn assess_jobs(take history: List<Job>, posting: Posting = senior) -> Assessment {
-  assess(posting, Applicant { name: "Ann", jobs: history })
-}
-
-fn outcome(assessment: Assessment) -> (Verdict, Months) {
-  (assessment.verdict, assessment.months_missing)
-}
-
-fn credits(progress: Progress) -> List<(Int, Months)> {
-  progress.jobs.map(credited => (Int(credited.job), credited.months))
+import ./questions { JobQuestion, LicenseQuestion }
+import ./samples {
+  about_award_date, about_job, about_subject, accountant, accounting_master, any_master, asking_for,
+  assess_degrees, assess_jobs, awarded, bachelor, credits, date, doctorate, job, master, outcome,
+  senior, senior_with_trades, supervisor,
 }
 
 test "five years, two of them supervising, are enough" {
@@ -126,29 +118,15 @@ test "a missing fact needs clarification only if it could decide the answer" {
   expect outcome(assess_jobs([supervisor("2010-01", "2014-12"), vague])) == (:met, 0)
 }
 
-const bachelor = Degree { level: :bachelor, subject: Name("accounting") }
-const master = Degree { level: :master, subject: Name("accounting") }
-const doctorate = Degree { level: :doctorate, subject: Name("history") }
-
-// Assesses someone who has these degrees, and has supervised accountants for some years.
-fn graduate(
-  take held: List<Degree>,
-  years: Int,
-  posting: Posting = senior_with_trades,
-) -> Assessment {
-  history = [supervisor("{2027 - years}-01", "present")]
-  assess(posting, Applicant { name: "Ann", jobs: history, degrees: held })
-}
-
 test "every route is tried, and the one with no trades is preferred" {
-  found = graduate([bachelor, master], 5)
+  found = assess_degrees([bachelor, master], 5)
   expect found.routes.map(tried => tried.route.months(senior_with_trades))
     == [60, 84, 108, 48, 36, 72, 60, 96, 84]
   expect found.verdict == :met and found.closest_route == 0
 }
 
 test "a second degree replaces some experience" {
-  found = graduate([master, bachelor], 4)
+  found = assess_degrees([master, bachelor], 4)
   expect outcome(found) == (:met, 0)
   expect found.experience.required == 48
   expect found.routes[found.closest_route].degrees_used
@@ -156,18 +134,18 @@ test "a second degree replaces some experience" {
 }
 
 test "the degree that meets the education minimum replaces nothing" {
-  expect outcome(graduate([master], 4)) == (:unmet, 12)
-  expect outcome(graduate([master, master], 4)) == (:unmet, 12)
+  expect outcome(assess_degrees([master], 4)) == (:unmet, 12)
+  expect outcome(assess_degrees([master, master], 4)) == (:unmet, 12)
 }
 
 test "with no education minimum, an only degree can be traded" {
   posting = Posting { ..senior_with_trades, education: none, experience_for_education: [] }
-  expect outcome(graduate([master], 4, posting)) == (:met, 0)
+  expect outcome(assess_degrees([master], 4, posting)) == (:met, 0)
 }
 
 test "the best trade applies, and trades don't add up" {
-  expect outcome(graduate([bachelor, master, doctorate], 3)) == (:met, 0)
-  expect outcome(graduate([bachelor, master, doctorate], 2)) == (:unmet, 12)
+  expect outcome(assess_degrees([bachelor, master, doctorate], 3)) == (:met, 0)
+  expect outcome(assess_degrees([bachelor, master, doctorate], 2)) == (:unmet, 12)
 }
 
 test "a degree doesn't replace the supervising" {
@@ -177,23 +155,23 @@ test "a degree doesn't replace the supervising" {
 }
 
 test "months that replace education come on top of the minimum" {
-  expect outcome(graduate([], 8)) == (:unmet, 12)
-  expect outcome(graduate([], 9)) == (:met, 0)
-  expect outcome(graduate([Degree { level: :associate }], 7)) == (:met, 0)
+  expect outcome(assess_degrees([], 8)) == (:unmet, 12)
+  expect outcome(assess_degrees([], 9)) == (:met, 0)
+  expect outcome(assess_degrees([Degree { level: :associate }], 7)) == (:met, 0)
 }
 
 test "the months missing never rest on a degree that isn't held" {
   posting = Posting { ..senior_with_trades, experience_for_education: [] }
-  expect outcome(graduate([], 3, posting)) == (:unmet, 24)
+  expect outcome(assess_degrees([], 3, posting)) == (:unmet, 24)
 
-  found = graduate([doctorate], 3, posting)
+  found = assess_degrees([doctorate], 3, posting)
   expect outcome(found) == (:unmet, 0)
   expect found.routes.map(tried => tried.degrees_missing) == [1, 1, 1]
 }
 
 test "a degree with no subject needs clarification, unless another route is met" {
-  expect outcome(graduate([Degree { level: :bachelor }], 5)) == (:needs_clarification, 0)
-  expect outcome(graduate([Degree { level: :bachelor }], 7)) == (:met, 0)
+  expect outcome(assess_degrees([Degree { level: :bachelor }], 5)) == (:needs_clarification, 0)
+  expect outcome(assess_degrees([Degree { level: :bachelor }], 7)) == (:met, 0)
 }
 
 test "a subject leaves no doubt if the only one that would do makes the degree a repeat" {
@@ -206,12 +184,12 @@ test "a subject leaves no doubt if the only one that would do makes the degree a
 
   vague = Degree { level: :master }
   held = [each(master, vague), vague]
-  expect outcome(graduate(held, 3, posting)) == (:unmet, 24)
-  expect outcome(graduate(held, 4, posting)) == (:unmet, 12)
+  expect outcome(assess_degrees(held, 3, posting)) == (:unmet, 24)
+  expect outcome(assess_degrees(held, 4, posting)) == (:unmet, 12)
 
   // A second subject would let them be two degrees.
   in_either = DegreeRule { level: :master, subjects: [Name("accounting"), Name("tax")] }
-  expect outcome(graduate(held, 4, Posting { ..posting, education: in_either }))
+  expect outcome(assess_degrees(held, 4, Posting { ..posting, education: in_either }))
     == (:needs_clarification, 0)
 }
 
@@ -222,7 +200,7 @@ test "a label that was pasted with odd spacing is still the same label" {
 
   twice = names.of(["tax law", pasted]).map(subject => Degree { level: :master, subject })
   any_subject = Posting { ..senior_with_trades, education: DegreeRule { level: :bachelor } }
-  expect outcome(graduate(twice, 4, any_subject)) == (:unmet, 12)
+  expect outcome(assess_degrees(twice, 4, any_subject)) == (:unmet, 12)
 }
 
 test "no amount of experience replaces a license" {
@@ -233,10 +211,6 @@ test "no amount of experience replaces a license" {
   expect assess(posting, Applicant { ..veteran, licenses: [License { name: Name("cpa") }] }).verdict
     == :met
 }
-
-fn about_job(at: Size, gap: Gap) -> Question { :job(JobQuestion { job: at, gap }) }
-fn about_degree(at: Size) -> Question { :degree_subject(DegreeQuestion { degree: at }) }
-fn about_date(at: Size) -> Question { :degree_date(DegreeQuestion { degree: at }) }
 
 test "only jobs that could count toward a minimum in doubt are asked about" {
   found = assess_jobs([
@@ -257,10 +231,10 @@ test "nothing is asked once the answer is settled" {
 }
 
 test "a degree's subject is asked for where it could matter" {
-  expect graduate([Degree { level: :high_school }, Degree { level: :bachelor }], 5).questions
-    == [about_degree(1)]
-  expect graduate([master, Degree { level: :master }], 4).questions
-    == [about_date(0), about_degree(1), about_date(1)]
+  expect assess_degrees([Degree { level: :high_school }, Degree { level: :bachelor }], 5).questions
+    == [about_subject(1)]
+  expect assess_degrees([master, Degree { level: :master }], 4).questions
+    == [about_award_date(0), about_subject(1), about_award_date(1)]
 }
 
 test "no date is asked of an entry that's alone at its level, or that could fill no need" {
@@ -273,17 +247,19 @@ test "no date is asked of an entry that's alone at its level, or that could fill
   }
 
   others = names.of(["art", "tax"]).map(subject => Degree { ..bachelor, subject })
-  expect graduate([bachelor, doctorate] + others, 4, posting).questions
-    == [about_date(0), about_date(3)]
-  expect graduate([bachelor, Degree { level: :master }], 4, posting).questions == [about_degree(1)]
+  expect assess_degrees([bachelor, doctorate] + others, 4, posting).questions
+    == [about_award_date(0), about_award_date(3)]
+  expect assess_degrees([bachelor, Degree { level: :master }], 4, posting).questions
+    == [about_subject(1)]
 }
 
 test "no date is asked for a trade that the work makes needless" {
   trade = DegreeTrade { degree: DegreeRule { level: :bachelor }, months: 12 }
   posting = Posting { ..senior_with_trades, degree_for_experience: [trade] }
   held = [Degree { level: :bachelor }, Degree { ..bachelor, subject: Name("art") }]
-  expect graduate(held, 5, posting).questions == [about_degree(0)]
-  expect graduate(held, 4, posting).questions == [about_degree(0), about_date(0), about_date(1)]
+  expect assess_degrees(held, 5, posting).questions == [about_subject(0)]
+  expect assess_degrees(held, 4, posting).questions
+    == [about_subject(0), about_award_date(0), about_award_date(1)]
 }
 
 test "a date is asked for even if it only decides which degree meets the education" {
@@ -300,7 +276,7 @@ test "a date is asked for even if it only decides which degree meets the educati
 
   in_art = Degree { ..bachelor, subject: Name("art"), awarded: senior.as_of }
   in_law = Degree { ..bachelor, subject: Name("law"), awarded: senior.as_of.plus_days(-1) }
-  expect graduate([bachelor, in_art, in_law], 4, posting).questions == [about_date(0)]
+  expect assess_degrees([bachelor, in_art, in_law], 4, posting).questions == [about_award_date(0)]
 }
 
 test "once a route is met, the others raise no questions" {
@@ -331,7 +307,7 @@ test "no job is asked about when only a degree is in doubt" {
     degrees: [Degree { level: :bachelor }],
   }
 
-  expect assess(posting, applicant).questions == [about_degree(0)]
+  expect assess(posting, applicant).questions == [about_subject(0)]
 }
 
 test "a subject isn't asked for where any would do" {
@@ -342,7 +318,7 @@ test "a subject isn't asked for where any would do" {
   }
 
   held = [Level.high_school, :associate, :master].map(level => Degree { level })
-  expect graduate(held, 4, posting).questions == [about_degree(2)]
+  expect assess_degrees(held, 4, posting).questions == [about_subject(2)]
 }
 
 test "dates that are out of order leave a doubt, even if both are after the posting's date" {
@@ -400,15 +376,9 @@ test "a part counts from the later of its own opening and the total's" {
   expect (found.experience.credited, found.including[0].credited) == (72, Months(min(own, 72)))
 }
 
-const any_master = DegreeRule { level: :master }
-const accounting_master = DegreeRule { level: :master, subjects: [Name("accounting")] }
-
-fn asking_for(take wanted: Experience) -> Posting { Posting { ..senior, experience: wanted } }
-fn awarded(degree: Degree, day: Str) -> Degree { Degree { ..degree, awarded: date(day) } }
-
 test "without the degree, no work counts and nothing is asked" {
   posting = asking_for(Experience { months: 24, after_degree: accounting_master })
-  found = graduate([bachelor, doctorate, awarded(master, "2027-01-01")], 9, posting)
+  found = assess_degrees([bachelor, doctorate, awarded(master, "2027-01-01")], 9, posting)
   expect outcome(found) == (:unmet, 24) and found.questions.is_empty()
   expect found.experience.counted_from is none and found.experience.left_out == 108
 }
@@ -423,29 +393,30 @@ test "a degree is asked about just if it could open a limit earlier than is cert
     vague,
   ]
 
-  expect graduate(held, 9, asking_for(Experience {
+  expect assess_degrees(held, 9, asking_for(Experience {
     months: 24,
     after_degree: accounting_master,
-  })).questions == [about_degree(2), about_degree(4), about_date(4)]
+  })).questions == [about_subject(2), about_subject(4), about_award_date(4)]
 
-  expect graduate(held, 9, asking_for(Experience {
+  expect assess_degrees(held, 9, asking_for(Experience {
     months: 24,
     after_degree: any_master,
-  })).questions == [about_date(3), about_date(4)]
+  })).questions == [about_award_date(3), about_award_date(4)]
 }
 
 test "an undated degree leaves no doubt if there's too little work, or enough after a dated one" {
   posting = asking_for(Experience { months: 24, after_degree: any_master })
-  expect outcome(graduate([master], 1, posting)) == (:unmet, 24)
-  expect outcome(graduate([master, awarded(doctorate, "2025-01-01")], 9, posting)) == (:met, 0)
+  expect outcome(assess_degrees([master], 1, posting)) == (:unmet, 24)
+  expect outcome(assess_degrees([master, awarded(doctorate, "2025-01-01")], 9, posting))
+    == (:met, 0)
 }
 
 test "a fact that several minimums need is asked for once" {
   var posting = copy senior_with_trades
   posting.experience.after_degree = accounting_master
   posting.experience.including[0].after_degree = accounting_master
-  expect graduate([Degree { level: :master }], 5, posting).questions
-    == [about_degree(0), about_date(0)]
+  expect assess_degrees([Degree { level: :master }], 5, posting).questions
+    == [about_subject(0), about_award_date(0)]
 }
 
 test "a part that's in doubt asks about the total's limits, though the total is met" {
@@ -458,7 +429,7 @@ test "a part that's in doubt asks about the total's limits, though the total is 
   }
 
   found = assess(posting, applicant)
-  expect found.experience.verdict == :met and found.questions == [about_date(1)]
+  expect found.experience.verdict == :met and found.questions == [about_award_date(1)]
 }
 
 test "a license's date is asked for only if it could add a day that the other limits allow" {
@@ -488,27 +459,31 @@ const with_one_trade = Posting {
 
 test "a degree in doubt is asked for its subject only where that could matter" {
   vague = Degree { level: :bachelor }
-  expect graduate([later_bachelor, vague, vague], 5, with_one_trade).questions
-    == [about_date(1), about_date(2)]
-  expect graduate([later_bachelor, vague, master], 4, with_one_trade).questions == [about_date(1)]
-  expect graduate([later_bachelor, vague], 5).questions == [about_degree(1), about_date(1)]
+  expect assess_degrees([later_bachelor, vague, vague], 5, with_one_trade).questions
+    == [about_award_date(1), about_award_date(2)]
+  expect assess_degrees([later_bachelor, vague, master], 4, with_one_trade).questions
+    == [about_award_date(1)]
+  expect assess_degrees([later_bachelor, vague], 5).questions
+    == [about_subject(1), about_award_date(1)]
 }
 
 test "a degree in doubt isn't asked about for a need that another certainly fills" {
   held = [later_bachelor, bachelor, later_master, master]
-  expect graduate(held, 4, with_one_trade).questions == [about_date(1), about_date(3)]
-  expect graduate(held + [awarded(bachelor, "2020-01-01")], 4, with_one_trade).questions
-    == [about_date(3)]
+  expect assess_degrees(held, 4, with_one_trade).questions
+    == [about_award_date(1), about_award_date(3)]
+  expect assess_degrees(held + [awarded(bachelor, "2020-01-01")], 4, with_one_trade).questions
+    == [about_award_date(3)]
 }
 
 test "a degree in doubt is asked about if it could free another for a trade" {
-  found = graduate([later_bachelor, bachelor, awarded(master, "2020-01-01")], 4, with_one_trade)
-  expect outcome(found) == (:needs_clarification, 0) and found.questions == [about_date(1)]
+  found =
+    assess_degrees([later_bachelor, bachelor, awarded(master, "2020-01-01")], 4, with_one_trade)
+  expect outcome(found) == (:needs_clarification, 0) and found.questions == [about_award_date(1)]
 }
 
 test "a degree in doubt isn't asked about if it could fill no need" {
   held = [later_bachelor, Degree { ..bachelor, subject: Name("art") }, bachelor]
-  expect graduate(held, 5).questions == [about_date(2)]
+  expect assess_degrees(held, 5).questions == [about_award_date(2)]
 }
 
 type Days = Int where 0 <= it <= 3000
@@ -534,6 +509,6 @@ test "a degree leaves room for the longest part, even if it then replaces nothin
   var posting = copy senior
   posting.experience.including.push(Part { months: budgeting, duties: [Name("budgeting")] })
   posting.degree_for_experience = [DegreeTrade { degree: any_master, months: 60 }]
-  expect graduate([master], 5, posting).routes.map(tried => tried.route.replaced_months)
+  expect assess_degrees([master], 5, posting).routes.map(tried => tried.route.replaced_months)
     == [0, replaced]
 }

@@ -1,11 +1,16 @@
-// A posting and some jobs that several tests share.
+// The postings, jobs and degrees that several tests share, and short ways to assess them.
 import time
+import ./applicants { Applicant }
 import ./calendar { When }
-import ./credit { WeeklyHours }
-import ./degrees { DegreeRule }
-import ./jobs { End, Job }
+import ./credit { Months, WeeklyHours }
+import ./degrees { Degree, DegreeRule }
+import ./experience { Progress }
+import ./jobs { End, Gap, Job }
 import ./names { Name }
 import ./postings { DegreeTrade, Experience, ExperienceTrade, Part, Posting }
+import ./qualifications { Assessment, assess }
+import ./questions { DegreeQuestion, JobQuestion, Question }
+import ./verdicts { Verdict }
 
 // Five years of accounting, two of them supervising.
 pub const senior = Posting {
@@ -33,6 +38,8 @@ pub const senior_with_trades = Posting {
   ],
 }
 
+pub fn asking_for(take wanted: Experience) -> Posting { Posting { ..senior, experience: wanted } }
+
 pub fn date(text: Str) -> time.Date { time.Date.parse(text) else panic("the test's date is valid") }
 
 // A date that's "" wasn't given.
@@ -53,3 +60,37 @@ pub fn accountant(start: Str, end: Str, hours: WeeklyHours? = 40) -> Job {
 pub fn supervisor(start: Str, end: Str, hours: WeeklyHours? = 40) -> Job {
   job(start, end, ["accounting", "supervising"], hours)
 }
+
+pub const bachelor = Degree { level: :bachelor, subject: Name("accounting") }
+pub const master = Degree { level: :master, subject: Name("accounting") }
+pub const doctorate = Degree { level: :doctorate, subject: Name("history") }
+pub fn awarded(degree: Degree, day: Str) -> Degree { Degree { ..degree, awarded: date(day) } }
+
+pub const any_master = DegreeRule { level: :master }
+pub const accounting_master = DegreeRule { level: :master, subjects: [Name("accounting")] }
+
+pub fn assess_jobs(take history: List<Job>, posting: Posting = senior) -> Assessment {
+  assess(posting, Applicant { name: "Ann", jobs: history })
+}
+
+// Assesses someone who has these degrees, and has supervised accountants for some years.
+pub fn assess_degrees(
+  take held: List<Degree>,
+  years: Int,
+  posting: Posting = senior_with_trades,
+) -> Assessment {
+  history = [supervisor("{2027 - years}-01", "present")]
+  assess(posting, Applicant { name: "Ann", jobs: history, degrees: held })
+}
+
+pub fn outcome(assessment: Assessment) -> (Verdict, Months) {
+  (assessment.verdict, assessment.months_missing)
+}
+
+pub fn credits(progress: Progress) -> List<(Int, Months)> {
+  progress.jobs.map(credited => (Int(credited.job), credited.months))
+}
+
+pub fn about_job(at: Size, gap: Gap) -> Question { :job(JobQuestion { job: at, gap }) }
+pub fn about_subject(at: Size) -> Question { :degree_subject(DegreeQuestion { degree: at }) }
+pub fn about_award_date(at: Size) -> Question { :degree_date(DegreeQuestion { degree: at }) }
