@@ -1,253 +1,22 @@
-// Compares `assess` with a slow model that walks through the calendar a day at a time, and tries
-// the rules in NOTES.md on generated applications. The world is small, so that jobs often overlap
-// and degrees often compete.
+// A slow model that walks through the calendar a day at a time, to compare `assess` with.
+//
+// It's written from the rules, and doesn't call the code that it checks. Keep it that way, or one
+// mistake could change both.
 import time
 import ./applicants { Applicant }
-import ./calendar { When }
-import ./credit { Months, WeeklyHours }
-import ./degrees { Degree, DegreeRule, Level }
-import ./jobs { End, Job }
-import ./licenses { License }
-import ./limits { RecentMonths }
-import ./names { Name }
-import ./postings { DegreeTrade, Experience, ExperienceTrade, Part, Posting }
+import ./credit { Months }
+import ./generators {
+  Few, Firm, Limits, Permit, Person, Schooling, Study, Topic, Vacancy, Work, closing, degrees_only,
+  grant_date, no_limits, two_studies, work_begins,
+}
+import ./jobs { Job }
 import ./qualifications { assess }
 import ./questions { DegreeQuestion, Question }
 import ./repeats { Repeat }
 import ./report
 import ./verdicts { Verdict }
 
-type Topic = law | tax | art
-type Few = Int where 0 <= it <= 6
-type Day = Int where 0 <= it <= last_day_number  // Counted from `first_day`.
-
-table Week | hours: WeeklyHours {
-  full     | 40
-  half     | 20
-  third    | 12.5
-  long     | 60
-  idle     | 0
-}
-
-type Firm = acme | birch
-
-// `hidden` lists what the applicant leaves out of the application, or gets out of order.
-data Work {
-  firm: Firm?,
-  is_untitled: Bool,
-  is_in_capitals: Bool,
-  from: Day,
-  to: Day,
-  is_current: Bool,
-  in_whole_months: Bool,
-  week: Week,
-  topics: List<Topic>,
-  hidden: List<Fact>,
-}
-
-type Fact = start | start_day | end | end_day | date_order | hours | duties
-type Offset = Int where -1 <= it <= 1  // Days after the closing date.
-
-// The same, but -2 and -3 are some months earlier, so that there's work on both sides of them.
-type Grant = Int where -3 <= it <= 1
-
-data Study { level: Level, topic: Topic, awarded: Grant, is_topic_hidden: Bool, is_undated: Bool }
-data Permit { is_another: Bool, issued: Grant, expires: Offset?, is_undated: Bool }
-data Person { work: History, studies: List<Study>, permits: List<Permit> }
-type History = List<Work> where it.size <= 6
-
-data Schooling { level: Level, topic: Topic? }
-
-// `spare_months` is how many more months a recent period has than the minimum does.
-data Limits { spare_months: Few? = none, after: Schooling? = none, is_after_license: Bool = false }
-
-const no_limits = [Limits {}, Limits {}, Limits {}]
-
-data Vacancy {
-  months: Few,
-  field: List<Topic>,
-  parts: Parts,
-  education: Schooling?,
-  degree_trades: DegreeTrades,
-  work_trades: WorkTrades,
-  is_short_week: Bool,
-  needs_license: Bool,
-  limits: [Limits; 3],  // For the total, and then for each part.
-}
-
-type Parts = List<(Few, Topic)> where it.size <= 2
-type DegreeTrades = List<(Schooling, Few)> where it.size <= 3
-type WorkTrades = List<(Few, Schooling?)> where it.size <= 3
-
-// These days include a leap day, and some jobs run past the closing date.
-const first_day = time.Date { year: 2023, month: 10, day: 1 }
-const last_day_number = 420
-const closing = time.Date { year: 2024, month: 10, day: 20 }
-
-fn near_closing(offset: Offset?) -> time.Date? { closing.plus_days(try offset) }
-
-fn grant_date(grant: Grant) -> time.Date {
-  closing.plus_days(if grant < -1 { (grant + 1) * 125 } else { grant }) else panic("it's in 2024")
-}
-
-fn Work.dates(self) -> (time.Date, time.Date) {
-  first = first_day.plus_days(min(@from, @to)) else panic("it's in 2023 or 2024")
-  end = if @is_current { last_day_number } else { max(@from, @to) }
-  last = first_day.plus_days(end) else panic("it's in 2023 or 2024")
-  if @in_whole_months { (first.with_day(1), last.year_month().last_day()) } else { (first, last) }
-}
-
-fn topic_names(topics: [Topic]) -> List<Name> { topics.map(topic => Name(topic.name)) }
-
-fn Work.typed(self, label: Str) -> Text {
-  if @is_in_capitals { " {label.upper_ascii()}" } else { label }
-}
-
-fn Work.job(self, is_complete: Bool) -> Job {
-  (first, last) = @dates()
-  var job = Job {
-    title: @typed(if @is_untitled { "" } else { "A job" }),
-    employer: @firm.map(firm => Name(@typed(firm.name))),
-    start: if @in_whole_months { When.month(first.year_month()) } else { When.day(first) },
-    end: End.ended(if @in_whole_months { :month(last.year_month()) } else { :day(last) }),
-    hours_per_week: @week.hours,
-    duties: topic_names(@topics),
-  }
-
-  if @is_current { job.end = End.present }
-  if is_complete { return job }
-
-  for fact in @hidden {
-    match fact {
-      :start => job.start = none
-      :start_day => job.start = When.year(first.year)
-      :end => job.end = none
-      :end_day => job.end = End.ended(:year(last.year))
-      :date_order => {}
-      :hours => job.hours_per_week = none
-      :duties => job.duties = none
-    }
-  }
-
-  // This comes last, since hiding one of two swapped dates would leave a false date, and not a gap.
-  if @hidden.has(:date_order) and first < last {
-    job.start = When.day(last)
-    job.end = End.ended(:day(first))
-  }
-
-  job
-}
-
-// A date after the closing date is hidden only if another study at its level shows one, since any
-// other degree with no date is taken to be in hand.
-fn Study.degree(self, is_complete: Bool, beside: [Study] = []) -> Degree {
-  var degree = Degree { level: @level, subject: Name(@topic.name), awarded: grant_date(@awarded) }
-  if is_complete { return degree }
-
-  is_in_doubt =
-    beside.any(other => other.level == @level and other.awarded > 0 and not other.is_undated)
-  if @is_topic_hidden { degree.subject = none }
-  if @is_undated and (@awarded <= 0 or is_in_doubt) { degree.awarded = none }
-  degree
-}
-
-fn Permit.issue_date(self) -> time.Date { grant_date(min(@issued, @expires else 1)) }
-
-// A date after the closing date is never hidden, since a license with no date is taken to be held.
-fn Permit.license(self, is_complete: Bool) -> License {
-  is_hidden = @is_undated and not is_complete and @issue_date() <= closing
-  License {
-    name: Name(if @is_another { "CIA" } else { "CPA" }),
-    issued: if is_hidden { none } else { @issue_date() },
-    expires: near_closing(@expires),
-  }
-}
-
-fn Person.applicant(self, is_complete: Bool) -> Applicant {
-  Applicant {
-    name: "Ann",
-    jobs: @work.map(work => work.job(is_complete)),
-    degrees: @studies.map(study => study.degree(is_complete, @studies)),
-    licenses: @permits.map(permit => permit.license(is_complete)),
-  }
-}
-
-fn Work.at_one_job(self) -> Work { Work { ..self, firm: :acme, is_untitled: false } }
-
-fn Person.at_one_job(self) -> Person {
-  Person { ..self, work: @work.map(work => work.at_one_job()) }
-}
-
-// Enters each degree once more, to be awarded after the closing date.
-fn Person.still_studying(self) -> Person {
-  later = @studies.map(study => Study { ..study, awarded: 1, is_undated: false })
-  Person { ..self, studies: @studies + later }
-}
-
-fn Schooling.rule(self) -> DegreeRule {
-  DegreeRule {
-    level: @level,
-    subjects: if @topic is some(topic) { topic_names([topic]) } else { [] },
-  }
-}
-
-// Cuts the vacancy down to one that a posting can state. It's tried without its limits too, since
-// they often leave no work to count.
-fn Vacancy.valid(self) -> Vacancy {
-  Vacancy {
-    ..self,
-    parts: @parts.map(((months, topic)) => (min(months, @months), topic)),
-    degree_trades: @degree_trades.filter(trade => trade.1 <= @months),
-    work_trades: if @education is none { [] } else { @work_trades },
-    limits: if each(true, false) { @limits } else { no_limits },
-  }
-}
-
-fn Limits.within(self, months: Few) -> RecentMonths? { max(months + try @spare_months, 1) }
-
-fn Limits.license(self) -> Name? {
-  if @is_after_license { Name("cpa") } else { none }
-}
-
-fn Vacancy.posting(self) -> Posting {
-  var including = List<Part>()
-  for at, (months, topic) in @parts {
-    own = @limits[at + 1]
-    including.push(Part {
-      months,
-      duties: topic_names([topic]),
-      within_months: own.within(months),
-      after_degree: own.after?.rule(),
-      after_license: own.license(),
-    })
-  }
-
-  Posting {
-    title: "A vacancy",
-    as_of: closing,
-    full_time_hours: if @is_short_week { 37.5 } else { 40 },
-    education: @education?.rule(),
-    experience: Experience {
-      months: @months,
-      duties: topic_names(@field),
-      including,
-      within_months: @limits[0].within(@months),
-      after_degree: @limits[0].after?.rule(),
-      after_license: @limits[0].license(),
-    },
-    licenses: if @needs_license { [Name("CPA")] } else { [] },
-    degree_for_experience: @degree_trades.map(((schooling, months)) => DegreeTrade {
-      degree: schooling.rule(),
-      months,
-    }),
-    experience_for_education: @work_trades.map(((months, schooling)) => ExperienceTrade {
-      months,
-      degree: schooling?.rule(),
-    }),
-  }
-}
-
-// The model: whether the limits of a minimum of `months` let a day's work count.
+// Whether the limits of a minimum of `months` let a day's work count.
 fn model_allows(day: time.Date, own: Limits, months: Few, person: Person) -> Bool {
   day_after = closing.plus_days(1) else panic("it's in 2024")
   is_too_old = own.within(months) is some(recent)
@@ -258,10 +27,10 @@ fn model_allows(day: time.Date, own: Limits, months: Few, person: Person) -> Boo
   not is_too_old and (has_degree or own.after is none) and (has_license or not own.is_after_license)
 }
 
-// The model: which job an entry is of, if it names its employer.
+// Which job an entry is of, if it names its employer.
 fn model_job(work: Work) -> (Firm, Bool)? { (try work.firm, work.is_untitled) }
 
-// The model: the hours of the entries that cover a day. Each job counts once, at its longest week.
+// The hours of the entries that cover a day. Each job counts once, at its longest week.
 fn model_hours(held: [Work]) -> Int {
   var hours = held.sum(work => if work.firm is none { work.week.hours.units } else { 0 })
   for job in Set.of(held.filter_map(model_job)) {
@@ -272,7 +41,7 @@ fn model_hours(held: [Work]) -> Int {
   hours
 }
 
-// The model: hundredths of a full-time month, rounded down, toward a part or else the total.
+// Hundredths of a full-time month, rounded down, toward a part or else the total.
 fn model_months(vacancy: Vacancy, person: Person, part: Size?) -> Int {
   counted = person.work
     .filter(work => {
@@ -283,7 +52,7 @@ fn model_months(vacancy: Vacancy, person: Person, part: Size?) -> Int {
 
   full_time = if vacancy.is_short_week { 3750 } else { 4000 }
   var total = 0
-  for day in first_day.through(closing) {
+  for day in work_begins.through(closing) {
     if not model_allows(day, vacancy.limits[0], vacancy.months, person) { continue }
     if part is some(at)
         and not model_allows(day, vacancy.limits[at + 1], vacancy.parts[at].0, person) {
@@ -300,7 +69,7 @@ fn model_months(vacancy: Vacancy, person: Person, part: Size?) -> Int {
   total * 100 / (full_time * 31)
 }
 
-// The model: the hundredths of a month that limits leave out, if the minimum is under any.
+// The hundredths of a month that limits leave out, if the minimum is under any.
 fn model_left_out(vacancy: Vacancy, person: Person, part: Size?) -> Int? {
   has_own = part is some(at) and vacancy.limits[at + 1] != Limits {}
   if vacancy.limits[0] == Limits {} and not has_own { return none }
@@ -321,7 +90,7 @@ fn model_is_spent(study: Study, spent: Study?) -> Bool {
     and (other.topic == study.topic or other.awarded == study.awarded)
 }
 
-// The model: the fewest months that this person's degrees let them qualify with, if any.
+// The fewest months that this person's degrees let them qualify with, if any.
 fn model_months_needed(vacancy: Vacancy, person: Person) -> Int? {
   in_hand = person.studies.filter(study => study.awarded <= 0)
   var choices: List<Study?> = [none]
@@ -377,40 +146,6 @@ test "a complete application is assessed as the model says" (drawn: Vacancy, per
   }
 
   expect found.verdict == if is_met { :met } else { :unmet }
-}
-
-// A vacancy whose only minimums are degrees, since its trade replaces all of the work.
-fn degrees_only(education: Topic?, trade: Topic?, months: Few = 1) -> Vacancy {
-  Vacancy {
-    months,
-    field: [],
-    parts: [],
-    education: Schooling { level: :bachelor, topic: education },
-    degree_trades: [(Schooling { level: :bachelor, topic: trade }, months)],
-    work_trades: [],
-    is_short_week: false,
-    needs_license: false,
-    limits: no_limits,
-  }
-}
-
-// Every way that the facts which a study hides could turn out.
-fn Study.possibilities(self, beside: [Study]) -> List<Study> {
-  var found = List<Study>()
-  for topic in Topic.all {
-    for awarded in -3..=1 {
-      other = Study { ..self, topic, awarded }
-      if other.degree(false, beside) == @degree(false, beside) { found.push(other) }
-    }
-  }
-
-  found
-}
-
-// A master's, and then a master's or a bachelor's. Each shows its date if it isn't awarded yet.
-fn two_studies(first: Study, second: Study) -> List<Study> {
-  both = [Study { ..first, level: :master }, Study { ..second, level: each(:master, :bachelor) }]
-  both.map(study => Study { ..study, is_undated: study.is_undated and study.awarded <= 0 })
 }
 
 test "two degrees leave a doubt just if their missing facts could go either way" (
@@ -478,7 +213,7 @@ test "the repeats are those that the model finds" (drawn: Vacancy, anyone: Perso
       (from, to) = earlier.dates()
       work.firm is not none
         and model_job(work) == model_job(earlier)
-        and first_day.through(closing).any(day => first <= day <= last and from <= day <= to)
+        and work_begins.through(closing).any(day => first <= day <= last and from <= day <= to)
     }) else continue
 
     expected.push(Repeat { job, of })
