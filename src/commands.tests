@@ -25,15 +25,6 @@ pub fn output_for(posting: Str, applicant: Str, options: Str = "") -> Text {
   result.stdout.trim_end()
 }
 
-// Runs the command with `contents` in the file "bad", and returns its complaint.
-pub fn refusal(arguments: Str, contents: Str) -> Text {
-  write_file("bad", contents)
-  result = run_command(arguments)
-  expect result.exit_code == 2 and result.stdout == ""
-  expect result.stderr.starts_with("qualify: bad: ")
-  result.stderr.trim_prefix("qualify: bad: ").trim()
-}
-
 // A posting that asks only for months of work.
 pub fn registrar(months: Int) -> Text {
   """

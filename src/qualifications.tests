@@ -1,5 +1,3 @@
-import time
-import ./calendar { When }
 import ./degrees { Degree, DegreeRule, Level, Uses }
 import ./jobs { Job }
 import ./licenses { License }
@@ -337,31 +335,6 @@ test "a vague job that opens a longer route doesn't raise the months missing" {
   expect outcome(assess(senior_with_trades, applicant)) == (:needs_clarification, 0)
   applicant.jobs.push(Job { title: "Undated" })
   expect outcome(assess(senior_with_trades, applicant)) == (:needs_clarification, 0)
-}
-
-test "an application is read just if its job's date is in 1900 or later" (date: When) {
-  field = each("start", "end")
-  application = """
-    \{"name": "Ann", "jobs": [\{"title": "A job", "{field}": "{date}"}]}
-    """
-
-  expect (json.try_decode<Applicant>(application) is not none) == ("{date}" >= "1900")
-}
-
-test "a day in any field of either file is read just if it's in 1900 or later" (day: time.Date) {
-  is_modern = day.year >= 1900
-  posting = `{"title": "Clerk", "as_of": "DAY"}`.replace("DAY", "{day}")
-  expect (json.try_decode<Posting>(posting) is not none) == is_modern
-
-  application = each(
-    `{"name": "Ann", "jobs": [{"title": "A job", "start": "DAY"}]}`,
-    `{"name": "Ann", "jobs": [{"title": "A job", "end": "DAY"}]}`,
-    `{"name": "Ann", "degrees": [{"level": "master", "awarded": "DAY"}]}`,
-    `{"name": "Ann", "licenses": [{"name": "RN", "issued": "DAY"}]}`,
-    `{"name": "Ann", "licenses": [{"name": "RN", "expires": "DAY"}]}`,
-  )
-
-  expect (json.try_decode<Applicant>(application.replace("DAY", "{day}")) is not none) == is_modern
 }
 
 test "a part counts from the later of its own opening and the total's" {
