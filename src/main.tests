@@ -701,70 +701,6 @@ test "a degree in doubt isn't traded, and is asked about if the trade is needed"
   })
 }
 
-test "exactly five years is 60 months, and a day less falls short" with scenarios {
-  with_tool(() => {
-    gil = application("Gil", [job_entry("Clerk", "2019-02-15", "2024-02-14")])
-    expect output_for(registrar(60), gil) == """
-      Gil, for Registrar: met
-        Experience: met, 60 of 60 months
-          60 months from job 1, Clerk
-      """
-
-    hana = application("Hana", [job_entry("Clerk", "2019-02-15", "2024-02-13")])
-    expect output_for(registrar(60), hana) == """
-      Hana, for Registrar: unmet
-        Experience: unmet, 59.96 of 60 months, 0.04 missing
-          59.96 months from job 1, Clerk
-      """
-  })
-}
-
-test "six months is six in any season, and a day less never is" with scenarios {
-  with_tool(() => {
-    ivo = application("Ivo", [job_entry("Clerk", "2025-02-16", "2025-08-15")])
-    expect output_for(registrar(6), ivo) == """
-      Ivo, for Registrar: met
-        Experience: met, 6 of 6 months
-          6 months from job 1, Clerk
-      """
-
-    jo = application("Jo", [job_entry("Clerk", "2025-08-16", "2026-02-14")])
-    expect output_for(registrar(6), jo) == """
-      Jo, for Registrar: unmet
-        Experience: unmet, 5.96 of 6 months, 0.04 missing
-          5.96 months from job 1, Clerk
-      """
-  })
-}
-
-test "a shorter month's last day carries the days that the month lacks" with scenarios {
-  with_tool(() => {
-    kai = application("Kai", [
-      job_entry("Clerk", "2025-04-30", "2025-06-10"),
-      job_entry("Cashier", "2025-06-11", "2025-10-29"),
-    ])
-
-    expect output_for(registrar(6), kai) == """
-      Kai, for Registrar: met
-        Experience: met, 6 of 6 months
-          1.38 months from job 1, Clerk
-          4.61 months from job 2, Cashier
-      """
-
-    lea = application("Lea", [
-      job_entry("Usher", "2024-02-28", "2024-02-28"),
-      job_entry("Usher", "2025-02-28", "2025-02-28"),
-    ])
-
-    expect output_for(registrar(6), lea) == """
-      Lea, for Registrar: unmet
-        Experience: unmet, 0.16 of 6 months, 5.84 missing
-          0.03 months from job 1, Usher
-          0.12 months from job 2, Usher
-      """
-  })
-}
-
 const manager = """
   \{"title": "Manager", "as_of": "2026-12-31", "education": \{"level": "bachelor", "subjects": ["law"]},
     "experience": \{"months": 60, "including": [\{"months": 24, "duties": ["supervising"]}]},

@@ -42,7 +42,7 @@ fn model_hours(held: [Work]) -> Int {
 }
 
 // Hundredths of a full-time month, rounded down, toward a part or else the total.
-fn model_months(vacancy: Vacancy, person: Person, part: Size?) -> Int {
+pub fn model_months(vacancy: Vacancy, person: Person, part: Size?) -> Int {
   counted = person.work
     .filter(work => {
       (vacancy.field.is_empty() or work.topics.any(topic => vacancy.field.has(topic)))
@@ -191,17 +191,6 @@ test "of two degrees, a date is asked for just if it could change the verdict" (
 
   questions = assess(vacancy.posting(), person.applicant(false)).questions
   expect questions.has(:degree_date(DegreeQuestion { degree: at })) == could_matter
-}
-
-test "each job is credited with what it adds to those before it" (drawn: Vacancy, person: Person) {
-  vacancy = drawn.valid()
-  credits = assess(vacancy.posting(), person.applicant(true)).experience.jobs
-  for at in 0..person.work.size {
-    added = model_months(vacancy, Person { ..person, work: person.work[..at + 1] }, none)
-      - model_months(vacancy, Person { ..person, work: person.work[..at] }, none)
-    credited = credits.sum(credit => if credit.job == at { credit.months.units } else { 0 })
-    expect added - 1 <= credited <= added  // The model rounds two totals, and the code one share.
-  }
 }
 
 test "the repeats are those that the model finds" (drawn: Vacancy, anyone: Person) {

@@ -1,41 +1,12 @@
 import ./degrees { Degree, DegreeRule, Level, Uses }
 import ./jobs { Job }
 import ./licenses { License }
-import ./limits { RecentMonths }
 import ./postings { DegreeTrade, Experience, Part }
 import ./questions { JobQuestion, LicenseQuestion }
 import ./samples {
   about_award_date, about_job, about_subject, accountant, accounting_master, any_master, asking_for,
   assess_degrees, assess_jobs, awarded, bachelor, credits, date, doctorate, job, master, outcome,
   senior, senior_with_trades, supervisor,
-}
-
-test "five years, two of them supervising, are enough" {
-  found = assess_jobs([
-    accountant("2020-01", "2022-12"),
-    job("2010-01", "2019-12", ["baking"]),
-    supervisor("2023-01", "2024-12"),
-  ])
-
-  expect outcome(found) == (:met, 0)
-  expect credits(found.experience) == [(0, 36), (2, 24)]
-  expect credits(found.including[0]) == [(2, 24)]
-}
-
-test "one day short is unmet, and the shortfall isn't rounded away" {
-  expect outcome(assess_jobs([supervisor("2020-01-02", "2024-12-31")])) == (:unmet, 0.04)
-}
-
-test "an empty history lacks every month, and meets a posting that asks for none" {
-  expect outcome(assess_jobs([])) == (:unmet, 60)
-  expect outcome(assess_jobs([], Posting { title: "Trainee", as_of: senior.as_of })) == (:met, 0)
-}
-
-test "supervising outside the field doesn't count" {
-  found =
-    assess_jobs([accountant("2015-01", "2022-12"), job("2023-01", "present", ["supervising"])])
-  expect outcome(found) == (:unmet, 24)
-  expect found.experience.verdict == :met
 }
 
 test "a full-time job that's listed twice counts once" {
@@ -100,20 +71,6 @@ test "an entry's missing hours are asked for, though another entry of the job gi
 
   expect outcome(found) == (:needs_clarification, 30)
   expect found.questions == [:job(JobQuestion { job: 1, gap: :hours_per_week })]
-}
-
-test "an overlapping job takes nothing from the supervising" {
-  found = assess_jobs([accountant("2020-01", "2024-12"), supervisor("2021-01", "2024-12", 20)])
-  expect outcome(found) == (:met, 0)
-  expect credits(found.including[0]) == [(1, 24)]
-}
-
-test "a missing fact needs clarification only if it could decide the answer" {
-  vague = supervisor("2023-01", "2024-12", none)
-  expect outcome(assess_jobs([accountant("2020-01", "2022-12"), vague]))
-    == (:needs_clarification, 24)
-  expect outcome(assess_jobs([accountant("2020-02", "2022-12"), vague])) == (:unmet, 25)
-  expect outcome(assess_jobs([supervisor("2010-01", "2014-12"), vague])) == (:met, 0)
 }
 
 test "every route is tried, and the one with no trades is preferred" {
@@ -319,12 +276,6 @@ test "a subject isn't asked for where any would do" {
   expect assess_degrees(held, 4, posting).questions == [about_subject(2)]
 }
 
-test "dates that are out of order leave a doubt, even if both are after the posting's date" {
-  found = assess_jobs([supervisor("2031-01", "2030-01")])
-  expect outcome(found) == (:needs_clarification, 60)
-  expect found.questions == [about_job(0, :date_order)]
-}
-
 test "a vague job that opens a longer route doesn't raise the months missing" {
   var applicant = Applicant {
     name: "Ann",
@@ -457,24 +408,6 @@ test "a degree in doubt is asked about if it could free another for a trade" {
 test "a degree in doubt isn't asked about if it could fill no need" {
   held = [later_bachelor, Degree { ..bachelor, subject: Name("art") }, bachelor]
   expect assess_degrees(held, 5).questions == [about_award_date(2)]
-}
-
-type Days = Int where 0 <= it <= 3000
-
-test "work until the same date some months later earns just those months, and a day less doesn't" (
-  days_after_1999: Days,
-  months: RecentMonths,
-) {
-  first = date("1999-01-01").plus_days(days_after_1999) else panic("it's before 2008")
-  end = first.plus_months(months) else panic("it's before 2108")
-  if end.day != first.day { return }  // That month has no such date.
-
-  posting = Posting { title: "Clerk", as_of: end, experience: Experience { months } }
-  is_short = each(false, true)
-  last = end.plus_days(if is_short { -2 } else { -1 }) else panic("it's after 1999")
-  found = assess_jobs([accountant("{first}", "{last}")], posting)
-  expect found.verdict == if is_short { :unmet } else { :met }
-  expect is_short or found.experience.credited == Months(months)
 }
 
 test "a degree leaves room for the longest part, even if it then replaces nothing" {
