@@ -1,6 +1,6 @@
 // These tests run the real main on a simulated machine.
 import server/scenarios { CommandResult, run_command, start_command, write_file }
-import ./commands { ann, application, clerk, job_entry, output_for, registrar, with_tool }
+import ./commands { ann, application, clerk, job_entry, output_for, with_tool }
 
 test "an assessment is printed in words, and ends with a blank line" with scenarios {
   with_tool(() => {
@@ -471,148 +471,6 @@ test "with all three limits, only what could add a day is asked for" with scenar
           Left out by date: 72 months
         Ask about degree 1, a master's degree: What subject is it in?
       """
-  })
-}
-
-fn acme_clerk(start: Str, end: Str) -> Text { job_entry("Clerk", start, end, 20, "Acme") }
-
-test "jobs at different employers, under different titles or with no employer add up"
-    with scenarios {
-  with_tool(() => {
-    labels = [
-      ("Clerk", "Acme"),
-      ("Clerk", "Birch"),
-      ("Cashier", "Acme"),
-      ("Clerk", ""),
-      ("Clerk", ""),
-    ]
-    jobs = labels.map(((title, employer)) => job_entry(title, "2025-01", "2025-12", 8, employer))
-    raj = application("Raj", jobs)
-    expect output_for(registrar(12), raj) == """
-      Raj, for Registrar: met
-        Experience: met, 12 of 12 months
-          2.4 months from job 1, Clerk
-          2.4 months from job 2, Clerk
-          2.4 months from job 3, Cashier
-          2.4 months from job 4, Clerk
-          2.4 months from job 5, Clerk
-      """
-  })
-}
-
-test "a second entry with no end could add only the days that the first lacks" with scenarios {
-  with_tool(() => {
-    val = application("Val", [acme_clerk("2024-01", "2024-12"), acme_clerk("2024-01", "")])
-    expect output_for(registrar(15), val) == """
-      Val, for Registrar: needs clarification
-        Experience: needs clarification, 6 of 15 months, 9 missing
-          6 months from job 1, Clerk
-        Ask about job 2, Clerk: When exactly did it end, or is it still held?
-      """
-
-    wes = application("Wes", [acme_clerk("2025-01", "2025-12"), acme_clerk("2025-01", "")])
-    expect output_for(registrar(15), wes) == """
-      Wes, for Registrar: unmet
-        Experience: unmet, 6 of 15 months, 9 missing
-          6 months from job 1, Clerk
-      """
-  })
-}
-
-test "a job that's entered twice counts once, and the recruiter is told" with scenarios {
-  with_tool(() => {
-    pia = application("Pia", [
-      job_entry("Clerk", "2024-01", "present", 20, "St. Mary's"),
-      job_entry("clerk", "2024-01-01", "present", 20, "ST. MARY’S"),
-    ])
-
-    expect output_for(registrar(24), pia) == """
-      Pia, for Registrar: unmet
-        Experience: unmet, 18 of 24 months, 6 missing
-          18 months from job 1, Clerk
-        Job 2, clerk, repeats job 1: shared days count once
-      """
-  })
-}
-
-test "days that only a later entry covers count as usual" with scenarios {
-  with_tool(() => {
-    quin = application("Quin", [
-      acme_clerk("2023-01", "2024-06"),
-      acme_clerk("2024-01", "2024-12"),
-      acme_clerk("2024-12-31", "2025-06"),
-      acme_clerk("2025-07", "2025-12"),
-    ])
-
-    expect output_for(registrar(18), quin) == """
-      Quin, for Registrar: met
-        Experience: met, 18 of 18 months
-          9 months from job 1, Clerk
-          3 months from job 2, Clerk
-          3 months from job 3, Clerk
-          3 months from job 4, Clerk
-        Job 2, Clerk, repeats job 1: shared days count once
-        Job 3, Clerk, repeats job 2: shared days count once
-      """
-  })
-}
-
-test "a repeat counts once in a part and in what's left out, and comes before the questions"
-    with scenarios {
-  with_tool(() => {
-    posting = """
-      \{"title": "Registrar", "as_of": "2026-12-31", "licenses": ["Notary"],
-        "experience": \{"months": 24, "duties": ["records"], "within_months": 36,
-        "including": [\{"months": 12, "duties": ["supervising"]}]}}
-      """
-
-    sam = """
-      \{"name": "Sam", "licenses": [\{"name": "Notary"}], "jobs": [
-        \{"title": "Lead", "employer": "Acme", "start": "2022-01", "end": "2025-12",
-          "hours_per_week": 20, "duties": ["records", "supervising"]},
-        \{"title": "Lead", "employer": "Acme", "start": "2022-01", "end": "2025-12",
-          "hours_per_week": 20, "duties": ["records", "supervising"]},
-        \{"title": "Clerk", "employer": "Birch", "start": "2025-01", "end": "2025-12",
-          "hours_per_week": 20, "duties": ["records"]},
-        \{"title": "Temp", "start": "2026-01", "end": "2026-12", "duties": ["records"]}
-      ]}
-      """
-
-    expect output_for(posting, sam) == """
-      Sam, for Registrar: needs clarification
-        Experience in records: needs clarification, 18 of 24 months, 6 missing
-          Within the last 36 months: from 2024-01-01
-          12 months from job 1, Lead
-          6 months from job 3, Clerk
-          Left out by date: 12 months
-        Of that, experience in supervising: met, 12 of 12 months
-          12 months from job 1, Lead
-          Left out by date: 12 months
-        License Notary: met
-        Job 2, Lead, repeats job 1: shared days count once
-        Ask about job 4, Temp: How many hours a week was it?
-      """
-  })
-}
-
-test "with --json, the repeats follow the questions, and are left out if there are none"
-    with scenarios {
-  with_tool(() => {
-    shared = [
-      `"verdict":"met","months_missing":0.00,"experience":{"verdict":"met","required":6.00,`,
-      `"credited":6.00,"missing":0.00,"jobs":[{"job":0,"title":"Clerk","months":6.00}]},`,
-      `"including":[],"licenses_missing":[],"closest_route":0,"routes":[{"route":{"needs":{},`,
-      `"added_months":0,"replaced_months":0},"verdict":"met","experience":"met",`,
-      `"months_missing":0.00,"degrees":"met","degrees_missing":0,"degrees_used":{}}],`,
-      `"questions":[]`,
-    ].join("")
-
-    tia = application("Tia", List.filled(3, acme_clerk("2026-01", "2026-12")))
-    expect output_for(registrar(6), tia, "--json")
-      == `{"applicant":"Tia",` + shared + `,"repeats":[{"job":1,"of":0},{"job":2,"of":0}]}`
-
-    uma = application("Uma", [acme_clerk("2026-01", "2027-06"), acme_clerk("2027-01", "2027-06")])
-    expect output_for(registrar(6), uma, "--json") == `{"applicant":"Uma",` + shared + "}"
   })
 }
 

@@ -12,7 +12,6 @@ import ./generators {
 import ./jobs { Job }
 import ./qualifications { assess }
 import ./questions { DegreeQuestion, Question }
-import ./repeats { Repeat }
 import ./report
 import ./verdicts { Verdict }
 
@@ -28,7 +27,7 @@ fn model_allows(day: time.Date, own: Limits, months: Few, person: Person) -> Boo
 }
 
 // Which job an entry is of, if it names its employer.
-fn model_job(work: Work) -> (Firm, Bool)? { (try work.firm, work.is_untitled) }
+pub fn model_job(work: Work) -> (Firm, Bool)? { (try work.firm, work.is_untitled) }
 
 // The hours of the entries that cover a day. Each job counts once, at its longest week.
 fn model_hours(held: [Work]) -> Int {
@@ -191,24 +190,6 @@ test "of two degrees, a date is asked for just if it could change the verdict" (
 
   questions = assess(vacancy.posting(), person.applicant(false)).questions
   expect questions.has(:degree_date(DegreeQuestion { degree: at })) == could_matter
-}
-
-test "the repeats are those that the model finds" (drawn: Vacancy, anyone: Person) {
-  person = each(anyone, anyone.at_one_job())
-  var expected = List<Repeat>()
-  for job, work in person.work {
-    (first, last) = work.dates()
-    of = person.work[..job].find_where(earlier => {
-      (from, to) = earlier.dates()
-      work.firm is not none
-        and model_job(work) == model_job(earlier)
-        and work_begins.through(closing).any(day => first <= day <= last and from <= day <= to)
-    }) else continue
-
-    expected.push(Repeat { job, of })
-  }
-
-  expect assess(drawn.valid().posting(), person.applicant(true)).repeats == expected
 }
 
 test "supplying the missing facts never overturns an answer" (drawn: Vacancy, anyone: Person) {

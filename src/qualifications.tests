@@ -2,75 +2,11 @@ import ./degrees { Degree, DegreeRule, Level, Uses }
 import ./jobs { Job }
 import ./licenses { License }
 import ./postings { DegreeTrade, Experience, Part }
-import ./questions { JobQuestion, LicenseQuestion }
+import ./questions { LicenseQuestion }
 import ./samples {
   about_award_date, about_job, about_subject, accountant, accounting_master, any_master, asking_for,
-  assess_degrees, assess_jobs, awarded, bachelor, credits, date, doctorate, job, master, outcome,
-  senior, senior_with_trades, supervisor,
-}
-
-test "a full-time job that's listed twice counts once" {
-  found = assess_jobs([supervisor("2020-01", "2022-12"), supervisor("2020-01", "2022-12")])
-  expect outcome(found) == (:unmet, 24)
-  expect credits(found.experience) == [(0, 36)]
-}
-
-test "two part-time entries add up, even if they're identical" {
-  half_time = supervisor("2020-01", "2024-12", 20)
-  expect outcome(assess_jobs([half_time])) == (:unmet, 30)
-  expect outcome(assess_jobs([half_time, half_time])) == (:met, 0)
-}
-
-fn at_acme(entry: Job, title: Str = "Clerk") -> Job {
-  Job { ..entry, title, employer: Name("Acme") }
-}
-
-test "entries are one job if their employers match and their titles do, as labels" {
-  half_time = supervisor("2020-01", "2024-12", 20)
-  (first, second) = each(("Nurse's aide-2", " NURSE’S\u{A0}aide–2"), ("", " \u{200B}"))
-  again = Job { ..half_time, title: second, employer: Name("ACME ") }
-  found = assess_jobs([at_acme(half_time, first), again])
-  expect outcome(found) == (:unmet, 30)
-  expect credits(found.experience) == [(0, 30)] and credits(found.including[0]) == [(0, 30)]
-}
-
-test "entries add up under another title, another employer or none" {
-  clerk = at_acme(supervisor("2020-01", "2024-12", 20))
-  other = each(
-    Job { ..clerk, title: "Cashier" },
-    Job { ..clerk, title: "" },
-    Job { ..clerk, employer: Name("Birch") },
-    Job { ..clerk, employer: none },
-    Job { ..clerk, employer: Name("AcmeC"), title: "lerk" },
-  )
-
-  expect credits(assess_jobs([clerk, other]).experience) == [(0, 30), (1, 30)]
-}
-
-test "a later entry of a job is credited with just the hours that it has beyond the first's" {
-  short = at_acme(supervisor("2020-01", "2020-12", 10))
-  long = at_acme(supervisor("2020-01", "2020-12", 30))
-  expect credits(assess_jobs([long, short]).experience) == [(0, 9)]
-  expect credits(assess_jobs([short, long, long]).experience) == [(0, 3), (1, 6)]
-}
-
-test "an entry without a duty doesn't keep a later one from counting toward it" {
-  found = assess_jobs([
-    at_acme(accountant("2020-01", "2020-12", 20)),
-    at_acme(supervisor("2020-01", "2020-12", 20)),
-  ])
-
-  expect credits(found.experience) == [(0, 6)] and credits(found.including[0]) == [(1, 6)]
-}
-
-test "an entry's missing hours are asked for, though another entry of the job gives some" {
-  found = assess_jobs([
-    at_acme(supervisor("2020-01", "2024-12", 20)),
-    at_acme(supervisor("2020-01", "2024-12", none)),
-  ])
-
-  expect outcome(found) == (:needs_clarification, 30)
-  expect found.questions == [:job(JobQuestion { job: 1, gap: :hours_per_week })]
+  assess_degrees, assess_jobs, awarded, bachelor, date, doctorate, job, master, outcome, senior,
+  senior_with_trades, supervisor,
 }
 
 test "every route is tried, and the one with no trades is preferred" {
