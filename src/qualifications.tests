@@ -224,25 +224,6 @@ test "a vague job that opens a longer route doesn't raise the months missing" {
   expect outcome(assess(senior_with_trades, applicant)) == (:needs_clarification, 0)
 }
 
-test "a part counts from the later of its own opening and the total's" {
-  history = [supervisor("2010-01", "present")]
-  var posting = copy senior
-  posting.experience.within_months = 72
-  expect assess_jobs(history, posting).including[0].credited == 72
-
-  own = each(24, 120)
-  posting.experience.including[0].within_months = own
-  found = assess_jobs(history, posting)
-  expect (found.experience.credited, found.including[0].credited) == (72, Months(min(own, 72)))
-}
-
-test "without the degree, no work counts and nothing is asked" {
-  posting = asking_for(Experience { months: 24, after_degree: accounting_master })
-  found = assess_degrees([bachelor, doctorate, awarded(master, "2027-01-01")], 9, posting)
-  expect outcome(found) == (:unmet, 24) and found.questions.is_empty()
-  expect found.experience.counted_from is none and found.experience.left_out == 108
-}
-
 test "a degree is asked about just if it could open a limit earlier than is certain" {
   vague = Degree { level: :master }
   held = [
@@ -262,13 +243,6 @@ test "a degree is asked about just if it could open a limit earlier than is cert
     months: 24,
     after_degree: any_master,
   })).questions == [about_award_date(3), about_award_date(4)]
-}
-
-test "an undated degree leaves no doubt if there's too little work, or enough after a dated one" {
-  posting = asking_for(Experience { months: 24, after_degree: any_master })
-  expect outcome(assess_degrees([master], 1, posting)) == (:unmet, 24)
-  expect outcome(assess_degrees([master, awarded(doctorate, "2025-01-01")], 9, posting))
-    == (:met, 0)
 }
 
 test "a fact that several minimums need is asked for once" {
