@@ -62,3 +62,21 @@ pub fn job_entry(
   if not duties.is_empty() { fields.add(", \"duties\": [\"{duties.join("\", \"")}\"]") }
   "\{{fields}}"
 }
+
+// Asks for any bachelor's and 36 months, and a bachelor's in accounting replaces 12 of them.
+pub const accounting_trade = """
+  \{"title": "Accountant", "as_of": "2026-12-31", "education": \{"level": "bachelor"},
+    "experience": \{"months": 36, "duties": ["accounting"]}, "degree_for_experience": [
+      \{"degree": \{"level": "bachelor", "subjects": ["accounting"]}, "months": 12}
+    ]}
+  """
+
+// Enough for `accounting_trade`, but only with the trade.
+pub const two_years = [job_entry("Accountant", "2025-01", "2026-12", duties: ["accounting"])]
+
+pub const accounting_2024 =
+  `{"level": "bachelor", "subject": "accounting", "awarded": "2024-05-18"}`
+
+pub const undated_accounting = `{"level": "bachelor", "subject": "accounting"}`
+pub const undated_finance = `{"level": "bachelor", "subject": "finance"}`
+pub const undated_law = `{"level": "bachelor", "subject": "law"}`

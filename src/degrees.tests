@@ -1,3 +1,15 @@
+import server/scenarios
+import ./commands {
+  accounting_2024, accounting_trade, application, job_entry, output_for, two_years,
+  undated_accounting, undated_finance, undated_law, with_tool,
+}
+import ./generators { Person, Study, Topic, degrees_only, two_studies }
+import ./model { model_months_needed }
+import ./postings { DegreeTrade, Posting }
+import ./qualifications { assess }
+import ./samples { assess_degrees, master, outcome, senior }
+
+// Which degrees fit, which are two and not one, and which may not be awarded yet.
 const closing = time.Date { year: 2026, month: 6, day: 15 }
 const in_law = DegreeRule { level: :bachelor, subjects: [Name("law")] }
 const bachelor_of_law = Degree { level: :bachelor, subject: Name("Law") }
@@ -72,4 +84,183 @@ test "undated entries leave no doubt if there's only one day that they could be 
   held = [Degree { level: :master }, master_of_law]
   expect assign(held, two_needs, first_day, :generous) is none
   expect assign(held, two_needs, time.Date { ..first_day, day: 2 }, :generous) is not none
+}
+
+const finance_2024 = `{"level": "bachelor", "subject": "finance", "awarded": "2024-05-18"}`
+const finance_2020 = `{"level": "bachelor", "subject": "finance", "awarded": "2020-05-16"}`
+
+test "a double major is one degree" with scenarios {
+  with_tool(() => {
+    expect output_for(accounting_trade, application("Dee", two_years, [
+      accounting_2024,
+      finance_2024,
+    ])) == """
+      Dee, for Accountant: unmet
+        Closest of 2 routes: no trade
+        Degrees: met
+          For education, at least a bachelor's degree: degree 1, a bachelor's degree in accounting
+        Experience in accounting: unmet, 24 of 36 months, 12 missing
+          24 months from job 1, Accountant
+      """
+  })
+}
+
+test "two subjects and two award dates make two degrees" with scenarios {
+  with_tool(() => {
+    expect output_for(accounting_trade, application("Hal", two_years, [
+      accounting_2024,
+      finance_2020,
+    ])) == """
+      Hal, for Accountant: met
+        Closest of 2 routes: a degree in place of 12 months of work
+        Degrees: met
+          For education, at least a bachelor's degree: degree 2, a bachelor's degree in finance
+          For experience, at least a bachelor's degree in accounting: degree 1, a bachelor's degree in accounting
+        Experience in accounting: met, 24 of 24 months
+          24 months from job 1, Accountant
+      """
+  })
+}
+
+test "undated degrees are in hand, and raise no question if one is enough" with scenarios {
+  with_tool(() => {
+    three_years = [job_entry("Accountant", "2024-01", "2026-12", duties: ["accounting"])]
+    ida = application("Ida", three_years, [undated_accounting, undated_finance])
+    expect output_for(accounting_trade, ida) == """
+      Ida, for Accountant: met
+        Closest of 2 routes: no trade
+        Degrees: met
+          For education, at least a bachelor's degree: degree 1, a bachelor's degree in accounting
+        Experience in accounting: met, 36 of 36 months
+          36 months from job 1, Accountant
+      """
+  })
+}
+
+test "a degree with no subject needs clarification, unless another route is met" {
+  expect outcome(assess_degrees([Degree { level: :bachelor }], 5)) == (:needs_clarification, 0)
+  expect outcome(assess_degrees([Degree { level: :bachelor }], 7)) == (:met, 0)
+}
+
+test "a subject leaves no doubt if the only one that would do makes the degree a repeat" {
+  in_accounting = DegreeRule { level: :master, subjects: [Name("accounting")] }
+  posting = Posting {
+    ..senior,
+    education: DegreeRule { ..in_accounting, level: :bachelor },
+    degree_for_experience: [DegreeTrade { degree: in_accounting, months: 12 }],
+  }
+
+  vague = Degree { level: :master }
+  held = [each(master, vague), vague]
+  expect outcome(assess_degrees(held, 3, posting)) == (:unmet, 24)
+  expect outcome(assess_degrees(held, 4, posting)) == (:unmet, 12)
+
+  // A second subject would let them be two degrees.
+  in_either = DegreeRule { level: :master, subjects: [Name("accounting"), Name("tax")] }
+  expect outcome(assess_degrees(held, 4, Posting { ..posting, education: in_either }))
+    == (:needs_clarification, 0)
+}
+
+test "two degrees leave a doubt just if their missing facts could go either way" (
+  education: Topic?,
+  trade: Topic?,
+  first: Study,
+  second: Study,
+) {
+  vacancy = degrees_only(education, trade, each(0, 1))  // With 0, one degree is enough.
+  studies = two_studies(first, second)
+  person = Person { work: [], studies, permits: [] }
+  outcomes = studies[0].possibilities(studies).flat_map(a => {
+    studies[1].possibilities(studies).map(b => {
+      model_months_needed(vacancy, Person { ..person, studies: [a, b] }) == 0
+    })
+  })
+
+  found = assess(vacancy.posting(), person.applicant(false))
+  expect (found.verdict == :met) == not outcomes.has(false)
+  expect (found.verdict == :unmet) == not outcomes.has(true)
+}
+
+const paralegal =
+  `{"title": "Paralegal", "as_of": "2026-12-31", "education": {"level": "bachelor"}}`
+
+const law_2027 = `{"level": "bachelor", "subject": "law", "awarded": "2027-05-15"}`
+
+test "an undated degree is in doubt beside one at its level that isn't awarded yet" with scenarios {
+  with_tool(() => {
+    expect output_for(paralegal, application("Ana", degrees: [law_2027, undated_law])) == """
+      Ana, for Paralegal: needs clarification
+        Degrees: needs clarification
+          For education, at least a bachelor's degree: degree 2, a bachelor's degree in law
+        Experience: met, 0 of 0 months
+        Ask about degree 2, a bachelor's degree in law: When was it awarded?
+      """
+
+    expect output_for(paralegal, application("Bo", degrees: [undated_finance, law_2027])) == """
+      Bo, for Paralegal: needs clarification
+        Degrees: needs clarification
+          For education, at least a bachelor's degree: degree 1, a bachelor's degree in finance
+        Experience: met, 0 of 0 months
+        Ask about degree 1, a bachelor's degree in finance: When was it awarded?
+      """
+  })
+}
+
+test "a later degree casts no doubt on another level, or on a dated entry" with scenarios {
+  with_tool(() => {
+    cy = application("Cy", degrees: [undated_law, law_2027.replace("bachelor", "master")])
+    expect output_for(paralegal, cy) == """
+      Cy, for Paralegal: met
+        Degrees: met
+          For education, at least a bachelor's degree: degree 1, a bachelor's degree in law
+        Experience: met, 0 of 0 months
+      """
+
+    art_2026 = `{"level": "bachelor", "subject": "art", "awarded": "2026-12-31"}`
+    expect output_for(paralegal, application("Di", degrees: [law_2027, undated_law, art_2026]))
+      == """
+        Di, for Paralegal: met
+          Degrees: met
+            For education, at least a bachelor's degree: degree 3, a bachelor's degree in art
+          Experience: met, 0 of 0 months
+        """
+  })
+}
+
+test "a degree in doubt isn't traded, and is asked about if the trade is needed" with scenarios {
+  with_tool(() => {
+    posting = """
+      \{"title": "Analyst", "as_of": "2026-12-31", "education": \{"level": "bachelor"},
+        "experience": \{"months": 24},
+        "degree_for_experience": [\{"degree": \{"level": "master"}, "months": 12}]}
+      """
+
+    ed = """
+      \{"name": "Ed",
+        "jobs": [\{"title": "Clerk", "start": "2026-01", "end": "present", "hours_per_week": 40}],
+        "degrees": [\{"level": "bachelor", "subject": "art"},
+          \{"level": "master", "subject": "law", "awarded": "2027-01-01"},
+          \{"level": "master", "subject": "law"}]}
+      """
+
+    expect output_for(posting, ed) == """
+      Ed, for Analyst: needs clarification
+        Closest of 2 routes: a degree in place of 12 months of work
+        Degrees: needs clarification
+          For education, at least a bachelor's degree: degree 1, a bachelor's degree in art
+          For experience, at least a master's degree: degree 3, a master's degree in law
+        Experience: met, 12 of 12 months
+          12 months from job 1, Clerk
+        Ask about degree 3, a master's degree in law: When was it awarded?
+      """
+
+    expect output_for(posting, ed.replace("Ed", "Flo").replace("2026-01", "2025-01")) == """
+      Flo, for Analyst: met
+        Closest of 2 routes: no trade
+        Degrees: met
+          For education, at least a bachelor's degree: degree 1, a bachelor's degree in art
+        Experience: met, 24 of 24 months
+          24 months from job 1, Clerk
+      """
+  })
 }

@@ -1,6 +1,9 @@
 // These tests run the real main on a simulated machine.
 import server/scenarios { CommandResult, run_command, start_command, write_file }
-import ./commands { ann, application, clerk, job_entry, output_for, with_tool }
+import ./commands {
+  accounting_2024, accounting_trade, ann, application, clerk, output_for, two_years,
+  undated_accounting, undated_finance, undated_law, with_tool,
+}
 
 test "an assessment is printed in words, and ends with a blank line" with scenarios {
   with_tool(() => {
@@ -70,55 +73,10 @@ test "output of any kind that's lost is reported" with scenarios {
   })
 }
 
-// Asks for any bachelor's and 36 months, and a bachelor's in accounting replaces 12 of them.
-const accountant = """
-  \{"title": "Accountant", "as_of": "2026-12-31", "education": \{"level": "bachelor"},
-    "experience": \{"months": 36, "duties": ["accounting"]}, "degree_for_experience": [
-      \{"degree": \{"level": "bachelor", "subjects": ["accounting"]}, "months": 12}
-    ]}
-  """
-
-const accounting_2024 = `{"level": "bachelor", "subject": "accounting", "awarded": "2024-05-18"}`
-const finance_2024 = `{"level": "bachelor", "subject": "finance", "awarded": "2024-05-18"}`
-const finance_2020 = `{"level": "bachelor", "subject": "finance", "awarded": "2020-05-16"}`
-const undated_accounting = `{"level": "bachelor", "subject": "accounting"}`
-const undated_finance = `{"level": "bachelor", "subject": "finance"}`
-
-const two_years = [job_entry("Accountant", "2025-01", "2026-12", duties: ["accounting"])]
-
-test "a double major is one degree" with scenarios {
-  with_tool(() => {
-    expect output_for(accountant, application("Dee", two_years, [accounting_2024, finance_2024]))
-      == """
-        Dee, for Accountant: unmet
-          Closest of 2 routes: no trade
-          Degrees: met
-            For education, at least a bachelor's degree: degree 1, a bachelor's degree in accounting
-          Experience in accounting: unmet, 24 of 36 months, 12 missing
-            24 months from job 1, Accountant
-        """
-  })
-}
-
-test "two subjects and two award dates make two degrees" with scenarios {
-  with_tool(() => {
-    expect output_for(accountant, application("Hal", two_years, [accounting_2024, finance_2020]))
-      == """
-        Hal, for Accountant: met
-          Closest of 2 routes: a degree in place of 12 months of work
-          Degrees: met
-            For education, at least a bachelor's degree: degree 2, a bachelor's degree in finance
-            For experience, at least a bachelor's degree in accounting: degree 1, a bachelor's degree in accounting
-          Experience in accounting: met, 24 of 24 months
-            24 months from job 1, Accountant
-        """
-  })
-}
-
 test "an award date is asked for after that degree's subject" with scenarios {
   with_tool(() => {
     dee = application("Dee", two_years, [undated_accounting, `{"level": "bachelor"}`])
-    expect output_for(accountant, dee) == """
+    expect output_for(accounting_trade, dee) == """
       Dee, for Accountant: needs clarification
         Closest of 2 routes: a degree in place of 12 months of work
         Degrees: needs clarification
@@ -153,25 +111,10 @@ test "with --json, a question about an award date names the degree" with scenari
     ]
 
     expect output_for(
-      accountant,
+      accounting_trade,
       application("Dee", two_years, [accounting_2024, undated_finance]),
       "--json",
     ) == expected.join("")
-  })
-}
-
-test "undated degrees are in hand, and raise no question if one is enough" with scenarios {
-  with_tool(() => {
-    three_years = [job_entry("Accountant", "2024-01", "2026-12", duties: ["accounting"])]
-    ida = application("Ida", three_years, [undated_accounting, undated_finance])
-    expect output_for(accountant, ida) == """
-      Ida, for Accountant: met
-        Closest of 2 routes: no trade
-        Degrees: met
-          For education, at least a bachelor's degree: degree 1, a bachelor's degree in accounting
-        Experience in accounting: met, 36 of 36 months
-          36 months from job 1, Accountant
-      """
   })
 }
 
@@ -202,7 +145,7 @@ test "a curly apostrophe or a no-break hyphen matches the plain one" with scenar
 
 test "a report says which degree is missing" with scenarios {
   with_tool(() => {
-    posting = accountant
+    posting = accounting_trade
       .replace(`"bachelor", "subjects": ["accounting"]}`, `"master"}`)
       .replace(`"bachelor"}`, `"bachelor", "subjects": ["accounting"]}`)
 
@@ -273,91 +216,6 @@ test "with all three limits, only what could add a day is asked for" with scenar
           12 months from job 1, Nurse
           Left out by date: 72 months
         Ask about degree 1, a master's degree: What subject is it in?
-      """
-  })
-}
-
-const paralegal =
-  `{"title": "Paralegal", "as_of": "2026-12-31", "education": {"level": "bachelor"}}`
-
-const law_2027 = `{"level": "bachelor", "subject": "law", "awarded": "2027-05-15"}`
-const undated_law = `{"level": "bachelor", "subject": "law"}`
-
-test "an undated degree is in doubt beside one at its level that isn't awarded yet" with scenarios {
-  with_tool(() => {
-    expect output_for(paralegal, application("Ana", degrees: [law_2027, undated_law])) == """
-      Ana, for Paralegal: needs clarification
-        Degrees: needs clarification
-          For education, at least a bachelor's degree: degree 2, a bachelor's degree in law
-        Experience: met, 0 of 0 months
-        Ask about degree 2, a bachelor's degree in law: When was it awarded?
-      """
-
-    expect output_for(paralegal, application("Bo", degrees: [undated_finance, law_2027])) == """
-      Bo, for Paralegal: needs clarification
-        Degrees: needs clarification
-          For education, at least a bachelor's degree: degree 1, a bachelor's degree in finance
-        Experience: met, 0 of 0 months
-        Ask about degree 1, a bachelor's degree in finance: When was it awarded?
-      """
-  })
-}
-
-test "a later degree casts no doubt on another level, or on a dated entry" with scenarios {
-  with_tool(() => {
-    cy = application("Cy", degrees: [undated_law, law_2027.replace("bachelor", "master")])
-    expect output_for(paralegal, cy) == """
-      Cy, for Paralegal: met
-        Degrees: met
-          For education, at least a bachelor's degree: degree 1, a bachelor's degree in law
-        Experience: met, 0 of 0 months
-      """
-
-    art_2026 = `{"level": "bachelor", "subject": "art", "awarded": "2026-12-31"}`
-    expect output_for(paralegal, application("Di", degrees: [law_2027, undated_law, art_2026]))
-      == """
-        Di, for Paralegal: met
-          Degrees: met
-            For education, at least a bachelor's degree: degree 3, a bachelor's degree in art
-          Experience: met, 0 of 0 months
-        """
-  })
-}
-
-test "a degree in doubt isn't traded, and is asked about if the trade is needed" with scenarios {
-  with_tool(() => {
-    posting = """
-      \{"title": "Analyst", "as_of": "2026-12-31", "education": \{"level": "bachelor"},
-        "experience": \{"months": 24},
-        "degree_for_experience": [\{"degree": \{"level": "master"}, "months": 12}]}
-      """
-
-    ed = """
-      \{"name": "Ed",
-        "jobs": [\{"title": "Clerk", "start": "2026-01", "end": "present", "hours_per_week": 40}],
-        "degrees": [\{"level": "bachelor", "subject": "art"},
-          \{"level": "master", "subject": "law", "awarded": "2027-01-01"},
-          \{"level": "master", "subject": "law"}]}
-      """
-
-    expect output_for(posting, ed) == """
-      Ed, for Analyst: needs clarification
-        Closest of 2 routes: a degree in place of 12 months of work
-        Degrees: needs clarification
-          For education, at least a bachelor's degree: degree 1, a bachelor's degree in art
-          For experience, at least a master's degree: degree 3, a master's degree in law
-        Experience: met, 12 of 12 months
-          12 months from job 1, Clerk
-        Ask about degree 3, a master's degree in law: When was it awarded?
-      """
-
-    expect output_for(posting, ed.replace("Ed", "Flo").replace("2026-01", "2025-01")) == """
-      Flo, for Analyst: met
-        Closest of 2 routes: no trade
-        Degrees: met
-          For education, at least a bachelor's degree: degree 1, a bachelor's degree in art
-        Experience: met, 24 of 24 months
-          24 months from job 1, Clerk
       """
   })
 }

@@ -90,7 +90,7 @@ fn model_is_spent(study: Study, spent: Study?) -> Bool {
 }
 
 // The fewest months that this person's degrees let them qualify with, if any.
-fn model_months_needed(vacancy: Vacancy, person: Person) -> Int? {
+pub fn model_months_needed(vacancy: Vacancy, person: Person) -> Int? {
   in_hand = person.studies.filter(study => study.awarded <= 0)
   var choices: List<Study?> = [none]
   for study in in_hand { choices.push(study) }
@@ -145,26 +145,6 @@ test "a complete application is assessed as the model says" (drawn: Vacancy, per
   }
 
   expect found.verdict == if is_met { :met } else { :unmet }
-}
-
-test "two degrees leave a doubt just if their missing facts could go either way" (
-  education: Topic?,
-  trade: Topic?,
-  first: Study,
-  second: Study,
-) {
-  vacancy = degrees_only(education, trade, each(0, 1))  // With 0, one degree is enough.
-  studies = two_studies(first, second)
-  person = Person { work: [], studies, permits: [] }
-  outcomes = studies[0].possibilities(studies).flat_map(a => {
-    studies[1].possibilities(studies).map(b => {
-      model_months_needed(vacancy, Person { ..person, studies: [a, b] }) == 0
-    })
-  })
-
-  found = assess(vacancy.posting(), person.applicant(false))
-  expect (found.verdict == :met) == not outcomes.has(false)
-  expect (found.verdict == :unmet) == not outcomes.has(true)
 }
 
 test "of two degrees, a date is asked for just if it could change the verdict" (

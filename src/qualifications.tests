@@ -60,30 +60,6 @@ test "the months missing never rest on a degree that isn't held" {
   expect found.routes.map(tried => tried.degrees_missing) == [1, 1, 1]
 }
 
-test "a degree with no subject needs clarification, unless another route is met" {
-  expect outcome(assess_degrees([Degree { level: :bachelor }], 5)) == (:needs_clarification, 0)
-  expect outcome(assess_degrees([Degree { level: :bachelor }], 7)) == (:met, 0)
-}
-
-test "a subject leaves no doubt if the only one that would do makes the degree a repeat" {
-  in_accounting = DegreeRule { level: :master, subjects: [Name("accounting")] }
-  posting = Posting {
-    ..senior,
-    education: DegreeRule { ..in_accounting, level: :bachelor },
-    degree_for_experience: [DegreeTrade { degree: in_accounting, months: 12 }],
-  }
-
-  vague = Degree { level: :master }
-  held = [each(master, vague), vague]
-  expect outcome(assess_degrees(held, 3, posting)) == (:unmet, 24)
-  expect outcome(assess_degrees(held, 4, posting)) == (:unmet, 12)
-
-  // A second subject would let them be two degrees.
-  in_either = DegreeRule { level: :master, subjects: [Name("accounting"), Name("tax")] }
-  expect outcome(assess_degrees(held, 4, Posting { ..posting, education: in_either }))
-    == (:needs_clarification, 0)
-}
-
 test "a label that was pasted with odd spacing is still the same label" {
   pasted = each("tax\u{A0}law", "tax  law", "tax\nlaw", "tax \u{200B} law", "tax law\u{7F}")
   posting = Posting { ..senior, experience: Experience { months: 12, duties: [Name("tax law")] } }
