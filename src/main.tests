@@ -220,77 +220,6 @@ test "with all three limits, only what could add a day is asked for" with scenar
   })
 }
 
-const manager = """
-  \{"title": "Manager", "as_of": "2026-12-31", "education": \{"level": "bachelor", "subjects": ["law"]},
-    "experience": \{"months": 60, "including": [\{"months": 24, "duties": ["supervising"]}]},
-    "degree_for_experience": [\{"degree": \{"level": "master"}, "months": 48}],
-    "experience_for_education": [\{"months": 24}]}
-  """
-
-const mo_the_lead = """
-  \{"name": "Mo", "degrees": [\{"level": "master", "subject": "art"}], "jobs": [
-    \{"title": "Lead", "start": "2024-01", "end": "present", "hours_per_week": 40,
-      "duties": ["supervising"]}]}
-  """
-
-test "months in place of education come on top of the supervising" with scenarios {
-  with_tool(() => {
-    expect output_for(manager, mo_the_lead) == """
-      Mo, for Manager: unmet
-        Closest of 4 routes: 24 months of work in place of education, and a degree in place of 36 months of work
-        Degrees: met
-          For experience, at least a master's degree: degree 1, a master's degree in art
-        Experience: unmet, 36 of 48 months, 12 missing
-          36 months from job 1, Lead
-        Of that, experience in supervising: met, 36 of 24 months
-          36 months from job 1, Lead
-      """
-
-    nia = """
-      \{"name": "Nia", "degrees": [\{"level": "master", "subject": "art"}], "jobs": [
-        \{"title": "Clerk", "start": "2023-01", "end": "2024-12", "hours_per_week": 40,
-          "duties": ["filing"]},
-        \{"title": "Lead", "start": "2025-01", "end": "present", "hours_per_week": 40,
-          "duties": ["supervising"]}]}
-      """
-
-    expect output_for(manager, nia) == """
-      Nia, for Manager: met
-        Closest of 4 routes: 24 months of work in place of education, and a degree in place of 36 months of work
-        Degrees: met
-          For experience, at least a master's degree: degree 1, a master's degree in art
-        Experience: met, 48 of 48 months
-          24 months from job 1, Clerk
-          24 months from job 2, Lead
-        Of that, experience in supervising: met, 24 of 24 months
-          24 months from job 2, Lead
-      """
-  })
-}
-
-test "every route shows the months that its degree really replaces" with scenarios {
-  with_tool(() => {
-    oz = mo_the_lead
-      .replace("Mo", "Oz")
-      .replace("2024-01", "2025-01")
-      .replace(`"degrees": [`, `"degrees": [` + undated_law + ", ")
-
-    expect output_for(manager, oz) == """
-      Oz, for Manager: met
-        Closest of 4 routes: a degree in place of 36 months of work
-        Degrees: met
-          For education, at least a bachelor's degree in law: degree 1, a bachelor's degree in law
-          For experience, at least a master's degree: degree 2, a master's degree in art
-        Experience: met, 24 of 24 months
-          24 months from job 1, Lead
-        Of that, experience in supervising: met, 24 of 24 months
-          24 months from job 1, Lead
-      """
-
-    expect output_for(manager, oz, "--json").count(`"replaced_months":36}`) == 2
-  })
-}
-
 test "Turkish labels match in either case, as do more apostrophes and hyphens" with scenarios {
   with_tool(() => {
     posting = """

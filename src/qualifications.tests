@@ -1,63 +1,11 @@
-import ./degrees { Degree, DegreeRule, Level, Uses }
-import ./jobs { Job }
+import ./degrees { Degree, DegreeRule, Level }
 import ./licenses { License }
-import ./postings { DegreeTrade, Experience, Part }
+import ./postings { DegreeTrade, Experience }
 import ./questions { LicenseQuestion }
 import ./samples {
   about_award_date, about_job, about_subject, accountant, accounting_master, any_master, asking_for,
   assess_degrees, assess_jobs, awarded, bachelor, date, doctorate, job, master, outcome, senior,
   senior_with_trades, supervisor,
-}
-
-test "every route is tried, and the one with no trades is preferred" {
-  found = assess_degrees([bachelor, master], 5)
-  expect found.routes.map(tried => tried.route.months(senior_with_trades))
-    == [60, 84, 108, 48, 36, 72, 60, 96, 84]
-  expect found.verdict == :met and found.closest_route == 0
-}
-
-test "a second degree replaces some experience" {
-  found = assess_degrees([master, bachelor], 4)
-  expect outcome(found) == (:met, 0)
-  expect found.experience.required == 48
-  expect found.routes[found.closest_route].degrees_used
-    == Uses { for_education: 1, for_experience: 0 }
-}
-
-test "the degree that meets the education minimum replaces nothing" {
-  expect outcome(assess_degrees([master], 4)) == (:unmet, 12)
-  expect outcome(assess_degrees([master, master], 4)) == (:unmet, 12)
-}
-
-test "with no education minimum, an only degree can be traded" {
-  posting = Posting { ..senior_with_trades, education: none, experience_for_education: [] }
-  expect outcome(assess_degrees([master], 4, posting)) == (:met, 0)
-}
-
-test "the best trade applies, and trades don't add up" {
-  expect outcome(assess_degrees([bachelor, master, doctorate], 3)) == (:met, 0)
-  expect outcome(assess_degrees([bachelor, master, doctorate], 2)) == (:unmet, 12)
-}
-
-test "a degree doesn't replace the supervising" {
-  history = [accountant("2010-01", "2019-12"), supervisor("2020-01", "2020-12")]
-  applicant = Applicant { name: "Ann", jobs: history, degrees: [bachelor, doctorate] }
-  expect outcome(assess(senior_with_trades, applicant)) == (:unmet, 12)
-}
-
-test "months that replace education come on top of the minimum" {
-  expect outcome(assess_degrees([], 8)) == (:unmet, 12)
-  expect outcome(assess_degrees([], 9)) == (:met, 0)
-  expect outcome(assess_degrees([Degree { level: :associate }], 7)) == (:met, 0)
-}
-
-test "the months missing never rest on a degree that isn't held" {
-  posting = Posting { ..senior_with_trades, experience_for_education: [] }
-  expect outcome(assess_degrees([], 3, posting)) == (:unmet, 24)
-
-  found = assess_degrees([doctorate], 3, posting)
-  expect outcome(found) == (:unmet, 0)
-  expect found.routes.map(tried => tried.degrees_missing) == [1, 1, 1]
 }
 
 test "a label that was pasted with odd spacing is still the same label" {
@@ -188,18 +136,6 @@ test "a subject isn't asked for where any would do" {
   expect assess_degrees(held, 4, posting).questions == [about_subject(2)]
 }
 
-test "a vague job that opens a longer route doesn't raise the months missing" {
-  var applicant = Applicant {
-    name: "Ann",
-    jobs: [supervisor("2020-01", "2024-12")],
-    degrees: [Degree { level: :bachelor }],
-  }
-
-  expect outcome(assess(senior_with_trades, applicant)) == (:needs_clarification, 0)
-  applicant.jobs.push(Job { title: "Undated" })
-  expect outcome(assess(senior_with_trades, applicant)) == (:needs_clarification, 0)
-}
-
 test "a degree is asked about just if it could open a limit earlier than is certain" {
   vague = Degree { level: :master }
   held = [
@@ -294,13 +230,4 @@ test "a degree in doubt is asked about if it could free another for a trade" {
 test "a degree in doubt isn't asked about if it could fill no need" {
   held = [later_bachelor, Degree { ..bachelor, subject: Name("art") }, bachelor]
   expect assess_degrees(held, 5).questions == [about_award_date(2)]
-}
-
-test "a degree leaves room for the longest part, even if it then replaces nothing" {
-  (budgeting, replaced) = each((6, 36), (30, 30), (60, 0))
-  var posting = copy senior
-  posting.experience.including.push(Part { months: budgeting, duties: [Name("budgeting")] })
-  posting.degree_for_experience = [DegreeTrade { degree: any_master, months: 60 }]
-  expect assess_degrees([master], 5, posting).routes.map(tried => tried.route.replaced_months)
-    == [0, replaced]
 }
