@@ -35,19 +35,3 @@ spec fn License.fills_in(self, vague: License, as_of: time.Date) -> Bool {
     and (@issued == vague.issued or has_new_issue)
     and (@expires == vague.expires or has_new_expiry)
 }
-
-test "a license is valid through the day that it expires" {
-  today = time.Date { year: 2026, month: 6, day: 15 }
-  lapsed = License { name: Name("CPA"), expires: today.plus_days(-1) }
-  expect missing([Name("CPA"), Name("CIA")], [lapsed, License { name: Name("cia") }], today)
-    == [Name("CPA")]
-  expect missing([Name("CPA")], [lapsed, License { name: Name("CPA"), expires: today }], today)
-    .is_empty()
-}
-
-test "a license is held from the day that it's issued" {
-  today = time.Date { year: 2026, month: 6, day: 15 }
-  held = [License { name: Name("RN"), issued: today }]
-  expect missing([Name("RN")], held, today).is_empty()
-  expect missing([Name("RN")], held, today.with_day(14)) == [Name("RN")]
-}

@@ -1,3 +1,10 @@
+import server/scenarios
+import ./commands { output_for, with_tool }
+import ./degrees { Degree, DegreeRule }
+import ./postings { Experience, Posting }
+import ./samples { assess_degrees, assess_jobs, job, outcome, senior, senior_with_trades }
+
+// Which labels match.
 type Look = space | nothing | something
 
 // How a character looks to someone who reads a label, going by its Unicode category.
@@ -86,3 +93,83 @@ test "in any label, the kind of apostrophe or hyphen changes only how it prints"
 }
 
 expect not is_same(Name("C"), Name("C#"))
+
+test "a label that was pasted with odd spacing is still the same label" {
+  pasted = each("tax\u{A0}law", "tax  law", "tax\nlaw", "tax \u{200B} law", "tax law\u{7F}")
+  posting = Posting { ..senior, experience: Experience { months: 12, duties: [Name("tax law")] } }
+  expect outcome(assess_jobs([job("2020-01", "2020-12", [pasted])], posting)) == (:met, 0)
+
+  twice = of(["tax law", pasted]).map(subject => Degree { level: :master, subject })
+  any_subject = Posting { ..senior_with_trades, education: DegreeRule { level: :bachelor } }
+  expect outcome(assess_degrees(twice, 4, any_subject)) == (:unmet, 12)
+}
+
+test "a curly apostrophe or a no-break hyphen matches the plain one" with scenarios {
+  with_tool(() => {
+    technician = """
+      \{"title": "Mobile Technician", "as_of": "2026-12-31",
+        "experience": \{"months": 12, "duties": ["x-ray"]}, "licenses": ["driver's license"]}
+      """
+
+    eli = """
+      \{"name": "Eli", "licenses": [\{"name": "Driver\u{2019}s License"}], "jobs": [
+        \{"title": "Technician", "start": "2025-01", "end": "2025-12", "hours_per_week": 40,
+          "duties": ["X\u{2011}ray"]},
+        \{"title": "Aide", "start": "2026-01", "end": "2026-12", "hours_per_week": 40,
+          "duties": ["x ray"]}
+      ]}
+      """
+
+    expect output_for(technician, eli) == """
+      Eli, for Mobile Technician: met
+        Experience in x-ray: met, 12 of 12 months
+          12 months from job 1, Technician
+        License driver's license: met
+      """
+  })
+}
+
+test "Turkish labels match in either case, as do more apostrophes and hyphens" with scenarios {
+  with_tool(() => {
+    posting = """
+      \{"title": "Nurse", "as_of": "2026-12-31", "experience": \{"months": 24, "duties": ["Hemşirelik"]},
+        "licenses": ["Driver's license", "RN-BC"]}
+      """
+
+    pia = """
+      \{"name": "Pia", "jobs": [
+        \{"title": "Bakıcı", "employer": "İstanbul Üniversitesi", "start": "2024-01", "end": "present",
+          "hours_per_week": 20, "duties": ["HEMŞİRELİK"]},
+        \{"title": "BAKICI", "employer": "İSTANBUL ÜNİVERSİTESİ", "start": "2024-01", "end": "present",
+          "hours_per_week": 20, "duties": ["HEMŞİRELİK"]}],
+        "licenses": [\{"name": "Driver\u{2BC}s license"}, \{"name": "RN\u{2212}BC"}]}
+      """
+
+    expect output_for(posting, pia) == """
+      Pia, for Nurse: unmet
+        Experience in Hemşirelik: unmet, 18 of 24 months, 6 missing
+          18 months from job 1, Bakıcı
+        License Driver's license: met
+        License RN-BC: met
+        Job 2, BAKICI, repeats job 1: shared days count once
+      """
+
+    // The first job's duty lacks a cedilla, and that still counts.
+    quin = """
+      \{"name": "Quin", "jobs": [
+        \{"title": "Aide", "start": "2022-01", "end": "2023-12", "hours_per_week": 40,
+          "duties": ["Hemsirelik"]},
+        \{"title": "Nurse", "start": "2025-01", "end": "present", "hours_per_week": 40,
+          "duties": ["HEMŞİRELİK"]}],
+        "licenses": [\{"name": "DRIVER\u{B4}S LICENSE"}, \{"name": "rn\u{FF0D}bc"}]}
+      """
+
+    expect output_for(posting, quin) == """
+      Quin, for Nurse: met
+        Experience in Hemşirelik: met, 24 of 24 months
+          24 months from job 2, Nurse
+        License Driver's license: met
+        License RN-BC: met
+      """
+  })
+}

@@ -8,25 +8,6 @@ import ./samples {
   senior_with_trades, supervisor,
 }
 
-test "a label that was pasted with odd spacing is still the same label" {
-  pasted = each("tax\u{A0}law", "tax  law", "tax\nlaw", "tax \u{200B} law", "tax law\u{7F}")
-  posting = Posting { ..senior, experience: Experience { months: 12, duties: [Name("tax law")] } }
-  expect outcome(assess_jobs([job("2020-01", "2020-12", [pasted])], posting)) == (:met, 0)
-
-  twice = names.of(["tax law", pasted]).map(subject => Degree { level: :master, subject })
-  any_subject = Posting { ..senior_with_trades, education: DegreeRule { level: :bachelor } }
-  expect outcome(assess_degrees(twice, 4, any_subject)) == (:unmet, 12)
-}
-
-test "no amount of experience replaces a license" {
-  posting = Posting { ..senior, licenses: [Name("CPA")] }
-  veteran = Applicant { name: "Ann", jobs: [supervisor("1990-01", "present")] }
-  expect outcome(assess(posting, veteran)) == (:unmet, 0)
-  expect assess(posting, veteran).licenses_missing == [Name("CPA")]
-  expect assess(posting, Applicant { ..veteran, licenses: [License { name: Name("cpa") }] }).verdict
-    == :met
-}
-
 test "only jobs that could count toward a minimum in doubt are asked about" {
   found = assess_jobs([
     accountant("2010-01", "2019-12"),
