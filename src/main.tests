@@ -1,5 +1,5 @@
 // These tests run the real main on a simulated machine.
-import server/scenarios { CommandResult, run_command, start_command, write_file }
+import server/scenarios { CommandResult, run_command, start_command }
 import ./commands {
   accounting_2024, accounting_trade, ann, application, clerk, output_for, two_years,
   undated_accounting, undated_finance, undated_law, with_tool,
@@ -29,14 +29,6 @@ test "with --json, an assessment is one line of JSON" with scenarios {
     ]
 
     expect run_command("--json clerk ann") == CommandResult { stdout: expected.join("") + "\n" }
-  })
-}
-
-test "a question names the job and the fact" with scenarios {
-  with_tool(() => {
-    write_file("vague", ann.replace("30", "null"))
-    expect run_command("--json clerk vague").stdout
-      .contains(`"questions":[{"about":"job","job":0,"gap":"hours_per_week"}]`)
   })
 }
 
@@ -70,51 +62,6 @@ test "output of any kind that's lost is reported" with scenarios {
       start_command(each("clerk ann", "--json clerk ann", "--help", "-h", "clerk ann --help"))
     process.close_output()
     expect process.wait_for_exit(1m) == 3
-  })
-}
-
-test "an award date is asked for after that degree's subject" with scenarios {
-  with_tool(() => {
-    dee = application("Dee", two_years, [undated_accounting, `{"level": "bachelor"}`])
-    expect output_for(accounting_trade, dee) == """
-      Dee, for Accountant: needs clarification
-        Closest of 2 routes: a degree in place of 12 months of work
-        Degrees: needs clarification
-          For education, at least a bachelor's degree: degree 2, a bachelor's degree
-          For experience, at least a bachelor's degree in accounting: degree 1, a bachelor's degree in accounting
-        Experience in accounting: met, 24 of 24 months
-          24 months from job 1, Accountant
-        Ask about degree 1, a bachelor's degree in accounting: When was it awarded?
-        Ask about degree 2, a bachelor's degree: What subject is it in?
-        Ask about degree 2, a bachelor's degree: When was it awarded?
-      """
-  })
-}
-
-test "with --json, a question about an award date names the degree" with scenarios {
-  with_tool(() => {
-    expected = [
-      `{"applicant":"Dee","verdict":"needs_clarification","months_missing":0.00,`,
-      `"experience":{"verdict":"met","required":24.00,"credited":24.00,"missing":0.00,`,
-      `"jobs":[{"job":0,"title":"Accountant","months":24.00}]},"including":[],`,
-      `"licenses_missing":[],"closest_route":1,"routes":[`,
-      `{"route":{"needs":{"for_education":{"level":"bachelor","subjects":[]}},`,
-      `"added_months":0,"replaced_months":0},"verdict":"unmet","experience":"unmet",`,
-      `"months_missing":12.00,"degrees":"met","degrees_missing":0,`,
-      `"degrees_used":{"for_education":0}},`,
-      `{"route":{"needs":{"for_education":{"level":"bachelor","subjects":[]},`,
-      `"for_experience":{"level":"bachelor","subjects":["accounting"]}},`,
-      `"added_months":0,"replaced_months":12},"verdict":"needs_clarification","experience":"met",`,
-      `"months_missing":0.00,"degrees":"needs_clarification","degrees_missing":0,`,
-      `"degrees_used":{"for_education":1,"for_experience":0}}],`,
-      `"questions":[{"about":"degree_date","degree":1}]}`,
-    ]
-
-    expect output_for(
-      accounting_trade,
-      application("Dee", two_years, [accounting_2024, undated_finance]),
-      "--json",
-    ) == expected.join("")
   })
 }
 

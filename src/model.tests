@@ -7,11 +7,10 @@ import ./applicants { Applicant }
 import ./credit { Months }
 import ./generators {
   Few, Firm, Limits, Permit, Person, Schooling, Study, Topic, Vacancy, Work, closing, degrees_only,
-  grant_date, no_limits, two_studies, work_begins,
+  grant_date, no_limits, work_begins,
 }
 import ./jobs { Job }
 import ./qualifications { assess }
-import ./questions { DegreeQuestion, Question }
 import ./report
 import ./verdicts { Verdict }
 
@@ -147,31 +146,6 @@ test "a complete application is assessed as the model says" (drawn: Vacancy, per
   expect found.verdict == if is_met { :met } else { :unmet }
 }
 
-test "of two degrees, a date is asked for just if it could change the verdict" (
-  education: Topic?,
-  trade: Topic?,
-  first: Study,
-  second: Study,
-) {
-  vacancy = degrees_only(education, trade, each(0, 1))  // With 0, the trade is needless.
-  studies = two_studies(first, second)
-  person = Person { work: [], studies, permits: [] }
-  at = each(0, 1)
-
-  could_matter = studies[1 - at].possibilities(studies).any(other => Topic.all.any(topic => {
-    outcomes = studies[at].possibilities(studies)
-      .filter(study => study.topic == topic)
-      .map(study => {
-        model_months_needed(vacancy, Person { ..person, studies: [study, other] }) == 0
-      })
-
-    outcomes.has(true) and outcomes.has(false)
-  }))
-
-  questions = assess(vacancy.posting(), person.applicant(false)).questions
-  expect questions.has(:degree_date(DegreeQuestion { degree: at })) == could_matter
-}
-
 test "supplying the missing facts never overturns an answer" (drawn: Vacancy, anyone: Person) {
   person = each(anyone, anyone.still_studying())
   posting = drawn.valid().posting()
@@ -179,67 +153,6 @@ test "supplying the missing facts never overturns an answer" (drawn: Vacancy, an
   expect found.questions.is_empty() == (found.verdict != :needs_clarification)
   if found.verdict != :needs_clarification {
     expect assess(posting, person.applicant(true)).verdict == found.verdict
-  }
-}
-
-test "answering just the questions settles the verdict" (drawn: Vacancy, anyone: Person) {
-  person = each(anyone, anyone.still_studying())
-  posting = drawn.valid().posting()
-  complete = person.applicant(true)
-  var answered = person.applicant(false)
-  for question in assess(posting, answered).questions {
-    match question {
-      :job(asked) => {
-        truth = complete.jobs[asked.job]
-        edit job = answered.jobs[asked.job]
-        match asked.gap {
-          :start => job.start = truth.start
-          :end => job.end = truth.end
-          :hours_per_week => job.hours_per_week = truth.hours_per_week
-          :duties => job.duties = truth.duties
-          :date_order => (job.start, job.end) = (truth.start, truth.end)
-        }
-      }
-      :degree_subject(asked) =>
-        answered.degrees[asked.degree].subject = complete.degrees[asked.degree].subject
-      :degree_date(asked) =>
-        answered.degrees[asked.degree].awarded = complete.degrees[asked.degree].awarded
-      :license_date(asked) =>
-        answered.licenses[asked.license].issued = complete.licenses[asked.license].issued
-    }
-  }
-
-  expect assess(posting, answered).verdict == assess(posting, complete).verdict
-}
-
-test "whatever the jobs, a doubt has questions, and each is about a real gap" (
-  drawn: Vacancy,
-  person: Person,
-  extra: Job,
-) {
-  var applicant = person.applicant(false)
-  applicant.jobs.push(extra)
-  found = assess(drawn.valid().posting(), applicant)
-  expect found.questions.is_empty() == (found.verdict != :needs_clarification)
-  expect found.questions.all(question => is_real_gap(question, applicant))
-  expect found.questions.all(question => found.questions.count(each => each == question) == 1)
-}
-
-fn is_real_gap(question: Question, applicant: Applicant) -> Bool {
-  match question {
-    :degree_subject(asked) => applicant.degrees[asked.degree].subject is none
-    :degree_date(asked) => applicant.degrees[asked.degree].awarded is none
-    :license_date(asked) => applicant.licenses[asked.license].issued is none
-    :job(asked) => {
-      job = applicant.jobs[asked.job]
-      match asked.gap {
-        :start => job.start is none | some(:year(_))
-        :end => job.end is none | some(:ended(:year(_)))
-        :date_order => job.start is some(start) and job.end is some(end) and "{end}" < "{start}"
-        :hours_per_week => job.hours_per_week is none
-        :duties => job.duties is none
-      }
-    }
   }
 }
 

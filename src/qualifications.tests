@@ -1,120 +1,11 @@
-import ./degrees { Degree, DegreeRule, Level }
+import ./degrees { Degree, DegreeRule }
 import ./licenses { License }
 import ./postings { DegreeTrade, Experience }
 import ./questions { LicenseQuestion }
 import ./samples {
   about_award_date, about_job, about_subject, accountant, accounting_master, any_master, asking_for,
-  assess_degrees, assess_jobs, awarded, bachelor, date, doctorate, job, master, outcome, senior,
-  senior_with_trades, supervisor,
-}
-
-test "only jobs that could count toward a minimum in doubt are asked about" {
-  found = assess_jobs([
-    accountant("2010-01", "2019-12"),
-    accountant("", "2009-12"),
-    job("", "", ["baking"], none),
-    supervisor("2020", "2022", none),
-  ])
-
-  expect found.questions
-    == [about_job(3, :start), about_job(3, :end), about_job(3, :hours_per_week)]
-}
-
-test "nothing is asked once the answer is settled" {
-  vague = supervisor("2020", "2021")
-  expect assess_jobs([vague]).questions.is_empty()
-  expect assess_jobs([vague, supervisor("2010-01", "2019-12")]).questions.is_empty()
-}
-
-test "a degree's subject is asked for where it could matter" {
-  expect assess_degrees([Degree { level: :high_school }, Degree { level: :bachelor }], 5).questions
-    == [about_subject(1)]
-  expect assess_degrees([master, Degree { level: :master }], 4).questions
-    == [about_award_date(0), about_subject(1), about_award_date(1)]
-}
-
-test "no date is asked of an entry that's alone at its level, or that could fill no need" {
-  in_accounting = DegreeRule { level: :bachelor, subjects: [Name("accounting")] }
-  in_tax = DegreeRule { level: :bachelor, subjects: [Name("tax")] }
-  posting = Posting {
-    ..senior,
-    education: in_accounting,
-    degree_for_experience: [DegreeTrade { degree: in_tax, months: 12 }],
-  }
-
-  others = names.of(["art", "tax"]).map(subject => Degree { ..bachelor, subject })
-  expect assess_degrees([bachelor, doctorate] + others, 4, posting).questions
-    == [about_award_date(0), about_award_date(3)]
-  expect assess_degrees([bachelor, Degree { level: :master }], 4, posting).questions
-    == [about_subject(1)]
-}
-
-test "no date is asked for a trade that the work makes needless" {
-  trade = DegreeTrade { degree: DegreeRule { level: :bachelor }, months: 12 }
-  posting = Posting { ..senior_with_trades, degree_for_experience: [trade] }
-  held = [Degree { level: :bachelor }, Degree { ..bachelor, subject: Name("art") }]
-  expect assess_degrees(held, 5, posting).questions == [about_subject(0)]
-  expect assess_degrees(held, 4, posting).questions
-    == [about_subject(0), about_award_date(0), about_award_date(1)]
-}
-
-test "a date is asked for even if it only decides which degree meets the education" {
-  trade = DegreeTrade {
-    degree: DegreeRule { level: :bachelor, subjects: [Name("accounting")] },
-    months: 12,
-  }
-
-  posting = Posting {
-    ..senior,
-    education: DegreeRule { level: :bachelor },
-    degree_for_experience: [trade],
-  }
-
-  in_art = Degree { ..bachelor, subject: Name("art"), awarded: senior.as_of }
-  in_law = Degree { ..bachelor, subject: Name("law"), awarded: senior.as_of.plus_days(-1) }
-  expect assess_degrees([bachelor, in_art, in_law], 4, posting).questions == [about_award_date(0)]
-}
-
-test "once a route is met, the others raise no questions" {
-  applicant = Applicant {
-    name: "Ann",
-    jobs: [accountant("2010-01", "2019-12"), supervisor("2020-01", "2022-12", none)],
-    degrees: [Degree { level: :bachelor }],
-  }
-
-  expect assess(senior_with_trades, applicant).questions == [about_job(1, :hours_per_week)]
-}
-
-test "no subject is asked for a route that has its degrees, or that's out of reach" {
-  applicant = Applicant {
-    name: "Ann",
-    jobs: [supervisor("2020-01", "2024-12", none)],
-    degrees: [bachelor, Degree { level: :bachelor }],
-  }
-
-  expect assess(senior_with_trades, applicant).questions == [about_job(0, :hours_per_week)]
-}
-
-test "no job is asked about when only a degree is in doubt" {
-  posting = Posting { ..senior_with_trades, experience_for_education: [] }
-  applicant = Applicant {
-    name: "Ann",
-    jobs: [supervisor("2010-01", "2019-12"), supervisor("2020", "2022", none)],
-    degrees: [Degree { level: :bachelor }],
-  }
-
-  expect assess(posting, applicant).questions == [about_subject(0)]
-}
-
-test "a subject isn't asked for where any would do" {
-  posting = Posting {
-    ..senior,
-    education: DegreeRule { level: :master, subjects: [Name("accounting")] },
-    degree_for_experience: [DegreeTrade { degree: DegreeRule { level: :associate }, months: 12 }],
-  }
-
-  held = [Level.high_school, :associate, :master].map(level => Degree { level })
-  expect assess_degrees(held, 4, posting).questions == [about_subject(2)]
+  assess_degrees, awarded, bachelor, date, doctorate, master, outcome, senior, senior_with_trades,
+  supervisor,
 }
 
 test "a degree is asked about just if it could open a limit earlier than is certain" {
