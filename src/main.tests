@@ -93,51 +93,3 @@ test "a report says which degree is missing" with scenarios {
       """
   })
 }
-
-test "with all three limits, only what could add a day is asked for" with scenarios {
-  with_tool(() => {
-    posting = """
-      \{"title": "Educator", "as_of": "2026-12-31",
-        "experience": \{"months": 24, "within_months": 60, "after_degree": \{"level": "master",
-        "subjects": ["nursing"]}, "after_license": "RN"}}
-      """
-
-    nia = """
-      \{"name": "Nia",
-        "jobs": [\{"title": "Nurse", "start": "2020-01", "end": "present", "hours_per_week": 40}],
-        "degrees": [\{"level": "bachelor"}, \{"level": "master"}],
-        "licenses": [\{"name": "RN"}]}
-      """
-
-    oz = """
-      \{"name": "Oz",
-        "jobs": [\{"title": "Nurse", "start": "2020-01", "end": "present", "hours_per_week": 40}],
-        "degrees": [\{"level": "master", "awarded": "2021-05-15"}, \{"level": "doctorate",
-        "subject": "nursing", "awarded": "2026-01-01"}],
-        "licenses": [\{"name": "RN"}, \{"name": "RN", "issued": "2019-07-01"}]}
-      """
-
-    expect output_for(posting, nia) == """
-      Nia, for Educator: needs clarification
-        Experience: needs clarification, 0 of 24 months, 24 missing
-          Within the last 60 months: from 2022-01-01
-          After at least a master's degree in nursing: date unknown
-          After license RN: date unknown
-          Left out by date: 84 months
-        Ask about degree 2, a master's degree: What subject is it in?
-        Ask about degree 2, a master's degree: When was it awarded?
-        Ask about license 1, RN: When was it issued?
-      """
-
-    expect output_for(posting, oz) == """
-      Oz, for Educator: needs clarification
-        Experience: needs clarification, 12 of 24 months, 12 missing
-          Within the last 60 months: from 2022-01-01
-          After at least a master's degree in nursing: from 2026-01-01
-          After license RN: from 2019-07-01
-          12 months from job 1, Nurse
-          Left out by date: 72 months
-        Ask about degree 1, a master's degree: What subject is it in?
-      """
-  })
-}

@@ -8,60 +8,12 @@ import ./degrees { DegreeRule, Level }
 import ./generators { Person, Study, Topic, Vacancy, degrees_only, two_studies }
 import ./model { model_months_needed }
 import ./names { Name }
-import ./postings { DegreeTrade }
+import ./postings { DegreeTrade, Experience }
 import ./qualifications { assess }
 import ./samples {
-  about_award_date, about_job, about_subject, accountant, assess_degrees, assess_jobs, bachelor,
-  doctorate, job, master, senior, senior_with_trades, supervisor,
-}
-
-test "of the degrees that may be pending, only one that a route lacks is asked about"
-    with scenarios {
-  with_tool(() => {
-    posting = """
-      \{"title": "Controller", "as_of": "2026-12-31", "education": \{"level": "bachelor"},
-        "experience": \{"months": 60}, "degree_for_experience": [
-          \{"degree": \{"level": "master", "subjects": ["accounting"]}, "months": 12}
-        ]}
-      """
-
-    four_years = [job_entry("Analyst", "2023-01", "present")]
-    dee = application("Dee", four_years, [
-      `{"level": "bachelor", "subject": "art", "awarded": "2020-05-15"}`,
-      `{"level": "bachelor", "subject": "law", "awarded": "2027-05-15"}`,
-      `{"level": "bachelor", "subject": "law"}`,
-      `{"level": "master", "subject": "accounting", "awarded": "2027-05-15"}`,
-      `{"level": "master", "subject": "accounting"}`,
-    ])
-
-    expect output_for(posting, dee) == """
-      Dee, for Controller: needs clarification
-        Closest of 2 routes: a degree in place of 12 months of work
-        Degrees: needs clarification
-          For education, at least a bachelor's degree: degree 1, a bachelor's degree in art
-          For experience, at least a master's degree in accounting: degree 5, a master's degree in accounting
-        Experience: met, 48 of 48 months
-          48 months from job 1, Analyst
-        Ask about degree 5, a master's degree in accounting: When was it awarded?
-      """
-
-    eve = application("Eve", four_years, [
-      `{"level": "bachelor", "subject": "law", "awarded": "2027-05-15"}`,
-      `{"level": "bachelor"}`,
-      `{"level": "master", "subject": "accounting", "awarded": "2020-05-15"}`,
-    ])
-
-    expect output_for(posting, eve) == """
-      Eve, for Controller: needs clarification
-        Closest of 2 routes: a degree in place of 12 months of work
-        Degrees: needs clarification
-          For education, at least a bachelor's degree: degree 2, a bachelor's degree
-          For experience, at least a master's degree in accounting: degree 3, a master's degree in accounting
-        Experience: met, 48 of 48 months
-          48 months from job 1, Analyst
-        Ask about degree 2, a bachelor's degree: When was it awarded?
-      """
-  })
+  about_award_date, about_job, about_subject, accountant, accounting_master, any_master, asking_for,
+  assess_degrees, assess_jobs, awarded, bachelor, date, doctorate, job, master, outcome, senior,
+  senior_with_trades, supervisor,
 }
 
 test "nothing is asked once the answer is settled" {
@@ -342,5 +294,202 @@ test "with --json, a question about an award date names the degree" with scenari
       application("Dee", two_years, [accounting_2024, undated_finance]),
       "--json",
     ) == expected.join("")
+  })
+}
+
+// About a degree that may not be awarded yet.
+
+const later_bachelor = awarded(bachelor, "2027-01-01")
+const later_master = awarded(master, "2027-01-01")
+
+// Any bachelor's and five years, and a master's in accounting replaces one of them.
+const with_one_trade = Posting {
+  ..senior,
+  education: DegreeRule { level: :bachelor },
+  degree_for_experience: [DegreeTrade { degree: accounting_master, months: 12 }],
+}
+
+test "a degree in doubt is asked for its subject only where that could matter" {
+  vague = Degree { level: :bachelor }
+  expect assess_degrees([later_bachelor, vague, vague], 5, with_one_trade).questions
+    == [about_award_date(1), about_award_date(2)]
+  expect assess_degrees([later_bachelor, vague, master], 4, with_one_trade).questions
+    == [about_award_date(1)]
+  expect assess_degrees([later_bachelor, vague], 5).questions
+    == [about_subject(1), about_award_date(1)]
+}
+
+test "a degree in doubt isn't asked about for a need that another certainly fills" {
+  held = [later_bachelor, bachelor, later_master, master]
+  expect assess_degrees(held, 4, with_one_trade).questions
+    == [about_award_date(1), about_award_date(3)]
+  expect assess_degrees(held + [awarded(bachelor, "2020-01-01")], 4, with_one_trade).questions
+    == [about_award_date(3)]
+}
+
+test "a degree in doubt is asked about if it could free another for a trade" {
+  found =
+    assess_degrees([later_bachelor, bachelor, awarded(master, "2020-01-01")], 4, with_one_trade)
+  expect outcome(found) == (:needs_clarification, 0) and found.questions == [about_award_date(1)]
+}
+
+test "a degree in doubt isn't asked about if it could fill no need" {
+  held = [later_bachelor, Degree { ..bachelor, subject: Name("art") }, bachelor]
+  expect assess_degrees(held, 5).questions == [about_award_date(2)]
+}
+
+test "of the degrees that may be pending, only one that a route lacks is asked about"
+    with scenarios {
+  with_tool(() => {
+    posting = """
+      \{"title": "Controller", "as_of": "2026-12-31", "education": \{"level": "bachelor"},
+        "experience": \{"months": 60}, "degree_for_experience": [
+          \{"degree": \{"level": "master", "subjects": ["accounting"]}, "months": 12}
+        ]}
+      """
+
+    four_years = [job_entry("Analyst", "2023-01", "present")]
+    dee = application("Dee", four_years, [
+      `{"level": "bachelor", "subject": "art", "awarded": "2020-05-15"}`,
+      `{"level": "bachelor", "subject": "law", "awarded": "2027-05-15"}`,
+      `{"level": "bachelor", "subject": "law"}`,
+      `{"level": "master", "subject": "accounting", "awarded": "2027-05-15"}`,
+      `{"level": "master", "subject": "accounting"}`,
+    ])
+
+    expect output_for(posting, dee) == """
+      Dee, for Controller: needs clarification
+        Closest of 2 routes: a degree in place of 12 months of work
+        Degrees: needs clarification
+          For education, at least a bachelor's degree: degree 1, a bachelor's degree in art
+          For experience, at least a master's degree in accounting: degree 5, a master's degree in accounting
+        Experience: met, 48 of 48 months
+          48 months from job 1, Analyst
+        Ask about degree 5, a master's degree in accounting: When was it awarded?
+      """
+
+    eve = application("Eve", four_years, [
+      `{"level": "bachelor", "subject": "law", "awarded": "2027-05-15"}`,
+      `{"level": "bachelor"}`,
+      `{"level": "master", "subject": "accounting", "awarded": "2020-05-15"}`,
+    ])
+
+    expect output_for(posting, eve) == """
+      Eve, for Controller: needs clarification
+        Closest of 2 routes: a degree in place of 12 months of work
+        Degrees: needs clarification
+          For education, at least a bachelor's degree: degree 2, a bachelor's degree
+          For experience, at least a master's degree in accounting: degree 3, a master's degree in accounting
+        Experience: met, 48 of 48 months
+          48 months from job 1, Analyst
+        Ask about degree 2, a bachelor's degree: When was it awarded?
+      """
+  })
+}
+
+// About what could open a limit earlier.
+
+test "a degree is asked about just if it could open a limit earlier than is certain" {
+  vague = Degree { level: :master }
+  held = [
+    awarded(master, "2026-01-01"),
+    awarded(vague, "2026-01-01"),
+    awarded(vague, "2025-12-31"),
+    doctorate,
+    vague,
+  ]
+
+  expect assess_degrees(held, 9, asking_for(Experience {
+    months: 24,
+    after_degree: accounting_master,
+  })).questions == [about_subject(2), about_subject(4), about_award_date(4)]
+
+  expect assess_degrees(held, 9, asking_for(Experience {
+    months: 24,
+    after_degree: any_master,
+  })).questions == [about_award_date(3), about_award_date(4)]
+}
+
+test "a fact that several minimums need is asked for once" {
+  var posting = copy senior_with_trades
+  posting.experience.after_degree = accounting_master
+  posting.experience.including[0].after_degree = accounting_master
+  expect assess_degrees([Degree { level: :master }], 5, posting).questions
+    == [about_subject(0), about_award_date(0)]
+}
+
+test "a part that's in doubt asks about the total's limits, though the total is met" {
+  var posting = copy senior
+  posting.experience.after_degree = any_master
+  applicant = Applicant {
+    name: "Ann",
+    jobs: [supervisor("2010-01", "2014-12"), accountant("2020-01", "present")],
+    degrees: [awarded(doctorate, "2020-01-01"), master],
+  }
+
+  found = assess(posting, applicant)
+  expect found.experience.verdict == :met and found.questions == [about_award_date(1)]
+}
+
+test "a license's date is asked for only if it could add a day that the other limits allow" {
+  posting = asking_for(Experience { months: 24, within_months: 60, after_license: Name("CPA") })
+  undated = License { name: Name("cpa"), expires: date("2010-01-01") }
+  var applicant = Applicant {
+    name: "Ann",
+    jobs: [accountant("2010-01", "present", none)],
+    licenses: [License { name: Name("CPA"), issued: date("2022-01-01") }, undated],
+  }
+
+  expect assess(posting, applicant).questions == [about_job(0, :hours_per_week)]
+  applicant.licenses[0].issued = date("2022-01-02")
+  expect assess(posting, applicant).questions
+    == [about_job(0, :hours_per_week), :license_date(LicenseQuestion { license: 1 })]
+}
+
+test "with all three limits, only what could add a day is asked for" with scenarios {
+  with_tool(() => {
+    posting = """
+      \{"title": "Educator", "as_of": "2026-12-31",
+        "experience": \{"months": 24, "within_months": 60, "after_degree": \{"level": "master",
+        "subjects": ["nursing"]}, "after_license": "RN"}}
+      """
+
+    nia = """
+      \{"name": "Nia",
+        "jobs": [\{"title": "Nurse", "start": "2020-01", "end": "present", "hours_per_week": 40}],
+        "degrees": [\{"level": "bachelor"}, \{"level": "master"}],
+        "licenses": [\{"name": "RN"}]}
+      """
+
+    oz = """
+      \{"name": "Oz",
+        "jobs": [\{"title": "Nurse", "start": "2020-01", "end": "present", "hours_per_week": 40}],
+        "degrees": [\{"level": "master", "awarded": "2021-05-15"}, \{"level": "doctorate",
+        "subject": "nursing", "awarded": "2026-01-01"}],
+        "licenses": [\{"name": "RN"}, \{"name": "RN", "issued": "2019-07-01"}]}
+      """
+
+    expect output_for(posting, nia) == """
+      Nia, for Educator: needs clarification
+        Experience: needs clarification, 0 of 24 months, 24 missing
+          Within the last 60 months: from 2022-01-01
+          After at least a master's degree in nursing: date unknown
+          After license RN: date unknown
+          Left out by date: 84 months
+        Ask about degree 2, a master's degree: What subject is it in?
+        Ask about degree 2, a master's degree: When was it awarded?
+        Ask about license 1, RN: When was it issued?
+      """
+
+    expect output_for(posting, oz) == """
+      Oz, for Educator: needs clarification
+        Experience: needs clarification, 12 of 24 months, 12 missing
+          Within the last 60 months: from 2022-01-01
+          After at least a master's degree in nursing: from 2026-01-01
+          After license RN: from 2019-07-01
+          12 months from job 1, Nurse
+          Left out by date: 72 months
+        Ask about degree 1, a master's degree: What subject is it in?
+      """
   })
 }
