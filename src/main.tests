@@ -1,4 +1,4 @@
-// These tests run the real main on a simulated machine.
+// The command's arguments, output and exit codes. refusals.tests has the files that it refuses.
 import server/scenarios { CommandResult, run_command, start_command }
 import ./commands {
   accounting_2024, accounting_trade, ann, application, clerk, output_for, two_years,
@@ -62,34 +62,5 @@ test "output of any kind that's lost is reported" with scenarios {
       start_command(each("clerk ann", "--json clerk ann", "--help", "-h", "clerk ann --help"))
     process.close_output()
     expect process.wait_for_exit(1m) == 3
-  })
-}
-
-test "a report says which degree is missing" with scenarios {
-  with_tool(() => {
-    posting = accounting_trade
-      .replace(`"bachelor", "subjects": ["accounting"]}`, `"master"}`)
-      .replace(`"bachelor"}`, `"bachelor", "subjects": ["accounting"]}`)
-
-    expect output_for(posting, application("Gus", two_years, [
-      `{"level": "master", "subject": "art"}`,
-    ])) == """
-      Gus, for Accountant: unmet
-        Closest of 2 routes: a degree in place of 12 months of work
-        Degrees: unmet, 1 missing
-          For education, at least a bachelor's degree in accounting: missing
-          For experience, at least a master's degree: degree 1, a master's degree in art
-        Experience in accounting: met, 24 of 24 months
-          24 months from job 1, Accountant
-      """
-
-    expect output_for(posting, application("Max", two_years)) == """
-      Max, for Accountant: unmet
-        Closest of 2 routes: no trade
-        Degrees: unmet, 1 missing
-          For education, at least a bachelor's degree in accounting: missing
-        Experience in accounting: unmet, 24 of 36 months, 12 missing
-          24 months from job 1, Accountant
-      """
   })
 }

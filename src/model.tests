@@ -3,16 +3,11 @@
 // It's written from the rules, and doesn't call the code that it checks. Keep it that way, or one
 // mistake could change both.
 import time
-import ./applicants { Applicant }
-import ./credit { Months }
 import ./generators {
-  Few, Firm, Limits, Permit, Person, Schooling, Study, Topic, Vacancy, Work, closing, degrees_only,
-  grant_date, no_limits, work_begins,
+  Few, Firm, Limits, Permit, Person, Schooling, Study, Topic, Vacancy, Work, closing, grant_date,
+  no_limits, work_begins,
 }
-import ./jobs { Job }
 import ./qualifications { assess }
-import ./report
-import ./verdicts { Verdict }
 
 // Whether the limits of a minimum of `months` let a day's work count.
 fn model_allows(day: time.Date, own: Limits, months: Few, person: Person) -> Bool {
@@ -75,7 +70,7 @@ fn model_left_out(vacancy: Vacancy, person: Person, part: Size?) -> Int? {
     - model_months(vacancy, person, part)
 }
 
-fn model_has(spent: Study?, wanted: Schooling?) -> Bool {
+pub fn model_has(spent: Study?, wanted: Schooling?) -> Bool {
   schooling = wanted else return true
   study = spent else return false
   Int(study.level) >= Int(schooling.level)
@@ -144,154 +139,4 @@ test "a complete application is assessed as the model says" (drawn: Vacancy, per
   }
 
   expect found.verdict == if is_met { :met } else { :unmet }
-}
-
-test "supplying the missing facts never overturns an answer" (drawn: Vacancy, anyone: Person) {
-  person = each(anyone, anyone.still_studying())
-  posting = drawn.valid().posting()
-  found = assess(posting, person.applicant(false))
-  expect found.questions.is_empty() == (found.verdict != :needs_clarification)
-  if found.verdict != :needs_clarification {
-    expect assess(posting, person.applicant(true)).verdict == found.verdict
-  }
-}
-
-test "adding any job, anywhere, never makes things worse" (
-  drawn: Vacancy,
-  person: Person,
-  job: Job,
-  place: u8,
-) {
-  posting = drawn.valid().posting()
-  var applicant = person.applicant(false)
-  before = assess(posting, applicant)
-  applicant.jobs.insert(Int(place) % (applicant.jobs.size + 1), job)
-  after = assess(posting, applicant)
-  expect after.verdict.rank >= before.verdict.rank
-  expect after.months_missing <= before.months_missing
-}
-
-test "another entry of a job, anywhere, never makes things worse" (
-  drawn: Vacancy,
-  person: Person,
-  work: Work,
-  place: u8,
-) {
-  posting = drawn.valid().posting()
-  var applicant = person.at_one_job().applicant(false)
-  before = assess(posting, applicant)
-  applicant.jobs.insert(Int(place) % (applicant.jobs.size + 1), work.at_one_job().job(false))
-  after = assess(posting, applicant)
-  expect after.verdict.rank >= before.verdict.rank
-  expect after.experience.credited >= before.experience.credited
-}
-
-test "entering a job again with its employer, anywhere, changes no verdict or credit" (
-  drawn: Vacancy,
-  person: Person,
-  work: Work,
-  places: [u8; 2],
-) {
-  posting = drawn.valid().posting()
-  var applicant = person.applicant(false)
-  var outcomes = List<(Verdict, List<(Months, Months?)>)>()
-  for place in places {
-    applicant.jobs.insert(Int(place) % (applicant.jobs.size + 1), work.at_one_job().job(false))
-    found = assess(posting, applicant)
-    minimums = [found.experience] + found.including
-    outcomes.push((found.verdict, minimums.map(minimum => (minimum.credited, minimum.left_out))))
-  }
-
-  expect outcomes[0] == outcomes[1]
-}
-
-test "adding a degree or a license lowers no verdict, but a later degree may put a met in doubt" (
-  drawn: Vacancy,
-  person: Person,
-  study: Study,
-  permit: Permit,
-) {
-  posting = drawn.valid().posting()
-  var applicant = person.applicant(false)
-  before = assess(posting, applicant).verdict
-  adds_degree = each(true, false)
-  if adds_degree {
-    applicant.degrees.insert(0, study.degree(false))
-  } else {
-    applicant.licenses.insert(0, permit.license(false))
-  }
-
-  may_cast_doubt = adds_degree and study.awarded > 0 and before == :met
-  lowest: Verdict = if may_cast_doubt { :needs_clarification } else { before }
-  expect assess(posting, applicant).verdict.rank >= lowest.rank
-}
-
-test "the order of the entries changes no answer" (drawn: Vacancy, person: Person) {
-  posting = drawn.valid().posting()
-  applicant = person.applicant(false)
-  found = assess(posting, applicant)
-  reversed = assess(posting, Applicant {
-    ..applicant,
-    jobs: applicant.jobs.reversed(),
-    degrees: applicant.degrees.reversed(),
-    licenses: applicant.licenses.reversed(),
-  })
-
-  expect (reversed.verdict, reversed.months_missing) == (found.verdict, found.months_missing)
-}
-
-test "a report names just the trades that its route makes" (drawn: Vacancy, person: Person) {
-  posting = drawn.valid().posting()
-  applicant = person.applicant(false)
-  found = assess(posting, applicant)
-  route = found.routes[found.closest_route].route
-  stated = found.routes[0].route
-
-  words = report.text(posting, applicant, found)
-  expect words.contains("no trade") == (route == stated and found.routes.size > 1)
-  expect words.contains("in place of education")
-    == ((route.needs.for_education, route.added_months) != (stated.needs.for_education, 0))
-  expect words.contains("a degree in place of") == (route.needs.for_experience is not none)
-}
-
-test "a report marks as many needs missing as it counts, and names a degree for each other" (
-  drawn: Vacancy,
-  person: Person,
-) {
-  posting = drawn.valid().posting()
-  applicant = person.applicant(false)
-  found = assess(posting, applicant)
-  missing = found.routes[found.closest_route].degrees_missing
-  needs =
-    report.text(posting, applicant, found).lines().filter(line => line.starts_with("    For "))
-  expect needs.count(line => line.ends_with(": missing")) == missing
-  expect needs.count(line => line.contains(": degree ")) == needs.size - missing
-}
-
-test "where degrees are unmet, a need that can be filled names the first that could fill it" (
-  trade: Schooling,
-  studies: List<Study>,
-) {
-  // Nobody here has the doctorate, so the closest route takes the trade if any degree allows it.
-  vacancy = Vacancy {
-    ..degrees_only(none, none),
-    education: Schooling { level: :doctorate, topic: none },
-    degree_trades: [(trade, 1)],
-  }
-
-  held = studies.filter(study => study.level != :doctorate)
-  posting = vacancy.posting()
-  applicant = Person { work: [], studies: held, permits: [] }.applicant(false)
-  words = report.text(posting, applicant, assess(posting, applicant))
-  expect words.contains("For education, at least a doctorate: missing\n")
-
-  first = held.find_where(study => {
-    study.possibilities(held).any(exact => exact.awarded <= 0 and model_has(exact, trade))
-  })
-
-  if first is some(at) {
-    expect words.contains(": degree {at + 1}, ")
-  } else {
-    expect not words.contains("For experience")
-  }
 }

@@ -1,5 +1,11 @@
+// How an assessment is worded.
+import server/scenarios
+import ./commands { accounting_trade, application, output_for, two_years, with_tool }
+import ./generators { Person, Schooling, Study, Vacancy, degrees_only }
 import ./licenses { License }
+import ./model { model_has }
 import ./postings { ExperienceTrade, Part }
+import ./qualifications { assess }
 import ./samples { accountant, senior, senior_with_trades, supervisor }
 
 fn report_on(posting: Posting, applicant: Applicant) -> Text {
@@ -114,4 +120,88 @@ test "a part shows what the total's limit leaves out, but doesn't repeat the lim
         Left out by date: 1 month
 
     """
+}
+
+test "a report says which degree is missing" with scenarios {
+  with_tool(() => {
+    posting = accounting_trade
+      .replace(`"bachelor", "subjects": ["accounting"]}`, `"master"}`)
+      .replace(`"bachelor"}`, `"bachelor", "subjects": ["accounting"]}`)
+
+    expect output_for(posting, application("Gus", two_years, [
+      `{"level": "master", "subject": "art"}`,
+    ])) == """
+      Gus, for Accountant: unmet
+        Closest of 2 routes: a degree in place of 12 months of work
+        Degrees: unmet, 1 missing
+          For education, at least a bachelor's degree in accounting: missing
+          For experience, at least a master's degree: degree 1, a master's degree in art
+        Experience in accounting: met, 24 of 24 months
+          24 months from job 1, Accountant
+      """
+
+    expect output_for(posting, application("Max", two_years)) == """
+      Max, for Accountant: unmet
+        Closest of 2 routes: no trade
+        Degrees: unmet, 1 missing
+          For education, at least a bachelor's degree in accounting: missing
+        Experience in accounting: unmet, 24 of 36 months, 12 missing
+          24 months from job 1, Accountant
+      """
+  })
+}
+
+test "a report names just the trades that its route makes" (drawn: Vacancy, person: Person) {
+  posting = drawn.valid().posting()
+  applicant = person.applicant(false)
+  found = assess(posting, applicant)
+  route = found.routes[found.closest_route].route
+  stated = found.routes[0].route
+
+  words = text(posting, applicant, found)
+  expect words.contains("no trade") == (route == stated and found.routes.size > 1)
+  expect words.contains("in place of education")
+    == ((route.needs.for_education, route.added_months) != (stated.needs.for_education, 0))
+  expect words.contains("a degree in place of") == (route.needs.for_experience is not none)
+}
+
+test "a report marks as many needs missing as it counts, and names a degree for each other" (
+  drawn: Vacancy,
+  person: Person,
+) {
+  posting = drawn.valid().posting()
+  applicant = person.applicant(false)
+  found = assess(posting, applicant)
+  missing = found.routes[found.closest_route].degrees_missing
+  needs = text(posting, applicant, found).lines().filter(line => line.starts_with("    For "))
+  expect needs.count(line => line.ends_with(": missing")) == missing
+  expect needs.count(line => line.contains(": degree ")) == needs.size - missing
+}
+
+test "where degrees are unmet, a need that can be filled names the first that could fill it" (
+  trade: Schooling,
+  studies: List<Study>,
+) {
+  // Nobody here has the doctorate, so the closest route takes the trade if any degree allows it.
+  vacancy = Vacancy {
+    ..degrees_only(none, none),
+    education: Schooling { level: :doctorate, topic: none },
+    degree_trades: [(trade, 1)],
+  }
+
+  held = studies.filter(study => study.level != :doctorate)
+  posting = vacancy.posting()
+  applicant = Person { work: [], studies: held, permits: [] }.applicant(false)
+  words = text(posting, applicant, assess(posting, applicant))
+  expect words.contains("For education, at least a doctorate: missing\n")
+
+  first = held.find_where(study => {
+    study.possibilities(held).any(exact => exact.awarded <= 0 and model_has(exact, trade))
+  })
+
+  if first is some(at) {
+    expect words.contains(": degree {at + 1}, ")
+  } else {
+    expect not words.contains("For experience")
+  }
 }
