@@ -1,3 +1,4 @@
+// Which degrees fit, which are two and not one, and which may not be awarded yet.
 import server/scenarios
 import ./commands {
   accounting_2024, accounting_trade, application, job_entry, output_for, two_years,
@@ -9,7 +10,6 @@ import ./postings { DegreeTrade, Posting }
 import ./qualifications { assess }
 import ./samples { assess_degrees, master, outcome, senior }
 
-// Which degrees fit, which are two and not one, and which may not be awarded yet.
 const closing = time.Date { year: 2026, month: 6, day: 15 }
 const in_law = DegreeRule { level: :bachelor, subjects: [Name("law")] }
 const bachelor_of_law = Degree { level: :bachelor, subject: Name("Law") }
@@ -91,10 +91,8 @@ const finance_2020 = `{"level": "bachelor", "subject": "finance", "awarded": "20
 
 test "a double major is one degree" with scenarios {
   with_tool(() => {
-    expect output_for(accounting_trade, application("Dee", two_years, [
-      accounting_2024,
-      finance_2024,
-    ])) == """
+    dee = application("Dee", two_years, [accounting_2024, finance_2024])
+    expect output_for(accounting_trade, dee) == """
       Dee, for Accountant: unmet
         Closest of 2 routes: no trade
         Degrees: met
@@ -107,10 +105,8 @@ test "a double major is one degree" with scenarios {
 
 test "two subjects and two award dates make two degrees" with scenarios {
   with_tool(() => {
-    expect output_for(accounting_trade, application("Hal", two_years, [
-      accounting_2024,
-      finance_2020,
-    ])) == """
+    hal = application("Hal", two_years, [accounting_2024, finance_2020])
+    expect output_for(accounting_trade, hal) == """
       Hal, for Accountant: met
         Closest of 2 routes: a degree in place of 12 months of work
         Degrees: met

@@ -1,9 +1,6 @@
 // The command's arguments, output and exit codes. refusals.tests has the files that it refuses.
 import server/scenarios { CommandResult, run_command, start_command }
-import ./commands {
-  accounting_2024, accounting_trade, ann, application, clerk, output_for, two_years,
-  undated_accounting, undated_finance, undated_law, with_tool,
-}
+import ./commands { application, clerk, output_for, with_tool }
 
 test "an assessment is printed in words, and ends with a blank line" with scenarios {
   with_tool(() => {

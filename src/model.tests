@@ -4,8 +4,8 @@
 // mistake could change both.
 import time
 import ./generators {
-  Few, Firm, Limits, Permit, Person, Schooling, Study, Topic, Vacancy, Work, closing, grant_date,
-  no_limits, work_begins,
+  Few, Firm, Limits, Person, Schooling, Study, Vacancy, Work, closing, grant_date, no_limits,
+  work_begins,
 }
 import ./qualifications { assess }
 

@@ -1,10 +1,10 @@
+// Which labels match.
 import server/scenarios
 import ./commands { output_for, with_tool }
 import ./degrees { Degree, DegreeRule }
 import ./postings { Experience, Posting }
 import ./samples { assess_degrees, assess_jobs, job, outcome, senior, senior_with_trades }
 
-// Which labels match.
 type Look = space | nothing | something
 
 // How a character looks to someone who reads a label, going by its Unicode category.

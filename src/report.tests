@@ -128,9 +128,8 @@ test "a report says which degree is missing" with scenarios {
       .replace(`"bachelor", "subjects": ["accounting"]}`, `"master"}`)
       .replace(`"bachelor"}`, `"bachelor", "subjects": ["accounting"]}`)
 
-    expect output_for(posting, application("Gus", two_years, [
-      `{"level": "master", "subject": "art"}`,
-    ])) == """
+    gus = application("Gus", two_years, [`{"level": "master", "subject": "art"}`])
+    expect output_for(posting, gus) == """
       Gus, for Accountant: unmet
         Closest of 2 routes: a degree in place of 12 months of work
         Degrees: unmet, 1 missing
