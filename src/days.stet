@@ -97,6 +97,64 @@ pub proof fn earns_day_by_day(
   credit.idle_work(stints, full_time, day_span(scope.as_of).to, credit.end_of_time)
 }
 
+// On any day, an entry adds all of its hours to the rest of the history, up to full time, unless
+// another entry of the same job has hours that day too.
+pub proof fn another_job_adds_its_hours(
+  day: time.Date,
+  history: [Job],
+  added: Size,
+  scope: Scope,
+  full_time: FullTimeHours,
+  reading: Reading,
+) {
+  require added < history.size
+
+  spec job = history[added]
+  spec others = history.without(added)
+
+  require job.key() is none or every other in others {
+    other.key() != job.key() or hours_on(day, other, scope, reading) == 0
+  }
+
+  spec rest = rate_on(day, others, scope, full_time, reading)
+  claim rate_on(day, history, scope, full_time, reading)
+    == min(full_time.units, rest + hours_on(day, job, scope, reading))
+
+  entry_adds_its_extra(day, history, added, scope, reading)
+}
+
+// If no entry names an employer, each day earns the sum of all their hours, up to full time.
+pub proof fn entries_with_no_employer_add_up(
+  day: time.Date,
+  history: [Job],
+  scope: Scope,
+  full_time: FullTimeHours,
+  reading: Reading,
+) {
+  require every job in history { job.employer is none }
+  claim rate_on(day, history, scope, full_time, reading)
+    == min(full_time.units, history.sum(job => hours_on(day, job, scope, reading)))
+}
+
+// On any day, an entry adds just the hours that it has beyond the other entries of its job.
+pub proof fn entry_adds_its_extra(
+  day: time.Date,
+  history: [Job],
+  added: Size,
+  scope: Scope,
+  reading: Reading,
+) {
+  require added < history.size
+
+  spec entries = entries_on(day, history, scope, reading)
+  spec others = entries_on(day, history.without(added), scope, reading)
+  claim overlaps.combined(entries)
+    == overlaps.combined(others) + overlaps.extra(entries[added], others)
+
+  overlaps.adds_its_extra(entries, added)
+  prove entries.without(added) == others
+}
+
 // Whether a job has no day through `as_of`, even on the generous reading.
 pub spec fn is_after(as_of: time.Date, job: Job) -> Bool {
   job.start is some(start) and start.first_day() > as_of and not has_dates_out_of_order(job)

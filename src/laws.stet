@@ -1,4 +1,4 @@
-// Rules that compare two assessments of the same applicant.
+// What a change to an application or a posting can and can't do to its assessment.
 import time
 import ./applicants { Applicant }
 import ./calendar { Tick }
@@ -99,48 +99,9 @@ pub proof fn entering_a_job_again_changes_nothing(
   same_months_qualify_alike(posting, before, after, :generous)
 }
 
-// On any day, an entry adds all of its hours to the rest of the history, up to full time, unless
-// another entry of the same job has hours that day too.
-pub proof fn another_job_adds_its_hours(
-  day: time.Date,
-  history: [Job],
-  added: Size,
-  scope: Scope,
-  full_time: FullTimeHours,
-  reading: Reading,
-) {
-  require added < history.size
-
-  spec job = history[added]
-  spec others = history.without(added)
-
-  require job.key() is none or every other in others {
-    other.key() != job.key() or days.hours_on(day, other, scope, reading) == 0
-  }
-
-  spec rest = days.rate_on(day, others, scope, full_time, reading)
-  claim days.rate_on(day, history, scope, full_time, reading)
-    == min(full_time.units, rest + days.hours_on(day, job, scope, reading))
-
-  entry_adds_its_extra(day, history, added, scope, reading)
-}
-
-// If no entry names an employer, each day earns the sum of all their hours, up to full time.
-pub proof fn entries_with_no_employer_add_up(
-  day: time.Date,
-  history: [Job],
-  scope: Scope,
-  full_time: FullTimeHours,
-  reading: Reading,
-) {
-  require every job in history { job.employer is none }
-  claim days.rate_on(day, history, scope, full_time, reading)
-    == min(full_time.units, history.sum(job => days.hours_on(day, job, scope, reading)))
-}
-
 // Any degree or any license may be added, anywhere in its list. That never makes a verdict "unmet",
 // and only a degree that's awarded after `as_of` can lower one.
-pub proof fn adding_a_degree_or_license_never_hurts(
+pub proof fn adding_a_degree_or_license_never_disqualifies(
   posting: Posting,
   before: Applicant,
   after: Applicant,
@@ -506,7 +467,7 @@ proof fn earlier_hours_stay(before: [Job], after: [Job], at: Size, scope: Scope,
       prove days.entries_on(day, before, scope, reading)
         == days.entries_on(day, after, scope, reading)
     } else {
-      entry_adds_its_extra(day, after, at, scope, reading)
+      days.entry_adds_its_extra(day, after, at, scope, reading)
     }
   }
 }
@@ -665,29 +626,11 @@ proof fn earlier_work_is_ignored(
       overlaps.combined(days.entries_on(day, history.without(added), scope, :strict))
         == overlaps.combined(days.entries_on(day, history, scope, :strict))
     } by {
-      entry_adds_its_extra(day, history, added, scope, :strict)
+      days.entry_adds_its_extra(day, history, added, scope, :strict)
     }
 
     days.same_hours_earn_the_same(history.without(added), history, scope, full_time, :strict)
   }
-}
-
-proof fn entry_adds_its_extra(
-  day: time.Date,
-  history: [Job],
-  added: Size,
-  scope: Scope,
-  reading: Reading,
-) {
-  require added < history.size
-
-  spec entries = days.entries_on(day, history, scope, reading)
-  spec others = days.entries_on(day, history.without(added), scope, reading)
-  claim overlaps.combined(entries)
-    == overlaps.combined(others) + overlaps.extra(entries[added], others)
-
-  overlaps.adds_its_extra(entries, added)
-  prove entries.without(added) == others
 }
 
 spec fn is_entered_again(history: [Job], at: Size) -> Bool {
@@ -719,7 +662,7 @@ proof fn second_entry_is_ignored(
         == overlaps.combined(days.entries_on(day, history, scope, reading))
     } by {
       // It has no hours beyond those of the entry that it copies.
-      entry_adds_its_extra(day, history, added, scope, reading)
+      days.entry_adds_its_extra(day, history, added, scope, reading)
     }
 
     days.same_hours_earn_the_same(others, history, scope, full_time, reading)
