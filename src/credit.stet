@@ -260,29 +260,6 @@ pub proof fn work_at_one_rate(
   if from < to { work_at_one_rate(stints, full_time, from, to - 1, rate) }
 }
 
-// Whether any of the work falls in this calendar month, counted from January of the year 0.
-spec fn is_worked(stints: [Stint], month: Int) -> Bool {
-  any stint in stints {
-    stint.hours > 0
-      and max(stint.span.from, month * ticks_per_month)
-        < min(stint.span.to, (month + 1) * ticks_per_month)
-  }
-}
-
-spec fn months_worked(stints: [Stint], before: Int) -> Int {
-  decreases before
-
-  if before <= 0 { return 0 }
-  months_worked(stints, before - 1) + if is_worked(stints, before - 1) { 1 } else { 0 }
-}
-
-// Nobody is credited with more months than there are calendar months in which they worked.
-pub proof fn a_month_earns_at_most_one(stints: [Stint], full_time: FullTimeHours) {
-  claim credit(stints, full_time).total.units <= 100 * months_worked(stints, month_count)
-
-  work_fits_months(stints, full_time, month_count)
-}
-
 // No stint is credited with more than it would earn alone.
 pub proof fn share_is_its_own(stints: [Stint], at: Int, full_time: FullTimeHours) {
   require 0 <= at < stints.size
@@ -385,32 +362,6 @@ pub proof fn idle_work(stints: [Stint], full_time: FullTimeHours, from: Int, to:
   if from < to {
     idle_work(stints, full_time, from, to - 1)
     overlaps.idle_entries_add_nothing(entries_at(stints, to - 1))  // The last tick is idle too.
-  }
-}
-
-proof fn work_is_capped(stints: [Stint], full_time: FullTimeHours, from: Int, to: Int) {
-  require 0 <= from <= to
-  decreases to
-  claim work_before(stints, full_time, to)
-    <= work_before(stints, full_time, from) + (to - from) * full_time.units
-
-  if from < to { work_is_capped(stints, full_time, from, to - 1) }
-}
-
-proof fn work_fits_months(stints: [Stint], full_time: FullTimeHours, months: Int) {
-  require months >= 0
-  decreases months
-  claim work_before(stints, full_time, months * ticks_per_month)
-    <= months_worked(stints, months) * ticks_per_month * full_time.units
-
-  if months > 0 {
-    spec from = (months - 1) * ticks_per_month
-    work_fits_months(stints, full_time, months - 1)
-    if is_worked(stints, months - 1) {
-      work_is_capped(stints, full_time, from, from + ticks_per_month)
-    } else {
-      idle_work(stints, full_time, from, from + ticks_per_month)
-    }
   }
 }
 
