@@ -231,9 +231,13 @@ spec fn is_steady(stint: Stint, from: Int, to: Int) -> Bool {
   not (from < stint.span.from < to) and not (from < stint.span.to < to)
 }
 
-proof fn steady_work(stints: [Stint], full_time: FullTimeHours, from: Int, to: Int) {
+// While no stint's hours change, work adds up at one rate.
+pub proof fn steady_work(stints: [Stint], full_time: FullTimeHours, from: Int, to: Int) {
   require 0 <= from <= to
-  require every stint in stints { is_steady(stint, from, to) }
+  require every tick in from..to {
+    every stint in stints { hours_at(stint, tick) == hours_at(stint, from) }
+  }
+
   decreases to
   claim work_before(stints, full_time, to)
     == work_before(stints, full_time, from) + (to - from) * rate_at(stints, full_time, from)
@@ -242,22 +246,6 @@ proof fn steady_work(stints: [Stint], full_time: FullTimeHours, from: Int, to: I
     steady_work(stints, full_time, from, to - 1)
     prove entries_at(stints, to - 1) == entries_at(stints, from)
   }
-}
-
-pub proof fn work_at_one_rate(
-  stints: [Stint],
-  full_time: FullTimeHours,
-  from: Int,
-  to: Int,
-  rate: Int,
-) {
-  require 0 <= from <= to
-  require every tick in from..to { rate_at(stints, full_time, tick) == rate }
-  decreases to
-  claim work_before(stints, full_time, to)
-    == work_before(stints, full_time, from) + (to - from) * rate
-
-  if from < to { work_at_one_rate(stints, full_time, from, to - 1, rate) }
 }
 
 // No stint is credited with more than it would earn alone.

@@ -244,17 +244,16 @@ proof fn one_day_adds_up(
   claim credit.work_before(stints, full_time, span.to)
     == credit.work_before(stints, full_time, span.from) + rate * ticks_in(day)
 
-  prove every tick in span.from..span.to { credit.rate_at(stints, full_time, tick) == rate } by {
-    prove every job in history {
+  prove every tick in span.from..span.to {
+    every job in history {
       credit.hours_at(job.stint(scope, reading), tick) == hours_on(day, job, scope, reading)
-    } by {
-      stint_follows_dates(job, scope, reading, day, tick)
     }
-
-    prove credit.entries_at(stints, tick) == entries_on(day, history, scope, reading)
+  } by {
+    stint_follows_dates(job, scope, reading, day, tick)
   }
 
-  credit.work_at_one_rate(stints, full_time, span.from, span.to, rate)
+  prove credit.entries_at(stints, span.from) == entries_on(day, history, scope, reading)
+  credit.steady_work(stints, full_time, span.from, span.to)
 }
 
 // All through each day up to `as_of`, a job's stint has that day's hours. Later it has none.
