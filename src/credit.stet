@@ -7,6 +7,8 @@
 import ./calendar { Span, Tick, month_count, ticks_per_month }
 import ./overlaps { Entry }
 
+part lemmas/credit
+
 pub type Hundredths = Decimal(2)
 
 // A week has 168 hours.
@@ -26,44 +28,6 @@ pub data Stint { span: Span, hours: WeeklyHours, job: JobKey? = none }
 pub data Credit { total: Months, shares: List<Months> }
 
 pub const end_of_time = month_count * ticks_per_month
-
-// The hundredths of an hour a week that a stint has at one moment.
-pub spec fn hours_at(stint: Stint, tick: Int) -> Int {
-  if stint.span.from <= tick < stint.span.to { stint.hours.units } else { 0 }
-}
-
-pub spec fn entries_at(stints: [Stint], tick: Int) -> [Entry] {
-  stints.map(stint => Entry { job: stint.job, hours: hours_at(stint, tick) })
-}
-
-pub spec fn rate_at(stints: [Stint], full_time: FullTimeHours, tick: Int) -> Int {
-  min(full_time.units, overlaps.combined(entries_at(stints, tick)))
-}
-
-// The work done before `end`, added up one tick at a time.
-pub spec fn work_before(stints: [Stint], full_time: FullTimeHours, end: Int) -> Int {
-  decreases end
-  claim 0 <= result <= max(end, 0) * full_time.units
-
-  if end <= 0 { return 0 }
-  work_before(stints, full_time, end - 1) + rate_at(stints, full_time, end - 1)
-}
-
-// What the stints should earn, in hundredths of a month.
-pub spec fn earned(stints: [Stint], full_time: FullTimeHours) -> Int {
-  work_before(stints, full_time, end_of_time) * 100 / (full_time.units * ticks_per_month)
-}
-
-// The work that one stint adds to those that come before it in the list.
-spec fn added_before(stints: [Stint], at: Int, full_time: FullTimeHours, end: Int) -> Int {
-  if not 0 <= at < stints.size { return 0 }
-  work_before(stints[..at + 1], full_time, end) - work_before(stints[..at], full_time, end)
-}
-
-// What one stint should be credited with, in hundredths of a month.
-pub spec fn share_of(stints: [Stint], at: Int, full_time: FullTimeHours) -> Int {
-  added_before(stints, at, full_time, end_of_time) * 100 / (full_time.units * ticks_per_month)
-}
 
 // Where stints of one job overlap, or any do by more than full time, those that come first in the
 // list get the credit.
@@ -118,16 +82,6 @@ fn first_stints(stints: [Stint]) -> List<Size> {
   }
 
   firsts
-}
-
-// Whether two stints have the same position in `firsts` just if they're of the same job.
-spec fn tells_jobs_apart(firsts: [Size], stints: [Stint]) -> Bool {
-  firsts.size == stints.size and every at, stint in stints {
-    firsts[at] <= at and every earlier in 0..at {
-      (firsts[earlier] == firsts[at])
-        == (stint.job is not none and stints[earlier].job == stint.job)
-    }
-  }
 }
 
 // Returns the first moment after `now` at which a stint starts or ends.
@@ -198,62 +152,65 @@ fn in_months(work: Int, full_time: FullTimeHours) -> Months {
   Months.units(work * 100 / (full_time.units * ticks_per_month))
 }
 
+// The rest of this file says what stints should earn, in the terms of the claims above.
+
+// The hundredths of an hour a week that a stint has at one moment.
+pub spec fn hours_at(stint: Stint, tick: Int) -> Int {
+  if stint.span.from <= tick < stint.span.to { stint.hours.units } else { 0 }
+}
+
+pub spec fn entries_at(stints: [Stint], tick: Int) -> [Entry] {
+  stints.map(stint => Entry { job: stint.job, hours: hours_at(stint, tick) })
+}
+
+pub spec fn rate_at(stints: [Stint], full_time: FullTimeHours, tick: Int) -> Int {
+  min(full_time.units, overlaps.combined(entries_at(stints, tick)))
+}
+
+// The work done before `end`, added up one tick at a time.
+pub spec fn work_before(stints: [Stint], full_time: FullTimeHours, end: Int) -> Int {
+  decreases end
+  claim 0 <= result <= max(end, 0) * full_time.units
+
+  if end <= 0 { return 0 }
+  work_before(stints, full_time, end - 1) + rate_at(stints, full_time, end - 1)
+}
+
+// What the stints should earn, in hundredths of a month.
+pub spec fn earned(stints: [Stint], full_time: FullTimeHours) -> Int {
+  work_before(stints, full_time, end_of_time) * 100 / (full_time.units * ticks_per_month)
+}
+
+// The hours that one stint adds, at one moment, to those that come before it in the list.
 spec fn added_rate(stints: [Stint], at: Int, full_time: FullTimeHours, tick: Int) -> Int {
   if not 0 <= at < stints.size { return 0 }
   rate_at(stints[..at + 1], full_time, tick) - rate_at(stints[..at], full_time, tick)
 }
 
-proof fn one_more_stint(stints: [Stint], at: Int, tick: Int) {
-  require 0 <= at < stints.size
+// The work that one stint adds to those that come before it in the list.
+spec fn added_before(stints: [Stint], at: Int, full_time: FullTimeHours, end: Int) -> Int {
+  if not 0 <= at < stints.size { return 0 }
+  work_before(stints[..at + 1], full_time, end) - work_before(stints[..at], full_time, end)
+}
 
-  spec before = entries_at(stints[..at], tick)
-  spec after = entries_at(stints[..at + 1], tick)
-  spec entry = Entry { job: stints[at].job, hours: hours_at(stints[at], tick) }
-  claim overlaps.combined(after) == overlaps.combined(before) + overlaps.extra(entry, before)
-  claim every job: JobKey? {
-    overlaps.peak(after, job) == max(
-      overlaps.peak(before, job),
-      if job is not none and job == entry.job { entry.hours } else { 0 },
-    )
+// What one stint should be credited with, in hundredths of a month.
+pub spec fn share_of(stints: [Stint], at: Int, full_time: FullTimeHours) -> Int {
+  added_before(stints, at, full_time, end_of_time) * 100 / (full_time.units * ticks_per_month)
+}
+
+// Whether two stints have the same position in `firsts` just if they're of the same job.
+spec fn tells_jobs_apart(firsts: [Size], stints: [Stint]) -> Bool {
+  firsts.size == stints.size and every at, stint in stints {
+    firsts[at] <= at and every earlier in 0..at {
+      (firsts[earlier] == firsts[at])
+        == (stint.job is not none and stints[earlier].job == stint.job)
+    }
   }
 }
 
-proof fn later_stints_take_nothing(stints: [Stint], at: Int, end: Int, tick: Int) {
-  require 0 <= at <= end <= stints.size
-  decreases end
-  claim overlaps.combined(entries_at(stints[..at], tick))
-    <= overlaps.combined(entries_at(stints[..end], tick))
-
-  if at < end { later_stints_take_nothing(stints, at, end - 1, tick) }
-}
-
+// Whether a stint neither starts nor ends between these two moments.
 spec fn is_steady(stint: Stint, from: Int, to: Int) -> Bool {
   not (from < stint.span.from < to) and not (from < stint.span.to < to)
-}
-
-// While no stint's hours change, work adds up at one rate.
-pub proof fn steady_work(stints: [Stint], full_time: FullTimeHours, from: Int, to: Int) {
-  require 0 <= from <= to
-  require every tick in from..to {
-    every stint in stints { hours_at(stint, tick) == hours_at(stint, from) }
-  }
-
-  decreases to
-  claim work_before(stints, full_time, to)
-    == work_before(stints, full_time, from) + (to - from) * rate_at(stints, full_time, from)
-
-  if from < to {
-    steady_work(stints, full_time, from, to - 1)
-    prove entries_at(stints, to - 1) == entries_at(stints, from)
-  }
-}
-
-// No stint is credited with more than it would earn alone.
-pub proof fn share_is_its_own(stints: [Stint], at: Int, full_time: FullTimeHours) {
-  require 0 <= at < stints.size
-  claim share_of(stints, at, full_time) <= earned([stints[at]], full_time)
-
-  adds_at_most_its_work(stints, at, full_time, end_of_time)
 }
 
 // Different jobs held together for some months earn their combined share of full time for each.
@@ -281,82 +238,4 @@ pub proof fn hours_earn_their_share(
   steady_work(stints, full_time, from, to)
   overlaps.different_jobs_add_up(entries_at(stints, from))
   idle_work(stints, full_time, to, end_of_time)
-}
-
-// Whether `more` has at least as many hours as `fewer` at every moment.
-pub spec fn covers(more: [Stint], fewer: [Stint]) -> Bool {
-  every tick: Tick {
-    overlaps.combined(entries_at(fewer, tick)) <= overlaps.combined(entries_at(more, tick))
-  }
-}
-
-pub proof fn more_hours_earn_no_less(more: [Stint], fewer: [Stint], full_time: FullTimeHours) {
-  require covers(more, fewer)
-  claim earned(fewer, full_time) <= earned(more, full_time)
-
-  more_work(more, fewer, full_time, end_of_time)  // It holds a tick at a time.
-}
-
-// Whether `longer` has all the work that `shorter` has.
-pub spec fn includes(longer: Stint, shorter: Stint) -> Bool {
-  shorter.span.from >= shorter.span.to
-    or (longer.span.from <= shorter.span.from
-      and shorter.span.to <= longer.span.to
-      and shorter.hours <= longer.hours)
-}
-
-pub proof fn longer_stints_earn_no_less(
-  longer: [Stint],
-  shorter: [Stint],
-  full_time: FullTimeHours,
-) {
-  require longer.size == shorter.size
-  require every at in 0..longer.size {
-    longer[at].job == shorter[at].job and includes(longer[at], shorter[at])
-  }
-
-  claim earned(shorter, full_time) <= earned(longer, full_time)
-
-  prove every tick: Tick {
-    overlaps.combined(entries_at(shorter, tick)) <= overlaps.combined(entries_at(longer, tick))
-  } by {
-    overlaps.more_hours_add_no_less(
-      entries_at(longer, tick),
-      entries_at(shorter, tick),
-      longer.size,
-    )
-  }
-
-  more_hours_earn_no_less(longer, shorter, full_time)  // What holds at each moment holds in all.
-}
-
-proof fn more_work(more: [Stint], fewer: [Stint], full_time: FullTimeHours, end: Int) {
-  require covers(more, fewer), end <= end_of_time
-  decreases end
-  claim work_before(fewer, full_time, end) <= work_before(more, full_time, end)
-
-  if end > 0 { more_work(more, fewer, full_time, end - 1) }
-}
-
-pub proof fn idle_work(stints: [Stint], full_time: FullTimeHours, from: Int, to: Int) {
-  require 0 <= from <= to
-  require every stint in stints {
-    stint.hours == 0 or max(stint.span.from, from) >= min(stint.span.to, to)
-  }
-
-  decreases to
-  claim work_before(stints, full_time, to) == work_before(stints, full_time, from)
-
-  if from < to {
-    idle_work(stints, full_time, from, to - 1)
-    overlaps.idle_entries_add_nothing(entries_at(stints, to - 1))  // The last tick is idle too.
-  }
-}
-
-proof fn adds_at_most_its_work(stints: [Stint], at: Int, full_time: FullTimeHours, end: Int) {
-  require 0 <= at < stints.size
-  decreases end
-  claim 0 <= added_before(stints, at, full_time, end) <= work_before([stints[at]], full_time, end)
-
-  if end > 0 { adds_at_most_its_work(stints, at, full_time, end - 1) }
 }
