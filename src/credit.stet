@@ -21,8 +21,8 @@ pub type Months = Hundredths
 // What the entries of one job have in common: the keys of their employer and their title.
 pub data JobKey { employer: Text, title: Text }
 
-// A stretch of work at a steady number of hours a week. If `job` is none, it's a job of its own.
-pub data Stint { span: Span, hours: WeeklyHours, job: JobKey? = none }
+// A stretch of work at a steady number of hours a week. If `key` is none, it's a job of its own.
+pub data Stint { span: Span, hours: WeeklyHours, key: JobKey? }
 
 // `shares` has an item for each stint. Each is rounded by itself, so they may not reach `total`.
 pub data Credit { total: Months, shares: List<Months> }
@@ -69,16 +69,16 @@ fn first_stints(stints: [Stint]) -> List<Size> {
   var firsts = List<Size>(), seen = Map<JobKey, Size>()
   for at, stint in stints {
     invariant tells_jobs_apart(firsts, stints[..at])
-    invariant every key, first in seen { first < at and stints[first].job == key }
+    invariant every key, first in seen { first < at and stints[first].key == key }
     invariant every done in 0..at {
-      if stints[done].job is some(key) {
+      if stints[done].key is some(key) {
         seen.get(key) == firsts[done]
       } else {
         firsts[done] == done
       }
     }
 
-    firsts.push(if stint.job is some(key) { seen.get_or_insert(key, at) } else { at })
+    firsts.push(if stint.key is some(key) { seen.get_or_insert(key, at) } else { at })
   }
 
   firsts
@@ -126,7 +126,7 @@ fn share_out(
 
     invariant peaks.size == stints.size
     invariant every later in at..stints.size {
-      peaks[firsts[later]] == overlaps.peak(entries_at(stints[..at], now), stints[later].job)
+      peaks[firsts[later]] == overlaps.peak(entries_at(stints[..at], now), stints[later].key)
     }
 
     if given == full_time.units {
@@ -160,7 +160,7 @@ pub spec fn hours_at(stint: Stint, tick: Int) -> Int {
 }
 
 pub spec fn entries_at(stints: [Stint], tick: Int) -> [Entry] {
-  stints.map(stint => Entry { job: stint.job, hours: hours_at(stint, tick) })
+  stints.map(stint => Entry { key: stint.key, hours: hours_at(stint, tick) })
 }
 
 pub spec fn rate_at(stints: [Stint], full_time: FullTimeHours, tick: Int) -> Int {
@@ -203,7 +203,7 @@ spec fn tells_jobs_apart(firsts: [Size], stints: [Stint]) -> Bool {
   firsts.size == stints.size and every at, stint in stints {
     firsts[at] <= at and every earlier in 0..at {
       (firsts[earlier] == firsts[at])
-        == (stint.job is not none and stints[earlier].job == stint.job)
+        == (stint.key is not none and stints[earlier].key == stint.key)
     }
   }
 }
@@ -226,7 +226,7 @@ pub proof fn hours_earn_their_share(
   }
 
   require every at, stint in stints {
-    stint.job is none or every earlier in 0..at { stints[earlier].job != stint.job }
+    stint.key is none or every earlier in 0..at { stints[earlier].key != stint.key }
   }
 
   spec hours = min(full_time.units, stints.sum(stint => stint.hours.units))

@@ -1,6 +1,6 @@
 // A stint over the months `from..to`.
 fn months(from: Int, to: Int, hours: WeeklyHours) -> Stint {
-  Stint { span: Span { from: from * ticks_per_month, to: to * ticks_per_month }, hours }
+  Stint { span: Span { from: from * ticks_per_month, to: to * ticks_per_month }, hours, key: none }
 }
 
 test "no work earns nothing" {
@@ -20,7 +20,7 @@ test "part-time jobs held together add up to full time, and no further" {
 }
 
 test "two jobs on the same 15 days of a month earn just those days" {
-  early = Stint { span: Span { from: 0, to: 15 }, hours: 40 }
+  early = Stint { span: Span { from: 0, to: 15 }, hours: 40, key: none }
   expect credit([early, early], 40) == Credit { total: 0.48, shares: [0.48, 0] }
 }
 

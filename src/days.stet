@@ -52,7 +52,7 @@ pub spec fn hours_on(day: time.Date, job: Job, scope: Scope, reading: Reading) -
 }
 
 pub spec fn entries_on(day: time.Date, history: [Job], scope: Scope, reading: Reading) -> [Entry] {
-  history.map(job => Entry { job: job.key(), hours: hours_on(day, job, scope, reading) })
+  history.map(job => Entry { key: job.key(), hours: hours_on(day, job, scope, reading) })
 }
 
 // The hours of all the jobs on one day, each counted once, up to full time.
@@ -246,7 +246,7 @@ proof fn one_day_adds_up(
 
   prove every tick in span.from..span.to {
     every job in history {
-      credit.hours_at(job.stint(scope, reading), tick) == hours_on(day, job, scope, reading)
+      credit.hours_at(job.stint_of(scope, reading), tick) == hours_on(day, job, scope, reading)
     }
   } by {
     stint_follows_dates(job, scope, reading, day, tick)
@@ -265,7 +265,7 @@ pub proof fn stint_follows_dates(
   tick: Int,
 ) {
   require day_span(day).from <= tick < day_span(day).to
-  claim credit.hours_at(job.stint(scope, reading), tick)
+  claim credit.hours_at(job.stint_of(scope, reading), tick)
     == if day <= scope.as_of { hours_on(day, job, scope, reading) } else { 0 }
 
   days_keep_their_order(day, scope.as_of)

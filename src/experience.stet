@@ -83,17 +83,13 @@ pub spec fn has_right_shares(
 }
 
 pub spec fn stints_of(history: [Job], scope: Scope, reading: Reading) -> [Stint] {
-  history.map(job => Stint { ..job.stint(scope, reading), job: job.key() })
+  history.map(job => job.stint_of(scope, reading))
 }
 
-// Each entry's stint, marked with the job that it's of.
 pub fn stints(history: [Job], scope: Scope, reading: Reading) -> List<Stint> {
   claim result == stints_of(history, scope, reading)
 
-  history.map(job => Stint {
-    ..job.stint(scope, reading),
-    job: jobs.key_of(job.employer, job.title),
-  })
+  history.map(job => job.stint(scope, reading))
 }
 
 pub fn tally(history: [Job], scope: Scope, full_time: FullTimeHours) -> Tally {

@@ -69,7 +69,7 @@ pub table Gap    | question: Str {
 const most_hours: WeeklyHours = 168
 
 // Entries that have the same key are one job. One that has none is a job of its own.
-pub fn key_of(employer: Name?, title: Str) -> JobKey? {
+fn key_of(employer: Name?, title: Str) -> JobKey? {
   claim result?.employer == employer?.key
   claim if result is some(key) { key.title == names.key_of(title) }
 
@@ -78,23 +78,30 @@ pub fn key_of(employer: Name?, title: Str) -> JobKey? {
 
 pub spec fn Job.key(self) -> JobKey? { key_of(@employer, @title) }
 
-// A job that's outside the scope becomes a stint with no hours. The stint has no key, so to credit
-// several jobs together, use `experience.stints`.
+// A job that's outside the scope becomes a stint with no hours.
 pub fn Job.stint(self, scope: Scope, reading: Reading) -> Stint {
-  hours = if @is_in(scope, reading) { @hours(reading) } else { 0 }
-  Stint { span: scope.trim(@span(scope.as_of, reading), reading), hours }
+  claim result == @stint_of(scope, reading)
+
+  key = key_of(@employer, @title)
+  Stint { span: @counted_span(scope, reading), hours: @hours(scope, reading), key }
+}
+
+// The same, for claims. Working out a key builds text, so a proof can't suppose that `stint`
+// returns.
+pub spec fn Job.stint_of(self, scope: Scope, reading: Reading) -> Stint {
+  Stint { span: @counted_span(scope, reading), hours: @hours(scope, reading), key: @key() }
 }
 
 // The facts that leave open what this job earns in a scope.
 pub fn Job.gaps(self, scope: Scope) -> List<Gap> {
   // Both start from the earliest that the scope could open, so only the job's own facts part them.
   least = scope.trim(@span(scope.as_of, :strict), :generous)
-  most = @stint(scope, :generous)
-  if most.hours == 0 or most.span.from >= most.span.to { return [] }
+  most = @counted_span(scope, :generous)
+  if @hours(scope, :generous) == 0 or most.from >= most.to { return [] }
 
   Gap.all.filter(gap => match gap {
-    :start => not @ends_before_start() and least.from != most.span.from
-    :end => not @ends_before_start() and least.to != most.span.to
+    :start => not @ends_before_start() and least.from != most.from
+    :end => not @ends_before_start() and least.to != most.to
     :date_order => @ends_before_start()
     :hours_per_week => @hours_per_week is none
     :duties => not @is_in(scope, :strict)
@@ -111,8 +118,13 @@ fn Job.has_duty(self, wanted: [Name], reading: Reading) -> Bool {
   reading == :generous
 }
 
-fn Job.hours(self, reading: Reading) -> WeeklyHours {
+fn Job.hours(self, scope: Scope, reading: Reading) -> WeeklyHours {
+  if not @is_in(scope, reading) { return 0 }
   @hours_per_week else if reading == :generous { most_hours } else { 0 }
+}
+
+fn Job.counted_span(self, scope: Scope, reading: Reading) -> Span {
+  scope.trim(@span(scope.as_of, reading), reading)
 }
 
 // Work after `as_of` hasn't been done yet, so the span stops there.
@@ -174,8 +186,8 @@ pub spec fn Job.fills_in(self, vague: Job) -> Bool {
 // Filling in a job can only raise its strict reading, and only lower its generous one.
 pub proof fn filling_in_narrows(exact: Job, vague: Job, scope: Scope) {
   require exact.fills_in(vague)
-  claim credit.includes(exact.stint(scope, :strict), vague.stint(scope, :strict))
-  claim credit.includes(vague.stint(scope, :generous), exact.stint(scope, :generous))
+  claim credit.includes(exact.stint_of(scope, :strict), vague.stint_of(scope, :strict))
+  claim credit.includes(vague.stint_of(scope, :generous), exact.stint_of(scope, :generous))
 
   // An exact date lies between the earliest and the latest that the vague one could mean.
   if not vague.ends_before_start() {

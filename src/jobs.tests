@@ -21,6 +21,12 @@ test "the first and the last day or month both count" {
   expect bounds(accountant("2021-01-31", "2021-02-01")) == (0.06, 0.06)
 }
 
+test "two stints of one job count once" {
+  half_time = Job { ..accountant("2020-01", "2020-12", 20), employer: Name("Acme") }
+  stint = half_time.stint(in_field, each(Reading.all))
+  expect credit.credit([stint, stint], 40).total == 6
+}
+
 test "work counts up to the posting's date" {
   expect bounds(accountant("2026-01", each("present", "2026-06", "9999"))) == (5.48, 5.48)
   expect bounds(accountant("2026-06-16", each("present", "2030-01", ""))) == (0, 0)

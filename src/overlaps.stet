@@ -2,23 +2,23 @@
 import ./credit { JobKey }
 
 // An entry's hours at one time, in hundredths of an hour a week.
-pub spec data Entry { job: JobKey?, hours: Int }
+pub spec data Entry { key: JobKey?, hours: Int }
 
 // The most hours that any entry of this job has. An entry with no key shares its job with no other.
-pub spec fn peak(entries: [Entry], job: JobKey?) -> Int {
+pub spec fn peak(entries: [Entry], key: JobKey?) -> Int {
   claim result >= 0
-  claim job is none or every entry in entries { entry.job != job or entry.hours <= result }
+  claim key is none or every entry in entries { entry.key != key or entry.hours <= result }
   claim result == 0
-    or (job is not none and any entry in entries { entry.job == job and entry.hours == result })
+    or (key is not none and any entry in entries { entry.key == key and entry.hours == result })
 
   last = entries.last() else return 0
-  earlier = peak(entries[..entries.size - 1], job)
-  if job is not none and last.job == job { max(earlier, last.hours) } else { earlier }
+  earlier = peak(entries[..entries.size - 1], key)
+  if key is not none and last.key == key { max(earlier, last.hours) } else { earlier }
 }
 
 // The hours that an entry has beyond the other entries of its job.
 pub spec fn extra(entry: Entry, others: [Entry]) -> Int {
-  max(entry.hours - peak(others, entry.job), 0)
+  max(entry.hours - peak(others, entry.key), 0)
 }
 
 // Different jobs add up, and each counts once, at the most hours that any of its entries has.
@@ -47,7 +47,7 @@ pub proof fn idle_entries_add_nothing(entries: [Entry]) {
 pub proof fn different_jobs_add_up(entries: [Entry]) {
   require every entry in entries { entry.hours >= 0 }
   require every at, entry in entries {
-    entry.job is none or every earlier in 0..at { entries[earlier].job != entry.job }
+    entry.key is none or every earlier in 0..at { entries[earlier].key != entry.key }
   }
 
   decreases entries.size
@@ -60,7 +60,7 @@ pub proof fn different_jobs_add_up(entries: [Entry]) {
 pub proof fn more_hours_add_no_less(more: [Entry], fewer: [Entry], end: Int) {
   require more.size == fewer.size, 0 <= end <= more.size
   require every at in 0..end {
-    more[at].job == fewer[at].job and more[at].hours >= fewer[at].hours
+    more[at].key == fewer[at].key and more[at].hours >= fewer[at].hours
   }
 
   require every at in end..more.size { more[at] == fewer[at] }

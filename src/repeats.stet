@@ -41,12 +41,12 @@ pub fn find(history: [Job], as_of: time.Date) -> List<Repeat> {
 
     prove every at in 0..job {
       overlap(history[job], history[at], as_of)
-        == (stint.job is not none and is_repeat(stint, stints[at]))
+        == (stint.key is not none and is_repeat(stint, stints[at]))
     } by {
       spans_meet_on_a_day(history[job], history[at], as_of)
     }
 
-    if stint.job is none { continue }
+    if stint.key is none { continue }
     if stints[..job].find_where(earlier => is_repeat(stint, earlier)) is some(of) {
       found.push(Repeat { job, of })
     }
@@ -56,11 +56,11 @@ pub fn find(history: [Job], as_of: time.Date) -> List<Repeat> {
 }
 
 fn is_repeat(a: Stint, b: Stint) -> Bool {
-  max(a.span.from, b.span.from) < min(a.span.to, b.span.to) and a.job == b.job
+  max(a.span.from, b.span.from) < min(a.span.to, b.span.to) and a.key == b.key
 }
 
 spec fn certain_span(job: Job, as_of: time.Date) -> calendar.Span {
-  job.stint(Scope { as_of, field: [] }, :strict).span
+  job.stint_of(Scope { as_of, field: [] }, :strict).span
 }
 
 proof fn spans_meet_on_a_day(a: Job, b: Job, as_of: time.Date) {

@@ -8,12 +8,12 @@ proof fn one_more_stint(stints: [Stint], at: Int, tick: Int) {
 
   spec before = entries_at(stints[..at], tick)
   spec after = entries_at(stints[..at + 1], tick)
-  spec entry = Entry { job: stints[at].job, hours: hours_at(stints[at], tick) }
+  spec entry = Entry { key: stints[at].key, hours: hours_at(stints[at], tick) }
   claim overlaps.combined(after) == overlaps.combined(before) + overlaps.extra(entry, before)
-  claim every job: JobKey? {
-    overlaps.peak(after, job) == max(
-      overlaps.peak(before, job),
-      if job is not none and job == entry.job { entry.hours } else { 0 },
+  claim every key: JobKey? {
+    overlaps.peak(after, key) == max(
+      overlaps.peak(before, key),
+      if key is not none and key == entry.key { entry.hours } else { 0 },
     )
   }
 }
@@ -108,7 +108,7 @@ pub proof fn longer_stints_earn_no_less(
 ) {
   require longer.size == shorter.size
   require every at in 0..longer.size {
-    longer[at].job == shorter[at].job and includes(longer[at], shorter[at])
+    longer[at].key == shorter[at].key and includes(longer[at], shorter[at])
   }
 
   claim earned(shorter, full_time) <= earned(longer, full_time)

@@ -269,8 +269,11 @@ proof fn answers_narrow_months(exact: [Job], vague: [Job], full_time: FullTimeHo
   } by {
     // Each job narrows by itself, so the whole history does.
     prove every at in 0..vague.size {
-      credit.includes(exact[at].stint(scope, :strict), vague[at].stint(scope, :strict))
-        and credit.includes(vague[at].stint(scope, :generous), exact[at].stint(scope, :generous))
+      credit.includes(exact[at].stint_of(scope, :strict), vague[at].stint_of(scope, :strict))
+        and credit.includes(
+          vague[at].stint_of(scope, :generous),
+          exact[at].stint_of(scope, :generous),
+        )
     } by {
       jobs.filling_in_narrows(exact[at], vague[at], scope)  // Its dates, hours and duties all do.
     }
