@@ -1,4 +1,5 @@
-// The names of duties, subjects and licenses, which people type in any case.
+// Matches the labels that people type: duties, subjects, licenses, employers and job titles.
+// A `Name` is a label that isn't blank. A title may be blank, so it's matched by `key_of` alone.
 import unicode
 
 // `key` is worked out once, since a name is compared many times.
