@@ -1,6 +1,6 @@
 // Degrees, and which of them goes to which use.
 import time
-import ./calendar { StatedDate, first_day, first_year }
+import ./calendar { StatedDate, first_year }
 import ./jobs { Reading }
 import ./names { Name }
 
@@ -91,28 +91,17 @@ fn Degree.subjects_for(self, rule: DegreeRule?) -> List<Name> {
 }
 
 // Whether two entries can be different degrees while they fill the two needs. If both needs take
-// only the same subject, an entry that gives none could fit only by repeating the other. So could
-// an undated one, if the calendar has no day before `as_of`.
-fn Needs.can_tell_apart(
-  self,
-  for_education: Degree,
-  for_experience: Degree,
-  as_of: time.Date,
-) -> Bool {
-  // It never rules out two degrees that are in hand and certainly differ.
-  spec are_in_hand = every entry in [for_education, for_experience] {
-    entry.awarded is some(day) and day <= as_of
-  }
-
-  claim if are_in_hand and for_education.differs_from(for_experience, :strict) { result }
+// only the same subject, an entry that gives none could fit only by repeating the other.
+fn Needs.can_tell_apart(self, for_education: Degree, for_experience: Degree) -> Bool {
+  // It never rules out two degrees that certainly differ.
+  claim if for_education.differs_from(for_experience, :strict) { result }
 
   if for_education.level != for_experience.level { return true }
 
-  first_day < as_of
-    and names.accept_different(
-      for_education.subjects_for(@for_education),
-      for_experience.subjects_for(@for_experience),
-    )
+  names.accept_different(
+    for_education.subjects_for(@for_education),
+    for_experience.subjects_for(@for_experience),
+  )
 }
 
 // Tries every pairing, since the first degree that fits one need may be the only one for the other.
@@ -122,9 +111,8 @@ pub fn assign(held: [Degree], needs: Needs, as_of: time.Date, reading: Reading) 
 
   substitutes = candidates(held, needs.for_experience, as_of, reading)
   for for_education in candidates(held, needs.for_education, as_of, reading) {
-    if substitutes.find_where(
-      other => are_separate(held, for_education, other, needs, as_of, reading)
-    ) is some(at) {
+    if substitutes.find_where(other => are_separate(held, for_education, other, needs, reading))
+        is some(at) {
       return Uses { for_education, for_experience: substitutes[at] }
     }
   }
@@ -182,13 +170,10 @@ pub fn are_separate(
   first: Size?,
   second: Size?,
   needs: Needs,
-  as_of: time.Date,
   reading: Reading,
 ) -> Bool {
   (some(a), some(b)) = (first, second) else return true
-  a != b
-    and held[a].differs_from(held[b], reading)
-    and needs.can_tell_apart(held[a], held[b], as_of)
+  a != b and held[a].differs_from(held[b], reading) and needs.can_tell_apart(held[a], held[b])
 }
 
 // The rest of this file defines the terms that the claims about degrees are written in.
@@ -222,9 +207,7 @@ pub spec fn is_valid(
   fills(held, uses.for_education, needs.for_education, as_of, reading)
     and fills(held, uses.for_experience, needs.for_experience, as_of, reading)
     and if uses.for_education is some(a) and uses.for_experience is some(b) {
-      a != b
-        and held[a].differs_from(held[b], reading)
-        and needs.can_tell_apart(held[a], held[b], as_of)
+      a != b and held[a].differs_from(held[b], reading) and needs.can_tell_apart(held[a], held[b])
     } else {
       true
     }

@@ -8,7 +8,7 @@ import ./generators { Person, Study, Topic, degrees_only, two_studies }
 import ./model { model_months_needed }
 import ./postings { DegreeTrade, Posting }
 import ./qualifications { assess }
-import ./samples { assess_degrees, master, outcome, senior }
+import ./samples { assess_degrees, date, master, outcome, senior }
 
 const closing = time.Date { year: 2026, month: 6, day: 15 }
 const in_law = DegreeRule { level: :bachelor, subjects: [Name("law")] }
@@ -80,10 +80,11 @@ test "degrees at two levels may share an award date" {
   expect assign(held, two_needs, closing, :strict) == Uses { for_education: 0, for_experience: 1 }
 }
 
-test "undated entries leave no doubt if there's only one day that they could be from" {
+test "undated entries could be two degrees even on the first day that as_of can be" {
   held = [Degree { level: :master }, master_of_law]
-  expect assign(held, two_needs, first_day, :generous) is none
-  expect assign(held, two_needs, time.Date { ..first_day, day: 2 }, :generous) is not none
+  as_of = date(each("1900-01-01", "1900-01-02"))
+  expect assign(held, two_needs, as_of, :generous) is not none
+  expect assign(held, two_needs, as_of, :strict) is none
 }
 
 const finance_2024 = `{"level": "bachelor", "subject": "finance", "awarded": "2024-05-18"}`

@@ -119,5 +119,5 @@ fn RouteDoubt.might_use(self, held: [Degree], for_education: Size, for_experienc
     and @needs.for_experience is some(experience)
     and held[for_education].fits(education, @as_of, :generous)
     and held[for_experience].fits(experience, @as_of, :generous)
-    and degrees.are_separate(held, for_education, for_experience, @needs, @as_of, :generous)
+    and degrees.are_separate(held, for_education, for_experience, @needs, :generous)
 }
