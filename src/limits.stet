@@ -1,7 +1,7 @@
 // The limits that a posting puts on when work was done, and the days on which they open.
 import time
 import ./applicants { Applicant }
-import ./calendar { first_day }
+import ./calendar { StatedDate, first_day }
 import ./degrees { Degree, DegreeRule }
 import ./jobs { Reading }
 import ./licenses { License }
@@ -23,7 +23,7 @@ pub fn is_earlier(a: time.Date?, b: time.Date?) -> Bool {
 }
 
 // Where work starts to count under all of these limits. It's none if there are no limits.
-pub fn opening(all: [Limit], applicant: Applicant, as_of: time.Date) -> Opening? {
+pub fn opening(all: [Limit], applicant: Applicant, as_of: StatedDate) -> Opening? {
   claim (result is none) == all.is_empty()
   claim if result is some(found) {
     is_first_day(found.certain, all, applicant, as_of, :strict)
@@ -52,7 +52,7 @@ spec fn is_first_day(
   }
 }
 
-fn latest(all: [Limit], applicant: Applicant, as_of: time.Date, reading: Reading) -> time.Date? {
+fn latest(all: [Limit], applicant: Applicant, as_of: StatedDate, reading: Reading) -> time.Date? {
   claim is_first_day(result, all, applicant, as_of, reading)
 
   var found: time.Date? = first_day
@@ -65,7 +65,7 @@ fn latest(all: [Limit], applicant: Applicant, as_of: time.Date, reading: Reading
 }
 
 // The first day whose work this limit lets count, if there is one.
-pub fn Limit.opens(self, applicant: Applicant, as_of: time.Date, reading: Reading) -> time.Date? {
+pub fn Limit.opens(self, applicant: Applicant, as_of: StatedDate, reading: Reading) -> time.Date? {
   claim every day: time.Date {
     has_come(result, day) == allows(self, day, applicant, as_of, reading)
   }
@@ -99,14 +99,12 @@ fn granted_on(date: time.Date?, reading: Reading) -> time.Date? {
 }
 
 // Goes back from the day after `as_of`, and then to the first of that month. It counts in months,
-// since the calendar's last day has no day after it.
-fn start_of_last(months: RecentMonths, as_of: time.Date) -> time.Date {
+// since the calendar's last day has no day after it. The result may be before 1900.
+fn start_of_last(months: RecentMonths, as_of: StatedDate) -> time.Date {
   ends_its_month = as_of.day == time.days_in_month(as_of.year, as_of.month)
   back = if ends_its_month { months - 1 } else { months }
-
-  // A limit that reaches back past the calendar's start leaves no day out.
-  month = as_of.year_month().plus_months(-back) else return first_day
-  month.first_day()
+  month = as_of.year * 12 + as_of.month - 1 - back
+  time.Date { year: month / 12, month: month % 12 + 1, day: 1 }
 }
 
 // A limit that isn't certain to be open on some day whose work could count.
@@ -114,7 +112,7 @@ pub type LimitDoubt { limit: Limit, certain: time.Date?, as_of: time.Date }
 
 // The doubts among one minimum's limits. It's no use for a limit to open earlier if another one
 // certainly rules out all the days that this would add.
-pub fn doubts(all: [Limit], applicant: Applicant, as_of: time.Date) -> List<LimitDoubt> {
+pub fn doubts(all: [Limit], applicant: Applicant, as_of: StatedDate) -> List<LimitDoubt> {
   at_best = latest(all, applicant, as_of, :generous)
   all
     .map(limit => LimitDoubt { limit, certain: limit.opens(applicant, as_of, :strict), as_of })

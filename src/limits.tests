@@ -16,10 +16,10 @@ test "the last months start on the first of a month, counted from the day after 
   expect start_of_last(1, date("2024-02-29")) == date("2024-02-01")
 }
 
-test "the last months can be found at either end of the calendar" {
+test "the last months can be found from the first as_of and from the last" {
   expect start_of_last(1200, date("9999-12-31")) == date("9900-01-01")
-  expect start_of_last(1200, date(each("0000-01-01", "0099-12-30", "0099-12-31"))) == first_day
-  expect start_of_last(1200, date("0100-01-31")) == date("0000-02-01")
+  expect start_of_last(1200, date(each("1900-01-01", "1900-01-30"))) == date("1800-01-01")
+  expect start_of_last(1200, date("1900-01-31")) == date("1800-02-01")
 }
 
 test "older work is left out, and isn't asked about" with scenarios {

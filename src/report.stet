@@ -2,6 +2,7 @@
 import printf
 import time
 import ./applicants { Applicant }
+import ./calendar { StatedDate }
 import ./credit { Months }
 import ./degrees { Degree, DegreeRule }
 import ./experience { Progress }
@@ -99,11 +100,11 @@ fn degree_words(held: [Degree], at: Size) -> Text {
   "degree {at + 1}, {held[at].level.words}{subject}"
 }
 
-fn limit_lines(own: [Limit], applicant: Applicant, as_of: time.Date) -> List<Text> {
+fn limit_lines(own: [Limit], applicant: Applicant, as_of: StatedDate) -> List<Text> {
   own.map(limit => "    {limit_words(limit)}: {opening_words(limit, applicant, as_of)}")
 }
 
-fn opening_words(limit: Limit, applicant: Applicant, as_of: time.Date) -> Text {
+fn opening_words(limit: Limit, applicant: Applicant, as_of: StatedDate) -> Text {
   if limit.opens(applicant, as_of, :strict) is some(day) { return "from {day}" }
   if limit.opens(applicant, as_of, :generous) is none { "missing" } else { "date unknown" }
 }
