@@ -14,13 +14,16 @@ pub type Tick = Int where 0 <= it <= month_count * ticks_per_month
 // The time from `from` up to, but not including, `to`. It's empty unless `from` is earlier.
 pub data Span { from: Tick, to: Tick }
 
-pub const first_day = time.Date { year: 0, month: 1, day: 1 }
+// No file can name this day. It's how far back work can reach when a date is missing, or when no
+// limit applies.
+pub const start_of_calendar = time.Date { year: 0, month: 1, day: 1 }
 
 // In a posting or an application, an earlier year is a typing mistake, which would decide verdicts.
-pub const first_year = 1900
+pub const first_stated_year = 1900
+pub const first_stated_day = time.Date { year: first_stated_year, month: 1, day: 1 }
 
 // A day that a posting or an application names.
-pub type StatedDate = time.Date where it.year >= first_year, "can't be before 1900"
+pub type StatedDate = time.Date where it.year >= first_stated_year, "can't be before 1900"
 
 // A date, as exactly as the applicant gave it.
 pub type When = year(time.Year) | month(time.YearMonth) | day(time.Date)

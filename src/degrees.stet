@@ -1,6 +1,6 @@
 // Degrees, and which of them goes to which use.
 import time
-import ./calendar { StatedDate, first_year }
+import ./calendar { StatedDate, first_stated_day }
 import ./jobs { Reading }
 import ./names { Name }
 
@@ -238,11 +238,9 @@ pub spec fn is_filled_in(exact: [Degree], vague: [Degree], as_of: time.Date) -> 
   exact.size == vague.size and every at in 0..vague.size { exact[at].fills_in(vague[at], as_of) }
 }
 
-const first_award = time.Date { year: first_year, month: 1, day: 1 }
-
 // Two entries at one level take two award dates, and none is accepted before 1900.
 pub spec fn has_days_for(uses: Uses, held: [Degree], as_of: time.Date) -> Bool {
-  first_award < as_of or not share_a_level(uses, held)
+  first_stated_day < as_of or not share_a_level(uses, held)
 }
 
 spec fn share_a_level(uses: Uses, held: [Degree]) -> Bool {

@@ -1,6 +1,6 @@
 // A job as the applicant gave it, and how much of it counts.
 import time
-import ./calendar { Span, When, first_year }
+import ./calendar { Span, When, first_stated_year }
 import ./credit { JobKey, Stint, WeeklyHours }
 import ./days
 import ./limits { Opening }
@@ -16,10 +16,11 @@ pub data Job {
   duties: List<Name>? = none,
 }
 
-pub type JobStart = When where it.calendar_year() >= first_year, "can't be before 1900"
+pub type JobStart = When where it.calendar_year() >= first_stated_year, "can't be before 1900"
 
 pub type JobEnd = End
-  where not (it is :ended(when) and when.calendar_year() < first_year), "can't be before 1900"
+  where not (it is :ended(when) and when.calendar_year() < first_stated_year),
+    "can't be before 1900"
 
 // A job includes the day or the month that it ends in.
 pub type End = present | ended(When)
@@ -47,7 +48,7 @@ pub data Scope { as_of: time.Date, field: [Name], duties: [Name] = [], opening: 
 
 // The first day whose work counts, if there is one.
 pub fn Scope.opens(self, reading: Reading) -> time.Date? {
-  opening = @opening else return calendar.first_day
+  opening = @opening else return calendar.start_of_calendar
   if reading == :strict { opening.certain } else { opening.at_best }
 }
 

@@ -1,7 +1,7 @@
 // The limits that a posting puts on when work was done, and the days on which they open.
 import time
 import ./applicants { Applicant }
-import ./calendar { StatedDate, first_day }
+import ./calendar { StatedDate, start_of_calendar }
 import ./degrees { Degree, DegreeRule }
 import ./jobs { Reading }
 import ./licenses { License }
@@ -55,7 +55,7 @@ spec fn is_first_day(
 fn latest(all: [Limit], applicant: Applicant, as_of: StatedDate, reading: Reading) -> time.Date? {
   claim is_first_day(result, all, applicant, as_of, reading)
 
-  var found: time.Date? = first_day
+  var found: time.Date? = start_of_calendar
   for limit in all {
     day = limit.opens(applicant, as_of, reading)
     if is_earlier(found, day) { found = day }
@@ -95,7 +95,7 @@ fn license_opens(license: License, name: Name, as_of: time.Date, reading: Readin
 
 // An undated entry opens nothing for certain, and at best it precedes all work.
 fn granted_on(date: time.Date?, reading: Reading) -> time.Date? {
-  if date is none and reading == :generous { first_day } else { date }
+  if date is none and reading == :generous { start_of_calendar } else { date }
 }
 
 // Goes back from the day after `as_of`, and then to the first of that month. It counts in months,

@@ -25,8 +25,8 @@ pub spec fn qualifies(posting: Posting, applicant: Applicant, reading: Reading) 
 pub spec fn has_license(name: Name, posting: Posting, applicant: Applicant) -> Bool {
   any license in applicant.licenses {
     names.is_same(license.name, name)
-      and (if license.issued is some(first_day) { first_day <= posting.as_of } else { true })
-      and if license.expires is some(last_day) { posting.as_of <= last_day } else { true }
+      and (if license.issued is some(issued) { issued <= posting.as_of } else { true })
+      and if license.expires is some(expires) { posting.as_of <= expires } else { true }
   }
 }
 

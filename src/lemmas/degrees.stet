@@ -111,7 +111,7 @@ proof fn good_answers_confirm(
 spec fn date_of(held: [Degree], used: Size?) -> time.Date? { held.get(try used)?.awarded }
 
 spec fn day_other_than(taken: time.Date?, as_of: time.Date) -> time.Date {
-  if taken == as_of { first_award } else { as_of }
+  if taken == as_of { first_stated_day } else { as_of }
 }
 
 spec fn with_answers(held: [Degree], used: Size?, subject: Name, day: time.Date) -> [Degree] {
