@@ -1,11 +1,55 @@
 # Minimum Job Qualifications
 
-Checks applicants against a job's stated minimums. It converts dated jobs into full-time months,
-tries each route that the posting's trades between education and experience allow, and answers
-**met**, **unmet** or **needs clarification**, with the jobs credited, the months still missing and
-the questions to ask. It's a Stet library with a small command.
+This program tells a recruiter whether an applicant meets a job's stated minimums of experience,
+education and licenses. It converts dated jobs into full-time months, so that part-time and
+overlapping work are credited fairly, and it tries each trade that the posting allows between
+education and experience. It gives one of three verdicts:
+- **Met** means that the facts given are enough.
+- **Unmet** means that they aren't, and wouldn't be even if every missing fact were at its best.
+- **Needs clarification** means that the verdict may turn on a fact that's missing or contradictory.
 
-## The command
+With the verdict come the jobs credited, the months still missing and any questions to ask. The
+program is a Stet library, with a small command that reads JSON files.
+
+## Checking an applicant
+This posting, [examples/posting.json](examples/posting.json), asks for a bachelor's degree, a CPA
+license and five years of accounting or auditing, two of them supervising. A master's degree can
+replace one of those years. An associate's degree and two more years can replace the bachelor's.
+
+```json
+{
+  "title": "Senior Accountant",
+  "as_of": "2026-12-31",
+  "full_time_hours": 40,
+  "education": {"level": "bachelor", "subjects": ["accounting", "finance"]},
+  "experience": {
+    "months": 60,
+    "duties": ["accounting", "auditing"],
+    "including": [{"months": 24, "duties": ["supervising"]}]
+  },
+  "licenses": ["CPA"],
+  "degree_for_experience": [{"degree": {"level": "master"}, "months": 12}],
+  "experience_for_education": [{"months": 24, "degree": {"level": "associate"}}]
+}
+```
+
+This applicant, [examples/cho.json](examples/cho.json), has an associate's degree, and didn't give
+the hours of the first job.
+
+```json
+{
+  "name": "Cho Park",
+  "jobs": [
+    {"title": "Bookkeeper", "start": "2015-03", "end": "2021-12", "duties": ["accounting"]},
+    {"title": "Office Manager", "start": "2022-01", "end": "present", "hours_per_week": 40,
+     "duties": ["accounting", "supervising"]}
+  ],
+  "degrees": [{"level": "associate"}],
+  "licenses": [{"name": "CPA"}]
+}
+```
+
+Build the command, and give it the posting and then the applicant:
 
     stet build
     tmp/main examples/posting.json examples/cho.json
@@ -22,6 +66,9 @@ Cho Park, for Senior Accountant: needs clarification
   License CPA: met
   Ask about job 1, Bookkeeper: How many hours a week was it?
 ```
+
+Without a bachelor's degree, Cho needs 84 months. The second job certainly gives 60, and the first
+could give the rest, so the report asks for its hours.
 
 Where the degrees are unmet, a need that the applicant could fill names the first degree that could
 fill it, and each other need's line ends with ": missing".
@@ -95,6 +142,27 @@ costs an applicant anything.
 Each entry that certainly shares a day through `as_of` with an earlier entry of its job gets a line,
 whatever the posting's duties and limits. It names the first such entry.
 
+For example, the posting [examples/registrar.json](examples/registrar.json) asks for two years, and
+[examples/pia.json](examples/pia.json) lists three years at half time twice.
+
+```json
+{"title": "Registrar", "as_of": "2026-12-31", "experience": {"months": 24}}
+```
+
+```json
+{
+  "name": "Pia",
+  "jobs": [
+    {"title": "Clerk", "employer": "St. Mary's", "start": "2024-01", "end": "present",
+     "hours_per_week": 20},
+    {"title": "clerk", "employer": "ST. MARY’S", "start": "2024-01-01", "end": "present",
+     "hours_per_week": 20}
+  ]
+}
+```
+
+    tmp/main examples/registrar.json examples/pia.json
+
 ```text
 Pia, for Registrar: unmet
   Experience: unmet, 18 of 24 months, 6 missing
@@ -115,11 +183,6 @@ itself counts.
 | `after_degree` | The earliest award date among the degrees that fit. It's written like `education`, and doesn't use the degree up. |
 | `after_license` | The earliest `issued` among the licenses of that name, expired or not. Lapses aren't deducted. |
 
-```json
-"experience": {"months": 24, "within_months": 60, "after_license": "RN",
-  "after_degree": {"level": "master", "subjects": ["nursing"]}}
-```
-
 Work counts from the latest opening, and a part obeys the total's limits as well as its own. Without
 the degree or the license, nothing counts. Limits hold on every route, also for months that replace
 education.
@@ -128,6 +191,37 @@ An entry with no date, or without a subject that's needed, opens nothing for cer
 fits, and if it's undated it precedes all work. For a minimum in doubt, those facts are asked for if
 the entry could open a limit earlier than is certain, unless another limit rules out those days
 anyway. A license's question comes last, and is `{"about":"license_date","license":0}` in JSON.
+
+For example, the posting [examples/educator.json](examples/educator.json) has all three limits. In
+[examples/oz.json](examples/oz.json), the doctorate certainly opens one in 2026, and the master's
+would open it in 2021 if it's in nursing.
+
+```json
+{
+  "title": "Educator",
+  "as_of": "2026-12-31",
+  "experience": {
+    "months": 24,
+    "within_months": 60,
+    "after_degree": {"level": "master", "subjects": ["nursing"]},
+    "after_license": "RN"
+  }
+}
+```
+
+```json
+{
+  "name": "Oz",
+  "jobs": [{"title": "Nurse", "start": "2020-01", "end": "present", "hours_per_week": 40}],
+  "degrees": [
+    {"level": "master", "awarded": "2021-05-15"},
+    {"level": "doctorate", "subject": "nursing", "awarded": "2026-01-01"}
+  ],
+  "licenses": [{"name": "RN"}, {"name": "RN", "issued": "2019-07-01"}]
+}
+```
+
+    tmp/main examples/educator.json examples/oz.json
 
 ```text
 Oz, for Educator: needs clarification
