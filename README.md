@@ -70,17 +70,31 @@ Cho Park, for Senior Accountant: needs clarification
 Without a bachelor's degree, Cho needs 84 months. The second job certainly gives 60, and the first
 could give the rest, so the report asks for its hours.
 
-Where the degrees are unmet, a need that the applicant could fill names the first degree that could
-fill it, and each other need's line ends with ": missing".
-
 Name as many applicants as you like. `--json` prints a line for each, with the result of every
 route, and counts jobs, degrees and licenses from 0. The exit code is 0 whatever the verdicts, 2 if
 a file or an argument was refused, and 3 if output was lost. One bad application doesn't stop the
 others.
 
+## What you can rely on
+These are proved for every posting and every applicant that get an assessment:
+- An applicant is told "met" just when the facts given satisfy the posting in some way that it
+  allows. One who's told "unmet" is always shown something that they lack.
+- A calendar month never earns more than one month toward a minimum, however many jobs overlap.
+  Part-time work earns its share, and work after the posting's `as_of` date earns nothing.
+- A degree that meets the education minimum doesn't also replace experience.
+- Adding a job never lowers a verdict. Adding a degree or a license never makes one "unmet".
+- Entering a job a second time, unchanged and with its employer, gains no months.
+
+The proofs take the entries as they're given, so a job that's listed twice with no employer counts as
+two jobs. Reading the files, matching names such as duties and employers, choosing the questions and
+printing the report are only tested. The [exact statements](#whats-proved-and-whats-tested) are
+further down.
+
+## The files, and how they're judged
 ### A posting
-Only `title` and `as_of` are required. [examples/posting.json](examples/posting.json) has every field
-but the [limits by date](#limits-by-date).
+Only `title` and `as_of` are required. The posting above has every field but the
+[limits by date](#limits-by-date). A *route* is one way to meet a posting, with its trades or without
+them, and the report shows the route that comes closest.
 
 | Field | Meaning |
 |-|-|
@@ -95,7 +109,8 @@ but the [limits by date](#limits-by-date).
 A posting's empty list of subjects or duties accepts any.
 
 ### An applicant
-Only `name` is required. See [examples/ann.json](examples/ann.json).
+Only `name` is required. For the posting above, [examples/ann.json](examples/ann.json) is met and
+[examples/bob.json](examples/bob.json) is unmet.
 
 | Field | Each item has |
 |-|-|
@@ -106,8 +121,14 @@ Only `name` is required. See [examples/ann.json](examples/ann.json).
 A file is refused if any date in it is before 1900, a posting's `as_of` included, or if a license is
 issued after it expires.
 
+### Days and months
 A day is worth 1/31 of a month, and a shorter month's last day also carries the days that the month
 lacks. So April 30 is worth 2/31, and a whole month is one.
+
+### Degrees
+A route may need a degree for the education, and another in place of experience. The report has a
+line for each of those *needs*. Where the degrees are unmet, a need that the applicant could fill
+names the first degree that could fill it, and each other need's line ends with ": missing".
 
 Two entries at one level are two degrees only if their subjects differ and their award dates differ
 too. So a double major, entered once for each major, can meet the education minimum or replace
@@ -119,6 +140,7 @@ An undated degree is in doubt if another entry at its level, in any subject, is 
 `as_of`. It then fills no need for certain, and gets the same question where it could fill one that's
 in doubt. Any other degree with no date is in hand, for all else but a limit by date.
 
+### Labels
 Duties, subjects, licenses and employers are labels, and not free text. Two match if they differ
 only in case, in invisible characters, in the kind and amount of space between and around their
 words, or in which of these they use:
@@ -241,7 +263,8 @@ credit shown. In JSON and in the library, a minimum under any limit, its own or 
 
 ## The library
 `qualifications.assess(posting, applicant)` in [src/qualifications.stet](src/qualifications.stet)
-returns an `Assessment`, and `report.text` words it. Neither reads a file or the clock.
+takes a `postings.Posting` and an `applicants.Applicant`, and returns an `Assessment`.
+`report.text(posting, applicant, assessment)` words it. Neither reads a file or the clock.
 [examples/demo.stet](examples/demo.stet) is a whole program to start from:
 
     stet build examples/demo.stet -o tmp/demo
@@ -350,6 +373,7 @@ From lowest to highest, the verdicts are "unmet", "needs clarification" and "met
   lasts through `as_of` both before and after the move.
 
 ### Only tested
+Tests check these, and no proof does:
 - Whether two labels, or two titles, are the same.
 - The questions: that there are some just when clarification is needed, that each is about a real
   gap in a minimum that's in doubt, and that answering them settles the verdict.
@@ -361,8 +385,12 @@ Generated applications are also checked against a separate model that walks the 
 time, in case a claim and the code share a mistake.
 
 ### Checked as input is read
-The ranges of hours and months, that no date is before 1900, that no license is issued after it
-expires, that no label is blank, and that a posting's parts, trades and `within_months` fit its
-minimums. These rules are on the types, so they bind library callers too.
+The program checks that hours and months are in range, that no date is before 1900, that no license
+is issued after it expires, that no label is blank, and that a posting's parts, trades and
+`within_months` fit its minimums. These rules are on the types, so they bind library callers too.
 
-[NOTES.md](NOTES.md) has the decisions made where the spec is silent.
+## Working on it
+`stet prove` checks the proofs, and `stet test --scripts` runs the tests. A subject's tests are in the
+file of its name, such as [src/degrees.tests](src/degrees.tests), and the longer lemmas are in
+[src/lemmas](src/lemmas). [NOTES.md](NOTES.md) has the rules that must always hold, and the smaller
+ones that this page leaves out.
