@@ -39,7 +39,7 @@ pub proof fn adding_a_job_never_hurts(
   claim if now.verdict == :unmet { was.verdict == :unmet }
   claim now.months_missing <= was.months_missing
 
-  jobs_move_no_opening(posting, before, after)
+  jobs_move_no_opening(posting, before, after)  // So each minimum counts the same days.
   extra_job_earns_no_less(after.jobs, added, posting.full_time_hours)
 
   // So whoever qualified still does, and neither the closest route nor a part lacks more months.
@@ -107,7 +107,7 @@ pub proof fn later_work_earns_nothing(
     now.including[part].credited == was.including[part].credited
   }
 
-  jobs_move_no_opening(posting, before, after)
+  jobs_move_no_opening(posting, before, after)  // So each minimum counts the same days.
   later_work_is_ignored(before.jobs, after.jobs, at, posting.as_of, posting.full_time_hours)
   same_months_qualify_alike(posting, before, after)  // So the verdict is the same too.
 }

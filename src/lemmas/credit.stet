@@ -40,10 +40,7 @@ pub proof fn steady_work(stints: [Stint], full_time: FullTimeHours, from: Int, t
   claim work_before(stints, full_time, to)
     == work_before(stints, full_time, from) + (to - from) * rate_at(stints, full_time, from)
 
-  if from < to {
-    steady_work(stints, full_time, from, to - 1)
-    prove entries_at(stints, to - 1) == entries_at(stints, from)
-  }
+  if from < to { steady_work(stints, full_time, from, to - 1) }
 }
 
 pub proof fn idle_work(stints: [Stint], full_time: FullTimeHours, from: Int, to: Int) {

@@ -31,7 +31,7 @@ proof fn extra_job_earns_no_less(history: [Job], added: Size, full_time: FullTim
       prove credit.entries_at(more, tick).without(added) == credit.entries_at(fewer, tick)
     }
 
-    credit.more_hours_earn_no_less(more, fewer, full_time)
+    credit.more_hours_earn_no_less(more, fewer, full_time)  // So the months are no fewer either.
   }
 }
 
